@@ -1,0 +1,48 @@
+# Notes
+
+## Open questions for the owner
+The brief leaves these open. Each says what the app does today.
+
+1. **Is "no taller" measured from the last version, or from what the neighbor agreed to?** From the last version, which is the stricter reading. If Bo consents to 8 ft, and the plan drops to 7 ft and then rises to 7 ft 6 in, Bo is asked again. A consent that has lapsed never comes back.
+2. **Can a file be complete over an objection?** No. The applicant revises or withdraws, or the neighbor changes their answer.
+3. **Does an objection survive a revision?** Only if its section is unchanged. After any change to that section, the neighbor is asked again.
+4. **Which limits apply when the village changes them?** An open file follows the current limits. A closed file keeps those that it was closed under.
+5. **What if nobody lives beside a section, as along a street?** The clerk records that, and the section needs no consent.
+6. **What if a section runs past two neighbors?** A section has one neighbor, so the applicant has to split it.
+
+## Rules that always hold
+
+### Who sees and does what
+- A **visitor** can only join or sign in.
+- A **resident** can read the village's limits, and apply for an exception.
+- An **applicant** sees the whole of their own file. Only they can revise it or withdraw it.
+- A **neighbor** sees who is applying, where and why, and the sections beside them that break a limit. They never see another section, or anyone else's answer.
+- A **clerk** sees every file. Only a clerk enters the limits, names neighbors and marks a file complete. On their own application, a clerk is just an applicant.
+- An **admin** is a clerk who can also give out roles.
+
+### Consent
+- A consent survives a revision only if its section gets no taller and no closer to the boundary.
+- Nobody is counted as consenting to a fence that's taller or closer than the one that they answered about.
+- Only the neighbor named beside a section can answer for it. Not even a clerk can answer for them.
+- An answer to an outdated version of the plan is refused.
+- Nobody is the neighbor on their own application.
+
+### Files
+- A file is complete only if every section that breaks a limit has its neighbor's consent, or the clerk has recorded that it has no neighbor.
+- Every change to a plan makes a new version.
+- A file that's complete or withdrawn never changes, and no file is ever deleted.
+- Every change to a file is added to its history, and history is never rewritten.
+
+## Other rules that a user would notice
+- Lengths are in feet and whole inches. A fence exactly at a limit is within it.
+- Front, side and rear yards each have a greatest height and a least distance from the boundary.
+- People can apply before the limits are entered, but nobody is asked and no file can be completed until then.
+- A plan has 1 to 20 sections. The address and the reason can't be changed after filing.
+- A section that's renamed or moved to another side of the lot counts as a new one, since it may be beside someone else. Its neighbor has to be named and asked afresh.
+- Trying a revision saves nothing. One that changes nothing can't be filed.
+- A version is of the whole plan, so an answer to an old one is refused even if its own section didn't change.
+- A neighbor can change their answer while the file is open. An objection needs a reason, which the applicant and the clerks can read.
+- Naming a different neighbor drops the earlier one's answer. A clerk who lives next door may name themselves.
+- A section that's within the limits needs no neighbor named.
+- A neighbor needs an account that isn't disabled, or an invitation. An invitation can't be deleted while that person is named on a file.
+- A neighbor is mailed when a section starts to need their answer. An applicant is mailed about an objection, and when their file is complete.
