@@ -1,11 +1,9 @@
 // The first screen.
 import ../../src/account
-import ./layout { Layout }
+import ./shell { Shell }
 
-view HomeScreen() at "/" in Layout {
+view HomeScreen() at "/" in Shell {
   live name = await Server.account.my_name()
 
   <h1>"Hello, {@name}"</h1>
-  <a href="/limits">"Village limits"</a>
-  <button on.click={Server.sign_out("/")}>"Sign out"</button>
 }

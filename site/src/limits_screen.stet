@@ -4,12 +4,12 @@ import widgets/toasts
 import ../../share/zoning { Limit, Limits }
 import ../../src/account
 import ../../src/limits
-import ./layout { Layout }
+import ./shell { Shell }
 import ./length_field { LengthField }
 
-view LimitsScreen() at "/limits" in Layout {
+view LimitsScreen() at "/limits" in Shell {
   live current = await Server.limits.current()
-  live is_clerk = await Server.account.is_staff()
+  live is_clerk = await Server.account.is_clerk()
 
   <title>"Village limits"</title>
   <hgroup>
