@@ -1,17 +1,10 @@
 import test_tabs { css }
 import server/scenarios { anonymous }
-import ../share/length { Length }
-import ../share/zoning { Limit }
+import ../share/zoning { village }
 import ./account { joined, signed_in }
 import ./main { play }
 
 with scenarios
-
-const village = Limits {
-  front: Limit { max_height: Length(4), min_setback: Length(3) },
-  side: Limit { max_height: Length(6), min_setback: Length(2) },
-  rear: Limit { max_height: Length(6, inches: 6), min_setback: Length(1) },
-}
 
 test "a clerk enters the limits, and a resident reads them" with test_tabs {
   play(() => {

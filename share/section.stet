@@ -1,0 +1,81 @@
+// One section of a fence: what's proposed, who is beside it, and what they've said.
+import ./zoning { Limits, Shape, Side }
+
+pub type Label = Text
+  where not it.is_blank() and it.char_count() <= 60, "Name the section in up to 60 characters."
+
+pub type Comment = Text where it.char_count() <= 1_000, "Keep this to 1,000 characters."
+
+// What the applicant says of a section. Its id stays the same from one version to the next.
+pub data Proposal { key id: Int, label: Label, side: Side = :rear, shape: Shape }
+
+pub data Resident { key id: Text, name: Text }
+
+// Who the clerk says is beside a section. That's `nobody` along a street or village land.
+pub type Beside = unnamed | nobody | neighbor(Resident)
+
+pub type Verdict = consent | objection
+
+// `version` and `shape` are those that the neighbor was shown.
+pub data Answer { verdict: Verdict, comment: Comment, version: Int, shape: Shape, at: Moment }
+
+pub data Section { proposal: Proposal, beside: Beside = :unnamed, answer: Answer? = none }
+
+pub fn Section.neighbor(self) -> Resident? {
+  if @beside is :neighbor(resident) { resident } else { none }
+}
+
+pub fn Section.is_beside(self, user_id: Str) -> Bool {
+  @beside is :neighbor(resident) and resident.id == user_id
+}
+
+// Nothing breaks a limit until the clerk has entered them.
+pub fn Section.breaks(self, limits: Limits?) -> Bool {
+  limits is some(entered) and not entered.on(@proposal.side).allows(@proposal.shape)
+}
+
+pub type Standing =
+  | awaiting_limits
+  | within_limits
+  | needs_neighbor
+  | no_neighbor
+  | owed
+  | consented
+  | objected
+
+pub fn Section.standing(self, limits: Limits?) -> Standing {
+  if limits is none { return :awaiting_limits }
+  if not @breaks(limits) { return :within_limits }
+  match (@beside, @answer?.verdict) {
+    (:unnamed, _) => :needs_neighbor
+    (:nobody, _) => :no_neighbor
+    (:neighbor(_), none) => :owed
+    (:neighbor(_), some(:consent)) => :consented
+    (:neighbor(_), some(:objection)) => :objected
+  }
+}
+
+// Whether nothing is left to stop the clerk from marking a file complete.
+pub fn are_settled(sections: [Section], limits: Limits?) -> Bool {
+  claim result == every section in sections {
+    limits is some(entered)
+      and (entered.on(section.proposal.side).allows(section.proposal.shape)
+        or section.beside is :nobody
+        or (section.beside is :neighbor(_) and section.answer?.verdict == :consent))
+  }
+
+  sections.all(section => section.standing(limits) is :within_limits | :no_neighbor | :consented)
+}
+
+// The neighbors whose sections have this standing, each listed once.
+pub fn neighbors_with(standing: Standing, sections: [Section], limits: Limits?) -> List<Resident> {
+  var found = List<Resident>()
+  for section in sections {
+    neighbor = section.neighbor() else continue
+    if section.standing(limits) == standing and not found.any(other => other.id == neighbor.id) {
+      found.push(neighbor)
+    }
+  }
+
+  found
+}
