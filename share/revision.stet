@@ -1,0 +1,57 @@
+// What a revision does to the neighbors' answers. The page's preview and the server both use this.
+import ./section { Proposal, Section }
+
+pub const max_sections = 20
+
+pub type Plan = List<Proposal> where 1 <= it.size <= max_sections, "A plan has 1 to 20 sections."
+
+pub fn plan_of(sections: [Section]) -> List<Proposal> { sections.map(section => section.proposal) }
+
+// A section that's renamed or moved may be beside someone else, so it counts as a new one.
+pub fn is_same_section(a: Proposal, b: Proposal) -> Bool {
+  a.id == b.id and a.side == b.side and a.label == b.label
+}
+
+// The section that `proposal` revises, or none if it's new.
+pub fn predecessor(sections: [Section], proposal: Proposal) -> Section? {
+  sections.first_where(section => is_same_section(section.proposal, proposal))
+}
+
+// A consent survives if the section gets no taller and no closer. An objection stands until the
+// section is changed.
+fn revise_section(earlier: Section, proposal: Proposal) -> Section {
+  spec was = earlier.proposal.shape
+  spec is_no_taller = proposal.shape.height.in_inches() <= was.height.in_inches()
+  spec is_no_closer = proposal.shape.setback.in_inches() >= was.setback.in_inches()
+  claim (result.answer?.verdict == :consent)
+    == (earlier.answer?.verdict == :consent and is_no_taller and is_no_closer)
+  claim result.answer is none or result.answer == earlier.answer
+
+  survives = match earlier.answer?.verdict {
+    some(:consent) => proposal.shape.is_within(earlier.proposal.shape)
+    else => proposal.shape == earlier.proposal.shape
+  }
+
+  Section { proposal, beside: earlier.beside, answer: if survives { earlier.answer } else { none } }
+}
+
+// The section that `proposal` would become, if it were filed in a revision of `sections`.
+pub fn carry_over(sections: [Section], proposal: Proposal) -> Section {
+  earlier = predecessor(sections, proposal) else return Section { proposal }
+  revise_section(earlier, proposal)
+}
+
+pub fn revise(sections: [Section], plan: [Proposal]) -> List<Section> {
+  claim result.size == plan.size and every i, section in result { section.proposal == plan[i] }
+
+  // However many revisions there are, nobody is held to more of a fence than they were shown.
+  claim if sections.all(is_as_shown) { result.all(is_as_shown) }
+
+  plan.map(proposal => carry_over(sections, proposal))
+}
+
+// Whether the section is no taller and no closer than it was when it got its answer.
+pub fn is_as_shown(section: Section) -> Bool {
+  answer = section.answer else return true
+  section.proposal.shape.is_within(answer.shape)
+}
