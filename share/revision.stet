@@ -5,7 +5,10 @@ pub const max_sections = 20
 
 pub type Plan = List<Proposal> where 1 <= it.size <= max_sections, "A plan has 1 to 20 sections."
 
-pub fn plan_of(sections: [Section]) -> List<Proposal> { sections.map(section => section.proposal) }
+pub fn plan_of(sections: [Section]) -> Plan {
+  Plan.of(sections.map(section => section.proposal))
+    else panic("a file's sections come from a plan")
+}
 
 // A section that's renamed or moved may be beside someone else, so it counts as a new one.
 pub fn is_same_section(a: Proposal, b: Proposal) -> Bool {

@@ -1,22 +1,53 @@
 // What the server saves, and the rules that it follows. Rows are held in memory, and each change is
 // synced to a log on disk before the reply is sent.
 import server/members
+import server/private_rows { Private }
 import server/saved_state
 import server/store
+import ../share/file { Entry, FenceFile, FileEvent }
 import ../share/zoning { Limits }
+import ./file_rules { FileChange }
 import ./roles { Role }
 
 // A form shows the message that follows each `where`.
 pub type UserName = Text
   where not it.is_blank() and it.char_count() <= 100, "Enter a name of up to 100 characters."
 
+pub data FileIndexes { applicant: store.Index<Text>, neighbor: store.Index<Text> }
+
+pub FileIndexes is store.Indexes<Text, Private<FenceFile>> {
+  fn add_keys(edit self, _id: Text, stored: Private<FenceFile>) {
+    @applicant.add(stored.owner)
+    for section in stored.read_for_index(@neighbor).sections {
+      if section.neighbor() is some(resident) { @neighbor.add(resident.id) }
+    }
+  }
+}
+
 pub type State {
   // By user id. Show these to others, and not email addresses.
   pub names: store.Table<Text, UserName> = store.Table(),
   pub limits: Limits? = none,
+
+  // These rows belong to the applicant. An entry's key is its file's id and then its own.
+  pub files: store.Table<Text, Private<FenceFile>, store.InMemory, FileIndexes> = store.Table(),
+  pub history: store.Table<(Text, Text), Private<Entry>> = store.Table(),
 }
 
 pub State is store.Tables
+
+// Saves a new or changed file, and adds what happened to its history.
+pub fn State.save_file(
+  edit self,
+  edit tx: saved_state.Tx,
+  id: Str,
+  file: FenceFile,
+  take event: FileEvent,
+) {
+  entry = Entry { at: tx.now, by: @names.get(tx.user_id) else "", version: file.version, event }
+  @history.insert((id, tx.new_id()), Private(file.applicant.id, entry))
+  @files.put(id, Private(file.applicant.id, file))
+}
 
 pub const database = saved_state.Database<State>.new()
 
@@ -40,18 +71,78 @@ pub State is saved_state.Stored {
   // nothing is saved. To add a rule, copy one of these, and test it in state.tests.
   fn rules(before: State, after: State, edit tx: saved_state.Tx) {
     // A new table won't compile until it's listed here. Give it a rule, or write `name: _`.
-    State { names, limits } = after
+    State { names, limits, files, history } = after
 
     only_own_name = names.all_changes(before.names, (member_id, _, _) => member_id == tx.user_id)
     tx.guard_rule(
       "only a clerk can set someone else's name",
-      only_own_name or tx.role >= Role.clerk.rank(),
+      only_own_name or roles.is_clerk(tx.role),
     )
 
     kept_limits = tx.keeps_rule(
       "only a clerk sets the limits",
-      limits == before.limits or tx.role >= Role.clerk.rank(),
+      limits == before.limits or roles.is_clerk(tx.role),
     )
     proved require kept_limits
+
+    (user_id, is_clerk) = (copy tx.user_id, roles.is_clerk(tx.role))
+    kept_fixed = tx.keeps_rule(
+      "no file is deleted or reassigned, and a closed one never changes",
+      all_file_changes(before, after, user_id, is_clerk, change => change.leaves_fixed_parts()),
+    )
+    proved require kept_fixed
+
+    kept_plans = tx.keeps_rule(
+      "only the applicant changes a plan, and that makes a new version",
+      all_file_changes(before, after, user_id, is_clerk, change => change.has_applicants_plan()),
+    )
+    proved require kept_plans
+
+    kept_neighbors = tx.keeps_rule(
+      "only a clerk names a neighbor, and never the applicant",
+      all_file_changes(before, after, user_id, is_clerk, change => change.has_clerks_neighbors()),
+    )
+    proved require kept_neighbors
+
+    kept_answers = tx.keeps_rule(
+      "an answer is its neighbor's own, and ends if its section gets taller or closer",
+      all_file_changes(before, after, user_id, is_clerk, change => change.has_genuine_answers()),
+    )
+    proved require kept_answers
+
+    kept_closings = tx.keeps_rule(
+      "only the applicant withdraws, and a clerk completes only with every consent",
+      all_file_changes(before, after, user_id, is_clerk, change => change.closes_properly(limits)),
+    )
+    proved require kept_closings
+
+    is_recorded = files.all_changes(before.files, (id, _, _) => {
+      history.count_under(id) > before.history.count_under(id)
+    })
+
+    kept_history = tx.keeps_rule(
+      "every change to a file is recorded, and history is never rewritten",
+      is_recorded and history.all_old_rows(before.history, _ => false),
+    )
+    proved require kept_history
   }
+}
+
+// Whether every file that was added or edited passes `test`, and none was removed.
+fn all_file_changes(
+  before: State,
+  after: State,
+  user_id: Str,
+  is_clerk: Bool,
+  test: fn(FileChange) -> Bool,
+) -> Bool {
+  after.files.all_changes(before.files, (_, old_row, new_row) => {
+    file = contents(new_row) else return false
+    test(FileChange { before: contents(old_row), after: file, user_id, is_clerk })
+  })
+}
+
+fn contents(row: Private<FenceFile>?) -> FenceFile? {
+  stored = try row
+  stored.read(private_rows.read_as(stored.owner))
 }

@@ -1,0 +1,63 @@
+// Who may see and do what. Files and their history are private rows, and main.stet claims that only
+// the functions here can look inside them.
+import calls
+import server/backend { Tx, User }
+import server/private_rows { Private }
+import ../share/file { Entry, FenceFile }
+import ./roles
+import ./state { State }
+
+// A stranger is told the same whether or not the file exists.
+const no_such_file = "That file doesn't exist, or isn't yours to see."
+
+// Those who may read the whole of a file. On their own file, a clerk is just the applicant.
+pub type Party = applicant | clerk
+
+table party(is_applicant: Bool, is_clerk: Bool) -> Party? {
+  true  | _     => :applicant
+  false | true  => :clerk
+  false | false => none
+}
+
+pub fn read_file(stored: Private<FenceFile>, user_id: Str, rank: Int) -> (FenceFile, Party)? {
+  claim if result is some((file, _)) { file.applicant.id == user_id or roles.is_clerk(rank) }
+
+  file = try stored.read(private_rows.read_as(stored.owner))
+  (file, try party(file.applicant.id == user_id, roles.is_clerk(rank)))
+}
+
+pub fn file_to_read(db: State, user: User, id: Str) -> (FenceFile, Party) {
+  find_file(db, user.id, user.role, id)
+}
+
+fn find_file(db: State, user_id: Str, rank: Int, id: Str) -> (FenceFile, Party) {
+  stored = db.files.get(id) else fail calls.not_found(no_such_file)
+  read_file(stored, user_id, rank) else fail calls.not_found(no_such_file)
+}
+
+// The newest entry comes first.
+pub fn history(db: State, user: User, id: Str) -> List<Entry> {
+  (file, _) = file_to_read(db, user, id)
+  reader = private_rows.read_as(file.applicant.id)
+  db.history.all().under(id).reversed().values().filter_map(stored => copy stored.read(reader))
+}
+
+// Returns a file that's still open, if the caller is the party that's `needed`.
+pub fn file_to_change(db: State, tx: Tx, id: Str, needed: Party) -> FenceFile {
+  (file, caller) = find_file(db, tx.user_id, tx.role, id)
+  match (caller, needed) {
+    (:clerk, :applicant) => fail calls.forbidden("Only the applicant can do that.")
+    (:applicant, :clerk) => fail calls.forbidden("That takes a clerk who isn't the applicant.")
+    else => check_open(file)
+  }
+
+  file
+}
+
+fn check_open(file: FenceFile) {
+  match file.closing?.outcome {
+    some(:complete) => fail calls.invalid("This file is complete, so it can't be changed.")
+    some(:withdrawn) => fail calls.invalid("This application has been withdrawn.")
+    none => {}
+  }
+}

@@ -1,0 +1,69 @@
+// What an applicant does: apply, revise and withdraw.
+import calls { Edit, Seen }
+import unicode
+import server/backend { Tx }
+import ../share/file { Address, Closing, FenceFile }
+import ../share/revision { Plan }
+import ../share/section { Comment, Resident }
+import ./access
+import ./account
+import ./state { State }
+
+pub data Application { address: Address, reason: Comment = "", plan: Plan }
+
+// Returns the new file's id.
+export mutation apply(edit db: State, edit tx: Tx, application: Application) -> Text {
+  check_plan(application.plan)
+  file = FenceFile {
+    applicant: Resident { id: tx.user_id, name: account.name_of(db, tx.user_id) },
+    address: application.address,
+    reason: application.reason,
+    filed_at: tx.now,
+    sections: revision.revise([], application.plan),
+  }
+
+  id = tx.new_id()
+  db.save_file(edit tx, id, file, :filed(application.plan))
+  id
+}
+
+export mutation revise(edit db: State, edit tx: Tx, id: Text, change: Edit<Plan>) -> Plan {
+  var file = access.file_to_change(db, tx, id, :applicant)
+  current = revision.plan_of(file.sections)
+  plan = change.over(current)
+  if plan == current {
+    fail calls.invalid("Nothing has changed, so there's no revision to file.")
+  }
+
+  check_plan(plan)
+
+  file.sections = revision.revise(file.sections, plan)
+  file.version += 1
+  db.save_file(edit tx, id, file, :filed(plan))
+  plan
+}
+
+export mutation withdraw(edit db: State, edit tx: Tx, id: Text, version: Seen<Int>) {
+  var file = access.file_to_change(db, tx, id, :applicant)
+  version.check_unchanged(file.version)
+  file.closing = Closing { outcome: :withdrawn, at: tx.now, limits: db.limits }
+  db.save_file(edit tx, id, file, :closed(:withdrawn))
+}
+
+fn check_plan(plan: Plan) {
+  for proposal in plan {
+    if proposal.shape.height.in_inches() == 0 {
+      fail calls.invalid("“{proposal.label}” needs a height.")
+    }
+
+    // Two sections with one id could both inherit a consent that was given for one.
+    if plan.count(other => other.id == proposal.id) > 1 {
+      fail calls.invalid("“{proposal.label}” is in the plan twice.")
+    }
+
+    name = unicode.name_key(proposal.label)
+    if plan.count(other => unicode.name_key(other.label) == name) > 1 {
+      fail calls.invalid("Two sections are called “{proposal.label}”. Give each its own name.")
+    }
+  }
+}

@@ -1,0 +1,83 @@
+// How a file may change. `State.rules` holds every change to these. The mutations never call them,
+// so that one slip can't get into both.
+import ../share/file { FenceFile }
+import ../share/section { Section, are_settled }
+import ../share/zoning { Limits }
+
+// One change to one file. `before` is none if the file is new.
+pub data FileChange { before: FenceFile?, after: FenceFile, user_id: Text, is_clerk: Bool }
+
+fn FileChange.is_by_applicant(self) -> Bool { @user_id == @after.applicant.id }
+
+fn FileChange.is_by_impartial_clerk(self) -> Bool { @is_clerk and not @is_by_applicant() }
+
+// Whether the file had this section before the change, and it passed `test` as it was then.
+fn FileChange.had(self, section: Section, test: fn(Section) -> Bool) -> Bool {
+  before = @before else return false
+  before.sections.any(earlier => {
+    earlier.proposal.id == section.proposal.id
+      and earlier.proposal.side == section.proposal.side
+      and earlier.proposal.label == section.proposal.label
+      and test(earlier)
+  })
+}
+
+pub fn FileChange.leaves_fixed_parts(self) -> Bool {
+  before = @before else return true
+  if before.closing is not none { return @after == before }
+  @after.applicant == before.applicant
+    and @after.address == before.address
+    and @after.reason == before.reason
+}
+
+pub fn FileChange.has_applicants_plan(self) -> Bool {
+  before = @before else return @is_by_applicant() and @after.version == 1
+  if @after.version != before.version {
+    return @is_by_applicant() and @after.version > before.version
+  }
+
+  @after.sections.map(section => section.proposal)
+    == before.sections.map(section => section.proposal)
+}
+
+pub fn FileChange.has_clerks_neighbors(self) -> Bool {
+  @after.sections.all(section => {
+    section.beside is :unnamed
+      or @had(section, earlier => earlier.beside == section.beside)
+      or (@is_by_impartial_clerk() and not section.is_beside(@after.applicant.id))
+  })
+}
+
+pub fn FileChange.has_genuine_answers(self) -> Bool {
+  @after.sections.all(section => {
+    section.answer is none or @keeps_answer(section) or @gives_answer(section)
+  })
+}
+
+// The answer was there already, and its section got no taller and no closer.
+fn FileChange.keeps_answer(self, section: Section) -> Bool {
+  @had(section, earlier => {
+    earlier.answer == section.answer
+      and earlier.beside == section.beside
+      and section.proposal.shape.is_within(earlier.proposal.shape)
+  })
+}
+
+// The section's own neighbor is giving the answer now, about the current version.
+fn FileChange.gives_answer(self, section: Section) -> Bool {
+  answer = section.answer else return false
+  section.is_beside(@user_id)
+    and @had(section, earlier => earlier.is_beside(@user_id))
+    and answer.version == @after.version
+    and answer.shape == section.proposal.shape
+}
+
+pub fn FileChange.closes_properly(self, limits: Limits?) -> Bool {
+  closing = @after.closing else return true
+  if @before?.closing == closing { return true }
+  if closing.limits != limits { return false }
+  match closing.outcome {
+    :withdrawn => @is_by_applicant()
+    :complete => @is_by_impartial_clerk() and are_settled(@after.sections, limits)
+  }
+}
