@@ -54,6 +54,38 @@ pub fn file_to_change(db: State, tx: Tx, id: Str, needed: Party) -> FenceFile {
   file
 }
 
+pub const nothing_to_answer = "Nothing here needs your answer. The plan may have changed."
+
+// The file as a neighbor may see it, with just the sections beside them that break a limit. It's
+// none if there aren't any.
+pub fn excerpt(db: State, user_id: Str, id: Str) -> FenceFile? {
+  claim if result is some(shown) {
+    not shown.sections.is_empty() and every section in shown.sections {
+      section.neighbor()?.id == user_id and section.breaks(shown.limits(db.limits))
+    }
+  }
+
+  stored = try db.files.get(id)
+  file = try stored.read(private_rows.read_as(stored.owner))
+  limits = file.limits(db.limits)
+  sections = file.sections.filter(section => section.is_beside(user_id) and section.breaks(limits))
+  if sections.is_empty() { none } else { FenceFile { ..file, sections } }
+}
+
+// Returns an open file and the position of a section in it, if that's the caller's to answer for.
+// It takes a Tx so that no query can use it to show a neighbor the whole file.
+pub fn section_to_answer(db: State, tx: Tx, id: Str, section_id: Int) -> (FenceFile, Int) {
+  stored = db.files.get(id) else fail calls.not_found(nothing_to_answer)
+  file = stored.read(private_rows.read_as(stored.owner)) else panic("an owner can read their row")
+  limits = file.limits(db.limits)
+  at = file.sections.find_where(section => {
+    section.proposal.id == section_id and section.is_beside(tx.user_id) and section.breaks(limits)
+  }) else fail calls.not_found(nothing_to_answer)
+
+  check_open(file)
+  (file, at)
+}
+
 fn check_open(file: FenceFile) {
   match file.closing?.outcome {
     some(:complete) => fail calls.invalid("This file is complete, so it can't be changed.")

@@ -23,6 +23,7 @@ export mutation apply(edit db: State, edit tx: Tx, application: Application) -> 
   }
 
   id = tx.new_id()
+  if db.files.has(id) { panic("a new id is never in use") }
   db.save_file(edit tx, id, file, :filed(application.plan))
   id
 }

@@ -1,14 +1,17 @@
 // The people and the plan that most scenes share.
-import calls { Edit }
+import calls { Edit, ExportCall, Seen }
 import server/scenarios { TestClient }
 import ../share/file { FenceFile }
 import ../share/revision { Plan, plan_of }
-import ../share/section { Proposal, Standing, patio }
+import ../share/section { Proposal, Section, Standing, Verdict, patio }
 import ../share/zoning { Limits, shape_of, village }
 import ./account { joined, signed_in }
 import ./applications { Application }
+import ./clerk { Review }
 import ./files
 import ./limits
+import ./people { id_of, invited }
+import ./requests { Question }
 
 // `id` is that of Ann's file.
 pub data Lane { clerk: TestClient, ann: TestClient, id: Text }
@@ -35,6 +38,16 @@ pub fn filed() -> Lane {
   lane
 }
 
+// The clerk has also named Bo beside the patio and Cy beside the shed. They're returned too.
+pub fn asked() -> (Lane, TestClient, TestClient) {
+  (lane, (bo, bo_id), (cy, cy_id)) = (filed(), invited("bo"), invited("cy"))
+  lane.clerk.send(lane.naming(1, bo_id))
+  lane.clerk.send(lane.naming(2, cy_id))
+  (lane, bo, cy)
+}
+
+pub fn Lane.id_of(self, name: Str) -> Text { id_of(@clerk, name) }
+
 pub fn Lane.set_limits(self, new_limits: Limits) {
   _ = @clerk.send(
     Server.limits.set(Edit.of(@clerk.send(Server.limits.current()), some(new_limits)))
@@ -50,4 +63,38 @@ pub fn Lane.standings(self) -> List<Standing> {
 
 pub fn Lane.revise(self, plan: Plan) {
   _ = @ann.send(Server.applications.revise(@id, Edit.of(plan_of(@file().sections), plan)))
+}
+
+pub fn Lane.complete(self) { @clerk.send(@completing()) }
+
+fn Lane.section(self, section_id: Int) -> Section {
+  @file().sections.first_where(it => it.proposal.id == section_id) else panic("no such section")
+}
+
+// These make a call from the file as it is now. Anyone can send it, at once or after a change.
+
+pub fn Lane.naming(self, section_id: Int, neighbor_id: Text?) -> ExportCall<()> {
+  Server.clerk.name_neighbor(@id, Seen.of(@section(section_id)), neighbor_id)
+}
+
+pub fn Lane.answering(
+  self,
+  section_id: Int,
+  verdict: Verdict,
+  comment: Str = "Mind my roses.",
+) -> ExportCall<()> {
+  earlier_verdict = @section(section_id).answer?.verdict
+  question = Question { section_id, version: @file().version, earlier_verdict }
+  Server.requests.answer(@id, Seen.of(question), verdict, comment)
+}
+
+pub fn Lane.completing(self) -> ExportCall<()> {
+  shown = @ann.send(Server.files.one(@id))
+  review = Review {
+    version: shown.file.version,
+    sections: shown.file.sections,
+    limits: shown.limits,
+  }
+
+  Server.clerk.complete(@id, Seen.of(review))
 }

@@ -18,7 +18,13 @@ import ./routes
 import ./state { database }
 
 // Only these functions can look inside a saved file or its history.
-claim never uses private_rows.read_as except [access.read_file, access.history, state.State.rules]
+claim never uses private_rows.read_as except [
+  access.read_file,
+  access.history,
+  access.excerpt,
+  access.section_to_answer,
+  state.State.rules,
+]
 
 fn main() {
   system.private_file_modes()  // so that this machine's other users can't read what it saves

@@ -1,0 +1,66 @@
+// What a clerk does to a file: name its neighbors, and mark it complete.
+import calls { Seen }
+import server/backend { Staff, Tx }
+import ../share/file { Closing }
+import ../share/section { Beside, Resident, Section, are_settled }
+import ../share/zoning { Limits }
+import ./access
+import ./account
+import ./state { State }
+
+// `neighbor_id` is none to record that nobody lives beside the section.
+export mutation name_neighbor(
+  _: Staff,
+  edit db: State,
+  edit tx: Tx,
+  id: Text,
+  seen: Seen<Section>,
+  neighbor_id: Text?,
+) {
+  var file = access.file_to_change(db, tx, id, :clerk)
+  at = file.sections.find_where(section => section.proposal.id == seen.value.proposal.id)
+    else fail calls.invalid("That section is no longer in the plan.")
+  seen.check_unchanged(file.sections[at])
+
+  beside: Beside = if neighbor_id is some(chosen) {
+    :neighbor(resident(db, tx, chosen))
+  } else {
+    :nobody
+  }
+
+  if beside == file.sections[at].beside { return }
+
+  // Whatever the earlier neighbor said is left behind.
+  named = Section { proposal: file.sections[at].proposal, beside }
+  if named.is_beside(file.applicant.id) {
+    fail calls.invalid("The applicant can't be their own neighbor.")
+  }
+
+  file.sections[at] = named
+  db.save_file(edit tx, id, file, :named(named.proposal.label, beside))
+}
+
+fn resident(db: State, tx: Tx, id: Str) -> Resident {
+  member = tx.members.get(id) else fail calls.invalid("That person no longer has an account.")
+  if member.disabled {
+    fail calls.invalid("That account is disabled, so they couldn't answer.")
+  }
+
+  Resident { id, name: account.name_of(db, id) }
+}
+
+// All that a clerk's decision to complete a file rests on.
+pub data Review { version: Int, sections: List<Section>, limits: Limits? }
+
+// allow(mass-assignment): What the clerk saw is only compared with what's saved.
+export mutation complete(_: Staff, edit db: State, edit tx: Tx, id: Text, seen: Seen<Review>) {
+  var file = access.file_to_change(db, tx, id, :clerk)
+  seen.check_unchanged(Review { version: file.version, sections: file.sections, limits: db.limits })
+  if db.limits is none { fail calls.invalid("Enter the village's limits first.") }
+  if not are_settled(file.sections, db.limits) {
+    fail calls.invalid("Every section that breaks a limit needs its neighbor's consent first.")
+  }
+
+  file.closing = Closing { outcome: :complete, at: tx.now, limits: db.limits }
+  db.save_file(edit tx, id, file, :closed(:complete))
+}

@@ -1,0 +1,65 @@
+// What a neighbor is asked, and how they answer.
+import calls { Seen }
+import server/backend { Tx, User }
+import ../share/file { FenceFile }
+import ../share/section { Answer, Comment, Section, Verdict }
+import ../share/zoning { Limits }
+import ./access
+import ./state { State }
+
+// `excerpt` is the file with only the sections that this neighbor is asked about.
+pub data ConsentRequest { key id: Text, excerpt: FenceFile, limits: Limits? }
+
+// The newest comes first.
+export query mine(user: User, db: State) -> List<ConsentRequest> {
+  db.files
+    .all_with_key(it => it.neighbor, user.id)
+    .reversed()
+    .keys()
+    .filter_map(id => request(db, user, id))
+}
+
+export query one(user: User, db: State, id: Text) -> ConsentRequest {
+  request(db, user, id) else fail calls.not_found(access.nothing_to_answer)
+}
+
+fn request(db: State, user: User, id: Str) -> ConsentRequest? {
+  excerpt = try access.excerpt(db, user.id, id)
+  ConsentRequest { id, limits: excerpt.limits(db.limits), excerpt }
+}
+
+// What a neighbor had in front of them. It has their earlier verdict, so that a delayed call can't
+// undo a later change of mind.
+pub data Question { section_id: Int, version: Int, earlier_verdict: Verdict? }
+
+const outdated =
+  "The plan has been revised since you saw it. Look at the new version, and answer again."
+
+export mutation answer(
+  edit db: State,
+  edit tx: Tx,
+  id: Text,
+  seen: Seen<Question>,
+  verdict: Verdict,
+  comment: Comment,
+) {
+  (found, at) = access.section_to_answer(db, tx, id, seen.value.section_id)
+  section = found.sections[at]
+  if seen.value.version != found.version { fail calls.invalid(outdated) }
+  seen.check_unchanged(Question { ..seen.value, earlier_verdict: section.answer?.verdict })
+  if verdict is :objection and comment.is_blank() {
+    fail calls.invalid("Say why you object, so that the plan can be improved.", field: "comment")
+  }
+
+  given = Answer {
+    verdict,
+    comment,
+    version: seen.value.version,
+    shape: section.proposal.shape,
+    at: tx.now,
+  }
+
+  var file = copy found
+  file.sections[at] = Section { proposal: section.proposal, beside: section.beside, answer: given }
+  db.save_file(edit tx, id, file, :answered(section.proposal.label, verdict, comment))
+}
