@@ -1,13 +1,18 @@
+import calls { Edit }
 import server/access_test { Customer }
-import server/scenarios { anonymous }
+import server/scenarios { TestClient, anonymous }
 import server/two_worlds
+import ../share/revision { Plan }
+import ../share/section { Proposal }
+import ../share/zoning { shape_of, village }
 import ./account { joined, signed_in }
+import ./applications
+import ./lane { Lane, anns_plan, application, asked }
 import ./main { play }
 import ./people { invited }
 
 // This fails if a user can see or change what's another's, or use what's only for staff. It finds
-// each export by itself, so keep it when you replace the example. If the app is meant to share
-// something, list that here.
+// each export by itself.
 test "each route keeps users apart" with scenarios {
   set_time_limit(5m)
   access_test.run(play, set_up_users, [
@@ -18,8 +23,7 @@ test "each route keeps users apart" with scenarios {
 }
 
 // The test above lets a `:shared` route send anything. This one plays a scene twice, changing only
-// a secret, and fails if any route then sends an outsider something different. Copy it for each
-// thing that your app hides, such as a private title or a bid.
+// a secret, and fails if any route then sends an outsider something different.
 test "only a clerk can tell what a member's email address is" with scenarios {
   set_time_limit(5m)
   two_worlds.run(play, worlds => {
@@ -31,6 +35,49 @@ test "only a clerk can tell what a member's email address is" with scenarios {
       () => admin.post_call(Server.people.invite("Ann", "amy@example.com", :resident)),
     )
   })
+}
+
+test "a neighbor can't tell whether or how another has answered" with scenarios {
+  set_time_limit(5m)
+  two_worlds.run(play, worlds => {
+    (lane, bo, cy) = asked()
+    objecting = lane.answering(2, :objection, comment: "It would block my light.")
+    _ = worlds.secretly(owner: cy, outsiders: [bo, anonymous()], () => cy.post_call(objecting))
+    _ = bo.post_call(objecting)
+    _ = bo.post_call(Server.applications.revise(lane.id, Edit.of(anns_plan(), anns_plan())))
+    bo.send(lane.answering(1, :consent))
+  })
+}
+
+test "a neighbor can't tell what's planned beside someone else" with scenarios {
+  set_time_limit(5m)
+  two_worlds.run(play, worlds => {
+    (lane, bo, _) = asked()
+    (tall, low) = (Edit.of(anns_plan(), with_shed(120)), Edit.of(anns_plan(), with_shed(60)))
+    _ = worlds.secretly_either(
+      owner: lane.ann,
+      outsiders: [bo, anonymous()],
+      () => lane.ann.post_call(Server.applications.revise(lane.id, tall)),
+      () => lane.ann.post_call(Server.applications.revise(lane.id, low)),
+    )
+    _ = bo.post_call(Server.applications.revise(lane.id, Edit.of(with_shed(120), anns_plan())))
+    bo.send(lane.answering(1, :consent))
+  })
+}
+
+fn with_shed(height: Int) -> Plan {
+  plan = anns_plan()
+  [plan[0], Proposal { ..plan[1], shape: shape_of(height, 12) }]
+}
+
+// Has `applicant` file and revise a plan, and `neighbor` answer for one of its sections.
+fn open_file(name: Str, applicant: TestClient, clerk: TestClient, neighbor: (TestClient, Text)) {
+  sent = applications.Application { ..application(anns_plan()), address: "1 {name} Lane" }
+  lane = Lane { clerk, ann: applicant, id: applicant.send(Server.applications.apply(sent)) }
+  lane.set_limits(village)
+  lane.revise(anns_plan(patio_height: 90))
+  clerk.send(lane.naming(1, neighbor.1))
+  neighbor.0.send(lane.answering(1, :consent))
 }
 
 // List what a lower role may use after `except`, so that a route that's added later is refused too.
@@ -46,8 +93,10 @@ fn set_up_users(name: Str) -> Customer {
   expect signed_out.post("/_calls/sign_out", "").status() == 204
   ((clerk, _), (leaver, leaver_id)) =
     (invited("clerk-{name}", :clerk), invited("left-{name}", :clerk))
+  neighbor = invited("next-to-{name}")
+  open_file(name, user, leaver, neighbor)
   Customer {
-    people: [user],
+    people: [user, neighbor.0],
     staff: [copy admin, copy clerk],  // They may see every user's data.
     staff_only: ["/_calls/people/*", "/_calls/limits/set", "/_calls/clerk/*"],
     refused: [(signed_out, "/_calls/account/my_name"), (clerk, only_for_admins)],

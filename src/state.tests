@@ -1,22 +1,132 @@
 // These tests break each rule in `State.rules` on purpose. The mutations never do, so nothing else
-// would notice if a rule were weakened or removed. The same works for a rule that you add.
+// would notice if a rule were weakened or removed.
+import ../share/file { Closing, Outcome }
+import ../share/section { Resident, Section, answered, next_to, patio }
+import ../share/zoning { village }
 
-// Returns whether the rules let `user_id` make this edit.
-fn is_allowed(user_id: Str, role: Int = 0, make_edit: fn(edit State)) -> Bool {
-  before = State {}
-  var after = copy before, tx = saved_state.fake_tx(user_id, Moment.epoch(), role)
-  make_edit(edit after)
+fn anns_file(section: Section, version: Int = 1) -> FenceFile {
+  FenceFile {
+    applicant: Resident { id: "ann", name: "Ann" },
+    address: "12 Mill Lane",
+    reason: "",
+    filed_at: Moment.epoch(),
+    version,
+    sections: [section],
+  }
+}
+
+fn unnamed() -> FenceFile { anns_file(Section { proposal: patio(96, 12) }) }
+
+fn owed_by(name: Str) -> FenceFile {
+  anns_file(Section { proposal: patio(96, 12), beside: next_to(name) })
+}
+
+fn consented() -> FenceFile { anns_file(answered(patio(96, 12), :consent)) }
+
+fn closed(file: FenceFile, outcome: Outcome) -> FenceFile {
+  FenceFile { ..file, closing: Closing { outcome, at: Moment.epoch(), limits: village } }
+}
+
+// Whether the rules let `user_id` make this edit to a State in which `file` has the id "1".
+fn is_allowed(
+  user_id: Str,
+  role: Role,
+  file: FenceFile?,
+  make_edit: fn(edit State, edit saved_state.Tx),
+) -> Bool {
+  var before = State { limits: village }
+  if file is some(saved) {
+    entry = Entry { at: Moment.epoch(), by: "Ann", version: 1, event: :filed([]) }
+    before.files.insert("1", Private("ann", saved))
+    before.history.insert(("1", "0"), Private("ann", entry))
+  }
+
+  var after = copy before, tx = saved_state.fake_tx(user_id, Moment.epoch(), role.rank())
+  make_edit(edit after, edit tx)
   saved_state.run_rules(before, after, edit tx)
-  tx.broken_rule is none  // It's an Error, whose text() is the rule's message, or else its name.
+  tx.broken_rule is none
+}
+
+fn may_save(user_id: Str, role: Role, from: FenceFile?, to: FenceFile) -> Bool {
+  is_allowed(user_id, role, from, (db, tx) => db.save_file(edit tx, "1", to, :filed([])))
 }
 
 test "only a clerk can set someone else's name" {
-  expect is_allowed("ann", current => current.names.put("ann", "Ann"))
-  expect not is_allowed("bo", current => current.names.put("ann", "Ann"))
-  expect is_allowed("bo", Role.clerk.rank(), current => current.names.put("ann", "Ann"))
+  expect is_allowed("ann", :resident, none, (db, _) => db.names.put("ann", "Ann"))
+  expect not is_allowed("bo", :resident, none, (db, _) => db.names.put("ann", "Ann"))
+  expect is_allowed("bo", :clerk, none, (db, _) => db.names.put("ann", "Ann"))
 }
 
 test "only a clerk sets the limits" (limits: Limits) {
-  expect is_allowed("bo", Role.clerk.rank(), current => { current.limits = limits })
-  expect not is_allowed("bo", current => { current.limits = limits })
+  expect is_allowed("bo", :clerk, none, (db, _) => { db.limits = limits })
+  expect is_allowed("bo", :resident, none, (db, _) => { db.limits = limits }) == (limits == village)
+}
+
+test "no file is deleted or reassigned, and a closed one never changes" {
+  expect not is_allowed("ann", :admin, unnamed(), (db, tx) => {
+    db.save_file(edit tx, "1", unnamed(), :filed([]))
+    db.files.remove("1")
+  })
+
+  taken = FenceFile { ..unnamed(), applicant: Resident { id: "bo", name: "Bo" } }
+  expect not may_save("bo", :admin, unnamed(), taken)
+  expect not may_save("ann", :admin, closed(consented(), each(:complete, :withdrawn)), consented())
+}
+
+test "only the applicant changes a plan, and that makes a new version" {
+  lower = Section { proposal: patio(90, 12) }
+  expect may_save("ann", :resident, unnamed(), anns_file(lower, version: 2))
+  expect not may_save("ann", :resident, unnamed(), anns_file(lower, version: each(0, 1)))
+  expect not may_save("cal", :clerk, unnamed(), anns_file(lower, version: 2))
+  expect not may_save("cal", :clerk, none, unnamed())
+}
+
+test "only a clerk names a neighbor, and never the applicant" {
+  expect may_save("cal", :clerk, unnamed(), owed_by("bo"))
+  expect not may_save("cal", :clerk, unnamed(), owed_by("ann"))
+  expect not may_save("bo", :resident, unnamed(), owed_by("bo"))
+  expect not may_save("ann", :clerk, unnamed(), owed_by("bo"))
+}
+
+test "only a section's neighbor answers for it" {
+  expect may_save("bo", :resident, owed_by("bo"), consented())
+  expect not may_save(each("ann", "cal"), :admin, owed_by("bo"), consented())
+
+  inherited = anns_file(Section { ..consented().sections[0], beside: next_to("cy") })
+  expect not may_save("cal", :clerk, consented(), inherited)
+}
+
+test "an answer to an outdated version isn't saved" {
+  (from, to) = (FenceFile { ..owed_by("bo"), version: 2 }, FenceFile { ..consented(), version: 2 })
+  expect not may_save("bo", :resident, from, to)
+}
+
+test "a consent can't be kept for a section that gets taller or closer" {
+  (height, setback, may_keep) = each((95, 13, true), (97, 13, false), (95, 11, false))
+  kept = Section { ..consented().sections[0], proposal: patio(height, setback) }
+  expect may_save("ann", :resident, consented(), anns_file(kept, version: 2)) == may_keep
+}
+
+test "only the applicant withdraws" {
+  expect may_save("ann", :resident, unnamed(), closed(unnamed(), :withdrawn))
+  expect not may_save("cal", :clerk, unnamed(), closed(unnamed(), :withdrawn))
+}
+
+test "only another clerk completes a file, and only with every consent" {
+  expect may_save("cal", :clerk, consented(), closed(consented(), :complete))
+  expect not may_save("bo", :resident, consented(), closed(consented(), :complete))
+  expect not may_save("ann", :clerk, consented(), closed(consented(), :complete))
+
+  unsettled = each(unnamed(), owed_by("bo"), anns_file(answered(patio(96, 12), :objection)))
+  expect not may_save("cal", :clerk, unsettled, closed(unsettled, :complete))
+}
+
+test "every change to a file is recorded, and history is never rewritten" {
+  expect not is_allowed(
+    "cal",
+    :clerk,
+    unnamed(),
+    (db, _) => db.files.put("1", Private("ann", owed_by("bo"))),
+  )
+  expect not is_allowed("cal", :admin, unnamed(), (db, _) => db.history.remove(("1", "0")))
 }
