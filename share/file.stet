@@ -1,6 +1,6 @@
 // The file on one application. Its applicant and the clerks may read all of it.
 import json { Json }
-import ./section { Beside, Comment, Proposal, Resident, Section, Verdict }
+import ./section { Beside, Comment, Proposal, Resident, Section, Verdict, are_settled }
 import ./zoning { Limits }
 
 pub type Address = Text
@@ -23,6 +23,42 @@ pub data FenceFile {
 // An open file follows the village's current limits, and a closed one keeps those of its day.
 pub fn FenceFile.limits(self, current: Limits?) -> Limits? {
   if @closing is some(closing) { closing.limits } else { current }
+}
+
+// Consents are counted by section, including those whose neighbor has yet to be named.
+pub data Tally { given: Int, needed: Int }
+
+pub fn FenceFile.tally(self, limits: Limits?) -> Tally {
+  standings = @sections.map(section => section.standing(limits))
+  Tally {
+    given: standings.count(standing => standing is :consented),
+    needed: standings.count(
+      standing => standing is :needs_neighbor | :owed | :consented | :objected
+    ),
+  }
+}
+
+pub table Stage   | label: Str {
+  ready           | "Ready to complete"
+  naming          | "Neighbors to name"
+  awaiting_limits | "Awaiting limits"
+  objected        | "Has an objection"
+  asking          | "Awaiting answers"
+  complete        | "Complete"
+  withdrawn       | "Withdrawn"
+}
+
+// If several things hold a file up, this gives the one that a clerk can act on.
+pub fn FenceFile.stage(self, limits: Limits?) -> Stage {
+  if @closing is some(closing) {
+    return if closing.outcome is :complete { :complete } else { :withdrawn }
+  }
+
+  if limits is none { return :awaiting_limits }
+  if are_settled(@sections, limits) { return :ready }
+  standings = @sections.map(section => section.standing(limits))
+  if standings.has(:needs_neighbor) { return :naming }
+  if standings.has(:objected) { :objected } else { :asking }
 }
 
 pub type FileEvent =

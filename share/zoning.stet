@@ -28,6 +28,11 @@ pub fn Limits.on(self, side: Side) -> Limit {
 
 pub data Shape { height: Length, setback: Length }
 
+pub fn Shape.words(self) -> Text {
+  if @setback.in_inches() == 0 { return "{@height.words()} tall, on the boundary" }
+  "{@height.words()} tall, {@setback.words()} from the boundary"
+}
+
 // Whether this is no taller than `other`, and no closer to the boundary.
 pub fn Shape.is_within(self, other: Shape) -> Bool {
   // The rules and the code both call this, so only this claim would notice a mistake in it.

@@ -1,0 +1,36 @@
+// The words and colors for where a file or a section stands.
+import ../../share/file { Stage }
+import ../../share/section { Standing }
+
+table describe(standing: Standing) -> Str {
+  :awaiting_limits => "Not checked yet"
+  :within_limits   => "Within the limits"
+  :needs_neighbor  => "Neighbor not named"
+  :no_neighbor     => "No neighbor to ask"
+  :owed            => "Answer owed"
+  :consented       => "Consented"
+  :objected        => "Objected"
+}
+
+pub table tone(standing: Standing) -> Literal {
+  :consented               => "success"
+  :objected                => "danger"
+  :owed or :needs_neighbor => "warning"
+  :awaiting_limits or :within_limits or :no_neighbor => "neutral"
+}
+
+table stage_tone(stage: Stage) -> Literal {
+  :ready                                 => "primary"
+  :complete                              => "success"
+  :objected                              => "danger"
+  :naming or :awaiting_limits or :asking => "warning"
+  :withdrawn                             => "neutral"
+}
+
+pub view StandingBadge(standing: Standing) {
+  <span class="badge {tone(standing)}">{describe(standing)}</span>
+}
+
+pub view StageBadge(stage: Stage) {
+  <span class="badge stage {stage_tone(stage)}">{stage.label}</span>
+}

@@ -1,0 +1,81 @@
+// A whole file, for its applicant and the clerks.
+import locale
+import widgets/tabs
+import ../../share/section { Section }
+import ../../src/files
+import ./badges { StageBadge }
+import ./history { History }
+import ./lot_map { LotMap }
+import ./progress { Progress }
+import ./section_card { AnswerNote, SectionCard }
+import ./shell { Shell }
+
+table Tab  | label: Str {
+  sections | "Sections"
+  history  | "History"
+}
+
+view FileScreen(id: Text, edit tab: Tab = :sections) at "/files/{id}" in Shell {
+  live shown = await Server.files.one(id)
+  live entries = await Server.files.history(id)
+  live file = @shown.file
+
+  <title>{@file.address}</title>
+  <header>
+    <hgroup>
+      <h1>{@file.address}</h1>
+      <p>
+        "{@file.applicant.name} · Version {@file.version} · Applied {locale.date_time(@file.filed_at)}"
+      </p>
+    </hgroup>
+    <StageBadge stage={@file.stage(@shown.limits)}/>
+  </header>
+  if not @file.reason.is_blank() { <blockquote>{@file.reason}</blockquote> }
+  <div class="with-aside">
+    <aside class="stack">
+      <div class="card stack">
+        <Progress file={@file} limits={@shown.limits}/>
+      </div>
+      <div class="card"><LotMap sections={@file.sections} limits={@shown.limits}/></div>
+    </aside>
+    <div class="stack">
+      <tabs.Tabs
+        id="file"
+        aria-label="Parts of the file"
+        items={Tab.all}
+        selected={@tab}
+        on.select={@tab = value}
+      >
+        view label(item) { {item.label} }
+      </tabs.Tabs>
+      <tabs.Panel id="file" class="stack">
+        if @tab is :history {
+          <History entries={@entries}/>
+        } else {
+          for i, section in @file.sections key section.proposal.id {
+            <SectionCard section={section} limits={@shown.limits} number={i + 1}>
+              <NeighborNote section={section}/>
+            </SectionCard>
+          }
+        }
+      </tabs.Panel>
+    </div>
+  </div>
+}
+
+view NeighborNote(section: Section) {
+  match (section.beside, section.answer) {
+    (:unnamed, _) => <p class="muted">"The clerk hasn't named a neighbor here."</p>
+    (:nobody, _) => <p class="muted">
+      "The clerk has recorded that nobody lives beside this section."
+    </p>
+    (:neighbor(resident), none) => <p>
+      <strong>{resident.name}</strong>" lives beside this section."
+    </p>
+    (:neighbor(resident), some(answer)) => <AnswerNote
+      who={resident.name}
+      answer={answer}
+      shape={section.proposal.shape}
+    />
+  }
+}

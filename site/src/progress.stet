@@ -1,0 +1,53 @@
+// Where a file stands, and whom it's waiting for.
+import avatar { Avatar }
+import locale
+import ../../share/file { FenceFile, Stage }
+import ../../share/section { Resident, neighbors_with }
+import ../../share/zoning { Limits }
+
+table next_step(stage: Stage) -> Str {
+  :awaiting_limits => "The clerk has yet to enter the village's limits."
+  :naming          => "The clerk has yet to name a neighbor for each section that breaks a limit."
+  :asking          => "The file can be completed once these neighbors consent."
+  :objected        => "An objection holds the file until that section is revised, or the neighbor changes their answer."
+  :ready           => "Nothing more is needed from the neighbors. The clerk can mark the file complete."
+  :complete        => "The clerk has marked this file complete."
+  :withdrawn       => "The applicant has withdrawn this application."
+}
+
+pub view Progress(file: FenceFile, limits: Limits?) {
+  live tally = file.tally(limits)
+
+  <h2>"Where it stands"</h2>
+  if @tally.needed > 0 {
+    <div>
+      <p class="tally">
+        "{@tally.given} of {@tally.needed.with_noun("consent", "consents")} given"
+      </p>
+      <progress
+        aria-label="Consents given"
+        style.width="100%"
+        value={@tally.given}
+        max={@tally.needed}
+      ></progress>
+    </div>
+  }
+  <p class="muted">{next_step(file.stage(limits))}</p>
+  if file.closing is some(closing) {
+    <p>"Closed {locale.date_time(closing.at)}"</p>
+  } else {
+    <Neighbors title="Answers still owed" residents={neighbors_with(:owed, file.sections, limits)}/>
+    <Neighbors title="Objecting" residents={neighbors_with(:objected, file.sections, limits)}/>
+  }
+}
+
+// This draws nothing if there aren't any.
+pub view Neighbors(title: Str, residents: [Resident]) {
+  if residents.is_empty() { return }
+  <h3>{title}</h3>
+  <ul class="list" aria-label={title}>
+    for resident in residents {
+      <li><Avatar name={resident.name}/><p>{resident.name}</p></li>
+    }
+  </ul>
+}
