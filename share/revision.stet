@@ -1,5 +1,6 @@
 // What a revision does to the neighbors' answers. The page's preview and the server both use this.
-import ./section { Proposal, Section }
+import ./section { Proposal, Resident, Section, neighbors_of }
+import ./zoning { Limits }
 
 pub const max_sections = 20
 
@@ -57,4 +58,40 @@ pub fn revise(sections: [Section], plan: [Proposal]) -> List<Section> {
 pub fn is_as_shown(section: Section) -> Bool {
   answer = section.answer else return true
   section.proposal.shape.is_within(answer.shape)
+}
+
+// What filing a revision would mean for one of its sections.
+pub type Effect =
+  | unchecked
+  | nobody_to_ask
+  | needs_neighbor
+  | asked_again
+  | newly_asked
+  | still_owed
+  | consent_survives
+  | objection_stands
+
+pub fn effect_of(sections: [Section], proposal: Proposal, limits: Limits?) -> Effect {
+  earlier = predecessor(sections, proposal)
+  match carry_over(sections, proposal).standing(limits) {
+    :awaiting_limits => :unchecked
+    :within_limits | :no_neighbor => :nobody_to_ask
+    :needs_neighbor => :needs_neighbor
+    :owed if earlier?.answer is not none => :asked_again
+    :owed if earlier?.standing(limits) == :owed => :still_owed
+    :owed => :newly_asked
+    :consented => :consent_survives
+    :objected => :objection_stands
+  }
+}
+
+// The neighbors beside the sections on which `plan` would have this effect, each listed once.
+pub fn affected(
+  effect: Effect,
+  sections: [Section],
+  plan: [Proposal],
+  limits: Limits?,
+) -> List<Resident> {
+  matching = plan.filter(proposal => effect_of(sections, proposal, limits) == effect)
+  neighbors_of(revise(sections, matching))
 }

@@ -67,15 +67,17 @@ pub fn are_settled(sections: [Section], limits: Limits?) -> Bool {
   sections.all(section => section.standing(limits) is :within_limits | :no_neighbor | :consented)
 }
 
-// The neighbors whose sections have this standing, each listed once.
-pub fn neighbors_with(standing: Standing, sections: [Section], limits: Limits?) -> List<Resident> {
+// The neighbors beside these sections, each listed once.
+pub fn neighbors_of(sections: [Section]) -> List<Resident> {
   var found = List<Resident>()
   for section in sections {
     neighbor = section.neighbor() else continue
-    if section.standing(limits) == standing and not found.any(other => other.id == neighbor.id) {
-      found.push(neighbor)
-    }
+    if not found.any(other => other.id == neighbor.id) { found.push(neighbor) }
   }
 
   found
+}
+
+pub fn neighbors_with(standing: Standing, sections: [Section], limits: Limits?) -> List<Resident> {
+  neighbors_of(sections.filter(section => section.standing(limits) == standing))
 }

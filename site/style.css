@@ -14,12 +14,14 @@ h2 { font-size: 1.3rem }
 blockquote { margin-inline: 0; padding-inline-start: .875rem; border-inline-start: 3px solid var(--border); white-space: pre-line }
 .brand { font-family: var(--font-heading) }
 .full-width { max-width: none }
+.long-form { max-width: 48rem }
 
 /* A screen's main column, with a narrower one that goes above it on a phone. */
 .with-aside { display: grid; gap: 1.5rem; grid-template-columns: minmax(0, 1fr); align-items: start }
 @media (min-width: 60rem) {
   .with-aside { grid-template-columns: minmax(0, 1fr) 20rem }
   .with-aside > aside { grid-area: 1 / 2 }
+  .with-aside > .pinned { position: sticky; top: 5rem }
 }
 
 .beside-drawing { display: grid; gap: 1rem 1.5rem; grid-template-columns: repeat(auto-fit, minmax(min(15rem, 100%), 1fr)); align-items: start }

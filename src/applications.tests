@@ -1,9 +1,11 @@
-import server/scenarios { anonymous, kill, start }
+import test_tabs { BrowserTab, css }
+import server/scenarios { anonymous, kill, start, wait }
 import ../share/section { Proposal, patio }
 import ./account { joined }
 import ./files
-import ./lane { anns_plan, application, filed }
+import ./lane { anns_plan, application, asked, filed }
 import ./main { play }
+import ./people { invited }
 
 with scenarios
 
@@ -63,5 +65,99 @@ test "only the applicant revises or withdraws, and a withdrawal is final" {
 
     lane.ann.send(withdrawing)
     expect lane.ann.send(revising) fails e and e.message == "This application has been withdrawn."
+  })
+}
+
+// ## Through the page
+
+fn describe_section(
+  tab: BrowserTab,
+  number: Int,
+  label: Str,
+  side: Str,
+  height: Int,
+  setback: Int,
+) {
+  tab.type("Section {number}: Name", label)
+  tab.type("Section {number}: Side of the lot", side)
+  tab.type("Section {number}: Height, feet", "{height}")
+  tab.type("Section {number}: Distance from the boundary, feet", "{setback}")
+}
+
+fn listed(tab: BrowserTab, title: Str) -> List<Text> { tab.texts(css("[aria-label='{title}'] p")) }
+
+test "a homeowner describes a fence, and it's filed once though the reply is lost" with test_tabs {
+  play(() => {
+    (_, di) = (filed(), joined("di"))
+    tab = di.open_tab("/apply")
+    tab.type("Address of the property", "3 Elm Row")
+    describe_section(tab, 1, "Hedge", "front", 5, 3)
+    tab.click("Add a section")
+    describe_section(tab, 2, "Dog run", "right", 5, 3)
+    expect tab.texts(css("form .alert"))
+      == ["This needs the consent of the neighbor beside it.", "This is within the limits."]
+
+    tab.set_network(:lost_reply(1))
+    tab.click("File the application")
+    wait(45s)
+    expect tab.texts(css("h1")) == ["3 Elm Row"]
+    expect tab.texts(css(".breach")) == ["1 ft taller than the 4 ft limit"]
+  })
+}
+
+test "trying a revision shows who would be asked, and filing it does just that" with test_tabs {
+  play(() => {
+    (lane, bo, cy) = asked()
+    lane.clerk.send(lane.naming(3, invited("di").1))
+    bo.send(lane.answering(1, :consent))
+    cy.send(lane.answering(2, :consent))
+    tab = lane.ann.open_tab("/files/{lane.id}")
+    tab.click("Try a revision")
+    tab.type("Section 1: Height, feet", "7")
+    expect tab.is_visible("Nobody would need asking again.")
+    expect listed(tab, "Consent would survive") == ["bo", "cy"]
+
+    tab.type("Section 2: Distance from the boundary, inches", "2")
+    tab.type("Section 3: Height, feet", "5")
+    tab.press_in("Section 3: Height, feet", "enter")
+    expect listed(tab, "Consent would survive") == ["bo"]
+    expect listed(tab, "Would need asking again") == ["cy"]
+    expect listed(tab, "Would be newly asked") == ["di"]
+    expect lane.file().version == 1
+
+    tab.click("File as version 2")
+    expect listed(tab, "Answers still owed") == ["cy", "di"]
+  })
+}
+
+test "the preview covers objections, unanswered sections and renamed ones" with test_tabs {
+  play(() => {
+    (lane, bo, _) = asked()
+    bo.send(lane.answering(1, :objection))
+    tab = lane.ann.open_tab("/files/{lane.id}/revise")
+    expect tab.texts(css(".effect")) == [
+      "bo's objection stands unless this section changes.",
+      "cy would still owe an answer.",
+      "This would need no consent.",
+    ]
+
+    tab.type("Section 1: Height, feet", "7")
+    tab.type("Section 2: Name", "Barn")
+    tab.press_in("Remove section 3", "enter")
+    expect tab.texts(css(".effect"))
+      == ["bo would need asking again.", "The clerk would have to name a neighbor to ask."]
+    expect tab.is_visible("1 section would need a neighbor named and asked.")
+    tab.click("Discard")
+    expect lane.standings() == [:objected, :owed, :within_limits]
+  })
+}
+
+test "an applicant withdraws, and is offered nothing more" with test_tabs {
+  play(() => {
+    lane = filed()
+    tab = lane.ann.open_tab("/files/{lane.id}")
+    tab.click("Withdraw the application")
+    tab.click("Withdraw")
+    expect tab.texts(css(".stage")) == ["Withdrawn"] and not tab.is_visible("Try a revision")
   })
 }

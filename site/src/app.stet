@@ -4,11 +4,13 @@ import calls { CallError }
 import site
 import ./layout { Layout }
 import ./account_screen
+import ./apply_screen
 import ./file_screen
 import ./home_screen
 import ./limits_screen
 import ./people_screen
 import ./reset_screens
+import ./revise_screen
 import ./welcome { Welcome }
 
 // The page's settings, which an ordinary app leaves as they are.

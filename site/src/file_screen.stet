@@ -1,7 +1,10 @@
 // A whole file, for its applicant and the clerks.
+import calls
 import locale
+import widgets/dialog
 import widgets/tabs
 import ../../share/section { Section }
+import ../../src/applications
 import ../../src/files
 import ./badges { StageBadge }
 import ./history { History }
@@ -35,6 +38,9 @@ view FileScreen(id: Text, edit tab: Tab = :sections) at "/files/{id}" in Shell {
     <aside class="stack">
       <div class="card stack">
         <Progress file={@file} limits={@shown.limits}/>
+        if @file.closing is none and @shown.party is :applicant {
+          <ApplicantActions id={id} version={@file.version}/>
+        }
       </div>
       <div class="card"><LotMap sections={@file.sections} limits={@shown.limits}/></div>
     </aside>
@@ -78,4 +84,26 @@ view NeighborNote(section: Section) {
       shape={section.proposal.shape}
     />
   }
+}
+
+view ApplicantActions(id: Text, version: Int) {
+  live decision = calls.deciding_on(version)
+
+  <a class="button primary" href="/files/{id}/revise">"Try a revision"</a>
+  <button
+    class="ghost"
+    on.click={
+      detail = "The file will be closed for good, and its consents won't count toward a new one."
+      if await dialog.confirm(
+        "Withdraw this application?",
+        detail: detail,
+        accept: "Withdraw",
+        is_destructive: true,
+      ) {
+        await Server.applications.withdraw(id, @decision.seen)
+      }
+    }
+  >
+    "Withdraw the application"
+  </button>
 }

@@ -1,0 +1,118 @@
+// Where an applicant tries a revision, and sees who would need asking again before they file it.
+import editing { Draft }
+import router
+import ../../share/revision { Effect, affected, effect_of, plan_of, predecessor }
+import ../../share/section { Proposal, Section }
+import ../../share/zoning { Limits }
+import ../../src/applications
+import ../../src/files { FileView }
+import ./plan_fields { PlanFields }
+import ./progress { Neighbors }
+import ./shell { Shell }
+
+view ReviseScreen(id: Text) at "/files/{id}/revise" in Shell {
+  live shown = await Server.files.one(id)
+
+  <title>"Try a revision"</title>
+  <hgroup>
+    <h1>"Try a revision"</h1>
+    <p>"{@shown.file.address} · Nobody else sees this until you file it."</p>
+  </hgroup>
+  if @shown.party is :applicant and @shown.file.closing is none {
+    <RevisionForm shown={@shown}/>
+  } else {
+    <p>"Only its applicant can revise a file, and only while it's open."</p>
+    <a href="/files/{id}">"Back to the file"</a>
+  }
+}
+
+view RevisionForm(shown: FileView) {
+  live filed = shown.file.sections
+  var draft = Draft.of(plan_of(shown.file.sections))
+
+  <form
+    class="with-aside full-width"
+    edits={edit @draft}
+    key={shown.id}
+    on.submit={
+      await Server.applications.revise(shown.id, form)
+      router.push("/files/{shown.id}")
+    }
+  >
+    <div class="stack">
+      <PlanFields plan={edit @draft} limits={shown.limits} filed={@filed}>
+        view note(proposal) {
+          <EffectNote filed={@filed} proposal={proposal} limits={shown.limits}/>
+        }
+      </PlanFields>
+    </div>
+    <aside class="card stack pinned">
+      <h2>"If you file this"</h2>
+      if @draft.value() is some(plan) {
+        <Forecast filed={@filed} plan={plan} limits={shown.limits}/>
+      } else {
+        <p class="muted">"Fill in every section to see who would be asked."</p>
+      }
+      <button class="primary">"File as version {shown.file.version + 1}"</button>
+      <button type="button" class="ghost" on.click={router.push("/files/{shown.id}")}>
+        "Discard"
+      </button>
+    </aside>
+  </form>
+}
+
+view Forecast(filed: [Section], plan: [Proposal], limits: Limits?) {
+  live asked_again = affected(:asked_again, filed, plan, limits)
+  live unnamed = plan.count(proposal => effect_of(filed, proposal, limits) is :needs_neighbor)
+
+  if @asked_again.is_empty() and @unnamed == 0 { <p>"Nobody would need asking again."</p> }
+  <Neighbors title="Would need asking again" residents={@asked_again}/>
+  <Neighbors title="Would be newly asked" residents={affected(:newly_asked, filed, plan, limits)}/>
+  <Neighbors
+    title="Would still owe an answer"
+    residents={affected(:still_owed, filed, plan, limits)}
+  />
+  <Neighbors
+    title="Objection would stand"
+    residents={affected(:objection_stands, filed, plan, limits)}
+  />
+  <Neighbors
+    title="Consent would survive"
+    residents={affected(:consent_survives, filed, plan, limits)}
+  />
+  if @unnamed > 0 {
+    <p>"{@unnamed.with_noun("section", "sections")} would need a neighbor named and asked."</p>
+  }
+}
+
+view EffectNote(filed: [Section], proposal: Proposal, limits: Limits?) {
+  live earlier = predecessor(filed, proposal)
+  live effect = effect_of(filed, proposal, limits)
+
+  <p
+    class="alert effect"
+    class.success={@effect is :consent_survives | :nobody_to_ask}
+    class.warning={@effect is :asked_again | :newly_asked | :needs_neighbor}
+    class.danger={@effect is :objection_stands}
+  >
+    {describe(@effect, @earlier?.neighbor()?.name else "")}
+  </p>
+  if @earlier is none and filed.any(section => section.proposal.id == proposal.id) {
+    <small class="muted">
+      "A section that's renamed or moved counts as new, and loses its neighbor and their answer."
+    </small>
+  }
+}
+
+fn describe(effect: Effect, neighbor: Str) -> Text {
+  match effect {
+    :unchecked => "This will be checked once the clerk enters the limits."
+    :nobody_to_ask => "This would need no consent."
+    :needs_neighbor => "The clerk would have to name a neighbor to ask."
+    :asked_again => "{neighbor} would need asking again."
+    :newly_asked => "{neighbor} would now need asking."
+    :still_owed => "{neighbor} would still owe an answer."
+    :consent_survives => "{neighbor}'s consent would survive."
+    :objection_stands => "{neighbor}'s objection stands unless this section changes."
+  }
+}
