@@ -36,7 +36,9 @@ fn revise_section(earlier: Section, proposal: Proposal) -> Section {
     else => proposal.shape == earlier.proposal.shape
   }
 
-  Section { proposal, beside: earlier.beside, answer: if survives { earlier.answer } else { none } }
+  if survives { return Section { ..earlier, proposal } }
+  lapsed = if earlier.answer is none { earlier.lapsed } else { earlier.answer }
+  Section { proposal, beside: earlier.beside, lapsed }
 }
 
 // The section that `proposal` would become, if it were filed in a revision of `sections`.

@@ -19,7 +19,14 @@ pub type Verdict = consent | objection
 // `version` and `shape` are those that the neighbor was shown.
 pub data Answer { verdict: Verdict, comment: Comment, version: Int, shape: Shape, at: Moment }
 
-pub data Section { proposal: Proposal, beside: Beside = :unnamed, answer: Answer? = none }
+pub data Section {
+  proposal: Proposal,
+  beside: Beside = :unnamed,
+  answer: Answer? = none,
+
+  // An answer that a revision ended. It counts for nothing, and only shows why they're asked again.
+  lapsed: Answer? = none,
+}
 
 pub fn Section.neighbor(self) -> Resident? {
   if @beside is :neighbor(resident) { resident } else { none }

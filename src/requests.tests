@@ -1,5 +1,6 @@
 import tasks
-import server/scenarios
+import test_tabs { css }
+import server/scenarios { becomes_true, wait }
 import ./files
 import ./lane { anns_plan, asked }
 import ./main { play }
@@ -81,5 +82,80 @@ test "an answer is saved once, even if the server crashes or its disk fails" {
     history = lane.ann.send(Server.files.history(lane.id))
     expect history.count(entry => entry.event is :answered(_, _, _)) == 1
     expect lane.standings()[0] == :consented
+  })
+}
+
+// ## Through the page
+
+test "a neighbor objects with a reason, changes their mind, and then it's final" with test_tabs {
+  play(() => {
+    (lane, bo, cy) = asked()
+    tab = bo.open_tab("/requests/{lane.id}")
+    expect tab.texts(css("article h2")) == ["Patio"] and tab.texts(css("dd")) == ["8 ft", "2 ft"]
+    tab.click("Send your answer on Patio")
+    expect lane.standings()[0] == :owed
+
+    tab.click("I object to Patio")
+    tab.click("Send your answer on Patio")
+    expect tab.is_visible("Say why you object, so that the plan can be improved.")
+    tab.type("Comment on Patio", "It would shade my roses.")
+    tab.click("Send your answer on Patio")
+    expect tab.is_visible("You objected to version 1.")
+
+    tab.click("Change your answer on Patio")
+    tab.click("I consent to Patio")
+    tab.set_network(:lost_reply(1))
+    tab.click("Send your answer on Patio")
+    wait(45s)
+    expect tab.is_visible("You consented to version 1.")
+
+    cy.send(lane.answering(2, :consent))
+    lane.complete()
+    expect becomes_true(15s, () => tab.count(css("main button")) == 0)
+  })
+}
+
+test "if the plan changes while a neighbor is answering, they're stopped and told" with test_tabs {
+  play(() => {
+    (lane, bo, _) = asked()
+    tab = bo.open_tab("/requests/{lane.id}")
+    tab.click("I consent to Patio")
+    lane.revise(anns_plan(patio_height: 120))
+    expect becomes_true(15s, () => tab.texts(css("dd")) == ["10 ft", "2 ft"])
+    tab.click("Send your answer on Patio")
+    expect tab.has_text(css("body"), "has changed since") and lane.standings()[0] == :owed
+    tab.click("Send your answer on Patio")
+    expect tab.is_visible("You consented to version 2.")
+  })
+}
+
+test "an answer that a revision overtakes on the way is refused" with test_tabs {
+  play(() => {
+    (lane, bo, _) = asked()
+    tab = bo.open_tab("/requests/{lane.id}")
+    tab.click("I consent to Patio")
+    tab.set_network(:late_request(2s))
+    tab.click("Send your answer on Patio")
+    lane.revise(anns_plan(patio_height: 120))
+    expect becomes_true(15s, () => tab.is_visible(outdated))
+    expect lane.standings()[0] == :owed
+  })
+}
+
+test "a neighbor who is asked again sees what they had agreed to" with test_tabs {
+  play(() => {
+    (lane, bo, cy) = asked()
+    bo.send(lane.answering(1, :consent))
+    lane.revise(anns_plan(patio_height: 120))
+    lane.revise(anns_plan(patio_height: 108))
+    tab = bo.open_tab("/requests/{lane.id}")
+    expect tab.has_text(
+      css(".lapse"),
+      "You consented when it was 8 ft tall, 2 ft from the boundary.",
+    )
+    expect tab.attribute(css(".earlier"), "height") == "96"
+
+    lane.clerk.send(lane.naming(1, lane.id_of("cy")))
+    expect cy.send(Server.requests.one(lane.id)).excerpt.sections.all(it => it.lapsed is none)
   })
 }

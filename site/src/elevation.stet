@@ -28,8 +28,8 @@ pub view Elevation(shape: Shape, limit: Limit?, earlier: Shape? = none) {
     <text x={boundary_x - 8.0} y="167" text-anchor="end">"Next door"</text>
     <text x={boundary_x + 8.0} y="167">"Applicant's lot"</text>
     <Person scale={@scale}/>
-    if earlier is some(was) and was != shape { <Post class="earlier" shape={was} scale={@scale}/> }
     <Post class="fence" shape={shape} scale={@scale}/>
+    if earlier is some(was) and was != shape { <Post class="earlier" shape={was} scale={@scale}/> }
     <text
       class="height"
       x={boundary_x + scaled(shape.setback, @scale) + 13.0}

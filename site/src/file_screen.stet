@@ -10,7 +10,7 @@ import ./badges { StageBadge }
 import ./history { History }
 import ./lot_map { LotMap }
 import ./progress { Progress }
-import ./section_card { AnswerNote, SectionCard }
+import ./section_card { AnswerNote, LapseNote, SectionCard }
 import ./shell { Shell }
 
 table Tab  | label: Str {
@@ -83,6 +83,9 @@ view NeighborNote(section: Section) {
       answer={answer}
       shape={section.proposal.shape}
     />
+  }
+  if section.neighbor() is some(resident) and section.lapsed is some(lapsed) {
+    <LapseNote who={resident.name} lapsed={lapsed}/>
   }
 }
 

@@ -24,7 +24,7 @@ pub view SectionCard(section: Section, limits: Limits?, number: Int? = none, chi
         </dl>
         if @limit is some(limit) { <Breaches shape={@proposal.shape} limit={limit}/> }
       </div>
-      <Elevation shape={@proposal.shape} limit={@limit}/>
+      <Elevation shape={@proposal.shape} limit={@limit} earlier={section.lapsed?.shape}/>
     </div>
     <div class="response stack">children()</div>
   </article>
@@ -45,14 +45,22 @@ pub view Breaches(shape: Shape, limit: Limit) {
 
 // `shape` is the section's now, which a revision may have made lower or farther back.
 pub view AnswerNote(who: Str, answer: Answer, shape: Shape) {
-  verb = if answer.verdict is :consent { "consented" } else { "objected" }
-
   <p class="answer">
     <strong>{who}</strong>
-    " {verb} to version {answer.version}."
+    " {verb(answer)} to version {answer.version}."
     if answer.shape != shape {
       " It was {answer.shape.words()} then, and the consent carries over."
     }
   </p>
   if not answer.comment.is_blank() { <blockquote>{answer.comment}</blockquote> }
+}
+
+pub view LapseNote(who: Str, lapsed: Answer) {
+  <p class="muted lapse">
+    "{who} {verb(lapsed)} when it was {lapsed.shape.words()}. It has since been revised, so that no longer counts."
+  </p>
+}
+
+fn verb(answer: Answer) -> Literal {
+  if answer.verdict is :consent { "consented" } else { "objected" }
 }

@@ -1,0 +1,100 @@
+// Where a neighbor sees the sections beside them that break a limit, and answers for each.
+import calls
+import ../../share/section { Section }
+import ../../src/requests { Question }
+import ./section_card { AnswerNote, LapseNote, SectionCard }
+import ./shell { Shell }
+
+view RequestScreen(id: Text) at "/requests/{id}" in Shell {
+  live request = await Server.requests.one(id)
+  live file = @request.excerpt
+
+  <title>"A fence at {@file.address}"</title>
+  <hgroup>
+    <h1>"A fence at {@file.address}"</h1>
+    <p>"Proposed by {@file.applicant.name} · Version {@file.version}"</p>
+  </hgroup>
+  <div class="stack long-form">
+    if not @file.reason.is_blank() { <blockquote>{@file.reason}</blockquote> }
+    <p class="alert">
+      match @file.closing?.outcome {
+        none => "Each section below is beside you and breaks a village limit. If you consent and it's later made taller or closer, you'll be asked again."
+        some(:complete) => "The clerk has marked this file complete, so your answers are final."
+        some(:withdrawn) => "This application has been withdrawn."
+      }
+    </p>
+    for section in @file.sections key section.proposal.id {
+      <SectionCard section={section} limits={@request.limits}>
+        if section.answer is some(answer) {
+          <AnswerNote who="You" answer={answer} shape={section.proposal.shape}/>
+        }
+        if section.lapsed is some(lapsed) { <LapseNote who="You" lapsed={lapsed}/> }
+        if @file.closing is none {
+          <Answering id={id} version={@file.version} section={section}/>
+        }
+      </SectionCard>
+    }
+  </div>
+}
+
+view Answering(id: Text, version: Int, section: Section) {
+  live label = section.proposal.label
+  live decision = calls.deciding_on(Question {
+    section_id: section.proposal.id,
+    version,
+    earlier_verdict: section.answer?.verdict,
+  })
+
+  var is_changing = false
+
+  if section.answer is not none and not @is_changing {
+    <div>
+      <button aria-label="Change your answer on {@label}" on.click={@is_changing = true}>
+        "Change your answer"
+      </button>
+    </div>
+  } else {
+    <form
+      class="full-width"
+      on.submit={
+        await Server.requests.answer(id, @decision.seen, form)
+        @is_changing = false
+      }
+    >
+      <fieldset class="verdicts">
+        <legend>"Your answer"</legend>
+        <label>
+          <input
+            type="radio"
+            name="verdict"
+            value="consent"
+            aria-label="I consent to {@label}"
+            required
+          />
+          "I consent"
+        </label>
+        <label>
+          <input type="radio" name="verdict" value="objection" aria-label="I object to {@label}"/>
+          "I object"
+        </label>
+      </fieldset>
+      <div>
+        <label>
+          "Comment"
+          <textarea name="comment" aria-label="Comment on {@label}"></textarea>
+          <small>
+            "An objection needs a reason. Only the applicant and the clerks can read it."
+          </small>
+        </label>
+      </div>
+      <footer>
+        <button class="primary" aria-label="Send your answer on {@label}">
+          "Send your answer"
+        </button>
+        if section.answer is not none {
+          <button type="button" on.click={@is_changing = false}>"Cancel"</button>
+        }
+      </footer>
+    </form>
+  }
+}
