@@ -1,9 +1,11 @@
 import tasks
-import server/scenarios
+import test_tabs { css }
+import server/scenarios { becomes_true }
 import ../share/length { Length }
 import ../share/zoning { Limit, village }
 import ./account { joined, signed_in }
 import ./applications
+import ./files
 import ./lane { Lane, anns_plan, application, asked, filed }
 import ./main { play }
 import ./people { invited }
@@ -105,5 +107,60 @@ test "if a neighbor objects as the clerk completes the file, exactly one of them
     replies = simulate(only: [], () => tasks.map_index(2, i => racers[i].0.post_call(racers[i].1)))
     expect replies.count(reply => reply.status() == 200) == 1
     expect (lane.file().closing is none) == (lane.standings()[0] == :objected)
+  })
+}
+
+// ## Through the page
+
+test "a clerk names the neighbors, waits for consent, and completes the file" with test_tabs {
+  play(() => {
+    (lane, bo) = (filed(), joined("bo"))
+    tab = lane.clerk.open_tab("/docket")
+    tab.click("12 Mill Lane")
+    tab.click("Name the neighbor beside Patio")
+
+    // A blank field mustn't be taken to mean that nobody lives there.
+    for blank in ["", " "] {
+      tab.type("Neighbor", blank)
+      tab.press("tab")
+      tab.click("Name them")
+      expect lane.standings()[0] == :needs_neighbor
+    }
+
+    tab.type("Neighbor", "example")
+    expect tab.texts(css("[role=option]")) == ["Admin (admin@example.com)", "bo (bo@example.com)"]
+    tab.click("bo (bo@example.com)")
+    tab.click("Name them")
+    tab.click("Name the neighbor beside Shed")
+    tab.click("Nobody lives there")
+    expect tab.texts(css("article .badge"))
+      == ["Answer owed", "No neighbor to ask", "Within the limits"]
+    expect tab.is_disabled("Mark the file complete") and not tab.is_visible("Try a revision")
+
+    bo.send(lane.answering(1, :consent))
+    expect becomes_true(15s, () => tab.is_enabled("Mark the file complete"))
+    tab.reload()
+    tab.click("Mark the file complete")
+    tab.click("Mark complete")
+    expect tab.texts(css(".stage")) == ["Complete"] and tab.count(css("article button")) == 0
+  })
+}
+
+test "the docket counts the files at each stage, and lists the clerk's work first" with test_tabs {
+  play(() => {
+    tab = signed_in("admin").open_tab("/docket")
+    expect tab.is_visible("Nobody has applied yet.")
+    (lane, bo, cy) = asked()
+    bo.send(lane.answering(1, :consent))
+    _ = bo.send(Server.applications.apply(application(anns_plan())))
+    for _ in 0..2 {
+      _ = cy.send(Server.applications.apply(application([anns_plan()[2]])))
+    }
+
+    tab.reload()
+    expect tab.texts(css(".stats dd")) == ["2", "1", "0", "1"]
+    expect tab.texts(css("td:nth-child(2)")) == ["cy", "cy", "bo", "ann"]
+    expect tab.texts(css("td:nth-child(4)")) == ["—", "—", "0 of 2", "1 of 2"]
+    expect bo.send(Server.files.docket()) fails e and e.kind is :forbidden
   })
 }

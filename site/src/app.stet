@@ -5,6 +5,7 @@ import site
 import ./layout { Layout }
 import ./account_screen
 import ./apply_screen
+import ./docket_screen
 import ./file_screen
 import ./home_screen
 import ./limits_screen

@@ -7,6 +7,7 @@ import ../../share/section { Section }
 import ../../src/applications
 import ../../src/files
 import ./badges { StageBadge }
+import ./clerk_actions { CompleteButton, NamingButton }
 import ./history { History }
 import ./lot_map { LotMap }
 import ./progress { Progress }
@@ -22,6 +23,7 @@ view FileScreen(id: Text, edit tab: Tab = :sections) at "/files/{id}" in Shell {
   live shown = await Server.files.one(id)
   live entries = await Server.files.history(id)
   live file = @shown.file
+  live acting_as = if @file.closing is none { some(@shown.party) } else { none }
 
   <title>{@file.address}</title>
   <header>
@@ -38,7 +40,8 @@ view FileScreen(id: Text, edit tab: Tab = :sections) at "/files/{id}" in Shell {
     <aside class="stack">
       <div class="card stack">
         <Progress file={@file} limits={@shown.limits}/>
-        if @file.closing is none and @shown.party is :applicant {
+        if @acting_as == :clerk { <CompleteButton shown={@shown}/> }
+        if @acting_as == :applicant {
           <ApplicantActions id={id} version={@file.version}/>
         }
       </div>
@@ -61,6 +64,7 @@ view FileScreen(id: Text, edit tab: Tab = :sections) at "/files/{id}" in Shell {
           for i, section in @file.sections key section.proposal.id {
             <SectionCard section={section} limits={@shown.limits} number={i + 1}>
               <NeighborNote section={section}/>
+              if @acting_as == :clerk { <NamingButton shown={@shown} section={section}/> }
             </SectionCard>
           }
         }

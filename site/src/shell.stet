@@ -20,6 +20,11 @@ pub view Shell(children: view()) in Layout {
       <a class="brand" href="/"><Icon name={icons.fence}/>"Consent Along the Fence"</a>
       <nav>
         <a href="/" aria-current={current("")}><Icon name={icons.house}/>"Home"</a>
+        if @is_clerk {
+          <a href="/docket" aria-current={current("docket")}>
+            <Icon name={icons.folders}/>"Docket"
+          </a>
+        }
         <a href="/limits" aria-current={current("limits")}><Icon name={icons.ruler}/>"Limits"</a>
         if @is_clerk {
           <a href="/people" aria-current={current("people")}><Icon name={icons.users}/>"People"</a>
