@@ -28,6 +28,10 @@ pub fn FenceFile.limits(self, current: Limits?) -> Limits? {
 // Consents are counted by section, including those whose neighbor has yet to be named.
 pub data Tally { given: Int, needed: Int }
 
+pub fn Tally.words(self) -> Text {
+  "{@given} of {@needed.with_noun("consent", "consents")} given"
+}
+
 pub fn FenceFile.tally(self, limits: Limits?) -> Tally {
   standings = @sections.map(section => section.standing(limits))
   Tally {

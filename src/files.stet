@@ -30,6 +30,12 @@ pub data Summary {
 
 pub Summary is fields.Fields
 
+// The newest comes first.
+export query mine(user: User, db: State) -> List<Summary> {
+  ids = db.files.all_with_key(it => it.applicant, user.id).reversed().keys()
+  ids.filter_map(id => summarize(db, user.id, user.role, id))
+}
+
 export query docket(staff: Staff, db: State) -> List<Summary> {
   db.files.all().keys().filter_map(id => summarize(db, staff.id, staff.role, id))
 }

@@ -21,9 +21,7 @@ pub view Progress(file: FenceFile, limits: Limits?) {
   <h2>"Where it stands"</h2>
   if @tally.needed > 0 {
     <div>
-      <p class="tally">
-        "{@tally.given} of {@tally.needed.with_noun("consent", "consents")} given"
-      </p>
+      <p>{@tally.words()}</p>
       <progress
         aria-label="Consents given"
         style.width="100%"
