@@ -10,14 +10,15 @@
 
 main { overflow-wrap: anywhere }
 h1 { font-size: 2rem }
-h2 { font-size: 1.3rem }
+h2 { font-family: var(--font-heading); font-size: 1.375rem }
 blockquote { margin-inline: 0; padding-inline-start: .875rem; border-inline-start: 3px solid var(--border); white-space: pre-line }
 .brand { font-family: var(--font-heading) }
-.full-width { max-width: none }
+.full-width, .alert { max-width: none }
 .long-form { max-width: 48rem }
 
 /* A screen's main column, with a narrower one that goes above it on a phone. */
 .with-aside { display: grid; gap: 1.5rem; grid-template-columns: minmax(0, 1fr); align-items: start }
+.with-aside > aside button { width: 100% }
 @media (min-width: 60rem) {
   .with-aside { grid-template-columns: minmax(0, 1fr) 20rem }
   .with-aside > aside { grid-area: 1 / 2 }

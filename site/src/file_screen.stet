@@ -3,7 +3,7 @@ import calls
 import locale
 import widgets/dialog
 import widgets/tabs
-import ../../share/section { Section }
+import ../../share/section { Section, Standing }
 import ../../src/applications
 import ../../src/files
 import ./badges { StageBadge }
@@ -63,7 +63,7 @@ view FileScreen(id: Text, edit tab: Tab = :sections) at "/files/{id}" in Shell {
         } else {
           for i, section in @file.sections key section.proposal.id {
             <SectionCard section={section} limits={@shown.limits} number={i + 1}>
-              <NeighborNote section={section}/>
+              <NeighborNote section={section} standing={section.standing(@shown.limits)}/>
               if @acting_as == :clerk { <NamingButton shown={@shown} section={section}/> }
             </SectionCard>
           }
@@ -73,8 +73,11 @@ view FileScreen(id: Text, edit tab: Tab = :sections) at "/files/{id}" in Shell {
   </div>
 }
 
-view NeighborNote(section: Section) {
+view NeighborNote(section: Section, standing: Standing) {
   match (section.beside, section.answer) {
+    (:unnamed, _) if standing is :within_limits => <p class="muted">
+      "This needs nobody's consent."
+    </p>
     (:unnamed, _) => <p class="muted">"The clerk hasn't named a neighbor here."</p>
     (:nobody, _) => <p class="muted">
       "The clerk has recorded that nobody lives beside this section."

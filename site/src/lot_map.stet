@@ -29,7 +29,8 @@ pub view LotMap(sections: [Section], limits: Limits?) {
       <rect class="paving" x="122" y="125" width="16" height="77"/>
       <rect class="paving" y="200" width="260" height="26" rx="4"/>
       <text class="street" x="130" y="217">"Street"</text>
-      <path class="house" d="M85 70h90v56h-90zl24 28l-24 28m24-28h42l24-28m-24 28l24 28"/>
+      <rect class="house" x="85" y="70" width="90" height="56"/>
+      <path class="house" d="M85 70l24 28M85 126l24-28M109 98h42M175 70l-24 28M175 126l-24-28"/>
       for i, section in sections key section.proposal.id {
         (start, end) = (point_along(sections, i, 0.07), point_along(sections, i, 0.93))
         middle = point_along(sections, i, 0.5)

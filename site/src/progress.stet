@@ -22,12 +22,7 @@ pub view Progress(file: FenceFile, limits: Limits?) {
   if @tally.needed > 0 {
     <div>
       <p>{@tally.words()}</p>
-      <progress
-        aria-label="Consents given"
-        style.width="100%"
-        value={@tally.given}
-        max={@tally.needed}
-      ></progress>
+      <progress aria-label="Consents given" value={@tally.given} max={@tally.needed}></progress>
     </div>
   }
   <p class="muted">{next_step(file.stage(limits))}</p>
@@ -43,7 +38,7 @@ pub view Progress(file: FenceFile, limits: Limits?) {
 pub view Neighbors(title: Str, residents: [Resident]) {
   if residents.is_empty() { return }
   <h3>{title}</h3>
-  <ul class="list" aria-label={title}>
+  <ul class="neighbors" aria-label={title}>
     for resident in residents {
       <li><Avatar name={resident.name}/><p>{resident.name}</p></li>
     }
