@@ -1,6 +1,8 @@
 // The file on one application. Its applicant and the clerks may read all of it.
 import json { Json }
-import ./section { Beside, Comment, Proposal, Resident, Section, Verdict, are_settled }
+import ./section {
+  Beside, Comment, Proposal, Resident, Section, Verdict, are_settled, neighbors_with,
+}
 import ./zoning { Limits }
 
 pub type Address = Text
@@ -23,6 +25,11 @@ pub data FenceFile {
 // An open file follows the village's current limits, and a closed one keeps those of its day.
 pub fn FenceFile.limits(self, current: Limits?) -> Limits? {
   if @closing is some(closing) { closing.limits } else { current }
+}
+
+// The neighbors whose answers are still owed.
+pub fn FenceFile.owing(self, limits: Limits?) -> List<Resident> {
+  if @closing is none { neighbors_with(:owed, @sections, limits) } else { [] }
 }
 
 // Consents are counted by section, including those whose neighbor has yet to be named.

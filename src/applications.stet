@@ -7,6 +7,7 @@ import ../share/revision { Plan }
 import ../share/section { Comment, Resident }
 import ./access
 import ./account
+import ./notices
 import ./state { State }
 
 pub data Application { address: Address, reason: Comment = "", plan: Plan }
@@ -38,9 +39,11 @@ export mutation revise(edit db: State, edit tx: Tx, id: Text, change: Edit<Plan>
 
   check_plan(plan)
 
+  owed_before = file.owing(db.limits)
   file.sections = revision.revise(file.sections, plan)
   file.version += 1
   db.save_file(edit tx, id, file, :filed(plan))
+  notices.ask(edit tx, id, owed_before, file.owing(db.limits))
   plan
 }
 

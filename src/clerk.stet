@@ -6,6 +6,7 @@ import ../share/section { Beside, Resident, Section, are_settled }
 import ../share/zoning { Limits }
 import ./access
 import ./account
+import ./notices
 import ./state { State }
 
 // `neighbor_id` is none to record that nobody lives beside the section.
@@ -36,8 +37,10 @@ export mutation name_neighbor(
     fail calls.invalid("The applicant can't be their own neighbor.")
   }
 
+  owed_before = file.owing(db.limits)
   file.sections[at] = named
   db.save_file(edit tx, id, file, :named(named.proposal.label, beside))
+  notices.ask(edit tx, id, owed_before, file.owing(db.limits))
 }
 
 fn resident(db: State, tx: Tx, id: Str) -> Resident {
@@ -63,4 +66,5 @@ export mutation complete(_: Staff, edit db: State, edit tx: Tx, id: Text, seen: 
 
   file.closing = Closing { outcome: :complete, at: tx.now, limits: db.limits }
   db.save_file(edit tx, id, file, :closed(:complete))
+  notices.add(edit tx, file.applicant.id, id, :completed)
 }

@@ -5,6 +5,7 @@ import ../share/file { FenceFile }
 import ../share/section { Answer, Comment, Section, Verdict }
 import ../share/zoning { Limits }
 import ./access
+import ./notices
 import ./state { State }
 
 // `excerpt` is the file with only the sections that this neighbor is asked about.
@@ -62,4 +63,5 @@ export mutation answer(
   var file = copy found
   file.sections[at] = Section { proposal: section.proposal, beside: section.beside, answer: given }
   db.save_file(edit tx, id, file, :answered(section.proposal.label, verdict, comment))
+  if verdict is :objection { notices.add(edit tx, file.applicant.id, id, :objected) }
 }

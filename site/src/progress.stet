@@ -29,7 +29,7 @@ pub view Progress(file: FenceFile, limits: Limits?) {
   if file.closing is some(closing) {
     <p>"Closed {locale.date_time(closing.at)}"</p>
   } else {
-    <Neighbors title="Answers still owed" residents={neighbors_with(:owed, file.sections, limits)}/>
+    <Neighbors title="Answers still owed" residents={file.owing(limits)}/>
     <Neighbors title="Objecting" residents={neighbors_with(:objected, file.sections, limits)}/>
   }
 }

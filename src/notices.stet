@@ -1,0 +1,71 @@
+// Mail that tells someone to look at a file. It has only a link, so nothing private leaves the
+// site, and no resident can put words in the village's mail.
+import error
+import json { Json }
+import smtp
+import server/jobs
+import server/mail
+import server/saved_state { Tx }
+import ../share/section { Resident }
+import ./mail_settings { Mailer }
+import ./state { database }
+
+pub table Topic | subject: Str {
+  asked         | "A fence next to you needs your answer"
+  objected      | "A neighbor has objected to your fence"
+  completed     | "Your fence file is complete"
+}
+
+data Notice { user_id: Text, file_id: Text, topic: Topic }
+Notice is Json { is_saved = true }
+
+data Notices {}
+
+Notices is jobs.Queue {
+  name = "notices"
+  Value = Notice
+}
+
+// The mail is sent once this change has been saved.
+pub fn add(edit tx: Tx, user_id: Str, file_id: Str, topic: Topic) {
+  Notices {}.add(edit tx, user_id, Notice { user_id, file_id, topic })
+}
+
+// Mails those who owe an answer now, unless they already did.
+pub fn ask(edit tx: Tx, file_id: Str, owed_before: [Resident], owed_now: [Resident]) {
+  for neighbor in owed_now {
+    if not owed_before.any(earlier => earlier.id == neighbor.id) {
+      add(edit tx, neighbor.id, file_id, :asked)
+    }
+  }
+}
+
+// Sends notices until the server stops. `account_mail.send_links` logs any fault in the settings.
+pub fn send_all() {
+  mailer = mail_settings.mailer() catch _ { return }
+  site_url = mail_settings.site_url() catch _ { return }
+  Notices {}.run_calls(database, :one_peer, job => send(mailer, site_url, job))
+}
+
+fn send(mailer: Mailer, site_url: Href, job: jobs.Job<Notice>) {
+  Notice { user_id, file_id, topic } = job.value
+  member = database.members().get(user_id) else return
+  address =
+    smtp.Address.parse_international(member.name) else fail jobs.give_up(error.other("bad address"))
+  link: Href = if topic is :asked {
+    "{site_url}/requests/{file_id}"
+  } else {
+    "{site_url}/files/{file_id}"
+  }
+
+  message = smtp.Mail {
+    sender: smtp.Mailbox { name: "Consent Along the Fence", address: mailer.sender },
+    to: [smtp.Mailbox { name: "", address }],
+    subject: topic.subject,
+    text: "{topic.subject}. Sign in to see the details:\n\n{link}\n",
+  }
+
+  with mail.Transport = mailer.relay {
+    jobs.require_sent(mail.try_send(job.idempotency_key, message))
+  }
+}

@@ -1,0 +1,59 @@
+import server/scenarios { Checkpoint, checkpoint, last_as_reply, wait }
+import ../share/length { Length }
+import ../share/zoning { Limit, Limits, village }
+import ./lane { anns_plan, asked }
+import ./main { play }
+import ./people { invited }
+
+with scenarios
+
+// Lets earlier mail go out, takes a step, and waits for the mail that it causes.
+fn mail_from(step: fn()) -> Checkpoint {
+  wait(5s)
+  since = checkpoint()
+  step()
+  wait(5s)
+  since
+}
+
+// A name is listed once for each mail to them.
+fn recipients(since: Checkpoint) -> List<Text> {
+  ["ann", "bo", "cy", "di"].flat_map(
+    name => since.outgoing_calls("MAIL {name}@example.com").map(_ => Text(name))
+  )
+}
+
+test "a neighbor is mailed a link when they're named beside a section that breaks a limit" {
+  play(() => {
+    ((lane, _, _), (_, di_id)) = (asked(), invited("di"))
+    expect recipients(mail_from(() => lane.clerk.send(lane.naming(3, di_id)))).is_empty()
+    sent = mail_from(() => lane.clerk.send(lane.naming(1, di_id)))
+    expect recipients(sent) == ["di"]
+    expect last_as_reply(sent.outgoing_calls("MAIL")).body
+      .contains("https://app.example/requests/{lane.id}")
+  })
+}
+
+test "a revision or a new limit mails only those who now owe an answer" {
+  play(() => {
+    ((lane, bo, _), (_, di_id)) = (asked(), invited("di"))
+    lane.clerk.send(lane.naming(3, di_id))
+    bo.send(lane.answering(1, :consent))
+    expect recipients(mail_from(() => lane.revise(anns_plan(patio_height: 90)))).is_empty()
+    expect recipients(mail_from(() => lane.revise(anns_plan(patio_height: 99)))) == ["bo"]
+    stricter = Limits { ..village, front: Limit { max_height: Length(3), min_setback: Length(3) } }
+    expect recipients(mail_from(() => lane.set_limits(stricter))) == ["di"]
+  })
+}
+
+test "an applicant is mailed about an objection, and when their file is complete" {
+  play(() => {
+    (lane, bo, cy) = asked()
+    expect recipients(mail_from(() => cy.send(lane.answering(2, :consent)))).is_empty()
+    expect recipients(mail_from(() => bo.send(lane.answering(1, :objection)))) == ["ann"]
+    bo.send(lane.answering(1, :consent))
+    sent = mail_from(() => lane.complete())
+    expect recipients(sent) == ["ann"]
+    expect last_as_reply(sent.outgoing_calls("MAIL")).body.contains("/files/{lane.id}")
+  })
+}
