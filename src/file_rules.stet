@@ -22,6 +22,8 @@ fn FileChange.had(self, section: Section, test: fn(Section) -> Bool) -> Bool {
   })
 }
 
+fn FileChange.adds(self, section: Section) -> Bool { not @had(section, _ => true) }
+
 pub fn FileChange.leaves_fixed_parts(self) -> Bool {
   before = @before else return true
   if before.closing is not none { return @after == before }
@@ -42,7 +44,7 @@ pub fn FileChange.has_applicants_plan(self) -> Bool {
 
 pub fn FileChange.has_clerks_neighbors(self) -> Bool {
   @after.sections.all(section => {
-    section.beside is :unnamed
+    (section.beside is :unnamed and @adds(section))
       or @had(section, earlier => earlier.beside == section.beside)
       or (@is_by_impartial_clerk() and not section.is_beside(@after.applicant.id))
   })
@@ -54,13 +56,28 @@ pub fn FileChange.has_genuine_answers(self) -> Bool {
   })
 }
 
-// The answer was there already, and its section got no taller and no closer.
-fn FileChange.keeps_answer(self, section: Section) -> Bool {
-  @had(section, earlier => {
-    earlier.answer == section.answer
-      and earlier.beside == section.beside
-      and section.proposal.shape.is_within(earlier.proposal.shape)
+// An answer goes only if its neighbor replaces it, or it no longer applies. Other rules say who may
+// bring that about, by changing the plan or naming someone else.
+pub fn FileChange.spares_answers(self) -> Bool {
+  @after.sections.all(section => {
+    @adds(section)
+      or @gives_answer(section)
+      or @had(section, earlier => earlier.answer == section.answer or not still_applies(earlier, section))
   })
+}
+
+fn FileChange.keeps_answer(self, section: Section) -> Bool {
+  @had(section, earlier => earlier.answer == section.answer and still_applies(earlier, section))
+}
+
+// Whether the answer that a section had `earlier` holds for it as it is `now`.
+fn still_applies(earlier: Section, now: Section) -> Bool {
+  answer = earlier.answer else return false
+  if now.beside != earlier.beside { return false }
+  match answer.verdict {
+    :consent => now.proposal.shape.is_within(earlier.proposal.shape)
+    :objection => now.proposal.shape == earlier.proposal.shape
+  }
 }
 
 // The section's own neighbor is giving the answer now, about the current version.

@@ -99,7 +99,7 @@ pub State is saved_state.Stored {
     proved require kept_plans
 
     kept_neighbors = tx.keeps_rule(
-      "only a clerk names a neighbor, and never the applicant",
+      "only a clerk changes who is beside a section, and never to the applicant",
       all_file_changes(before, after, user_id, is_clerk, change => change.has_clerks_neighbors()),
     )
     proved require kept_neighbors
@@ -109,6 +109,12 @@ pub State is saved_state.Stored {
       all_file_changes(before, after, user_id, is_clerk, change => change.has_genuine_answers()),
     )
     proved require kept_answers
+
+    kept_spared = tx.keeps_rule(
+      "an answer stays for as long as it applies, unless its neighbor changes it",
+      all_file_changes(before, after, user_id, is_clerk, change => change.spares_answers()),
+    )
+    proved require kept_spared
 
     kept_closings = tx.keeps_rule(
       "only the applicant withdraws, and a clerk completes only with every consent",

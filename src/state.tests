@@ -1,7 +1,7 @@
 // These tests break each rule in `State.rules` on purpose. The mutations never do, so nothing else
 // would notice if a rule were weakened or removed.
 import ../share/file { Closing, Outcome }
-import ../share/section { Resident, Section, answered, next_to, patio }
+import ../share/section { Proposal, Resident, Section, Verdict, answered, next_to, patio }
 import ../share/zoning { village }
 
 fn anns_file(section: Section, version: Int = 1) -> FenceFile {
@@ -22,6 +22,14 @@ fn owed_by(name: Str) -> FenceFile {
 }
 
 fn consented() -> FenceFile { anns_file(answered(patio(96, 12), :consent)) }
+
+fn objected() -> FenceFile { anns_file(answered(patio(96, 12), :objection)) }
+
+// A second version, which has `section` and adds another.
+fn with_shed(section: Section) -> FenceFile {
+  shed = Section { proposal: Proposal { ..patio(96, 12), id: 2, label: "Shed" } }
+  FenceFile { ..unnamed(), version: 2, sections: [section, shed] }
+}
 
 fn closed(file: FenceFile, outcome: Outcome) -> FenceFile {
   FenceFile { ..file, closing: Closing { outcome, at: Moment.epoch(), limits: village } }
@@ -88,6 +96,18 @@ test "only a clerk names a neighbor, and never the applicant" {
   expect not may_save("ann", :clerk, unnamed(), owed_by("bo"))
 }
 
+test "only another clerk can take a neighbor off a section" {
+  from = each(owed_by("bo"), consented(), objected())
+  expect may_save("cal", :clerk, from, owed_by("cy"))
+  expect not may_save(each("mal", "bo"), :resident, from, unnamed())
+  expect not may_save(
+    "ann",
+    :clerk,
+    from,
+    anns_file(Section { proposal: patio(99, 12) }, version: 2),
+  )
+}
+
 test "only a section's neighbor answers for it" {
   expect may_save("bo", :resident, owed_by("bo"), consented())
   expect not may_save(each("ann", "cal"), :admin, owed_by("bo"), consented())
@@ -101,10 +121,32 @@ test "an answer to an outdated version isn't saved" {
   expect not may_save("bo", :resident, from, to)
 }
 
-test "a consent can't be kept for a section that gets taller or closer" {
-  (height, setback, may_keep) = each((95, 13, true), (97, 13, false), (95, 11, false))
-  kept = Section { ..consented().sections[0], proposal: patio(height, setback) }
-  expect may_save("ann", :resident, consented(), anns_file(kept, version: 2)) == may_keep
+test "nobody erases an answer, though its neighbor can change it" {
+  expect may_save("bo", :resident, objected(), consented())
+  expect may_save("bo", :resident, consented(), objected())
+  expect not may_save(
+    each("mal", "ann", "bo"),
+    :admin,
+    each(consented(), objected()),
+    owed_by("bo"),
+  )
+}
+
+test "a revision has to keep an answer that still applies, and end one that doesn't" {
+  (verdict, height, setback, survives) = each(
+    (Verdict.consent, 95, 13, true),
+    (Verdict.consent, 96, 12, true),
+    (Verdict.consent, 97, 13, false),
+    (Verdict.consent, 95, 11, false),
+    (Verdict.objection, 96, 12, true),
+    (Verdict.objection, 95, 13, false),
+    (Verdict.objection, 97, 12, false),
+  )
+  earlier = answered(patio(96, 12), verdict)
+  kept = Section { ..earlier, proposal: patio(height, setback) }
+  ended = Section { ..kept, answer: none }
+  expect may_save("ann", :resident, anns_file(earlier), with_shed(kept)) == survives
+  expect may_save("ann", :resident, anns_file(earlier), with_shed(ended)) == not survives
 }
 
 test "only the applicant withdraws" {
@@ -117,7 +159,7 @@ test "only another clerk completes a file, and only with every consent" {
   expect not may_save("bo", :resident, consented(), closed(consented(), :complete))
   expect not may_save("ann", :clerk, consented(), closed(consented(), :complete))
 
-  unsettled = each(unnamed(), owed_by("bo"), anns_file(answered(patio(96, 12), :objection)))
+  unsettled = each(unnamed(), owed_by("bo"), objected())
   expect not may_save("cal", :clerk, unsettled, closed(unsettled, :complete))
 }
 
