@@ -55,13 +55,15 @@ export mutation withdraw(edit db: State, edit tx: Tx, id: Text, version: Seen<In
 }
 
 fn check_plan(plan: Plan) {
-  for proposal in plan {
+  claim if succeeds { plan.all_distinct(proposal => proposal.id) }
+
+  for i, proposal in plan {
     if proposal.shape.height.in_inches() == 0 {
       fail calls.invalid("“{proposal.label}” needs a height.")
     }
 
     // Two sections with one id could both inherit a consent that was given for one.
-    if plan.count(other => other.id == proposal.id) > 1 {
+    if plan[i + 1..].any(other => other.id == proposal.id) {
       fail calls.invalid("“{proposal.label}” is in the plan twice.")
     }
 

@@ -4,6 +4,31 @@ import ../share/file { FenceFile }
 import ../share/section { Section, are_settled }
 import ../share/zoning { Limits }
 
+// What's true of every saved file, however it came to be.
+pub fn is_sound(file: FenceFile) -> Bool {
+  has_distinct_ids(file.sections)
+    and not file.sections.is_empty()
+    and file.sections.all(section => not section.is_beside(file.applicant.id))
+    and file.sections.all(is_as_answered)
+}
+
+// Two sections with one id could both inherit a consent that was given for one.
+fn has_distinct_ids(sections: [Section]) -> Bool {
+  claim result == sections.all_distinct(section => section.proposal.id)
+
+  for i, section in sections {
+    if sections[..i].any(other => other.proposal.id == section.proposal.id) { return false }
+  }
+
+  true
+}
+
+// Any answer is a neighbor's, and the section is no taller and no closer than they were shown.
+fn is_as_answered(section: Section) -> Bool {
+  answer = section.answer else return true
+  section.beside is :neighbor(_) and section.proposal.shape.is_within(answer.shape)
+}
+
 // One change to one file. `before` is none if the file is new.
 pub data FileChange { before: FenceFile?, after: FenceFile, user_id: Text, is_clerk: Bool }
 
@@ -23,6 +48,12 @@ fn FileChange.had(self, section: Section, test: fn(Section) -> Bool) -> Bool {
 }
 
 fn FileChange.adds(self, section: Section) -> Bool { not @had(section, _ => true) }
+
+// A proof starts from any rows at all, so this leaves out a file that was unsound already.
+// `State.invariants` sees that there are none.
+pub fn FileChange.stays_sound(self) -> Bool {
+  is_sound(@after) or (@before is some(before) and not is_sound(before))
+}
 
 pub fn FileChange.leaves_fixed_parts(self) -> Bool {
   before = @before else return true

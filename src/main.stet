@@ -24,6 +24,7 @@ claim never uses private_rows.read_as except [
   access.excerpt,
   access.section_to_answer,
   state.State.rules,
+  state.State.invariants,
 ]
 
 fn main() {

@@ -92,6 +92,12 @@ pub State is saved_state.Stored {
     )
     proved require kept_fixed
 
+    kept_sound = tx.keeps_rule(
+      "no section is listed twice, beside its applicant, or worse than when it was answered",
+      all_file_changes(before, after, user_id, is_clerk, change => change.stays_sound()),
+    )
+    proved require kept_sound
+
     kept_plans = tx.keeps_rule(
       "only the applicant changes a plan, and that makes a new version",
       all_file_changes(before, after, user_id, is_clerk, change => change.has_applicants_plan()),
@@ -131,6 +137,16 @@ pub State is saved_state.Stored {
       is_recorded and history.all_old_rows(before.history, _ => false),
     )
     proved require kept_history
+  }
+
+  // This also runs at a start, on the rows that another release saved.
+  fn invariants(before: State, after: State, edit checks: saved_state.Checks) {
+    are_sound = after.files.all_changes(before.files, (_, _, row) => {
+      file = contents(row) else return true
+      file_rules.is_sound(file)
+    })
+
+    checks.guard_rule("every file is sound", are_sound)
   }
 }
 

@@ -81,6 +81,36 @@ test "no file is deleted or reassigned, and a closed one never changes" {
   expect not may_save("ann", :admin, closed(consented(), each(:complete, :withdrawn)), consented())
 }
 
+test "a revision can't list a section twice, so that one consent covers two" {
+  twice = FenceFile {
+    ..consented(),
+    version: 2,
+    sections: consented().sections + consented().sections,
+  }
+
+  expect not may_save("ann", :resident, consented(), twice)
+  expect not may_save("ann", :resident, none, FenceFile { ..unnamed(), sections: [] })
+  expect not may_save(
+    "ann",
+    :resident,
+    consented(),
+    with_shed(Section { proposal: Proposal { ..patio(96, 12), id: 2 } }),
+  )
+}
+
+test "a file that another release saved is checked too" {
+  expect file_rules.is_sound(each(unnamed(), owed_by("bo"), consented(), objected()))
+  section = consented().sections[0]
+  expect not file_rules.is_sound(
+    each(
+      owed_by("ann"),
+      anns_file(Section { ..section, proposal: patio(97, 12) }),
+      anns_file(Section { ..section, proposal: patio(96, 11) }),
+      anns_file(Section { ..section, beside: :nobody }),
+    )
+  )
+}
+
 test "only the applicant changes a plan, and that makes a new version" {
   lower = Section { proposal: patio(90, 12) }
   expect may_save("ann", :resident, unnamed(), anns_file(lower, version: 2))
