@@ -38,6 +38,13 @@ pub fn Section.is_beside(self, user_id: Str) -> Bool {
 
 // Nothing breaks a limit until the clerk has entered them.
 pub fn Section.breaks(self, limits: Limits?) -> Bool {
+  // Many claims call this, so only this one would notice a mistake in it.
+  claim result == (limits is some(entered) and not match @proposal.side {
+    :front => entered.front.allows(@proposal.shape)
+    :rear => entered.rear.allows(@proposal.shape)
+    :left | :right => entered.side.allows(@proposal.shape)
+  })
+
   limits is some(entered) and not entered.on(@proposal.side).allows(@proposal.shape)
 }
 

@@ -4,6 +4,7 @@ import calls
 import server/backend { Tx, User }
 import server/private_rows { Private }
 import ../share/file { Entry, FenceFile }
+import ../share/section { Section }
 import ./roles
 import ./state { State }
 
@@ -65,11 +66,26 @@ pub fn excerpt(db: State, user_id: Str, id: Str) -> FenceFile? {
     }
   }
 
+  // No section is left out that they have to answer for, and nothing else is altered.
+  claim result == excerpt_of(db, user_id, id)
+
   stored = try db.files.get(id)
   file = try stored.read(private_rows.read_as(stored.owner))
   limits = file.limits(db.limits)
   sections = file.sections.filter(section => section.is_beside(user_id) and section.breaks(limits))
   if sections.is_empty() { none } else { FenceFile { ..file, sections } }
+}
+
+pub spec fn excerpt_of(db: State, user_id: Str, id: Str) -> FenceFile? {
+  file = try db.saved_file(id)
+  sections = file.sections.filter(section => is_asked(db, file, section, user_id))
+  if sections.is_empty() { none } else { FenceFile { ..file, sections } }
+}
+
+// Whether this is one of the file's sections that the user sees and answers for.
+pub spec fn is_asked(db: State, file: FenceFile, section: Section, user_id: Str) -> Bool {
+  limits = if file.closing is some(closing) { closing.limits } else { db.limits }
+  section.beside is :neighbor(resident) and resident.id == user_id and section.breaks(limits)
 }
 
 // Returns an open file and the position of a section in it, if that's the caller's to answer for.

@@ -120,6 +120,17 @@ fn FileChange.gives_answer(self, section: Section) -> Bool {
     and answer.shape == section.proposal.shape
 }
 
+// A lapsed answer is shown to the section's neighbor, comment and all, so it has to be their own.
+pub fn FileChange.has_own_lapsed_answers(self) -> Bool {
+  @after.sections.all(section => {
+    section.lapsed is none
+      or @had(section, earlier => {
+        earlier.beside == section.beside
+          and (section.lapsed == earlier.lapsed or section.lapsed == earlier.answer)
+      })
+  })
+}
+
 pub fn FileChange.closes_properly(self, limits: Limits?) -> Bool {
   closing = @after.closing else return true
   if @before?.closing == closing { return true }

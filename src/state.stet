@@ -36,6 +36,9 @@ pub type State {
 
 pub State is store.Tables
 
+// For claims, which may look inside any file.
+pub spec fn State.saved_file(self, id: Str) -> FenceFile? { contents(@files.row(id)) }
+
 // Saves a new or changed file, and adds what happened to its history.
 pub fn State.save_file(
   edit self,
@@ -121,6 +124,12 @@ pub State is saved_state.Stored {
       all_file_changes(before, after, user_id, is_clerk, change => change.spares_answers()),
     )
     proved require kept_spared
+
+    kept_lapsed = tx.keeps_rule(
+      "a lapsed answer is one that the same neighbor gave for the same section",
+      all_file_changes(before, after, user_id, is_clerk, change => change.has_own_lapsed_answers()),
+    )
+    proved require kept_lapsed
 
     kept_closings = tx.keeps_rule(
       "only the applicant withdraws, and a clerk completes only with every consent",

@@ -179,6 +179,33 @@ test "a revision has to keep an answer that still applies, and end one that does
   expect may_save("ann", :resident, anns_file(earlier), with_shed(ended)) == not survives
 }
 
+test "a neighbor isn't left with another's lapsed answer, or one that nobody gave" {
+  lapsed = Section {
+    proposal: patio(99, 12),
+    beside: next_to("bo"),
+    lapsed: objected().sections[0].answer,
+  }
+
+  revised = anns_file(lapsed, version: 2)
+  expect may_save("ann", :resident, objected(), revised)
+  expect not may_save("ann", :resident, each(owed_by("bo"), consented()), revised)
+
+  left_to_cy = Section { ..lapsed, beside: next_to("cy") }
+  expect may_save(
+    "cal",
+    :clerk,
+    revised,
+    anns_file(Section { ..left_to_cy, lapsed: none }, version: 2),
+  )
+  expect not may_save("cal", :clerk, revised, anns_file(left_to_cy, version: 2))
+  expect not may_save(
+    "cal",
+    :clerk,
+    objected(),
+    anns_file(Section { ..left_to_cy, proposal: patio(96, 12) }),
+  )
+}
+
 test "only the applicant withdraws" {
   expect may_save("ann", :resident, unnamed(), closed(unnamed(), :withdrawn))
   expect not may_save("cal", :clerk, unnamed(), closed(unnamed(), :withdrawn))
