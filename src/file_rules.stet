@@ -1,6 +1,6 @@
 // How a file may change. `State.rules` holds every change to these. The mutations never call them,
 // so that one slip can't get into both.
-import ../share/file { FenceFile }
+import ../share/file { Entry, FenceFile }
 import ../share/section { Section, are_settled }
 import ../share/zoning { Limits }
 
@@ -139,4 +139,45 @@ pub fn FileChange.closes_properly(self, limits: Limits?) -> Bool {
     :withdrawn => @is_by_applicant()
     :complete => @is_by_impartial_clerk() and are_settled(@after.sections, limits)
   }
+}
+
+// Whether `entry` tells what this change did, and leaves nothing out.
+pub fn FileChange.is_told_by(self, entry: Entry) -> Bool {
+  entry.version == @after.version and match entry.event {
+    :filed(plan) => @before?.version != @after.version
+      and @after.closing is none
+      and @after.sections.map(section => section.proposal) == plan
+    :named(label, beside) => @changes_just(label, (earlier, section) => {
+      earlier.beside != beside and section.beside == beside
+    })
+    :answered(label, verdict, comment) => @changes_just(label, (earlier, section) => {
+      earlier.beside == section.beside
+        and section.is_beside(@user_id)
+        and section.answer is some(answer)
+        and answer.verdict == verdict
+        and answer.comment == comment
+        and answer.at == entry.at
+    })
+    :closed(outcome) => @before is some(before)
+      and before.closing is none
+      and before.version == @after.version
+      and before.sections == @after.sections
+      and @after.closing is some(closing)
+      and closing.outcome == outcome
+      and closing.at == entry.at
+  }
+}
+
+// Whether all that changed is one section with this label, which passes `test` before and after.
+fn FileChange.changes_just(self, label: Str, test: fn(Section, Section) -> Bool) -> Bool {
+  before = @before else return false
+  if @after.version != before.version or @after.closing is not none { return false }
+  (earlier, later) = (before.sections, @after.sections)
+  if earlier.size != later.size { return false }
+  for i, section in later {
+    is_told = section.proposal.label == label and test(earlier[i], section)
+    if is_told and earlier[..i] == later[..i] and earlier[i + 1..] == later[i + 1..] { return true }
+  }
+
+  false
 }

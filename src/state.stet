@@ -146,6 +146,17 @@ pub State is saved_state.Stored {
       is_recorded and history.all_old_rows(before.history, _ => false),
     )
     proved require kept_history
+
+    are_truthful = history.all_changes(before.history, (key, _, row) => {
+      stored = row else return false
+      is_true_entry(before, after, tx, key.0, stored)
+    })
+
+    kept_entries = tx.keeps_rule(
+      "a change adds one entry, which says who did what, when, and to which version",
+      are_truthful,
+    )
+    proved require kept_entries
   }
 
   // This also runs at a start, on the rows that another release saved.
@@ -171,6 +182,29 @@ fn all_file_changes(
     file = contents(new_row) else return false
     test(FileChange { before: contents(old_row), after: file, user_id, is_clerk })
   })
+}
+
+// Whether this is the only new entry for the file `id`, and is true of what `tx` did to that file.
+fn is_true_entry(
+  before: State,
+  after: State,
+  tx: saved_state.Tx,
+  id: Str,
+  stored: Private<Entry>,
+) -> Bool {
+  file = contents(after.files.get(id)) else return false
+  entry = stored.read(private_rows.read_as(file.applicant.id)) else return false
+  change = FileChange {
+    before: contents(before.files.get(id)),
+    after: file,
+    user_id: tx.user_id,
+    is_clerk: roles.is_clerk(tx.role),
+  }
+
+  after.history.count_under(id) == before.history.count_under(id) + 1
+    and entry.by == (after.names.get(tx.user_id) else "")
+    and entry.at == tx.now
+    and change.is_told_by(entry)
 }
 
 fn contents(row: Private<FenceFile>?) -> FenceFile? {

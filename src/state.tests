@@ -35,14 +35,15 @@ fn closed(file: FenceFile, outcome: Outcome) -> FenceFile {
   FenceFile { ..file, closing: Closing { outcome, at: Moment.epoch(), limits: village } }
 }
 
-// Whether the rules let `user_id` make this edit to a State in which `file` has the id "1".
-fn is_allowed(
+// The first rule that `user_id` breaks by this edit to a State in which `file` has the id "1".
+fn broken_rule(
   user_id: Str,
   role: Role,
   file: FenceFile?,
   make_edit: fn(edit State, edit saved_state.Tx),
-) -> Bool {
+) -> Text? {
   var before = State { limits: village }
+  before.names.put(user_id, user_id)
   if file is some(saved) {
     entry = Entry { at: Moment.epoch(), by: "Ann", version: 1, event: :filed([]) }
     before.files.insert("1", Private("ann", saved))
@@ -52,7 +53,21 @@ fn is_allowed(
   var after = copy before, tx = saved_state.fake_tx(user_id, Moment.epoch(), role.rank())
   make_edit(edit after, edit tx)
   saved_state.run_rules(before, after, edit tx)
-  tx.broken_rule is none
+  tx.broken_rule.map(broken => Text("{broken.text()}"))
+}
+
+const last_rule = "a change adds one entry, which says who did what, when, and to which version"
+
+// This overlooks the last rule, which would refuse most bad changes too, and so hide a fault in any
+// of the others. That one is tested with `may_record`.
+fn is_allowed(
+  user_id: Str,
+  role: Role,
+  file: FenceFile?,
+  make_edit: fn(edit State, edit saved_state.Tx),
+) -> Bool {
+  broken = broken_rule(user_id, role, file, make_edit)
+  broken is none or broken == last_rule
 }
 
 fn may_save(user_id: Str, role: Role, from: FenceFile?, to: FenceFile) -> Bool {
@@ -228,4 +243,93 @@ test "every change to a file is recorded, and history is never rewritten" {
     (db, _) => db.files.put("1", Private("ann", owed_by("bo"))),
   )
   expect not is_allowed("cal", :admin, unnamed(), (db, _) => db.history.remove(("1", "0")))
+}
+
+// Whether Ann, Bo or the clerk Cal can record this change with `entry`. It's fair in other ways.
+fn may_record(user_id: Str, from: FenceFile?, to: FenceFile, entry: Entry) -> Bool {
+  broken = broken_rule(
+    user_id,
+    if user_id == "cal" { :clerk } else { :resident },
+    from,
+    (db, _) => {
+      db.files.put("1", Private("ann", to))
+      db.history.insert(("1", "1"), Private("ann", entry))
+    },
+  )
+
+  expect broken is none or broken == last_rule
+  broken is none
+}
+
+fn entry_by(by: Str, event: FileEvent, version: Int = 1) -> Entry {
+  Entry { at: Moment.epoch(), by, version, event }
+}
+
+data Recorded { user_id: Text, from: FenceFile?, to: FenceFile, event: FileEvent }
+
+// A change of each kind, with its true event. Each event is false of the other changes.
+fn recorded_changes() -> List<Recorded> {
+  lower = anns_file(Section { proposal: patio(90, 12) }, version: 2)
+  changes: List<(Text, FenceFile?, FenceFile, FileEvent)> = [
+    ("ann", none, unnamed(), :filed([patio(96, 12)])),
+    ("ann", unnamed(), lower, :filed([patio(90, 12)])),
+    ("cal", unnamed(), owed_by("bo"), :named("Patio", next_to("bo"))),
+    ("cal", consented(), owed_by("cy"), :named("Patio", next_to("cy"))),
+    ("bo", owed_by("bo"), consented(), :answered("Patio", :consent, "")),
+    ("bo", consented(), objected(), :answered("Patio", :objection, "")),
+    ("cal", consented(), closed(consented(), :complete), :closed(:complete)),
+    ("ann", consented(), closed(consented(), :withdrawn), :closed(:withdrawn)),
+  ]
+
+  changes.map(((user_id, from, to, event)) => Recorded { user_id, from, to, event })
+}
+
+test "an entry has the right person, time and version" {
+  Recorded { user_id, from, to, event } = recorded_changes()[each(0..8)]
+  entry = entry_by(user_id, event, version: to.version)
+  expect may_record(user_id, from, to, entry)
+  wrong = each(
+    Entry { ..entry, by: "mal" },
+    Entry { ..entry, at: Moment.epoch() + 1s },
+    Entry { ..entry, version: to.version + 1 },
+  )
+  expect not may_record(user_id, from, to, wrong)
+}
+
+test "an entry has the right event" {
+  Recorded { user_id, from, to, event } = recorded_changes()[each(0..8)]
+  near_misses: List<FileEvent> = [
+    :named("Shed", next_to("bo")),
+    :answered("Shed", :consent, ""),
+    :answered("Patio", :consent, "Gladly."),
+  ]
+
+  for told in recorded_changes().map(change => change.event) + near_misses {
+    expect may_record(user_id, from, to, entry_by(user_id, told, version: to.version))
+      == (told == event)
+  }
+}
+
+test "an entry can't stand for two changes, or for none" {
+  naming = entry_by("cal", :named("Patio", next_to("bo")), version: 2)
+  from = with_shed(unnamed().sections[0])
+  var to = with_shed(owed_by("bo").sections[0])
+  expect may_record("cal", from, to, naming)
+  expect not may_record("cal", to, to, naming)
+  to.sections[1].beside = :nobody
+  expect not may_record("cal", from, to, naming)
+  expect not may_record("cal", from, to, Entry { ..naming, event: :named("Shed", :nobody) })
+
+  waived = anns_file(Section { proposal: patio(96, 12), beside: :nobody })
+  told = each(FileEvent.closed(:complete), FileEvent.named("Patio", :nobody))
+  expect not may_record("cal", objected(), closed(waived, :complete), entry_by("cal", told))
+}
+
+test "an entry isn't added twice, or where its applicant can't read it" {
+  entry = entry_by("cal", :named("Patio", next_to("bo")))
+  owners = each(["ann", "ann"][..], ["cal"][..])
+  expect broken_rule("cal", :clerk, unnamed(), (db, _) => {
+    db.files.put("1", Private("ann", owed_by("bo")))
+    for i, owner in owners { db.history.insert(("1", "{i + 1}"), Private(owner, entry)) }
+  }) == last_rule
 }
