@@ -1,7 +1,7 @@
 // How a file may change. `State.rules` holds every change to these. The mutations never call them,
 // so that one slip can't get into both.
 import ../share/file { Entry, FenceFile }
-import ../share/section { Section, are_settled }
+import ../share/section { Proposal, Section, are_settled }
 import ../share/zoning { Limits }
 
 // What's true of every saved file, however it came to be.
@@ -61,17 +61,16 @@ pub fn FileChange.leaves_fixed_parts(self) -> Bool {
   @after.applicant == before.applicant
     and @after.address == before.address
     and @after.reason == before.reason
+    and @after.filed_at == before.filed_at
 }
 
 pub fn FileChange.has_applicants_plan(self) -> Bool {
   before = @before else return @is_by_applicant() and @after.version == 1
-  if @after.version != before.version {
-    return @is_by_applicant() and @after.version > before.version
-  }
-
-  @after.sections.map(section => section.proposal)
-    == before.sections.map(section => section.proposal)
+  if proposals(@after) == proposals(before) { return @after.version == before.version }
+  @is_by_applicant() and @after.version == before.version + 1
 }
+
+fn proposals(file: FenceFile) -> List<Proposal> { file.sections.map(section => section.proposal) }
 
 pub fn FileChange.has_clerks_neighbors(self) -> Bool {
   @after.sections.all(section => {
@@ -146,7 +145,7 @@ pub fn FileChange.is_told_by(self, entry: Entry) -> Bool {
   entry.version == @after.version and match entry.event {
     :filed(plan) => @before?.version != @after.version
       and @after.closing is none
-      and @after.sections.map(section => section.proposal) == plan
+      and proposals(@after) == plan
     :named(label, beside) => @changes_just(label, (earlier, section) => {
       earlier.beside != beside and section.beside == beside
     })

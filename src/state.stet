@@ -77,10 +77,11 @@ pub State is saved_state.Stored {
     State { names, limits, files, history } = after
 
     only_own_name = names.all_changes(before.names, (member_id, _, _) => member_id == tx.user_id)
-    tx.guard_rule(
+    kept_names = tx.keeps_rule(
       "only a clerk can set someone else's name",
       only_own_name or roles.is_clerk(tx.role),
     )
+    proved require kept_names
 
     kept_limits = tx.keeps_rule(
       "only a clerk sets the limits",
@@ -94,6 +95,13 @@ pub State is saved_state.Stored {
       all_file_changes(before, after, user_id, is_clerk, change => change.leaves_fixed_parts()),
     )
     proved require kept_fixed
+
+    // An applicant's list goes by the row's owner.
+    are_applicants =
+      files.all_changes(before.files, (_, _, row) => { row?.owner == contents(row)?.applicant.id })
+
+    kept_owners = tx.keeps_rule("a file's row belongs to its applicant", are_applicants)
+    proved require kept_owners
 
     kept_sound = tx.keeps_rule(
       "no section is listed twice, beside its applicant, or worse than when it was answered",

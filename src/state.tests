@@ -93,7 +93,21 @@ test "no file is deleted or reassigned, and a closed one never changes" {
 
   taken = FenceFile { ..unnamed(), applicant: Resident { id: "bo", name: "Bo" } }
   expect not may_save("bo", :admin, unnamed(), taken)
+  expect not is_allowed("ann", :admin, unnamed(), (db, tx) => {
+    db.save_file(edit tx, "1", unnamed(), :filed([]))
+    db.files.put("1", Private("bo", unnamed()))
+  })
+
   expect not may_save("ann", :admin, closed(consented(), each(:complete, :withdrawn)), consented())
+}
+
+test "nobody changes a file's address, reason or date" {
+  changed = each(
+    FenceFile { ..unnamed(), address: "14 Mill Lane" },
+    FenceFile { ..unnamed(), reason: "Privacy." },
+    FenceFile { ..unnamed(), filed_at: Moment.epoch() + 1s },
+  )
+  expect not may_save("ann", :admin, unnamed(), changed)
 }
 
 test "a revision can't list a section twice, so that one consent covers two" {
@@ -129,7 +143,9 @@ test "a file that another release saved is checked too" {
 test "only the applicant changes a plan, and that makes a new version" {
   lower = Section { proposal: patio(90, 12) }
   expect may_save("ann", :resident, unnamed(), anns_file(lower, version: 2))
-  expect not may_save("ann", :resident, unnamed(), anns_file(lower, version: each(0, 1)))
+  expect not may_save("ann", :resident, unnamed(), anns_file(lower, version: each(0, 1, 3)))
+  expect not may_save("ann", :resident, unnamed(), FenceFile { ..unnamed(), version: 2 })
+  expect not may_save("ann", :resident, none, FenceFile { ..unnamed(), version: 2 })
   expect not may_save("cal", :clerk, unnamed(), anns_file(lower, version: 2))
   expect not may_save("cal", :clerk, none, unnamed())
 }
@@ -164,6 +180,10 @@ test "only a section's neighbor answers for it" {
 test "an answer to an outdated version isn't saved" {
   (from, to) = (FenceFile { ..owed_by("bo"), version: 2 }, FenceFile { ..consented(), version: 2 })
   expect not may_save("bo", :resident, from, to)
+
+  // Nor is one to a taller fence than the plan has, which would leave room to grow.
+  taller = Section { ..answered(patio(99, 12), :consent), proposal: patio(96, 12) }
+  expect not may_save("bo", :resident, owed_by("bo"), anns_file(taller))
 }
 
 test "nobody erases an answer, though its neighbor can change it" {
@@ -192,6 +212,18 @@ test "a revision has to keep an answer that still applies, and end one that does
   ended = Section { ..kept, answer: none }
   expect may_save("ann", :resident, anns_file(earlier), with_shed(kept)) == survives
   expect may_save("ann", :resident, anns_file(earlier), with_shed(ended)) == not survives
+}
+
+test "a consent can't be taken to another section" {
+  same = patio(96, 12)
+  other = each(
+    Proposal { ..same, id: 2 },
+    Proposal { ..same, side: :right },
+    Proposal { ..same, label: "Shed" },
+  )
+  moved = Section { ..consented().sections[0], proposal: other }
+  expect may_save("ann", :resident, consented(), anns_file(Section { proposal: other }, version: 2))
+  expect not may_save("ann", :resident, consented(), anns_file(moved, version: 2))
 }
 
 test "a neighbor isn't left with another's lapsed answer, or one that nobody gave" {
@@ -230,6 +262,9 @@ test "only another clerk completes a file, and only with every consent" {
   expect may_save("cal", :clerk, consented(), closed(consented(), :complete))
   expect not may_save("bo", :resident, consented(), closed(consented(), :complete))
   expect not may_save("ann", :clerk, consented(), closed(consented(), :complete))
+
+  lax = Closing { outcome: :complete, at: Moment.epoch(), limits: none }
+  expect not may_save("cal", :clerk, consented(), FenceFile { ..consented(), closing: lax })
 
   unsettled = each(unnamed(), owed_by("bo"), objected())
   expect not may_save("cal", :clerk, unsettled, closed(unsettled, :complete))
