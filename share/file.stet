@@ -1,7 +1,7 @@
 // The file on one application. Its applicant and the clerks may read all of it.
 import json { Json }
 import ./section {
-  Beside, Comment, Proposal, Resident, Section, Verdict, are_settled, neighbors_with,
+  Beside, Comment, Proposal, Resident, Section, Verdict, are_settled, lists, neighbors_with,
 }
 import ./zoning { Limits }
 
@@ -29,6 +29,12 @@ pub fn FenceFile.limits(self, current: Limits?) -> Limits? {
 
 // The neighbors whose answers are still owed.
 pub fn FenceFile.owing(self, limits: Limits?) -> List<Resident> {
+  claim every id: Text {
+    lists(result, id) == (@closing is none and @sections.any(section => section.awaits(id, limits)))
+  }
+  claim every resident in result { @sections.any(section => section.beside == :neighbor(resident)) }
+  claim result.all_distinct(resident => resident.id)
+
   if @closing is none { neighbors_with(:owed, @sections, limits) } else { [] }
 }
 
@@ -40,6 +46,13 @@ pub fn Tally.words(self) -> Text {
 }
 
 pub fn FenceFile.tally(self, limits: Limits?) -> Tally {
+  claim result.given == @sections.count(section => section.has(:consent, limits))
+  claim result.needed
+    == @sections.count(section => section.breaks(limits) and section.beside is not :nobody)
+
+  // Nobody is told that every consent is in while one is missing, or the other way around.
+  claim if limits is not none { (result.given == result.needed) == are_settled(@sections, limits) }
+
   standings = @sections.map(section => section.standing(limits))
   Tally {
     given: standings.count(standing => standing is :consented),
@@ -61,6 +74,19 @@ pub table Stage   | label: Str {
 
 // If several things hold a file up, this gives the one that a clerk can act on.
 pub fn FenceFile.stage(self, limits: Limits?) -> Stage {
+  spec is_checked = @closing is none and limits is not none
+  spec lacks_neighbor = @sections.any(it => it.breaks(limits) and it.beside is :unnamed)
+  spec has_objection = @sections.any(it => it.has(:objection, limits))
+  claim (result is :complete) == (@closing?.outcome == :complete)
+  claim (result is :withdrawn) == (@closing?.outcome == :withdrawn)
+  claim (result is :awaiting_limits) == (@closing is none and limits is none)
+  claim (result is :ready) == (is_checked and are_settled(@sections, limits))
+  claim (result is :naming) == (is_checked and lacks_neighbor)
+  claim (result is :objected) == (is_checked and has_objection and not lacks_neighbor)
+
+  // A file is never said to be awaiting answers when there's nobody to wait for.
+  claim if result is :asking { not @owing(limits).is_empty() }
+
   if @closing is some(closing) {
     return if closing.outcome is :complete { :complete } else { :withdrawn }
   }

@@ -39,11 +39,12 @@ pub fn Section.is_beside(self, user_id: Str) -> Bool {
 // Nothing breaks a limit until the clerk has entered them.
 pub fn Section.breaks(self, limits: Limits?) -> Bool {
   // Many claims call this, so only this one would notice a mistake in it.
-  claim result == (limits is some(entered) and not match @proposal.side {
-    :front => entered.front.allows(@proposal.shape)
-    :rear => entered.rear.allows(@proposal.shape)
-    :left | :right => entered.side.allows(@proposal.shape)
-  })
+  claim result
+    == (limits is some(entered) and not match @proposal.side {
+      :front => entered.front.allows(@proposal.shape)
+      :rear => entered.rear.allows(@proposal.shape)
+      :left | :right => entered.side.allows(@proposal.shape)
+    })
 
   limits is some(entered) and not entered.on(@proposal.side).allows(@proposal.shape)
 }
@@ -81,8 +82,37 @@ pub fn are_settled(sections: [Section], limits: Limits?) -> Bool {
   sections.all(section => section.standing(limits) is :within_limits | :no_neighbor | :consented)
 }
 
+// ## For claims
+// These don't call `standing`, so that a mistake in it can't get into both a claim and the code.
+
+// Whether the section breaks a limit, and this user is its neighbor and hasn't answered.
+pub spec fn Section.awaits(self, user_id: Str, limits: Limits?) -> Bool {
+  @breaks(limits) and @neighbor()?.id == user_id and @answer is none
+}
+
+// Whether the section breaks a limit, and has this verdict from its neighbor.
+pub spec fn Section.has(self, verdict: Verdict, limits: Limits?) -> Bool {
+  @breaks(limits) and @beside is :neighbor(_) and @answer?.verdict == verdict
+}
+
+pub spec fn lists(residents: [Resident], user_id: Str) -> Bool {
+  residents.any(resident => resident.id == user_id)
+}
+
+// ## Lists of neighbors
+
 // The neighbors beside these sections, each listed once.
 pub fn neighbors_of(sections: [Section]) -> List<Resident> {
+  claim every resident in result {
+    sections.any(section => section.beside == :neighbor(resident))
+  }
+
+  claim every section in sections {
+    if section.neighbor() is some(it) { lists(result, it.id) }
+  }
+
+  claim result.all_distinct(resident => resident.id)
+
   var found = List<Resident>()
   for section in sections {
     neighbor = section.neighbor() else continue
@@ -93,5 +123,10 @@ pub fn neighbors_of(sections: [Section]) -> List<Resident> {
 }
 
 pub fn neighbors_with(standing: Standing, sections: [Section], limits: Limits?) -> List<Resident> {
+  claim every id: Text {
+    lists(result, id)
+      == sections.any(section => section.is_beside(id) and section.standing(limits) == standing)
+  }
+
   neighbors_of(sections.filter(section => section.standing(limits) == standing))
 }
