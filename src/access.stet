@@ -20,6 +20,11 @@ table party(is_applicant: Bool, is_clerk: Bool) -> Party? {
   false | false => none
 }
 
+// For claims: whether the file exists, and the user is its applicant or a clerk.
+pub spec fn may_read(db: State, user: User, id: Str) -> Bool {
+  db.saved_file(id) is some(file) and (file.applicant.id == user.id or roles.is_clerk(user.role))
+}
+
 pub fn read_file(stored: Private<FenceFile>, user_id: Str, rank: Int) -> (FenceFile, Party)? {
   claim if result is some((file, _)) { file.applicant.id == user_id or roles.is_clerk(rank) }
 

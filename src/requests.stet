@@ -13,6 +13,10 @@ pub data ConsentRequest { key id: Text, excerpt: FenceFile, limits: Limits? }
 
 // The newest comes first.
 export query mine(user: User, db: State) -> List<ConsentRequest> {
+  claim if succeeds {
+    every listed in result { listed.excerpt == access.excerpt_of(db, user.id, listed.id) }
+  }
+
   db.files
     .all_with_key(it => it.neighbor, user.id)
     .reversed()
@@ -21,6 +25,12 @@ export query mine(user: User, db: State) -> List<ConsentRequest> {
 }
 
 export query one(user: User, db: State, id: Text) -> ConsentRequest {
+  claim if succeeds {
+    result.excerpt == access.excerpt_of(db, user.id, id)
+  } else {
+    access.excerpt_of(db, user.id, id) is none
+  }
+
   request(db, user, id) else fail calls.not_found(access.nothing_to_answer)
 }
 
