@@ -4,22 +4,31 @@ import server/scenarios { TestClient, anonymous }
 import server/two_worlds
 import ../share/revision { Plan }
 import ../share/section { Proposal }
-import ../share/zoning { shape_of, village }
+import ../share/zoning { Limits, shape_of, village }
 import ./account { joined, signed_in }
 import ./applications
 import ./lane { Lane, anns_plan, application, asked }
 import ./main { play }
-import ./people { invited }
+import ./people { id_of, invited }
+import ./limits
 
 // This fails if a user can see or change what's another's, or use what's only for staff. It finds
 // each export by itself.
 test "each route keeps users apart" with scenarios {
   set_time_limit(5m)
-  access_test.run(play, set_up_users, [
+  access_test.run(play_with_limits, set_up_users, [
     :shared("/_calls/account/join"),
     :shared("/_calls/reset/*"),
     :shared("/_calls/limits/current"),
   ])
+}
+
+// The limits are entered once, for both users.
+fn play_with_limits(scene: fn()) {
+  play(() => {
+    _ = signed_in("admin").send(Server.limits.set(Edit.of(none, some(village))))
+    scene()
+  })
 }
 
 // The test above lets a `:shared` route send anything. This one plays a scene twice, changing only
@@ -34,6 +43,11 @@ test "only a clerk can tell what a member's email address is" with scenarios {
       () => admin.post_call(Server.people.invite("Ann", "ann@example.com", :resident)),
       () => admin.post_call(Server.people.invite("Ann", "amy@example.com", :resident)),
     )
+
+    // The test can't make up these calls, since their arguments have to agree with a saved file.
+    id = bo.send(Server.applications.apply(application(anns_plan())))
+    _ = bo.send(Server.applications.revise(id, Edit.of(anns_plan(), with_shed(60))))
+    _ = bo.post_call(Lane { clerk: admin, ann: bo, id }.completing())
   })
 }
 
@@ -65,19 +79,41 @@ test "a neighbor can't tell what's planned beside someone else" with scenarios {
   })
 }
 
+test "a newly named neighbor can't tell what the last one said" with scenarios {
+  set_time_limit(5m)
+  two_worlds.run(play, worlds => {
+    (lane, bo, cy) = asked()
+    objecting = lane.answering(2, :objection, comment: "It would block my light.")
+    _ = worlds.secretly(
+      owner: lane.ann,
+      outsiders: [bo, anonymous()],
+      () => cy.post_call(objecting),
+    )
+    lane.revise(with_shed(120))
+    lane.clerk.send(lane.naming(2, lane.id_of("bo")))
+    _ = bo.post_call(Server.applications.revise(lane.id, Edit.of(with_shed(120), anns_plan())))
+    bo.send(lane.answering(2, :consent))
+  })
+}
+
 fn with_shed(height: Int) -> Plan {
   plan = anns_plan()
   [plan[0], Proposal { ..plan[1], shape: shape_of(height, 12) }]
 }
 
 // Has `applicant` file and revise a plan, and `neighbor` answer for one of its sections.
-fn open_file(name: Str, applicant: TestClient, clerk: TestClient, neighbor: (TestClient, Text)) {
+fn open_file(
+  name: Str,
+  applicant: TestClient,
+  clerk: TestClient,
+  neighbor: (TestClient, Text),
+) -> Lane {
   sent = applications.Application { ..application(anns_plan()), address: "1 {name} Lane" }
   lane = Lane { clerk, ann: applicant, id: applicant.send(Server.applications.apply(sent)) }
-  lane.set_limits(village)
   lane.revise(anns_plan(patio_height: 90))
   clerk.send(lane.naming(1, neighbor.1))
   neighbor.0.send(lane.answering(1, :consent))
+  lane
 }
 
 // List what a lower role may use after `except`, so that a route that's added later is refused too.
@@ -94,7 +130,14 @@ fn set_up_users(name: Str) -> Customer {
   ((clerk, _), (leaver, leaver_id)) =
     (invited("clerk-{name}", :clerk), invited("left-{name}", :clerk))
   neighbor = invited("next-to-{name}")
-  open_file(name, user, leaver, neighbor)
+  lane = open_file(name, user, leaver, neighbor)
+
+  // Each is the other's neighbor, so that both have requests to list.
+  _ = open_file("next-to-{name}", neighbor.0, leaver, (user, id_of(admin, name)))
+
+  // These only work once, so the test has everyone else try them first. They have to come last.
+  clerk.send(lane.naming(2, neighbor.1))
+  Lane { ..lane, clerk }.set_limits(Limits { ..village, front: village.side })
   Customer {
     people: [user, neighbor.0],
     staff: [copy admin, copy clerk],  // They may see every user's data.
