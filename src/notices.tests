@@ -8,7 +8,7 @@ import ./people { invited }
 with scenarios
 
 // Lets earlier mail go out, takes a step, and waits for the mail that it causes.
-fn mail_from(step: fn()) -> Checkpoint {
+pub fn mail_from(step: fn()) -> Checkpoint {
   wait(5s)
   since = checkpoint()
   step()
@@ -17,7 +17,7 @@ fn mail_from(step: fn()) -> Checkpoint {
 }
 
 // A name is listed once for each mail to them.
-fn recipients(since: Checkpoint) -> List<Text> {
+pub fn recipients(since: Checkpoint) -> List<Text> {
   ["ann", "bo", "cy", "di"].flat_map(
     name => since.outgoing_calls("MAIL {name}@example.com").map(_ => Text(name))
   )
