@@ -32,7 +32,11 @@ pub fn FenceFile.owing(self, limits: Limits?) -> List<Resident> {
   claim every id: Text {
     lists(result, id) == (@closing is none and @sections.any(section => section.awaits(id, limits)))
   }
-  claim every resident in result { @sections.any(section => section.beside == :neighbor(resident)) }
+
+  claim every resident in result {
+    @sections.any(section => section.beside == :neighbor(resident))
+  }
+
   claim result.all_distinct(resident => resident.id)
 
   if @closing is none { neighbors_with(:owed, @sections, limits) } else { [] }
@@ -51,7 +55,9 @@ pub fn FenceFile.tally(self, limits: Limits?) -> Tally {
     == @sections.count(section => section.breaks(limits) and section.beside is not :nobody)
 
   // Nobody is told that every consent is in while one is missing, or the other way around.
-  claim if limits is not none { (result.given == result.needed) == are_settled(@sections, limits) }
+  claim if limits is not none {
+    (result.given == result.needed) == are_settled(@sections, limits)
+  }
 
   standings = @sections.map(section => section.standing(limits))
   Tally {

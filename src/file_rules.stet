@@ -92,7 +92,10 @@ pub fn FileChange.spares_answers(self) -> Bool {
   @after.sections.all(section => {
     @adds(section)
       or @gives_answer(section)
-      or @had(section, earlier => earlier.answer == section.answer or not still_applies(earlier, section))
+      or @had(
+        section,
+        earlier => earlier.answer == section.answer or not still_applies(earlier, section),
+      )
   })
 }
 
@@ -122,11 +125,10 @@ fn FileChange.gives_answer(self, section: Section) -> Bool {
 // A lapsed answer is shown to the section's neighbor, comment and all, so it has to be their own.
 pub fn FileChange.has_own_lapsed_answers(self) -> Bool {
   @after.sections.all(section => {
-    section.lapsed is none
-      or @had(section, earlier => {
-        earlier.beside == section.beside
-          and (section.lapsed == earlier.lapsed or section.lapsed == earlier.answer)
-      })
+    section.lapsed is none or @had(section, earlier => {
+      earlier.beside == section.beside
+        and (section.lapsed == earlier.lapsed or section.lapsed == earlier.answer)
+    })
   })
 }
 
@@ -143,9 +145,8 @@ pub fn FileChange.closes_properly(self, limits: Limits?) -> Bool {
 // Whether `entry` tells what this change did, and leaves nothing out.
 pub fn FileChange.is_told_by(self, entry: Entry) -> Bool {
   entry.version == @after.version and match entry.event {
-    :filed(plan) => @before?.version != @after.version
-      and @after.closing is none
-      and proposals(@after) == plan
+    :filed(plan) =>
+      @before?.version != @after.version and @after.closing is none and proposals(@after) == plan
     :named(label, beside) => @changes_just(label, (earlier, section) => {
       earlier.beside != beside and section.beside == beside
     })

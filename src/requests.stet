@@ -65,6 +65,7 @@ export mutation answer(
           and section.answer?.comment == comment
       })
   }
+
   claim if is_acceptable(old db, old tx.user_id, id, seen.value, verdict, comment) { succeeds }
 
   (found, at) = access.section_to_answer(db, tx, id, seen.value.section_id)

@@ -2,6 +2,9 @@
 // import that file here.
 import calls { CallError }
 import site
+import widgets/dialog
+import ../../src/applications
+import ../../src/clerk
 import ./layout { Layout }
 import ./account_screen
 import ./apply_screen
@@ -14,6 +17,10 @@ import ./request_screen
 import ./reset_screens
 import ./revise_screen
 import ./welcome { Welcome }
+
+// Neither of these can be undone, so no screen does one until the person has confirmed.
+claim before Server.clerk.complete(_, _) { dialog.confirm returned true }
+claim before Server.applications.withdraw(_, _) { dialog.confirm returned true }
 
 // The page's settings, which an ordinary app leaves as they are.
 const config = site.Config {}
