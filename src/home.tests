@@ -1,11 +1,13 @@
 // These read back what the first screen shows to each kind of person.
 import calls { Seen }
 import test_tabs { css }
-import server/scenarios { becomes_true }
-import ./account { signed_in }
-import ./applications
-import ./lane { anns_plan, application, asked, filed }
+import server/scenarios { TestClient, becomes_true }
+import ../share/file { Address }
+import ./account { joined, signed_in }
+import ./applications { Application }
+import ./lane { Lane, anns_plan, application, asked, filed }
 import ./main { play }
+import ./people { invited }
 
 with scenarios, test_tabs
 
@@ -29,12 +31,48 @@ test "a resident's home has the answers that they owe, and their own application
   })
 }
 
+test "requests that need an answer come first, and each tile opens its own file" {
+  play(() => {
+    (lane, bo, cy) = asked()
+    (answered, withdrawn) = (ask_bo(lane, cy, "2 Elm Row"), ask_bo(lane, cy, "3 Elm Row"))
+    bo.send(answered.answering(1, :consent))
+    cy.send(Server.applications.withdraw(withdrawn.id, Seen.of(1)))
+    tab = bo.open_tab("/")
+    expect tab.texts(css(".tiles strong")) == ["12 Mill Lane", "3 Elm Row", "2 Elm Row"]
+    expect tab.texts(css(".tiles .badge")) == ["1 answer needed", "Withdrawn", "Answered"]
+    expect tab.texts(css("nav a")) == ["Home", "Limits"]
+
+    own = cy.open_tab("/")
+    expect own.texts(css("[aria-label='Your applications'] strong")) == ["3 Elm Row", "2 Elm Row"]
+    own.click(css("[aria-label='Your applications'] li:last-child a"))
+    expect own.address() == "/files/{answered.id}"
+  })
+}
+
+// Has `applicant` file a plan of their own, with Bo named beside its patio.
+fn ask_bo(lane: Lane, applicant: TestClient, address: Address) -> Lane {
+  sent = Application { ..application(anns_plan()), address }
+  other = Lane { ..lane, ann: applicant, id: applicant.send(Server.applications.apply(sent)) }
+  other.clerk.send(other.naming(1, other.id_of("bo")))
+  other
+}
+
 test "a clerk's home says what's waiting for them" {
   play(() => {
     tab = signed_in("admin").open_tab("/")
+    expect joined("di").open_tab("/").count(css(".alert")) == 0
     expect tab.has_text(css(".alert"), "Enter the village's limits")
-    _ = filed()
+    lane = filed()
     expect becomes_true(15s, () => tab.is_visible("1 file needs a clerk."))
     expect tab.is_visible("You haven't applied for an exception.")
+    expect tab.texts(css("nav a")) == ["Home", "Docket", "Limits", "People"]
+
+    // It isn't the clerk's turn again until the neighbor has consented.
+    (bo, bo_id) = invited("bo")
+    lane.clerk.send(lane.naming(1, bo_id))
+    lane.clerk.send(lane.naming(2, none))
+    expect becomes_true(15s, () => tab.count(css(".alert")) == 0)
+    bo.send(lane.answering(1, :consent))
+    expect becomes_true(15s, () => tab.is_visible("1 file needs a clerk."))
   })
 }

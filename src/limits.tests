@@ -27,6 +27,7 @@ test "a clerk enters the limits, and a resident reads them" with test_tabs {
 
     resident.reload()
     expect resident.texts(css("dd")) == ["4 ft", "3 ft", "6 ft", "2 ft", "6 ft 6 in", "1 ft"]
+    expect resident.texts(css("h2")) == ["Front yard", "Side yards", "Rear yard"]
     expect not resident.is_visible("Save the limits")
   })
 }

@@ -107,11 +107,12 @@ test "a neighbor objects with a reason, changes their mind, and then it's final"
     tab.set_network(:lost_reply(1))
     tab.click("Send your answer on Patio")
     wait(45s)
-    expect tab.is_visible("You consented to version 1.")
+    expect tab.is_visible("You consented to version 1.") and tab.count(css("form")) == 0
 
     cy.send(lane.answering(2, :consent))
     lane.complete()
     expect becomes_true(15s, () => tab.count(css("main button")) == 0)
+    expect tab.is_visible("The clerk has marked this file complete, so your answers are final.")
   })
 }
 
@@ -157,5 +158,39 @@ test "a neighbor who is asked again sees what they had agreed to" with test_tabs
 
     lane.clerk.send(lane.naming(1, lane.id_of("cy")))
     expect cy.send(Server.requests.one(lane.id)).excerpt.sections.all(it => it.lapsed is none)
+  })
+}
+
+test "a neighbor is told who is asking, why, and what's over the limit" with test_tabs {
+  play(() => {
+    (lane, bo, _) = asked()
+    bo.send(lane.answering(1, :objection))
+    lane.revise(anns_plan(patio_height: 90))
+    tab = bo.open_tab("/requests/{lane.id}")
+    expect tab.texts(css("hgroup > *"))
+      == ["A fence at 12 Mill Lane", "Proposed by ann · Version 2"]
+    expect tab.texts(css("blockquote")) == ["Deer eat the garden."]
+    expect tab.texts(css("article .row > *")) == ["Patio", "Left side", "Answer owed"]
+    expect tab.texts(css(".measures div > *"))
+      == ["Height", "7 ft 6 in", "From the boundary", "2 ft"]
+    expect tab.texts(css(".breach")) == ["1 ft 6 in taller than the 6 ft limit"]
+    expect tab.has_text(css(".lapse"), "You objected when it was 8 ft tall")
+  })
+}
+
+test "each answer goes to its own section, with the verdict that its label says" with test_tabs {
+  play(() => {
+    (lane, bo, _) = asked()
+    lane.clerk.send(lane.naming(2, lane.id_of("bo")))
+    tab = bo.open_tab("/requests/{lane.id}")
+    tab.click(css("[aria-label=Shed] label", text: "I consent"))
+    tab.click("Send your answer on Shed")
+    expect lane.standings() == [:owed, :consented, :within_limits]
+
+    tab.click(css("[aria-label=Patio] label", text: "I object"))
+    tab.type("Comment on Patio", "Too tall.")
+    tab.click("Send your answer on Patio")
+    expect lane.standings() == [:objected, :consented, :within_limits]
+    expect tab.texts(css("article blockquote")) == ["Too tall."]
   })
 }
