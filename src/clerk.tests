@@ -115,8 +115,10 @@ test "if a neighbor objects as the clerk completes the file, exactly one of them
 test "a clerk names the neighbors, waits for consent, and completes the file" with test_tabs {
   play(() => {
     (lane, bo) = (filed(), joined("bo"))
+    lane.clerk.send(Server.people.set_disabled(invited("di").1, true))
     tab = lane.clerk.open_tab("/docket")
     tab.click("12 Mill Lane")
+    expect tab.is_disabled("Mark the file complete") and not tab.is_visible("Enter the limits")
     tab.click("Name the neighbor beside Patio")
 
     // A blank field mustn't be taken to mean that nobody lives there.
@@ -127,6 +129,10 @@ test "a clerk names the neighbors, waits for consent, and completes the file" wi
       expect lane.standings()[0] == :needs_neighbor
     }
 
+    tab.type("Neighbor", "bo")
+    expect tab.texts(css("[role=option]")) == ["bo (bo@example.com)"]
+
+    // Neither the applicant nor someone whose account is disabled is offered.
     tab.type("Neighbor", "example")
     expect tab.texts(css("[role=option]")) == ["Admin (admin@example.com)", "bo (bo@example.com)"]
     tab.click("bo (bo@example.com)")
@@ -141,8 +147,27 @@ test "a clerk names the neighbors, waits for consent, and completes the file" wi
     expect becomes_true(15s, () => tab.is_enabled("Mark the file complete"))
     tab.reload()
     tab.click("Mark the file complete")
+    tab.click("Cancel")
+    expect lane.file().closing is none
+    tab.click("Mark the file complete")
     tab.click("Mark complete")
     expect tab.texts(css(".stage")) == ["Complete"] and tab.count(css("article button")) == 0
+  })
+}
+
+test "a clerk is warned before a change of neighbor drops an answer" with test_tabs {
+  play(() => {
+    (lane, bo, _) = asked()
+    bo.send(lane.answering(1, :objection))
+    tab = lane.clerk.open_tab("/files/{lane.id}")
+    expect tab.is_disabled("Mark the file complete")
+    tab.click("Change the neighbor beside Shed")
+    expect tab.count(css("dialog .alert")) == 0
+    tab.click("Cancel")
+    tab.click("Change the neighbor beside Patio")
+    expect tab.texts(css("dialog .alert")) == ["bo has answered. A change drops that answer."]
+    tab.click("Cancel")
+    expect lane.standings() == [:objected, :owed, :within_limits]
   })
 }
 
@@ -161,6 +186,15 @@ test "the docket counts the files at each stage, and lists the clerk's work firs
     expect tab.texts(css(".stats dd")) == ["2", "1", "0", "1"]
     expect tab.texts(css("td:nth-child(2)")) == ["cy", "cy", "bo", "ann"]
     expect tab.texts(css("td:nth-child(4)")) == ["—", "—", "0 of 2", "1 of 2"]
+    expect tab.texts(css(".stats dt"))
+      == ["Ready to complete", "Neighbors to name", "Has an objection", "Awaiting answers"]
+    expect tab.texts(css("td:nth-child(3)"))
+      == ["Ready to complete", "Ready to complete", "Neighbors to name", "Awaiting answers"]
+
+    // At one stage, whoever applied first comes first.
+    _ = lane.ann.send(Server.applications.apply(application(anns_plan())))
+    tab.reload()
+    expect tab.texts(css("td:nth-child(2)")) == ["cy", "cy", "bo", "ann", "ann"]
     expect bo.send(Server.files.docket()) fails e and e.kind is :forbidden
   })
 }

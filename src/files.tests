@@ -1,8 +1,13 @@
 // These read back what a file's screen shows.
+import calls { Seen }
 import test_tabs { css }
-import server/scenarios { becomes_true }
+import server/scenarios { becomes_true, wait }
+import ../share/section { Proposal, patio }
+import ../share/zoning { shape_of }
+import ./applications
 import ./lane { anns_plan, asked, filed }
 import ./main { play }
+import ./people { invited }
 
 with scenarios, test_tabs
 
@@ -15,9 +20,13 @@ test "the applicant sees what breaks a limit, and whose answers are still owed" 
     expect tab.texts(css(".breach"))
       == ["2 ft taller than the 6 ft limit", "9 in closer than the 1 ft limit"]
     expect tab.texts(owing) == ["bo", "cy"] and tab.is_visible("Awaiting answers")
+    expect tab.is_visible("The file can be completed once these neighbors consent.")
+    expect tab.texts(css(".run.warning")) == ["1", "2"]
 
     bo.send(lane.answering(1, :consent))
     expect becomes_true(15s, () => tab.texts(owing) == ["cy"])
+    expect tab.attribute(css("progress"), "value") == "1"
+    expect tab.attribute(css("progress"), "max") == "2"
     cy.send(lane.answering(2, :objection, comment: "I couldn't mow."))
     expect becomes_true(15s, () => tab.is_visible("Has an objection"))
     expect tab.count(owing) == 0 and tab.texts(css("[aria-label=Objecting] p")) == ["cy"]
@@ -38,6 +47,8 @@ test "a section is drawn to scale beside its limit, and a very tall one still fi
     tab = lane.ann.open_tab("/files/{lane.id}")
     (fence, allowed) = (css("[aria-label=Shed] .fence"), css("[aria-label=Shed] .allowed"))
     expect tab.attribute(fence, "height") == "72" and tab.attribute(fence, "x") == "103"
+    expect tab.attribute(fence, "y") == "78"
+      and tab.texts(css("[aria-label=Shed] .height")) == ["6 ft"]
     expect tab.attribute(allowed, "height") == "78" and tab.attribute(allowed, "x") == "112"
 
     lane.revise(anns_plan(patio_height: 240))
@@ -71,5 +82,66 @@ test "a consent that was carried over says so, and the history has every version
       "ann filed version 1.",
     ]
     expect tab.is_visible("Patio (left side): 7 ft 6 in tall, 2 ft from the boundary")
+  })
+}
+
+test "a far section, and the outline of a much taller one, still fit" {
+  play(() => {
+    (lane, bo, _) = asked()
+    lane.revise([patio(240, 24), Proposal { ..anns_plan()[1], shape: shape_of(72, 300) }])
+    bo.send(lane.answering(1, :objection))
+    lane.revise([patio(96, 24), Proposal { ..anns_plan()[1], shape: shape_of(72, 300) }])
+    tab = lane.ann.open_tab("/files/{lane.id}")
+    expect tab.attribute(css("[aria-label=Patio] .earlier"), "height") == "120"
+    expect tab.attribute(css("[aria-label=Shed] .fence"), "x") == "250"
+  })
+}
+
+test "sections on one side of the lot share it" {
+  play(() => {
+    lane = filed()
+    plan = anns_plan()
+    lane.revise([Proposal { ..plan[0], side: :right }, Proposal { ..plan[1], side: :right }])
+    tab = lane.ann.open_tab("/files/{lane.id}")
+    (first, second) = (css(".run:nth-of-type(1) circle"), css(".run:nth-of-type(2) circle"))
+    expect tab.attribute(first, "cx") == "240" and tab.attribute(second, "cx") == "240"
+    expect tab.attribute(first, "cy") == "60" and tab.attribute(second, "cy") == "140"
+  })
+}
+
+test "each section says who is beside it, and the applicant has none of a clerk's buttons" {
+  play(() => {
+    (lane, (bo, bo_id)) = (filed(), invited("bo"))
+    lane.clerk.send(lane.naming(1, bo_id))
+    bo.send(lane.answering(1, :consent))
+    lane.revise(anns_plan(patio_height: 97))
+    tab = lane.ann.open_tab("/files/{lane.id}")
+    expect tab.texts(css("hgroup p")) == ["ann · Version 2 · Applied Mar 1, 2027, 9:00 AM"]
+    expect tab.texts(css("blockquote")) == ["Deer eat the garden."]
+    expect tab.texts(css("article .marker")) == ["1", "2", "3"]
+    expect tab.texts(css("article .badge"))
+      == ["Answer owed", "Neighbor not named", "Within the limits"]
+    expect tab.texts(css(".response p")) == [
+      "bo lives beside this section.",
+      "bo consented when it was 8 ft tall, 2 ft from the boundary. It has since been revised, so that no longer counts.",
+      "The clerk hasn't named a neighbor here.",
+      "This needs nobody's consent.",
+    ]
+    expect tab.count(css("article button")) == 0 and not tab.is_visible("Mark the file complete")
+  })
+}
+
+test "the history has an objection with its reason, a withdrawal, and the time of each" {
+  play(() => {
+    (lane, bo, _) = asked()
+    wait(5m)
+    bo.send(lane.answering(1, :objection))
+    wait(5m)
+    lane.ann.send(Server.applications.withdraw(lane.id, Seen.of(1)))
+    tab = lane.ann.open_tab("/files/{lane.id}?tab=history")
+    expect tab.texts(css(".history > li:nth-child(1) > *"))
+      == ["ann withdrew the application.", "Mar 1, 2027, 9:10 AM"]
+    expect tab.texts(css(".history > li:nth-child(2) > *"))
+      == ["bo objected to “Patio” in version 1.", "Mar 1, 2027, 9:05 AM", "Mind my roses."]
   })
 }
