@@ -1,7 +1,7 @@
 import test_tabs { BrowserTab, css }
 import server/scenarios { anonymous, kill, start, wait }
 import ../share/section { Proposal, patio }
-import ./account { joined }
+import ./account { joined, signed_in }
 import ./files
 import ./lane { anns_plan, application, asked, filed }
 import ./main { play }
@@ -91,7 +91,10 @@ test "a homeowner describes a fence, and it's filed once though the reply is los
     (_, di) = (filed(), joined("di"))
     tab = di.open_tab("/apply")
     tab.type("Address of the property", "3 Elm Row")
+    tab.type("Why do you want this fence?", "The dog jumps.")
+    expect not tab.is_visible("Remove section 1")
     describe_section(tab, 1, "Hedge", "front", 5, 3)
+    expect tab.texts(css(".breach")) == ["1 ft taller than the 4 ft limit"]
     tab.click("Add a section")
     describe_section(tab, 2, "Dog run", "right", 5, 3)
     expect tab.texts(css("form .alert"))
@@ -100,8 +103,39 @@ test "a homeowner describes a fence, and it's filed once though the reply is los
     tab.set_network(:lost_reply(1))
     tab.click("File the application")
     wait(45s)
-    expect tab.texts(css("h1")) == ["3 Elm Row"]
+    expect tab.texts(css("h1")) == ["3 Elm Row"] and tab.is_visible("The dog jumps.")
+    expect di.send(Server.files.mine()).size == 1
     expect tab.texts(css(".breach")) == ["1 ft taller than the 4 ft limit"]
+  })
+}
+
+test "before the limits are entered, nothing is said to be within them" with test_tabs {
+  play(() => {
+    tab = joined("di").open_tab("/apply")
+    tab.type("Address of the property", "3 Elm Row")
+    describe_section(tab, 1, "Hedge", "front", 3, 9)
+    expect tab.texts(css("form .alert"))
+      == ["This will be checked once the clerk enters the limits."]
+    tab.click("File the application")
+    expect tab.texts(css(".badge")) == ["Awaiting limits", "Not checked yet"]
+
+    clerk = signed_in("admin").open_tab(tab.address())
+    expect clerk.is_visible("Enter the limits") and clerk.is_disabled("Mark the file complete")
+  })
+}
+
+test "a plan can have 20 sections, and no more" with test_tabs {
+  set_time_limit(2m)
+  play(() => {
+    lane = filed()
+    sections = List.filled_by(19, i => Proposal { ..patio(96, 24), id: i, label: "Panel {i}" })
+    lane.revise(Plan.of(sections) else panic("19 sections fit"))
+    tab = lane.ann.open_tab("/files/{lane.id}/revise")
+    tab.click("Add a section")
+    expect tab.is_disabled("Add a section")
+    describe_section(tab, 20, "Hedge", "front", 5, 3)
+    tab.click("File as version 3")
+    expect tab.is_visible("0 of 20 consents given")
   })
 }
 
@@ -123,6 +157,11 @@ test "trying a revision shows who would be asked, and filing it does just that" 
     expect listed(tab, "Consent would survive") == ["bo"]
     expect listed(tab, "Would need asking again") == ["cy"]
     expect listed(tab, "Would be newly asked") == ["di"]
+    expect not tab.is_visible("Nobody would need asking again.")
+    expect tab.texts(css(".effect.success")) == ["bo's consent would survive."]
+    expect tab.texts(css(".effect.warning"))
+      == ["cy would need asking again.", "di would now need asking."]
+    expect tab.attribute(css("[aria-label='Section 1'] .earlier"), "height") == "96"
     expect lane.file().version == 1
 
     tab.click("File as version 2")
@@ -140,9 +179,16 @@ test "the preview covers objections, unanswered sections and renamed ones" with 
       "cy would still owe an answer.",
       "This would need no consent.",
     ]
+    expect listed(tab, "Objection would stand") == ["bo"] and tab.count(css(".effect.danger")) == 1
+    expect listed(tab, "Would still owe an answer") == ["cy"]
+
+    renamed =
+      "A section that's renamed or moved counts as new, and loses its neighbor and their answer."
+    expect not tab.is_visible(renamed)
+    tab.type("Section 2: Name", "Barn")
+    expect tab.is_visible(renamed) and not tab.is_visible("Nobody would need asking again.")
 
     tab.type("Section 1: Height, feet", "7")
-    tab.type("Section 2: Name", "Barn")
     tab.press_in("Remove section 3", "enter")
     expect tab.texts(css(".effect"))
       == ["bo would need asking again.", "The clerk would have to name a neighbor to ask."]
@@ -152,12 +198,32 @@ test "the preview covers objections, unanswered sections and renamed ones" with 
   })
 }
 
+test "removing a section leaves the others with their own answers" with test_tabs {
+  play(() => {
+    (lane, _, cy) = asked()
+    cy.send(lane.answering(2, :consent))
+    tab = lane.ann.open_tab("/files/{lane.id}/revise")
+    tab.click("Remove section 1")
+    tab.click("File as version 2")
+    expect tab.texts(css("article h2")) == ["Shed", "Gate"]
+    expect lane.standings() == [:consented, :within_limits]
+  })
+}
+
 test "an applicant withdraws, and is offered nothing more" with test_tabs {
   play(() => {
     lane = filed()
     tab = lane.ann.open_tab("/files/{lane.id}")
+    refusal = "Only its applicant can revise a file, and only while it's open."
+    expect lane.clerk.open_tab("/files/{lane.id}/revise").is_visible(refusal)
+    tab.click("Withdraw the application")
+    tab.click("Cancel")
+    expect lane.file().closing is none
+
     tab.click("Withdraw the application")
     tab.click("Withdraw")
     expect tab.texts(css(".stage")) == ["Withdrawn"] and not tab.is_visible("Try a revision")
+    tab.visit("/files/{lane.id}/revise")
+    expect tab.is_visible(refusal)
   })
 }
