@@ -51,6 +51,18 @@ test "only a clerk can tell what a member's email address is" with scenarios {
   })
 }
 
+test "a stranger can't tell that a file exists" with scenarios {
+  set_time_limit(5m)
+  two_worlds.run(play, worlds => {
+    (ann, (mal, _)) = (joined("ann"), invited("mal"))
+    applying = Server.applications.apply(application(anns_plan()))
+    _ = worlds.secretly(owner: ann, outsiders: [mal, anonymous()], () => ann.post_call(applying))
+    id = mal.send(applying)
+    _ = mal.send(Server.applications.revise(id, Edit.of(anns_plan(), with_shed(60))))
+    _ = mal.post_call(Lane { clerk: mal, ann: mal, id }.completing())
+  })
+}
+
 test "a neighbor can't tell whether or how another has answered" with scenarios {
   set_time_limit(5m)
   two_worlds.run(play, worlds => {

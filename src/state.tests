@@ -1,7 +1,7 @@
 // These tests break each rule in `State.rules` on purpose. The mutations never do, so nothing else
 // would notice if a rule were weakened or removed.
 import ../share/file { Closing, Outcome }
-import ../share/section { Proposal, Resident, Section, Verdict, answered, next_to, patio }
+import ../share/section { Answer, Proposal, Resident, Section, Verdict, answered, next_to, patio }
 import ../share/zoning { village }
 
 fn anns_file(section: Section, version: Int = 1) -> FenceFile {
@@ -130,14 +130,15 @@ test "a revision can't list a section twice, so that one consent covers two" {
 test "a file that another release saved is checked too" {
   expect file_rules.is_sound(each(unnamed(), owed_by("bo"), consented(), objected()))
   section = consented().sections[0]
-  expect not file_rules.is_sound(
-    each(
-      owed_by("ann"),
-      anns_file(Section { ..section, proposal: patio(97, 12) }),
-      anns_file(Section { ..section, proposal: patio(96, 11) }),
-      anns_file(Section { ..section, beside: :nobody }),
-    )
+  unsound = each(
+    owed_by("ann"),
+    anns_file(Section { ..section, proposal: patio(97, 12) }),
+    anns_file(Section { ..section, proposal: patio(96, 11) }),
+    anns_file(Section { ..section, beside: :nobody }),
   )
+  expect broken_rule("ann", :resident, unsound, (db, tx) => {
+    db.save_file(edit tx, "1", closed(unsound, :withdrawn), :closed(:withdrawn))
+  }) == "every file is sound"
 }
 
 test "only the applicant changes a plan, and that makes a new version" {
@@ -175,6 +176,10 @@ test "only a section's neighbor answers for it" {
 
   inherited = anns_file(Section { ..consented().sections[0], beside: next_to("cy") })
   expect not may_save("cal", :clerk, consented(), inherited)
+
+  // A clerk who lives next door can't name themselves and answer at once, or answer as they leave.
+  expect not may_save("bo", :clerk, unnamed(), consented())
+  expect not may_save("bo", :clerk, owed_by("bo"), inherited)
 }
 
 test "an answer to an outdated version isn't saved" {
@@ -358,6 +363,29 @@ test "an entry can't stand for two changes, or for none" {
   waived = anns_file(Section { proposal: patio(96, 12), beside: :nobody })
   told = each(FileEvent.closed(:complete), FileEvent.named("Patio", :nobody))
   expect not may_record("cal", objected(), closed(waived, :complete), entry_by("cal", told))
+}
+
+test "an entry can't pass off an old answer or closing as new, or hide a revision" {
+  answering = entry_by("bo", :answered("Patio", :consent, ""))
+  expect not may_record("cal", consented(), consented(), Entry { ..answering, by: "cal" })
+  var later = consented()
+  later.sections[0].answer = later.sections[0].answer.map(it => Answer { ..it, at: it.at + 1s })
+  expect not may_record("bo", later, later, answering)
+
+  withdrawing = entry_by("ann", :closed(:withdrawn))
+  withdrawn = closed(unnamed(), :withdrawn)
+  expect not may_record("ann", withdrawn, withdrawn, withdrawing)
+  postdated = Closing { outcome: :withdrawn, at: Moment.epoch() + 1s, limits: village }
+  expect not may_record(
+    "ann",
+    unnamed(),
+    FenceFile { ..withdrawn, closing: postdated },
+    withdrawing,
+  )
+
+  revised = closed(anns_file(Section { proposal: patio(90, 12) }, version: 2), :withdrawn)
+  told = each(FileEvent.closed(:withdrawn), FileEvent.filed([patio(90, 12)]))
+  expect not may_record("ann", unnamed(), revised, entry_by("ann", told, version: 2))
 }
 
 test "an entry isn't added twice, or where its applicant can't read it" {
