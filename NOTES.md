@@ -9,6 +9,8 @@ The brief leaves these open. Each says what the app does today.
 4. **Which limits apply when the village changes them?** An open file follows the current limits. A closed file keeps those that it was closed under.
 5. **What if nobody lives beside a section, as along a street?** The clerk records that, and the section needs no consent.
 6. **What if a section runs past two neighbors?** A section has one neighbor, so the applicant has to split it.
+7. **Should a neighbor be mailed for each section?** They're mailed only if they didn't already owe an answer on that file, so naming them beside five sections sends one mail.
+8. **Is a name enough in the history?** An entry has the person's name and not their account, so two residents with one name look alike there.
 
 ## Rules that always hold
 
@@ -16,22 +18,25 @@ The brief leaves these open. Each says what the app does today.
 - A **visitor** can only join or sign in.
 - A **resident** can read the village's limits, and apply for an exception.
 - An **applicant** sees the whole of their own file. Only they can revise it or withdraw it.
-- A **neighbor** sees who is applying, where and why, and the sections beside them that break a limit. They never see another section, or anyone else's answer.
-- A **clerk** sees every file. Only a clerk enters the limits, names neighbors and marks a file complete. On their own application, a clerk is just an applicant.
+- A **neighbor** sees who is applying, where and why, and the sections beside them that break a limit. They never see another section, or anyone else's answer, even one that an earlier neighbor gave for theirs.
+- A **clerk** sees every file. Only a clerk enters the limits, names or changes a neighbor, and marks a file complete. On their own application, a clerk is just an applicant.
 - An **admin** is a clerk who can also give out roles.
 
 ### Consent
 - A consent survives a revision only if its section gets no taller and no closer to the boundary.
+- A consent does survive such a revision, and an objection stands while its section is unchanged. Otherwise an answer goes only if its neighbor replaces it, a clerk changes who is beside the section, or the section leaves the plan.
+- A consent covers one section. No plan lists a section twice.
 - Nobody is counted as consenting to a fence that's taller or closer than the one that they answered about.
 - Only the neighbor named beside a section can answer for it. Not even a clerk can answer for them.
 - An answer to an outdated version of the plan is refused.
 - Nobody is the neighbor on their own application.
+- Trying a revision names exactly those who would owe an answer if it were filed then.
 
 ### Files
 - A file is complete only if every section that breaks a limit has its neighbor's consent, or the clerk has recorded that it has no neighbor.
-- Every change to a plan makes a new version.
+- Every change to a plan makes the next version, and nothing else does.
 - A file that's complete or withdrawn never changes, and no file is ever deleted.
-- Every change to a file is added to its history, and history is never rewritten.
+- Every change to a file adds one entry to its history, which says who did what, when, and to which version. History is never rewritten.
 
 ## Other rules that a user would notice
 - Lengths are in feet and whole inches. A fence exactly at a limit is within it.
@@ -45,4 +50,4 @@ The brief leaves these open. Each says what the app does today.
 - Naming a different neighbor drops the earlier one's answer. A clerk who lives next door may name themselves.
 - A section that's within the limits needs no neighbor named.
 - A neighbor needs an account that isn't disabled, or an invitation. An invitation can't be deleted while that person is named on a file.
-- A neighbor is mailed when a section starts to need their answer. An applicant is mailed about an objection, and when their file is complete.
+- A neighbor is mailed when a section starts to need their answer, unless they already owed one on that file. An applicant is mailed about an objection, and when their file is complete.

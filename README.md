@@ -9,18 +9,41 @@ That needs Node 22.15 or later, and prints mail in place of sending it. Sign in,
 share/ has the rules about fences, src/ is the server, and site/ is the page. Start with share/revision.stet, src/file_rules.stet and src/access.stet.
 
 ## What's proved
-These hold for every change that the server can save:
-- A consent survives a revision only if its section gets no taller and no closer.
-- A new answer comes from the section's own neighbor, and is recorded against the current version.
-- Only the applicant changes a plan or withdraws it, and a changed plan has a new version.
-- Only a clerk sets the limits. Only a clerk who isn't the applicant names a neighbor or completes a file.
+**Of every change that the server can save,** by any route (`State.rules`, with src/file_rules.stet):
+- A consent survives a revision if its section gets no taller and no closer, and only then. An objection survives just if its section is unchanged. Neither moves to another section, and no section is listed twice.
+- Otherwise an answer goes only if its neighbor replaces it, a clerk changes who is beside the section, or the applicant removes, renames or moves the section.
+- A new answer comes from the section's own neighbor, and is recorded against the current version. A lapsed answer is never left for a different neighbor to see.
+- Only the applicant changes a plan or withdraws it. Each change of plan makes the next version.
+- Only a clerk sets the limits, or someone else's name. Only a clerk who isn't the applicant changes who is beside a section, or completes a file. Nobody is their own neighbor.
 - A file is completed only if each section that breaks a limit has consent, or is recorded as having no neighbor.
-- No file is deleted, a closed one never changes, and each change adds to a history that's never rewritten.
+- No file is deleted or reassigned, and a closed one never changes.
+- Each change to a file adds one history entry, with the right name, time, version and event. No entry is rewritten.
 
-It's also proved that the function that picks a neighbor's sections gives only their own that break a limit, and that the one that reads a whole file gives it only to its applicant or a clerk.
+**Of the requests:**
+- An answer to an outdated version is refused. A neighbor's valid answer to the current one is accepted, and so is a clerk's completing of a file that's ready and is as they saw it.
+- An application, an answer and a naming are saved as they were sent.
+- A whole file and its history are given to its applicant and the clerks, and refused to anyone else.
+- A neighbor who opens a file gets exactly the sections beside them that break a limit. Each file in their list has just those too.
+- Each listed file has its own stage and tally.
+
+**Of the figures that people go by** (share/):
+- The preview names exactly those who owe an answer once that revision is filed, and those whose consents and objections remain. That assumes that no answer, neighbor or limit changes in between.
+- Those who are said to owe an answer are just the ones who do, each listed once. The tally counts the consents that are needed and given. A file is ready just when nothing is missing, and each other stage has the cause that it names.
+
+**Of the page:** it completes or withdraws a file only after a dialog has been confirmed. Stet's claims about pages are experimental.
+
+The proofs trust Stet's libraries, such as the store and sign-in, and say nothing of a call that panics.
+
+## What's checked as it runs
+The rules about changes are also checked at each save. They don't cover rows that another release saved. A start checks those for a few things (`is_sound`), and refuses a file that lists a section twice, has its applicant as a neighbor, or has a section that's taller or closer than when it was answered.
 
 ## What's only tested
-That allowed actions succeed, that no query leaks, what the history says, the revision preview, the mail, races and crashes, and all that the page shows.
+- That applying, revising, withdrawing, naming and setting the limits succeed, and that a revision saves the plan that was sent. src/model.tests compares generated runs of the server with a plain model.
+- That a list or a history leaves nothing out, and is in order.
+- That nothing leaks through a refusal or another route, such as an email address, another neighbor's answer, or that a file exists.
+- The rules about accounts and invitations, and about what a plan or an objection has to contain.
+- The mail, races and crashes.
+- All that the page shows, including that it hands the right file and plan to the proved functions. No test looks at its layout.
 
 ## Stet's parts
 The page uses the look, data_table, dialog, toasts, tabs, menus, combobox, avatar and icons. It leaves out sortable, since the order of sections means nothing; diff_view, since a revision changes measurements, which are drawn; zoomable, since the drawings fit whole; and tooltips, since hints are written out.

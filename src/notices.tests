@@ -34,6 +34,13 @@ test "a neighbor is mailed a link when they're named beside a section that break
   })
 }
 
+test "a neighbor who already owes an answer on a file isn't mailed about it again" {
+  play(() => {
+    (lane, _, _) = asked()
+    expect recipients(mail_from(() => lane.clerk.send(lane.naming(2, lane.id_of("bo"))))).is_empty()
+  })
+}
+
 test "a revision or a new limit mails only those who now owe an answer" {
   play(() => {
     ((lane, bo, _), (_, di_id)) = (asked(), invited("di"))
