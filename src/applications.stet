@@ -14,13 +14,6 @@ pub data Application { address: Address, reason: Comment = "", plan: Plan }
 
 // Returns the new file's id.
 export mutation apply(edit db: State, edit tx: Tx, application: Application) -> Text {
-  claim if succeeds {
-    db.saved_file(result) is some(saved)
-      and saved.address == application.address
-      and saved.reason == application.reason
-      and saved.sections.map(section => section.proposal) == application.plan
-  }
-
   check_plan(application.plan)
   file = FenceFile {
     applicant: Resident { id: tx.user_id, name: account.name_of(db, tx.user_id) },
@@ -37,12 +30,6 @@ export mutation apply(edit db: State, edit tx: Tx, application: Application) -> 
 }
 
 export mutation revise(edit db: State, edit tx: Tx, id: Text, change: Edit<Plan>) -> Plan {
-  // So what's proved of the preview is true of what's saved.
-  claim if succeeds {
-    (old db).saved_file(id) is some(was)
-      and db.saved_file(id)?.sections == revision.revise(was.sections, result)
-  }
-
   var file = access.file_to_change(db, tx, id, :applicant)
   current = revision.plan_of(file.sections)
   plan = change.over(current)

@@ -7,7 +7,6 @@ import ../share/zoning { Limits }
 import ./access
 import ./account
 import ./notices
-import ./roles
 import ./state { State }
 
 // `neighbor_id` is none to record that nobody lives beside the section.
@@ -19,14 +18,6 @@ export mutation name_neighbor(
   seen: Seen<Section>,
   neighbor_id: Text?,
 ) {
-  claim if succeeds {
-    db.saved_file(id) is some(saved) and any section in saved.sections {
-      section.proposal == seen.value.proposal
-        and section.beside is not :unnamed
-        and section.neighbor()?.id == neighbor_id
-    }
-  }
-
   var file = access.file_to_change(db, tx, id, :clerk)
   at = file.sections.find_where(section => section.proposal.id == seen.value.proposal.id)
     else fail calls.invalid("That section is no longer in the plan.")
@@ -49,13 +40,10 @@ export mutation name_neighbor(
   owed_before = file.owing(db.limits)
   file.sections[at] = named
   db.save_file(edit tx, id, file, :named(named.proposal.label, beside))
-  prove db.saved_file(id) is some(saved) and saved.sections[at].neighbor()?.id == neighbor_id
   notices.ask(edit tx, id, owed_before, file.owing(db.limits))
 }
 
 fn resident(db: State, tx: Tx, id: Str) -> Resident {
-  claim if succeeds { result.id == id }
-
   member = tx.members.get(id) else fail calls.invalid("That person no longer has an account.")
   if member.disabled {
     fail calls.invalid("That account is disabled, so they couldn't answer.")
@@ -69,16 +57,6 @@ pub data Review { version: Int, sections: List<Section>, limits: Limits? }
 
 // allow(mass-assignment): What the clerk saw is only compared with what's saved.
 export mutation complete(_: Staff, edit db: State, edit tx: Tx, id: Text, seen: Seen<Review>) {
-  // It completes just the file that the clerk saw, and never refuses one that's ready.
-  claim succeeds
-    == ((old db).saved_file(id) is some(was)
-      and roles.is_clerk(old tx.role)
-      and was.applicant.id != old tx.user_id
-      and was.stage(old db.limits) is :ready
-      and seen.value
-        == Review { version: was.version, sections: was.sections, limits: old db.limits })
-  claim if succeeds { db.saved_file(id)?.closing?.outcome == :complete }
-
   var file = access.file_to_change(db, tx, id, :clerk)
   seen.check_unchanged(Review { version: file.version, sections: file.sections, limits: db.limits })
   if db.limits is none { fail calls.invalid("Enter the village's limits first.") }

@@ -54,20 +54,6 @@ export mutation answer(
   verdict: Verdict,
   comment: Comment,
 ) {
-  // The rules can't see the request, so they don't know which version or verdict it had.
-  claim if succeeds {
-    (old db).saved_file(id)?.version == seen.value.version
-      and db.saved_file(id) is some(saved)
-      and saved.sections.any(section => {
-        section.proposal.id == seen.value.section_id
-          and section.is_beside(tx.user_id)
-          and section.answer?.verdict == verdict
-          and section.answer?.comment == comment
-      })
-  }
-
-  claim if is_acceptable(old db, old tx.user_id, id, seen.value, verdict, comment) { succeeds }
-
   (found, at) = access.section_to_answer(db, tx, id, seen.value.section_id)
   section = found.sections[at]
   if seen.value.version != found.version { fail calls.invalid(outdated) }
@@ -88,25 +74,4 @@ export mutation answer(
   file.sections[at] = Section { proposal: section.proposal, beside: section.beside, answer: given }
   db.save_file(edit tx, id, file, :answered(section.proposal.label, verdict, comment))
   if verdict is :objection { notices.add(edit tx, file.applicant.id, id, :objected) }
-}
-
-// Whether a neighbor is answering for their own section of an open file, as it is now.
-spec fn is_acceptable(
-  db: State,
-  user_id: Str,
-  id: Str,
-  question: Question,
-  verdict: Verdict,
-  comment: Str,
-) -> Bool {
-  file = db.saved_file(id) else return false
-  file.closing is none
-    and file.version == question.version
-    and (verdict is :consent or not comment.is_blank())
-    and file.sections.all_distinct(section => section.proposal.id)
-    and file.sections.any(section => {
-      section.proposal.id == question.section_id
-        and access.is_asked(db, file, section, user_id)
-        and section.answer?.verdict == question.earlier_verdict
-    })
 }

@@ -1,0 +1,112 @@
+// What each mutation does with its request, which `State.rules` can't see. Nothing calls these
+// functions: `stet prove` proves them. Keep the claims here, since the rules aren't proved of a
+// mutation that has them itself.
+import calls { Edit, Seen }
+import server/backend { Staff, Tx }
+import ../share/revision { Plan }
+import ../share/section { Comment, Section, Verdict }
+import ./access
+import ./applications { Application }
+import ./clerk { Review }
+import ./requests { Question }
+import ./roles
+import ./state { State }
+
+pub fn applying(edit db: State, edit tx: Tx, application: Application) -> Text {
+  claim if succeeds {
+    db.saved_file(result) is some(saved)
+      and saved.address == application.address
+      and saved.reason == application.reason
+      and saved.sections.map(section => section.proposal) == application.plan
+  }
+
+  applications.apply(edit db, edit tx, application)
+}
+
+pub fn revising(edit db: State, edit tx: Tx, id: Text, change: Edit<Plan>) -> Plan {
+  // So what's proved of the preview is true of what's saved.
+  claim if succeeds {
+    (old db).saved_file(id) is some(was)
+      and db.saved_file(id)?.sections == revision.revise(was.sections, result)
+  }
+
+  applications.revise(edit db, edit tx, id, change)
+}
+
+pub fn naming(
+  staff: Staff,
+  edit db: State,
+  edit tx: Tx,
+  id: Text,
+  seen: Seen<Section>,
+  neighbor_id: Text?,
+) {
+  claim if succeeds {
+    db.saved_file(id) is some(saved) and any section in saved.sections {
+      section.proposal == seen.value.proposal
+        and section.beside is not :unnamed
+        and section.neighbor()?.id == neighbor_id
+    }
+  }
+
+  clerk.name_neighbor(staff, edit db, edit tx, id, seen, neighbor_id)
+}
+
+pub fn completing(staff: Staff, edit db: State, edit tx: Tx, id: Text, seen: Seen<Review>) {
+  // It completes just the file that the clerk saw, and never refuses one that's ready.
+  claim succeeds
+    == ((old db).saved_file(id) is some(was)
+      and roles.is_clerk(old tx.role)
+      and was.applicant.id != old tx.user_id
+      and was.stage(old db.limits) is :ready
+      and seen.value
+        == Review { version: was.version, sections: was.sections, limits: old db.limits })
+  claim if succeeds { db.saved_file(id)?.closing?.outcome == :complete }
+
+  clerk.complete(staff, edit db, edit tx, id, seen)
+}
+
+pub fn answering(
+  edit db: State,
+  edit tx: Tx,
+  id: Text,
+  seen: Seen<Question>,
+  verdict: Verdict,
+  comment: Comment,
+) {
+  claim if succeeds {
+    (old db).saved_file(id)?.version == seen.value.version
+      and db.saved_file(id) is some(saved)
+      and saved.sections.any(section => {
+        section.proposal.id == seen.value.section_id
+          and section.is_beside(tx.user_id)
+          and section.answer?.verdict == verdict
+          and section.answer?.comment == comment
+      })
+  }
+
+  claim if is_acceptable(old db, old tx.user_id, id, seen.value, verdict, comment) { succeeds }
+
+  requests.answer(edit db, edit tx, id, seen, verdict, comment)
+}
+
+// Whether a neighbor is answering for their own section of an open file, as it is now.
+spec fn is_acceptable(
+  db: State,
+  user_id: Str,
+  id: Str,
+  question: Question,
+  verdict: Verdict,
+  comment: Str,
+) -> Bool {
+  file = db.saved_file(id) else return false
+  file.closing is none
+    and file.version == question.version
+    and (verdict is :consent or not comment.is_blank())
+    and file.sections.all_distinct(section => section.proposal.id)
+    and file.sections.any(section => {
+      section.proposal.id == question.section_id
+        and access.is_asked(db, file, section, user_id)
+        and section.answer?.verdict == question.earlier_verdict
+    })
+}
