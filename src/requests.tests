@@ -54,6 +54,17 @@ test "a delayed consent doesn't replace a later objection" {
   })
 }
 
+test "a delayed consent doesn't replace an objection that was given again" {
+  play(() => {
+    (lane, bo, _) = asked()
+    bo.send(lane.answering(1, :objection))
+    delayed = lane.answering(1, :consent)
+    bo.send(lane.answering(1, :objection, comment: "On second thoughts, still no."))
+    expect bo.send(delayed) fails e and e.code == "changed_elsewhere"
+    expect lane.standings()[0] == :objected
+  })
+}
+
 test "a consent that races a taller revision never counts for it" {
   play(() => {
     (lane, bo, _) = asked()
