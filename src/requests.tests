@@ -1,6 +1,7 @@
 import tasks
 import test_tabs { css }
 import server/scenarios { becomes_true, wait }
+import ../share/section { Verdict }
 import ./files
 import ./lane { anns_plan, asked }
 import ./main { play }
@@ -62,6 +63,29 @@ test "a delayed consent doesn't replace an objection that was given again" {
     bo.send(lane.answering(1, :objection, comment: "On second thoughts, still no."))
     expect bo.send(delayed) fails e and e.code == "changed_elsewhere"
     expect lane.standings()[0] == :objected
+  })
+}
+
+type Verdicts = List<Verdict> where it.size <= 3
+
+test "a neighbor's last word stands, whichever of their earlier answers arrives late" (
+  verdicts: Verdicts,
+  late: Verdict,
+) {
+  play(() => {
+    (lane, bo, _) = asked()
+    held_up = verdicts.map(verdict => {
+      unsent = lane.answering(1, late)
+      bo.send(lane.answering(1, verdict))
+      unsent
+    })
+
+    last_word = lane.file()
+    for call in held_up {
+      expect bo.send(call) fails e and e.code == "changed_elsewhere"
+    }
+
+    expect lane.file() == last_word
   })
 }
 
