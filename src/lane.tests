@@ -83,8 +83,7 @@ pub fn Lane.answering(
   verdict: Verdict,
   comment: Str = "Mind my roses.",
 ) -> ExportCall<()> {
-  earlier_verdict = @section(section_id).answer?.verdict
-  question = Question { section_id, version: @file().version, earlier_verdict }
+  question = Question { section_id, version: @file().version, earlier: @section(section_id).answer }
   Server.requests.answer(@id, Seen.of(question), verdict, comment)
 }
 

@@ -85,6 +85,13 @@ pub fn answering(
       })
   }
 
+  // It replaces only the answer that the neighbor was looking at.
+  claim if succeeds {
+    (old db).saved_file(id) is some(was) and was.sections.any(section => {
+      section.proposal.id == seen.value.section_id and section.answer == seen.value.earlier
+    })
+  }
+
   claim if is_acceptable(old db, old tx.user_id, id, seen.value, verdict, comment) { succeeds }
 
   requests.answer(edit db, edit tx, id, seen, verdict, comment)
@@ -107,6 +114,6 @@ spec fn is_acceptable(
     and file.sections.any(section => {
       section.proposal.id == question.section_id
         and access.is_asked(db, file, section, user_id)
-        and section.answer?.verdict == question.earlier_verdict
+        and section.answer == question.earlier
     })
 }

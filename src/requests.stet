@@ -39,9 +39,9 @@ fn request(db: State, user: User, id: Str) -> ConsentRequest? {
   ConsentRequest { id, limits: excerpt.limits(db.limits), excerpt }
 }
 
-// What a neighbor had in front of them. It has their earlier verdict, so that a delayed call can't
-// undo a later change of mind.
-pub data Question { section_id: Int, version: Int, earlier_verdict: Verdict? }
+// What a neighbor had in front of them. It has their earlier answer, time and all, so that a
+// delayed call can't undo a later one.
+pub data Question { section_id: Int, version: Int, earlier: Answer? }
 
 const outdated =
   "The plan has been revised since you saw it. Look at the new version, and answer again."
@@ -57,7 +57,7 @@ export mutation answer(
   (found, at) = access.section_to_answer(db, tx, id, seen.value.section_id)
   section = found.sections[at]
   if seen.value.version != found.version { fail calls.invalid(outdated) }
-  seen.check_unchanged(Question { ..seen.value, earlier_verdict: section.answer?.verdict })
+  seen.check_unchanged(Question { ..seen.value, earlier: section.answer })
   if verdict is :objection and comment.is_blank() {
     fail calls.invalid("Say why you object, so that the plan can be improved.", field: "comment")
   }

@@ -42,7 +42,7 @@ view Answering(id: Text, version: Int, section: Section) {
   live decision = calls.deciding_on(Question {
     section_id: section.proposal.id,
     version,
-    earlier_verdict: section.answer?.verdict,
+    earlier: section.answer,
   })
 
   var is_changing = false
