@@ -165,6 +165,19 @@ test "if the plan changes while a neighbor is answering, they're stopped and tol
   })
 }
 
+test "a tick for 8 ft isn't a consent to 12 ft after a reload" with test_tabs {
+  play(() => {
+    (lane, bo, _) = asked()
+    tab = bo.open_tab("/requests/{lane.id}")
+    tab.click("I consent to Patio")
+    lane.revise(anns_plan(patio_height: 144))
+    tab.reload()
+    expect not tab.is_checked("I consent to Patio")
+    tab.click("Send your answer on Patio")
+    expect lane.standings()[0] == :owed
+  })
+}
+
 test "an answer that a revision overtakes on the way is refused" with test_tabs {
   play(() => {
     (lane, bo, _) = asked()
