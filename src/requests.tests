@@ -2,6 +2,7 @@ import tasks
 import test_tabs { css }
 import server/scenarios { becomes_true, wait }
 import ../share/section { Verdict }
+import ./detours { Detour }
 import ./files
 import ./lane { anns_plan, asked }
 import ./main { play }
@@ -175,6 +176,20 @@ test "a tick for 8 ft isn't a consent to 12 ft after a reload" with test_tabs {
     expect not tab.is_checked("I consent to Patio")
     tab.click("Send your answer on Patio")
     expect lane.standings()[0] == :owed
+  })
+}
+
+test "a tick is sent only for the version that it was made for" with test_tabs {
+  (detour, choice, is_revised) = (each(Detour.all), each("consent", "object"), each(false, true))
+  play(() => {
+    (lane, bo, _) = asked()
+    tab = bo.open_tab("/requests/{lane.id}")
+    tab.click("I {choice} to Patio")
+    tab.type("Comment on Patio", "Mind my roses.")
+    detour.go(tab, () => if is_revised { lane.revise(anns_plan(patio_height: 144)) })
+    expect tab.value("Comment on Patio") == "Mind my roses."
+    tab.click("Send your answer on Patio")
+    expect (lane.standings()[0] == :owed) == is_revised
   })
 }
 
