@@ -159,6 +159,8 @@ test "if the plan changes while a neighbor is answering, they're stopped and tol
     tab.click("I consent to Patio")
     lane.revise(anns_plan(patio_height: 120))
     expect becomes_true(15s, () => tab.texts(css("dd")) == ["10 ft", "2 ft"])
+    expect not tab.is_checked("I consent to Patio")
+    tab.click("I consent to Patio")
     tab.click("Send your answer on Patio")
     expect tab.has_text(css("body"), "has changed since") and lane.standings()[0] == :owed
     tab.click("Send your answer on Patio")
@@ -187,7 +189,12 @@ test "a tick is sent only for the version that it was made for" with test_tabs {
     tab.click("I {choice} to Patio")
     tab.type("Comment on Patio", "Mind my roses.")
     detour.go(tab, () => if is_revised { lane.revise(anns_plan(patio_height: 144)) })
-    expect tab.value("Comment on Patio") == "Mind my roses."
+    if is_revised and detour is :link_and_back {
+      expect tab.has_text(css("body"), "You had typed: “Mind my roses.”")
+    } else {
+      expect tab.value("Comment on Patio") == "Mind my roses."
+    }
+
     tab.click("Send your answer on Patio")
     expect (lane.standings()[0] == :owed) == is_revised
   })

@@ -61,7 +61,8 @@ view Answering(id: Text, version: Int, section: Section) {
         @is_changing = false
       }
     >
-      <fieldset class="verdicts">
+      // Without the key, a reload or Back would put a tick back beside a revised fence.
+      <fieldset class="verdicts" key={version}>
         <legend>"Your answer"</legend>
         <label>
           <input
