@@ -70,7 +70,7 @@ test "only the applicant revises or withdraws, and a withdrawal is final" {
 
 // ## Through the page
 
-fn describe_section(
+pub fn describe_section(
   tab: BrowserTab,
   number: Int,
   label: Str,
