@@ -44,7 +44,8 @@ The brief leaves these open. Each says what the app does today.
 - People can apply before the limits are entered, but nobody is asked and no file can be completed until then.
 - A plan has 1 to 20 sections. The address and the reason can't be changed after filing.
 - A section that's renamed or moved to another side of the lot counts as a new one, since it may be beside someone else. Its neighbor has to be named and asked afresh.
-- Trying a revision saves nothing. One that changes nothing can't be filed.
+- Trying a revision saves nothing on the server. One that changes nothing can't be filed.
+- An application or a revision that hasn't been filed is kept on the device for that account, even through a sign-out. Filing or discarding it erases that.
 - A version is of the whole plan, so an answer to an old one is refused even if its own section didn't change. A revision also clears a tick that hasn't been sent.
 - A neighbor can change their answer while the file is open. An objection needs a reason, which the applicant and the clerks can read.
 - Naming a different neighbor drops the earlier one's answer. A clerk who lives next door may name themselves.

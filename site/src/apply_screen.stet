@@ -1,4 +1,5 @@
 // Where a homeowner applies.
+import drafts
 import editing { Draft }
 import router
 import ../../share/section { Section }
@@ -26,6 +27,7 @@ view ApplyScreen() at "/apply" in Shell {
       router.push("/files/{id}")
     }
   >
+    <drafts.Autosave name="application"/>
     <div class="card stack">
       <Field
         label="Address of the property"

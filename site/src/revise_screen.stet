@@ -1,4 +1,5 @@
 // Where an applicant tries a revision, and sees who would need asking again before they file it.
+import drafts
 import editing { Draft }
 import router
 import ../../share/revision { Effect, affected, effect_of, plan_of, predecessor }
@@ -40,6 +41,7 @@ view RevisionForm(shown: FileView) {
     }
   >
     <div class="stack">
+      <drafts.Autosave name="revision"/>
       <PlanFields plan={edit @draft} limits={shown.limits} filed={@filed}>
         view note(proposal) {
           <EffectNote filed={@filed} proposal={proposal} limits={shown.limits}/>
@@ -54,7 +56,14 @@ view RevisionForm(shown: FileView) {
         <p class="muted">"Fill in every section to see who would be asked."</p>
       }
       <button class="primary">"File as version {shown.file.version + 1}"</button>
-      <button type="button" class="ghost" on.click={router.push("/files/{shown.id}")}>
+      <button
+        type="button"
+        class="ghost"
+        on.click={
+          form.reset()
+          router.push("/files/{shown.id}")
+        }
+      >
         "Discard"
       </button>
     </aside>
