@@ -1,6 +1,6 @@
 import tasks
 import test_tabs { css }
-import server/scenarios { becomes_true }
+import server/scenarios { becomes_true, wait }
 import ../share/length { Length }
 import ../share/zoning { Limit, village }
 import ./account { joined, signed_in }
@@ -77,6 +77,24 @@ test "a neighbor has to be someone who could answer" {
     lane.clerk.send(lane.naming(1, lane.id_of("di")))
     expect lane.clerk.send(Server.people.withdraw(lane.id_of("di"))) fails e
       and e.message.contains("named as a neighbor")
+  })
+}
+
+test "inviting a named neighbor again leaves them one name, and their answer" {
+  play(() => {
+    lane = filed()
+    lane.clerk.send(Server.people.invite("Dee", "di@example.com", :resident))
+    lane.clerk.send(Server.people.invite("di", "di@example.com", :resident))
+    lane.clerk.send(lane.naming(1, lane.id_of("di")))
+    expect lane.clerk.send(Server.people.invite("Ed", "DI@example.com", :resident)) fails e
+      and e.message.contains("named on a file as “di”")
+
+    wait(1h)
+    (di, di_id) = invited("di")
+    di.send(lane.answering(1, :objection))
+    lane.clerk.send(lane.naming(1, di_id))
+    expect lane.standings()[0] == :objected and lane.file().sections[0].neighbor()?.name == "di"
+    expect lane.ann.send(Server.files.history(lane.id))[0].by == "di"
   })
 }
 
