@@ -106,11 +106,17 @@ fn FileChange.keeps_answer(self, section: Section) -> Bool {
 // Whether the answer that a section had `earlier` holds for it as it is `now`.
 fn still_applies(earlier: Section, now: Section) -> Bool {
   answer = earlier.answer else return false
-  if now.beside != earlier.beside { return false }
+  if not has_same_neighbor(earlier, now) { return false }
   match answer.verdict {
     :consent => now.proposal.shape.is_within(earlier.proposal.shape)
     :objection => now.proposal.shape == earlier.proposal.shape
   }
+}
+
+// A neighbor is their account, whatever name the file has for them.
+fn has_same_neighbor(earlier: Section, now: Section) -> Bool {
+  now.beside == earlier.beside
+    or (earlier.beside is :neighbor(resident) and now.is_beside(resident.id))
 }
 
 // The section's own neighbor is giving the answer now, about the current version.

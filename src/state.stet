@@ -83,6 +83,15 @@ pub State is saved_state.Stored {
     )
     proved require kept_names
 
+    // A file has its own copy of each neighbor's name.
+    spares_neighbors = names.all_changes(before.names, (member_id, old_name, new_name) => {
+      old_name is none or new_name == old_name or files.count_by(it => it.neighbor, member_id) == 0
+    })
+
+    kept_neighbors_names =
+      tx.keeps_rule("a neighbor keeps their name while they're on a file", spares_neighbors)
+    proved require kept_neighbors_names
+
     kept_limits = tx.keeps_rule(
       "only a clerk sets the limits",
       limits == before.limits or roles.is_clerk(tx.role),

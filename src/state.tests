@@ -1,7 +1,9 @@
 // These tests break each rule in `State.rules` on purpose. The mutations never do, so nothing else
 // would notice if a rule were weakened or removed.
 import ../share/file { Closing, Outcome }
-import ../share/section { Answer, Proposal, Resident, Section, Verdict, answered, next_to, patio }
+import ../share/section {
+  Answer, Beside, Proposal, Resident, Section, Verdict, answered, next_to, patio,
+}
 import ../share/zoning { village }
 
 fn anns_file(section: Section, version: Int = 1) -> FenceFile {
@@ -78,6 +80,13 @@ test "only a clerk can set someone else's name" {
   expect is_allowed("ann", :resident, none, (db, _) => db.names.put("ann", "Ann"))
   expect not is_allowed("bo", :resident, none, (db, _) => db.names.put("ann", "Ann"))
   expect is_allowed("bo", :clerk, none, (db, _) => db.names.put("ann", "Ann"))
+}
+
+test "a neighbor keeps their name while they're on a file" {
+  expect is_allowed("bo", :admin, owed_by("cy"), (db, _) => db.names.put("bo", "Ed"))
+  expect is_allowed("bo", :admin, owed_by("bo"), (db, _) => db.names.put("bo", "bo"))
+  expect not is_allowed("bo", :admin, owed_by("bo"), (db, _) => db.names.put("bo", "Ed"))
+  expect not is_allowed("bo", :admin, owed_by("bo"), (db, _) => db.names.remove("bo"))
 }
 
 test "only a clerk sets the limits" (limits: Limits) {
@@ -200,6 +209,12 @@ test "nobody erases an answer, though its neighbor can change it" {
     each(consented(), objected()),
     owed_by("bo"),
   )
+}
+
+test "naming the same account under another name doesn't end its answer" {
+  beside = Beside.neighbor(Resident { id: "bo", name: "Robert" })
+  renamed = anns_file(Section { proposal: patio(96, 12), beside })
+  expect not may_save("cal", :clerk, each(consented(), objected()), renamed)
 }
 
 test "a revision has to keep an answer that still applies, and end one that doesn't" {
