@@ -50,5 +50,5 @@ The brief leaves these open. Each says what the app does today.
 - A neighbor can change their answer while the file is open. An objection needs a reason, which the applicant and the clerks can read.
 - Naming a different neighbor drops the earlier one's answer. A clerk who lives next door may name themselves.
 - A section that's within the limits needs no neighbor named.
-- A neighbor needs an account that isn't disabled, or an invitation. An invitation can't be deleted while that person is named on a file.
+- A neighbor needs an account that isn't disabled, or an invitation. While that person is named on a file, their invitation can't be deleted, and can be sent again only under the same name.
 - A neighbor is mailed when a section starts to need their answer, unless they already owed one on that file. An applicant is mailed about an objection, and when their file is complete.

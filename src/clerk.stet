@@ -29,10 +29,12 @@ export mutation name_neighbor(
     :nobody
   }
 
-  if beside == file.sections[at].beside { return }
+  // Naming the same account changes nothing, even if the file has an older name for it.
+  was = file.sections[at]
+  if beside == was.beside or (beside is :neighbor(chosen) and was.is_beside(chosen.id)) { return }
 
   // Whatever the earlier neighbor said is left behind.
-  named = Section { proposal: file.sections[at].proposal, beside }
+  named = Section { proposal: was.proposal, beside }
   if named.is_beside(file.applicant.id) {
     fail calls.invalid("The applicant can't be their own neighbor.")
   }

@@ -68,13 +68,19 @@ Invitation is backend.Change {
     if @role is not :resident { roles.check_at_least(staff.role, :admin) }
     member = password_reset.invite(edit tx, @email, members.as_staff(staff), database)
     members.set_role(edit tx, member.id, @role.rank(), members.as_staff(staff), database)
+    if db.names.get(member.id) is some(earlier) and earlier != @name and is_named(db, member.id) {
+      fail calls.invalid("They're named on a file as “{earlier}”, so use that name.", field: "name")
+    }
+
     db.names.put(member.id, @name)
   }
 }
 
+fn is_named(db: State, id: Str) -> Bool { db.files.count_by(it => it.neighbor, id) > 0 }
+
 // Removes someone who hasn't accepted, which ends their link and frees their address.
 export mutation withdraw(staff: Staff, edit db: State, edit tx: Tx, id: Text) {
-  if db.files.count_by(it => it.neighbor, id) > 0 {
+  if is_named(db, id) {
     fail calls.invalid("They're named as a neighbor on a file, so their invitation has to stay.")
   }
 
