@@ -37,6 +37,7 @@ The brief leaves these open. Each says what the app does today.
 - Every change to a plan makes the next version, and nothing else does.
 - A file that's complete or withdrawn never changes, and no file is ever deleted.
 - Every change to a file adds one entry to its history, which says who did what, when, and to which version. History is never rewritten.
+- A resident makes at most 200 changes to files in a day, which runs for 24 hours from their first. Applying, revising, answering and withdrawing each count. Clerks have no limit.
 
 ## Other rules that a user would notice
 - Lengths are in feet and whole inches. A fence exactly at a limit is within it.

@@ -18,9 +18,10 @@ share/ has the rules about fences, src/ is the server, and site/ is the page. St
 - A file is completed only if each section that breaks a limit has consent, or is recorded as having no neighbor.
 - No file is deleted or reassigned, and a closed one never changes.
 - Each change to a file adds one history entry, with the right name, time, version and event. No entry is rewritten.
+- Each change that a resident makes to a file is counted, and a day has room for no more than 200.
 
 **Of the requests** (src/promises.stet, and the claims on each query):
-- An answer to an outdated version is refused. A neighbor's valid answer to the current one is accepted, and so is a clerk's completing of a file that's ready and is as they saw it.
+- An answer to an outdated version is refused. A neighbor's valid answer to the current one is accepted unless they've used up the day's changes, and so is a clerk's completing of a file that's ready and is as they saw it.
 - An application, an answer and a naming are saved as they were sent.
 - A whole file and its history are given to its applicant and the clerks, and refused to anyone else.
 - A neighbor who opens a file gets exactly the sections beside them that break a limit. Each file in their list has just those too.

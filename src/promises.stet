@@ -6,6 +6,7 @@ import server/backend { Staff, Tx }
 import ../share/revision { Plan }
 import ../share/section { Comment, Section, Verdict }
 import ./access
+import ./allowance
 import ./applications { Application }
 import ./clerk { Review }
 import ./requests { Question }
@@ -92,7 +93,13 @@ pub fn answering(
     })
   }
 
-  claim if is_acceptable(old db, old tx.user_id, id, seen.value, verdict, comment) { succeeds }
+  spec has_changes_left = ((old db).usage.row(old tx.user_id)?.changes else 0)
+      < allowance.daily_changes
+    or ((old db).usage.row(old tx.user_id) is some(used) and old tx.now >= used.since + 24h)
+  claim if has_changes_left
+      and is_acceptable(old db, old tx.user_id, id, seen.value, verdict, comment) {
+    succeeds
+  }
 
   requests.answer(edit db, edit tx, id, seen, verdict, comment)
 }

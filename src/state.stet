@@ -6,6 +6,7 @@ import server/saved_state
 import server/store
 import ../share/file { Entry, FenceFile, FileEvent }
 import ../share/zoning { Limits }
+import ./allowance { Usage }
 import ./file_rules { FileChange }
 import ./roles { Role }
 
@@ -32,6 +33,8 @@ pub type State {
   // These rows belong to the applicant. An entry's key is its file's id and then its own.
   pub files: store.Table<Text, Private<FenceFile>, store.InMemory, FileIndexes> = store.Table(),
   pub history: store.Table<(Text, Text), Private<Entry>> = store.Table(),
+
+  pub usage: store.Table<Text, Usage> = store.Table(),  // by user id
 }
 
 pub State is store.Tables
@@ -39,7 +42,8 @@ pub State is store.Tables
 // For claims, which may look inside any file.
 pub spec fn State.saved_file(self, id: Str) -> FenceFile? { contents(@files.row(id)) }
 
-// Saves a new or changed file, and adds what happened to its history.
+// Saves a new or changed file, and adds what happened to its history. It fails if the caller has
+// used up their changes for the day.
 pub fn State.save_file(
   edit self,
   edit tx: saved_state.Tx,
@@ -47,6 +51,10 @@ pub fn State.save_file(
   file: FenceFile,
   take event: FileEvent,
 ) {
+  if not roles.is_clerk(tx.role) {
+    @usage.put(tx.user_id, allowance.spend(@usage.get(tx.user_id), tx.now))
+  }
+
   entry = Entry { at: tx.now, by: @names.get(tx.user_id) else "", version: file.version, event }
   @history.insert((id, tx.new_id()), Private(file.applicant.id, entry))
   @files.put(id, Private(file.applicant.id, file))
@@ -74,7 +82,7 @@ pub State is saved_state.Stored {
   // nothing is saved. To add a rule, copy one of these, and test it in state.tests.
   fn rules(before: State, after: State, edit tx: saved_state.Tx) {
     // A new table won't compile until it's listed here. Give it a rule, or write `name: _`.
-    State { names, limits, files, history } = after
+    State { names, limits, files, history, usage } = after
 
     only_own_name = names.all_changes(before.names, (member_id, _, _) => member_id == tx.user_id)
     kept_names = tx.keeps_rule(
@@ -174,6 +182,14 @@ pub State is saved_state.Stored {
       are_truthful,
     )
     proved require kept_entries
+
+    is_allowed = is_within_allowance(before.usage.get(user_id), usage.get(user_id), tx.now)
+    kept_allowance = tx.keeps_rule(
+      "a resident's changes are counted, and stop at the day's allowance",
+      history.all_changes(before.history, (_, _, _) => is_clerk or is_allowed)
+        and usage.all_changes(before.usage, (id, _, _) => id == user_id and is_allowed),
+    )
+    proved require kept_allowance
   }
 
   // This also runs at a start, on the rows that another release saved.
@@ -222,6 +238,16 @@ fn is_true_entry(
     and entry.by == (after.names.get(tx.user_id) else "")
     and entry.at == tx.now
     and change.is_told_by(entry)
+}
+
+// Whether `counted` has one more change than `was`, in a day that had room for it.
+fn is_within_allowance(was: Usage?, counted: Usage?, now: Moment) -> Bool {
+  if was is some(today) and now < today.since + 24h {
+    return today.changes < allowance.daily_changes
+      and counted == Usage { since: today.since, changes: today.changes + 1 }
+  }
+
+  counted == Usage { since: now, changes: 1 }
 }
 
 fn contents(row: Private<FenceFile>?) -> FenceFile? {

@@ -58,9 +58,9 @@ fn broken_rule(
   tx.broken_rule.map(broken => Text("{broken.text()}"))
 }
 
-const last_rule = "a change adds one entry, which says who did what, when, and to which version"
+const entry_rule = "a change adds one entry, which says who did what, when, and to which version"
 
-// This overlooks the last rule, which would refuse most bad changes too, and so hide a fault in any
+// This overlooks that rule, which would refuse most bad changes too, and so hide a fault in any
 // of the others. That one is tested with `may_record`.
 fn is_allowed(
   user_id: Str,
@@ -69,7 +69,7 @@ fn is_allowed(
   make_edit: fn(edit State, edit saved_state.Tx),
 ) -> Bool {
   broken = broken_rule(user_id, role, file, make_edit)
-  broken is none or broken == last_rule
+  broken is none or broken == entry_rule
 }
 
 fn may_save(user_id: Str, role: Role, from: FenceFile?, to: FenceFile) -> Bool {
@@ -307,12 +307,13 @@ fn may_record(user_id: Str, from: FenceFile?, to: FenceFile, entry: Entry) -> Bo
     if user_id == "cal" { :clerk } else { :resident },
     from,
     (db, _) => {
+      db.usage.put(user_id, Usage { since: Moment.epoch(), changes: 1 })
       db.files.put("1", Private("ann", to))
       db.history.insert(("1", "1"), Private("ann", entry))
     },
   )
 
-  expect broken is none or broken == last_rule
+  expect broken is none or broken == entry_rule
   broken is none
 }
 
@@ -409,5 +410,34 @@ test "an entry isn't added twice, or where its applicant can't read it" {
   expect broken_rule("cal", :clerk, unnamed(), (db, _) => {
     db.files.put("1", Private("ann", owed_by("bo")))
     for i, owner in owners { db.history.insert(("1", "{i + 1}"), Private(owner, entry)) }
-  }) == last_rule
+  }) == entry_rule
+}
+
+// Whether Bo, who is a resident, can consent and leave `counted` as his usage, and `other` as Cy's.
+fn may_count(was: Usage?, counted: Usage?, other: Usage? = none) -> Bool {
+  var before = State { limits: village }
+  before.files.insert("1", Private("ann", owed_by("bo")))
+  if was is some(row) { before.usage.put("bo", row) }
+
+  var after = copy before, tx = saved_state.fake_tx("bo", Moment.epoch(), Role.resident.rank())
+  after.files.put("1", Private("ann", consented()))
+  after.history.insert(("1", "1"), Private("ann", entry_by("", :answered("Patio", :consent, ""))))
+  if counted is some(row) { after.usage.put("bo", row) }
+  if other is some(row) { after.usage.put("cy", row) }
+  saved_state.run_rules(before, after, edit tx)
+  tx.broken_rule is none
+}
+
+fn used(changes: Int, ago: Duration = 0s) -> Usage {
+  Usage { since: Moment.epoch() - ago, changes }
+}
+
+test "a resident's changes are counted, and stop at the day's allowance" {
+  expect may_count(none, used(1))
+  expect may_count(used(199, ago: 23h), used(200, ago: 23h))
+  expect may_count(used(200, ago: 24h), used(1))
+  expect not may_count(none, none)
+  expect not may_count(used(5, ago: 1h), each(used(5, ago: 1h), used(1), used(6, ago: 23h)))
+  expect not may_count(used(200, ago: 23h), each(used(201, ago: 23h), used(1)))
+  expect not may_count(none, used(1), other: used(200))
 }
