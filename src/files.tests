@@ -131,6 +131,16 @@ test "each section says who is beside it, and the applicant has none of a clerk'
   })
 }
 
+test "a withdrawn file doesn't say that an answer is owed" {
+  play(() => {
+    (lane, bo, _) = asked()
+    lane.ann.send(Server.applications.withdraw(lane.id, Seen.of(1)))
+    expect lane.ann.open_tab("/files/{lane.id}").texts(css("article .badge"))
+      == ["Not answered", "Not answered", "Within the limits"]
+    expect bo.open_tab("/requests/{lane.id}").texts(css("article .badge")) == ["Not answered"]
+  })
+}
+
 test "the history has an objection with its reason, a withdrawal, and the time of each" {
   play(() => {
     (lane, bo, _) = asked()
