@@ -2,7 +2,7 @@
 import calls { Seen }
 import test_tabs { css }
 import server/scenarios { becomes_true, wait }
-import ../share/section { Proposal, patio }
+import ../share/section { Proposal, Verdict, patio }
 import ../share/zoning { shape_of }
 import ./applications
 import ./lane { anns_plan, asked, filed }
@@ -138,6 +138,35 @@ test "a withdrawn file doesn't say that an answer is owed" {
     expect lane.ann.open_tab("/files/{lane.id}").texts(css("article .badge"))
       == ["Not answered", "Not answered", "Within the limits"]
     expect bo.open_tab("/requests/{lane.id}").texts(css("article .badge")) == ["Not answered"]
+  })
+}
+
+test "once a file is closed, no screen says that anything is awaited" {
+  (verdict, is_withdrawn) =
+    each<(Verdict?, Bool)>((none, true), (:objection, true), (:consent, false))
+  play(() => {
+    (lane, bo, _) = asked()
+    lane.clerk.send(lane.naming(2, none))
+    if verdict is some(given) { bo.send(lane.answering(1, given)) }
+    if is_withdrawn {
+      lane.ann.send(Server.applications.withdraw(lane.id, Seen.of(1)))
+    } else {
+      lane.complete()
+    }
+
+    for tab in [
+      lane.ann.open_tab("/"),
+      lane.ann.open_tab("/files/{lane.id}"),
+      lane.clerk.open_tab("/"),
+      lane.clerk.open_tab("/files/{lane.id}"),
+      bo.open_tab("/"),
+      bo.open_tab("/requests/{lane.id}"),
+    ] {
+      shown = tab.screen().lower_ascii()
+      for words in [" owed", "waiting", "needed", "needs a clerk"] {
+        expect not shown.contains(words)
+      }
+    }
   })
 }
 
