@@ -2,14 +2,15 @@
 import ../../share/file { Stage }
 import ../../share/section { Standing }
 
-table describe(standing: Standing) -> Str {
-  :awaiting_limits => "Not checked yet"
-  :within_limits   => "Within the limits"
-  :needs_neighbor  => "Neighbor not named"
-  :no_neighbor     => "No neighbor to ask"
-  :owed            => "Answer owed"
-  :consented       => "Consented"
-  :objected        => "Objected"
+table describe(standing: Standing, is_open: Bool) -> Str {
+  :awaiting_limits | _     => "Not checked yet"
+  :within_limits   | _     => "Within the limits"
+  :needs_neighbor  | _     => "Neighbor not named"
+  :no_neighbor     | _     => "No neighbor to ask"
+  :owed            | true  => "Answer owed"
+  :owed            | false => "Not answered"
+  :consented       | _     => "Consented"
+  :objected        | _     => "Objected"
 }
 
 pub table tone(standing: Standing) -> Literal {
@@ -27,8 +28,8 @@ table stage_tone(stage: Stage) -> Literal {
   :withdrawn                             => "neutral"
 }
 
-pub view StandingBadge(standing: Standing) {
-  <span class="badge {tone(standing)}">{describe(standing)}</span>
+pub view StandingBadge(standing: Standing, is_open: Bool) {
+  <span class="badge {tone(standing)}">{describe(standing, is_open)}</span>
 }
 
 pub view StageBadge(stage: Stage) {

@@ -62,7 +62,12 @@ view FileScreen(id: Text, edit tab: Tab = :sections) at "/files/{id}" in Shell {
           <History entries={@entries}/>
         } else {
           for i, section in @file.sections key section.proposal.id {
-            <SectionCard section={section} limits={@shown.limits} number={i + 1}>
+            <SectionCard
+              section={section}
+              limits={@shown.limits}
+              is_open={@file.closing is none}
+              number={i + 1}
+            >
               <NeighborNote section={section} standing={section.standing(@shown.limits)}/>
               if @acting_as == :clerk { <NamingButton shown={@shown} section={section}/> }
             </SectionCard>

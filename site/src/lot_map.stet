@@ -43,7 +43,7 @@ pub view LotMap(sections: [Section], limits: Limits?) {
     </svg>
     <figcaption class="row">
       <span class="status success">"Consent"</span>
-      <span class="status warning">"Waiting"</span>
+      <span class="status warning">"No answer"</span>
       <span class="status danger">"Objection"</span>
       <span class="status">"Nobody asked"</span>
     </figcaption>

@@ -5,7 +5,13 @@ import ./badges { StandingBadge }
 import ./elevation { Elevation }
 
 // `number` is the section's on the lot's map. `children` has what the reader can do about it.
-pub view SectionCard(section: Section, limits: Limits?, number: Int? = none, children: view()) {
+pub view SectionCard(
+  section: Section,
+  limits: Limits?,
+  is_open: Bool,
+  number: Int? = none,
+  children: view(),
+) {
   live proposal = section.proposal
   live limit = limits?.on(@proposal.side)
 
@@ -14,7 +20,9 @@ pub view SectionCard(section: Section, limits: Limits?, number: Int? = none, chi
       if number is some(shown) { <span class="marker">"{shown}"</span> }
       <h2>{@proposal.label}</h2>
       <span class="muted">{@proposal.side.label}</span>
-      <span class="end"><StandingBadge standing={section.standing(limits)}/></span>
+      <span class="end">
+        <StandingBadge standing={section.standing(limits)} is_open={is_open}/>
+      </span>
     </div>
     <div class="beside-drawing">
       <div class="stack">
