@@ -1,4 +1,4 @@
-import test_tabs { open_tab }
+import test_tabs { css, open_tab }
 import server/scenarios { TestClient, anonymous, checkpoint }
 import ./account { mailed_code, signed_in }
 import ./main { play }
@@ -57,5 +57,27 @@ test "an admin can disable another, even the first, but not themselves" with sce
     ann.send(Server.people.set_disabled(id_of(ann, "admin"), true))
     expect first.send(Server.people.list()) fails e and e.kind is :signed_out
     expect ann.send(Server.people.set_disabled(ann_id, true)) fails e and e.kind is :forbidden
+  })
+}
+
+test "a clerk enables someone again, and deletes an invitation" with scenarios, test_tabs {
+  play(() => {
+    ((ann, _), _) = (invited("ann", :clerk), invited("bo"))
+    ann.send(Server.people.invite("cy", "cy@example.com", :resident))
+    (office, roles_shown) = (ann.open_tab("/people"), css("td:nth-child(3)"))
+    expect office.texts(css("select[name=role] option")) == ["resident"]
+    expect not office.is_visible("Manage admin@example.com")
+    office.click("Manage bo@example.com")
+    expect office.texts(css("[role=menuitem]")) == ["Disable"]
+    office.click("Disable")
+    expect office.texts(roles_shown)
+      == ["admin", "clerk", "resident, disabled", "resident, invited"]
+
+    office.click("Manage bo@example.com")
+    office.click("Enable")
+    office.click("Manage cy@example.com")
+    office.click("Delete the invitation")
+    expect office.texts(roles_shown) == ["admin", "clerk", "resident"]
+    expect signed_in("bo").send(Server.account.my_name()) == "bo"
   })
 }
