@@ -5,7 +5,7 @@ import server/scenarios { becomes_true, wait }
 import ../share/section { Proposal, Verdict, patio }
 import ../share/zoning { shape_of }
 import ./applications
-import ./lane { anns_plan, asked, filed }
+import ./lane { anns_plan, application, asked, filed }
 import ./main { play }
 import ./people { invited }
 
@@ -167,6 +167,16 @@ test "once a file is closed, no screen says that anything is awaited" {
         expect not shown.contains(words)
       }
     }
+  })
+}
+
+test "an applicant's two files each have their own history" {
+  play(() => {
+    (lane, _, _) = asked()
+    other = lane.ann.send(Server.applications.apply(application([patio(120, 24)])))
+    expect lane.ann.open_tab("/files/{other}?tab=history").texts(css(".history p"))
+      == ["ann filed version 1."]
+    expect lane.clerk.open_tab("/files/{lane.id}?tab=history").count(css(".history > li")) == 3
   })
 }
 
