@@ -1,16 +1,20 @@
 # Notes
 
 ## Open questions for the owner
-The brief leaves these open. Each says what the app does today.
+The brief leaves these open. Each says what the app does today. In 2 and 8 to 11, a fence can pass without its real neighbor's consent, so settle those before a release.
 
 1. **Is "no taller" measured from the last version, or from what the neighbor agreed to?** From the last version, which is the stricter reading. If Bo consents to 8 ft, and the plan drops to 7 ft and then rises to 7 ft 6 in, Bo is asked again. A consent that has lapsed never comes back.
-2. **Can a file be complete over an objection?** No. The applicant revises or withdraws, or the neighbor changes their answer.
+2. **Can a file be complete over an objection?** Not while it stands. But one clerk can drop it, by recording that nobody lives there or by naming themselves and consenting, and then complete the file. The history shows that. The objector isn't told, and no longer sees the file. The alternative is to need a second clerk.
 3. **Does an objection survive a revision?** Only if its section is unchanged. After any change to that section, the neighbor is asked again.
 4. **Which limits apply when the village changes them?** An open file follows the current limits. A closed file keeps those that it was closed under.
 5. **What if nobody lives beside a section, as along a street?** The clerk records that, and the section needs no consent.
 6. **What if a section runs past two neighbors?** A section has one neighbor, so the applicant has to split it.
 7. **Should a neighbor be mailed for each section?** They're mailed only if they didn't already owe an answer on that file, so naming them beside five sections sends one mail.
-8. **Is a name enough in the history?** An entry has the person's name and not their account, so two residents with one name look alike there.
+8. **Is a name enough in the history?** An entry has the person's name and not their account, so two residents with one name look alike there. They do on the file too. Anyone can join under a neighbor's name, and only the clerk who names them sees their email address. The alternative is to show clerks each named neighbor's address, or to admit people only by invitation.
+9. **May a clerk who has applied still use the office?** Yes, apart from naming and completing on their own file. They can loosen the limits until it needs no consent, have another clerk complete it, and put them back. A change of limits is in no history. They can also disable a neighbor who has consented, who then can't take that back. The alternative is to refuse both while their file is open.
+10. **What if a neighbor's account is disabled, as when they move away?** Their answer still counts. If they owe one, the file waits and they're still mailed, and nothing tells a clerk to name someone else. The alternative is to treat their sections as unnamed.
+11. **Should a delayed revision, naming or change of limits always be refused?** It is if what it changes is different by then. If that was changed and changed back meanwhile, it goes through, so a late "Nobody lives there" can remove a neighbor who hasn't answered yet. The alternative is to refuse it after any change to the file, which would make people press again more often.
+12. **Is 200 changes a day the right limit for a resident?** It stops one account from flooding the server or a mailbox, but still allows 200 mails a day, and months of that would make a file's history too large to open. Someone with many email addresses gets an allowance for each. A clerk can disable them, and nothing can be deleted. The alternative is a lower limit, or invitations only.
 
 ## Rules that always hold
 
@@ -29,6 +33,7 @@ The brief leaves these open. Each says what the app does today.
 - Nobody is counted as consenting to a fence that's taller or closer than the one that they answered about.
 - Only the neighbor named beside a section can answer for it. Not even a clerk can answer for them.
 - An answer to an outdated version of the plan is refused.
+- A delayed answer never replaces a later one.
 - Nobody is the neighbor on their own application.
 - Trying a revision names exactly those who would owe an answer if it were filed then.
 

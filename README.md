@@ -14,16 +14,16 @@ share/ has the rules about fences, src/ is the server, and site/ is the page. St
 - Otherwise an answer goes only if its neighbor replaces it, a clerk changes who is beside the section, or the applicant removes, renames or moves the section.
 - A new answer comes from the section's own neighbor, and is recorded against the current version. A lapsed answer is never left for a different neighbor to see.
 - Only the applicant changes a plan or withdraws it. Each change of plan makes the next version.
-- Only a clerk sets the limits, or someone else's name. Only a clerk who isn't the applicant changes who is beside a section, or completes a file. Nobody is their own neighbor.
+- Only a clerk sets the limits, or someone else's name. Only a clerk who isn't the applicant changes who is beside a section, or completes a file. Nobody is their own neighbor. A neighbor is their account, and their name can't change while they're on a file.
 - A file is completed only if each section that breaks a limit has consent, or is recorded as having no neighbor.
 - No file is deleted or reassigned, and a closed one never changes.
 - Each change to a file adds one history entry, with the right name, time, version and event. No entry is rewritten.
 - Each change that a resident makes to a file is counted, and a day has room for no more than 200.
 
 **Of the requests** (src/promises.stet, and the claims on each query):
-- An answer to an outdated version is refused. A neighbor's valid answer to the current one is accepted unless they've used up the day's changes, and so is a clerk's completing of a file that's ready and is as they saw it.
+- An answer to an outdated version is refused, and so is one that would replace an answer that its neighbor wasn't looking at. A neighbor's valid answer to the current one is accepted unless they've used up the day's changes, and so is a clerk's completing of a file that's ready and is as they saw it.
 - An application, an answer and a naming are saved as they were sent.
-- A whole file and its history are given to its applicant and the clerks, and refused to anyone else.
+- The queries for a whole file and for its history answer its applicant and the clerks, and refuse anyone else.
 - A neighbor who opens a file gets exactly the sections beside them that break a limit. Each file in their list has just those too.
 - Each listed file has its own stage and tally.
 
@@ -33,6 +33,8 @@ share/ has the rules about fences, src/ is the server, and site/ is the page. St
 
 **Of the page:** it completes or withdraws a file only after a dialog has been confirmed. Stet's claims about pages are experimental.
 
+None of that says that the clerk named the right neighbor or set fair limits. NOTES.md's open questions have what a clerk can get away with.
+
 The proofs trust Stet's libraries, such as the store and sign-in, and say nothing of a call that panics.
 
 ## What's checked as it runs
@@ -40,14 +42,14 @@ The rules about changes are also checked at each save. They don't cover rows tha
 
 ## What's only tested
 - That applying, revising, withdrawing, naming and setting the limits succeed, and that a revision saves the plan that was sent. src/model.tests compares generated runs of the server with a plain model.
-- That a list or a history leaves nothing out, and is in order.
+- That a list or a history leaves nothing out, and is in order, and that a history has only its own file's entries.
 - That nothing leaks through a refusal or another route, such as an email address, another neighbor's answer, or that a file exists.
-- The rules about accounts and invitations, and about what a plan or an objection has to contain.
+- The other rules about accounts and invitations, and about what a plan or an objection has to contain.
 - The mail, races and crashes.
-- All that the page shows, including that it hands the right file and plan to the proved functions. No test looks at its layout.
+- All that the page shows, including that it hands the right file and plan to the proved functions, sends a tick only for the version that it was made for, and keeps an unfiled plan. No test looks at its layout.
 
 ## Stet's parts
-The page uses the look, data_table, dialog, toasts, tabs, menus, combobox, avatar and icons. It leaves out sortable, since the order of sections means nothing; diff_view, since a revision changes measurements, which are drawn; zoomable, since the drawings fit whole; and tooltips, since hints are written out.
+The page uses the look, data_table, dialog, toasts, tabs, menus, combobox, drafts, avatar and icons. It leaves out sortable, since the order of sections means nothing; diff_view, since a revision changes measurements, which are drawn; zoomable, since the drawings fit whole; and tooltips, since hints are written out.
 
 ## Putting it online
 Stet's pages are experimental, and `stet doc KNOWN.pages` lists their known bugs.
