@@ -40,7 +40,12 @@ export mutation name_neighbor(
   }
 
   owed_before = file.owing(db.limits)
+  spec earlier = file.sections
   file.sections[at] = named
+
+  // The history's rule has to find the one section that changed.
+  prove earlier[at].beside != beside and file.sections[at].beside == beside
+  prove earlier[..at] == file.sections[..at] and earlier[at + 1..] == file.sections[at + 1..]
   db.save_file(edit tx, id, file, :named(named.proposal.label, beside))
   notices.ask(edit tx, id, owed_before, file.owing(db.limits))
 }
