@@ -2,9 +2,10 @@
 import calls { Edit, ExportCall, Seen }
 import server/scenarios { TestClient }
 import ../share/file { FenceFile }
+import ../share/length { Length }
 import ../share/revision { Plan, plan_of }
 import ../share/section { Proposal, Section, Standing, Verdict, patio }
-import ../share/zoning { Limits, shape_of, village }
+import ../share/zoning { Limit, Limits, shape_of, village }
 import ./account { joined, signed_in }
 import ./applications { Application }
 import ./clerk { Review }
@@ -44,6 +45,32 @@ pub fn asked() -> (Lane, TestClient, TestClient) {
   lane.clerk.send(lane.naming(1, bo_id))
   lane.clerk.send(lane.naming(2, cy_id))
   (lane, bo, cy)
+}
+
+// A second scene, with two clerks who aren't admins. Dee is its lane's clerk.
+pub data Street { lane: Lane, cal: TestClient, dee: TestClient, bo: TestClient, cy: TestClient }
+
+const six_feet: Limit = Limit { max_height: Length(6), min_setback: Length(2) }
+pub const street_limits: Limits = Limits { front: six_feet, side: six_feet, rear: six_feet }
+
+// Both heights are in inches.
+pub fn street_plan(patio_height: Int = 96, shed_height: Int = 84) -> Plan {
+  [
+    patio(patio_height, 24),
+    Proposal { id: 2, label: "Shed", side: :rear, shape: shape_of(shed_height, 24) },
+  ]
+}
+
+// Dee has entered the limits, Ann has applied, and these two are named beside her sections.
+pub fn street(by_patio: Str = "bo", by_shed: Str = "cy") -> Street {
+  (cal, dee) = (invited("cal", :clerk).0, invited("dee", :clerk).0)
+  (ann, bo, cy) = (joined("ann"), invited("bo").0, invited("cy").0)
+  _ = dee.send(Server.limits.set(Edit.of(none, some(street_limits))))
+  id = ann.send(Server.applications.apply(application(street_plan())))
+  lane = Lane { clerk: dee, ann, id }
+  dee.send(lane.naming(1, lane.id_of(by_patio)))
+  dee.send(lane.naming(2, lane.id_of(by_shed)))
+  Street { lane, cal, dee, bo, cy }
 }
 
 pub fn Lane.id_of(self, name: Str) -> Text { id_of(@clerk, name) }
