@@ -109,6 +109,7 @@ pub type FileEvent =
   | named(label: Text, beside: Beside)
   | answered(label: Text, verdict: Verdict, comment: Text)
   | closed(outcome: Outcome)
+  | set_aside(label: Text, beside: Beside, objector: Resident, reason: Comment)
 
 // A line of a file's history. `by` is a name, and `version` is the plan's after the event.
 pub data Entry { at: Moment, by: Text, version: Int, event: FileEvent }

@@ -138,6 +138,28 @@ pub fn FileChange.has_own_lapsed_answers(self) -> Bool {
   })
 }
 
+// Whether the neighbor's last answer was an objection, even one that a revision has ended.
+fn ends_in_objection(section: Section) -> Bool {
+  section.beside is :neighbor(_)
+    and (section.answer?.verdict == :objection
+      or (section.answer is none and section.lapsed?.verdict == :objection))
+}
+
+// Whether each section that's still in the plan has any objection that it had, standing or lapsed,
+// unless its neighbor has answered afresh.
+pub fn FileChange.spares_objections(self) -> Bool {
+  @after.sections.all(section => {
+    @adds(section) or @gives_answer(section) or @had(section, earlier => {
+      not ends_in_objection(earlier)
+        or (has_same_neighbor(earlier, section) and ends_in_objection(section))
+    })
+  })
+}
+
+pub fn FileChange.completes(self) -> Bool {
+  @after.closing?.outcome == :complete and @before?.closing != @after.closing
+}
+
 pub fn FileChange.closes_properly(self, limits: Limits?) -> Bool {
   closing = @after.closing else return true
   if @before?.closing == closing { return true }
@@ -154,7 +176,14 @@ pub fn FileChange.is_told_by(self, entry: Entry) -> Bool {
     :filed(plan) =>
       @before?.version != @after.version and @after.closing is none and proposals(@after) == plan
     :named(label, beside) => @changes_just(label, (earlier, section) => {
-      earlier.beside != beside and section.beside == beside
+      earlier.beside != beside and section.beside == beside and not ends_in_objection(earlier)
+    })
+    :set_aside(label, beside, objector, reason) => @changes_just(label, (earlier, section) => {
+      earlier.beside != beside
+        and section.beside == beside
+        and earlier.beside == :neighbor(objector)
+        and ends_in_objection(earlier)
+        and not reason.is_blank()
     })
     :answered(label, verdict, comment) => @changes_just(label, (earlier, section) => {
       earlier.beside == section.beside

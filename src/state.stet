@@ -35,6 +35,10 @@ pub type State {
   pub history: store.Table<(Text, Text), Private<Entry>> = store.Table(),
 
   pub usage: store.Table<Text, Usage> = store.Table(),  // by user id
+
+  // The ids of a file and of a clerk who has set aside an objection on it. This isn't in the file,
+  // since neighbors are sent an excerpt of that.
+  pub set_asides: store.Table<(Text, Text), ()> = store.Table(),
 }
 
 pub State is store.Tables
@@ -82,7 +86,7 @@ pub State is saved_state.Stored {
   // nothing is saved. To add a rule, copy one of these, and test it in state.tests.
   fn rules(before: State, after: State, edit tx: saved_state.Tx) {
     // A new table won't compile until it's listed here. Give it a rule, or write `name: _`.
-    State { names, limits, files, history, usage } = after
+    State { names, limits, files, history, usage, set_asides } = after
 
     only_own_name = names.all_changes(before.names, (member_id, _, _) => member_id == tx.user_id)
     kept_names = tx.keeps_rule(
@@ -190,6 +194,28 @@ pub State is saved_state.Stored {
         and usage.all_changes(before.usage, (id, _, _) => id == user_id and is_allowed),
     )
     proved require kept_allowance
+
+    are_noted = files.all_changes(before.files, (id, old_row, new_row) => {
+      file = contents(new_row) else return false
+      change = FileChange { before: contents(old_row), after: file, user_id, is_clerk }
+      change.spares_objections() or (is_clerk and set_asides.has((id, user_id)))
+    })
+
+    kept_set_asides = tx.keeps_rule(
+      "only a clerk sets an objection aside, and that's noted for good",
+      are_noted and set_asides.all_old_rows(before.set_asides, _ => false),
+    )
+    proved require kept_set_asides
+
+    are_by_others = files.all_changes(before.files, (id, old_row, new_row) => {
+      file = contents(new_row) else return false
+      change = FileChange { before: contents(old_row), after: file, user_id, is_clerk }
+      not (change.completes() and set_asides.has((id, user_id)))
+    })
+
+    kept_second_clerk =
+      tx.keeps_rule("no clerk completes a file on which they set an objection aside", are_by_others)
+    proved require kept_second_clerk
   }
 
   // This also runs at a start, on the rows that another release saved.

@@ -2,7 +2,7 @@
 // would notice if a rule were weakened or removed.
 import ../share/file { Closing, Outcome }
 import ../share/section {
-  Answer, Beside, Proposal, Resident, Section, Verdict, answered, next_to, patio,
+  Answer, Beside, Comment, Proposal, Resident, Section, Verdict, answered, next_to, patio,
 }
 import ../share/zoning { village }
 
@@ -308,6 +308,7 @@ fn may_record(user_id: Str, from: FenceFile?, to: FenceFile, entry: Entry) -> Bo
     from,
     (db, _) => {
       db.usage.put(user_id, Usage { since: Moment.epoch(), changes: 1 })
+      if entry.event is :set_aside(_, _, _, _) { db.set_asides.put(("1", user_id), ()) }
       db.files.put("1", Private("ann", to))
       db.history.insert(("1", "1"), Private("ann", entry))
     },
@@ -323,6 +324,10 @@ fn entry_by(by: Str, event: FileEvent, version: Int = 1) -> Entry {
 
 data Recorded { user_id: Text, from: FenceFile?, to: FenceFile, event: FileEvent }
 
+fn setting_aside(objector: Str, reason: Comment) -> FileEvent {
+  :set_aside("Patio", next_to("cy"), Resident { id: objector, name: objector }, reason)
+}
+
 // A change of each kind, with its true event. Each event is false of the other changes.
 fn recorded_changes() -> List<Recorded> {
   lower = anns_file(Section { proposal: patio(90, 12) }, version: 2)
@@ -331,6 +336,7 @@ fn recorded_changes() -> List<Recorded> {
     ("ann", unnamed(), lower, :filed([patio(90, 12)])),
     ("cal", unnamed(), owed_by("bo"), :named("Patio", next_to("bo"))),
     ("cal", consented(), owed_by("cy"), :named("Patio", next_to("cy"))),
+    ("cal", objected(), owed_by("cy"), setting_aside("bo", "Bo has moved.")),
     ("bo", owed_by("bo"), consented(), :answered("Patio", :consent, "")),
     ("bo", consented(), objected(), :answered("Patio", :objection, "")),
     ("cal", consented(), closed(consented(), :complete), :closed(:complete)),
@@ -341,7 +347,7 @@ fn recorded_changes() -> List<Recorded> {
 }
 
 test "an entry has the right person, time and version" {
-  Recorded { user_id, from, to, event } = recorded_changes()[each(0..8)]
+  Recorded { user_id, from, to, event } = recorded_changes()[each(0..9)]
   entry = entry_by(user_id, event, version: to.version)
   expect may_record(user_id, from, to, entry)
   wrong = each(
@@ -353,11 +359,13 @@ test "an entry has the right person, time and version" {
 }
 
 test "an entry has the right event" {
-  Recorded { user_id, from, to, event } = recorded_changes()[each(0..8)]
+  Recorded { user_id, from, to, event } = recorded_changes()[each(0..9)]
   near_misses: List<FileEvent> = [
     :named("Shed", next_to("bo")),
     :answered("Shed", :consent, ""),
     :answered("Patio", :consent, "Gladly."),
+    setting_aside("bo", " "),
+    setting_aside("di", "Bo has moved."),
   ]
 
   for told in recorded_changes().map(change => change.event) + near_misses {
@@ -411,6 +419,45 @@ test "an entry isn't added twice, or where its applicant can't read it" {
     db.files.put("1", Private("ann", owed_by("bo")))
     for i, owner in owners { db.history.insert(("1", "{i + 1}"), Private(owner, entry)) }
   }) == entry_rule
+}
+
+// Bo objected to a taller patio than the plan now has.
+fn lowered() -> FenceFile {
+  lapsed = answered(patio(99, 12), :objection).answer
+  anns_file(Section { ..owed_by("bo").sections[0], lapsed })
+}
+
+const noting_rule = "only a clerk sets an objection aside, and that's noted for good"
+
+test "setting an objection aside is noted against that clerk and that file" {
+  (from, noted) = (each(objected(), lowered()), each(("1", "cal"), ("1", "dee"), ("2", "cal")))
+  broken = broken_rule("cal", :clerk, from, (db, tx) => {
+    db.save_file(edit tx, "1", owed_by("cy"), setting_aside("bo", "Bo has moved."))
+    db.set_asides.put((noted.0, noted.1), ())
+  })
+
+  expect broken == if noted == ("1", "cal") { none } else { some(noting_rule) }
+}
+
+test "a revision can't forget an objection that it ends, or that has ended" {
+  forgotten = anns_file(Section { proposal: patio(90, 12), beside: next_to("bo") }, version: 2)
+  expect broken_rule("ann", :resident, each(objected(), lowered()), (db, tx) => {
+    db.save_file(edit tx, "1", forgotten, :filed([patio(90, 12)]))
+    db.set_asides.put(("1", "ann"), ())
+  }) == noting_rule
+}
+
+test "no clerk completes a file on which they set an objection aside, or removes the note" {
+  (noted, removes_note) = (each(("1", "cal"), ("1", "dee"), ("2", "cal")), each(false, true))
+  var before = State { limits: village }
+  before.files.insert("1", Private("ann", consented()))
+  before.set_asides.put((noted.0, noted.1), ())
+
+  var after = copy before, tx = saved_state.fake_tx("cal", Moment.epoch(), Role.clerk.rank())
+  after.save_file(edit tx, "1", closed(consented(), :complete), :closed(:complete))
+  if removes_note { after.set_asides.remove((noted.0, noted.1)) }
+  saved_state.run_rules(before, after, edit tx)
+  expect (tx.broken_rule is none) == (noted != ("1", "cal") and not removes_note)
 }
 
 // Whether Bo, who is a resident, can consent and leave `counted` as his usage, and `other` as Cy's.
