@@ -1,10 +1,9 @@
 # Notes
 
 ## Open questions for the owner
-The brief leaves these open. Each says what the app does today. In 2 and 8 to 11, a fence can pass without its real neighbor's consent, so settle those before a release.
+The brief leaves these open. Each says what the app does today. In 8 to 11, a fence can pass without its real neighbor's consent, so settle those before a release.
 
 1. **Is "no taller" measured from the last version, or from what the neighbor agreed to?** From the last version, which is the stricter reading. If Bo consents to 8 ft, and the plan drops to 7 ft and then rises to 7 ft 6 in, Bo is asked again. A consent that has lapsed never comes back.
-2. **Can a file be complete over an objection?** Not while it stands. But one clerk can drop it, by recording that nobody lives there or by naming themselves and consenting, and then complete the file. The history shows that. The objector isn't told, and no longer sees the file. The alternative is to need a second clerk.
 3. **Does an objection survive a revision?** Only if its section is unchanged. After any change to that section, the neighbor is asked again.
 4. **Which limits apply when the village changes them?** An open file follows the current limits. A closed file keeps those that it was closed under.
 5. **What if nobody lives beside a section, as along a street?** The clerk records that, and the section needs no consent.
@@ -39,6 +38,8 @@ The brief leaves these open. Each says what the app does today. In 2 and 8 to 11
 
 ### Files
 - A file is complete only if every section that breaks a limit has its neighbor's consent, or the clerk has recorded that it has no neighbor.
+- Replacing a neighbor whose last answer for that section was an objection, even one that a revision has ended, sets it aside. That needs a reason, which the file's history shows.
+- No clerk completes a file on which they set an objection aside, whatever happens to it later.
 - Every change to a plan makes the next version, and nothing else does.
 - A file that's complete or withdrawn never changes, and no file is ever deleted.
 - Every change to a file adds one entry to its history, which says who did what, when, and to which version. History is never rewritten.
@@ -55,6 +56,8 @@ The brief leaves these open. Each says what the app does today. In 2 and 8 to 11
 - A version is of the whole plan, so an answer to an old one is refused even if its own section didn't change. A revision also clears a tick that hasn't been sent.
 - A neighbor can change their answer while the file is open. An objection needs a reason, which the applicant and the clerks can read.
 - Naming a different neighbor drops the earlier one's answer. A clerk who lives next door may name themselves.
+- The reason for setting an objection aside can't be blank, and has up to 1,000 characters. The objector is mailed, in fixed words and with no link, that a clerk has set it aside and that the clerk's office can say why. The file's screen tells that clerk that another must complete it.
+- An objection is set aside once. If its neighbor is named there again, they start with no answer.
 - A section that's within the limits needs no neighbor named.
 - A neighbor needs an account that isn't disabled, or an invitation. While that person is named on a file, their invitation can't be deleted, and can be sent again only under the same name.
 - A neighbor is mailed when a section starts to need their answer, unless they already owed one on that file. An applicant is mailed about an objection, and when their file is complete.

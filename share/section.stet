@@ -36,6 +36,12 @@ pub fn Section.is_beside(self, user_id: Str) -> Bool {
   @beside is :neighbor(resident) and resident.id == user_id
 }
 
+// The neighbor, if their last answer was an objection, even one that a revision has ended.
+pub fn Section.objector(self) -> Resident? {
+  last = if @answer is none { @lapsed } else { @answer }
+  if last?.verdict == :objection { @neighbor() } else { none }
+}
+
 // Nothing breaks a limit until the clerk has entered them.
 pub fn Section.breaks(self, limits: Limits?) -> Bool {
   // Many claims call this, so only this one would notice a mistake in it.

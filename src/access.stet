@@ -60,6 +60,9 @@ pub fn file_to_change(db: State, tx: Tx, id: Str, needed: Party) -> FenceFile {
   file
 }
 
+// A clerk who has set aside an objection on a file can never complete it.
+pub fn has_set_aside(db: State, user_id: Str, id: Str) -> Bool { db.set_asides.has((id, user_id)) }
+
 pub const nothing_to_answer = "Nothing here needs your answer. The plan may have changed."
 
 // The file as a neighbor may see it, with just the sections beside them that break a limit. It's

@@ -102,9 +102,25 @@ test "a newly named neighbor can't tell what the last one said" with scenarios {
       () => cy.post_call(objecting),
     )
     lane.revise(with_shed(120))
-    lane.clerk.send(lane.naming(2, lane.id_of("bo")))
+    lane.clerk.send(lane.naming(2, lane.id_of("bo"), reason: "Cy has moved."))
     _ = bo.post_call(Server.applications.revise(lane.id, Edit.of(with_shed(120), anns_plan())))
     bo.send(lane.answering(2, :consent))
+  })
+}
+
+test "a neighbor can't tell that another's objection was set aside" with scenarios {
+  set_time_limit(5m)
+  two_worlds.run(play, worlds => {
+    (lane, bo, cy) = asked()
+    objecting = lane.answering(2, :objection, comment: "It would block my light.")
+    _ = worlds.secretly(
+      owner: lane.ann,
+      outsiders: [bo, anonymous()],
+      () => cy.post_call(objecting),
+    )
+    lane.clerk.send(lane.naming(2, none, reason: "That side is village land"))
+    _ = bo.post_call(Server.applications.revise(lane.id, Edit.of(anns_plan(), anns_plan())))
+    bo.send(lane.answering(1, :consent))
   })
 }
 

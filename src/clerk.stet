@@ -2,14 +2,15 @@
 import calls { Seen }
 import server/backend { Staff, Tx }
 import ../share/file { Closing }
-import ../share/section { Beside, Resident, Section, are_settled }
+import ../share/section { Beside, Comment, Resident, Section, are_settled }
 import ../share/zoning { Limits }
 import ./access
 import ./account
 import ./notices
 import ./state { State }
 
-// `neighbor_id` is none to record that nobody lives beside the section.
+// `neighbor_id` is none to record that nobody lives beside the section. `reason` is only read if
+// this sets an objection aside.
 export mutation name_neighbor(
   _: Staff,
   edit db: State,
@@ -17,6 +18,7 @@ export mutation name_neighbor(
   id: Text,
   seen: Seen<Section>,
   neighbor_id: Text?,
+  reason: Comment = "",
 ) {
   var file = access.file_to_change(db, tx, id, :clerk)
   at = file.sections.find_where(section => section.proposal.id == seen.value.proposal.id)
@@ -39,6 +41,11 @@ export mutation name_neighbor(
     fail calls.invalid("The applicant can't be their own neighbor.")
   }
 
+  objector = was.objector()
+  if objector is not none and reason.is_blank() {
+    fail calls.invalid("Say why you're setting their objection aside.", field: "reason")
+  }
+
   owed_before = file.owing(db.limits)
   spec earlier = file.sections
   file.sections[at] = named
@@ -46,7 +53,15 @@ export mutation name_neighbor(
   // The history's rule has to find the one section that changed.
   prove earlier[at].beside != beside and file.sections[at].beside == beside
   prove earlier[..at] == file.sections[..at] and earlier[at + 1..] == file.sections[at + 1..]
-  db.save_file(edit tx, id, file, :named(named.proposal.label, beside))
+  if objector is some(replaced) {
+    db.set_asides.put((id, tx.user_id), ())
+    db.save_file(edit tx, id, file, :set_aside(named.proposal.label, beside, replaced, reason))
+    notices.add(edit tx, replaced.id, id, :set_aside)
+  } else {
+    db.save_file(edit tx, id, file, :named(named.proposal.label, beside))
+  }
+
+  prove db.saved_file(id) == file  // for promises.naming
   notices.ask(edit tx, id, owed_before, file.owing(db.limits))
 }
 
@@ -65,6 +80,12 @@ pub data Review { version: Int, sections: List<Section>, limits: Limits? }
 // allow(mass-assignment): What the clerk saw is only compared with what's saved.
 export mutation complete(_: Staff, edit db: State, edit tx: Tx, id: Text, seen: Seen<Review>) {
   var file = access.file_to_change(db, tx, id, :clerk)
+  if access.has_set_aside(db, tx.user_id, id) {
+    fail calls.forbidden(
+      "You set aside an objection on this file, so another clerk must complete it."
+    )
+  }
+
   seen.check_unchanged(Review { version: file.version, sections: file.sections, limits: db.limits })
   if db.limits is none { fail calls.invalid("Enter the village's limits first.") }
   if not are_settled(file.sections, db.limits) {

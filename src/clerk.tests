@@ -176,7 +176,7 @@ test "a clerk names the neighbors, waits for consent, and completes the file" wi
 test "a clerk is warned before a change of neighbor drops an answer" with test_tabs {
   play(() => {
     (lane, bo, _) = asked()
-    bo.send(lane.answering(1, :objection))
+    bo.send(lane.answering(1, :consent))
     tab = lane.clerk.open_tab("/files/{lane.id}")
     expect tab.is_disabled("Mark the file complete")
     tab.click("Change the neighbor beside Shed")
@@ -184,8 +184,9 @@ test "a clerk is warned before a change of neighbor drops an answer" with test_t
     tab.click("Cancel")
     tab.click("Change the neighbor beside Patio")
     expect tab.texts(css("dialog .alert")) == ["bo has answered. A change drops that answer."]
+    expect not tab.is_visible("Reason")
     tab.click("Cancel")
-    expect lane.standings() == [:objected, :owed, :within_limits]
+    expect lane.standings() == [:consented, :owed, :within_limits]
   })
 }
 

@@ -7,7 +7,13 @@ import ./access { Party }
 import ./state { State }
 
 // `limits` are those that apply to this file, and `party` is the reader's part in it.
-pub data FileView { id: Text, file: FenceFile, limits: Limits?, party: Party }
+pub data FileView {
+  id: Text,
+  file: FenceFile,
+  limits: Limits?,
+  party: Party,
+  has_set_aside: Bool,  // Whether the reader has set aside an objection on it.
+}
 
 export query one(user: User, db: State, id: Text) -> FileView {
   claim succeeds == access.may_read(db, user, id)
@@ -16,7 +22,8 @@ export query one(user: User, db: State, id: Text) -> FileView {
   }
 
   (file, party) = access.file_to_read(db, user, id)
-  FileView { id, limits: file.limits(db.limits), file, party }
+  has_set_aside = access.has_set_aside(db, user.id, id)
+  FileView { id, limits: file.limits(db.limits), file, party, has_set_aside }
 }
 
 export query history(user: User, db: State, id: Text) -> List<Entry> {

@@ -4,7 +4,7 @@ import server/scenarios { TestClient }
 import ../share/file { FenceFile }
 import ../share/length { Length }
 import ../share/revision { Plan, plan_of }
-import ../share/section { Proposal, Section, Standing, Verdict, patio }
+import ../share/section { Comment, Proposal, Section, Standing, Verdict, patio }
 import ../share/zoning { Limit, Limits, shape_of, village }
 import ./account { joined, signed_in }
 import ./applications { Application }
@@ -100,8 +100,13 @@ fn Lane.section(self, section_id: Int) -> Section {
 
 // These make a call from the file as it is now. Anyone can send it, at once or after a change.
 
-pub fn Lane.naming(self, section_id: Int, neighbor_id: Text?) -> ExportCall<()> {
-  Server.clerk.name_neighbor(@id, Seen.of(@section(section_id)), neighbor_id)
+pub fn Lane.naming(
+  self,
+  section_id: Int,
+  neighbor_id: Text?,
+  reason: Comment = "",
+) -> ExportCall<()> {
+  Server.clerk.name_neighbor(@id, Seen.of(@section(section_id)), neighbor_id, reason: reason)
 }
 
 pub fn Lane.answering(

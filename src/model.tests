@@ -10,6 +10,7 @@ import ./files
 import ./lane { Lane, asked }
 import ./main { play }
 import ./notices { mail_from, recipients }
+import ./people { invited }
 import ./requests
 
 // Few values, so that steps often meet. Lengths are in inches.
@@ -46,9 +47,19 @@ data Row {
   is_named: Bool = false,
   neighbor: Neighbor? = none,
   verdict: Verdict? = none,
+  last_said: Verdict? = none,  // A revision leaves this.
 }
 
-data Model { rows: List<Row>, is_lax: Bool = false, closed_lax: Bool? = none, version: Int = 1 }
+data Model {
+  rows: List<Row>,
+  is_lax: Bool = false,
+  closed_lax: Bool? = none,
+  version: Int = 1,
+  has_set_aside: Bool = false,
+
+  // Those whom the current step mails, even if they already owed an answer.
+  told: List<Text> = [],
+}
 
 const lax_limit: Limit = Limit { max_height: Length(7), min_setback: Length(0) }
 const lax: Limits = Limits { front: lax_limit, side: lax_limit, rear: lax_limit }
@@ -103,7 +114,7 @@ fn resized(row: Row, height: Int, setback: Int) -> Row {
   Row { ..row, proposal, verdict: if survives { row.verdict } else { none } }
 }
 
-data World { lane: Lane, neighbors: List<TestClient> }
+data World { lane: Lane, other_clerk: TestClient, neighbors: List<TestClient> }
 
 fn names(residents: [Resident]) -> List<Text> { residents.map(it => copy it.name).sorted() }
 
@@ -131,7 +142,7 @@ fn World.answer(self, edit model: Model, at: Int, who: Neighbor, verdict: Verdic
   answering = @lane.answering(row.proposal.id, verdict)
   if model.is_open() and row.neighbor == who and model.breaks(row) {
     @neighbors[Int(who)].send(answering)
-    model.rows[at].verdict = verdict
+    model.rows[at] = Row { ..row, verdict, last_said: verdict }
   } else {
     expect @neighbors[Int(who)].send(answering) fails e and e.kind is :not_found | :invalid
   }
@@ -139,16 +150,37 @@ fn World.answer(self, edit model: Model, at: Int, who: Neighbor, verdict: Verdic
 
 fn World.name(self, edit model: Model, at: Int, neighbor: Neighbor?) {
   row = copy model.rows[at]
-  naming =
-    @lane.naming(row.proposal.id, if neighbor is some(who) { @lane.id_of(who.name) } else { none })
+  neighbor_id = if neighbor is some(who) { some(@lane.id_of(who.name)) } else { none }
+  var naming = @lane.naming(row.proposal.id, neighbor_id)
   if not model.is_open() {
     expect @lane.clerk.send(naming) fails e and e.kind is :invalid
     return
   }
 
+  if row.neighbor is some(objector) and row.last_said == :objection and neighbor != objector {
+    expect @lane.clerk.send(naming) fails e and e.kind is :invalid
+    naming = @lane.naming(row.proposal.id, neighbor_id, reason: "They've moved.")
+    model.has_set_aside = true
+    model.told.push(objector.name)
+  }
+
   @lane.clerk.send(naming)
   if not row.is_named or row.neighbor != neighbor {
     model.rows[at] = Row { proposal: row.proposal, is_named: true, neighbor }
+  }
+}
+
+fn World.complete(self, edit model: Model) {
+  if model.is_open() and model.has_set_aside {
+    expect @lane.complete() fails e and e.kind is :forbidden
+  }
+
+  clerk = if model.has_set_aside { @other_clerk } else { @lane.clerk }
+  if model.stage() is :ready {
+    clerk.send(@lane.completing())
+    model.closed_lax = model.is_lax
+  } else {
+    expect clerk.send(@lane.completing()) fails e and e.kind is :invalid
   }
 }
 
@@ -177,12 +209,7 @@ fn World.play_step(self, edit model: Model, step: Step) {
       model.is_lax = not model.is_lax
       @lane.set_limits(if model.is_lax { lax } else { village })
     }
-    :complete => if model.stage() is :ready {
-      @lane.complete()
-      model.closed_lax = model.is_lax
-    } else {
-      expect @lane.complete() fails e and e.kind is :invalid
-    }
+    :complete => @complete(edit model)
     :restart => {
       kill()
       start([])
@@ -217,12 +244,13 @@ test "the server, the preview and the mail agree with a plain model" (steps: Ste
     var model = Model { rows: lane.file().sections.map(it => Row { proposal: it.proposal }) }
     model.rows[0] = Row { ..model.rows[0], is_named: true, neighbor: :bo }
     model.rows[1] = Row { ..model.rows[1], is_named: true, neighbor: :cy }
-    world = World { lane, neighbors: [bo, cy] }
+    world = World { lane, other_clerk: invited("dee", :clerk).0, neighbors: [bo, cy] }
     for step in steps {
       owed_before = model.owing()
+      model.told.clear()
       mailed = recipients(mail_from(() => world.play_step(edit model, step)))
       expect mailed.filter(name => name != "ann")
-        == model.owing().filter(name => not owed_before.has(name))
+        == (model.owing().filter(name => not owed_before.has(name)) + model.told).sorted()
       world.compare(model)
     }
   })

@@ -1,5 +1,5 @@
-// Mail that tells someone to look at a file. It has only a link, so nothing private leaves the
-// site, and no resident can put words in the village's mail.
+// Mail that tells someone to look at a file. It has only fixed words and a link, so nothing private
+// leaves the site, and no resident can put words in the village's mail.
 import error
 import json { Json }
 import smtp
@@ -14,6 +14,7 @@ pub table Topic | subject: Str {
   asked         | "A fence next to you needs your answer"
   objected      | "A neighbor has objected to your fence"
   completed     | "Your fence file is complete"
+  set_aside     | "A clerk has set aside your objection to a fence"
 }
 
 data Notice { user_id: Text, file_id: Text, topic: Topic }
@@ -52,20 +53,24 @@ fn send(mailer: Mailer, site_url: Href, job: jobs.Job<Notice>) {
   member = database.members().get(user_id) else return
   address =
     smtp.Address.parse_international(member.name) else fail jobs.give_up(error.other("bad address"))
-  link: Href = if topic is :asked {
-    "{site_url}/requests/{file_id}"
-  } else {
-    "{site_url}/files/{file_id}"
+  details = match topic {
+    :asked => sign_in_at("{site_url}/requests/{file_id}")
+    :objected | :completed => sign_in_at("{site_url}/files/{file_id}")
+
+    // They may no longer be able to open the file.
+    :set_aside => "The clerk's office can say why."
   }
 
   message = smtp.Mail {
     sender: smtp.Mailbox { name: "Consent Along the Fence", address: mailer.sender },
     to: [smtp.Mailbox { name: "", address }],
     subject: topic.subject,
-    text: "{topic.subject}. Sign in to see the details:\n\n{link}\n",
+    text: "{topic.subject}. {details}\n",
   }
 
   with mail.Transport = mailer.relay {
     jobs.require_sent(mail.try_send(job.idempotency_key, message))
   }
 }
+
+fn sign_in_at(link: Href) -> Text { "Sign in to see the details:\n\n{link}" }

@@ -41,6 +41,7 @@ pub fn naming(
   id: Text,
   seen: Seen<Section>,
   neighbor_id: Text?,
+  reason: Comment,
 ) {
   claim if succeeds {
     db.saved_file(id) is some(saved) and any section in saved.sections {
@@ -50,15 +51,17 @@ pub fn naming(
     }
   }
 
-  clerk.name_neighbor(staff, edit db, edit tx, id, seen, neighbor_id)
+  clerk.name_neighbor(staff, edit db, edit tx, id, seen, neighbor_id, reason: reason)
 }
 
 pub fn completing(staff: Staff, edit db: State, edit tx: Tx, id: Text, seen: Seen<Review>) {
-  // It completes just the file that the clerk saw, and never refuses one that's ready.
+  // It completes just the file that the clerk saw, and refuses one that's ready only to a clerk who
+  // has set aside an objection on it.
   claim succeeds
     == ((old db).saved_file(id) is some(was)
       and roles.is_clerk(old tx.role)
       and was.applicant.id != old tx.user_id
+      and (old db).set_asides.row((id, old tx.user_id)) is none
       and was.stage(old db.limits) is :ready
       and seen.value
         == Review { version: was.version, sections: was.sections, limits: old db.limits })

@@ -17,9 +17,14 @@ pub view CompleteButton(shown: FileView) {
   })
 
   if shown.limits is none { <a class="button" href="/limits">"Enter the limits"</a> }
+  if shown.has_set_aside {
+    <p class="alert warning">
+      "You set aside an objection on this file, so another clerk must complete it."
+    </p>
+  }
   <button
     class="primary"
-    disabled={@file.stage(shown.limits) is not :ready}
+    disabled={shown.has_set_aside or @file.stage(shown.limits) is not :ready}
     on.click={
       detail = "After this, neither the plan nor any answer can be changed."
       if await dialog.confirm("Mark this file complete?", detail: detail, accept: "Mark complete") {
@@ -63,7 +68,11 @@ view NamingDialog(shown: FileView, section: Section, on.close) {
     >
       <h2>"Who lives beside “{section.proposal.label}”?"</h2>
       <p class="muted">"{section.proposal.side.label} of {shown.file.address}"</p>
-      if section.answer is not none and section.neighbor() is some(resident) {
+      if section.objector() is some(objector) {
+        <p class="alert warning">
+          "{objector.name} has objected. A change sets that aside, and another clerk must then complete the file."
+        </p>
+      } else if section.answer is not none and section.neighbor() is some(resident) {
         <p class="alert warning">"{resident.name} has answered. A change drops that answer."</p>
       }
       <combobox.SearchableSelect
@@ -75,12 +84,23 @@ view NamingDialog(shown: FileView, section: Section, on.close) {
         required
       />
       <p class="muted">"If they aren't listed, " <a href="/people">"invite them"</a> " first."</p>
+      if section.objector() is not none {
+        <div>
+          <label>
+            "Reason"
+            <textarea name="reason" aria-label="Reason"></textarea>
+            <small>
+              "This goes in the file's history, which the applicant and the clerks can read."
+            </small>
+          </label>
+        </div>
+      }
       <footer>
         <button class="primary">"Name them"</button>
         <button
           type="button"
           on.click={
-            await Server.clerk.name_neighbor(shown.id, @decision.seen, none)
+            await Server.clerk.name_neighbor(shown.id, @decision.seen, none, form)
             await on.close()
           }
         >
