@@ -1,7 +1,10 @@
+import calls { Seen }
 import test_tabs { css }
-import server/scenarios { anonymous }
+import server/scenarios { anonymous, kill, start, wait }
 import ../share/zoning { village }
 import ./account { joined, signed_in }
+import ./applications
+import ./lane { application, street, street_plan }
 import ./main { play }
 
 with scenarios
@@ -45,5 +48,39 @@ test "only a clerk sets the limits, and not over a change that they haven't seen
     expect clerk.send(Server.limits.set(Edit.of(some(village), none))) fails e
       and e.message == "Enter the limits for each yard."
     expect clerk.send(Server.limits.current()) == village
+  })
+}
+
+test "a clerk can't bend the limits for their own fence, and each change is listed" with test_tabs {
+  play(() => {
+    scene = street()
+    id = scene.cal.send(Server.applications.apply(application(street_plan())))
+    (cal, height) = (scene.cal.open_tab("/limits"), "Side yards: Greatest height, feet")
+    cal.type(height, "8")
+    cal.click("Save the limits")
+    expect scene.cal.send(Server.limits.current())?.side.max_height.feet == 6
+    expect cal.is_visible("You can't set the limits while an application of your own is open.")
+
+    scene.cal.send(Server.applications.withdraw(id, Seen.of(1)))
+    wait(5m)
+    cal.click("Save the limits")
+    cal.click("Save the limits")
+    wait(5m)
+    dee = scene.dee.open_tab("/limits")
+    dee.type(height, "6")
+    dee.click("Save the limits")
+    kill()
+    start([])
+
+    ann = scene.lane.ann.open_tab("/limits")
+    expect ann.texts(css(".history p"))
+      == ["dee changed the limits.", "cal changed the limits.", "dee entered the limits."]
+    expect ann.texts(css(".history small"))
+      == ["Mar 1, 2027, 9:10 AM", "Mar 1, 2027, 9:05 AM", "Mar 1, 2027, 9:00 AM"]
+    expect ann.texts(css(".history > li:nth-child(1) li"))
+      == ["Side yards: greatest height from 8 ft to 6 ft"]
+    expect ann.texts(css(".history > li:nth-child(2) li"))
+      == ["Side yards: greatest height from 6 ft to 8 ft"]
+    expect ann.count(css(".history > li:nth-child(3) li")) == 6
   })
 }
