@@ -10,6 +10,11 @@ pub data Limits { front: Limit, side: Limit, rear: Limit }
 // Every resident may read all of this, and a clerk sets all of it, so it's sent as it's saved.
 pub Limits is Json
 
+// A record of a change of limits, which every resident may read. `by` is a name, and `before` is
+// none when they were first entered.
+pub data LimitsChange { at: Moment, by: Text, before: Limits?, after: Limits }
+pub LimitsChange is Json
+
 // Left and right are as seen from the street.
 pub table Side | label: Str {
   front        | "Front"

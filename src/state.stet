@@ -5,7 +5,7 @@ import server/private_rows { Private }
 import server/saved_state
 import server/store
 import ../share/file { Entry, FenceFile, FileEvent }
-import ../share/zoning { Limits }
+import ../share/zoning { Limits, LimitsChange }
 import ./allowance { Usage }
 import ./file_rules { FileChange }
 import ./roles { Role }
@@ -29,6 +29,7 @@ pub type State {
   // By user id. Show these to others, and not email addresses.
   pub names: store.Table<Text, UserName> = store.Table(),
   pub limits: Limits? = none,
+  pub limits_history: store.Table<Text, LimitsChange> = store.Table(),  // by id, so oldest first
 
   // These rows belong to the applicant. An entry's key is its file's id and then its own.
   pub files: store.Table<Text, Private<FenceFile>, store.InMemory, FileIndexes> = store.Table(),
@@ -86,7 +87,7 @@ pub State is saved_state.Stored {
   // nothing is saved. To add a rule, copy one of these, and test it in state.tests.
   fn rules(before: State, after: State, edit tx: saved_state.Tx) {
     // A new table won't compile until it's listed here. Give it a rule, or write `name: _`.
-    State { names, limits, files, history, usage, set_asides } = after
+    State { names, limits, limits_history, files, history, usage, set_asides } = after
 
     only_own_name = names.all_changes(before.names, (member_id, _, _) => member_id == tx.user_id)
     kept_names = tx.keeps_rule(
@@ -109,6 +110,28 @@ pub State is saved_state.Stored {
       limits == before.limits or roles.is_clerk(tx.role),
     )
     proved require kept_limits
+
+    are_true_records = limits_history.all_changes(before.limits_history, (_, old_row, new_row) => {
+      record = new_row else return false
+      old_row is none
+        and record.before == before.limits
+        and limits == record.after
+        and record.by == (names.get(tx.user_id) else "")
+        and record.at == tx.now
+    })
+
+    records_due = if limits == before.limits { 0 } else { 1 }
+    kept_records = tx.keeps_rule(
+      "each change of limits adds one true record, and no record is altered or lost",
+      are_true_records and limits_history.size() == before.limits_history.size() + records_due,
+    )
+    proved require kept_records
+
+    kept_impartial = tx.keeps_rule(
+      "nobody sets the limits while an application of their own is open",
+      limits == before.limits or not has_open_file(before, tx.user_id),
+    )
+    proved require kept_impartial
 
     (user_id, is_clerk) = (copy tx.user_id, roles.is_clerk(tx.role))
     kept_fixed = tx.keeps_rule(
@@ -240,6 +263,12 @@ fn all_file_changes(
   after.files.all_changes(before.files, (_, old_row, new_row) => {
     file = contents(new_row) else return false
     test(FileChange { before: contents(old_row), after: file, user_id, is_clerk })
+  })
+}
+
+fn has_open_file(state: State, user_id: Str) -> Bool {
+  state.files.all().values().any(row => {
+    contents(row) is some(file) and file.applicant.id == user_id and file.closing is none
   })
 }
 

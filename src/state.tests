@@ -89,9 +89,60 @@ test "a neighbor keeps their name while they're on a file" {
   expect not is_allowed("bo", :admin, owed_by("bo"), (db, _) => db.names.remove("bo"))
 }
 
+const stricter: Limits = Limits { ..village, side: village.front }
+
+fn record_by(by: Str, after: Limits = stricter) -> LimitsChange {
+  LimitsChange { at: Moment.epoch(), by, before: village, after }
+}
+
+fn may_set_limits(user_id: Str, role: Role, file: FenceFile?, limits: Limits) -> Bool {
+  is_allowed(user_id, role, file, (db, _) => {
+    db.limits = limits
+    if limits != village {
+      db.limits_history.insert("1", record_by(user_id, after: limits))
+    }
+  })
+}
+
 test "only a clerk sets the limits" (limits: Limits) {
-  expect is_allowed("bo", :clerk, none, (db, _) => { db.limits = limits })
-  expect is_allowed("bo", :resident, none, (db, _) => { db.limits = limits }) == (limits == village)
+  expect may_set_limits("bo", :clerk, none, limits)
+  expect may_set_limits("bo", :resident, none, limits) == (limits == village)
+}
+
+test "nobody sets the limits while an application of their own is open" {
+  expect not may_set_limits("ann", each(:clerk, :admin), unnamed(), stricter)
+  expect may_set_limits("ann", :clerk, closed(consented(), each(:complete, :withdrawn)), stricter)
+  expect may_set_limits("bo", :clerk, consented(), stricter)
+}
+
+// Whether Cal can leave these limits and these records, when there was one record, which was Dee's.
+fn may_leave(limits: Limits?, records: [LimitsChange]) -> Bool {
+  var before = State { limits: village }
+  before.names.put("cal", "cal")
+  before.limits_history.insert("0", record_by("dee"))
+
+  var after = copy before, tx = saved_state.fake_tx("cal", Moment.epoch(), Role.clerk.rank())
+  after.limits = limits
+  after.limits_history.remove("0")
+  for i, record in records { after.limits_history.insert("{i}", record) }
+  saved_state.run_rules(before, after, edit tx)
+  tx.broken_rule is none
+}
+
+test "each change of limits adds one true record, and no record is altered or lost" {
+  (dees, cals) = (record_by("dee"), record_by("cal"))
+  expect may_leave(stricter, [dees, cals]) and may_leave(village, [dees])
+  expect not may_leave(stricter, [dees]) and not may_leave(none, [dees])
+  expect not may_leave(stricter, [dees, cals, cals]) and not may_leave(stricter, [cals, cals])
+  expect not may_leave(village, [dees, record_by("cal", after: village)])
+  expect not may_leave(village, [])
+  wrong = each(
+    LimitsChange { ..cals, by: "dee" },
+    LimitsChange { ..cals, at: Moment.epoch() + 1s },
+    LimitsChange { ..cals, before: none },
+    LimitsChange { ..cals, after: village },
+  )
+  expect not may_leave(stricter, [dees, wrong])
 }
 
 test "no file is deleted or reassigned, and a closed one never changes" {
