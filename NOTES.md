@@ -1,7 +1,7 @@
 # Notes
 
 ## Open questions for the owner
-The brief leaves these open. Each says what the app does today. In 8 to 11, a fence can pass without its real neighbor's consent, so settle those before a release.
+The brief leaves these open. Each says what the app does today. In 8, 10 and 11, a fence can pass without its real neighbor's consent, so settle those before a release.
 
 1. **Is "no taller" measured from the last version, or from what the neighbor agreed to?** From the last version, which is the stricter reading. If Bo consents to 8 ft, and the plan drops to 7 ft and then rises to 7 ft 6 in, Bo is asked again. A consent that has lapsed never comes back.
 3. **Does an objection survive a revision?** Only if its section is unchanged. After any change to that section, the neighbor is asked again.
@@ -10,7 +10,6 @@ The brief leaves these open. Each says what the app does today. In 8 to 11, a fe
 6. **What if a section runs past two neighbors?** A section has one neighbor, so the applicant has to split it.
 7. **Should a neighbor be mailed for each section?** They're mailed only if they didn't already owe an answer on that file, so naming them beside five sections sends one mail.
 8. **Is a name enough in the history?** An entry has the person's name and not their account, so two residents with one name look alike there. They do on the file too. Anyone can join under a neighbor's name, and only the clerk who names them sees their email address. The alternative is to show clerks each named neighbor's address, or to admit people only by invitation.
-9. **May a clerk who has applied still use the office?** Yes, apart from naming and completing on their own file. They can loosen the limits until it needs no consent, have another clerk complete it, and put them back. A change of limits is in no history. They can also disable a neighbor who has consented, who then can't take that back. The alternative is to refuse both while their file is open.
 10. **What if a neighbor's account is disabled, as when they move away?** Their answer still counts. If they owe one, the file waits and they're still mailed, and nothing tells a clerk to name someone else. The alternative is to treat their sections as unnamed.
 11. **Should a delayed revision, naming or change of limits always be refused?** It is if what it changes is different by then. If that was changed and changed back meanwhile, it goes through, so a late "Nobody lives there" can remove a neighbor who hasn't answered yet. The alternative is to refuse it after any change to the file, which would make people press again more often.
 12. **Is 200 changes a day the right limit for a resident?** It stops one account from flooding the server or a mailbox, but still allows 200 mails a day, and months of that would make a file's history too large to open. Someone with many email addresses gets an allowance for each. A clerk can disable them, and nothing can be deleted. The alternative is a lower limit, or invitations only.
@@ -19,7 +18,7 @@ The brief leaves these open. Each says what the app does today. In 8 to 11, a fe
 
 ### Who sees and does what
 - A **visitor** can only join or sign in.
-- A **resident** can read the village's limits, and apply for an exception.
+- A **resident** can read the village's limits and the record of their changes, and apply for an exception.
 - An **applicant** sees the whole of their own file. Only they can revise it or withdraw it.
 - A **neighbor** sees who is applying, where and why, and the sections beside them that break a limit. They never see another section, or anyone else's answer, even one that an earlier neighbor gave for theirs.
 - A **clerk** sees every file. Only a clerk enters the limits, names or changes a neighbor, and marks a file complete. On their own application, a clerk is just an applicant.
@@ -36,6 +35,10 @@ The brief leaves these open. Each says what the app does today. In 8 to 11, a fe
 - Nobody is the neighbor on their own application.
 - Trying a revision names exactly those who would owe an answer if it were filed then.
 
+### Limits
+- The limits never change without a record of who changed them, when, and the old and new figures. No record is altered or lost.
+- A clerk with an open application of their own can't enter or change the limits.
+
 ### Files
 - A file is complete only if every section that breaks a limit has its neighbor's consent, or the clerk has recorded that it has no neighbor.
 - Replacing a neighbor whose last answer for that section was an objection, even one that a revision has ended, sets it aside. That needs a reason, which the file's history shows.
@@ -48,6 +51,8 @@ The brief leaves these open. Each says what the app does today. In 8 to 11, a fe
 ## Other rules that a user would notice
 - Lengths are in feet and whole inches. A fence exactly at a limit is within it.
 - Front, side and rear yards each have a greatest height and a least distance from the boundary.
+- The limits screen lists their changes, newest first, each with the figures that it changed. Saving the same figures records nothing. Limits that were entered before records were kept have none.
+- A clerk with an open application is told why they can't set the limits when they try to save them.
 - People can apply before the limits are entered, but nobody is asked and no file can be completed until then.
 - A plan has 1 to 20 sections. The address and the reason can't be changed after filing.
 - A section that's renamed or moved to another side of the lot counts as a new one, since it may be beside someone else. Its neighbor has to be named and asked afresh.

@@ -63,6 +63,17 @@ pub fn file_to_change(db: State, tx: Tx, id: Str, needed: Party) -> FenceFile {
 // A clerk who has set aside an objection on a file can never complete it.
 pub fn has_set_aside(db: State, user_id: Str, id: Str) -> Bool { db.set_asides.has((id, user_id)) }
 
+// A clerk could otherwise loosen the limits until their own fence needed nobody's consent.
+pub fn check_may_set_limits(db: State, tx: Tx) {
+  is_applying = db.files.all().values().any(stored => {
+    read_file(stored, tx.user_id, tx.role) is some((file, :applicant)) and file.closing is none
+  })
+
+  if is_applying {
+    fail calls.forbidden("You can't set the limits while an application of your own is open.")
+  }
+}
+
 pub const nothing_to_answer = "Nothing here needs your answer. The plan may have changed."
 
 // The file as a neighbor may see it, with just the sections beside them that break a limit. It's

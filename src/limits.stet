@@ -1,23 +1,39 @@
 // The village's limits, which every resident may read.
 import calls { Edit }
 import server/backend { Staff, Tx, User }
-import ../share/zoning { Limits }
+import ../share/zoning { Limits, LimitsChange }
 import ./access
+import ./account
 import ./notices
 import ./state { State }
 
 // This is none until a clerk has entered them.
 export query current(_: User, db: State) -> Limits? { db.limits }
 
+// The newest comes first.
+export query history(_: User, db: State) -> List<LimitsChange> {
+  db.limits_history.all().reversed().values()
+}
+
 // allow(mass-assignment): A clerk is meant to set every limit.
 export mutation set(_: Staff, edit db: State, edit tx: Tx, change: Edit<Limits?>) -> Limits? {
+  access.check_may_set_limits(db, tx)
   entered = change.over(db.limits) else fail calls.invalid("Enter the limits for each yard.")
+  if db.limits == entered { return entered }
 
   // A stricter limit can bring in neighbors who weren't needed before.
   for row in db.files.all() {
     (file, _) = access.read_file(row.value(), tx.user_id, tx.role) else continue
     notices.ask(edit tx, row.key(), file.owing(db.limits), file.owing(entered))
   }
+
+  by = account.name_of(db, tx.user_id)
+  db.limits_history.insert(tx.new_id(), LimitsChange {
+    at: tx.now,
+    by,
+    before: db.limits,
+    after: entered,
+  })
 
   db.limits = entered
   entered

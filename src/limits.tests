@@ -1,10 +1,11 @@
 import calls { Seen }
+import tasks
 import test_tabs { css }
 import server/scenarios { anonymous, kill, start, wait }
 import ../share/zoning { village }
 import ./account { joined, signed_in }
 import ./applications
-import ./lane { application, street, street_plan }
+import ./lane { application, street, street_limits, street_plan }
 import ./main { play }
 
 with scenarios
@@ -13,6 +14,7 @@ test "a clerk enters the limits, and a resident reads them" with test_tabs {
   play(() => {
     resident = joined("ann").open_tab("/limits")
     expect resident.is_visible("The clerk hasn't entered the village's limits yet.")
+    expect resident.is_visible("No change has been recorded.")
 
     clerk = signed_in("admin").open_tab("/limits")
     for (yard, height, setback) in [
@@ -30,7 +32,15 @@ test "a clerk enters the limits, and a resident reads them" with test_tabs {
 
     resident.reload()
     expect resident.texts(css("dd")) == ["4 ft", "3 ft", "6 ft", "2 ft", "6 ft 6 in", "1 ft"]
-    expect resident.texts(css("h2")) == ["Front yard", "Side yards", "Rear yard"]
+    expect resident.texts(css("h2")) == ["Front yard", "Side yards", "Rear yard", "Changes"]
+    expect resident.texts(css(".history ul li")) == [
+      "Front yard: greatest height 4 ft",
+      "Front yard: least distance 3 ft",
+      "Side yards: greatest height 6 ft",
+      "Side yards: least distance 2 ft",
+      "Rear yard: greatest height 6 ft 6 in",
+      "Rear yard: least distance 1 ft",
+    ]
     expect not resident.is_visible("Save the limits")
   })
 }
@@ -82,5 +92,46 @@ test "a clerk can't bend the limits for their own fence, and each change is list
     expect ann.texts(css(".history > li:nth-child(2) li"))
       == ["Side yards: greatest height from 6 ft to 8 ft"]
     expect ann.count(css(".history > li:nth-child(3) li")) == 6
+  })
+}
+
+test "a clerk with an open application can't make the first entry either" {
+  play(() => {
+    clerk = signed_in("admin")
+    _ = clerk.send(Server.applications.apply(application(street_plan())))
+    expect clerk.send(Server.limits.set(Edit.of(none, some(village)))) fails e
+      and e.message.contains("application of your own")
+    expect clerk.send(Server.limits.history()).is_empty()
+    expect anonymous().send(Server.limits.history()) fails e and e.kind is :signed_out
+  })
+}
+
+test "a record shows each figure that changed, and a clerk sees it too" with test_tabs {
+  play(() => {
+    scene = street()
+    scene.lane.set_limits(village)
+    scene.lane.set_limits(village)
+    expect scene.cal.open_tab("/limits").texts(css(".history > li:first-child li")) == [
+      "Front yard: greatest height from 6 ft to 4 ft",
+      "Front yard: least distance from 2 ft to 3 ft",
+      "Rear yard: greatest height from 6 ft to 6 ft 6 in",
+      "Rear yard: least distance from 2 ft to 1 ft",
+    ]
+    expect scene.cal.send(Server.limits.history()).size == 2
+  })
+}
+
+test "if two clerks change the limits at once, the one that's saved is the one that's recorded" {
+  play(() => {
+    scene = street()
+    racers = [(scene.cal, village), (scene.dee, Limits { ..village, front: village.rear })]
+    _ = simulate(only: [], () => tasks.map_index(2, i => {
+      racers[i].0.post_call(Server.limits.set(Edit.of(some(street_limits), some(racers[i].1))))
+    }))
+
+    records = scene.cy.send(Server.limits.history())
+    expect records.size == 2 and records[0].before == street_limits
+    expect scene.cy.send(Server.limits.current()) == records[0].after
+    expect (records[0].by == "cal") == (records[0].after == village)
   })
 }

@@ -1,7 +1,9 @@
-// All that has happened to a file, newest first.
+// All that has happened to a file, or to the limits, newest first.
 import locale
 import ../../share/file { Entry }
+import ../../share/length { Length }
 import ../../share/section { Beside }
+import ../../share/zoning { Limit, LimitsChange }
 
 fn describe(entry: Entry) -> Text {
   match entry.event {
@@ -43,4 +45,42 @@ pub view History(entries: [Entry]) {
       </li>
     }
   </ol>
+}
+
+pub view LimitsHistory(changes: [LimitsChange]) {
+  <ol class="history">
+    for i, change in changes key changes.size - i {
+      verb = if change.before is none { "entered" } else { "changed" }
+      <li>
+        <p><strong>{change.by}</strong>" {verb} the limits."</p>
+        <small class="muted">{locale.date_time(change.at)}</small>
+        <ul>
+          <YardChange yard="Front yard" before={change.before?.front} after={change.after.front}/>
+          <YardChange yard="Side yards" before={change.before?.side} after={change.after.side}/>
+          <YardChange yard="Rear yard" before={change.before?.rear} after={change.after.rear}/>
+        </ul>
+      </li>
+    }
+  </ol>
+}
+
+view YardChange(yard: Str, before: Limit?, after: Limit) {
+  <FigureChange
+    name="{yard}: greatest height"
+    before={before?.max_height}
+    after={after.max_height}
+  />
+  <FigureChange
+    name="{yard}: least distance"
+    before={before?.min_setback}
+    after={after.min_setback}
+  />
+}
+
+// This draws nothing if the figure stayed the same.
+view FigureChange(name: Str, before: Length?, after: Length) {
+  match before {
+    none => <li>"{name} {after.words()}"</li>
+    some(was) => if was != after { <li>"{name} from {was.words()} to {after.words()}"</li> }
+  }
 }

@@ -4,11 +4,13 @@ import widgets/toasts
 import ../../share/zoning { Limit, Limits }
 import ../../src/account
 import ../../src/limits
+import ./history { LimitsHistory }
 import ./shell { Shell }
 import ./length_field { LengthField }
 
 view LimitsScreen() at "/limits" in Shell {
   live current = await Server.limits.current()
+  live changes = await Server.limits.history()
   live is_clerk = await Server.account.is_clerk()
 
   <title>"Village limits"</title>
@@ -29,6 +31,11 @@ view LimitsScreen() at "/limits" in Shell {
   } else {
     <p class="empty">"The clerk hasn't entered the village's limits yet."</p>
   }
+  <section>
+    <h2>"Changes"</h2>
+    if @changes.is_empty() { <p class="empty">"No change has been recorded."</p> }
+    <LimitsHistory changes={@changes}/>
+  </section>
 }
 
 view YardLimit(yard: Str, limit: Limit) {
