@@ -1,5 +1,6 @@
 // How a file may change. `State.rules` holds every change to these. The mutations never call them,
 // so that one slip can't get into both.
+import server/members { Members }
 import ../share/file { Entry, FenceFile }
 import ../share/section { Proposal, Section, are_settled }
 import ../share/zoning { Limits }
@@ -158,6 +159,14 @@ pub fn FileChange.spares_objections(self) -> Bool {
 
 pub fn FileChange.completes(self) -> Bool {
   @after.closing?.outcome == :complete and @before?.closing != @after.closing
+}
+
+// Whether each neighbor whose consent the file needs could still take it back.
+pub fn has_live_neighbors(file: FenceFile, limits: Limits?, accounts: Members) -> Bool {
+  file.sections.all(section => {
+    :neighbor(resident) = section.beside else return true
+    not section.breaks(limits) or accounts.get(resident.id)?.disabled != true
+  })
 }
 
 pub fn FileChange.closes_properly(self, limits: Limits?) -> Bool {

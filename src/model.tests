@@ -6,6 +6,7 @@ import ../share/length { Length }
 import ../share/revision { Effect, Plan, affected }
 import ../share/section { Label, Proposal, Resident, Verdict }
 import ../share/zoning { Limit, Limits, shape_of, village }
+import ./account { signed_in }
 import ./files
 import ./lane { Lane, asked }
 import ./main { play }
@@ -37,6 +38,7 @@ type Step =
   | answer(Position, Neighbor, Verdict)
   | all_consent
   | switch_limits
+  | switch_disabled(Neighbor)
   | complete
   | restart
 
@@ -56,6 +58,7 @@ data Model {
   closed_lax: Bool? = none,
   version: Int = 1,
   has_set_aside: Bool = false,
+  disabled: List<Neighbor> = [],
 
   // Those whom the current step mails, even if they already owed an answer.
   told: List<Text> = [],
@@ -84,9 +87,17 @@ fn Model.needed(self) -> List<Row> {
   @rows.filter(row => @breaks(row) and (not row.is_named or row.neighbor is not none))
 }
 
+// The same sections, but on an open file, those beside a disabled account have no neighbor yet.
+fn Model.counted(self) -> List<Row> {
+  @needed().map(row => {
+    is_vacant = @is_open() and row.neighbor is some(who) and @disabled.has(who)
+    if is_vacant { Row { proposal: row.proposal } } else { copy row }
+  })
+}
+
 fn Model.names_with(self, verdict: Verdict?) -> List<Text> {
   Neighbor.all
-    .filter(who => @needed().any(row => row.neighbor == who and row.verdict == verdict))
+    .filter(who => @counted().any(row => row.neighbor == who and row.verdict == verdict))
     .map(who => Text(who.name))
 }
 
@@ -96,7 +107,7 @@ fn Model.owing(self) -> List<Text> {
 
 fn Model.stage(self) -> Stage {
   if not @is_open() { return :complete }
-  if @needed().any(row => not row.is_named) { return :naming }
+  if @counted().any(row => not row.is_named) { return :naming }
   if not @names_with(:objection).is_empty() { return :objected }
   if @owing().is_empty() { :ready } else { :asking }
 }
@@ -138,6 +149,7 @@ fn World.revise(self, edit model: Model, rows: List<Row>) {
 }
 
 fn World.answer(self, edit model: Model, at: Int, who: Neighbor, verdict: Verdict) {
+  if model.disabled.has(who) { return }  // They can't sign in.
   row = copy model.rows[at]
   answering = @lane.answering(row.proposal.id, verdict)
   if model.is_open() and row.neighbor == who and model.breaks(row) {
@@ -152,7 +164,7 @@ fn World.name(self, edit model: Model, at: Int, neighbor: Neighbor?) {
   row = copy model.rows[at]
   neighbor_id = if neighbor is some(who) { some(@lane.id_of(who.name)) } else { none }
   var naming = @lane.naming(row.proposal.id, neighbor_id)
-  if not model.is_open() {
+  if not model.is_open() or (neighbor is some(chosen) and model.disabled.has(chosen)) {
     expect @lane.clerk.send(naming) fails e and e.kind is :invalid
     return
   }
@@ -161,7 +173,7 @@ fn World.name(self, edit model: Model, at: Int, neighbor: Neighbor?) {
     expect @lane.clerk.send(naming) fails e and e.kind is :invalid
     naming = @lane.naming(row.proposal.id, neighbor_id, reason: "They've moved.")
     model.has_set_aside = true
-    model.told.push(objector.name)
+    if not model.disabled.has(objector) { model.told.push(objector.name) }
   }
 
   @lane.clerk.send(naming)
@@ -184,7 +196,18 @@ fn World.complete(self, edit model: Model) {
   }
 }
 
-fn World.play_step(self, edit model: Model, step: Step) {
+fn World.switch_disabled(edit self, edit model: Model, who: Neighbor) {
+  was_disabled = model.disabled.has(who)
+  @lane.clerk.send(Server.people.set_disabled(@lane.id_of(who.name), not was_disabled))
+  if was_disabled {
+    model.disabled.retain(other => other != who)
+    @neighbors[Int(who)] = signed_in(who.name)
+  } else {
+    model.disabled.push(who)
+  }
+}
+
+fn World.play_step(edit self, edit model: Model, step: Step) {
   var rows = copy model.rows
   match step {
     :resize(at, height, setback) => {
@@ -209,6 +232,7 @@ fn World.play_step(self, edit model: Model, step: Step) {
       model.is_lax = not model.is_lax
       @lane.set_limits(if model.is_lax { lax } else { village })
     }
+    :switch_disabled(who) => @switch_disabled(edit model, who)
     :complete => @complete(edit model)
     :restart => {
       kill()
@@ -225,12 +249,17 @@ fn World.compare(self, model: Model) {
   expect names(shown.file.owing(shown.limits)) == model.owing()
 
   needed = model.needed()
-  tally = Tally { given: needed.count(row => row.verdict == :consent), needed: needed.size }
+  tally = Tally {
+    given: model.counted().count(row => row.verdict == :consent),
+    needed: needed.size,
+  }
+
   for listed in [@lane.ann.send(Server.files.mine()), @lane.clerk.send(Server.files.docket())] {
     expect listed.map(summary => (summary.stage, summary.tally)) == [(model.stage(), tally)]
   }
 
   for who in Neighbor.all {
+    if model.disabled.has(who) { continue }
     requested = @neighbors[Int(who)].send(Server.requests.mine())
     expect requested.flat_map(request => request.excerpt.sections.map(it => it.proposal))
       == needed.filter(row => row.neighbor == who).map(row => row.proposal)
@@ -244,7 +273,7 @@ test "the server, the preview and the mail agree with a plain model" (steps: Ste
     var model = Model { rows: lane.file().sections.map(it => Row { proposal: it.proposal }) }
     model.rows[0] = Row { ..model.rows[0], is_named: true, neighbor: :bo }
     model.rows[1] = Row { ..model.rows[1], is_named: true, neighbor: :cy }
-    world = World { lane, other_clerk: invited("dee", :clerk).0, neighbors: [bo, cy] }
+    var world = World { lane, other_clerk: invited("dee", :clerk).0, neighbors: [bo, cy] }
     for step in steps {
       owed_before = model.owing()
       model.told.clear()

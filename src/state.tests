@@ -341,6 +341,24 @@ test "only another clerk completes a file, and only with every consent" {
   expect not may_save("cal", :clerk, unsettled, closed(unsettled, :complete))
 }
 
+test "no file is completed on the consent of a disabled account" {
+  (is_disabled, height, outcome) = (each(false, true), each(72, 96), each(Outcome.all))
+  user_id = if outcome is :complete { "cal" } else { "ann" }
+  var tx = saved_state.fake_tx(user_id, Moment.epoch(), Role.clerk.rank())
+  bo = members.add_account(edit tx, "bo", members.no_password(), database)
+  if is_disabled {
+    members.disable(edit tx, bo.id, members.allowed_by_app(), database)
+  }
+
+  file = anns_file(Section { ..answered(patio(height, 24), :consent), beside: next_to(bo.id) })
+  var before = State { limits: village }
+  before.files.insert("1", Private("ann", file))
+  var after = copy before
+  after.save_file(edit tx, "1", closed(file, outcome), :closed(outcome))
+  saved_state.run_rules(before, after, edit tx)
+  expect (tx.broken_rule is not none) == (is_disabled and height == 96 and outcome is :complete)
+}
+
 test "every change to a file is recorded, and history is never rewritten" {
   expect not is_allowed(
     "cal",
