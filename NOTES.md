@@ -1,7 +1,7 @@
 # Notes
 
 ## Open questions for the owner
-The brief leaves these open. Each says what the app does today. In 8, 10 and 11, a fence can pass without its real neighbor's consent, so settle those before a release.
+The brief leaves these open. Each says what the app does today. In 8 and 11, a fence can pass without its real neighbor's consent, so settle those before a release.
 
 1. **Is "no taller" measured from the last version, or from what the neighbor agreed to?** From the last version, which is the stricter reading. If Bo consents to 8 ft, and the plan drops to 7 ft and then rises to 7 ft 6 in, Bo is asked again. A consent that has lapsed never comes back.
 3. **Does an objection survive a revision?** Only if its section is unchanged. After any change to that section, the neighbor is asked again.
@@ -10,7 +10,6 @@ The brief leaves these open. Each says what the app does today. In 8, 10 and 11,
 6. **What if a section runs past two neighbors?** A section has one neighbor, so the applicant has to split it.
 7. **Should a neighbor be mailed for each section?** They're mailed only if they didn't already owe an answer on that file, so naming them beside five sections sends one mail.
 8. **Is a name enough in the history?** An entry has the person's name and not their account, so two residents with one name look alike there. They do on the file too. Anyone can join under a neighbor's name, and only the clerk who names them sees their email address. The alternative is to show clerks each named neighbor's address, or to admit people only by invitation.
-10. **What if a neighbor's account is disabled, as when they move away?** Their answer still counts. If they owe one, the file waits and they're still mailed, and nothing tells a clerk to name someone else. The alternative is to treat their sections as unnamed.
 11. **Should a delayed revision, naming or change of limits always be refused?** It is if what it changes is different by then. If that was changed and changed back meanwhile, it goes through, so a late "Nobody lives there" can remove a neighbor who hasn't answered yet. The alternative is to refuse it after any change to the file, which would make people press again more often.
 12. **Is 200 changes a day the right limit for a resident?** It stops one account from flooding the server or a mailbox, but still allows 200 mails a day, and months of that would make a file's history too large to open. Someone with many email addresses gets an allowance for each. A clerk can disable them, and nothing can be deleted. The alternative is a lower limit, or invitations only.
 
@@ -41,6 +40,7 @@ The brief leaves these open. Each says what the app does today. In 8, 10 and 11,
 
 ### Files
 - A file is complete only if every section that breaks a limit has its neighbor's consent, or the clerk has recorded that it has no neighbor.
+- No file is completed on the consent of an account that's disabled.
 - Replacing a neighbor whose last answer for that section was an objection, even one that a revision has ended, sets it aside. That needs a reason, which the file's history shows.
 - No clerk completes a file on which they set an objection aside, whatever happens to it later.
 - Every change to a plan makes the next version, and nothing else does.
@@ -65,4 +65,7 @@ The brief leaves these open. Each says what the app does today. In 8, 10 and 11,
 - An objection is set aside once. If its neighbor is named there again, they start with no answer.
 - A section that's within the limits needs no neighbor named.
 - A neighbor needs an account that isn't disabled, or an invitation. While that person is named on a file, their invitation can't be deleted, and can be sent again only under the same name.
+- On an open file, a section that breaks a limit and is beside a disabled account counts as needing a neighbor, whatever was answered, and the file says why. That goes for its tally, the lists and a revision's preview too. The answer is kept, under the usual rules for revisions and for setting aside, and counts again once the account is enabled.
+- Disabling or enabling an account adds nothing to a file's history, and doesn't affect a closed file.
+- A disabled account gets no mail about files, even as an applicant. Enabling it sends one mail for each open file on which it then owes an answer.
 - A neighbor is mailed when a section starts to need their answer, unless they already owed one on that file. An applicant is mailed about an objection, and when their file is complete.

@@ -1,7 +1,7 @@
 // The file on one application. Its applicant and the clerks may read all of it.
 import json { Json }
 import ./section {
-  Beside, Comment, Proposal, Resident, Section, Verdict, are_settled, lists, neighbors_with,
+  Beside, Comment, Proposal, Resident, Section, Terms, Verdict, are_settled, lists, neighbors_with,
 }
 import ./zoning { Limits }
 
@@ -28,9 +28,9 @@ pub fn FenceFile.limits(self, current: Limits?) -> Limits? {
 }
 
 // The neighbors whose answers are still owed.
-pub fn FenceFile.owing(self, limits: Limits?) -> List<Resident> {
+pub fn FenceFile.owing(self, terms: Terms) -> List<Resident> {
   claim every id: Text {
-    lists(result, id) == (@closing is none and @sections.any(section => section.awaits(id, limits)))
+    lists(result, id) == (@closing is none and @sections.any(section => section.awaits(id, terms)))
   }
 
   claim every resident in result {
@@ -39,7 +39,7 @@ pub fn FenceFile.owing(self, limits: Limits?) -> List<Resident> {
 
   claim result.all_distinct(resident => resident.id)
 
-  if @closing is none { neighbors_with(:owed, @sections, limits) } else { [] }
+  if @closing is none { neighbors_with(:owed, @sections, terms) } else { [] }
 }
 
 // Consents are counted by section, including those whose neighbor has yet to be named.
@@ -49,21 +49,21 @@ pub fn Tally.words(self) -> Text {
   "{@given} of {@needed.with_noun("consent", "consents")} given"
 }
 
-pub fn FenceFile.tally(self, limits: Limits?) -> Tally {
-  claim result.given == @sections.count(section => section.has(:consent, limits))
+pub fn FenceFile.tally(self, terms: Terms) -> Tally {
+  claim result.given == @sections.count(section => section.has(:consent, terms))
   claim result.needed
-    == @sections.count(section => section.breaks(limits) and section.beside is not :nobody)
+    == @sections.count(section => section.breaks(terms.limits) and section.beside is not :nobody)
 
   // Nobody is told that every consent is in while one is missing, or the other way around.
-  claim if limits is not none {
-    (result.given == result.needed) == are_settled(@sections, limits)
+  claim if terms.limits is not none {
+    (result.given == result.needed) == are_settled(@sections, terms)
   }
 
-  standings = @sections.map(section => section.standing(limits))
+  standings = @sections.map(section => section.standing(terms))
   Tally {
     given: standings.count(standing => standing is :consented),
     needed: standings.count(
-      standing => standing is :needs_neighbor | :owed | :consented | :objected
+      standing => standing is :needs_neighbor | :neighbor_disabled | :owed | :consented | :objected
     ),
   }
 }
@@ -79,28 +79,28 @@ pub table Stage   | label: Str {
 }
 
 // If several things hold a file up, this gives the one that a clerk can act on.
-pub fn FenceFile.stage(self, limits: Limits?) -> Stage {
-  spec is_checked = @closing is none and limits is not none
-  spec lacks_neighbor = @sections.any(it => it.breaks(limits) and it.beside is :unnamed)
-  spec has_objection = @sections.any(it => it.has(:objection, limits))
+pub fn FenceFile.stage(self, terms: Terms) -> Stage {
+  spec is_checked = @closing is none and terms.limits is not none
+  spec lacks_neighbor = @sections.any(it => it.lacks_neighbor(terms))
+  spec has_objection = @sections.any(it => it.has(:objection, terms))
   claim (result is :complete) == (@closing?.outcome == :complete)
   claim (result is :withdrawn) == (@closing?.outcome == :withdrawn)
-  claim (result is :awaiting_limits) == (@closing is none and limits is none)
-  claim (result is :ready) == (is_checked and are_settled(@sections, limits))
+  claim (result is :awaiting_limits) == (@closing is none and terms.limits is none)
+  claim (result is :ready) == (is_checked and are_settled(@sections, terms))
   claim (result is :naming) == (is_checked and lacks_neighbor)
   claim (result is :objected) == (is_checked and has_objection and not lacks_neighbor)
 
   // A file is never said to be awaiting answers when there's nobody to wait for.
-  claim if result is :asking { not @owing(limits).is_empty() }
+  claim if result is :asking { not @owing(terms).is_empty() }
 
   if @closing is some(closing) {
     return if closing.outcome is :complete { :complete } else { :withdrawn }
   }
 
-  if limits is none { return :awaiting_limits }
-  if are_settled(@sections, limits) { return :ready }
-  standings = @sections.map(section => section.standing(limits))
-  if standings.has(:needs_neighbor) { return :naming }
+  if terms.limits is none { return :awaiting_limits }
+  if are_settled(@sections, terms) { return :ready }
+  standings = @sections.map(section => section.standing(terms))
+  if standings.has(:needs_neighbor) or standings.has(:neighbor_disabled) { return :naming }
   if standings.has(:objected) { :objected } else { :asking }
 }
 

@@ -1,7 +1,6 @@
 // What a revision does to the neighbors' answers. The page's preview and the server both use this.
 import ./file { FenceFile }
-import ./section { Proposal, Resident, Section, lists, neighbors_of }
-import ./zoning { Limits }
+import ./section { Proposal, Resident, Section, Terms, lists, neighbors_of }
 
 pub const max_sections = 20
 
@@ -74,26 +73,27 @@ pub type Effect =
   | consent_survives
   | objection_stands
 
-pub fn effect_of(sections: [Section], proposal: Proposal, limits: Limits?) -> Effect {
+pub fn effect_of(sections: [Section], proposal: Proposal, terms: Terms) -> Effect {
   spec was = predecessor(sections, proposal)
   spec filed = carry_over(sections, proposal)
-  spec is_owed = filed.neighbor() is some(resident) and filed.awaits(resident.id, limits)
+  spec is_owed = filed.neighbor() is some(resident) and filed.awaits(resident.id, terms)
   claim (result is :asked_again) == (is_owed and was?.answer is not none)
-  claim (result is :still_owed) == (is_owed and was?.answer is none and was?.breaks(limits) == true)
+  claim (result is :still_owed)
+    == (is_owed and was?.answer is none and was?.breaks(terms.limits) == true)
   claim (result is :newly_asked)
-    == (is_owed and was?.answer is none and was?.breaks(limits) == false)
-  claim (result is :consent_survives) == filed.has(:consent, limits)
-  claim (result is :objection_stands) == filed.has(:objection, limits)
-  claim (result is :needs_neighbor) == (filed.breaks(limits) and filed.beside is :unnamed)
-  claim (result is :unchecked) == (limits is none)
+    == (is_owed and was?.answer is none and was?.breaks(terms.limits) == false)
+  claim (result is :consent_survives) == filed.has(:consent, terms)
+  claim (result is :objection_stands) == filed.has(:objection, terms)
+  claim (result is :needs_neighbor) == filed.lacks_neighbor(terms)
+  claim (result is :unchecked) == (terms.limits is none)
 
   earlier = predecessor(sections, proposal)
-  match carry_over(sections, proposal).standing(limits) {
+  match carry_over(sections, proposal).standing(terms) {
     :awaiting_limits => :unchecked
     :within_limits | :no_neighbor => :nobody_to_ask
-    :needs_neighbor => :needs_neighbor
+    :needs_neighbor | :neighbor_disabled => :needs_neighbor
     :owed if earlier?.answer is not none => :asked_again
-    :owed if earlier?.standing(limits) == :owed => :still_owed
+    :owed if earlier?.standing(terms) == :owed => :still_owed
     :owed => :newly_asked
     :consented => :consent_survives
     :objected => :objection_stands
@@ -105,45 +105,45 @@ pub fn affected(
   effect: Effect,
   sections: [Section],
   plan: [Proposal],
-  limits: Limits?,
+  terms: Terms,
 ) -> List<Resident> {
   claim every id: Text {
     lists(result, id) == plan.any(proposal => {
-      effect_of(sections, proposal, limits) == effect
+      effect_of(sections, proposal, terms) == effect
         and carry_over(sections, proposal).is_beside(id)
     })
   }
 
   claim result.all_distinct(resident => resident.id)
 
-  matching = plan.filter(proposal => effect_of(sections, proposal, limits) == effect)
+  matching = plan.filter(proposal => effect_of(sections, proposal, terms) == effect)
   neighbors_of(revise(sections, matching))
 }
 
 // The preview names exactly those who owe an answer once the revision is filed, and likewise those
 // whose consents and objections it then has.
-pub proof fn preview_comes_true(file: FenceFile, plan: Plan, limits: Limits?, id: Text) {
+pub proof fn preview_comes_true(file: FenceFile, plan: Plan, terms: Terms, id: Text) {
   require file.closing is none
 
   spec filed = FenceFile { ..file, sections: revise(file.sections, plan) }
-  claim lists(filed.owing(limits), id)
-    == (lists(affected(:asked_again, file.sections, plan, limits), id)
-      or lists(affected(:newly_asked, file.sections, plan, limits), id)
-      or lists(affected(:still_owed, file.sections, plan, limits), id))
-  claim filed.sections.any(section => section.is_beside(id) and section.has(:consent, limits))
-    == lists(affected(:consent_survives, file.sections, plan, limits), id)
-  claim filed.sections.any(section => section.is_beside(id) and section.has(:objection, limits))
-    == lists(affected(:objection_stands, file.sections, plan, limits), id)
+  claim lists(filed.owing(terms), id)
+    == (lists(affected(:asked_again, file.sections, plan, terms), id)
+      or lists(affected(:newly_asked, file.sections, plan, terms), id)
+      or lists(affected(:still_owed, file.sections, plan, terms), id))
+  claim filed.sections.any(section => section.is_beside(id) and section.has(:consent, terms))
+    == lists(affected(:consent_survives, file.sections, plan, terms), id)
+  claim filed.sections.any(section => section.is_beside(id) and section.has(:objection, terms))
+    == lists(affected(:objection_stands, file.sections, plan, terms), id)
 }
 
 // An applicant who only lowers the fence or moves it back never has to ask again for a consent.
-pub proof fn harmless_revision_asks_nobody_again(sections: [Section], plan: Plan, limits: Limits?) {
+pub proof fn harmless_revision_asks_nobody_again(sections: [Section], plan: Plan, terms: Terms) {
   require every proposal in plan {
     if predecessor(sections, proposal) is some(was) {
       was.answer?.verdict != :objection and proposal.shape.is_within(was.proposal.shape)
     }
   }
 
-  claim affected(:asked_again, sections, plan, limits).is_empty()
-  claim affected(:newly_asked, sections, plan, limits).is_empty()
+  claim affected(:asked_again, sections, plan, terms).is_empty()
+  claim affected(:newly_asked, sections, plan, terms).is_empty()
 }

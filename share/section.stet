@@ -55,21 +55,26 @@ pub fn Section.breaks(self, limits: Limits?) -> Bool {
   limits is some(entered) and not entered.on(@proposal.side).allows(@proposal.shape)
 }
 
+// What a section is judged by. `disabled` has the ids of neighbors whose accounts are disabled.
+pub data Terms { limits: Limits?, disabled: List<Text> }
+
 pub type Standing =
   | awaiting_limits
   | within_limits
   | needs_neighbor
+  | neighbor_disabled
   | no_neighbor
   | owed
   | consented
   | objected
 
-pub fn Section.standing(self, limits: Limits?) -> Standing {
-  if limits is none { return :awaiting_limits }
-  if not @breaks(limits) { return :within_limits }
+pub fn Section.standing(self, terms: Terms) -> Standing {
+  if terms.limits is none { return :awaiting_limits }
+  if not @breaks(terms.limits) { return :within_limits }
   match (@beside, @answer?.verdict) {
     (:unnamed, _) => :needs_neighbor
     (:nobody, _) => :no_neighbor
+    (:neighbor(resident), _) if terms.disabled.has(resident.id) => :neighbor_disabled
     (:neighbor(_), none) => :owed
     (:neighbor(_), some(:consent)) => :consented
     (:neighbor(_), some(:objection)) => :objected
@@ -77,28 +82,41 @@ pub fn Section.standing(self, limits: Limits?) -> Standing {
 }
 
 // Whether nothing is left to stop the clerk from marking a file complete.
-pub fn are_settled(sections: [Section], limits: Limits?) -> Bool {
+pub fn are_settled(sections: [Section], terms: Terms) -> Bool {
   claim result == every section in sections {
-    limits is some(entered)
+    terms.limits is some(entered)
       and (entered.on(section.proposal.side).allows(section.proposal.shape)
         or section.beside is :nobody
-        or (section.beside is :neighbor(_) and section.answer?.verdict == :consent))
+        or (section.has_live_neighbor(terms) and section.answer?.verdict == :consent))
   }
 
-  sections.all(section => section.standing(limits) is :within_limits | :no_neighbor | :consented)
+  sections.all(section => section.standing(terms) is :within_limits | :no_neighbor | :consented)
 }
 
 // ## For claims
 // These don't call `standing`, so that a mistake in it can't get into both a claim and the code.
 
-// Whether the section breaks a limit, and this user is its neighbor and hasn't answered.
-pub spec fn Section.awaits(self, user_id: Str, limits: Limits?) -> Bool {
-  @breaks(limits) and @neighbor()?.id == user_id and @answer is none
+// Whether a neighbor is named, and their account isn't disabled.
+pub spec fn Section.has_live_neighbor(self, terms: Terms) -> Bool {
+  @beside is :neighbor(resident) and not terms.disabled.has(resident.id)
+}
+
+// Whether the section breaks a limit, and a clerk has to name someone who can answer for it.
+pub spec fn Section.lacks_neighbor(self, terms: Terms) -> Bool {
+  @breaks(terms.limits) and @beside is not :nobody and not @has_live_neighbor(terms)
+}
+
+// Whether the section breaks a limit, and this user is its neighbor and has yet to answer.
+pub spec fn Section.awaits(self, user_id: Str, terms: Terms) -> Bool {
+  @breaks(terms.limits)
+    and @has_live_neighbor(terms)
+    and @neighbor()?.id == user_id
+    and @answer is none
 }
 
 // Whether the section breaks a limit, and has this verdict from its neighbor.
-pub spec fn Section.has(self, verdict: Verdict, limits: Limits?) -> Bool {
-  @breaks(limits) and @beside is :neighbor(_) and @answer?.verdict == verdict
+pub spec fn Section.has(self, verdict: Verdict, terms: Terms) -> Bool {
+  @breaks(terms.limits) and @has_live_neighbor(terms) and @answer?.verdict == verdict
 }
 
 pub spec fn lists(residents: [Resident], user_id: Str) -> Bool {
@@ -128,11 +146,11 @@ pub fn neighbors_of(sections: [Section]) -> List<Resident> {
   found
 }
 
-pub fn neighbors_with(standing: Standing, sections: [Section], limits: Limits?) -> List<Resident> {
+pub fn neighbors_with(standing: Standing, sections: [Section], terms: Terms) -> List<Resident> {
   claim every id: Text {
     lists(result, id)
-      == sections.any(section => section.is_beside(id) and section.standing(limits) == standing)
+      == sections.any(section => section.is_beside(id) and section.standing(terms) == standing)
   }
 
-  neighbors_of(sections.filter(section => section.standing(limits) == standing))
+  neighbors_of(sections.filter(section => section.standing(terms) == standing))
 }

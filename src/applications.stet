@@ -9,6 +9,7 @@ import ./access
 import ./account
 import ./notices
 import ./state { State }
+import ./terms
 
 pub data Application { address: Address, reason: Comment = "", plan: Plan }
 
@@ -39,11 +40,12 @@ export mutation revise(edit db: State, edit tx: Tx, id: Text, change: Edit<Plan>
 
   check_plan(plan)
 
-  owed_before = file.owing(db.limits)
+  judged_by = terms.of(file, db.limits, tx.members)
+  owed_before = file.owing(judged_by)
   file.sections = revision.revise(file.sections, plan)
   file.version += 1
   db.save_file(edit tx, id, file, :filed(plan))
-  notices.ask(edit tx, id, owed_before, file.owing(db.limits))
+  notices.ask(edit tx, id, owed_before, file.owing(judged_by))
   plan
 }
 

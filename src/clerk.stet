@@ -8,6 +8,7 @@ import ./access
 import ./account
 import ./notices
 import ./state { State }
+import ./terms
 
 // `neighbor_id` is none to record that nobody lives beside the section. `reason` is only read if
 // this sets an objection aside.
@@ -46,7 +47,8 @@ export mutation name_neighbor(
     fail calls.invalid("Say why you're setting their objection aside.", field: "reason")
   }
 
-  owed_before = file.owing(db.limits)
+  judged_by = terms.of(file, db.limits, tx.members)
+  owed_before = file.owing(judged_by)
   spec earlier = file.sections
   file.sections[at] = named
 
@@ -62,7 +64,7 @@ export mutation name_neighbor(
   }
 
   prove db.saved_file(id) == file  // for promises.naming
-  notices.ask(edit tx, id, owed_before, file.owing(db.limits))
+  notices.ask(edit tx, id, owed_before, file.owing(judged_by))
 }
 
 fn resident(db: State, tx: Tx, id: Str) -> Resident {
@@ -74,7 +76,7 @@ fn resident(db: State, tx: Tx, id: Str) -> Resident {
   Resident { id, name: account.name_of(db, id) }
 }
 
-// All that a clerk's decision to complete a file rests on.
+// What a clerk has looked over when they complete a file.
 pub data Review { version: Int, sections: List<Section>, limits: Limits? }
 
 // allow(mass-assignment): What the clerk saw is only compared with what's saved.
@@ -88,7 +90,7 @@ export mutation complete(_: Staff, edit db: State, edit tx: Tx, id: Text, seen: 
 
   seen.check_unchanged(Review { version: file.version, sections: file.sections, limits: db.limits })
   if db.limits is none { fail calls.invalid("Enter the village's limits first.") }
-  if not are_settled(file.sections, db.limits) {
+  if not are_settled(file.sections, terms.of(file, db.limits, tx.members)) {
     fail calls.invalid("Every section that breaks a limit needs its neighbor's consent first.")
   }
 

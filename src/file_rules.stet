@@ -2,7 +2,7 @@
 // so that one slip can't get into both.
 import server/members { Members }
 import ../share/file { Entry, FenceFile }
-import ../share/section { Proposal, Section, are_settled }
+import ../share/section { Proposal, Section, Terms, are_settled }
 import ../share/zoning { Limits }
 
 // What's true of every saved file, however it came to be.
@@ -175,7 +175,10 @@ pub fn FileChange.closes_properly(self, limits: Limits?) -> Bool {
   if closing.limits != limits { return false }
   match closing.outcome {
     :withdrawn => @is_by_applicant()
-    :complete => @is_by_impartial_clerk() and are_settled(@after.sections, limits)
+
+    // `has_live_neighbors` covers the accounts.
+    :complete =>
+      @is_by_impartial_clerk() and are_settled(@after.sections, Terms { limits, disabled: [] })
   }
 }
 

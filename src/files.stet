@@ -1,29 +1,38 @@
-// Reading whole files, for their applicants and the clerks.
+// Reading whole files, for their applicants and the clerks. These queries need the accounts too,
+// which an export that takes `db` can't reach, so each leaves its work and its claims to a
+// function.
 import fields
-import server/backend { Staff, User }
+import server/backend { Request, Staff, User }
+import server/members { Members }
 import ../share/file { Entry, FenceFile, Stage, Tally }
-import ../share/zoning { Limits }
+import ../share/section { Terms }
 import ./access { Party }
-import ./state { State }
+import ./state { State, database }
+import ./terms
 
-// `limits` are those that apply to this file, and `party` is the reader's part in it.
+// `terms` are those that apply to this file, and `party` is the reader's part in it.
 pub data FileView {
   id: Text,
   file: FenceFile,
-  limits: Limits?,
+  terms: Terms,
   party: Party,
   has_set_aside: Bool,  // Whether the reader has set aside an objection on it.
 }
 
-export query one(user: User, db: State, id: Text) -> FileView {
+export query one(user: User, request: Request, id: Text) -> FileView {
+  accounts = database.members()
+  database.read(request, db => show(user, db, accounts, id))
+}
+
+fn show(user: User, db: State, accounts: Members, id: Str) -> FileView {
   claim succeeds == access.may_read(db, user, id)
   claim if succeeds {
-    db.saved_file(id) == result.file and result.limits == result.file.limits(db.limits)
+    db.saved_file(id) == result.file and result.terms == terms.of(result.file, db.limits, accounts)
   }
 
   (file, party) = access.file_to_read(db, user, id)
   has_set_aside = access.has_set_aside(db, user.id, id)
-  FileView { id, limits: file.limits(db.limits), file, party, has_set_aside }
+  FileView { id, terms: terms.of(file, db.limits, accounts), file, party, has_set_aside }
 }
 
 export query history(user: User, db: State, id: Text) -> List<Entry> {
@@ -45,41 +54,47 @@ pub data Summary {
 pub Summary is fields.Fields
 
 // The newest comes first.
-export query mine(user: User, db: State) -> List<Summary> {
-  claim if succeeds {
-    every summary in result {
-      access.may_read(db, user, summary.id) and is_true(db, summary)
-    }
+export query mine(user: User, request: Request) -> List<Summary> {
+  accounts = database.members()
+  database.read(request, db => list_own(user, db, accounts))
+}
+
+fn list_own(user: User, db: State, accounts: Members) -> List<Summary> {
+  claim every summary in result {
+    access.may_read(db, user, summary.id) and is_true(db, accounts, summary)
   }
 
   ids = db.files.all_with_key(it => it.applicant, user.id).reversed().keys()
-  ids.filter_map(id => summarize(db, user.id, user.role, id))
+  ids.filter_map(id => summarize(db, accounts, user.id, user.role, id))
 }
 
-export query docket(staff: Staff, db: State) -> List<Summary> {
-  claim if succeeds {
-    every summary in result { is_true(db, summary) }
-  }
-
-  db.files.all().keys().filter_map(id => summarize(db, staff.id, staff.role, id))
+export query docket(staff: Staff, request: Request) -> List<Summary> {
+  accounts = database.members()
+  database.read(request, db => list_all(staff, db, accounts))
 }
 
-// Whether the summary has its file's stage and tally, under the limits that apply to that file.
-spec fn is_true(db: State, summary: Summary) -> Bool {
+fn list_all(staff: Staff, db: State, accounts: Members) -> List<Summary> {
+  claim every summary in result { is_true(db, accounts, summary) }
+
+  db.files.all().keys().filter_map(id => summarize(db, accounts, staff.id, staff.role, id))
+}
+
+// Whether the summary has its file's stage and tally, under the terms that apply to that file.
+spec fn is_true(db: State, accounts: Members, summary: Summary) -> Bool {
   file = db.saved_file(summary.id) else return false
-  limits = if file.closing is some(closing) { closing.limits } else { db.limits }
-  summary.stage == file.stage(limits) and summary.tally == file.tally(limits)
+  judged_by = terms.of(file, db.limits, accounts)
+  summary.stage == file.stage(judged_by) and summary.tally == file.tally(judged_by)
 }
 
-fn summarize(db: State, user_id: Str, rank: Int, id: Str) -> Summary? {
+fn summarize(db: State, accounts: Members, user_id: Str, rank: Int, id: Str) -> Summary? {
   (file, _) = try access.read_file(try db.files.get(id), user_id, rank)
-  limits = file.limits(db.limits)
+  judged_by = terms.of(file, db.limits, accounts)
   Summary {
     id,
     address: file.address,
     applicant: file.applicant.name,
-    stage: file.stage(limits),
-    tally: file.tally(limits),
+    stage: file.stage(judged_by),
+    tally: file.tally(judged_by),
     filed_at: file.filed_at,
   }
 }

@@ -75,6 +75,10 @@ pub fn street(by_patio: Str = "bo", by_shed: Str = "cy") -> Street {
 
 pub fn Lane.id_of(self, name: Str) -> Text { id_of(@clerk, name) }
 
+pub fn Lane.set_disabled(self, name: Str, is_disabled: Bool) {
+  @clerk.send(Server.people.set_disabled(@id_of(name), is_disabled))
+}
+
 pub fn Lane.set_limits(self, new_limits: Limits) {
   _ = @clerk.send(
     Server.limits.set(Edit.of(@clerk.send(Server.limits.current()), some(new_limits)))
@@ -85,7 +89,7 @@ pub fn Lane.file(self) -> FenceFile { @ann.send(Server.files.one(@id)).file }
 
 pub fn Lane.standings(self) -> List<Standing> {
   shown = @ann.send(Server.files.one(@id))
-  shown.file.sections.map(section => section.standing(shown.limits))
+  shown.file.sections.map(section => section.standing(shown.terms))
 }
 
 pub fn Lane.revise(self, plan: Plan) {
@@ -124,7 +128,7 @@ pub fn Lane.completing(self) -> ExportCall<()> {
   review = Review {
     version: shown.file.version,
     sections: shown.file.sections,
-    limits: shown.limits,
+    limits: shown.terms.limits,
   }
 
   Server.clerk.complete(@id, Seen.of(review))

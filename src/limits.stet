@@ -1,11 +1,13 @@
 // The village's limits, which every resident may read.
 import calls { Edit }
 import server/backend { Staff, Tx, User }
+import ../share/section { Terms }
 import ../share/zoning { Limits, LimitsChange }
 import ./access
 import ./account
 import ./notices
 import ./state { State }
+import ./terms
 
 // This is none until a clerk has entered them.
 export query current(_: User, db: State) -> Limits? { db.limits }
@@ -24,7 +26,8 @@ export mutation set(_: Staff, edit db: State, edit tx: Tx, change: Edit<Limits?>
   // A stricter limit can bring in neighbors who weren't needed before.
   for row in db.files.all() {
     (file, _) = access.read_file(row.value(), tx.user_id, tx.role) else continue
-    notices.ask(edit tx, row.key(), file.owing(db.limits), file.owing(entered))
+    was = terms.of(file, db.limits, tx.members)
+    notices.ask(edit tx, row.key(), file.owing(was), file.owing(Terms { ..was, limits: entered }))
   }
 
   by = account.name_of(db, tx.user_id)

@@ -140,7 +140,7 @@ fn World.revise(self, edit model: Model, rows: List<Row>) {
   (model.rows, model.version) = (rows, model.version + 1)
   shown = @lane.ann.send(Server.files.one(@lane.id))
   previews =
-    Effect.all.map(effect => names(affected(effect, shown.file.sections, plan, shown.limits)))
+    Effect.all.map(effect => names(affected(effect, shown.file.sections, plan, shown.terms)))
   to_ask = [Effect.asked_again, :newly_asked, :still_owed].flat_map(it => copy previews[Int(it)])
   expect Set.of(to_ask) == Set.of(model.owing())
   expect previews[Int(Effect.consent_survives)] == model.names_with(:consent)
@@ -198,7 +198,7 @@ fn World.complete(self, edit model: Model) {
 
 fn World.switch_disabled(edit self, edit model: Model, who: Neighbor) {
   was_disabled = model.disabled.has(who)
-  @lane.clerk.send(Server.people.set_disabled(@lane.id_of(who.name), not was_disabled))
+  @lane.set_disabled(who.name, not was_disabled)
   if was_disabled {
     model.disabled.retain(other => other != who)
     @neighbors[Int(who)] = signed_in(who.name)
@@ -246,7 +246,7 @@ fn World.compare(self, model: Model) {
   expect shown.file.version == model.version
   expect shown.file.sections.map(it => (it.proposal, it.answer?.verdict))
     == model.rows.map(row => (row.proposal, row.verdict))
-  expect names(shown.file.owing(shown.limits)) == model.owing()
+  expect names(shown.file.owing(shown.terms)) == model.owing()
 
   needed = model.needed()
   tally = Tally {

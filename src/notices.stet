@@ -7,6 +7,7 @@ import server/jobs
 import server/mail
 import server/saved_state { Tx }
 import ../share/section { Resident }
+import ./account
 import ./mail_settings { Mailer }
 import ./state { database }
 
@@ -27,8 +28,9 @@ Notices is jobs.Queue {
   Value = Notice
 }
 
-// The mail is sent once this change has been saved.
+// The mail is sent once this change has been saved, unless the account is disabled now or then.
 pub fn add(edit tx: Tx, user_id: Str, file_id: Str, topic: Topic) {
+  if account.is_disabled(tx.members, user_id) { return }
   Notices {}.add(edit tx, user_id, Notice { user_id, file_id, topic })
 }
 
@@ -51,6 +53,7 @@ pub fn send_all() {
 fn send(mailer: Mailer, site_url: Href, job: jobs.Job<Notice>) {
   Notice { user_id, file_id, topic } = job.value
   member = database.members().get(user_id) else return
+  if member.disabled { return }
   address =
     smtp.Address.parse_international(member.name) else fail jobs.give_up(error.other("bad address"))
   details = match topic {

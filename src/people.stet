@@ -9,12 +9,15 @@ import fields
 import server/backend { After, Staff, Tx }
 import server/members
 import server/password_reset
+import ./access
 import ./account
 import ./account { UserName }
 import ./account_mail
+import ./notices
 import ./roles
 import ./roles { Role }
 import ./state { database, State }
+import ./terms
 
 // If the role went to whoever joined first, a stranger could take over a new server. If no admin
 // can sign in, a new ADMIN_EMAIL adds another, who can then disable the old ones.
@@ -96,7 +99,7 @@ export mutation set_role(staff: Staff, edit _db: State, edit tx: Tx, id: Text, r
 // For someone who has left. They're signed out and can't sign in, and their rows stay.
 export mutation set_disabled(
   staff: Staff,
-  edit _db: State,
+  edit db: State,
   edit tx: Tx,
   id: Text,
   is_disabled: Bool,
@@ -104,6 +107,18 @@ export mutation set_disabled(
   if is_disabled {
     members.disable(edit tx, id, members.as_staff(staff), database)
   } else {
+    was_disabled = account.is_disabled(tx.members, id)
     members.enable(edit tx, id, members.as_staff(staff), database)
+    if was_disabled { ask_for_owed_answers(db, edit tx, id) }
+  }
+}
+
+fn ask_for_owed_answers(db: State, edit tx: Tx, user_id: Str) {
+  for row in db.files.all_with_key(it => it.neighbor, user_id) {
+    (file, _) = access.read_file(row.value(), tx.user_id, tx.role) else continue
+    owing = file.owing(terms.of(file, db.limits, tx.members))
+    if owing.any(neighbor => neighbor.id == user_id) {
+      notices.add(edit tx, user_id, row.key(), :asked)
+    }
   }
 }

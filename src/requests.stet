@@ -2,14 +2,13 @@
 import calls { Seen }
 import server/backend { Tx, User }
 import ../share/file { FenceFile }
-import ../share/section { Answer, Comment, Section, Verdict }
-import ../share/zoning { Limits }
+import ../share/section { Answer, Comment, Section, Terms, Verdict }
 import ./access
 import ./notices
 import ./state { State }
 
 // `excerpt` is the file with only the sections that this neighbor is asked about.
-pub data ConsentRequest { key id: Text, excerpt: FenceFile, limits: Limits? }
+pub data ConsentRequest { key id: Text, excerpt: FenceFile, terms: Terms }
 
 // The newest comes first.
 export query mine(user: User, db: State) -> List<ConsentRequest> {
@@ -36,7 +35,9 @@ export query one(user: User, db: State, id: Text) -> ConsentRequest {
 
 fn request(db: State, user: User, id: Str) -> ConsentRequest? {
   excerpt = try access.excerpt(db, user.id, id)
-  ConsentRequest { id, limits: excerpt.limits(db.limits), excerpt }
+
+  // The excerpt's only neighbor is the caller, who is signed in.
+  ConsentRequest { id, terms: Terms { limits: excerpt.limits(db.limits), disabled: [] }, excerpt }
 }
 
 // What a neighbor had in front of them. It has their earlier answer, time and all, so that a

@@ -2,7 +2,7 @@
 import drafts
 import editing { Draft }
 import router
-import ../../share/section { Section }
+import ../../share/section { Section, Terms }
 import ../../src/applications { Application }
 import ../../src/limits
 import ./layout { Field }
@@ -45,7 +45,7 @@ view ApplyScreen() at "/apply" in Shell {
     </div>
     <PlanFields plan={edit @draft.plan} limits={@current_limits}>
       view note(proposal) {
-        match (Section { proposal }).standing(@current_limits) {
+        match (Section { proposal }).standing(Terms { limits: @current_limits, disabled: [] }) {
           :awaiting_limits => <p class="alert">
             "This will be checked once the clerk enters the limits."
           </p>

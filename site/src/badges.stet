@@ -3,20 +3,21 @@ import ../../share/file { Stage }
 import ../../share/section { Standing }
 
 table describe(standing: Standing, is_open: Bool) -> Str {
-  :awaiting_limits | _     => "Not checked yet"
-  :within_limits   | _     => "Within the limits"
-  :needs_neighbor  | _     => "Neighbor not named"
-  :no_neighbor     | _     => "No neighbor to ask"
-  :owed            | true  => "Answer owed"
-  :owed            | false => "Not answered"
-  :consented       | _     => "Consented"
-  :objected        | _     => "Objected"
+  :awaiting_limits   | _     => "Not checked yet"
+  :within_limits     | _     => "Within the limits"
+  :needs_neighbor    | _     => "Neighbor not named"
+  :neighbor_disabled | _     => "Needs a neighbor"
+  :no_neighbor       | _     => "No neighbor to ask"
+  :owed              | true  => "Answer owed"
+  :owed              | false => "Not answered"
+  :consented         | _     => "Consented"
+  :objected          | _     => "Objected"
 }
 
 pub table tone(standing: Standing) -> Literal {
-  :consented               => "success"
-  :objected                => "danger"
-  :owed or :needs_neighbor => "warning"
+  :consented                                     => "success"
+  :objected                                      => "danger"
+  :owed or :needs_neighbor or :neighbor_disabled => "warning"
   :awaiting_limits or :within_limits or :no_neighbor => "neutral"
 }
 

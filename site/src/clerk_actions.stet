@@ -13,10 +13,10 @@ pub view CompleteButton(shown: FileView) {
   live decision = calls.deciding_on(Review {
     version: @file.version,
     sections: @file.sections,
-    limits: shown.limits,
+    limits: shown.terms.limits,
   })
 
-  if shown.limits is none { <a class="button" href="/limits">"Enter the limits"</a> }
+  if shown.terms.limits is none { <a class="button" href="/limits">"Enter the limits"</a> }
   if shown.has_set_aside {
     <p class="alert warning">
       "You set aside an objection on this file, so another clerk must complete it."
@@ -24,7 +24,7 @@ pub view CompleteButton(shown: FileView) {
   }
   <button
     class="primary"
-    disabled={shown.has_set_aside or @file.stage(shown.limits) is not :ready}
+    disabled={shown.has_set_aside or @file.stage(shown.terms) is not :ready}
     on.click={
       detail = "After this, neither the plan nor any answer can be changed."
       if await dialog.confirm("Mark this file complete?", detail: detail, accept: "Mark complete") {

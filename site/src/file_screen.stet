@@ -33,19 +33,19 @@ view FileScreen(id: Text, edit tab: Tab = :sections) at "/files/{id}" in Shell {
         "{@file.applicant.name} · Version {@file.version} · Applied {locale.date_time(@file.filed_at)}"
       </p>
     </hgroup>
-    <StageBadge stage={@file.stage(@shown.limits)}/>
+    <StageBadge stage={@file.stage(@shown.terms)}/>
   </header>
   if not @file.reason.is_blank() { <blockquote>{@file.reason}</blockquote> }
   <div class="with-aside">
     <aside class="stack">
       <div class="card stack">
-        <Progress file={@file} limits={@shown.limits}/>
+        <Progress file={@file} terms={@shown.terms}/>
         if @acting_as == :clerk { <CompleteButton shown={@shown}/> }
         if @acting_as == :applicant {
           <ApplicantActions id={id} version={@file.version}/>
         }
       </div>
-      <div class="card"><LotMap sections={@file.sections} limits={@shown.limits}/></div>
+      <div class="card"><LotMap sections={@file.sections} terms={@shown.terms}/></div>
     </aside>
     <div class="stack">
       <tabs.Tabs
@@ -64,11 +64,11 @@ view FileScreen(id: Text, edit tab: Tab = :sections) at "/files/{id}" in Shell {
           for i, section in @file.sections key section.proposal.id {
             <SectionCard
               section={section}
-              limits={@shown.limits}
+              terms={@shown.terms}
               is_open={@file.closing is none}
               number={i + 1}
             >
-              <NeighborNote section={section} standing={section.standing(@shown.limits)}/>
+              <NeighborNote section={section} standing={section.standing(@shown.terms)}/>
               if @acting_as == :clerk { <NamingButton shown={@shown} section={section}/> }
             </SectionCard>
           }
@@ -95,6 +95,11 @@ view NeighborNote(section: Section, standing: Standing) {
       answer={answer}
       shape={section.proposal.shape}
     />
+  }
+  if section.neighbor() is some(resident) and standing is :neighbor_disabled {
+    <p class="alert warning">
+      "{resident.name}'s account is disabled, so they can't answer, and no answer of theirs counts. A clerk has to change the neighbor, or enable the account."
+    </p>
   }
   if section.neighbor() is some(resident) and section.lapsed is some(lapsed) {
     <LapseNote who={resident.name} lapsed={lapsed}/>

@@ -68,7 +68,7 @@ view RequestTile(request: ConsentRequest) {
     <a class="card" href="/requests/{request.id}">
       <div><strong>{file.address}</strong><small>"From {file.applicant.name}"</small></div>
       if file.closing is not none {
-        <StageBadge stage={file.stage(request.limits)}/>
+        <StageBadge stage={file.stage(request.terms)}/>
       } else if owed > 0 {
         <span class="badge warning">"{owed.with_noun("answer", "answers")} needed"</span>
       } else {

@@ -1,7 +1,7 @@
 // The lot from above, with each section numbered and colored by its standing. A plan has no
 // lengths, so the sections on a side share it equally.
-import ../../share/section { Section }
-import ../../share/zoning { Limits, Side }
+import ../../share/section { Section, Terms }
+import ../../share/zoning { Side }
 import ./badges
 
 // The point that's `fraction` of the way along a side, going clockwise.
@@ -22,7 +22,7 @@ fn point_along(sections: [Section], position: Size, fraction: F64) -> (F64, F64)
   point_on(side, (F64(ahead) + fraction) / F64(sharing))
 }
 
-pub view LotMap(sections: [Section], limits: Limits?) {
+pub view LotMap(sections: [Section], terms: Terms) {
   <figure>
     <svg viewBox="0 0 260 226" role="img" aria-label="The lot from above">
       <rect class="lawn" x="20" y="20" width="220" height="160"/>
@@ -34,7 +34,7 @@ pub view LotMap(sections: [Section], limits: Limits?) {
       for i, section in sections key section.proposal.id {
         (start, end) = (point_along(sections, i, 0.07), point_along(sections, i, 0.93))
         middle = point_along(sections, i, 0.5)
-        <g class="run {badges.tone(section.standing(limits))}">
+        <g class="run {badges.tone(section.standing(terms))}">
           <line x1={start.0} y1={start.1} x2={end.0} y2={end.1}/>
           <circle cx={middle.0} cy={middle.1} r="11"/>
           <text x={middle.0} y={middle.1 + 4.0}>"{i + 1}"</text>

@@ -2,8 +2,7 @@
 import avatar { Avatar }
 import locale
 import ../../share/file { FenceFile, Stage }
-import ../../share/section { Resident, neighbors_with }
-import ../../share/zoning { Limits }
+import ../../share/section { Resident, Terms, neighbors_with }
 
 table next_step(stage: Stage) -> Str {
   :awaiting_limits => "The clerk has yet to enter the village's limits."
@@ -15,8 +14,8 @@ table next_step(stage: Stage) -> Str {
   :withdrawn       => "The applicant has withdrawn this application."
 }
 
-pub view Progress(file: FenceFile, limits: Limits?) {
-  live tally = file.tally(limits)
+pub view Progress(file: FenceFile, terms: Terms) {
+  live tally = file.tally(terms)
 
   <h2>"Where it stands"</h2>
   if @tally.needed > 0 {
@@ -25,12 +24,12 @@ pub view Progress(file: FenceFile, limits: Limits?) {
       <progress aria-label="Consents given" value={@tally.given} max={@tally.needed}></progress>
     </div>
   }
-  <p class="muted">{next_step(file.stage(limits))}</p>
+  <p class="muted">{next_step(file.stage(terms))}</p>
   if file.closing is some(closing) {
     <p>"Closed {locale.date_time(closing.at)}"</p>
   } else {
-    <Neighbors title="Answers still owed" residents={file.owing(limits)}/>
-    <Neighbors title="Objecting" residents={neighbors_with(:objected, file.sections, limits)}/>
+    <Neighbors title="Answers still owed" residents={file.owing(terms)}/>
+    <Neighbors title="Objecting" residents={neighbors_with(:objected, file.sections, terms)}/>
   }
 }
 

@@ -24,7 +24,7 @@ view RequestScreen(id: Text) at "/requests/{id}" in Shell {
       }
     </p>
     for section in @file.sections key section.proposal.id {
-      <SectionCard section={section} limits={@request.limits} is_open={@file.closing is none}>
+      <SectionCard section={section} terms={@request.terms} is_open={@file.closing is none}>
         if section.answer is some(answer) {
           <AnswerNote who="You" answer={answer} shape={section.proposal.shape}/>
         }

@@ -3,8 +3,7 @@ import drafts
 import editing { Draft }
 import router
 import ../../share/revision { Effect, affected, effect_of, plan_of, predecessor }
-import ../../share/section { Proposal, Section }
-import ../../share/zoning { Limits }
+import ../../share/section { Proposal, Section, Terms }
 import ../../src/applications
 import ../../src/files { FileView }
 import ./plan_fields { PlanFields }
@@ -42,16 +41,16 @@ view RevisionForm(shown: FileView) {
   >
     <div class="stack">
       <drafts.Autosave name="revision"/>
-      <PlanFields plan={edit @draft} limits={shown.limits} filed={@filed}>
+      <PlanFields plan={edit @draft} limits={shown.terms.limits} filed={@filed}>
         view note(proposal) {
-          <EffectNote filed={@filed} proposal={proposal} limits={shown.limits}/>
+          <EffectNote filed={@filed} proposal={proposal} terms={shown.terms}/>
         }
       </PlanFields>
     </div>
     <aside class="card stack pinned">
       <h2>"If you file this"</h2>
       if @draft.value() is some(plan) {
-        <Forecast filed={@filed} plan={plan} limits={shown.limits}/>
+        <Forecast filed={@filed} plan={plan} terms={shown.terms}/>
       } else {
         <p class="muted">"Fill in every section to see who would be asked."</p>
       }
@@ -70,33 +69,33 @@ view RevisionForm(shown: FileView) {
   </form>
 }
 
-view Forecast(filed: [Section], plan: [Proposal], limits: Limits?) {
-  live asked_again = affected(:asked_again, filed, plan, limits)
-  live unnamed = plan.count(proposal => effect_of(filed, proposal, limits) is :needs_neighbor)
+view Forecast(filed: [Section], plan: [Proposal], terms: Terms) {
+  live asked_again = affected(:asked_again, filed, plan, terms)
+  live unnamed = plan.count(proposal => effect_of(filed, proposal, terms) is :needs_neighbor)
 
   if @asked_again.is_empty() and @unnamed == 0 { <p>"Nobody would need asking again."</p> }
   <Neighbors title="Would need asking again" residents={@asked_again}/>
-  <Neighbors title="Would be newly asked" residents={affected(:newly_asked, filed, plan, limits)}/>
+  <Neighbors title="Would be newly asked" residents={affected(:newly_asked, filed, plan, terms)}/>
   <Neighbors
     title="Would still owe an answer"
-    residents={affected(:still_owed, filed, plan, limits)}
+    residents={affected(:still_owed, filed, plan, terms)}
   />
   <Neighbors
     title="Objection would stand"
-    residents={affected(:objection_stands, filed, plan, limits)}
+    residents={affected(:objection_stands, filed, plan, terms)}
   />
   <Neighbors
     title="Consent would survive"
-    residents={affected(:consent_survives, filed, plan, limits)}
+    residents={affected(:consent_survives, filed, plan, terms)}
   />
   if @unnamed > 0 {
     <p>"{@unnamed.with_noun("section", "sections")} would need a neighbor named and asked."</p>
   }
 }
 
-view EffectNote(filed: [Section], proposal: Proposal, limits: Limits?) {
+view EffectNote(filed: [Section], proposal: Proposal, terms: Terms) {
   live earlier = predecessor(filed, proposal)
-  live effect = effect_of(filed, proposal, limits)
+  live effect = effect_of(filed, proposal, terms)
 
   <p
     class="alert effect"

@@ -1,19 +1,19 @@
 // One section, as everyone who may see it does.
-import ../../share/section { Answer, Section }
-import ../../share/zoning { Limit, Limits, Shape }
+import ../../share/section { Answer, Section, Terms }
+import ../../share/zoning { Limit, Shape }
 import ./badges { StandingBadge }
 import ./elevation { Elevation }
 
 // `number` is the section's on the lot's map. `children` has what the reader can do about it.
 pub view SectionCard(
   section: Section,
-  limits: Limits?,
+  terms: Terms,
   is_open: Bool,
   number: Int? = none,
   children: view(),
 ) {
   live proposal = section.proposal
-  live limit = limits?.on(@proposal.side)
+  live limit = terms.limits?.on(@proposal.side)
 
   <article class="card stack" aria-label={@proposal.label}>
     <div class="row">
@@ -21,7 +21,7 @@ pub view SectionCard(
       <h2>{@proposal.label}</h2>
       <span class="muted">{@proposal.side.label}</span>
       <span class="end">
-        <StandingBadge standing={section.standing(limits)} is_open={is_open}/>
+        <StandingBadge standing={section.standing(terms)} is_open={is_open}/>
       </span>
     </div>
     <div class="beside-drawing">
