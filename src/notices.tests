@@ -1,7 +1,7 @@
 import server/scenarios { Checkpoint, checkpoint, last_as_reply, wait }
 import ../share/length { Length }
 import ../share/zoning { Limit, Limits, village }
-import ./lane { anns_plan, asked }
+import ./lane { Street, anns_plan, asked, street, street_plan }
 import ./main { play }
 import ./people { invited }
 
@@ -38,6 +38,29 @@ test "a neighbor who already owes an answer on a file isn't mailed about it agai
   play(() => {
     (lane, _, _) = asked()
     expect recipients(mail_from(() => lane.clerk.send(lane.naming(2, lane.id_of("bo"))))).is_empty()
+  })
+}
+
+fn times_bo_was_asked(since: Checkpoint) -> Int {
+  wait(5s)
+  since.outgoing_calls("MAIL bo@example.com").count(mail => mail.contains("/requests/"))
+}
+
+test "a neighbor who is asked again is mailed, even if they owed another answer" {
+  play(() => {
+    since = checkpoint()
+    Street { lane, bo, .. } = street(by_shed: "bo")
+    expect times_bo_was_asked(since) == 1
+    bo.send(lane.answering(1, :consent))
+    lane.revise(street_plan(patio_height: 108))
+    expect times_bo_was_asked(since) == 2
+
+    for section_id in [1, 2] { bo.send(lane.answering(section_id, :consent)) }
+    lane.set_disabled("bo", true)
+    lane.revise(street_plan(patio_height: 120, shed_height: 120))
+    expect times_bo_was_asked(since) == 2
+    lane.set_disabled("bo", false)
+    expect times_bo_was_asked(since) == 3 and lane.standings() == [:owed, :owed]
   })
 }
 
