@@ -137,7 +137,13 @@ fn World.revise(self, edit model: Model, rows: List<Row>) {
     return
   }
 
+  answered = model.rows.filter(row => row.verdict is not none).map(row => row.proposal.id)
   (model.rows, model.version) = (rows, model.version + 1)
+  for row in model.counted() {
+    is_asked_again = row.verdict is none and answered.has(row.proposal.id)
+    if is_asked_again and row.neighbor is some(who) { model.told.push(who.name) }
+  }
+
   shown = @lane.ann.send(Server.files.one(@lane.id))
   previews =
     Effect.all.map(effect => names(affected(effect, shown.file.sections, plan, shown.terms)))
@@ -278,8 +284,9 @@ test "the server, the preview and the mail agree with a plain model" (steps: Ste
       owed_before = model.owing()
       model.told.clear()
       mailed = recipients(mail_from(() => world.play_step(edit model, step)))
+      due = model.owing().filter(name => not owed_before.has(name)) + model.told
       expect mailed.filter(name => name != "ann")
-        == (model.owing().filter(name => not owed_before.has(name)) + model.told).sorted()
+        == Neighbor.all.map(who => Text(who.name)).filter(name => due.has(name))
       world.compare(model)
     }
   })

@@ -1,5 +1,6 @@
 import server/scenarios { Checkpoint, checkpoint, last_as_reply, wait }
 import ../share/length { Length }
+import ../share/section { Verdict }
 import ../share/zoning { Limit, Limits, village }
 import ./lane { Street, anns_plan, asked, street, street_plan }
 import ./main { play }
@@ -61,6 +62,23 @@ test "a neighbor who is asked again is mailed, even if they owed another answer"
     expect times_bo_was_asked(since) == 2
     lane.set_disabled("bo", false)
     expect times_bo_was_asked(since) == 3 and lane.standings() == [:owed, :owed]
+  })
+}
+
+test "a revision mails a neighbor once if it ends any answer of theirs, and otherwise not at all" {
+  set_time_limit(2m)
+  on_patio = each<Verdict?>(none, :consent, :objection)
+  on_shed = each<Verdict?>(none, :consent)
+  (patio_change, shed_change) = each((1, 0), (-1, 0), (1, 1), (0, 1))
+  play(() => {
+    Street { lane, bo, .. } = street(by_shed: "bo")
+    if on_patio is some(verdict) { bo.send(lane.answering(1, verdict)) }
+    if on_shed is some(verdict) { bo.send(lane.answering(2, verdict)) }
+    is_asked_again = (on_patio == :consent and patio_change > 0)
+      or (on_patio == :objection and patio_change != 0)
+      or (on_shed == :consent and shed_change > 0)
+    plan = street_plan(patio_height: 96 + patio_change, shed_height: 84 + shed_change)
+    expect recipients(mail_from(() => lane.revise(plan))).size == if is_asked_again { 1 } else { 0 }
   })
 }
 
