@@ -8,7 +8,6 @@ The brief leaves these open. Each says what the app does today. In 8 and 11, a f
 4. **Which limits apply when the village changes them?** An open file follows the current limits. A closed file keeps those that it was closed under.
 5. **What if nobody lives beside a section, as along a street?** The clerk records that, and the section needs no consent.
 6. **What if a section runs past two neighbors?** A section has one neighbor, so the applicant has to split it.
-7. **Should a neighbor be mailed for each section?** They're mailed only if they didn't already owe an answer on that file, so naming them beside five sections sends one mail.
 8. **Is a name enough in the history?** An entry has the person's name and not their account, so two residents with one name look alike there. They do on the file too. Anyone can join under a neighbor's name, and only the clerk who names them sees their email address. The alternative is to show clerks each named neighbor's address, or to admit people only by invitation.
 11. **Should a delayed revision, naming or change of limits always be refused?** It is if what it changes is different by then. If that was changed and changed back meanwhile, it goes through, so a late "Nobody lives there" can remove a neighbor who hasn't answered yet. The alternative is to refuse it after any change to the file, which would make people press again more often.
 12. **Is 200 changes a day the right limit for a resident?** It stops one account from flooding the server or a mailbox, but still allows 200 mails a day, and months of that would make a file's history too large to open. Someone with many email addresses gets an allowance for each. A clerk can disable them, and nothing can be deleted. The alternative is a lower limit, or invitations only.
@@ -68,4 +67,5 @@ The brief leaves these open. Each says what the app does today. In 8 and 11, a f
 - On an open file, a section that breaks a limit and is beside a disabled account counts as needing a neighbor, whatever was answered, and the file says why. That goes for its tally, the lists and a revision's preview too. The answer is kept, under the usual rules for revisions and for setting aside, and counts again once the account is enabled.
 - Disabling or enabling an account adds nothing to a file's history, and doesn't affect a closed file.
 - A disabled account gets no mail about files, even as an applicant. Enabling it sends one mail for each open file on which it then owes an answer.
-- A neighbor is mailed when a section starts to need their answer, unless they already owed one on that file. An applicant is mailed about an objection, and when their file is complete.
+- A neighbor is mailed when a section starts to need their answer, unless they already owed one on that file, so being named beside five sections sends one mail. But a revision that asks them again, by ending an answer of theirs on a section that needs one, always mails them once.
+- An applicant is mailed about an objection, and when their file is complete.

@@ -34,10 +34,10 @@ pub fn add(edit tx: Tx, user_id: Str, file_id: Str, topic: Topic) {
   Notices {}.add(edit tx, user_id, Notice { user_id, file_id, topic })
 }
 
-// Mails those who owe an answer now, unless they already did.
-pub fn ask(edit tx: Tx, file_id: Str, owed_before: [Resident], owed_now: [Resident]) {
+// Mails those who owe an answer now, apart from those who already know.
+pub fn ask(edit tx: Tx, file_id: Str, already_told: [Resident], owed_now: [Resident]) {
   for neighbor in owed_now {
-    if not owed_before.any(earlier => earlier.id == neighbor.id) {
+    if not already_told.any(earlier => earlier.id == neighbor.id) {
       add(edit tx, neighbor.id, file_id, :asked)
     }
   }
