@@ -1,13 +1,16 @@
 // These read back what a file's screen shows.
-import calls { Seen }
+import calls { Edit, Seen }
 import test_tabs { css }
 import server/scenarios { becomes_true, wait }
 import ../share/section { Proposal, Verdict, patio }
 import ../share/zoning { shape_of }
+import ./account { joined }
 import ./applications
-import ./lane { anns_plan, application, asked, filed }
+import ./lane { Lane, anns_plan, application, asked, filed, street_limits, street_plan }
 import ./main { play }
 import ./people { invited }
+import ./limits
+import ./requests
 
 with scenarios, test_tabs
 
@@ -192,5 +195,45 @@ test "the history has an objection with its reason, a withdrawal, and the time o
       == ["ann withdrew the application.", "Mar 1, 2027, 9:10 AM"]
     expect tab.texts(css(".history > li:nth-child(2) > *"))
       == ["bo objected to “Patio” in version 1.", "Mar 1, 2027, 9:05 AM", "Mind my roses."]
+  })
+}
+
+test "a clerk can tell two neighbors of one name apart, except on their own file" {
+  play(() => {
+    (cal, ann, (cy, cy_id)) = (invited("cal", :clerk).0, joined("ann"), invited("cy"))
+    dee = invited("dee", :clerk).0
+    _ = dee.send(Server.limits.set(Edit.of(none, some(street_limits))))
+    for email in ["bo@example.com", "lind@example.com"] {
+      dee.send(Server.people.invite("Bo Lind", email, :resident))
+    }
+
+    lanes = [ann, cal].map(applicant => {
+      id = applicant.send(Server.applications.apply(application(street_plan())))
+      lane = Lane { clerk: dee, ann: applicant, id }
+      dee.send(lane.naming(1, lane.id_of("lind")))
+      dee.send(lane.naming(2, cy_id))
+      lane
+    })
+
+    (anns, cals) = (lanes[0].id, lanes[1].id)
+    cy.send(lanes[0].answering(2, :consent))
+    tab = cal.open_tab("/files/{anns}")
+    expect tab.has_text(css("[aria-label=Patio]"), "lind@example.com")
+    expect tab.has_text(css("[aria-label=Shed]"), "cy@example.com")
+    expect tab.has_text(css("hgroup"), "ann (ann@example.com)")
+    expect not tab.screen().contains("bo@example.com")
+    expect not cal.open_tab("/files/{cals}").screen().contains("@")
+
+    for reply in [
+      ann.post_call(Server.files.one(anns)),
+      ann.post_call(Server.files.history(anns)),
+      ann.post_call(Server.files.mine()),
+      cy.post_call(Server.requests.one(anns)),
+      cy.post_call(Server.requests.mine()),
+      cal.post_call(Server.files.one(cals)),
+      cal.post_call(Server.files.history(cals)),
+    ] {
+      expect reply.status() == 200 and not reply.contains("@")
+    }
   })
 }
