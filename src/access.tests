@@ -52,6 +52,26 @@ test "only a clerk can tell what a member's email address is" with scenarios {
   })
 }
 
+test "neither an applicant nor another neighbor can tell a neighbor's email address"
+    with scenarios {
+  set_time_limit(5m)
+  two_worlds.run(play, worlds => {
+    (lane, bo, _) = asked()
+    _ = worlds.secretly_either(
+      owner: lane.clerk,
+      outsiders: [lane.ann, bo],
+      () => lane.clerk.post_call(Server.people.invite("Di", "di@example.com", :resident)),
+      () => lane.clerk.post_call(Server.people.invite("Di", "do@example.com", :resident)),
+    )
+
+    everyone = lane.clerk.send(Server.people.list())
+    lane.clerk.send(lane.naming(2, everyone.first_where(it => it.name == "Di")?.id))
+    lane.revise(anns_plan(patio_height: 90))
+    for outsider in [lane.ann, bo] { _ = outsider.post_call(lane.completing()) }
+    bo.send(lane.answering(1, :consent))
+  })
+}
+
 test "a stranger can't tell that a file exists" with scenarios {
   set_time_limit(5m)
   two_worlds.run(play, worlds => {

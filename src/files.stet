@@ -7,6 +7,7 @@ import server/members { Members }
 import ../share/file { Entry, FenceFile, Stage, Tally }
 import ../share/section { Terms }
 import ./access { Party }
+import ./roles
 import ./state { State, database }
 import ./terms
 
@@ -17,6 +18,7 @@ pub data FileView {
   terms: Terms,
   party: Party,
   has_set_aside: Bool,  // Whether the reader has set aside an objection on it.
+  emails: Map<Text, Text> = Map(),  // by user id
 }
 
 export query one(user: User, request: Request, id: Text) -> FileView {
@@ -28,6 +30,16 @@ fn show(user: User, db: State, accounts: Members, id: Str) -> FileView {
   claim succeeds == access.may_read(db, user, id)
   claim if succeeds {
     db.saved_file(id) == result.file and result.terms == terms.of(result.file, db.limits, accounts)
+  }
+
+  // A clerk gets the address of everyone on someone else's file, and nobody gets any other.
+  claim if succeeds {
+    every person: Text {
+      is_on_file = result.file.applicant.id == person
+        or result.file.sections.any(section => section.is_beside(person))
+      is_shown = is_on_file and roles.is_clerk(user.role) and result.file.applicant.id != user.id
+      result.emails.get(person) == if is_shown { accounts.get(person)?.name } else { none }
+    }
   }
 
   (file, party) = access.file_to_read(db, user, id)
