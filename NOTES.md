@@ -1,14 +1,13 @@
 # Notes
 
 ## Open questions for the owner
-The brief leaves these open. Each says what the app does today. In 8 and 11, a fence can pass without its real neighbor's consent, so settle those before a release.
+The brief leaves these open. Each says what the app does today. In 11, a fence can pass without its real neighbor's consent, so settle that before a release.
 
 1. **Is "no taller" measured from the last version, or from what the neighbor agreed to?** From the last version, which is the stricter reading. If Bo consents to 8 ft, and the plan drops to 7 ft and then rises to 7 ft 6 in, Bo is asked again. A consent that has lapsed never comes back.
 3. **Does an objection survive a revision?** Only if its section is unchanged. After any change to that section, the neighbor is asked again.
 4. **Which limits apply when the village changes them?** An open file follows the current limits. A closed file keeps those that it was closed under.
 5. **What if nobody lives beside a section, as along a street?** The clerk records that, and the section needs no consent.
 6. **What if a section runs past two neighbors?** A section has one neighbor, so the applicant has to split it.
-8. **Is a name enough in the history?** An entry has the person's name and not their account, so two residents with one name look alike there. They do on the file too. Anyone can join under a neighbor's name, and only the clerk who names them sees their email address. The alternative is to show clerks each named neighbor's address, or to admit people only by invitation.
 11. **Should a delayed revision, naming or change of limits always be refused?** It is if what it changes is different by then. If that was changed and changed back meanwhile, it goes through, so a late "Nobody lives there" can remove a neighbor who hasn't answered yet. The alternative is to refuse it after any change to the file, which would make people press again more often.
 12. **Is 200 changes a day the right limit for a resident?** It stops one account from flooding the server or a mailbox, but still allows 200 mails a day, and months of that would make a file's history too large to open. Someone with many email addresses gets an allowance for each. A clerk can disable them, and nothing can be deleted. The alternative is a lower limit, or invitations only.
 
@@ -20,6 +19,7 @@ The brief leaves these open. Each says what the app does today. In 8 and 11, a f
 - An **applicant** sees the whole of their own file. Only they can revise it or withdraw it.
 - A **neighbor** sees who is applying, where and why, and the sections beside them that break a limit. They never see another section, or anyone else's answer, even one that an earlier neighbor gave for theirs.
 - A **clerk** sees every file. Only a clerk enters the limits, names or changes a neighbor, and marks a file complete. On their own application, a clerk is just an applicant.
+- On a file's screen, a clerk sees the email address of the applicant and of each named neighbor. Nobody else is sent those, and nor is a clerk on their own file.
 - An **admin** is a clerk who can also give out roles.
 
 ### Consent

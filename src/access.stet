@@ -2,9 +2,10 @@
 // the functions here can look inside them.
 import calls
 import server/backend { Tx, User }
+import server/members { Members }
 import server/private_rows { Private }
 import ../share/file { Entry, FenceFile }
-import ../share/section { Section }
+import ../share/section { Section, lists, neighbors_of }
 import ./roles
 import ./state { State }
 
@@ -39,6 +40,29 @@ pub fn file_to_read(db: State, user: User, id: Str) -> (FenceFile, Party) {
 fn find_file(db: State, user_id: Str, rank: Int, id: Str) -> (FenceFile, Party) {
   stored = db.files.get(id) else fail calls.not_found(no_such_file)
   read_file(stored, user_id, rank) else fail calls.not_found(no_such_file)
+}
+
+// The addresses of the applicant and the named neighbors, by user id. Names needn't be unique, so a
+// clerk goes by these.
+pub fn emails(file: FenceFile, reader: Party, accounts: Members) -> Map<Text, Text> {
+  claim every id: Text {
+    is_on_file = file.applicant.id == id or file.sections.any(section => section.is_beside(id))
+    result.get(id) == if is_on_file and reader is :clerk { accounts.get(id)?.name } else { none }
+  }
+
+  var found = Map<Text, Text>()
+  if reader is not :clerk { return found }
+  var people = neighbors_of(file.sections)
+  people.push(file.applicant)
+  for done, person in people {
+    invariant every id: Text {
+      found.get(id) == if lists(people[..done], id) { accounts.get(id)?.name } else { none }
+    }
+
+    if accounts.get(person.id) is some(member) { found[person.id] = member.name }
+  }
+
+  found
 }
 
 // The newest entry comes first.

@@ -17,8 +17,8 @@ pub data FileView {
   file: FenceFile,
   terms: Terms,
   party: Party,
-  has_set_aside: Bool,  // Whether the reader has set aside an objection on it.
-  emails: Map<Text, Text> = Map(),  // by user id
+  has_set_aside: Bool,      // Whether the reader has set aside an objection on it.
+  emails: Map<Text, Text>,  // by user id
 }
 
 export query one(user: User, request: Request, id: Text) -> FileView {
@@ -44,7 +44,8 @@ fn show(user: User, db: State, accounts: Members, id: Str) -> FileView {
 
   (file, party) = access.file_to_read(db, user, id)
   has_set_aside = access.has_set_aside(db, user.id, id)
-  FileView { id, terms: terms.of(file, db.limits, accounts), file, party, has_set_aside }
+  emails = access.emails(file, party, accounts)
+  FileView { id, terms: terms.of(file, db.limits, accounts), file, party, has_set_aside, emails }
 }
 
 export query history(user: User, db: State, id: Text) -> List<Entry> {

@@ -3,7 +3,7 @@ import calls
 import locale
 import widgets/dialog
 import widgets/tabs
-import ../../share/section { Section, Standing }
+import ../../share/section { Resident, Section, Standing }
 import ../../src/applications
 import ../../src/files
 import ./badges { StageBadge }
@@ -30,7 +30,7 @@ view FileScreen(id: Text, edit tab: Tab = :sections) at "/files/{id}" in Shell {
     <hgroup>
       <h1>{@file.address}</h1>
       <p>
-        "{@file.applicant.name} · Version {@file.version} · Applied {locale.date_time(@file.filed_at)}"
+        "{identify(@file.applicant, @shown.emails)} · Version {@file.version} · Applied {locale.date_time(@file.filed_at)}"
       </p>
     </hgroup>
     <StageBadge stage={@file.stage(@shown.terms)}/>
@@ -68,7 +68,11 @@ view FileScreen(id: Text, edit tab: Tab = :sections) at "/files/{id}" in Shell {
               is_open={@file.closing is none}
               number={i + 1}
             >
-              <NeighborNote section={section} standing={section.standing(@shown.terms)}/>
+              <NeighborNote
+                section={section}
+                standing={section.standing(@shown.terms)}
+                emails={@shown.emails}
+              />
               if @acting_as == :clerk { <NamingButton shown={@shown} section={section}/> }
             </SectionCard>
           }
@@ -78,7 +82,13 @@ view FileScreen(id: Text, edit tab: Tab = :sections) at "/files/{id}" in Shell {
   </div>
 }
 
-view NeighborNote(section: Section, standing: Standing) {
+// The server sends addresses only to a clerk who isn't the applicant.
+fn identify(resident: Resident, emails: Map<Text, Text>) -> Text {
+  email = emails.get(resident.id) else return resident.name
+  "{resident.name} ({email})"
+}
+
+view NeighborNote(section: Section, standing: Standing, emails: Map<Text, Text>) {
   match (section.beside, section.answer) {
     (:unnamed, _) if standing is :within_limits => <p class="muted">
       "This needs nobody's consent."
@@ -88,10 +98,10 @@ view NeighborNote(section: Section, standing: Standing) {
       "The clerk has recorded that nobody lives beside this section."
     </p>
     (:neighbor(resident), none) => <p>
-      <strong>{resident.name}</strong>" lives beside this section."
+      <strong>{identify(resident, emails)}</strong>" lives beside this section."
     </p>
     (:neighbor(resident), some(answer)) => <AnswerNote
-      who={resident.name}
+      who={identify(resident, emails)}
       answer={answer}
       shape={section.proposal.shape}
     />
