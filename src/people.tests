@@ -40,6 +40,37 @@ test "an admin invites a clerk, demotes them, and disables them" with scenarios,
   })
 }
 
+test "an admin makes a resident a clerk, and then an admin" with scenarios, test_tabs {
+  play(() => {
+    ((bo, _), (_, cy_id)) = (invited("bo"), invited("cy"))
+    (office, roles_shown) = (signed_in("admin").open_tab("/people"), css("td:nth-child(3)"))
+    promoting_cy = Server.people.set_role(cy_id, :clerk)
+    office.click("Manage bo@example.com")
+    office.click("Make clerk")
+    expect office.texts(roles_shown) == ["admin", "clerk", "resident"]
+    expect bo.open_tab("/docket").is_visible("Nobody has applied yet.")
+    expect bo.send(promoting_cy) fails e and e.kind is :forbidden
+
+    office.click("Manage bo@example.com")
+    office.click("Make admin")
+    expect office.texts(roles_shown) == ["admin", "admin", "resident"]
+    bo.send(promoting_cy)
+  })
+}
+
+test "each item of the menu gives the role that it names" with scenarios, test_tabs {
+  from = each(Role.all)
+  to = each(Role.all.filter(role => role != from))
+  play(() => {
+    (_, admin) = (invited("bo", from), signed_in("admin"))
+    office = admin.open_tab("/people")
+    office.click("Manage bo@example.com")
+    office.click("Make {to.name}")
+    expect office.texts(css("td:nth-child(3)")) == ["admin", to.name]
+    expect admin.send(Server.people.list()).first_where(it => it.name == "bo")?.role == to
+  })
+}
+
 test "clerks can't give a role, or change their equals or an admin" with scenarios {
   play(() => {
     ((ann, _), _) = (invited("ann", :clerk), invited("bo", :clerk))
