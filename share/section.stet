@@ -87,7 +87,7 @@ pub fn are_settled(sections: [Section], terms: Terms) -> Bool {
     terms.limits is some(entered)
       and (entered.on(section.proposal.side).allows(section.proposal.shape)
         or section.beside is :nobody
-        or (section.has_live_neighbor(terms) and section.answer?.verdict == :consent))
+        or (section.has_enabled_neighbor(terms) and section.answer?.verdict == :consent))
   }
 
   sections.all(section => section.standing(terms) is :within_limits | :no_neighbor | :consented)
@@ -97,26 +97,26 @@ pub fn are_settled(sections: [Section], terms: Terms) -> Bool {
 // These don't call `standing`, so that a mistake in it can't get into both a claim and the code.
 
 // Whether a neighbor is named, and their account isn't disabled.
-pub spec fn Section.has_live_neighbor(self, terms: Terms) -> Bool {
+pub spec fn Section.has_enabled_neighbor(self, terms: Terms) -> Bool {
   @beside is :neighbor(resident) and not terms.disabled.has(resident.id)
 }
 
 // Whether the section breaks a limit, and a clerk has to name someone who can answer for it.
 pub spec fn Section.lacks_neighbor(self, terms: Terms) -> Bool {
-  @breaks(terms.limits) and @beside is not :nobody and not @has_live_neighbor(terms)
+  @breaks(terms.limits) and @beside is not :nobody and not @has_enabled_neighbor(terms)
 }
 
 // Whether the section breaks a limit, and this user is its neighbor and has yet to answer.
 pub spec fn Section.awaits(self, user_id: Str, terms: Terms) -> Bool {
   @breaks(terms.limits)
-    and @has_live_neighbor(terms)
+    and @has_enabled_neighbor(terms)
     and @neighbor()?.id == user_id
     and @answer is none
 }
 
 // Whether the section breaks a limit, and has this verdict from its neighbor.
 pub spec fn Section.has(self, verdict: Verdict, terms: Terms) -> Bool {
-  @breaks(terms.limits) and @has_live_neighbor(terms) and @answer?.verdict == verdict
+  @breaks(terms.limits) and @has_enabled_neighbor(terms) and @answer?.verdict == verdict
 }
 
 pub spec fn lists(residents: [Resident], user_id: Str) -> Bool {

@@ -162,7 +162,7 @@ pub fn FileChange.completes(self) -> Bool {
 }
 
 // Whether each neighbor whose consent the file needs could still take it back.
-pub fn has_live_neighbors(file: FenceFile, limits: Limits?, accounts: Members) -> Bool {
+pub fn has_enabled_neighbors(file: FenceFile, limits: Limits?, accounts: Members) -> Bool {
   file.sections.all(section => {
     :neighbor(resident) = section.beside else return true
     not section.breaks(limits) or accounts.get(resident.id)?.disabled != true
@@ -176,7 +176,7 @@ pub fn FileChange.closes_properly(self, limits: Limits?) -> Bool {
   match closing.outcome {
     :withdrawn => @is_by_applicant()
 
-    // `has_live_neighbors` covers the accounts.
+    // `has_enabled_neighbors` covers the accounts.
     :complete =>
       @is_by_impartial_clerk() and are_settled(@after.sections, Terms { limits, disabled: [] })
   }

@@ -190,12 +190,12 @@ pub State is saved_state.Stored {
     proved require kept_closings
 
     are_revocable = all_file_changes(before, after, user_id, is_clerk, change => {
-      not change.completes() or file_rules.has_live_neighbors(change.after, limits, tx.members)
+      not change.completes() or file_rules.has_enabled_neighbors(change.after, limits, tx.members)
     })
 
-    kept_live_consents =
+    kept_revocable =
       tx.keeps_rule("no file is completed on the consent of a disabled account", are_revocable)
-    proved require kept_live_consents
+    proved require kept_revocable
 
     is_recorded = files.all_changes(before.files, (id, _, _) => {
       history.count_under(id) > before.history.count_under(id)
