@@ -4,12 +4,11 @@ import unicode
 import server/backend { Tx }
 import ../share/file { Address, Closing, FenceFile }
 import ../share/revision { Plan }
-import ../share/section { Comment, Resident, neighbors_with }
+import ../share/section { Comment, Resident }
 import ./access
 import ./account
 import ./notices
 import ./state { State }
-import ./terms
 
 pub data Application { address: Address, reason: Comment = "", plan: Plan }
 
@@ -40,20 +39,11 @@ export mutation revise(edit db: State, edit tx: Tx, id: Text, change: Edit<Plan>
 
   check_plan(plan)
 
-  judged_by = terms.of(file, db.limits, tx.members)
-  earlier = copy file
+  before = copy file
   file.sections = revision.revise(file.sections, plan)
   file.version += 1
   db.save_file(edit tx, id, file, :filed(plan))
-
-  // Someone who is asked again is mailed even if they already owed another answer.
-  had_answers = file.sections.filter(
-    it => revision.predecessor(earlier.sections, it.proposal)?.answer is not none
-  )
-  asked_again = neighbors_with(:owed, had_answers, judged_by)
-  already_told =
-    earlier.owing(judged_by).filter(it => not asked_again.any(other => other.id == it.id))
-  notices.ask(edit tx, id, already_told, file.owing(judged_by))
+  notices.ask_after_change(edit tx, id, before, file, db.limits)
   plan
 }
 

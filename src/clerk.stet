@@ -47,9 +47,8 @@ export mutation name_neighbor(
     fail calls.invalid("Say why you're setting their objection aside.", field: "reason")
   }
 
-  judged_by = terms.of(file, db.limits, tx.members)
-  owed_before = file.owing(judged_by)
-  spec earlier = file.sections
+  before = copy file
+  spec earlier = before.sections
   file.sections[at] = named
 
   // The history's rule has to find the one section that changed.
@@ -64,7 +63,7 @@ export mutation name_neighbor(
   }
 
   prove db.saved_file(id) == file  // for promises.naming
-  notices.ask(edit tx, id, owed_before, file.owing(judged_by))
+  notices.ask_after_change(edit tx, id, before, file, db.limits)
 }
 
 fn resident(db: State, tx: Tx, id: Str) -> Resident {

@@ -6,10 +6,14 @@ import smtp
 import server/jobs
 import server/mail
 import server/saved_state { Tx }
-import ../share/section { Resident }
+import ../share/file { FenceFile }
+import ../share/revision { predecessor }
+import ../share/section { Resident, neighbors_with }
+import ../share/zoning { Limits }
 import ./account
 import ./mail_settings { Mailer }
 import ./state { database }
+import ./terms
 
 pub table Topic | subject: Str {
   asked         | "A fence next to you needs your answer"
@@ -41,6 +45,31 @@ pub fn ask(edit tx: Tx, file_id: Str, already_told: [Resident], owed_now: [Resid
       add(edit tx, neighbor.id, file_id, :asked)
     }
   }
+}
+
+// Mails those whom a revision or a naming starts to ask, and anyone whom it asks again, even if
+// they already owed another answer.
+pub fn ask_after_change(
+  edit tx: Tx,
+  file_id: Str,
+  before: FenceFile,
+  after: FenceFile,
+  limits: Limits?,
+) {
+  // This is all that the rules' proofs need to know. Without a claim, they get lost in the body.
+  claim identical(tx.members, old tx.members)
+
+  judged_by = terms.of(after, limits, tx.members)
+  had_answers = after.sections.filter(section => {
+    predecessor(before.sections, section.proposal) is some(was)
+      and was.beside == section.beside
+      and was.answer is not none
+  })
+
+  asked_again = neighbors_with(:owed, had_answers, judged_by)
+  already_told =
+    before.owing(judged_by).filter(it => not asked_again.any(other => other.id == it.id))
+  ask(edit tx, file_id, already_told, after.owing(judged_by))
 }
 
 // Sends notices until the server stops. `account_mail.send_links` logs any fault in the settings.

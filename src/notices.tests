@@ -42,6 +42,14 @@ test "a neighbor who already owes an answer on a file isn't mailed about it agai
   })
 }
 
+test "nor are they mailed again for taking the place of someone who had answered" {
+  play(() => {
+    (lane, _, cy) = asked()
+    cy.send(lane.answering(2, :consent))
+    expect recipients(mail_from(() => lane.clerk.send(lane.naming(2, lane.id_of("bo"))))).is_empty()
+  })
+}
+
 fn times_bo_was_asked(since: Checkpoint) -> Int {
   wait(5s)
   since.outgoing_calls("MAIL bo@example.com").count(mail => mail.contains("/requests/"))
