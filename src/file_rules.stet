@@ -35,7 +35,7 @@ pub data FileChange { before: FenceFile?, after: FenceFile, user_id: Text, is_cl
 
 fn FileChange.is_by_applicant(self) -> Bool { @user_id == @after.applicant.id }
 
-fn FileChange.is_by_impartial_clerk(self) -> Bool { @is_clerk and not @is_by_applicant() }
+pub fn FileChange.is_by_impartial_clerk(self) -> Bool { @is_clerk and not @is_by_applicant() }
 
 // Whether the file had this section before the change, and it passed `test` as it was then.
 fn FileChange.had(self, section: Section, test: fn(Section) -> Bool) -> Bool {

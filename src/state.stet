@@ -229,7 +229,8 @@ pub State is saved_state.Stored {
     are_noted = files.all_changes(before.files, (id, old_row, new_row) => {
       file = contents(new_row) else return false
       change = FileChange { before: contents(old_row), after: file, user_id, is_clerk }
-      change.spares_objections() or (is_clerk and set_asides.has((id, user_id)))
+      change.spares_objections()
+        or (change.is_by_impartial_clerk() and set_asides.has((id, user_id)))
     })
 
     kept_set_asides = tx.keeps_rule(

@@ -510,7 +510,7 @@ test "setting an objection aside is noted against that clerk and that file" {
 
 test "a revision can't forget an objection that it ends, or that has ended" {
   forgotten = anns_file(Section { proposal: patio(90, 12), beside: next_to("bo") }, version: 2)
-  expect broken_rule("ann", :resident, each(objected(), lowered()), (db, tx) => {
+  expect broken_rule("ann", each(:resident, :clerk), each(objected(), lowered()), (db, tx) => {
     db.save_file(edit tx, "1", forgotten, :filed([patio(90, 12)]))
     db.set_asides.put(("1", "ann"), ())
   }) == noting_rule
