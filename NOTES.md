@@ -1,15 +1,11 @@
 # Notes
 
 ## Open questions for the owner
-The brief leaves these open. Each says what the app does today. In 11, a fence can pass without its real neighbor's consent, so settle that before a release.
+Each says what the app does today.
 
-1. **Is "no taller" measured from the last version, or from what the neighbor agreed to?** From the last version, which is the stricter reading. If Bo consents to 8 ft, and the plan drops to 7 ft and then rises to 7 ft 6 in, Bo is asked again. A consent that has lapsed never comes back.
-3. **Does an objection survive a revision?** Only if its section is unchanged. After any change to that section, the neighbor is asked again.
-4. **Which limits apply when the village changes them?** An open file follows the current limits. A closed file keeps those that it was closed under.
-5. **What if nobody lives beside a section, as along a street?** The clerk records that, and the section needs no consent.
-6. **What if a section runs past two neighbors?** A section has one neighbor, so the applicant has to split it.
-11. **Should a delayed revision, naming or change of limits always be refused?** It is if what it changes is different by then. If that was changed and changed back meanwhile, it goes through, so a late "Nobody lives there" can remove a neighbor who hasn't answered yet. The alternative is to refuse it after any change to the file, which would make people press again more often.
-12. **Is 200 changes a day the right limit for a resident?** It stops one account from flooding the server or a mailbox, but still allows 200 mails a day, and months of that would make a file's history too large to open. Someone with many email addresses gets an allowance for each. A clerk can disable them, and nothing can be deleted. The alternative is a lower limit, or invitations only.
+1. **Should an objector be told when their section leaves the plan?** They aren't. If the applicant renames or moves a section, it counts as new, so its objection goes without being set aside. One clerk can then record that nobody lives there, and complete the file. The history shows each step. The alternative is to mail the objector, or to treat a renamed section as the same one.
+2. **May a clerk who loosens the limits complete a file that this frees of an objection?** Yes, if the file isn't their own. The change of limits is recorded, but nothing is set aside and the objector isn't told. The alternative is to treat that as setting the objection aside.
+3. **Should a revision also mail someone whom it *newly* asks, if they already owe another answer?** It doesn't. That's when a section of theirs that had no answer starts to break a limit. Only those whom the preview lists under "Would need asking again" are always mailed.
 
 ## Rules that always hold
 
@@ -23,8 +19,8 @@ The brief leaves these open. Each says what the app does today. In 11, a fence c
 - An **admin** is a clerk who can also give out roles.
 
 ### Consent
-- A consent survives a revision only if its section gets no taller and no closer to the boundary.
-- A consent does survive such a revision, and an objection stands while its section is unchanged. Otherwise an answer goes only if its neighbor replaces it, a clerk changes who is beside the section, or the section leaves the plan.
+- A consent survives a revision only if its section gets no taller and no closer to the boundary. That's measured from the last version, and not from what the neighbor agreed to. A consent that has lapsed never comes back.
+- A consent does survive such a revision, and an objection stands just while its section is unchanged. Otherwise an answer goes only if its neighbor replaces it, a clerk changes who is beside the section, or the section leaves the plan.
 - A consent covers one section. No plan lists a section twice.
 - Nobody is counted as consenting to a fence that's taller or closer than the one that they answered about.
 - Only the neighbor named beside a section can answer for it. Not even a clerk can answer for them.
@@ -36,6 +32,7 @@ The brief leaves these open. Each says what the app does today. In 11, a fence c
 ### Limits
 - The limits never change without a record of who changed them, when, and the old and new figures. No record is altered or lost.
 - A clerk with an open application of their own can't enter or change the limits.
+- An open file follows the current limits. A closed file keeps those that it was closed under.
 
 ### Files
 - A file is complete only if every section that breaks a limit has its neighbor's consent, or the clerk has recorded that it has no neighbor.
@@ -54,10 +51,12 @@ The brief leaves these open. Each says what the app does today. In 11, a fence c
 - A clerk with an open application is told why they can't set the limits when they try to save them.
 - People can apply before the limits are entered, but nobody is asked and no file can be completed until then.
 - A plan has 1 to 20 sections. The address and the reason can't be changed after filing.
+- A section has one neighbor, so the applicant has to split one that runs past two. If nobody lives beside it, as along a street, the clerk records that, and it needs no consent.
 - A section that's renamed or moved to another side of the lot counts as a new one, since it may be beside someone else. Its neighbor has to be named and asked afresh.
 - Trying a revision saves nothing on the server. One that changes nothing can't be filed.
 - An application or a revision that hasn't been filed is kept on the device for that account, even through a sign-out. Filing or discarding it erases that.
 - A version is of the whole plan, so an answer to an old one is refused even if its own section didn't change. A revision also clears a tick that hasn't been sent.
+- A delayed revision, naming or change of limits is refused if what it changes is different by then. If that was changed and changed back meanwhile, it goes through.
 - A neighbor can change their answer while the file is open. An objection needs a reason, which the applicant and the clerks can read.
 - Naming a different neighbor drops the earlier one's answer. A clerk who lives next door may name themselves.
 - The reason for setting an objection aside can't be blank, and has up to 1,000 characters. The objector is mailed, in fixed words and with no link, that a clerk has set it aside and that the clerk's office can say why. The file's screen tells that clerk that another must complete it.
