@@ -3,24 +3,24 @@
 ## Open questions for the owner
 Each says what the app does today.
 
-1. **Should an objector be told when their section leaves the plan?** They aren't. If the applicant renames or moves a section, it counts as new, so its objection goes without being set aside. One clerk can then record that nobody lives there, and complete the file. The history shows each step. The alternative is to mail the objector, or to treat a renamed section as the same one.
-2. **May a clerk who loosens the limits complete a file that this frees of an objection?** Yes, if the file isn't their own. The change of limits is recorded, but nothing is set aside and the objector isn't told. The alternative is to treat that as setting the objection aside.
-3. **Should a revision also mail someone whom it *newly* asks, if they already owe another answer?** It doesn't. That's when a section of theirs that had no answer starts to break a limit. Only those whom the preview lists under "Would need asking again" are always mailed.
+1. **Should a neighbor who is only invited be able to run out of time?** They can. Their 14 days start when they're named, whether or not they ever accept the invitation or the mail arrives. The alternative is to start them when the invitation is accepted.
+2. **May a clerk refer a file on which they're a neighbor, even the one who objects?** Yes, as they may complete one. Only their own file, and one where they set an objection aside, are refused.
 
 ## Rules that always hold
 
 ### Who sees and does what
 - A **visitor** can only join or sign in.
 - A **resident** can read the village's limits and the record of their changes, and apply for an exception.
-- An **applicant** sees the whole of their own file. Only they can revise it or withdraw it.
-- A **neighbor** sees who is applying, where and why, and the sections beside them that break a limit. They never see another section, or anyone else's answer, even one that an earlier neighbor gave for theirs.
-- A **clerk** sees every file. Only a clerk enters the limits, names or changes a neighbor, and marks a file complete. On their own application, a clerk is just an applicant.
+- An **applicant** sees the whole of their own file. Only they can revise it, withdraw it, or ask for a hearing and take that back.
+- A **neighbor** sees who is applying, where and why, and the sections beside them that break a limit. They never see another section, or anyone else's answer, even one that an earlier neighbor gave for theirs. They see their own due time and nobody else's, and never the record or whether a hearing has been requested.
+- A **clerk** sees every file. Only a clerk enters the limits, names or changes a neighbor, and completes or refers a file. On their own application, a clerk is just an applicant.
 - On a file's screen, a clerk sees the email address of the applicant and of each named neighbor. Nobody else is sent those, and nor is a clerk on their own file.
 - An **admin** is a clerk who can also give out roles.
 
 ### Consent
 - A consent survives a revision only if its section gets no taller and no closer to the boundary. That's measured from the last version, and not from what the neighbor agreed to. A consent that has lapsed never comes back.
 - A consent does survive such a revision, and an objection stands just while its section is unchanged. Otherwise an answer goes only if its neighbor replaces it, a clerk changes who is beside the section, or the section leaves the plan.
+- Silence never counts as consent, however overdue it is.
 - A consent covers one section. No plan lists a section twice.
 - Nobody is counted as consenting to a fence that's taller or closer than the one that they answered about.
 - Only the neighbor named beside a section can answer for it. Not even a clerk can answer for them.
@@ -28,6 +28,11 @@ Each says what the app does today.
 - A delayed answer never replaces a later one.
 - Nobody is the neighbor on their own application.
 - Trying a revision names exactly those who would owe an answer if it were filed then.
+
+### Due times
+- A neighbor who owes answers on a file has one due time, 14 days of 24 hours after they were last *asked*. Nothing else moves it.
+- They're asked when one of their sections starts to need their answer, by a naming, a revision, a change of limits or their account's being enabled. They're also asked when a revision makes a section that they owe taller or closer.
+- From the due time on they're overdue, but can answer while the file is open.
 
 ### Limits
 - The limits never change without a record of who changed them, when, and the old and new figures. No record is altered or lost.
@@ -38,11 +43,14 @@ Each says what the app does today.
 - A file is complete only if every section that breaks a limit has its neighbor's consent, or the clerk has recorded that it has no neighbor.
 - No file is completed on the consent of an account that's disabled.
 - Replacing a neighbor whose last answer for that section was an objection, even one that a revision has ended, sets it aside. That needs a reason, which the file's history shows.
-- No clerk completes a file on which they set an objection aside, whatever happens to it later.
+- A file is referred to the board only if it's ready to refer: a hearing is requested, the limits are entered, no section needs a neighbor, it isn't ready to complete, and everyone who owes an answer is overdue.
+- No file is referred while anyone who owes an answer has had less than 14 days since they were last asked.
+- A revision cancels a request for a hearing.
+- No clerk completes or refers a file on which they set an objection aside, whatever happens to it later.
 - Every change to a plan makes the next version, and nothing else does.
-- A file that's complete or withdrawn never changes, and no file is ever deleted.
+- A file that's complete, referred or withdrawn never changes, and nor does its record. No file is ever deleted.
 - Every change to a file adds one entry to its history, which says who did what, when, and to which version. History is never rewritten.
-- A resident makes at most 200 changes to files in a day, which runs for 24 hours from their first. Applying, revising, answering and withdrawing each count. Clerks have no limit.
+- A resident makes at most 200 changes to files in a day, which runs for 24 hours from their first. Applying, revising, answering, withdrawing, asking for a hearing and taking that back each count. Clerks have no limit.
 
 ## Other rules that a user would notice
 - Lengths are in feet and whole inches. A fence exactly at a limit is within it.
@@ -53,18 +61,28 @@ Each says what the app does today.
 - A plan has 1 to 20 sections. The address and the reason can't be changed after filing.
 - A section has one neighbor, so the applicant has to split one that runs past two. If nobody lives beside it, as along a street, the clerk records that, and it needs no consent.
 - A section that's renamed or moved to another side of the lot counts as a new one, since it may be beside someone else. Its neighbor has to be named and asked afresh.
+- A revision's preview lists someone under "Would need asking again" if it ends their answer, or makes a section that they owe taller or closer.
 - Trying a revision saves nothing on the server. One that changes nothing can't be filed.
 - An application or a revision that hasn't been filed is kept on the device for that account, even through a sign-out. Filing or discarding it erases that.
 - A version is of the whole plan, so an answer to an old one is refused even if its own section didn't change. A revision also clears a tick that hasn't been sent.
 - A delayed revision, naming or change of limits is refused if what it changes is different by then. If that was changed and changed back meanwhile, it goes through.
+- A delayed request for a hearing, or its taking back, is refused if the plan has been revised. Asking twice changes nothing.
+- A referral is refused if the limits are different from those that the clerk saw, or if the file has had any change since, even one that was undone.
 - A neighbor can change their answer while the file is open. An objection needs a reason, which the applicant and the clerks can read.
 - Naming a different neighbor drops the earlier one's answer. A clerk who lives next door may name themselves.
-- The reason for setting an objection aside can't be blank, and has up to 1,000 characters. The objector is mailed, in fixed words and with no link, that a clerk has set it aside and that the clerk's office can say why. The file's screen tells that clerk that another must complete it.
+- The reason for setting an objection aside can't be blank, and has up to 1,000 characters. The objector is mailed, in fixed words and with no link, that a clerk has set it aside and that the clerk's office can say why. The file's screen tells that clerk that another must complete or refer it.
 - An objection is set aside once. If its neighbor is named there again, they start with no answer.
 - A section that's within the limits needs no neighbor named.
 - A neighbor needs an account that isn't disabled, or an invitation. While that person is named on a file, their invitation can't be deleted, and can be sent again only under the same name.
 - On an open file, a section that breaks a limit and is beside a disabled account counts as needing a neighbor, whatever was answered, and the file says why. That goes for its tally, the lists and a revision's preview too. The answer is kept, under the usual rules for revisions and for setting aside, and counts again once the account is enabled.
 - Disabling or enabling an account adds nothing to a file's history, and doesn't affect a closed file.
 - A disabled account gets no mail about files, even as an applicant. Enabling it sends one mail for each open file on which it then owes an answer.
-- A neighbor is mailed when a section starts to need their answer, unless they already owed one on that file, so being named beside five sections sends one mail. But a revision that asks them again, by ending an answer of theirs on a section that needs one, always mails them once.
-- An applicant is mailed about an objection, and when their file is complete.
+- A neighbor is mailed when a section starts to need their answer, unless they already owed one on that file, so being named beside five sections sends one mail. But a revision that asks them always mails them once.
+- A revision that removes, renames or moves sections mails, once, each neighbor whose last answer to one was an objection, even one that a revision had ended. That mail has no link. If the same revision also asks them, they get both mails.
+- An applicant is mailed about an objection, and when their file is complete or referred. Each neighbor who sees a section of a referred file is mailed once too.
+- Three days before a due time, someone who still owes gets one reminder. If the server was down they get it late, even if they're overdue by then. A new due time brings a new reminder.
+- Answers that were owed before there were due times are due 14 days after the first start of a release that has them.
+- Due times and reminders add nothing to a file's history.
+- A clerk may loosen the limits and then complete someone else's file that this frees of an objection. Nothing is set aside and the objector isn't told, but the record has the objection.
+- A complete or referred file has a record, and a withdrawn one doesn't. An answer to a section that turned out to need none is shown too.
+- The record's earlier objections are all those that don't still stand, oldest first. If a clerk replaced an objector before that took a reason, it says that the clerk set the objection aside and that no reason was recorded.
