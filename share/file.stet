@@ -42,6 +42,12 @@ pub fn FenceFile.owing(self, terms: Terms) -> List<Resident> {
   if @closing is none { neighbors_with(:owed, @sections, terms) } else { [] }
 }
 
+// How long a neighbor has to answer after they were last asked, in days of 24 hours.
+pub const answer_days = 14
+
+// When a neighbor's answers on a file are due. `is_overdue` goes by the server's clock.
+pub data Due { key neighbor_id: Text, at: Moment, is_overdue: Bool }
+
 // Consents are counted by section, including those whose neighbor has yet to be named.
 pub data Tally { given: Int, needed: Int }
 

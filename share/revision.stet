@@ -77,9 +77,11 @@ pub fn effect_of(sections: [Section], proposal: Proposal, terms: Terms) -> Effec
   spec was = predecessor(sections, proposal)
   spec filed = carry_over(sections, proposal)
   spec is_owed = filed.neighbor() is some(resident) and filed.awaits(resident.id, terms)
-  claim (result is :asked_again) == (is_owed and was?.answer is not none)
-  claim (result is :still_owed)
-    == (is_owed and was?.answer is none and was?.breaks(terms.limits) == true)
+  spec was_owed = was?.answer is none and was?.breaks(terms.limits) == true
+  spec is_worse = was is some(section) and not proposal.shape.is_within(section.proposal.shape)
+  claim (result is :asked_again)
+    == (is_owed and (was?.answer is not none or (was_owed and is_worse)))
+  claim (result is :still_owed) == (is_owed and was_owed and not is_worse)
   claim (result is :newly_asked)
     == (is_owed and was?.answer is none and was?.breaks(terms.limits) == false)
   claim (result is :consent_survives) == filed.has(:consent, terms)
@@ -93,7 +95,15 @@ pub fn effect_of(sections: [Section], proposal: Proposal, terms: Terms) -> Effec
     :within_limits | :no_neighbor => :nobody_to_ask
     :needs_neighbor | :neighbor_disabled => :needs_neighbor
     :owed if earlier?.answer is not none => :asked_again
-    :owed if earlier?.standing(terms) == :owed => :still_owed
+    :owed
+      if earlier is some(section)
+        and section.standing(terms) is :owed => if proposal.shape.is_within(
+          section.proposal.shape
+        ) {
+          :still_owed
+        } else {
+          :asked_again
+        }
     :owed => :newly_asked
     :consented => :consent_survives
     :objected => :objection_stands
@@ -118,6 +128,22 @@ pub fn affected(
 
   matching = plan.filter(proposal => effect_of(sections, proposal, terms) == effect)
   neighbors_of(revise(sections, matching))
+}
+
+// The neighbors whom filing `plan` asks, again or for the first time, each listed once.
+pub fn asked_by(sections: [Section], plan: [Proposal], terms: Terms) -> List<Resident> {
+  claim every id: Text {
+    lists(result, id) == plan.any(proposal => {
+      effect_of(sections, proposal, terms) is :asked_again | :newly_asked
+        and carry_over(sections, proposal).is_beside(id)
+    })
+  }
+
+  claim result.all_distinct(resident => resident.id)
+
+  asking =
+    plan.filter(proposal => effect_of(sections, proposal, terms) is :asked_again | :newly_asked)
+  neighbors_of(revise(sections, asking))
 }
 
 // The preview names exactly those who owe an answer once the revision is filed, and likewise those

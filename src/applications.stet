@@ -7,8 +7,10 @@ import ../share/revision { Plan }
 import ../share/section { Comment, Resident }
 import ./access
 import ./account
+import ./dues
 import ./notices
 import ./state { State }
+import ./terms
 
 pub data Application { address: Address, reason: Comment = "", plan: Plan }
 
@@ -39,11 +41,12 @@ export mutation revise(edit db: State, edit tx: Tx, id: Text, change: Edit<Plan>
 
   check_plan(plan)
 
-  before = copy file
+  asked = revision.asked_by(file.sections, plan, terms.of(file, db.limits, tx.members))
   file.sections = revision.revise(file.sections, plan)
   file.version += 1
   db.save_file(edit tx, id, file, :filed(plan))
-  notices.ask_after_change(edit tx, id, before, file, db.limits)
+  dues.restart(edit db.deadlines, id, asked, tx.now)
+  notices.add_each(edit tx, asked, id, :asked)
   plan
 }
 

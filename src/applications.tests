@@ -213,6 +213,18 @@ test "the preview covers objections, unanswered sections and renamed ones" with 
   })
 }
 
+test "the preview says that an unanswered section that gets worse is asked about again"
+    with test_tabs {
+  play(() => {
+    (lane, _, _) = asked()
+    tab = lane.ann.open_tab("/files/{lane.id}/revise")
+    tab.type("Section 1: Height, feet", "9")
+    tab.type("Section 2: Height, feet", "5")
+    expect listed(tab, "Would need asking again") == ["bo"]
+    expect listed(tab, "Would still owe an answer") == ["cy"]
+  })
+}
+
 test "removing a section leaves the others with their own answers" with test_tabs {
   play(() => {
     (lane, _, cy) = asked()

@@ -2,10 +2,11 @@
 import calls { Seen }
 import server/backend { Staff, Tx }
 import ../share/file { Closing }
-import ../share/section { Beside, Comment, Resident, Section, are_settled }
+import ../share/section { Beside, Comment, Resident, Section, are_settled, neighbors_with }
 import ../share/zoning { Limits }
 import ./access
 import ./account
+import ./dues
 import ./notices
 import ./state { State }
 import ./terms
@@ -63,7 +64,10 @@ export mutation name_neighbor(
   }
 
   prove db.saved_file(id) == file  // for promises.naming
-  notices.ask_after_change(edit tx, id, before, file, db.limits)
+  judged_by = terms.of(file, db.limits, tx.members)
+  asked = neighbors_with(:owed, [named], judged_by)
+  dues.restart(edit db.deadlines, id, asked, tx.now)
+  notices.ask(edit tx, id, before.owing(judged_by), asked)
 }
 
 fn resident(db: State, tx: Tx, id: Str) -> Resident {

@@ -2,11 +2,12 @@
 // which an export that takes `db` can't reach, so each leaves its work and its claims to a
 // function.
 import fields
-import server/backend { Request, Staff, User }
+import server/backend { Now, Request, Staff, User }
 import server/members { Members }
-import ../share/file { Entry, FenceFile, Stage, Tally }
+import ../share/file { Due, Entry, FenceFile, Stage, Tally }
 import ../share/section { Terms }
 import ./access { Party }
+import ./dues
 import ./roles
 import ./state { State, database }
 import ./terms
@@ -16,17 +17,18 @@ pub data FileView {
   id: Text,
   file: FenceFile,
   terms: Terms,
+  dues: List<Due>,
   party: Party,
   has_set_aside: Bool,      // Whether the reader has set aside an objection on it.
   emails: Map<Text, Text>,  // by user id
 }
 
-export query one(user: User, request: Request, id: Text) -> FileView {
+export query one(user: User, request: Request, now: Now, id: Text) -> FileView {
   accounts = database.members()
-  database.read(request, db => show(user, db, accounts, id))
+  database.read(request, db => show(user, db, accounts, now, id))
 }
 
-fn show(user: User, db: State, accounts: Members, id: Str) -> FileView {
+fn show(user: User, db: State, accounts: Members, now: Moment, id: Str) -> FileView {
   claim succeeds == access.may_read(db, user, id)
   claim if succeeds {
     db.saved_file(id) == result.file and result.terms == terms.of(result.file, db.limits, accounts)
@@ -45,7 +47,9 @@ fn show(user: User, db: State, accounts: Members, id: Str) -> FileView {
   (file, party) = access.file_to_read(db, user, id)
   has_set_aside = access.has_set_aside(db, user.id, id)
   emails = access.emails(file, party, accounts)
-  FileView { id, terms: terms.of(file, db.limits, accounts), file, party, has_set_aside, emails }
+  judged_by = terms.of(file, db.limits, accounts)
+  owed = dues.of(db.deadlines, id, file, judged_by, now)
+  FileView { id, file, terms: judged_by, dues: owed, party, has_set_aside, emails }
 }
 
 export query history(user: User, db: State, id: Text) -> List<Entry> {

@@ -1,6 +1,7 @@
 // The people and the plan that most scenes share.
 import calls { Edit, ExportCall, Seen }
-import server/scenarios { TestClient }
+import time
+import server/scenarios { TestClient, checkpoint, move_clock, wait }
 import ../share/file { FenceFile }
 import ../share/length { Length }
 import ../share/revision { Plan, plan_of }
@@ -13,6 +14,19 @@ import ./files
 import ./limits
 import ./people { id_of, invited }
 import ./requests { Question }
+
+// A scene begins just after this.
+const day_zero: Moment = time.parse("2027-03-01T09:00:00Z") else panic("that's a time")
+
+// Sets the clock to this many days after the scene began, plus a minute for each, so that it's past
+// a time that was set for that day on an earlier one.
+pub fn go_to_day(day: Int) { go_to(day_zero + (24h + 1m) * day) }
+
+// Sets the clock, and waits for the server to notice.
+pub fn go_to(moment: Moment) {
+  move_clock(Duration.from_ms(moment.ms() - checkpoint().at))
+  wait(10s)
+}
 
 // `id` is that of Ann's file.
 pub data Lane { clerk: TestClient, ann: TestClient, id: Text }
@@ -73,6 +87,11 @@ pub fn street(by_patio: Str = "bo", by_shed: Str = "cy") -> Street {
   Street { lane, cal, dee, bo, cy }
 }
 
+// A session lasts 30 days.
+pub fn Lane.signed_in_again(self) -> Lane {
+  Lane { clerk: signed_in("dee"), ann: signed_in("ann"), id: @id }
+}
+
 pub fn Lane.id_of(self, name: Str) -> Text { id_of(@clerk, name) }
 
 pub fn Lane.set_disabled(self, name: Str, is_disabled: Bool) {
@@ -90,6 +109,11 @@ pub fn Lane.file(self) -> FenceFile { @ann.send(Server.files.one(@id)).file }
 pub fn Lane.standings(self) -> List<Standing> {
   shown = @ann.send(Server.files.one(@id))
   shown.file.sections.map(section => section.standing(shown.terms))
+}
+
+// The day on which each answer that's owed is due, in the order of the sections.
+pub fn Lane.due_days(self) -> List<Int> {
+  @ann.send(Server.files.one(@id)).dues.map(due => (due.at - day_zero).ms() / 24h.ms())
 }
 
 pub fn Lane.revise(self, plan: Plan) {

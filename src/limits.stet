@@ -1,10 +1,11 @@
 // The village's limits, which every resident may read.
 import calls { Edit }
 import server/backend { Staff, Tx, User }
-import ../share/section { Terms }
+import ../share/section { Terms, neighbors_with }
 import ../share/zoning { Limits, LimitsChange }
 import ./access
 import ./account
+import ./dues
 import ./notices
 import ./state { State }
 import ./terms
@@ -26,8 +27,12 @@ export mutation set(_: Staff, edit db: State, edit tx: Tx, change: Edit<Limits?>
   // A stricter limit can bring in neighbors who weren't needed before.
   for row in db.files.all() {
     (file, _) = access.read_file(row.value(), tx.user_id, tx.role) else continue
+    if file.closing is not none { continue }
     was = terms.of(file, db.limits, tx.members)
-    notices.ask(edit tx, row.key(), file.owing(was), file.owing(Terms { ..was, limits: entered }))
+    were_lawful = file.sections.filter(section => not section.breaks(db.limits))
+    asked = neighbors_with(:owed, were_lawful, Terms { ..was, limits: entered })
+    dues.restart(edit db.deadlines, row.key(), asked, tx.now)
+    notices.ask(edit tx, row.key(), file.owing(was), asked)
   }
 
   by = account.name_of(db, tx.user_id)

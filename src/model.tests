@@ -125,6 +125,11 @@ fn resized(row: Row, height: Int, setback: Int) -> Row {
   Row { ..row, proposal, verdict: if survives { row.verdict } else { none } }
 }
 
+fn is_worse(row: Row, was: Row) -> Bool {
+  inches(row.proposal.shape.height) > inches(was.proposal.shape.height)
+    or inches(row.proposal.shape.setback) < inches(was.proposal.shape.setback)
+}
+
 data World { lane: Lane, other_clerk: TestClient, neighbors: List<TestClient> }
 
 fn names(residents: [Resident]) -> List<Text> { residents.map(it => copy it.name).sorted() }
@@ -137,11 +142,16 @@ fn World.revise(self, edit model: Model, rows: List<Row>) {
     return
   }
 
-  answered = model.rows.filter(row => row.verdict is not none).map(row => row.proposal.id)
+  needed_before = model.needed()
   (model.rows, model.version) = (rows, model.version + 1)
   for row in model.counted() {
-    is_asked_again = row.verdict is none and answered.has(row.proposal.id)
-    if is_asked_again and row.neighbor is some(who) { model.told.push(who.name) }
+    is_still_owed = needed_before.any(was => {
+      was.proposal.id == row.proposal.id and was.verdict is none and not is_worse(row, was)
+    })
+
+    if row.verdict is none and not is_still_owed and row.neighbor is some(who) {
+      model.told.push(who.name)
+    }
   }
 
   shown = @lane.ann.send(Server.files.one(@lane.id))

@@ -6,14 +6,10 @@ import smtp
 import server/jobs
 import server/mail
 import server/saved_state { Tx }
-import ../share/file { FenceFile }
-import ../share/revision { predecessor }
-import ../share/section { Resident, neighbors_with }
-import ../share/zoning { Limits }
+import ../share/section { Resident }
 import ./account
 import ./mail_settings { Mailer }
 import ./state { database }
-import ./terms
 
 pub table Topic | subject: Str {
   asked         | "A fence next to you needs your answer"
@@ -38,38 +34,17 @@ pub fn add(edit tx: Tx, user_id: Str, file_id: Str, topic: Topic) {
   Notices {}.add(edit tx, user_id, Notice { user_id, file_id, topic })
 }
 
-// Mails those who owe an answer now, apart from those who already know.
-pub fn ask(edit tx: Tx, file_id: Str, already_told: [Resident], owed_now: [Resident]) {
-  for neighbor in owed_now {
-    if not already_told.any(earlier => earlier.id == neighbor.id) {
-      add(edit tx, neighbor.id, file_id, :asked)
-    }
-  }
-}
-
-// Mails those whom a revision or a naming starts to ask, and anyone whom it asks again, even if
-// they already owed another answer.
-pub fn ask_after_change(
-  edit tx: Tx,
-  file_id: Str,
-  before: FenceFile,
-  after: FenceFile,
-  limits: Limits?,
-) {
+pub fn add_each(edit tx: Tx, residents: [Resident], file_id: Str, topic: Topic) {
   // This is all that the rules' proofs need to know. Without a claim, they get lost in the body.
   claim identical(tx.members, old tx.members)
 
-  judged_by = terms.of(after, limits, tx.members)
-  had_answers = after.sections.filter(section => {
-    predecessor(before.sections, section.proposal) is some(was)
-      and was.beside == section.beside
-      and was.answer is not none
-  })
+  for resident in residents { add(edit tx, resident.id, file_id, topic) }
+}
 
-  asked_again = neighbors_with(:owed, had_answers, judged_by)
-  already_told =
-    before.owing(judged_by).filter(it => not asked_again.any(other => other.id == it.id))
-  ask(edit tx, file_id, already_told, after.owing(judged_by))
+// Mails those who are asked, apart from those who already know that they owe an answer.
+pub fn ask(edit tx: Tx, file_id: Str, already_told: [Resident], asked: [Resident]) {
+  untold = asked.filter(neighbor => not already_told.any(earlier => earlier.id == neighbor.id))
+  add_each(edit tx, untold, file_id, :asked)
 }
 
 // Sends notices until the server stops. `account_mail.send_links` logs any fault in the settings.

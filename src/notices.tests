@@ -73,7 +73,7 @@ test "a neighbor who is asked again is mailed, even if they owed another answer"
   })
 }
 
-test "a revision mails a neighbor once if it ends any answer of theirs, and otherwise not at all" {
+test "a revision mails a neighbor once if it asks them again, and otherwise not at all" {
   set_time_limit(2m)
   on_patio = each<Verdict?>(none, :consent, :objection)
   on_shed = each<Verdict?>(none, :consent)
@@ -82,9 +82,8 @@ test "a revision mails a neighbor once if it ends any answer of theirs, and othe
     Street { lane, bo, .. } = street(by_shed: "bo")
     if on_patio is some(verdict) { bo.send(lane.answering(1, verdict)) }
     if on_shed is some(verdict) { bo.send(lane.answering(2, verdict)) }
-    is_asked_again = (on_patio == :consent and patio_change > 0)
-      or (on_patio == :objection and patio_change != 0)
-      or (on_shed == :consent and shed_change > 0)
+    is_asked_again =
+      patio_change > 0 or shed_change > 0 or (on_patio == :objection and patio_change != 0)
     plan = street_plan(patio_height: 96 + patio_change, shed_height: 84 + shed_change)
     expect recipients(mail_from(() => lane.revise(plan))).size == if is_asked_again { 1 } else { 0 }
   })

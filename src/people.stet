@@ -13,6 +13,7 @@ import ./access
 import ./account
 import ./account { UserName }
 import ./account_mail
+import ./dues
 import ./notices
 import ./roles
 import ./roles { Role }
@@ -109,16 +110,16 @@ export mutation set_disabled(
   } else {
     was_disabled = account.is_disabled(tx.members, id)
     members.enable(edit tx, id, members.as_staff(staff), database)
-    if was_disabled { ask_for_owed_answers(db, edit tx, id) }
+    if was_disabled { ask_for_owed_answers(edit db, edit tx, id) }
   }
 }
 
-fn ask_for_owed_answers(db: State, edit tx: Tx, user_id: Str) {
+fn ask_for_owed_answers(edit db: State, edit tx: Tx, user_id: Str) {
   for row in db.files.all_with_key(it => it.neighbor, user_id) {
     (file, _) = access.read_file(row.value(), tx.user_id, tx.role) else continue
     owing = file.owing(terms.of(file, db.limits, tx.members))
-    if owing.any(neighbor => neighbor.id == user_id) {
-      notices.add(edit tx, user_id, row.key(), :asked)
-    }
+    asked = owing.filter(neighbor => neighbor.id == user_id)
+    dues.restart(edit db.deadlines, row.key(), asked, tx.now)
+    notices.add_each(edit tx, asked, row.key(), :asked)
   }
 }

@@ -7,6 +7,7 @@ import server/store
 import ../share/file { Entry, FenceFile, FileEvent }
 import ../share/zoning { Limits, LimitsChange }
 import ./allowance { Usage }
+import ./dues { Deadlines }
 import ./file_rules { FileChange }
 import ./roles { Role }
 
@@ -40,6 +41,8 @@ pub type State {
   // The ids of a file and of a clerk who has set aside an objection on it. This isn't in the file,
   // since neighbors are sent an excerpt of that.
   pub set_asides: store.Table<(Text, Text), ()> = store.Table(),
+
+  pub deadlines: Deadlines = store.Table(),
 }
 
 pub State is store.Tables
@@ -87,7 +90,7 @@ pub State is saved_state.Stored {
   // nothing is saved. To add a rule, copy one of these, and test it in state.tests.
   fn rules(before: State, after: State, edit tx: saved_state.Tx) {
     // A new table won't compile until it's listed here. Give it a rule, or write `name: _`.
-    State { names, limits, limits_history, files, history, usage, set_asides } = after
+    State { names, limits, limits_history, files, history, usage, set_asides, deadlines: _ } = after
 
     only_own_name = names.all_changes(before.names, (member_id, _, _) => member_id == tx.user_id)
     kept_names = tx.keeps_rule(
