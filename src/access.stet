@@ -5,9 +5,10 @@ import server/backend { Tx, User }
 import server/members { Members }
 import server/private_rows { Private }
 import ../share/file { Entry, FenceFile }
-import ../share/section { Section, lists, neighbors_of }
+import ../share/section { Resident, Section, lists, neighbors_of }
 import ./roles
 import ./state { State }
+import ./terms
 
 // A stranger is told the same whether or not the file exists.
 const no_such_file = "That file doesn't exist, or isn't yours to see."
@@ -70,6 +71,14 @@ pub fn history(db: State, user: User, id: Str) -> List<Entry> {
   (file, _) = file_to_read(db, user, id)
   reader = private_rows.read_as(file.applicant.id)
   db.history.all().under(id).reversed().values().filter_map(stored => copy stored.read(reader))
+}
+
+// Those who owe an answer on the file, for work that has no caller. It takes a Tx so that no query
+// can use it.
+pub fn owing(db: State, tx: Tx, id: Str) -> List<Resident> {
+  stored = db.files.get(id) else return []
+  file = stored.read(private_rows.read_as(stored.owner)) else panic("an owner can read their row")
+  file.owing(terms.of(file, db.limits, tx.members))
 }
 
 // Returns a file that's still open, if the caller is the party that's `needed`.

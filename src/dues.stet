@@ -4,10 +4,18 @@ import server/store
 import ../share/file { Due, FenceFile, answer_days }
 import ../share/section { Resident, Terms }
 
-pub data Deadline { due: Moment }
+pub data Deadline { due: Moment, awaits_reminder: Bool = true }
+
+pub data DeadlineIndexes { reminder: store.Due }
+
+pub DeadlineIndexes is store.Indexes<(Text, Text), Deadline> {
+  fn add_keys(edit self, _key: (Text, Text), deadline: Deadline) {
+    if deadline.awaits_reminder { @reminder.add(deadline.due - 72h) }
+  }
+}
 
 // By the ids of a file and of a neighbor. A row stays when they no longer owe an answer.
-pub type Deadlines = store.Table<(Text, Text), Deadline>
+pub type Deadlines = store.Table<(Text, Text), Deadline, store.InMemory, DeadlineIndexes>
 
 // Gives each of these neighbors, who are being asked, the whole of their time from `now`.
 pub fn restart(edit deadlines: Deadlines, file_id: Str, asked: [Resident], now: Moment) {

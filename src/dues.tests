@@ -1,17 +1,30 @@
 // When answers are due, and what moves that.
-import calls { Edit }
-import server/scenarios
+import calls { Seen }
+import server/scenarios { kill, last_as_reply, start }
+import ../share/file { Tally }
 import ../share/length { Length }
 import ../share/zoning { Limit, Limits }
 import ./account { joined }
 import ./applications
 import ./files
-import ./lane { Lane, Street, application, go_to_day, street, street_limits, street_plan }
+import ./lane { Lane, Street, application, go_to, go_to_day, street, street_limits, street_plan }
 import ./main { play }
 import ./notices { mail_from, recipients }
 import ./people { invited }
 
 with scenarios
+
+// Goes through these days, and returns who was mailed on which. Each mail has to be a reminder.
+pub fn reminders(first_day: Int, last_day: Int) -> List<(Text, Int)> {
+  var sent = List<(Text, Int)>()
+  for day in first_day..=last_day {
+    since = mail_from(() => go_to_day(day))
+    expect since.outgoing_calls("MAIL").all(mail => mail.contains("Reminder"))
+    for name in recipients(since) { sent.push((name, day)) }
+  }
+
+  sent
+}
 
 test "an answer is due exactly 14 days after its neighbor is named" {
   play(() => {
@@ -35,6 +48,7 @@ test "a revision moves a due time only if it makes that neighbor's section worse
     go_to_day(9)
     lane.revise(street_plan(patio_height: 93, shed_height: 78))
     expect lane.due_days() == [22]
+    expect reminders(10, 28) == [("bo", 19)]
   })
 }
 
@@ -73,10 +87,11 @@ test "a naming, a change of limits and an enabling each start the 14 days again"
     lane.set_disabled("bo", true)
     expect lane.due_days().is_empty()
 
-    go_to_day(30)
+    expect reminders(11, 30).is_empty()
     later = lane.signed_in_again()
     expect recipients(mail_from(() => later.set_disabled("bo", false))) == ["bo"]
     expect later.due_days() == [44]
+    expect reminders(31, 50) == [("bo", 41)]
   })
 }
 
@@ -90,5 +105,84 @@ test "neighbors who are named before the limits are entered are asked when they 
     go_to_day(20)
     lane.set_limits(street_limits)
     expect lane.due_days() == [34]
+  })
+}
+
+test "someone who still owes is reminded once, through restarts, and can answer when overdue" {
+  play(() => {
+    Street { lane, bo, cy, .. } = street()
+    go_to_day(1)
+    cy.send(lane.answering(2, :consent))
+    expect reminders(2, 10).is_empty()
+    kill_and_start()
+    expect reminders(11, 12) == [("bo", 11)]
+    expect recipients(mail_from(() => kill_and_start())).is_empty()
+    expect reminders(13, 14).is_empty()
+
+    expect lane.ann.send(Server.files.one(lane.id)).dues.map(due => due.is_overdue) == [true]
+    listed = lane.ann.send(Server.files.mine())[0]
+    expect listed.stage == :asking and listed.tally == Tally { given: 1, needed: 2 }
+    expect lane.complete() fails e and e.message.contains("consent first")
+    expect lane.ann.send(Server.files.history(lane.id)).size == 4
+
+    expect reminders(15, 20).is_empty()
+    bo.send(lane.answering(1, :consent))
+    expect lane.ann.send(Server.files.mine())[0].stage == :ready
+  })
+}
+
+fn kill_and_start() {
+  kill()
+  start([])
+}
+
+test "a reminder comes three days ahead, with a link, and once for two sections" {
+  play(() => {
+    lane = street(by_shed: "bo").lane
+    due = lane.ann.send(Server.files.one(lane.id)).dues[0].at
+    expect recipients(mail_from(() => go_to(due - 72h - 1m))).is_empty()
+    sent = mail_from(() => go_to(due - 72h))
+    expect recipients(sent) == ["bo"]
+    expect last_as_reply(sent.outgoing_calls("MAIL")).body.contains("/requests/{lane.id}")
+  })
+}
+
+test "a reminder comes late if the server was down" {
+  day = each(12, 16)
+  play(() => {
+    _ = street(by_shed: "bo")
+    sent = mail_from(() => {
+      kill()
+      go_to_day(day)
+      start([])
+    })
+
+    expect recipients(sent) == ["bo"] and reminders(day + 1, day + 2).is_empty()
+  })
+}
+
+test "a new due time brings a new reminder" {
+  play(() => {
+    lane = street(by_shed: "bo").lane
+    expect reminders(11, 12) == [("bo", 11)]
+    lane.revise(street_plan(patio_height: 97))
+    expect reminders(22, 27) == [("bo", 23)]
+  })
+}
+
+type Release = withdrawal | replacement | looser_limits
+
+test "nobody is reminded of an answer that they no longer owe" {
+  release = each(Release.all)
+  play(() => {
+    Street { lane, dee, bo, .. } = street()
+    bo.send(lane.answering(1, :objection))
+    match release {
+      :withdrawal => lane.ann.send(Server.applications.withdraw(lane.id, Seen.of(1)))
+      :replacement => dee.send(lane.naming(2, none))
+      :looser_limits => lane.set_limits(taller_in_rear)
+    }
+
+    expect reminders(11, 12).is_empty() and lane.due_days().is_empty()
   })
 }

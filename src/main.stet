@@ -22,6 +22,7 @@ import ./state { database }
 claim never uses private_rows.read_as except [
   access.read_file,
   access.history,
+  access.owing,
   access.excerpt,
   access.section_to_answer,
   state.State.rules,

@@ -16,6 +16,7 @@ pub table Topic | subject: Str {
   objected      | "A neighbor has objected to your fence"
   completed     | "Your fence file is complete"
   set_aside     | "A clerk has set aside your objection to a fence"
+  reminder      | "Reminder: a fence next to you still needs your answer"
 }
 
 data Notice { user_id: Text, file_id: Text, topic: Topic }
@@ -61,7 +62,7 @@ fn send(mailer: Mailer, site_url: Href, job: jobs.Job<Notice>) {
   address =
     smtp.Address.parse_international(member.name) else fail jobs.give_up(error.other("bad address"))
   details = match topic {
-    :asked => sign_in_at("{site_url}/requests/{file_id}")
+    :asked | :reminder => sign_in_at("{site_url}/requests/{file_id}")
     :objected | :completed => sign_in_at("{site_url}/files/{file_id}")
 
     // They may no longer be able to open the file.

@@ -18,7 +18,6 @@ import ./notices
 import ./roles
 import ./roles { Role }
 import ./state { database, State }
-import ./terms
 
 // If the role went to whoever joined first, a stranger could take over a new server. If no admin
 // can sign in, a new ADMIN_EMAIL adds another, who can then disable the old ones.
@@ -115,11 +114,9 @@ export mutation set_disabled(
 }
 
 fn ask_for_owed_answers(edit db: State, edit tx: Tx, user_id: Str) {
-  for row in db.files.all_with_key(it => it.neighbor, user_id) {
-    (file, _) = access.read_file(row.value(), tx.user_id, tx.role) else continue
-    owing = file.owing(terms.of(file, db.limits, tx.members))
-    asked = owing.filter(neighbor => neighbor.id == user_id)
-    dues.restart(edit db.deadlines, row.key(), asked, tx.now)
-    notices.add_each(edit tx, asked, row.key(), :asked)
+  for id in db.files.all_with_key(it => it.neighbor, user_id).keys() {
+    asked = access.owing(db, tx, id).filter(neighbor => neighbor.id == user_id)
+    dues.restart(edit db.deadlines, id, asked, tx.now)
+    notices.add_each(edit tx, asked, id, :asked)
   }
 }

@@ -9,6 +9,7 @@ import ./files
 import ./limits
 import ./notices
 import ./people
+import ./reminders
 import ./requests
 import ./reset
 import ./state { database }
@@ -34,6 +35,7 @@ pub fn add(edit router: backend.Router) {
   router.background(() => account_mail.send_codes(database))
   router.background(() => account_mail.send_links(database))
   router.background(() => notices.send_all())
+  router.background(() => reminders.send_when_due())
 }
 
 // Says who sent each request.
