@@ -17,6 +17,7 @@ import ./people
 import ./promises  // so that it's proved
 import ./routes
 import ./state { database }
+import ./upgrade
 
 // Only these functions can look inside a saved file or its history.
 claim never uses private_rows.read_as except [
@@ -39,6 +40,7 @@ fn main() {
     // After a deploy, a returning visitor then downloads only what has changed in the scripts.
     earlier_pages.remember(edit page, database.upload_folder().path)
     people.add_first_admin()
+    upgrade.add_missing_deadlines()
 
     // Up to four cores serve requests. They share what's provided above, and each has its own
     // copy of anything that's created inside this call (stet doc SERVICE.cores).

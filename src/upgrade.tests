@@ -1,0 +1,63 @@
+// These start the server on an answer that's owed and has no due time, as the last release left it.
+import server/members
+import server/saved_state
+import server/scenarios { kill, start }
+import ./account { joined }
+import ./applications
+import ./dues { reminders }
+import ./lane { Lane, application, go_to_day, street_limits, street_plan }
+import ./main { scene_settings }
+import ./notices { mail_from, recipients }
+import ./people { invited }
+
+with scenarios
+
+// No route leaves an answer undated, so this enables an account without going through one.
+fn enable_unasked(user_id: Str) {
+  with saved_state.Store = database.open(state.store_options) {
+    database.change(rules.no_caller(), (_, tx) => {
+      members.enable(edit tx, user_id, members.allowed_by_app(), database)
+    })
+  }
+}
+
+fn serve_or_enable() -> u8 {
+  user_id = Env.get("ENABLE") else ""
+  if user_id.is_empty() { return main.main() }
+  enable_unasked(user_id) catch e { panic("couldn't enable them: {e}") }
+  0
+}
+
+// Cy has consented, and Bo owes an answer. The server is then down until day 40.
+fn upgraded() -> Lane {
+  (dee, ann) = (invited("dee", :clerk).0, joined("ann"))
+  ((_, bo_id), (cy, cy_id)) = (invited("bo"), invited("cy"))
+  id = ann.send(Server.applications.apply(application(street_plan())))
+  lane = Lane { clerk: dee, ann, id }
+  dee.send(lane.naming(1, bo_id))
+  dee.send(lane.naming(2, cy_id))
+  lane.set_disabled("bo", true)
+  lane.set_limits(street_limits)
+  cy.send(lane.answering(2, :consent))
+
+  sent = mail_from(() => {
+    kill()
+    start(["ENABLE={bo_id}"])
+    go_to_day(40)
+    start(["ENABLE="])
+  })
+
+  expect recipients(sent).is_empty()
+  lane.signed_in_again()
+}
+
+test "an answer that's already owed is due 14 days after this release first starts" {
+  scenarios.run(serve_or_enable, settings: scene_settings(), () => {
+    lane = upgraded()
+    expect lane.due_days() == [54]
+    go_to_day(45)
+    kill()
+    start([])
+    expect lane.due_days() == [54] and reminders(46, 54) == [("bo", 51)]
+  })
+}
