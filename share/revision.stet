@@ -146,6 +146,20 @@ pub fn asked_by(sections: [Section], plan: [Proposal], terms: Terms) -> List<Res
   neighbors_of(revise(sections, asking))
 }
 
+// Those whose last answer was an objection to a section that `plan` removes, renames or moves.
+pub fn dropped_objectors(sections: [Section], plan: [Proposal]) -> List<Resident> {
+  claim every id: Text {
+    lists(result, id) == sections.any(section => {
+      section.objector()?.id == id and not plan.any(it => is_same_section(section.proposal, it))
+    })
+  }
+
+  claim result.all_distinct(resident => resident.id)
+
+  dropped = sections.filter(section => not plan.any(it => is_same_section(section.proposal, it)))
+  neighbors_of(dropped.filter(section => section.objector() is not none))
+}
+
 // The preview names exactly those who owe an answer once the revision is filed, and likewise those
 // whose consents and objections it then has.
 pub proof fn preview_comes_true(file: FenceFile, plan: Plan, terms: Terms, id: Text) {

@@ -42,11 +42,13 @@ export mutation revise(edit db: State, edit tx: Tx, id: Text, change: Edit<Plan>
   check_plan(plan)
 
   asked = revision.asked_by(file.sections, plan, terms.of(file, db.limits, tx.members))
+  objectors = revision.dropped_objectors(file.sections, plan)
   file.sections = revision.revise(file.sections, plan)
   file.version += 1
   db.save_file(edit tx, id, file, :filed(plan))
   dues.restart(edit db.deadlines, id, asked, tx.now)
   notices.add_each(edit tx, asked, id, :asked)
+  notices.add_each(edit tx, objectors, id, :dropped)
   plan
 }
 

@@ -232,7 +232,11 @@ fn World.play_step(edit self, edit model: Model, step: Step) {
     }
     :rename(at) => {
       label = Label.of("{rows[at].proposal.label}s") else panic("there are few steps")
-      rows[at] = Row { proposal: Proposal { ..rows[at].proposal, label } }
+      was = replace(edit rows[at], Row { proposal: Proposal { ..rows[at].proposal, label } })
+      if model.is_open() and was.last_said == :objection and was.neighbor is some(objector) {
+        if not model.disabled.has(objector) { model.told.push(objector.name) }
+      }
+
       @revise(edit model, rows)
     }
     :move_to_end(at) => {

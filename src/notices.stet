@@ -17,6 +17,7 @@ pub table Topic | subject: Str {
   completed     | "Your fence file is complete"
   set_aside     | "A clerk has set aside your objection to a fence"
   reminder      | "Reminder: a fence next to you still needs your answer"
+  dropped       | "A fence section that you objected to has left the plan"
 }
 
 data Notice { user_id: Text, file_id: Text, topic: Topic }
@@ -67,6 +68,7 @@ fn send(mailer: Mailer, site_url: Href, job: jobs.Job<Notice>) {
 
     // They may no longer be able to open the file.
     :set_aside => "The clerk's office can say why."
+    :dropped => "It was removed, renamed or moved. The clerk's office can say more."
   }
 
   message = smtp.Mail {

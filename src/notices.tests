@@ -1,6 +1,7 @@
 import server/scenarios { Checkpoint, checkpoint, last_as_reply, wait }
 import ../share/length { Length }
-import ../share/section { Verdict }
+import ../share/revision { Plan }
+import ../share/section { Proposal, Verdict }
 import ../share/zoning { Limit, Limits, village }
 import ./lane { Street, anns_plan, asked, street, street_plan }
 import ./main { play }
@@ -110,5 +111,36 @@ test "an applicant is mailed about an objection, and when their file is complete
     sent = mail_from(() => lane.complete())
     expect recipients(sent) == ["ann"]
     expect last_as_reply(sent.outgoing_calls("MAIL")).body.contains("/files/{lane.id}")
+  })
+}
+
+test "an objector is told once when their sections are removed, renamed or moved" {
+  (was_lowered, plan) = (each(false, true), street_plan())
+  revised = each<Plan>(
+    [plan[1]],
+    [Proposal { ..plan[0], label: "Terrace" }, plan[1]],
+    [Proposal { ..plan[0], side: :right }, plan[1]],
+    [Proposal { ..plan[0], id: 3 }],
+  )
+  play(() => {
+    Street { lane, bo, .. } = street(by_shed: "bo")
+    for section_id in [1, 2] { bo.send(lane.answering(section_id, :objection)) }
+    if was_lowered { lane.revise(street_plan(patio_height: 90)) }
+    sent = mail_from(() => lane.revise(revised))
+    expect recipients(sent) == ["bo"]
+    expect last_as_reply(sent.outgoing_calls("MAIL")).body.trim()
+      == "A fence section that you objected to has left the plan. It was removed, renamed or moved. The clerk's office can say more."
+  })
+}
+
+test "nobody is told of a section that leaves unless they last objected, and can sign in" {
+  (verdict, is_disabled) = each((Verdict.consent, false), (Verdict.objection, true))
+  play(() => {
+    Street { lane, bo, cy, .. } = street()
+    bo.send(lane.answering(1, :objection))
+    bo.send(lane.answering(1, verdict))
+    cy.send(lane.answering(2, :objection))
+    lane.set_disabled("bo", is_disabled)
+    expect recipients(mail_from(() => lane.revise([street_plan()[1]]))).is_empty()
   })
 }
