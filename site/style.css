@@ -25,6 +25,9 @@ blockquote { margin-inline: 0; padding-inline-start: .875rem; border-inline-star
   .with-aside > .pinned { position: sticky; top: 5rem }
 }
 
+.due { display: block; color: var(--muted-foreground) }
+.due.overdue { color: var(--destructive); font-weight: 700 }
+
 .beside-drawing { display: grid; gap: 1rem 1.5rem; grid-template-columns: repeat(auto-fit, minmax(min(15rem, 100%), 1fr)); align-items: start }
 
 .measures { display: flex; flex-wrap: wrap; gap: .5rem 2rem; margin: 0 }

@@ -1,6 +1,7 @@
 // When answers are due, and what moves that.
 import calls { Seen }
-import server/scenarios { kill, last_as_reply, start }
+import test_tabs { css }
+import server/scenarios { becomes_true, kill, last_as_reply, start }
 import ../share/file { Tally }
 import ../share/length { Length }
 import ../share/zoning { Limit, Limits }
@@ -184,5 +185,60 @@ test "nobody is reminded of an answer that they no longer owe" {
     }
 
     expect reminders(11, 12).is_empty() and lane.due_days().is_empty()
+  })
+}
+
+// ## Through the page
+
+test "each person sees the due times that they may, and overdue ones stand out" with test_tabs {
+  play(() => {
+    Street { lane, dee, bo, cy, .. } = street()
+    go_to_day(2)
+    lane.revise(street_plan(shed_height: 85))
+    (bos, cys) = ("Mar 15, 2027, 9:00 AM", "Mar 17, 2027, 9:02 AM")
+    for reader in [lane.ann, dee] {
+      expect reader.open_tab("/files/{lane.id}").texts(css(".neighbors li div > *"))
+        == ["bo", "Due {bos}", "cy", "Due {cys}"]
+    }
+
+    for (reader, address, at) in [(dee, "/docket", bos), (lane.ann, "/", bos), (cy, "/", cys)] {
+      tab = reader.open_tab(address)
+      expect tab.texts(css(".due")) == ["Due {at}"] and tab.count(css(".overdue")) == 0
+    }
+
+    tab = bo.open_tab("/requests/{lane.id}")
+    expect tab.texts(css(".due-notice.warning"))
+      == ["Your answer is due {bos}. After that, the file may go to the village board."]
+    expect not tab.received_text().contains("2027-03-17")
+
+    go_to_day(14)
+    expect tab.texts(css(".due-notice.danger")) == [
+      "Your answer is overdue. It was due {bos}. You can still answer while the file is open, but it may now go to the village board.",
+    ]
+    for (reader, address) in [(dee, "/docket"), (bo, "/"), (lane.ann, "/files/{lane.id}")] {
+      expect reader.open_tab(address).texts(css(".overdue")) == ["Overdue since {bos}"]
+    }
+
+    bo.send(lane.answering(1, :consent))
+    expect becomes_true(15s, () => tab.count(css(".due-notice")) == 0)
+    expect dee.open_tab("/docket").texts(css(".due")) == ["Due {cys}"]
+  })
+}
+
+test "the docket sorts by due time, with the files that have none last" with test_tabs {
+  play(() => {
+    Street { lane, dee, bo, cy, .. } = street()
+    _ = bo.send(Server.applications.apply(application(street_plan())))
+    id = cy.send(Server.applications.apply(application(street_plan())))
+    go_to_day(16)
+    dee.send(Lane { ..lane, ann: cy, id }.naming(1, lane.id_of("bo")))
+    go_to_day(20)
+    lane.revise(street_plan(patio_height: 97, shed_height: 85))
+
+    tab = dee.open_tab("/docket")
+    tab.click(css("th button", text: "Answers due"))
+    expect tab.texts(css("td:nth-child(2)")) == ["cy", "ann", "bo"]
+    expect tab.texts(css("td:nth-child(5)"))
+      == ["Due Mar 31, 2027, 9:16 AM", "Due Apr 4, 2027, 9:20 AM", "—"]
   })
 }

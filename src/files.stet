@@ -65,53 +65,69 @@ pub data Summary {
   applicant: Text,
   stage: Stage,
   tally: Tally,
+  due_at: Moment?,  // The earliest, if anyone owes an answer.
+  is_overdue: Bool,
   filed_at: Moment,
 }
 
 pub Summary is fields.Fields
 
 // The newest comes first.
-export query mine(user: User, request: Request) -> List<Summary> {
+export query mine(user: User, request: Request, now: Now) -> List<Summary> {
   accounts = database.members()
-  database.read(request, db => list_own(user, db, accounts))
+  database.read(request, db => list_own(user, db, accounts, now))
 }
 
-fn list_own(user: User, db: State, accounts: Members) -> List<Summary> {
+fn list_own(user: User, db: State, accounts: Members, now: Moment) -> List<Summary> {
   claim every summary in result {
-    access.may_read(db, user, summary.id) and is_true(db, accounts, summary)
+    access.may_read(db, user, summary.id) and is_true(db, accounts, now, summary)
   }
 
   ids = db.files.all_with_key(it => it.applicant, user.id).reversed().keys()
-  ids.filter_map(id => summarize(db, accounts, user.id, user.role, id))
+  ids.filter_map(id => summarize(db, accounts, now, user.id, user.role, id))
 }
 
-export query docket(staff: Staff, request: Request) -> List<Summary> {
+export query docket(staff: Staff, request: Request, now: Now) -> List<Summary> {
   accounts = database.members()
-  database.read(request, db => list_all(staff, db, accounts))
+  database.read(request, db => list_all(staff, db, accounts, now))
 }
 
-fn list_all(staff: Staff, db: State, accounts: Members) -> List<Summary> {
-  claim every summary in result { is_true(db, accounts, summary) }
+fn list_all(staff: Staff, db: State, accounts: Members, now: Moment) -> List<Summary> {
+  claim every summary in result { is_true(db, accounts, now, summary) }
 
-  db.files.all().keys().filter_map(id => summarize(db, accounts, staff.id, staff.role, id))
+  db.files.all().keys().filter_map(id => summarize(db, accounts, now, staff.id, staff.role, id))
 }
 
-// Whether the summary has its file's stage and tally, under the terms that apply to that file.
-spec fn is_true(db: State, accounts: Members, summary: Summary) -> Bool {
+// Whether the summary has its file's stage, tally and due time, under its own terms.
+spec fn is_true(db: State, accounts: Members, now: Moment, summary: Summary) -> Bool {
   file = db.saved_file(summary.id) else return false
   judged_by = terms.of(file, db.limits, accounts)
-  summary.stage == file.stage(judged_by) and summary.tally == file.tally(judged_by)
+  owed = dues.of(db.deadlines, summary.id, file, judged_by, now)
+  summary.stage == file.stage(judged_by)
+    and summary.tally == file.tally(judged_by)
+    and summary.due_at == owed.map(due => due.at).min()
+    and summary.is_overdue == owed.any(due => due.is_overdue)
 }
 
-fn summarize(db: State, accounts: Members, user_id: Str, rank: Int, id: Str) -> Summary? {
+fn summarize(
+  db: State,
+  accounts: Members,
+  now: Moment,
+  user_id: Str,
+  rank: Int,
+  id: Str,
+) -> Summary? {
   (file, _) = try access.read_file(try db.files.get(id), user_id, rank)
   judged_by = terms.of(file, db.limits, accounts)
+  owed = dues.of(db.deadlines, id, file, judged_by, now)
   Summary {
     id,
     address: file.address,
     applicant: file.applicant.name,
     stage: file.stage(judged_by),
     tally: file.tally(judged_by),
+    due_at: owed.map(due => due.at).min(),
+    is_overdue: owed.any(due => due.is_overdue),
     filed_at: file.filed_at,
   }
 }

@@ -18,7 +18,8 @@ test "a resident's home has the answers that they owe, and their own application
     _ = bo.send(Server.applications.apply(application(anns_plan(patio_height: 60))))
     tab = bo.open_tab("/")
     expect tab.texts(css(".badge")) == ["2 answers needed", "Neighbors to name"]
-    expect tab.texts(css(".tiles small")) == ["From ann", "0 of 1 consent given"]
+    expect tab.texts(css(".tiles small"))
+      == ["From ann", "Due Mar 15, 2027, 9:00 AM", "0 of 1 consent given"]
     expect cy.open_tab("/").count(css(".empty")) == 2
 
     bo.send(lane.answering(1, :objection))

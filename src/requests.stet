@@ -1,17 +1,19 @@
 // What a neighbor is asked, and how they answer.
 import calls { Seen }
-import server/backend { Tx, User }
-import ../share/file { FenceFile }
+import server/backend { Now, Tx, User }
+import ../share/file { Due, FenceFile }
 import ../share/section { Answer, Comment, Section, Terms, Verdict }
 import ./access
+import ./dues
 import ./notices
 import ./state { State }
 
-// `excerpt` is the file with only the sections that this neighbor is asked about.
-pub data ConsentRequest { key id: Text, excerpt: FenceFile, terms: Terms }
+// `excerpt` is the file with only the sections that this neighbor is asked about. `due` is none
+// if they owe no answer.
+pub data ConsentRequest { key id: Text, excerpt: FenceFile, terms: Terms, due: Due? }
 
 // The newest comes first.
-export query mine(user: User, db: State) -> List<ConsentRequest> {
+export query mine(user: User, db: State, now: Now) -> List<ConsentRequest> {
   claim if succeeds {
     every listed in result { listed.excerpt == access.excerpt_of(db, user.id, listed.id) }
   }
@@ -20,24 +22,26 @@ export query mine(user: User, db: State) -> List<ConsentRequest> {
     .all_with_key(it => it.neighbor, user.id)
     .reversed()
     .keys()
-    .filter_map(id => request(db, user, id))
+    .filter_map(id => request(db, user, now, id))
 }
 
-export query one(user: User, db: State, id: Text) -> ConsentRequest {
+export query one(user: User, db: State, now: Now, id: Text) -> ConsentRequest {
   claim if succeeds {
     result.excerpt == access.excerpt_of(db, user.id, id)
   } else {
     access.excerpt_of(db, user.id, id) is none
   }
 
-  request(db, user, id) else fail calls.not_found(access.nothing_to_answer)
+  request(db, user, now, id) else fail calls.not_found(access.nothing_to_answer)
 }
 
-fn request(db: State, user: User, id: Str) -> ConsentRequest? {
+fn request(db: State, user: User, now: Moment, id: Str) -> ConsentRequest? {
   excerpt = try access.excerpt(db, user.id, id)
 
   // The excerpt's only neighbor is the caller, who is signed in.
-  ConsentRequest { id, terms: Terms { limits: excerpt.limits(db.limits), disabled: [] }, excerpt }
+  terms = Terms { limits: excerpt.limits(db.limits), disabled: [] }
+  due = dues.of(db.deadlines, id, excerpt, terms, now).first()
+  ConsentRequest { id, excerpt, terms, due }
 }
 
 // What a neighbor had in front of them. It has their earlier answer, time and all, so that a

@@ -1,4 +1,5 @@
 // The words and colors for where a file or a section stands.
+import locale
 import ../../share/file { Stage }
 import ../../share/section { Standing }
 
@@ -35,4 +36,10 @@ pub view StandingBadge(standing: Standing, is_open: Bool) {
 
 pub view StageBadge(stage: Stage) {
   <span class="badge stage {stage_tone(stage)}">{stage.label}</span>
+}
+
+pub view DueTime(at: Moment, is_overdue: Bool) {
+  <small class="due" class.overdue={is_overdue}>
+    "{if is_overdue { "Overdue since" } else { "Due" }} {locale.date_time(at)}"
+  </small>
 }

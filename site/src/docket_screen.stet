@@ -2,7 +2,7 @@
 import extra/data_table { DataTable, FilterOption }
 import ../../share/file { Stage }
 import ../../src/files
-import ./badges { StageBadge }
+import ./badges { DueTime, StageBadge }
 import ./shell { Shell }
 
 view DocketScreen() at "/docket" in Shell {
@@ -13,6 +13,7 @@ view DocketScreen() at "/docket" in Shell {
     data_table.column("applicant", "Applicant"),
     data_table.column("stage", "Stage", options: @stages),
     data_table.column("consents", "Consents", has_data: false),
+    data_table.column("due_at", "Answers due"),
     data_table.column("filed_at", "Applied"),
   ]
   live table = data_table.table(@rows, row => row.id, @columns, default_sort: "stage,filed_at")
@@ -33,6 +34,11 @@ view DocketScreen() at "/docket" in Shell {
           "—"
         } else {
           "{row.tally.given} of {row.tally.needed}"
+        }
+        "due_at" => if row.due_at is some(at) {
+          <DueTime at={at} is_overdue={row.is_overdue}/>
+        } else {
+          "—"
         }
         else => "{@table.cell_text(row, field)}"
       }

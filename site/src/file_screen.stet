@@ -39,7 +39,7 @@ view FileScreen(id: Text, edit tab: Tab = :sections) at "/files/{id}" in Shell {
   <div class="with-aside">
     <aside class="stack">
       <div class="card stack">
-        <Progress file={@file} terms={@shown.terms}/>
+        <Progress file={@file} terms={@shown.terms} dues={@shown.dues}/>
         if @acting_as == :clerk { <CompleteButton shown={@shown}/> }
         if @acting_as == :applicant {
           <ApplicantActions id={id} version={@file.version}/>

@@ -4,7 +4,7 @@ import ../../src/account
 import ../../src/files { Summary }
 import ../../src/limits
 import ../../src/requests { ConsentRequest }
-import ./badges { StageBadge }
+import ./badges { DueTime, StageBadge }
 import ./shell { Shell }
 
 view HomeScreen() at "/" in Shell {
@@ -66,7 +66,11 @@ view RequestTile(request: ConsentRequest) {
 
   <li>
     <a class="card" href="/requests/{request.id}">
-      <div><strong>{file.address}</strong><small>"From {file.applicant.name}"</small></div>
+      <div>
+        <strong>{file.address}</strong>
+        <small>"From {file.applicant.name}"</small>
+        if request.due is some(due) { <DueTime at={due.at} is_overdue={due.is_overdue}/> }
+      </div>
       if file.closing is not none {
         <StageBadge stage={file.stage(request.terms)}/>
       } else if owed > 0 {
@@ -84,6 +88,7 @@ view ApplicationTile(summary: Summary) {
       <div>
         <strong>{summary.address}</strong>
         if summary.tally.needed > 0 { <small>{summary.tally.words()}</small> }
+        if summary.due_at is some(at) { <DueTime at={at} is_overdue={summary.is_overdue}/> }
       </div>
       <StageBadge stage={summary.stage}/>
     </a>

@@ -1,8 +1,9 @@
 // Where a file stands, and whom it's waiting for.
 import avatar { Avatar }
 import locale
-import ../../share/file { FenceFile, Stage }
+import ../../share/file { Due, FenceFile, Stage }
 import ../../share/section { Resident, Terms, neighbors_with }
+import ./badges { DueTime }
 
 table next_step(stage: Stage) -> Str {
   :awaiting_limits => "The clerk has yet to enter the village's limits."
@@ -14,7 +15,7 @@ table next_step(stage: Stage) -> Str {
   :withdrawn       => "The applicant has withdrawn this application."
 }
 
-pub view Progress(file: FenceFile, terms: Terms) {
+pub view Progress(file: FenceFile, terms: Terms, dues: [Due]) {
   live tally = file.tally(terms)
 
   <h2>"Where it stands"</h2>
@@ -28,18 +29,26 @@ pub view Progress(file: FenceFile, terms: Terms) {
   if file.closing is some(closing) {
     <p>"Closed {locale.date_time(closing.at)}"</p>
   } else {
-    <Neighbors title="Answers still owed" residents={file.owing(terms)}/>
+    <Neighbors title="Answers still owed" residents={file.owing(terms)} dues={dues}/>
     <Neighbors title="Objecting" residents={neighbors_with(:objected, file.sections, terms)}/>
   }
 }
 
 // This draws nothing if there aren't any.
-pub view Neighbors(title: Str, residents: [Resident]) {
+pub view Neighbors(title: Str, residents: [Resident], dues: [Due] = []) {
   if residents.is_empty() { return }
   <h3>{title}</h3>
   <ul class="neighbors" aria-label={title}>
     for resident in residents {
-      <li><Avatar name={resident.name}/><p>{resident.name}</p></li>
+      <li>
+        <Avatar name={resident.name}/>
+        <div>
+          <p>{resident.name}</p>
+          if dues.first_where(it => it.neighbor_id == resident.id) is some(due) {
+            <DueTime at={due.at} is_overdue={due.is_overdue}/>
+          }
+        </div>
+      </li>
     }
   </ul>
 }

@@ -1,5 +1,7 @@
 // Where a neighbor sees the sections beside them that break a limit, and answers for each.
 import calls
+import locale
+import ../../share/file { Due }
 import ../../share/section { Section }
 import ../../src/requests { Question }
 import ./section_card { AnswerNote, LapseNote, SectionCard }
@@ -23,6 +25,7 @@ view RequestScreen(id: Text) at "/requests/{id}" in Shell {
         some(:withdrawn) => "This application has been withdrawn."
       }
     </p>
+    if @request.due is some(due) { <DueNotice due={due}/> }
     for section in @file.sections key section.proposal.id {
       <SectionCard section={section} terms={@request.terms} is_open={@file.closing is none}>
         if section.answer is some(answer) {
@@ -35,6 +38,20 @@ view RequestScreen(id: Text) at "/requests/{id}" in Shell {
       </SectionCard>
     }
   </div>
+}
+
+view DueNotice(due: Due) {
+  live at = locale.date_time(due.at)
+
+  if due.is_overdue {
+    <p class="alert danger due-notice">
+      "Your answer is overdue. It was due {@at}. You can still answer while the file is open, but it may now go to the village board."
+    </p>
+  } else {
+    <p class="alert warning due-notice">
+      "Your answer is due {@at}. After that, the file may go to the village board."
+    </p>
+  }
 }
 
 view Answering(id: Text, version: Int, section: Section) {
