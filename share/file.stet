@@ -20,6 +20,7 @@ pub data FenceFile {
   version: Int = 1,
   sections: List<Section>,
   closing: Closing? = none,
+  is_hearing_requested: Bool = false,
 }
 
 // An open file follows the village's current limits, and a closed one keeps those of its day.
@@ -116,6 +117,7 @@ pub type FileEvent =
   | answered(label: Text, verdict: Verdict, comment: Text)
   | closed(outcome: Outcome)
   | set_aside(label: Text, beside: Beside, objector: Resident, reason: Comment)
+  | hearing(is_requested: Bool)
 
 // A line of a file's history. `by` is a name, and `version` is the plan's after the event.
 pub data Entry { at: Moment, by: Text, version: Int, event: FileEvent }

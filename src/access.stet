@@ -110,7 +110,7 @@ pub fn check_may_set_limits(db: State, tx: Tx) {
 pub const nothing_to_answer = "Nothing here needs your answer. The plan may have changed."
 
 // The file as a neighbor may see it, with just the sections beside them that break a limit. It's
-// none if there aren't any.
+// none if there aren't any. A request for a hearing is left out, since it hints at others' answers.
 pub fn excerpt(db: State, user_id: Str, id: Str) -> FenceFile? {
   claim if result is some(shown) {
     not shown.sections.is_empty() and every section in shown.sections {
@@ -125,13 +125,21 @@ pub fn excerpt(db: State, user_id: Str, id: Str) -> FenceFile? {
   file = try stored.read(private_rows.read_as(stored.owner))
   limits = file.limits(db.limits)
   sections = file.sections.filter(section => section.is_beside(user_id) and section.breaks(limits))
-  if sections.is_empty() { none } else { FenceFile { ..file, sections } }
+  if sections.is_empty() {
+    none
+  } else {
+    FenceFile { ..file, sections, is_hearing_requested: false }
+  }
 }
 
 pub spec fn excerpt_of(db: State, user_id: Str, id: Str) -> FenceFile? {
   file = try db.saved_file(id)
   sections = file.sections.filter(section => is_asked(db, file, section, user_id))
-  if sections.is_empty() { none } else { FenceFile { ..file, sections } }
+  if sections.is_empty() {
+    none
+  } else {
+    FenceFile { ..file, sections, is_hearing_requested: false }
+  }
 }
 
 // Whether this is one of the file's sections that the user sees and answers for.

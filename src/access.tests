@@ -145,6 +145,21 @@ test "a neighbor can't tell that another's objection was set aside" with scenari
   })
 }
 
+test "a neighbor can't tell that a hearing has been requested" with scenarios {
+  set_time_limit(5m)
+  two_worlds.run(play, worlds => {
+    (lane, bo, _) = asked()
+    requesting = lane.requesting_hearing()
+    _ = worlds.secretly(
+      owner: lane.ann,
+      outsiders: [bo, anonymous()],
+      () => lane.ann.post_call(requesting),
+    )
+    _ = bo.post_call(Server.applications.revise(lane.id, Edit.of(anns_plan(), anns_plan())))
+    bo.send(lane.answering(1, :consent))
+  })
+}
+
 fn with_shed(height: Int) -> Plan {
   plan = anns_plan()
   [plan[0], Proposal { ..plan[1], shape: shape_of(height, 12) }]

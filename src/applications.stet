@@ -1,4 +1,4 @@
-// What an applicant does: apply, revise and withdraw.
+// What an applicant does: apply, revise, ask for a hearing and withdraw.
 import calls { Edit, Seen }
 import unicode
 import server/backend { Tx }
@@ -45,11 +45,27 @@ export mutation revise(edit db: State, edit tx: Tx, id: Text, change: Edit<Plan>
   objectors = revision.dropped_objectors(file.sections, plan)
   file.sections = revision.revise(file.sections, plan)
   file.version += 1
+  file.is_hearing_requested = false
   db.save_file(edit tx, id, file, :filed(plan))
   dues.restart(edit db.deadlines, id, asked, tx.now)
   notices.add_each(edit tx, asked, id, :asked)
   notices.add_each(edit tx, objectors, id, :dropped)
   plan
+}
+
+// Asks for a hearing on this version of the plan, or takes that back.
+export mutation set_hearing(
+  edit db: State,
+  edit tx: Tx,
+  id: Text,
+  version: Seen<Int>,
+  is_requested: Bool,
+) {
+  var file = access.file_to_change(db, tx, id, :applicant)
+  version.check_unchanged(file.version)
+  if file.is_hearing_requested == is_requested { return }
+  file.is_hearing_requested = is_requested
+  db.save_file(edit tx, id, file, :hearing(is_requested))
 }
 
 export mutation withdraw(edit db: State, edit tx: Tx, id: Text, version: Seen<Int>) {

@@ -71,6 +71,12 @@ pub fn FileChange.has_applicants_plan(self) -> Bool {
   @is_by_applicant() and @after.version == before.version + 1
 }
 
+pub fn FileChange.has_applicants_request(self) -> Bool {
+  before = @before else return not @after.is_hearing_requested
+  if @after.version != before.version { return not @after.is_hearing_requested }
+  @after.is_hearing_requested == before.is_hearing_requested or @is_by_applicant()
+}
+
 fn proposals(file: FenceFile) -> List<Proposal> { file.sections.map(section => section.proposal) }
 
 pub fn FileChange.has_clerks_neighbors(self) -> Bool {
@@ -205,10 +211,15 @@ pub fn FileChange.is_told_by(self, entry: Entry) -> Bool {
         and answer.comment == comment
         and answer.at == entry.at
     })
+    :hearing(is_requested) => @before is some(before)
+      and before.closing is none
+      and before.is_hearing_requested != is_requested
+      and @after == FenceFile { ..before, is_hearing_requested: is_requested }
     :closed(outcome) => @before is some(before)
       and before.closing is none
       and before.version == @after.version
       and before.sections == @after.sections
+      and before.is_hearing_requested == @after.is_hearing_requested
       and @after.closing is some(closing)
       and closing.outcome == outcome
       and closing.at == entry.at
@@ -219,6 +230,7 @@ pub fn FileChange.is_told_by(self, entry: Entry) -> Bool {
 fn FileChange.changes_just(self, label: Str, test: fn(Section, Section) -> Bool) -> Bool {
   before = @before else return false
   if @after.version != before.version or @after.closing is not none { return false }
+  if @after.is_hearing_requested != before.is_hearing_requested { return false }
   (earlier, later) = (before.sections, @after.sections)
   if earlier.size != later.size { return false }
   for i, section in later {

@@ -147,6 +147,10 @@ pub fn Lane.answering(
   Server.requests.answer(@id, Seen.of(question), verdict, comment)
 }
 
+pub fn Lane.requesting_hearing(self, is_requested: Bool = true) -> ExportCall<()> {
+  Server.applications.set_hearing(@id, Seen.of(@file().version), is_requested)
+}
+
 pub fn Lane.completing(self) -> ExportCall<()> {
   shown = @ann.send(Server.files.one(@id))
   review = Review {

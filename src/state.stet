@@ -162,6 +162,12 @@ pub State is saved_state.Stored {
     )
     proved require kept_plans
 
+    kept_requests = tx.keeps_rule(
+      "only the applicant asks for a hearing or takes that back, and a revision cancels it",
+      all_file_changes(before, after, user_id, is_clerk, change => change.has_applicants_request()),
+    )
+    proved require kept_requests
+
     kept_neighbors = tx.keeps_rule(
       "only a clerk changes who is beside a section, and never to the applicant",
       all_file_changes(before, after, user_id, is_clerk, change => change.has_clerks_neighbors()),

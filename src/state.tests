@@ -211,6 +211,19 @@ test "only the applicant changes a plan, and that makes a new version" {
   expect not may_save("cal", :clerk, none, unnamed())
 }
 
+fn for_hearing(file: FenceFile) -> FenceFile { FenceFile { ..file, is_hearing_requested: true } }
+
+test "only the applicant asks for a hearing or takes that back, and a revision cancels it" {
+  (from, to) = each((objected(), for_hearing(objected())), (for_hearing(objected()), objected()))
+  expect may_save("ann", :resident, from, to)
+  expect not may_save(each("bo", "cal"), :clerk, from, to)
+
+  revised = with_shed(objected().sections[0])
+  expect may_save("ann", :resident, from, revised)
+  expect not may_save("ann", :resident, from, for_hearing(revised))
+  expect not may_save("ann", :resident, none, for_hearing(unnamed()))
+}
+
 test "only a clerk names a neighbor, and never the applicant" {
   expect may_save("cal", :clerk, unnamed(), owed_by("bo"))
   expect not may_save("cal", :clerk, unnamed(), owed_by("ann"))
@@ -408,6 +421,8 @@ fn recorded_changes() -> List<Recorded> {
     ("cal", objected(), owed_by("cy"), setting_aside("bo", "Bo has moved.")),
     ("bo", owed_by("bo"), consented(), :answered("Patio", :consent, "")),
     ("bo", consented(), objected(), :answered("Patio", :objection, "")),
+    ("ann", objected(), for_hearing(objected()), :hearing(true)),
+    ("ann", for_hearing(objected()), objected(), :hearing(false)),
     ("cal", consented(), closed(consented(), :complete), :closed(:complete)),
     ("ann", consented(), closed(consented(), :withdrawn), :closed(:withdrawn)),
   ]
@@ -416,7 +431,7 @@ fn recorded_changes() -> List<Recorded> {
 }
 
 test "an entry has the right person, time and version" {
-  Recorded { user_id, from, to, event } = recorded_changes()[each(0..9)]
+  Recorded { user_id, from, to, event } = recorded_changes()[each(0..11)]
   entry = entry_by(user_id, event, version: to.version)
   expect may_record(user_id, from, to, entry)
   wrong = each(
@@ -428,7 +443,7 @@ test "an entry has the right person, time and version" {
 }
 
 test "an entry has the right event" {
-  Recorded { user_id, from, to, event } = recorded_changes()[each(0..9)]
+  Recorded { user_id, from, to, event } = recorded_changes()[each(0..11)]
   near_misses: List<FileEvent> = [
     :named("Shed", next_to("bo")),
     :answered("Shed", :consent, ""),
@@ -452,6 +467,9 @@ test "an entry can't stand for two changes, or for none" {
   to.sections[1].beside = :nobody
   expect not may_record("cal", from, to, naming)
   expect not may_record("cal", from, to, Entry { ..naming, event: :named("Shed", :nobody) })
+
+  both = entry_by("ann", each(FileEvent.hearing(true), FileEvent.closed(:withdrawn)))
+  expect not may_record("ann", objected(), closed(for_hearing(objected()), :withdrawn), both)
 
   waived = anns_file(Section { proposal: patio(96, 12), beside: :nobody })
   told = each(FileEvent.closed(:complete), FileEvent.named("Patio", :nobody))

@@ -3,6 +3,7 @@ import calls
 import locale
 import widgets/dialog
 import widgets/tabs
+import ../../share/file { FenceFile }
 import ../../share/section { Resident, Section, Standing }
 import ../../src/applications
 import ../../src/files
@@ -42,7 +43,7 @@ view FileScreen(id: Text, edit tab: Tab = :sections) at "/files/{id}" in Shell {
         <Progress file={@file} terms={@shown.terms} dues={@shown.dues}/>
         if @acting_as == :clerk { <CompleteButton shown={@shown}/> }
         if @acting_as == :applicant {
-          <ApplicantActions id={id} version={@file.version}/>
+          <ApplicantActions id={id} file={@file}/>
         }
       </div>
       <div class="card"><LotMap sections={@file.sections} terms={@shown.terms}/></div>
@@ -116,10 +117,22 @@ view NeighborNote(section: Section, standing: Standing, emails: Map<Text, Text>)
   }
 }
 
-view ApplicantActions(id: Text, version: Int) {
-  live decision = calls.deciding_on(version)
+view ApplicantActions(id: Text, file: FenceFile) {
+  live decision = calls.deciding_on(file.version)
 
   <a class="button primary" href="/files/{id}/revise">"Try a revision"</a>
+  if file.is_hearing_requested {
+    <button on.click={await Server.applications.set_hearing(id, @decision.seen, false)}>
+      "Take back the request"
+    </button>
+  } else {
+    <button on.click={await Server.applications.set_hearing(id, @decision.seen, true)}>
+      "Ask for a hearing"
+    </button>
+  }
+  <small class="muted">
+    "With a hearing requested, a clerk can close the file and send it to the village board if a neighbor objects or is overdue, once nobody has time left to answer."
+  </small>
   <button
     class="ghost"
     on.click={

@@ -13,6 +13,8 @@ fn describe(entry: Entry) -> Text {
       "set aside {objector.name}'s objection, and {describe_naming(label, beside)}"
     :answered(label, :consent, _) => "consented to “{label}” in version {entry.version}"
     :answered(label, :objection, _) => "objected to “{label}” in version {entry.version}"
+    :hearing(true) => "asked for a hearing"
+    :hearing(false) => "took back the request for a hearing"
     :closed(:complete) => "marked the file complete"
     :closed(:withdrawn) => "withdrew the application"
   }

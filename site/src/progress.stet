@@ -29,6 +29,9 @@ pub view Progress(file: FenceFile, terms: Terms, dues: [Due]) {
   if file.closing is some(closing) {
     <p>"Closed {locale.date_time(closing.at)}"</p>
   } else {
+    if file.is_hearing_requested {
+      <p class="alert">"The applicant has asked for a hearing."</p>
+    }
     <Neighbors title="Answers still owed" residents={file.owing(terms)} dues={dues}/>
     <Neighbors title="Objecting" residents={neighbors_with(:objected, file.sections, terms)}/>
   }

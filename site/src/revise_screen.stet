@@ -54,6 +54,9 @@ view RevisionForm(shown: FileView) {
       } else {
         <p class="muted">"Fill in every section to see who would be asked."</p>
       }
+      if shown.file.is_hearing_requested {
+        <p class="alert warning">"Your request for a hearing would be canceled."</p>
+      }
       <button class="primary">"File as version {shown.file.version + 1}"</button>
       <button
         type="button"
