@@ -8,7 +8,7 @@ import ./zoning { Limits }
 pub type Address = Text
   where not it.is_blank() and it.char_count() <= 100, "Enter an address of up to 100 characters."
 
-pub type Outcome = complete | withdrawn
+pub type Outcome = complete | withdrawn | referred
 
 pub data Closing { outcome: Outcome, at: Moment, limits: Limits? }
 
@@ -49,6 +49,10 @@ pub const answer_days = 14
 // When a neighbor's answers on a file are due. `is_overdue` goes by the server's clock.
 pub data Due { key neighbor_id: Text, at: Moment, is_overdue: Bool }
 
+pub fn is_overdue(dues: [Due], user_id: Str) -> Bool {
+  dues.any(due => due.neighbor_id == user_id and due.is_overdue)
+}
+
 // Consents are counted by section, including those whose neighbor has yet to be named.
 pub data Tally { given: Int, needed: Int }
 
@@ -77,37 +81,54 @@ pub fn FenceFile.tally(self, terms: Terms) -> Tally {
 
 pub table Stage   | label: Str {
   ready           | "Ready to complete"
+  ready_to_refer  | "Ready to refer"
   naming          | "Neighbors to name"
   awaiting_limits | "Awaiting limits"
   objected        | "Has an objection"
   asking          | "Awaiting answers"
   complete        | "Complete"
+  referred        | "Referred to the board"
   withdrawn       | "Withdrawn"
 }
 
 // If several things hold a file up, this gives the one that a clerk can act on.
-pub fn FenceFile.stage(self, terms: Terms) -> Stage {
+pub fn FenceFile.stage(self, terms: Terms, dues: [Due]) -> Stage {
   spec is_checked = @closing is none and terms.limits is not none
   spec lacks_neighbor = @sections.any(it => it.lacks_neighbor(terms))
   spec has_objection = @sections.any(it => it.has(:objection, terms))
+  spec has_time_left = @sections.any(section => {
+    section.neighbor() is some(it) and section.awaits(it.id, terms) and not is_overdue(dues, it.id)
+  })
+
+  spec is_stuck =
+    @is_hearing_requested and not (lacks_neighbor or are_settled(@sections, terms) or has_time_left)
+  claim (result is :referred) == (@closing?.outcome == :referred)
   claim (result is :complete) == (@closing?.outcome == :complete)
   claim (result is :withdrawn) == (@closing?.outcome == :withdrawn)
   claim (result is :awaiting_limits) == (@closing is none and terms.limits is none)
   claim (result is :ready) == (is_checked and are_settled(@sections, terms))
   claim (result is :naming) == (is_checked and lacks_neighbor)
-  claim (result is :objected) == (is_checked and has_objection and not lacks_neighbor)
+  claim (result is :ready_to_refer) == (is_checked and is_stuck)
+  claim (result is :objected) == (is_checked and has_objection and not (lacks_neighbor or is_stuck))
 
   // A file is never said to be awaiting answers when there's nobody to wait for.
   claim if result is :asking { not @owing(terms).is_empty() }
 
-  if @closing is some(closing) {
-    return if closing.outcome is :complete { :complete } else { :withdrawn }
+  match @closing?.outcome {
+    some(:complete) => return :complete
+    some(:referred) => return :referred
+    some(:withdrawn) => return :withdrawn
+    none => {}
   }
 
   if terms.limits is none { return :awaiting_limits }
   if are_settled(@sections, terms) { return :ready }
   standings = @sections.map(section => section.standing(terms))
   if standings.has(:needs_neighbor) or standings.has(:neighbor_disabled) { return :naming }
+  if @is_hearing_requested and @owing(terms).all(neighbor => is_overdue(dues, neighbor.id)) {
+    return :ready_to_refer
+  }
+
   if standings.has(:objected) { :objected } else { :asking }
 }
 

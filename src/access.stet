@@ -93,7 +93,7 @@ pub fn file_to_change(db: State, tx: Tx, id: Str, needed: Party) -> FenceFile {
   file
 }
 
-// A clerk who has set aside an objection on a file can never complete it.
+// A clerk who has set aside an objection on a file can never complete or refer it.
 pub fn has_set_aside(db: State, user_id: Str, id: Str) -> Bool { db.set_asides.has((id, user_id)) }
 
 // A clerk could otherwise loosen the limits until their own fence needed nobody's consent.
@@ -165,6 +165,8 @@ pub fn section_to_answer(db: State, tx: Tx, id: Str, section_id: Int) -> (FenceF
 fn check_open(file: FenceFile) {
   match file.closing?.outcome {
     some(:complete) => fail calls.invalid("This file is complete, so it can't be changed.")
+    some(:referred) =>
+      fail calls.invalid("This file has been referred to the board, so it can't be changed.")
     some(:withdrawn) => fail calls.invalid("This application has been withdrawn.")
     none => {}
   }

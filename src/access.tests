@@ -48,7 +48,8 @@ test "only a clerk can tell what a member's email address is" with scenarios {
     // The test can't make up these calls, since their arguments have to agree with a saved file.
     id = bo.send(Server.applications.apply(application(anns_plan())))
     _ = bo.send(Server.applications.revise(id, Edit.of(anns_plan(), with_shed(60))))
-    _ = bo.post_call(Lane { clerk: admin, ann: bo, id }.completing())
+    lane = Lane { clerk: admin, ann: bo, id }
+    for closing in [lane.completing(), lane.referring()] { _ = bo.post_call(closing) }
   })
 }
 
@@ -67,7 +68,10 @@ test "neither an applicant nor another neighbor can tell a neighbor's email addr
     everyone = lane.clerk.send(Server.people.list())
     lane.clerk.send(lane.naming(2, everyone.first_where(it => it.name == "Di")?.id))
     lane.revise(anns_plan(patio_height: 90))
-    for outsider in [lane.ann, bo] { _ = outsider.post_call(lane.completing()) }
+    for outsider in [lane.ann, bo] {
+      for closing in [lane.completing(), lane.referring()] { _ = outsider.post_call(closing) }
+    }
+
     bo.send(lane.answering(1, :consent))
   })
 }

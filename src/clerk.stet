@@ -1,8 +1,10 @@
-// What a clerk does to a file: name its neighbors, and mark it complete.
+// What a clerk does to a file: name its neighbors, and mark it complete or refer it to the board.
 import calls { Seen }
 import server/backend { Staff, Tx }
 import ../share/file { Closing }
-import ../share/section { Beside, Comment, Resident, Section, are_settled, neighbors_with }
+import ../share/section {
+  Beside, Comment, Resident, Section, are_settled, neighbors_of, neighbors_with,
+}
 import ../share/zoning { Limits }
 import ./access
 import ./account
@@ -100,4 +102,29 @@ export mutation complete(_: Staff, edit db: State, edit tx: Tx, id: Text, seen: 
   file.closing = Closing { outcome: :complete, at: tx.now, limits: db.limits }
   db.save_file(edit tx, id, file, :closed(:complete))
   notices.add(edit tx, file.applicant.id, id, :completed)
+}
+
+// What a clerk has looked over when they refer a file. A count of its changes shows even one that
+// was undone, such as a request that was taken back and made again.
+pub data Case { changes: Int, limits: Limits? }
+
+// allow(mass-assignment): What the clerk saw is only compared with what's saved.
+export mutation refer(_: Staff, edit db: State, edit tx: Tx, id: Text, seen: Seen<Case>) {
+  var file = access.file_to_change(db, tx, id, :clerk)
+  if access.has_set_aside(db, tx.user_id, id) {
+    fail calls.forbidden("You set aside an objection on this file, so another clerk must refer it.")
+  }
+
+  seen.check_unchanged(Case { changes: db.history.count_under(id), limits: db.limits })
+  judged_by = terms.of(file, db.limits, tx.members)
+  stage = file.stage(judged_by, dues.of(db.deadlines, id, file, judged_by, tx.now))
+  if stage is not :ready_to_refer {
+    fail calls.invalid("This file isn't ready to refer. Its stage is “{stage.label}”.")
+  }
+
+  file.closing = Closing { outcome: :referred, at: tx.now, limits: db.limits }
+  db.save_file(edit tx, id, file, :closed(:referred))
+  notices.add(edit tx, file.applicant.id, id, :referred)
+  asked = neighbors_of(file.sections.filter(section => section.breaks(db.limits)))
+  notices.add_each(edit tx, asked, id, :referred_next_door)
 }

@@ -202,11 +202,13 @@ test "the docket counts the files at each stage, and lists the clerk's work firs
     }
 
     tab.reload()
-    expect tab.texts(css(".stats dd")) == ["2", "1", "0", "1"]
+    expect tab.texts(css(".stats dd")) == ["2", "0", "1", "0", "1"]
     expect tab.texts(css("td:nth-child(2)")) == ["cy", "cy", "bo", "ann"]
     expect tab.texts(css("td:nth-child(4)")) == ["—", "—", "0 of 2", "1 of 2"]
-    expect tab.texts(css(".stats dt"))
-      == ["Ready to complete", "Neighbors to name", "Has an objection", "Awaiting answers"]
+    expect tab.texts(css(".stats dt")) == [
+      "Ready to complete", "Ready to refer", "Neighbors to name", "Has an objection",
+      "Awaiting answers",
+    ]
     expect tab.texts(css("td:nth-child(3)"))
       == ["Ready to complete", "Ready to complete", "Neighbors to name", "Awaiting answers"]
 

@@ -181,6 +181,7 @@ pub fn FileChange.closes_properly(self, limits: Limits?) -> Bool {
   if closing.limits != limits { return false }
   match closing.outcome {
     :withdrawn => @is_by_applicant()
+    :referred => @is_by_impartial_clerk() and @after.is_hearing_requested and limits is not none
 
     // `has_enabled_neighbors` covers the accounts.
     :complete =>

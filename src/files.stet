@@ -18,6 +18,7 @@ pub data FileView {
   file: FenceFile,
   terms: Terms,
   dues: List<Due>,
+  changes: Int,  // How many it has had, which is the length of its history.
   party: Party,
   has_set_aside: Bool,      // Whether the reader has set aside an objection on it.
   emails: Map<Text, Text>,  // by user id
@@ -49,7 +50,8 @@ fn show(user: User, db: State, accounts: Members, now: Moment, id: Str) -> FileV
   emails = access.emails(file, party, accounts)
   judged_by = terms.of(file, db.limits, accounts)
   owed = dues.of(db.deadlines, id, file, judged_by, now)
-  FileView { id, file, terms: judged_by, dues: owed, party, has_set_aside, emails }
+  changes = db.history.count_under(id)
+  FileView { id, file, terms: judged_by, dues: owed, changes, party, has_set_aside, emails }
 }
 
 export query history(user: User, db: State, id: Text) -> List<Entry> {
@@ -103,7 +105,7 @@ spec fn is_true(db: State, accounts: Members, now: Moment, summary: Summary) -> 
   file = db.saved_file(summary.id) else return false
   judged_by = terms.of(file, db.limits, accounts)
   owed = dues.of(db.deadlines, summary.id, file, judged_by, now)
-  summary.stage == file.stage(judged_by)
+  summary.stage == file.stage(judged_by, owed)
     and summary.tally == file.tally(judged_by)
     and summary.due_at == owed.map(due => due.at).min()
     and summary.is_overdue == owed.any(due => due.is_overdue)
@@ -124,7 +126,7 @@ fn summarize(
     id,
     address: file.address,
     applicant: file.applicant.name,
-    stage: file.stage(judged_by),
+    stage: file.stage(judged_by, owed),
     tally: file.tally(judged_by),
     due_at: owed.map(due => due.at).min(),
     is_overdue: owed.any(due => due.is_overdue),

@@ -2,14 +2,14 @@
 import calls { Edit, ExportCall, Seen }
 import time
 import server/scenarios { TestClient, checkpoint, move_clock, wait }
-import ../share/file { FenceFile }
+import ../share/file { FenceFile, Stage }
 import ../share/length { Length }
 import ../share/revision { Plan, plan_of }
 import ../share/section { Comment, Proposal, Section, Standing, Verdict, patio }
 import ../share/zoning { Limit, Limits, shape_of, village }
 import ./account { joined, signed_in }
 import ./applications { Application }
-import ./clerk { Review }
+import ./clerk { Case, Review }
 import ./files
 import ./limits
 import ./people { id_of, invited }
@@ -106,6 +106,8 @@ pub fn Lane.set_limits(self, new_limits: Limits) {
 
 pub fn Lane.file(self) -> FenceFile { @ann.send(Server.files.one(@id)).file }
 
+pub fn Lane.stage(self) -> Stage { @ann.send(Server.files.mine())[0].stage }
+
 pub fn Lane.standings(self) -> List<Standing> {
   shown = @ann.send(Server.files.one(@id))
   shown.file.sections.map(section => section.standing(shown.terms))
@@ -160,4 +162,9 @@ pub fn Lane.completing(self) -> ExportCall<()> {
   }
 
   Server.clerk.complete(@id, Seen.of(review))
+}
+
+pub fn Lane.referring(self) -> ExportCall<()> {
+  shown = @ann.send(Server.files.one(@id))
+  Server.clerk.refer(@id, Seen.of(Case { changes: shown.changes, limits: shown.terms.limits }))
 }

@@ -11,13 +11,15 @@ import ./account
 import ./mail_settings { Mailer }
 import ./state { database }
 
-pub table Topic | subject: Str {
-  asked         | "A fence next to you needs your answer"
-  objected      | "A neighbor has objected to your fence"
-  completed     | "Your fence file is complete"
-  set_aside     | "A clerk has set aside your objection to a fence"
-  reminder      | "Reminder: a fence next to you still needs your answer"
-  dropped       | "A fence section that you objected to has left the plan"
+pub table Topic      | subject: Str {
+  asked              | "A fence next to you needs your answer"
+  objected           | "A neighbor has objected to your fence"
+  completed          | "Your fence file is complete"
+  set_aside          | "A clerk has set aside your objection to a fence"
+  reminder           | "Reminder: a fence next to you still needs your answer"
+  dropped            | "A fence section that you objected to has left the plan"
+  referred           | "Your fence file has been referred to the village board"
+  referred_next_door | "A fence next to you has been referred to the village board"
 }
 
 data Notice { user_id: Text, file_id: Text, topic: Topic }
@@ -63,8 +65,8 @@ fn send(mailer: Mailer, site_url: Href, job: jobs.Job<Notice>) {
   address =
     smtp.Address.parse_international(member.name) else fail jobs.give_up(error.other("bad address"))
   details = match topic {
-    :asked | :reminder => sign_in_at("{site_url}/requests/{file_id}")
-    :objected | :completed => sign_in_at("{site_url}/files/{file_id}")
+    :asked | :reminder | :referred_next_door => sign_in_at("{site_url}/requests/{file_id}")
+    :objected | :completed | :referred => sign_in_at("{site_url}/files/{file_id}")
 
     // They may no longer be able to open the file.
     :set_aside => "The clerk's office can say why."

@@ -63,7 +63,7 @@ pub fn completing(staff: Staff, edit db: State, edit tx: Tx, id: Text, seen: See
       and roles.is_clerk(old tx.role)
       and was.applicant.id != old tx.user_id
       and (old db).set_asides.row((id, old tx.user_id)) is none
-      and was.stage(terms.of(was, old db.limits, old tx.members)) is :ready
+      and was.stage(terms.of(was, old db.limits, old tx.members), []) is :ready
       and seen.value
         == Review { version: was.version, sections: was.sections, limits: old db.limits })
   claim if succeeds { db.saved_file(id)?.closing?.outcome == :complete }

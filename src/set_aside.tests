@@ -120,7 +120,7 @@ test "a clerk is asked for a reason, and then told that another must complete th
     expect tab.is_disabled("Mark the file complete")
     tab.click("Change the neighbor beside Patio")
     expect tab.texts(css("dialog .alert")) == [
-      "bo has objected. A change sets that aside, and another clerk must then complete the file.",
+      "bo has objected. A change sets that aside, and another clerk must then complete or refer the file.",
     ]
     if button == "Name them" {
       tab.type("Neighbor", "cy")
@@ -135,7 +135,7 @@ test "a clerk is asked for a reason, and then told that another must complete th
     if button == "Name them" { cy.send(lane.answering(1, :consent)) }
 
     tab.reload()
-    barred = "You set aside an objection on this file, so another clerk must complete it."
+    barred = "You set aside an objection on this file, so another clerk must complete or refer it."
     expect tab.texts(css(".stage")) == ["Ready to complete"]
     expect tab.is_visible(barred) and tab.is_disabled("Mark the file complete")
     other = dee.open_tab("/files/{lane.id}")

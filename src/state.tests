@@ -355,7 +355,8 @@ test "only another clerk completes a file, and only with every consent" {
 }
 
 test "no file is completed on the consent of a disabled account" {
-  (is_disabled, height, outcome) = (each(false, true), each(72, 96), each(Outcome.all))
+  (is_disabled, height, outcome) =
+    (each(false, true), each(72, 96), each(Outcome.complete, :withdrawn))
   user_id = if outcome is :complete { "cal" } else { "ann" }
   var tx = saved_state.fake_tx(user_id, Moment.epoch(), Role.clerk.rank())
   bo = members.add_account(edit tx, "bo", members.no_password(), database)

@@ -2,7 +2,7 @@
 import server/members
 import server/saved_state
 import server/scenarios { kill, start }
-import ./account { joined }
+import ./account { joined, signed_in }
 import ./applications
 import ./dues { reminders }
 import ./lane { Lane, application, go_to_day, street_limits, street_plan }
@@ -59,5 +59,12 @@ test "an answer that's already owed is due 14 days after this release first star
     kill()
     start([])
     expect lane.due_days() == [54] and reminders(46, 54) == [("bo", 51)]
+
+    lane.ann.send(lane.requesting_hearing())
+    expect lane.stage() == :ready_to_refer
+    behind = lane.referring()
+    signed_in("bo").send(lane.answering(1, :objection))
+    expect lane.clerk.send(behind) fails e and e.code == "changed_elsewhere"
+    lane.clerk.send(lane.referring())
   })
 }

@@ -18,8 +18,9 @@ import ./reset_screens
 import ./revise_screen
 import ./welcome { Welcome }
 
-// Neither of these can be undone, so no screen does one until the person has confirmed.
+// None of these can be undone, so no screen does one until the person has confirmed.
 claim before Server.clerk.complete(_, _) { dialog.confirm returned true }
+claim before Server.clerk.refer(_, _) { dialog.confirm returned true }
 claim before Server.applications.withdraw(_, _) { dialog.confirm returned true }
 
 // The page's settings, which an ordinary app leaves as they are.

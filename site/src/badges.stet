@@ -23,11 +23,11 @@ pub table tone(standing: Standing) -> Literal {
 }
 
 table stage_tone(stage: Stage) -> Literal {
-  :ready                                 => "primary"
+  :ready or :ready_to_refer              => "primary"
   :complete                              => "success"
   :objected                              => "danger"
   :naming or :awaiting_limits or :asking => "warning"
-  :withdrawn                             => "neutral"
+  :referred or :withdrawn                => "neutral"
 }
 
 pub view StandingBadge(standing: Standing, is_open: Bool) {

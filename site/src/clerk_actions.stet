@@ -4,7 +4,7 @@ import text_search
 import widgets/combobox
 import widgets/dialog
 import ../../share/section { Section }
-import ../../src/clerk { Review }
+import ../../src/clerk { Case, Review }
 import ../../src/files { FileView }
 import ../../src/people { Person }
 
@@ -19,12 +19,12 @@ pub view CompleteButton(shown: FileView) {
   if shown.terms.limits is none { <a class="button" href="/limits">"Enter the limits"</a> }
   if shown.has_set_aside {
     <p class="alert warning">
-      "You set aside an objection on this file, so another clerk must complete it."
+      "You set aside an objection on this file, so another clerk must complete or refer it."
     </p>
   }
   <button
     class="primary"
-    disabled={shown.has_set_aside or @file.stage(shown.terms) is not :ready}
+    disabled={shown.has_set_aside or @file.stage(shown.terms, shown.dues) is not :ready}
     on.click={
       detail = "After this, neither the plan nor any answer can be changed."
       if await dialog.confirm("Mark this file complete?", detail: detail, accept: "Mark complete") {
@@ -33,6 +33,25 @@ pub view CompleteButton(shown: FileView) {
     }
   >
     "Mark the file complete"
+  </button>
+}
+
+pub view ReferButton(shown: FileView) {
+  live decision = calls.deciding_on(Case { changes: shown.changes, limits: shown.terms.limits })
+
+  <button
+    class="primary"
+    disabled={
+      shown.has_set_aside or shown.file.stage(shown.terms, shown.dues) is not :ready_to_refer
+    }
+    on.click={
+      detail = "This closes the file. After that, neither the plan nor any answer can be changed."
+      if await dialog.confirm("Refer this file to the board?", detail: detail, accept: "Refer") {
+        await Server.clerk.refer(shown.id, @decision.seen)
+      }
+    }
+  >
+    "Refer to the board"
   </button>
 }
 
@@ -70,7 +89,7 @@ view NamingDialog(shown: FileView, section: Section, on.close) {
       <p class="muted">"{section.proposal.side.label} of {shown.file.address}"</p>
       if section.objector() is some(objector) {
         <p class="alert warning">
-          "{objector.name} has objected. A change sets that aside, and another clerk must then complete the file."
+          "{objector.name} has objected. A change sets that aside, and another clerk must then complete or refer the file."
         </p>
       } else if section.answer is not none and section.neighbor() is some(resident) {
         <p class="alert warning">"{resident.name} has answered. A change drops that answer."</p>

@@ -21,7 +21,8 @@ view DocketScreen() at "/docket" in Shell {
   <title>"Docket"</title>
   <h1>"Docket"</h1>
   <dl class="stats">
-    for stage in [Stage.ready, Stage.naming, Stage.objected, Stage.asking] key stage {
+    for stage in [Stage.ready, Stage.ready_to_refer, Stage.naming, Stage.objected, Stage.asking]
+        key stage {
       <div><dt>{stage.label}</dt><dd>"{@rows.count(row => row.stage == stage)}"</dd></div>
     }
   </dl>

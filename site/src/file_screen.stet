@@ -8,7 +8,7 @@ import ../../share/section { Resident, Section, Standing }
 import ../../src/applications
 import ../../src/files
 import ./badges { StageBadge }
-import ./clerk_actions { CompleteButton, NamingButton }
+import ./clerk_actions { CompleteButton, NamingButton, ReferButton }
 import ./history { History }
 import ./lot_map { LotMap }
 import ./progress { Progress }
@@ -34,14 +34,17 @@ view FileScreen(id: Text, edit tab: Tab = :sections) at "/files/{id}" in Shell {
         "{identify(@file.applicant, @shown.emails)} · Version {@file.version} · Applied {locale.date_time(@file.filed_at)}"
       </p>
     </hgroup>
-    <StageBadge stage={@file.stage(@shown.terms)}/>
+    <StageBadge stage={@file.stage(@shown.terms, @shown.dues)}/>
   </header>
   if not @file.reason.is_blank() { <blockquote>{@file.reason}</blockquote> }
   <div class="with-aside">
     <aside class="stack">
       <div class="card stack">
         <Progress file={@file} terms={@shown.terms} dues={@shown.dues}/>
-        if @acting_as == :clerk { <CompleteButton shown={@shown}/> }
+        if @acting_as == :clerk {
+          <CompleteButton shown={@shown}/>
+          if @file.is_hearing_requested { <ReferButton shown={@shown}/> }
+        }
         if @acting_as == :applicant {
           <ApplicantActions id={id} file={@file}/>
         }

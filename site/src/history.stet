@@ -16,6 +16,7 @@ fn describe(entry: Entry) -> Text {
     :hearing(true) => "asked for a hearing"
     :hearing(false) => "took back the request for a hearing"
     :closed(:complete) => "marked the file complete"
+    :closed(:referred) => "referred the file to the board"
     :closed(:withdrawn) => "withdrew the application"
   }
 }

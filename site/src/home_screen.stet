@@ -43,7 +43,7 @@ view HomeScreen() at "/" in Shell {
 view ClerksWork() {
   live current_limits = Server.limits.current()
   live docket = Server.files.docket()
-  live waiting = @docket?.count(row => row.stage is :ready | :naming) else 0
+  live waiting = @docket?.count(row => row.stage is :ready | :ready_to_refer | :naming) else 0
 
   if @current_limits is some(none) {
     <p class="alert warning">
@@ -72,7 +72,7 @@ view RequestTile(request: ConsentRequest) {
         if request.due is some(due) { <DueTime at={due.at} is_overdue={due.is_overdue}/> }
       </div>
       if file.closing is not none {
-        <StageBadge stage={file.stage(request.terms)}/>
+        <StageBadge stage={file.stage(request.terms, [])}/>
       } else if owed > 0 {
         <span class="badge warning">"{owed.with_noun("answer", "answers")} needed"</span>
       } else {

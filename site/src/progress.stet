@@ -11,6 +11,8 @@ table next_step(stage: Stage) -> Str {
   :asking          => "The file can be completed once these neighbors consent."
   :objected        => "An objection holds the file until that section is revised, or the neighbor changes their answer."
   :ready           => "Nothing more is needed from the neighbors. The clerk can mark the file complete."
+  :ready_to_refer  => "Nobody has time left to answer, and consent is still missing. A clerk can refer the file to the board."
+  :referred        => "The clerk has referred this file to the village board."
   :complete        => "The clerk has marked this file complete."
   :withdrawn       => "The applicant has withdrawn this application."
 }
@@ -25,7 +27,7 @@ pub view Progress(file: FenceFile, terms: Terms, dues: [Due]) {
       <progress aria-label="Consents given" value={@tally.given} max={@tally.needed}></progress>
     </div>
   }
-  <p class="muted">{next_step(file.stage(terms))}</p>
+  <p class="muted">{next_step(file.stage(terms, dues))}</p>
   if file.closing is some(closing) {
     <p>"Closed {locale.date_time(closing.at)}"</p>
   } else {

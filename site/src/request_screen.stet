@@ -22,6 +22,9 @@ view RequestScreen(id: Text) at "/requests/{id}" in Shell {
       match @file.closing?.outcome {
         none => "Each section below is beside you and breaks a village limit. If you consent and it's later made taller or closer, you'll be asked again."
         some(:complete) => "The clerk has marked this file complete, so your answers are final."
+        some(
+          :referred
+        ) => "The clerk has referred this file to the village board, so it takes no more answers."
         some(:withdrawn) => "This application has been withdrawn."
       }
     </p>
