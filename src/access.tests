@@ -3,10 +3,11 @@ import server/access_test { Customer }
 import server/scenarios { TestClient, anonymous }
 import server/two_worlds
 import ../share/revision { Plan }
-import ../share/section { Proposal }
+import ../share/section { Proposal, patio }
 import ../share/zoning { Limits, shape_of, village }
 import ./account { joined, signed_in }
 import ./applications
+import ./files
 import ./lane { Lane, anns_plan, application, asked }
 import ./main { play }
 import ./people { id_of, invited }
@@ -202,6 +203,11 @@ fn set_up_users(name: Str) -> Customer {
 
   // Each is the other's neighbor, so that both have requests to list.
   _ = open_file("next-to-{name}", neighbor.0, leaver, (user, id_of(admin, name)))
+
+  // Only a closed file has a record.
+  id = user.send(Server.applications.apply(application([patio(60, 48)])))
+  Lane { clerk, ann: user, id }.complete()
+  _ = user.send(Server.files.record(id))
 
   // These only work once, so the test has everyone else try them first. They have to come last.
   clerk.send(lane.naming(2, neighbor.1))

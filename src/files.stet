@@ -1,10 +1,12 @@
 // Reading whole files, for their applicants and the clerks. These queries need the accounts too,
 // which an export that takes `db` can't reach, so each leaves its work and its claims to a
 // function.
+import calls
 import fields
 import server/backend { Now, Request, Staff, User }
 import server/members { Members }
 import ../share/file { Due, Entry, FenceFile, Stage, Tally }
+import ../share/record { Record, earlier_objections }
 import ../share/section { Terms }
 import ./access { Party }
 import ./dues
@@ -58,6 +60,35 @@ export query history(user: User, db: State, id: Text) -> List<Entry> {
   claim succeeds == access.may_read(db, user, id)
 
   access.history(db, user, id)
+}
+
+const no_record = "Only a file that's complete or referred has a record."
+
+// This is made only of rows that `State.rules` lets nothing change once the file is closed.
+export query record(user: User, db: State, id: Text) -> Record {
+  claim if succeeds {
+    access.may_read(db, user, id)
+      and db.saved_file(id) == result.file
+      and result.file.closing == result.closing
+      and result.closing.outcome is :complete | :referred
+  }
+
+  (file, _) = access.file_to_read(db, user, id)
+  closing = file.closing else fail calls.not_found(no_record)
+  if closing.outcome is :withdrawn { fail calls.not_found(no_record) }
+  entries = access.history(db, user, id).reversed()
+  last = entries.last() else panic("a file's closing is in its history")
+
+  var missed = Map<Int, Moment>()
+  for section in file.sections {
+    neighbor = section.neighbor() else continue
+    if section.answer is not none or not section.breaks(closing.limits) { continue }
+    deadline = db.deadlines.get((id, neighbor.id)) else panic("a referral waits for a due time")
+    missed[section.proposal.id] = deadline.due
+  }
+
+  objections = earlier_objections(file, entries)
+  Record { file, closing, closed_by: last.by, missed, earlier_objections: objections }
 }
 
 // A file as it's listed.

@@ -1,0 +1,69 @@
+// The record of a file that's complete or referred, for its applicant and the clerks.
+import ./file { Closing, Entry, FenceFile }
+import ./revision { is_same_section }
+import ./section { Comment, Proposal }
+
+// `by` is a name. `reason` is none if the objector was replaced before that took one.
+pub data SetAside { by: Text, at: Moment, reason: Comment? }
+
+pub data Objection {
+  label: Text,
+  by: Text,
+  at: Moment,
+  version: Int,
+  comment: Comment,
+  set_aside: SetAside? = none,
+}
+
+pub data Record {
+  file: FenceFile,
+  closing: Closing,
+  closed_by: Text,
+
+  // When the answer was due, by the id of each section that needed one and had none.
+  missed: Map<Int, Moment>,
+  earlier_objections: List<Objection>,
+}
+
+// Every objection in the file's `history` that doesn't still stand. Both lists begin at the oldest.
+pub fn earlier_objections(file: FenceFile, history: [Entry]) -> List<Objection> {
+  var objections = List<Objection>(), plan = List<Proposal>()
+
+  // By label, the position of the objection that's each section's last answer.
+  var last = Map<Text, Int>()
+  for entry in history {
+    match entry.event {
+      :filed(revised) => {
+        for was in plan {
+          if not revised.any(it => is_same_section(was, it)) { _ = last.swap_remove(was.label) }
+        }
+
+        plan = revised
+      }
+      :answered(label, :objection, comment) => {
+        last[label] = objections.size
+        objections.push(Objection {
+          label,
+          by: entry.by,
+          at: entry.at,
+          version: entry.version,
+          comment,
+        })
+      }
+      :answered(label, :consent, _) => _ = last.swap_remove(label)
+      :set_aside(label, _, _, reason) => if last.swap_remove(label) is some(i) {
+        objections[i].set_aside = SetAside { by: entry.by, at: entry.at, reason }
+      }
+      :named(label, _) => if last.swap_remove(label) is some(i) {
+        objections[i].set_aside = SetAside { by: entry.by, at: entry.at, reason: none }
+      }
+      :hearing(_) | :closed(_) => {}
+    }
+  }
+
+  standing = file.sections
+    .filter(section => section.answer?.verdict == :objection)
+    .filter_map(section => copy last.get(section.proposal.label))
+  for i in reverse standing.sorted() { _ = objections.remove(i) }
+  objections
+}
