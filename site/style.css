@@ -35,6 +35,11 @@ blockquote { margin-inline: 0; padding-inline-start: .875rem; border-inline-star
 .measures dt { color: var(--muted-foreground); font-size: .875rem }
 .measures dd { margin: 0; font-size: 1.375rem; font-weight: 600 }
 
+/* A record is printed by itself. */
+@media print {
+  .shell:has(.record) > header, main:has(> .record) > :not(.record) { display: none }
+}
+
 .sign-in { width: 100%; max-width: 24rem; margin-inline: auto }
 .signed-out { visibility: hidden }
 .sign-in-again { width: 26rem; border: 0; background: none; box-shadow: none }

@@ -13,6 +13,7 @@ import ./file_screen
 import ./home_screen
 import ./limits_screen
 import ./people_screen
+import ./record_screen
 import ./request_screen
 import ./reset_screens
 import ./revise_screen

@@ -45,6 +45,9 @@ view FileScreen(id: Text, edit tab: Tab = :sections) at "/files/{id}" in Shell {
           <CompleteButton shown={@shown}/>
           if @file.is_hearing_requested { <ReferButton shown={@shown}/> }
         }
+        if @file.closing?.outcome is some(:complete | :referred) {
+          <a class="button" href="/files/{id}/record">"Open the record"</a>
+        }
         if @acting_as == :applicant {
           <ApplicantActions id={id} file={@file}/>
         }
@@ -134,7 +137,7 @@ view ApplicantActions(id: Text, file: FenceFile) {
     </button>
   }
   <small class="muted">
-    "With a hearing requested, a clerk can close the file and send it to the village board if a neighbor objects or is overdue, once nobody has time left to answer."
+    "A request lets a clerk close this file and send it to the village board, if consent is still missing once every answer is in or overdue."
   </small>
   <button
     class="ghost"

@@ -11,7 +11,7 @@ table next_step(stage: Stage) -> Str {
   :asking          => "The file can be completed once these neighbors consent."
   :objected        => "An objection holds the file until that section is revised, or the neighbor changes their answer."
   :ready           => "Nothing more is needed from the neighbors. The clerk can mark the file complete."
-  :ready_to_refer  => "Nobody has time left to answer, and consent is still missing. A clerk can refer the file to the board."
+  :ready_to_refer  => "Consent is still missing, and every answer is in or overdue. A clerk can refer the file to the board."
   :referred        => "The clerk has referred this file to the village board."
   :complete        => "The clerk has marked this file complete."
   :withdrawn       => "The applicant has withdrawn this application."
