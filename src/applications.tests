@@ -225,6 +225,26 @@ test "the preview says that an unanswered section that gets worse is asked about
   })
 }
 
+test "on a phone, who would be asked again is in view wherever the applicant is" with test_tabs {
+  set_time_limit(2m)
+  play(() => {
+    (lane, _, cy) = asked()
+    lane.clerk.send(lane.naming(3, invited("di").1))
+    cy.send(lane.answering(2, :consent))
+    (tab, lines) = (lane.ann.open_tab("/files/{lane.id}/revise"), css(".short-forecast p"))
+    expect not tab.is_visible(css(".short-forecast"))
+    tab.resize(390, 800)
+    expect tab.texts(lines) == ["Nobody would need asking again."]
+    for section in 1..=3 {
+      tab.type("Section {section}: Height, feet", "9")
+      box = tab.bounding_box(css(".short-forecast"))
+      expect box.y >= 0.0 and box.y + box.height < 400.0
+    }
+
+    expect tab.texts(lines) == ["Would need asking again: bo, cy", "Would be newly asked: di"]
+  })
+}
+
 test "removing a section leaves the others with their own answers" with test_tabs {
   play(() => {
     (lane, _, cy) = asked()

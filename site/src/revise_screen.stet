@@ -3,7 +3,7 @@ import drafts
 import editing { Draft }
 import router
 import ../../share/revision { Effect, affected, effect_of, plan_of, predecessor }
-import ../../share/section { Proposal, Section, Terms }
+import ../../share/section { Proposal, Resident, Section, Terms }
 import ../../src/applications
 import ../../src/files { FileView }
 import ./plan_fields { PlanFields }
@@ -41,6 +41,11 @@ view RevisionForm(shown: FileView) {
   >
     <div class="stack">
       <drafts.Autosave name="revision"/>
+      if @draft.value() is some(plan) {
+        <ShortForecast filed={@filed} plan={plan} terms={shown.terms}/>
+      } else {
+        <p class="alert short-forecast">"Fill in every section to see who would be asked."</p>
+      }
       <PlanFields plan={edit @draft} limits={shown.terms.limits} filed={@filed}>
         view note(proposal) {
           <EffectNote filed={@filed} proposal={proposal} terms={shown.terms}/>
@@ -95,6 +100,29 @@ view Forecast(filed: [Section], plan: [Proposal], terms: Terms) {
     <p>"{@unnamed.with_noun("section", "sections")} would need a neighbor named and asked."</p>
   }
 }
+
+// On a phone the forecast comes after all the sections, so this stays in view above them.
+view ShortForecast(filed: [Section], plan: [Proposal], terms: Terms) {
+  live asked_again = names(affected(:asked_again, filed, plan, terms))
+  live newly_asked = names(affected(:newly_asked, filed, plan, terms))
+  live unnamed = plan.count(proposal => effect_of(filed, proposal, terms) is :needs_neighbor)
+  live asks_nobody = @asked_again.is_empty() and @newly_asked.is_empty() and @unnamed == 0
+
+  <div class="alert short-forecast" class.warning={not @asks_nobody}>
+    if @asks_nobody { <p>"Nobody would need asking again."</p> }
+    if not @asked_again.is_empty() {
+      <p>"Would need asking again: " <strong>{@asked_again}</strong></p>
+    }
+    if not @newly_asked.is_empty() {
+      <p>"Would be newly asked: " <strong>{@newly_asked}</strong></p>
+    }
+    if @unnamed > 0 {
+      <p>"{@unnamed.with_noun("section", "sections")} would need a neighbor."</p>
+    }
+  </div>
+}
+
+fn names(residents: [Resident]) -> Text { residents.map(resident => copy resident.name).join(", ") }
 
 view EffectNote(filed: [Section], proposal: Proposal, terms: Terms) {
   live earlier = predecessor(filed, proposal)
