@@ -8,7 +8,7 @@ import ../share/section { Label, Proposal, Resident, Verdict }
 import ../share/zoning { Limit, Limits, shape_of, village }
 import ./account { signed_in }
 import ./files
-import ./lane { Lane, asked }
+import ./lane { Lane, asked, go_to_day }
 import ./main { play }
 import ./notices { mail_from, recipients }
 import ./people { invited }
@@ -28,6 +28,12 @@ table Setback | inches: Int {
   far         | 24
 }
 
+table Span | days: Int {
+  short    | 3
+  long     | 11
+  whole    | 14
+}
+
 type Position = Int where 0 <= it <= 2
 
 type Step =
@@ -40,6 +46,9 @@ type Step =
   | switch_limits
   | switch_disabled(Neighbor)
   | complete
+  | let_pass(Span)
+  | set_hearing(Bool)
+  | refer
   | restart
 
 type Steps = List<Step> where it.size <= 16
@@ -59,6 +68,14 @@ data Model {
   version: Int = 1,
   has_set_aside: Bool = false,
   disabled: List<Neighbor> = [],
+  is_hearing_requested: Bool = false,
+  is_referred: Bool = false,
+  objections: Int = 0,
+  day: Int = 0,
+
+  // By neighbor, the day on which they were last asked, and whether they've been reminded since.
+  asked_on: List<Int> = [0, 0],
+  is_reminded: List<Bool> = [false, false],
 
   // Those whom the current step mails, even if they already owed an answer.
   told: List<Text> = [],
@@ -105,9 +122,32 @@ fn Model.owing(self) -> List<Text> {
   if @is_open() { @names_with(none) } else { [] }
 }
 
+fn Model.owed_rows(self) -> List<Row> {
+  @counted().filter(row => @is_open() and row.neighbor is not none and row.verdict is none)
+}
+
+fn Model.due_days(self) -> List<Int> {
+  Neighbor.all.filter(who => @owing().has(who.name)).map(who => @asked_on[Int(who)] + 14).sorted()
+}
+
+// Those with a section that has started to need their answer since `earlier`, or has got worse.
+fn Model.asked_since(self, earlier: Model) -> List<Neighbor> {
+  @owed_rows()
+    .filter(row => not earlier.owed_rows().any(was => {
+      was.proposal.id == row.proposal.id and was.neighbor == row.neighbor and not is_worse(row, was)
+    }))
+    .filter_map(row => row.neighbor)
+}
+
 fn Model.stage(self) -> Stage {
+  if @is_referred { return :referred }
   if not @is_open() { return :complete }
   if @counted().any(row => not row.is_named) { return :naming }
+  lacks_consent = @counted().any(row => row.verdict != :consent)
+  if @is_hearing_requested and lacks_consent and @due_days().all(due => due <= @day) {
+    return :ready_to_refer
+  }
+
   if not @names_with(:objection).is_empty() { return :objected }
   if @owing().is_empty() { :ready } else { :asking }
 }
@@ -142,23 +182,17 @@ fn World.revise(self, edit model: Model, rows: List<Row>) {
     return
   }
 
-  needed_before = model.needed()
-  (model.rows, model.version) = (rows, model.version + 1)
-  for row in model.counted() {
-    is_still_owed = needed_before.any(was => {
-      was.proposal.id == row.proposal.id and was.verdict is none and not is_worse(row, was)
-    })
-
-    if row.verdict is none and not is_still_owed and row.neighbor is some(who) {
-      model.told.push(who.name)
-    }
-  }
+  earlier = copy model
+  (model.rows, model.version, model.is_hearing_requested) = (rows, model.version + 1, false)
+  for who in model.asked_since(earlier) { model.told.push(who.name) }
 
   shown = @lane.ann.send(Server.files.one(@lane.id))
   previews =
     Effect.all.map(effect => names(affected(effect, shown.file.sections, plan, shown.terms)))
   to_ask = [Effect.asked_again, :newly_asked, :still_owed].flat_map(it => copy previews[Int(it)])
   expect Set.of(to_ask) == Set.of(model.owing())
+  newly = previews[Int(Effect.asked_again)] + previews[Int(Effect.newly_asked)]
+  expect Set.of(newly) == Set.of(model.asked_since(earlier).map(who => Text(who.name)))
   expect previews[Int(Effect.consent_survives)] == model.names_with(:consent)
   expect previews[Int(Effect.objection_stands)] == model.names_with(:objection)
   @lane.revise(plan)
@@ -171,6 +205,7 @@ fn World.answer(self, edit model: Model, at: Int, who: Neighbor, verdict: Verdic
   if model.is_open() and row.neighbor == who and model.breaks(row) {
     @neighbors[Int(who)].send(answering)
     model.rows[at] = Row { ..row, verdict, last_said: verdict }
+    if verdict is :objection { model.objections += 1 }
   } else {
     expect @neighbors[Int(who)].send(answering) fails e and e.kind is :not_found | :invalid
   }
@@ -209,6 +244,50 @@ fn World.complete(self, edit model: Model) {
     model.closed_lax = model.is_lax
   } else {
     expect clerk.send(@lane.completing()) fails e and e.kind is :invalid
+  }
+}
+
+fn World.set_hearing(self, edit model: Model, is_requested: Bool) {
+  requesting = @lane.requesting_hearing(is_requested: is_requested)
+  if model.is_open() {
+    @lane.ann.send(requesting)
+    model.is_hearing_requested = is_requested
+  } else {
+    expect @lane.ann.send(requesting) fails e and e.kind is :invalid
+  }
+}
+
+fn World.refer(self, edit model: Model) {
+  if model.is_open() and model.has_set_aside {
+    expect @lane.clerk.send(@lane.referring()) fails e and e.kind is :forbidden
+  }
+
+  clerk = if model.has_set_aside { @other_clerk } else { @lane.clerk }
+  if model.stage() is :ready_to_refer {
+    clerk.send(@lane.referring())
+    (model.closed_lax, model.is_referred) = (model.is_lax, true)
+    for row in model.needed() {
+      if row.neighbor is some(who) { model.told.push(who.name) }
+    }
+  } else {
+    expect clerk.send(@lane.referring()) fails e and e.kind is :invalid
+  }
+}
+
+fn World.let_pass(edit self, edit model: Model, days: Int) {
+  model.day += days
+  go_to_day(model.day)
+
+  // A session lasts 30 days.
+  @lane = Lane { ..@lane, clerk: signed_in("admin"), ann: signed_in("ann") }
+  @other_clerk = signed_in("dee")
+  for who in Neighbor.all {
+    if not model.disabled.has(who) { @neighbors[Int(who)] = signed_in(who.name) }
+    is_time = model.day >= model.asked_on[Int(who)] + 11 and not model.is_reminded[Int(who)]
+    if is_time and model.owing().has(who.name) {
+      model.told.push(who.name)
+      model.is_reminded[Int(who)] = true
+    }
   }
 }
 
@@ -254,6 +333,9 @@ fn World.play_step(edit self, edit model: Model, step: Step) {
     }
     :switch_disabled(who) => @switch_disabled(edit model, who)
     :complete => @complete(edit model)
+    :let_pass(span) => @let_pass(edit model, span.days)
+    :set_hearing(is_requested) => @set_hearing(edit model, is_requested)
+    :refer => @refer(edit model)
     :restart => {
       kill()
       start([])
@@ -267,6 +349,9 @@ fn World.compare(self, model: Model) {
   expect shown.file.sections.map(it => (it.proposal, it.answer?.verdict))
     == model.rows.map(row => (row.proposal, row.verdict))
   expect names(shown.file.owing(shown.terms)) == model.owing()
+  expect @lane.due_days().sorted() == model.due_days()
+  expect shown.dues.count(due => due.is_overdue) == model.due_days().count(due => due <= model.day)
+  if not model.is_open() { @compare_record(model) }
 
   needed = model.needed()
   tally = Tally {
@@ -286,6 +371,15 @@ fn World.compare(self, model: Model) {
   }
 }
 
+fn World.compare_record(self, model: Model) {
+  record = @lane.ann.send(Server.files.record(@lane.id))
+  expect record.missed.keys()
+    == model.needed().filter(row => row.verdict is none).map(row => row.proposal.id)
+  expect record.earlier_objections.size
+    == model.objections - model.rows.count(row => row.verdict == :objection)
+  expect record.earlier_objections.any(it => it.set_aside is not none) == model.has_set_aside
+}
+
 test "the server, the preview and the mail agree with a plain model" (steps: Steps) with scenarios {
   set_time_limit(2m)
   play(() => {
@@ -294,11 +388,18 @@ test "the server, the preview and the mail agree with a plain model" (steps: Ste
     model.rows[0] = Row { ..model.rows[0], is_named: true, neighbor: :bo }
     model.rows[1] = Row { ..model.rows[1], is_named: true, neighbor: :cy }
     var world = World { lane, other_clerk: invited("dee", :clerk).0, neighbors: [bo, cy] }
-    for step in steps {
-      owed_before = model.owing()
+
+    // A run is too short to meet a referral often, unless it ends by trying one.
+    ending: List<Step> = [:set_hearing(true), :let_pass(:long), :refer, :let_pass(:short), :refer]
+    for step in steps + ending {
+      earlier = copy model
       model.told.clear()
       mailed = recipients(mail_from(() => world.play_step(edit model, step)))
-      due = model.owing().filter(name => not owed_before.has(name)) + model.told
+      for who in model.asked_since(earlier) {
+        (model.asked_on[Int(who)], model.is_reminded[Int(who)]) = (model.day, false)
+      }
+
+      due = model.owing().filter(name => not earlier.owing().has(name)) + model.told
       expect mailed.filter(name => name != "ann")
         == Neighbor.all.map(who => Text(who.name)).filter(name => due.has(name))
       world.compare(model)
