@@ -141,6 +141,17 @@ pub fn asked_by(sections: [Section], plan: [Proposal], terms: Terms) -> List<Res
 
   claim result.all_distinct(resident => resident.id)
 
+  // Nobody is left with an old due time for more of a fence than they were asked about.
+  claim every section in revise(sections, plan) {
+    if section.neighbor() is some(it)
+        and section.awaits(it.id, terms)
+        and not lists(result, it.id) {
+      predecessor(sections, section.proposal) is some(was)
+        and was.awaits(it.id, terms)
+        and section.proposal.shape.is_within(was.proposal.shape)
+    }
+  }
+
   asking =
     plan.filter(proposal => effect_of(sections, proposal, terms) is :asked_again | :newly_asked)
   neighbors_of(revise(sections, asking))

@@ -2,7 +2,7 @@
 // the history, and no neighbor may see another's.
 import server/store
 import ../share/file { Due, FenceFile, answer_days }
-import ../share/section { Resident, Terms }
+import ../share/section { Resident, Terms, lists }
 
 pub data Deadline { due: Moment, awaits_reminder: Bool = true }
 
@@ -19,8 +19,26 @@ pub type Deadlines = store.Table<(Text, Text), Deadline, store.InMemory, Deadlin
 
 // Gives each of these neighbors, who are being asked, the whole of their time from `now`.
 pub fn restart(edit deadlines: Deadlines, file_id: Str, asked: [Resident], now: Moment) {
-  for neighbor in asked {
+  claim only_restarts(old deadlines, deadlines, file_id, now)
+  claim every neighbor in asked { is_restarted(deadlines, file_id, neighbor.id, now) }
+
+  for done, neighbor in asked {
+    invariant only_restarts(old deadlines, deadlines, file_id, now)
+    invariant every earlier in asked[..done] { is_restarted(deadlines, file_id, earlier.id, now) }
+
     deadlines.put((file_id, neighbor.id), Deadline { due: now + 24h * answer_days })
+  }
+}
+
+pub spec fn is_restarted(deadlines: Deadlines, file_id: Str, user_id: Str, now: Moment) -> Bool {
+  deadlines.row((file_id, user_id))?.due == now + 336h
+}
+
+// Whether all that's different is that some of this file's due times are 14 days from `now`.
+pub spec fn only_restarts(before: Deadlines, after: Deadlines, file_id: Str, now: Moment) -> Bool {
+  every key: (Text, Text) {
+    after.row(key) == before.row(key)
+      or (key.0 == file_id and is_restarted(after, key.0, key.1, now))
   }
 }
 
@@ -32,6 +50,18 @@ pub fn of(
   terms: Terms,
   now: Moment,
 ) -> List<Due> {
+  claim every due in result {
+    lists(file.owing(terms), due.neighbor_id)
+      and deadlines.row((file_id, due.neighbor_id))?.due == due.at
+      and due.is_overdue == (due.at <= now)
+  }
+
+  claim every neighbor in file.owing(terms) {
+    if deadlines.row((file_id, neighbor.id)) is not none {
+      result.any(due => due.neighbor_id == neighbor.id)
+    }
+  }
+
   file.owing(terms).filter_map(neighbor => {
     at = (try deadlines.get((file_id, neighbor.id))).due
     Due { neighbor_id: neighbor.id, at, is_overdue: now >= at }

@@ -4,6 +4,7 @@ import server/members { Members }
 import ../share/file { Entry, FenceFile }
 import ../share/section { Proposal, Section, Terms, are_settled }
 import ../share/zoning { Limits }
+import ./dues { Deadlines }
 
 // What's true of every saved file, however it came to be.
 pub fn is_sound(file: FenceFile) -> Bool {
@@ -167,6 +168,10 @@ pub fn FileChange.completes(self) -> Bool {
   @after.closing?.outcome == :complete and @before?.closing != @after.closing
 }
 
+pub fn FileChange.refers(self) -> Bool {
+  @after.closing?.outcome == :referred and @before?.closing != @after.closing
+}
+
 // Whether each neighbor whose consent the file needs could still take it back.
 pub fn has_enabled_neighbors(file: FenceFile, limits: Limits?, accounts: Members) -> Bool {
   file.sections.all(section => {
@@ -181,13 +186,72 @@ pub fn FileChange.closes_properly(self, limits: Limits?) -> Bool {
   if closing.limits != limits { return false }
   match closing.outcome {
     :withdrawn => @is_by_applicant()
-    :referred => @is_by_impartial_clerk() and @after.is_hearing_requested and limits is not none
 
     // `has_enabled_neighbors` covers the accounts.
     :complete =>
       @is_by_impartial_clerk() and are_settled(@after.sections, Terms { limits, disabled: [] })
+    :referred => @is_by_impartial_clerk()
+      and @after.is_hearing_requested
+      and @after.sections.all(
+        section => section.beside is not :unnamed or not section.breaks(limits)
+      )
+      and @after.sections.any(section => lacks_consent(section, limits))
   }
 }
+
+fn lacks_consent(section: Section, limits: Limits?) -> Bool {
+  section.breaks(limits) and section.beside is :neighbor(_) and section.answer?.verdict != :consent
+}
+
+// ## Due times
+
+// The time that a neighbor is given. This isn't the code's constant, so that a slip there shows.
+pub const whole_time = 336h
+
+// The id of the neighbor who owes an answer for the section, if their account is enabled.
+fn debtor(section: Section, limits: Limits?) -> Text? {
+  if section.breaks(limits) and section.answer is none { section.neighbor()?.id } else { none }
+}
+
+// Whether the due time of each answer that's missing from the file `id` has come.
+pub fn is_all_overdue(
+  id: Str,
+  file: FenceFile,
+  limits: Limits?,
+  deadlines: Deadlines,
+  now: Moment,
+) -> Bool {
+  file.sections.all(section => {
+    user_id = debtor(section, limits) else return true
+    deadlines.get((id, user_id)) is some(deadline) and deadline.due <= now
+  })
+}
+
+// Whether `has_whole_time` is true of each neighbor whom this change asks.
+pub fn FileChange.gives_time(self, limits: Limits?, has_whole_time: fn(Str) -> Bool) -> Bool {
+  @after.closing is not none or @after.sections.all(section => {
+    user_id = debtor(section, limits) else return true
+    has_whole_time(user_id) or @had(section, earlier => {
+      debtor(earlier, limits) == user_id
+        and section.proposal.shape.is_within(earlier.proposal.shape)
+    })
+  })
+}
+
+// The same, for those whom a change of limits asks.
+pub fn limits_give_time(
+  file: FenceFile,
+  old_limits: Limits?,
+  limits: Limits?,
+  has_whole_time: fn(Str) -> Bool,
+) -> Bool {
+  file.closing is not none or file.sections.all(section => {
+    user_id = debtor(section, limits) else return true
+    section.breaks(old_limits) or has_whole_time(user_id)
+  })
+}
+
+// ## History
 
 // Whether `entry` tells what this change did, and leaves nothing out.
 pub fn FileChange.is_told_by(self, entry: Entry) -> Bool {

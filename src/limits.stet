@@ -1,12 +1,15 @@
 // The village's limits, which every resident may read.
 import calls { Edit }
 import server/backend { Staff, Tx, User }
+import ../share/file { FenceFile }
 import ../share/section { Terms, neighbors_with }
 import ../share/zoning { Limits, LimitsChange }
 import ./access
 import ./account
-import ./dues
+import ./dues { Deadlines }
+import ./file_rules
 import ./notices
+import ./roles
 import ./state { State }
 import ./terms
 
@@ -25,14 +28,20 @@ export mutation set(_: Staff, edit db: State, edit tx: Tx, change: Edit<Limits?>
   if db.limits == entered { return entered }
 
   // A stricter limit can bring in neighbors who weren't needed before.
-  for row in db.files.all() {
-    (file, _) = access.read_file(row.value(), tx.user_id, tx.role) else continue
-    if file.closing is not none { continue }
-    was = terms.of(file, db.limits, tx.members)
-    were_lawful = file.sections.filter(section => not section.breaks(db.limits))
-    asked = neighbors_with(:owed, were_lawful, Terms { ..was, limits: entered })
-    dues.restart(edit db.deadlines, row.key(), asked, tx.now)
-    notices.ask(edit tx, row.key(), file.owing(was), asked)
+  ids = db.files.all().keys()
+  for done, id in ids {
+    invariant identical(tx.members, old tx.members)
+    invariant every i in 0..done {
+      if roles.is_clerk(tx.role) and db.saved_file(ids[i]) is some(file) {
+        has_time(db.deadlines, tx, ids[i], file, db.limits, entered)
+      }
+    }
+
+    stored = db.files.get(id) else continue
+    (file, _) = access.read_file(stored, tx.user_id, tx.role) else continue
+    if file.closing is none {
+      ask(edit db.deadlines, edit tx, id, file, db.limits, entered)
+    }
   }
 
   by = account.name_of(db, tx.user_id)
@@ -45,4 +54,37 @@ export mutation set(_: Staff, edit db: State, edit tx: Tx, change: Edit<Limits?>
 
   db.limits = entered
   entered
+}
+
+// Asks those whose sections of an open file start to need their answer.
+fn ask(
+  edit deadlines: Deadlines,
+  edit tx: Tx,
+  id: Str,
+  file: FenceFile,
+  old_limits: Limits?,
+  entered: Limits,
+) {
+  claim identical(tx.members, old tx.members)
+  claim dues.only_restarts(old deadlines, deadlines, id, tx.now)
+  claim if succeeds { has_time(deadlines, tx, id, file, old_limits, entered) }
+
+  was = terms.of(file, old_limits, tx.members)
+  were_lawful = file.sections.filter(section => not section.breaks(old_limits))
+  asked = neighbors_with(:owed, were_lawful, Terms { ..was, limits: entered })
+  dues.restart(edit deadlines, id, asked, tx.now)
+  notices.ask(edit tx, id, file.owing(was), asked)
+}
+
+spec fn has_time(
+  deadlines: Deadlines,
+  tx: Tx,
+  id: Str,
+  file: FenceFile,
+  old_limits: Limits?,
+  entered: Limits,
+) -> Bool {
+  file_rules.limits_give_time(file, old_limits, entered, asked => {
+    account.is_disabled(tx.members, asked) or dues.is_restarted(deadlines, id, asked, tx.now)
+  })
 }

@@ -90,7 +90,7 @@ pub State is saved_state.Stored {
   // nothing is saved. To add a rule, copy one of these, and test it in state.tests.
   fn rules(before: State, after: State, edit tx: saved_state.Tx) {
     // A new table won't compile until it's listed here. Give it a rule, or write `name: _`.
-    State { names, limits, limits_history, files, history, usage, set_asides, deadlines: _ } = after
+    State { names, limits, limits_history, files, history, usage, set_asides, deadlines } = after
 
     only_own_name = names.all_changes(before.names, (member_id, _, _) => member_id == tx.user_id)
     kept_names = tx.keeps_rule(
@@ -193,17 +193,20 @@ pub State is saved_state.Stored {
     proved require kept_lapsed
 
     kept_closings = tx.keeps_rule(
-      "only the applicant withdraws, and a clerk completes only with every consent",
+      "only the applicant withdraws, and a clerk completes with every consent or refers on request",
       all_file_changes(before, after, user_id, is_clerk, change => change.closes_properly(limits)),
     )
     proved require kept_closings
 
     are_revocable = all_file_changes(before, after, user_id, is_clerk, change => {
-      not change.completes() or file_rules.has_enabled_neighbors(change.after, limits, tx.members)
+      not (change.completes() or change.refers())
+        or file_rules.has_enabled_neighbors(change.after, limits, tx.members)
     })
 
-    kept_revocable =
-      tx.keeps_rule("no file is completed on the consent of a disabled account", are_revocable)
+    kept_revocable = tx.keeps_rule(
+      "no file is completed or referred while a neighbor that it needs is disabled",
+      are_revocable,
+    )
     proved require kept_revocable
 
     is_recorded = files.all_changes(before.files, (id, _, _) => {
@@ -251,12 +254,59 @@ pub State is saved_state.Stored {
     are_by_others = files.all_changes(before.files, (id, old_row, new_row) => {
       file = contents(new_row) else return false
       change = FileChange { before: contents(old_row), after: file, user_id, is_clerk }
-      not (change.completes() and set_asides.has((id, user_id)))
+      not ((change.completes() or change.refers()) and set_asides.has((id, user_id)))
     })
 
-    kept_second_clerk =
-      tx.keeps_rule("no clerk completes a file on which they set an objection aside", are_by_others)
+    kept_second_clerk = tx.keeps_rule(
+      "no clerk completes or refers a file on which they set an objection aside",
+      are_by_others,
+    )
     proved require kept_second_clerk
+
+    are_fair = deadlines.all_changes(before.deadlines, (key, old_row, new_row) => {
+      deadline = new_row else return false
+      old_row?.due == deadline.due
+        or (deadline.due == tx.now + file_rules.whole_time
+          and contents(files.get(key.0))?.closing is none)
+    })
+
+    kept_deadlines =
+      tx.keeps_rule("a due time is only ever set to 14 days from now, on an open file", are_fair)
+    proved require kept_deadlines
+
+    are_given_time = files.all_changes(before.files, (id, old_row, new_row) => {
+      file = contents(new_row) else return false
+      change = FileChange { before: contents(old_row), after: file, user_id, is_clerk }
+      change.gives_time(limits, asked => has_whole_time(after, tx, id, asked))
+    })
+
+    kept_asking =
+      tx.keeps_rule("anyone whom a change to a file asks has 14 days from then", are_given_time)
+    proved require kept_asking
+
+    are_all_given_time = limits == before.limits or files.all().keys().all(id => {
+      file = contents(files.get(id)) else return true
+      file_rules.limits_give_time(
+        file,
+        before.limits,
+        limits,
+        asked => has_whole_time(after, tx, id, asked),
+      )
+    })
+
+    kept_asking_by_limits =
+      tx.keeps_rule("anyone whom a change of limits asks has 14 days from then", are_all_given_time)
+    proved require kept_asking_by_limits
+
+    are_overdue = files.all_changes(before.files, (id, old_row, new_row) => {
+      file = contents(new_row) else return false
+      change = FileChange { before: contents(old_row), after: file, user_id, is_clerk }
+      not change.refers() or file_rules.is_all_overdue(id, file, limits, deadlines, tx.now)
+    })
+
+    kept_waiting =
+      tx.keeps_rule("no file is referred before each missing answer is due", are_overdue)
+    proved require kept_waiting
   }
 
   // This also runs at a start, on the rows that another release saved.
@@ -288,6 +338,12 @@ fn has_open_file(state: State, user_id: Str) -> Bool {
   state.files.all().values().any(row => {
     contents(row) is some(file) and file.applicant.id == user_id and file.closing is none
   })
+}
+
+// A disabled neighbor owes nothing, and is asked when they're enabled. See `promises.enabling`.
+fn has_whole_time(state: State, tx: saved_state.Tx, file_id: Str, user_id: Str) -> Bool {
+  tx.members.get(user_id)?.disabled == true
+    or state.deadlines.get((file_id, user_id))?.due == tx.now + file_rules.whole_time
 }
 
 // Whether this is the only new entry for the file `id`, and is true of what `tx` did to that file.

@@ -5,6 +5,7 @@ import ../share/section {
   Answer, Beside, Comment, Proposal, Resident, Section, Verdict, answered, next_to, patio,
 }
 import ../share/zoning { village }
+import ./dues { Deadline }
 
 fn anns_file(section: Section, version: Int = 1) -> FenceFile {
   FenceFile {
@@ -37,7 +38,10 @@ fn closed(file: FenceFile, outcome: Outcome) -> FenceFile {
   FenceFile { ..file, closing: Closing { outcome, at: Moment.epoch(), limits: village } }
 }
 
-// The first rule that `user_id` breaks by this edit to a State in which `file` has the id "1".
+fn due_in(time_left: Duration) -> Deadline { Deadline { due: Moment.epoch() + time_left } }
+
+// The first rule that `user_id` breaks by this edit to a State in which `file` has the id "1". Bo
+// and Cy have 14 days left, so they can be asked.
 fn broken_rule(
   user_id: Str,
   role: Role,
@@ -46,6 +50,7 @@ fn broken_rule(
 ) -> Text? {
   var before = State { limits: village }
   before.names.put(user_id, user_id)
+  for name in ["bo", "cy"] { before.deadlines.put(("1", name), due_in(336h)) }
   if file is some(saved) {
     entry = Entry { at: Moment.epoch(), by: "Ann", version: 1, event: :filed([]) }
     before.files.insert("1", Private("ann", saved))
@@ -354,6 +359,38 @@ test "only another clerk completes a file, and only with every consent" {
   expect not may_save("cal", :clerk, unsettled, closed(unsettled, :complete))
 }
 
+test "only another clerk refers a file, on request, if it lacks a consent but no neighbor" {
+  stuck = for_hearing(objected())
+  expect may_save("cal", :clerk, stuck, closed(stuck, :referred))
+  expect not may_save("bo", :resident, stuck, closed(stuck, :referred))
+  expect not may_save("ann", :clerk, stuck, closed(stuck, :referred))
+
+  unready = each(
+    objected(),
+    for_hearing(consented()),
+    for_hearing(with_shed(objected().sections[0])),
+    for_hearing(anns_file(answered(patio(72, 24), :objection))),
+  )
+  expect not may_save("cal", :clerk, unready, closed(unready, :referred))
+}
+
+test "no file is referred while its objector is disabled" {
+  is_disabled = each(false, true)
+  var tx = saved_state.fake_tx("cal", Moment.epoch(), Role.clerk.rank())
+  bo = members.add_account(edit tx, "bo", members.no_password(), database)
+  if is_disabled {
+    members.disable(edit tx, bo.id, members.allowed_by_app(), database)
+  }
+
+  file = for_hearing(anns_file(Section { ..objected().sections[0], beside: next_to(bo.id) }))
+  var before = State { limits: village }
+  before.files.insert("1", Private("ann", file))
+  var after = copy before
+  after.save_file(edit tx, "1", closed(file, :referred), :closed(:referred))
+  saved_state.run_rules(before, after, edit tx)
+  expect (tx.broken_rule is not none) == is_disabled
+}
+
 test "no file is completed on the consent of a disabled account" {
   (is_disabled, height, outcome) =
     (each(false, true), each(72, 96), each(Outcome.complete, :withdrawn))
@@ -535,14 +572,16 @@ test "a revision can't forget an objection that it ends, or that has ended" {
   }) == noting_rule
 }
 
-test "no clerk completes a file on which they set an objection aside, or removes the note" {
+test "no clerk closes a file on which they set an objection aside, or removes the note" {
+  (file, outcome) =
+    each((consented(), Outcome.complete), (for_hearing(objected()), Outcome.referred))
   (noted, removes_note) = (each(("1", "cal"), ("1", "dee"), ("2", "cal")), each(false, true))
   var before = State { limits: village }
-  before.files.insert("1", Private("ann", consented()))
+  before.files.insert("1", Private("ann", file))
   before.set_asides.put((noted.0, noted.1), ())
 
   var after = copy before, tx = saved_state.fake_tx("cal", Moment.epoch(), Role.clerk.rank())
-  after.save_file(edit tx, "1", closed(consented(), :complete), :closed(:complete))
+  after.save_file(edit tx, "1", closed(file, outcome), :closed(outcome))
   if removes_note { after.set_asides.remove((noted.0, noted.1)) }
   saved_state.run_rules(before, after, edit tx)
   expect (tx.broken_rule is none) == (noted != ("1", "cal") and not removes_note)
@@ -575,4 +614,79 @@ test "a resident's changes are counted, and stop at the day's allowance" {
   expect not may_count(used(5, ago: 1h), each(used(5, ago: 1h), used(1), used(6, ago: 23h)))
   expect not may_count(used(200, ago: 23h), each(used(201, ago: 23h), used(1)))
   expect not may_count(none, used(1), other: used(200))
+}
+
+// ## Due times
+
+// Whether `user_id`, who is a clerk, can make this edit when Bo's row for `file` is `deadline`.
+fn is_allowed_with(
+  deadline: Deadline?,
+  user_id: Str,
+  file: FenceFile,
+  make_edit: fn(edit State, edit saved_state.Tx),
+) -> Bool {
+  var before = State { limits: village }
+  before.names.put(user_id, user_id)
+  before.files.insert("1", Private("ann", file))
+  if deadline is some(row) { before.deadlines.put(("1", "bo"), row) }
+
+  var after = copy before, tx = saved_state.fake_tx(user_id, Moment.epoch(), Role.clerk.rank())
+  make_edit(edit after, edit tx)
+  saved_state.run_rules(before, after, edit tx)
+  tx.broken_rule is none
+}
+
+test "no file is referred before each missing answer is due" {
+  (deadline, is_due) =
+    each<(Deadline?, Bool)>((none, false), (due_in(1ms), false), (due_in(0s), true))
+  file = for_hearing(owed_by("bo"))
+  expect is_allowed_with(deadline, "cal", file, (db, tx) => {
+    db.save_file(edit tx, "1", closed(file, :referred), :closed(:referred))
+  }) == is_due
+}
+
+test "a due time is only ever set to 14 days from now, on an open file" {
+  (was, is_open) = (due_in(1h), each(false, true))
+  file = if is_open { owed_by("bo") } else { closed(owed_by("bo"), :referred) }
+  (row, is_fair) = each(
+    (Deadline { ..was, awaits_reminder: false }, true),
+    (due_in(336h), is_open),
+    (due_in(336h - 1ms), false),
+    (due_in(336h + 1ms), false),
+  )
+  expect is_allowed_with(was, "cal", file, (db, _) => db.deadlines.put(("1", "bo"), row)) == is_fair
+  expect not is_allowed_with(was, "cal", file, (db, _) => db.deadlines.remove(("1", "bo")))
+}
+
+test "anyone whom a naming or a revision asks has 14 days from then" {
+  restarts = each(false, true)
+  expect is_allowed_with(due_in(1h), "cal", unnamed(), (db, tx) => {
+    db.save_file(edit tx, "1", owed_by("bo"), :named("Patio", next_to("bo")))
+    if restarts { db.deadlines.put(("1", "bo"), due_in(336h)) }
+  }) == restarts
+
+  lawful = anns_file(Section { proposal: patio(72, 24), beside: next_to("bo") })
+  (from, proposal, asks) = each(
+    (owed_by("bo"), patio(95, 13), false),
+    (owed_by("bo"), patio(97, 12), true),
+    (owed_by("bo"), patio(96, 11), true),
+    (consented(), patio(97, 12), true),
+    (objected(), patio(95, 12), true),
+    (lawful, patio(73, 24), true),
+  )
+  section = Section { proposal, beside: next_to("bo"), lapsed: from.sections[0].answer }
+  expect is_allowed_with(due_in(1h), "ann", from, (db, tx) => {
+    db.save_file(edit tx, "1", anns_file(section, version: 2), :filed([proposal]))
+    if restarts { db.deadlines.put(("1", "bo"), due_in(336h)) }
+  }) == (restarts or not asks)
+}
+
+test "anyone whom a change of limits asks has 14 days from then" {
+  (restarts, (height, asks)) = (each(false, true), each((48, false), (72, true), (96, false)))
+  file = anns_file(Section { proposal: patio(height, 48), beside: next_to("bo") })
+  expect is_allowed_with(due_in(1h), "cal", file, (db, _) => {
+    db.limits = stricter
+    db.limits_history.insert("1", record_by("cal"))
+    if restarts { db.deadlines.put(("1", "bo"), due_in(336h)) }
+  }) == (restarts or not asks)
 }
