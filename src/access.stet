@@ -76,6 +76,12 @@ pub fn history(db: State, user: User, id: Str) -> List<Entry> {
 // Those who owe an answer on the file, for work that has no caller. It takes a Tx so that no query
 // can use it.
 pub fn owing(db: State, tx: Tx, id: Str) -> List<Resident> {
+  claim every user_id: Text {
+    lists(result, user_id)
+      == (db.saved_file(id) is some(file)
+        and lists(file.owing(terms.of(file, db.limits, tx.members)), user_id))
+  }
+
   stored = db.files.get(id) else return []
   file = stored.read(private_rows.read_as(stored.owner)) else panic("an owner can read their row")
   file.owing(terms.of(file, db.limits, tx.members))

@@ -21,7 +21,7 @@ test "a neighbor can't bury an applicant in objections" {
   })
 }
 
-type Deed = apply | revise | object | change_mind
+type Deed = apply | revise | object | change_mind | request_hearing
 
 // The `i`th time is a real change, whatever came before.
 fn Deed.do(self, lane: Lane, bo: TestClient, i: Int) {
@@ -30,6 +30,7 @@ fn Deed.do(self, lane: Lane, bo: TestClient, i: Int) {
     :revise => lane.revise(anns_plan(patio_height: 100 + i))
     :object => bo.send(lane.answering(1, :objection))
     :change_mind => bo.send(lane.answering(1, if i % 2 == 0 { :consent } else { :objection }))
+    :request_hearing => lane.ann.send(lane.requesting_hearing(is_requested: i % 2 == 0))
   }
 }
 

@@ -37,6 +37,10 @@ fn show(user: User, db: State, accounts: Members, now: Moment, id: Str) -> FileV
     db.saved_file(id) == result.file and result.terms == terms.of(result.file, db.limits, accounts)
   }
 
+  claim if succeeds {
+    result.dues == dues.of(db.deadlines, id, result.file, result.terms, now)
+  }
+
   // A clerk gets the address of everyone on someone else's file, and nobody gets any other.
   claim if succeeds {
     every person: Text {

@@ -9,6 +9,7 @@ import fields
 import server/backend { After, Staff, Tx }
 import server/members
 import server/password_reset
+import ../share/section { lists }
 import ./access
 import ./account
 import ./account { UserName }
@@ -18,6 +19,7 @@ import ./notices
 import ./roles
 import ./roles { Role }
 import ./state { database, State }
+import ./terms
 
 // If the role went to whoever joined first, a stranger could take over a new server. If no admin
 // can sign in, a new ADMIN_EMAIL adds another, who can then disable the old ones.
@@ -114,7 +116,22 @@ export mutation set_disabled(
 }
 
 fn ask_for_owed_answers(edit db: State, edit tx: Tx, user_id: Str) {
-  for id in db.files.all_with_key(it => it.neighbor, user_id).keys() {
+  ids = db.files.all_with_key(it => it.neighbor, user_id).keys()
+  prove every id: Text {
+    if db.saved_file(id) is some(file) and file.sections.any(it => it.is_beside(user_id)) {
+      ids.has(id)
+    }
+  }
+
+  for done, id in ids {
+    invariant identical(tx.members, old tx.members)
+    invariant every i in 0..done {
+      if db.saved_file(ids[i]) is some(file)
+          and lists(file.owing(terms.of(file, db.limits, tx.members)), user_id) {
+        dues.is_restarted(db.deadlines, ids[i], user_id, tx.now)
+      }
+    }
+
     asked = access.owing(db, tx, id).filter(neighbor => neighbor.id == user_id)
     dues.restart(edit db.deadlines, id, asked, tx.now)
     notices.add_each(edit tx, asked, id, :asked)

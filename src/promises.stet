@@ -3,12 +3,15 @@
 // mutation that has them itself.
 import calls { Edit, Seen }
 import server/backend { Staff, Tx }
+import ../share/file { FenceFile }
 import ../share/revision { Plan }
-import ../share/section { Comment, Section, Verdict }
+import ../share/section { Comment, Section, Verdict, lists }
 import ./access
 import ./allowance
 import ./applications { Application }
-import ./clerk { Review }
+import ./clerk { Case, Review }
+import ./dues
+import ./people
 import ./requests { Question }
 import ./roles
 import ./state { State }
@@ -69,6 +72,41 @@ pub fn completing(staff: Staff, edit db: State, edit tx: Tx, id: Text, seen: See
   claim if succeeds { db.saved_file(id)?.closing?.outcome == :complete }
 
   clerk.complete(staff, edit db, edit tx, id, seen)
+}
+
+pub fn referring(staff: Staff, edit db: State, edit tx: Tx, id: Text, seen: Seen<Case>) {
+  // It refers just the file that the clerk saw, and refuses one that's ready only to a clerk who
+  // has set aside an objection on it.
+  claim succeeds
+    == ((old db).saved_file(id) is some(was)
+      and roles.is_clerk(old tx.role)
+      and was.applicant.id != old tx.user_id
+      and (old db).set_asides.row((id, old tx.user_id)) is none
+      and is_ready_to_refer(old db, old tx, id, was)
+      and seen.value.changes == (old db).history.count_in(:under(id))
+      and seen.value.limits == old db.limits)
+  claim if succeeds { db.saved_file(id)?.closing?.outcome == :referred }
+
+  clerk.refer(staff, edit db, edit tx, id, seen)
+}
+
+spec fn is_ready_to_refer(db: State, tx: Tx, id: Str, file: FenceFile) -> Bool {
+  judged_by = terms.of(file, db.limits, tx.members)
+  file.stage(judged_by, dues.of(db.deadlines, id, file, judged_by, tx.now)) is :ready_to_refer
+}
+
+// The rules can't see an account as it was before a change, so this way of being asked is here.
+pub fn enabling(staff: Staff, edit db: State, edit tx: Tx, user_id: Text) {
+  claim if succeeds and (old tx.members).get(user_id)?.disabled == true {
+    every id: Text {
+      if db.saved_file(id) is some(file)
+          and lists(file.owing(terms.of(file, db.limits, tx.members)), user_id) {
+        dues.is_restarted(db.deadlines, id, user_id, tx.now)
+      }
+    }
+  }
+
+  people.set_disabled(staff, edit db, edit tx, user_id, false)
 }
 
 pub fn answering(

@@ -15,7 +15,9 @@ pub data ConsentRequest { key id: Text, excerpt: FenceFile, terms: Terms, due: D
 // The newest comes first.
 export query mine(user: User, db: State, now: Now) -> List<ConsentRequest> {
   claim if succeeds {
-    every listed in result { listed.excerpt == access.excerpt_of(db, user.id, listed.id) }
+    every listed in result {
+      listed.excerpt == access.excerpt_of(db, user.id, listed.id) and has_own_due(db, user, listed)
+    }
   }
 
   db.files
@@ -28,11 +30,18 @@ export query mine(user: User, db: State, now: Now) -> List<ConsentRequest> {
 export query one(user: User, db: State, now: Now, id: Text) -> ConsentRequest {
   claim if succeeds {
     result.excerpt == access.excerpt_of(db, user.id, id)
+      and result.id == id
+      and has_own_due(db, user, result)
   } else {
     access.excerpt_of(db, user.id, id) is none
   }
 
   request(db, user, now, id) else fail calls.not_found(access.nothing_to_answer)
+}
+
+spec fn has_own_due(db: State, user: User, shown: ConsentRequest) -> Bool {
+  due = shown.due else return true
+  due.neighbor_id == user.id and db.deadlines.row((shown.id, user.id))?.due == due.at
 }
 
 fn request(db: State, user: User, now: Moment, id: Str) -> ConsentRequest? {

@@ -19,6 +19,12 @@ pub data FileIndexes { applicant: store.Index<Text>, neighbor: store.Index<Text>
 
 pub FileIndexes is store.Indexes<Text, Private<FenceFile>> {
   fn add_keys(edit self, _id: Text, stored: Private<FenceFile>) {
+    claim every id: Text {
+      if stored.read_for_index(old @neighbor).sections.any(section => section.is_beside(id)) {
+        @neighbor.has(id)
+      }
+    }
+
     @applicant.add(stored.owner)
     for section in stored.read_for_index(@neighbor).sections {
       if section.neighbor() is some(resident) { @neighbor.add(resident.id) }

@@ -537,6 +537,12 @@ test "an entry can't pass off an old answer or closing as new, or hide a revisio
   expect not may_record("ann", unnamed(), revised, entry_by("ann", told, version: 2))
 }
 
+test "nothing is added to a closed file's history, from which its record is made" {
+  (file, event) = (closed(consented(), :complete), each(recorded_changes()).event)
+  user_id = each("ann", "bo", "cal")
+  expect not may_record(user_id, file, file, entry_by(user_id, event))
+}
+
 test "an entry isn't added twice, or where its applicant can't read it" {
   entry = entry_by("cal", :named("Patio", next_to("bo")))
   owners = each(["ann", "ann"][..], ["cal"][..])
