@@ -43,13 +43,10 @@ pub fn FenceFile.owing(self, terms: Terms) -> List<Resident> {
   if @closing is none { neighbors_with(:owed, @sections, terms) } else { [] }
 }
 
-// How long a neighbor has to answer after they were last asked, in days of 24 hours.
-pub const answer_days = 14
-
 // When a neighbor's answers on a file are due. `is_overdue` goes by the server's clock.
 pub data Due { key neighbor_id: Text, at: Moment, is_overdue: Bool }
 
-pub fn is_overdue(dues: [Due], user_id: Str) -> Bool {
+fn is_overdue(dues: [Due], user_id: Str) -> Bool {
   dues.any(due => due.neighbor_id == user_id and due.is_overdue)
 }
 
@@ -97,7 +94,9 @@ pub fn FenceFile.stage(self, terms: Terms, dues: [Due]) -> Stage {
   spec lacks_neighbor = @sections.any(it => it.lacks_neighbor(terms))
   spec has_objection = @sections.any(it => it.has(:objection, terms))
   spec has_time_left = @sections.any(section => {
-    section.neighbor() is some(it) and section.awaits(it.id, terms) and not is_overdue(dues, it.id)
+    section.neighbor() is some(it)
+      and section.awaits(it.id, terms)
+      and dues.all(due => due.neighbor_id != it.id or not due.is_overdue)
   })
 
   spec is_stuck =

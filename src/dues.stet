@@ -1,8 +1,11 @@
 // When each neighbor's answers are due. That's kept apart from the file, since it adds nothing to
 // the history, and no neighbor may see another's.
 import server/store
-import ../share/file { Due, FenceFile, answer_days }
+import ../share/file { Due, FenceFile }
 import ../share/section { Resident, Terms, lists }
+
+const time_to_answer = 24h * 14
+const reminder_lead = 24h * 3
 
 pub data Deadline { due: Moment, awaits_reminder: Bool = true }
 
@@ -10,7 +13,7 @@ pub data DeadlineIndexes { reminder: store.Due }
 
 pub DeadlineIndexes is store.Indexes<(Text, Text), Deadline> {
   fn add_keys(edit self, _key: (Text, Text), deadline: Deadline) {
-    if deadline.awaits_reminder { @reminder.add(deadline.due - 72h) }
+    if deadline.awaits_reminder { @reminder.add(deadline.due - reminder_lead) }
   }
 }
 
@@ -26,7 +29,7 @@ pub fn restart(edit deadlines: Deadlines, file_id: Str, asked: [Resident], now: 
     invariant only_restarts(old deadlines, deadlines, file_id, now)
     invariant every earlier in asked[..done] { is_restarted(deadlines, file_id, earlier.id, now) }
 
-    deadlines.put((file_id, neighbor.id), Deadline { due: now + 24h * answer_days })
+    deadlines.put((file_id, neighbor.id), Deadline { due: now + time_to_answer })
   }
 }
 
