@@ -1,43 +1,48 @@
 # Consent Along the Fence
 
-A village clerk's portal for fence exceptions. A homeowner describes a fence in sections, the clerk names the neighbor beside each, and those neighbors consent or object wherever it breaks a limit. The applicant can try a revision to see who would need asking again. NOTES.md has the rules.
+A village clerk's portal for fence exceptions. A homeowner describes a fence in sections, the clerk names the neighbor beside each, and those neighbors consent or object wherever it breaks a limit. The applicant can try a revision to see who would need asking again. Each neighbor has 14 days to answer, and at the applicant's request a clerk refers a stuck file to the village board, with a record to print. NOTES.md has the rules.
 
     ADMIN_EMAIL=you@example.com ADMIN_PASSWORD=… stet run --watch    # http://127.0.0.1:8081
 
 That needs Node 22.15 or later, and prints mail in place of sending it. Sign in, enter the limits, and invite clerks on the People screen. Anyone can join as a resident. A file on which an objection is set aside takes a second clerk. Admins can demote or disable each other.
 
-share/ has the rules about fences, src/ is the server, and site/ is the page. Start with share/revision.stet, src/file_rules.stet and src/access.stet.
+share/ has the rules about fences, src/ is the server, and site/ is the page. Start with share/revision.stet, src/dues.stet, src/file_rules.stet and src/access.stet.
 
 ## What's proved
 **Of every change that the server can save,** by any route (`State.rules`, with src/file_rules.stet):
 - A consent survives a revision if its section gets no taller and no closer, and only then. An objection survives just if its section is unchanged. Neither moves to another section, and no section is listed twice.
 - Otherwise an answer goes only if its neighbor replaces it, a clerk changes who is beside the section, or the applicant removes, renames or moves the section.
 - A new answer comes from the section's own neighbor, and is recorded against the current version. A lapsed answer is never left for a different neighbor to see.
-- Only the applicant changes a plan or withdraws it. Each change of plan makes the next version.
-- Only a clerk sets the limits, or someone else's name. Only a clerk who isn't the applicant changes who is beside a section, or completes a file. Nobody is their own neighbor. A neighbor is their account, and their name can't change while they're on a file.
-- A file is completed only if each section that breaks a limit has consent, or is recorded as having no neighbor. None of those consents is from an account that's disabled then.
-- While a section stays in the plan, an objection to it is remembered, even once a revision has ended it, until its neighbor answers afresh or a clerk sets it aside. The history then names the objector and has a reason that isn't blank, and that clerk never completes that file.
+- Only the applicant changes a plan, withdraws it, or asks for a hearing or takes that back. Each change of plan makes the next version, and cancels the request.
+- Only a clerk sets the limits, or someone else's name. Only a clerk who isn't the applicant changes who is beside a section, or completes or refers a file. Nobody is their own neighbor. A neighbor is their account, and their name can't change while they're on a file.
+- A file is completed only if each section that breaks a limit has consent, or is recorded as having no neighbor. None of those consents is from an account that's disabled then. So silence never counts as consent.
+- A file is referred only if a hearing is requested, a consent is missing, no section needs a neighbor, and the due time of every missing answer has come.
+- Anyone whom a naming, a revision or a change of limits asks is then due in 14 days. A due time is never removed, and is only ever set to 14 days from that moment. Enabling an account is under the requests, below.
+- While a section stays in the plan, an objection to it is remembered, even once a revision has ended it, until its neighbor answers afresh or a clerk sets it aside. The history then names the objector and has a reason that isn't blank, and that clerk never completes or refers that file.
 - Each change of limits adds one record, with the right name, time and old and new figures, and nothing else adds one. No record is altered or lost. Nobody sets the limits while an application of their own is open.
-- No file is deleted or reassigned, and a closed one never changes.
+- No file is deleted or reassigned, and a closed one never changes. Nor do its history and its due times, which are all else that its record is made from.
 - Each change to a file adds one history entry, with the right name, time, version and event. No entry is rewritten.
 - Each change that a resident makes to a file is counted, and a day has room for no more than 200.
 
 **Of the requests** (src/promises.stet, and the claims in src/files.stet and src/requests.stet):
 - An answer to an outdated version is refused, and so is one that would replace an answer that its neighbor wasn't looking at. A neighbor's valid answer to the current one is accepted unless they've used up the day's changes, and so is a clerk's completing of a file that's ready and is as they saw it, unless they've set aside an objection on it.
+- A clerk's referring of someone else's file is accepted just if it's ready to refer, it has the limits and the number of changes that they saw, and they haven't set aside an objection on it.
+- Enabling an account makes it due in 14 days on each file where it then owes an answer.
 - An application, an answer and the choice of a neighbor are saved as they were sent.
-- The queries for a whole file and for its history answer its applicant and the clerks, and refuse anyone else.
+- The queries for a whole file and for its history answer its applicant and the clerks, and refuse anyone else. Only they get a record, which has the saved file, and only if that's complete or referred.
 - A file comes with the email addresses of its applicant and its named neighbors if its reader is a clerk who isn't the applicant, and otherwise with none.
-- A neighbor who opens a file gets exactly the sections beside them that break a limit. Each file in their list has just those too.
-- Each listed file has its own stage and tally. An open file is judged by the current limits and by which of its neighbors are disabled now, and a closed one by its own limits alone.
+- A neighbor who opens a file gets exactly the sections beside them that break a limit. Each file in their list has just those too. Neither says whether a hearing is requested, and any due time with it is their own.
+- Each listed file has its own stage, tally and earliest due time. An open file is judged by the current limits and by which of its neighbors are disabled now, and a closed one by its own limits alone.
 
 **Of the figures that people go by** (share/):
 - The preview names exactly those who owe an answer once that revision is filed, and those whose consents and objections remain. That assumes that no answer, neighbor, account or limit changes in between.
 - Those who are said to owe an answer are just the ones who do, each listed once. The tally counts the consents that are needed and given. A file is ready just when nothing is missing, and each other stage has the cause that it names.
+- The due times that come with a file are the saved ones of those who owe an answer, and each is overdue just from that time on.
 - In all of those, a section that breaks a limit and is beside a disabled neighbor needs a neighbor. It has no consent or objection, and nobody owes its answer.
 
-**Of the page:** it completes or withdraws a file only after a dialog has been confirmed. Stet's claims about pages are experimental.
+**Of the page:** it completes, refers or withdraws a file only after a dialog has been confirmed. Stet's claims about pages are experimental.
 
-None of that says that the clerk named the right neighbor or set fair limits. NOTES.md's open questions have what a clerk can get away with.
+None of that says that the clerk named the right neighbor or set fair limits. Nor does it say that a neighbor has seen that they were asked, or that the server's clock is right.
 
 The proofs trust Stet's libraries, such as the store and sign-in, and say nothing of a call that panics.
 
@@ -45,16 +50,18 @@ The proofs trust Stet's libraries, such as the store and sign-in, and say nothin
 The rules about changes are also checked at each save. They don't cover rows that another release saved. A start checks those for a few things (`is_sound`), and refuses a file that lists a section twice, has its applicant as a neighbor, or has a section that's taller or closer than when it was answered.
 
 ## What's only tested
-- That applying, revising, withdrawing, naming and setting the limits succeed, that a revision saves the plan that was sent, and that the reason for setting an objection aside is the one that was sent. src/model.tests compares generated runs of the server with a plain model.
+- That applying, revising, withdrawing, asking for a hearing, naming and setting the limits succeed, that a revision saves the plan that was sent, and that the reason for setting an objection aside is the one that was sent. src/model.tests compares generated runs of the server with a plain model.
 - That the queries for a file, for one's own files and for the docket hand the saved data and the accounts to the functions that are proved.
+- That nothing but asking moves a due time, and that a start gives one to each answer that has none. src/upgrade.tests makes such an answer without the last release, which was tried by hand.
+- That the record is made from those rows alone, and gives the right clerk, due times and earlier objections.
 - That a list, a file's history or the record of the limits leaves nothing out, and is in order, and that a history has only its own file's entries.
 - That nothing leaks through a refusal or another route, such as an email address, another neighbor's answer, or that a file exists.
 - The other rules about accounts and invitations, and about what a plan or an objection has to contain.
-- The mail, races and crashes.
-- All that the page shows, including that it hands the right file and plan to the proved functions, sends a tick only for the version that it was made for, keeps an unfiled plan, and gives the role that its menu names. No test looks at its layout.
+- The mail and the reminders, races and crashes.
+- All that the page shows, including that it hands the right file and plan to the proved functions, sends a tick only for the version that it was made for, keeps an unfiled plan, and gives the role that its menu names. Two tests look at its layout, and need Chromium: the record's printing, and a revision's forecast on a phone.
 
 ## Stet's parts
-The page uses the look, data_table, dialog, toasts, tabs, menus, combobox, drafts, avatar and icons. It leaves out sortable, since the order of sections means nothing; diff_view, since a revision changes measurements, which are drawn; zoomable, since the drawings fit whole; and tooltips, since hints are written out. The changes of limits are a timeline like a file's history, and not a data_table, since each has its own list of figures.
+The page uses the look, data_table, dialog, toasts, tabs, menus, combobox, drafts, avatar and icons. It leaves out sortable, since the order of sections means nothing; diff_view, since a revision changes measurements, which are drawn; zoomable, since the drawings fit whole; and tooltips, since hints are written out. The changes of limits are a timeline like a file's history, and not a data_table, since each has its own list of figures. Nor is the record one, since it's a document to print, with nothing to sort or search.
 
 ## Putting it online
 Stet's pages are experimental, and `stet doc KNOWN.pages` lists their known bugs.
