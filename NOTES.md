@@ -3,8 +3,7 @@
 ## Open questions for the owner
 Each says what the app does today.
 
-1. **Should a neighbor who is only invited be able to run out of time?** They can. Their 14 days start when they're named, whether or not they ever accept the invitation or the mail arrives. The alternative is to start them when the invitation is accepted.
-2. **May a clerk refer a file on which they're a neighbor, even the one who objects?** Yes, as they may complete one. Only their own file, and one where they set an objection aside, are refused.
+1. **Should "So far" have the answers of an earlier neighbor of the section?** It doesn't. The ticket says "answers to it", but a neighbor never sees anyone else's answer, and the form promises that only the applicant and the clerks can read a comment. So the list has just the reader's own answers and namings.
 
 ## Rules that always hold
 
@@ -14,7 +13,7 @@ Each says what the app does today.
 - An **applicant** sees the whole of their own file. Only they can revise it, withdraw it, or ask for a hearing and take that back.
 - A **neighbor** sees who is applying, where and why, and the sections beside them that break a limit. They never see another section, or anyone else's answer, even one that an earlier neighbor gave for theirs. They see their own due time and nobody else's, and never the record or whether a hearing has been requested.
 - A **clerk** sees every file. Only a clerk enters the limits, names or changes a neighbor, and completes or refers a file. On their own application, a clerk is just an applicant.
-- On a file's screen, a clerk sees the email address of the applicant and of each named neighbor. Nobody else is sent those, and nor is a clerk on their own file.
+- On a file's screen, a clerk sees the email address of the applicant and of each named neighbor. Nobody else is sent those, and nor is a clerk on their own file. The same goes for which of those who owe an answer haven't accepted their invitation.
 - An **admin** is a clerk who can also give out roles.
 
 ### Consent
@@ -30,7 +29,7 @@ Each says what the app does today.
 - Trying a revision names exactly those who would owe an answer if it were filed then.
 
 ### Due times
-- A neighbor who owes answers on a file has one due time, 14 days of 24 hours after they were last *asked*. Nothing else moves it.
+- A neighbor who owes answers on a file has one due time, 14 days of 24 hours after they were last *asked*. Nothing else moves it, not even inviting them again or their accepting.
 - They're asked when one of their sections starts to need their answer, by a naming, a revision, a change of limits or their account's being enabled. They're also asked when a revision makes a section that they owe taller or closer.
 - From the due time on they're overdue, but can answer while the file is open.
 
@@ -50,6 +49,7 @@ Each says what the app does today.
 - Every change to a plan makes the next version, and nothing else does.
 - A file that's complete, referred or withdrawn never changes, and nor does its record. No file is ever deleted.
 - Every change to a file adds one entry to its history, which says who did what, when, and to which version. History is never rewritten.
+- Every line of a section's "So far" agrees with the file's history, in its time, version and figures. Reading it changes no answer, due time or history, and sends no mail.
 - A resident makes at most 200 changes to files in a day, which runs for 24 hours from their first. Applying, revising, answering, withdrawing, asking for a hearing and taking that back each count. Clerks have no limit.
 
 ## Other rules that a user would notice
@@ -68,12 +68,15 @@ Each says what the app does today.
 - A delayed revision, naming or change of limits is refused if what it changes is different by then. If that was changed and changed back meanwhile, it goes through.
 - A delayed request for a hearing, or its taking back, is refused if the plan has been revised. Asking twice changes nothing.
 - A referral is refused if the limits are different from those that the clerk saw, or if the file has had any change since, even one that was undone.
+- On a neighbor's screen, each section has a list called "So far", folded until it's opened, even on a closed file. Newest first, it has the version that first had the section, each revision that changed its height or distance, each naming of the reader beside it, and each of their answers to it. It starts afresh when the section is renamed, moved, or removed and put back.
+- That list has the revisions from before the reader was named. Someone who was replaced and then named again sees their earlier naming and answers too, and nothing of whoever came between. A naming that set an objection aside reads like any other, and no line names a clerk.
 - A neighbor can change their answer while the file is open. An objection needs a reason, which the applicant and the clerks can read.
-- Naming a different neighbor drops the earlier one's answer. A clerk who lives next door may name themselves.
+- Naming a different neighbor drops the earlier one's answer. A clerk who lives next door may name themselves, and may complete or refer that file, even as its objector.
 - The reason for setting an objection aside can't be blank, and has up to 1,000 characters. The objector is mailed, in fixed words and with no link, that a clerk has set it aside and that the clerk's office can say why. The file's screen tells that clerk that another must complete or refer it.
 - An objection is set aside once. If its neighbor is named there again, they start with no answer.
 - A section that's within the limits needs no neighbor named.
 - A neighbor needs an account that isn't disabled, or an invitation. While that person is named on a file, their invitation can't be deleted, and can be sent again only under the same name.
+- The time of someone who is only invited runs like anyone's. An open file's screen tells a clerk which of those who owe an answer haven't accepted, whether or not their link has expired, and that they can be invited again.
 - On an open file, a section that breaks a limit and is beside a disabled account counts as needing a neighbor, whatever was answered, and the file says why. That goes for its tally, the lists and a revision's preview too. The answer is kept, under the usual rules for revisions and for setting aside, and counts again once the account is enabled.
 - Disabling or enabling an account adds nothing to a file's history, and doesn't affect a closed file.
 - A disabled account gets no mail about files, even as an applicant. Enabling it sends one mail for each open file on which it then owes an answer.
