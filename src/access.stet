@@ -6,6 +6,7 @@ import server/members { Members }
 import server/private_rows { Private }
 import ../share/file { Entry, FenceFile }
 import ../share/section { Resident, Section, lists, neighbors_of }
+import ../share/story { Line }
 import ./roles
 import ./state { State }
 import ./terms
@@ -152,6 +153,15 @@ pub spec fn excerpt_of(db: State, user_id: Str, id: Str) -> FenceFile? {
 pub spec fn is_asked(db: State, file: FenceFile, section: Section, user_id: Str) -> Bool {
   limits = if file.closing is some(closing) { closing.limits } else { db.limits }
   section.beside is :neighbor(resident) and resident.id == user_id and section.breaks(limits)
+}
+
+// A section's story, newest first. It's none unless the section is in the user's excerpt.
+pub fn so_far(db: State, user_id: Str, id: Str, section_id: Int) -> List<Line>? {
+  file = try excerpt(db, user_id, id)
+  section = try file.sections.first_where(it => it.proposal.id == section_id)
+  reader = private_rows.read_as(file.applicant.id)
+  entries = db.history.all().under(id).values().filter_map(stored => copy stored.read(reader))
+  story.so_far(entries, section.proposal, user_id)
 }
 
 // Returns an open file and the position of a section in it, if that's the caller's to answer for.

@@ -1,17 +1,19 @@
 import calls { Edit }
 import server/access_test { Customer }
-import server/scenarios { TestClient, anonymous }
+import server/scenarios { TestClient, anonymous, checkpoint }
 import server/two_worlds
 import ../share/revision { Plan }
 import ../share/section { Proposal, patio }
 import ../share/zoning { Limits, shape_of, village }
-import ./account { joined, signed_in }
+import ./account { UserName, joined, mailed_code, signed_in }
 import ./applications
 import ./files
 import ./lane { Lane, anns_plan, application, asked }
 import ./main { play }
 import ./people { id_of, invited }
 import ./limits
+import ./requests
+import ./reset
 
 // This fails if a user can see or change what's another's, or use what's only for staff. It finds
 // each export by itself.
@@ -132,6 +134,34 @@ test "a newly named neighbor can't tell what the last one said" with scenarios {
     _ = bo.post_call(Server.applications.revise(lane.id, Edit.of(with_shed(120), anns_plan())))
     bo.send(lane.answering(2, :consent))
   })
+}
+
+test "nor whether they consented or objected, even if they have the same name" with scenarios {
+  set_time_limit(5m)
+  two_worlds.run(play, worlds => {
+    (lane, bo, _) = asked()
+    twin = namesake(lane.clerk, "bo")
+    lane.clerk.send(lane.naming(1, lane.id_of("twin")))
+    (consenting, objecting) = (lane.answering(1, :consent), lane.answering(1, :objection))
+    _ = worlds.secretly_either(
+      owner: lane.ann,
+      outsiders: [bo, anonymous()],
+      () => twin.post_call(consenting),
+      () => twin.post_call(objecting),
+    )
+    lane.clerk.send(lane.naming(1, lane.id_of("bo"), reason: "That was the wrong Bo."))
+    _ = bo.send(Server.requests.so_far(lane.id, 1))
+    _ = bo.post_call(Server.applications.revise(lane.id, Edit.of(anns_plan(), anns_plan())))
+    bo.send(lane.answering(1, :consent))
+  })
+}
+
+// A second account with this name, whose address is twin@example.com.
+fn namesake(clerk: TestClient, name: UserName) -> TestClient {
+  since = checkpoint()
+  clerk.send(Server.people.invite(name, "twin@example.com", :resident))
+  anonymous().send(Server.reset.set_password(mailed_code("twin", since), "a-password"))
+  signed_in("twin")
 }
 
 test "a neighbor can't tell that another's objection was set aside" with scenarios {

@@ -26,6 +26,7 @@ claim never uses private_rows.read_as except [
   access.history,
   access.owing,
   access.excerpt,
+  access.so_far,
   access.section_to_answer,
   state.State.rules,
   state.State.invariants,

@@ -3,6 +3,7 @@ import calls { Seen }
 import server/backend { Now, Tx, User }
 import ../share/file { Due, FenceFile }
 import ../share/section { Answer, Comment, Section, Terms, Verdict }
+import ../share/story { Line }
 import ./access
 import ./dues
 import ./notices
@@ -51,6 +52,11 @@ fn request(db: State, user: User, now: Moment, id: Str) -> ConsentRequest? {
   terms = Terms { limits: excerpt.limits(db.limits), disabled: [] }
   due = dues.of(db.deadlines, id, excerpt, terms, now).first()
   ConsentRequest { id, excerpt, terms, due }
+}
+
+// The newest line comes first. This reads the file's whole history, so it isn't part of a request.
+export query so_far(user: User, db: State, id: Text, section_id: Int) -> List<Line> {
+  access.so_far(db, user.id, id, section_id) else fail calls.not_found(access.nothing_to_answer)
 }
 
 // What a neighbor had in front of them. It has their earlier answer, time and all, so that a
