@@ -5,3 +5,4 @@ p { margin: 0 }
 small { display: block }
 blockquote { margin-block: .5rem 0 }
 ul { margin-top: .375rem; padding-inline-start: 1.25rem; font-size: .9375rem; list-style: disc }
+.figure { white-space: nowrap }

@@ -1,8 +1,9 @@
-// All that has happened to a file, or to the limits, newest first.
+// All that has happened to a file, to one of its sections or to the limits, newest first.
 import locale
 import ../../share/file { Entry }
 import ../../share/length { Length }
 import ../../share/section { Beside }
+import ../../share/story { Happening, Line }
 import ../../share/zoning { Limit, LimitsChange }
 
 fn describe(entry: Entry) -> Text {
@@ -49,6 +50,45 @@ pub view History(entries: [Entry]) {
     }
   </ol>
 }
+
+pub view Story(lines: [Line]) {
+  <ol class="history">
+    for i, line in lines key lines.size - i {
+      <li>
+        <p><Sentence what={line.what}/></p>
+        <small class="muted">{locale.date_time(line.at)}</small>
+        if line.what is :answered(_, _, comment) and not comment.is_blank() {
+          <blockquote>{comment}</blockquote>
+        }
+      </li>
+    }
+  </ol>
+}
+
+view Sentence(what: Happening) {
+  match what {
+    :proposed(version, shape) => {
+      "Version {version} proposed it at "<Figure length={shape.height}/>" tall and "
+      <Figure length={shape.setback}/>" from the boundary."
+    }
+    :revised(version, was, shape) => {
+      (has_new_height, has_new_setback) = (was.height != shape.height, was.setback != shape.setback)
+      "Version {version} changed it "
+      if has_new_height { <FromTo was={was.height} now={shape.height}/>" tall" }
+      if has_new_height and has_new_setback { ", and " }
+      if has_new_setback { <FromTo was={was.setback} now={shape.setback}/>" from the boundary" }
+      "."
+    }
+    :named => "You were named as its neighbor."
+    :answered(version, :consent, _) => "You consented to version {version}."
+    :answered(version, :objection, _) => "You objected to version {version}."
+  }
+}
+
+view FromTo(was: Length, now: Length) { "from "<Figure length={was}/>" to "<Figure length={now}/> }
+
+// This stays on one line, or on a phone "7 ft 6 in" could be read as "7 ft".
+view Figure(length: Length) { <span class="figure">{length.words()}</span> }
 
 pub view LimitsHistory(changes: [LimitsChange]) {
   <ol class="history">

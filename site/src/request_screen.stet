@@ -4,6 +4,7 @@ import locale
 import ../../share/file { Due }
 import ../../share/section { Section }
 import ../../src/requests { Question }
+import ./history { Story }
 import ./section_card { AnswerNote, LapseNote, SectionCard }
 import ./shell { Shell }
 
@@ -38,6 +39,7 @@ view RequestScreen(id: Text) at "/requests/{id}" in Shell {
         if @file.closing is none {
           <Answering id={id} version={@file.version} section={section}/>
         }
+        <SoFar id={id} section_id={section.proposal.id}/>
       </SectionCard>
     }
   </div>
@@ -54,6 +56,28 @@ view DueNotice(due: Due) {
     <p class="alert warning due-notice">
       "Your answer is due {@at}. After that, the file may go to the village board."
     </p>
+  }
+}
+
+// A story is only fetched while it's open, so that a long one doesn't slow the screen.
+view SoFar(id: Text, section_id: Int) {
+  var is_open = false
+
+  <details open={@is_open}>
+    <summary on.click={event.prevent_default(); @is_open = not @is_open}>"So far"</summary>
+    if @is_open { <FetchedStory id={id} section_id={section_id}/> }
+  </details>
+}
+
+view FetchedStory(id: Text, section_id: Int) {
+  live lines = Server.requests.so_far(id, section_id)
+
+  if @lines is some(lines) {
+    <Story lines={lines}/>
+  } else if @lines.failure is some(failure) {
+    <p class="alert danger">{failure.message}</p>
+  } else {
+    <p class="muted">"Loading…"</p>
   }
 }
 
