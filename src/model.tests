@@ -5,6 +5,7 @@ import ../share/file { Stage, Tally }
 import ../share/length { Length }
 import ../share/revision { Effect, Plan, affected }
 import ../share/section { Label, Proposal, Resident, Verdict }
+import ../share/story { Happening }
 import ../share/zoning { Limit, Limits, shape_of, village }
 import ./account { signed_in }
 import ./files
@@ -61,6 +62,9 @@ data Row {
   last_said: Verdict? = none,  // A revision leaves this.
 }
 
+// A line of a section's story. It's for one neighbor alone, or else for whoever is beside it.
+data Told { what: Happening, only_for: Neighbor? = none }
+
 data Model {
   rows: List<Row>,
   is_lax: Bool = false,
@@ -79,6 +83,7 @@ data Model {
 
   // Those whom the current step mails, even if they already owed an answer.
   told: List<Text> = [],
+  stories: Map<Int, List<Told>> = Map(),  // by section id, newest first
 }
 
 const lax_limit: Limit = Limit { max_height: Length(7), min_setback: Length(0) }
@@ -170,6 +175,21 @@ fn is_worse(row: Row, was: Row) -> Bool {
     or inches(row.proposal.shape.setback) < inches(was.proposal.shape.setback)
 }
 
+fn Model.note(edit self, row: Row, line: Told) {
+  @stories.get_or_insert(row.proposal.id, []).insert(0, line)
+}
+
+// Adds the lines for the version that has just replaced the `earlier` rows.
+fn Model.note_version(edit self, earlier: [Row]) {
+  for row in copy @rows {
+    shape = row.proposal.shape
+    match earlier.first_where(it => it.proposal.label == row.proposal.label)?.proposal.shape {
+      none => @stories[row.proposal.id] = [Told { what: :proposed(@version, shape) }]
+      some(was) => if was != shape { @note(row, Told { what: :revised(@version, was, shape) }) }
+    }
+  }
+}
+
 data World { lane: Lane, other_clerk: TestClient, neighbors: List<TestClient> }
 
 fn names(residents: [Resident]) -> List<Text> { residents.map(it => copy it.name).sorted() }
@@ -185,6 +205,7 @@ fn World.revise(self, edit model: Model, rows: List<Row>) {
   earlier = copy model
   (model.rows, model.version, model.is_hearing_requested) = (rows, model.version + 1, false)
   for who in model.asked_since(earlier) { model.told.push(who.name) }
+  model.note_version(earlier.rows)
 
   shown = @lane.ann.send(Server.files.one(@lane.id))
   previews =
@@ -201,10 +222,15 @@ fn World.revise(self, edit model: Model, rows: List<Row>) {
 fn World.answer(self, edit model: Model, at: Int, who: Neighbor, verdict: Verdict) {
   if model.disabled.has(who) { return }  // They can't sign in.
   row = copy model.rows[at]
-  answering = @lane.answering(row.proposal.id, verdict)
+  answering = @lane.answering(row.proposal.id, verdict, comment: "From {who.name}")
   if model.is_open() and row.neighbor == who and model.breaks(row) {
     @neighbors[Int(who)].send(answering)
     model.rows[at] = Row { ..row, verdict, last_said: verdict }
+    model.note(row, Told {
+      what: :answered(model.version, verdict, "From {who.name}"),
+      only_for: who,
+    })
+
     if verdict is :objection { model.objections += 1 }
   } else {
     expect @neighbors[Int(who)].send(answering) fails e and e.kind is :not_found | :invalid
@@ -230,6 +256,7 @@ fn World.name(self, edit model: Model, at: Int, neighbor: Neighbor?) {
   @lane.clerk.send(naming)
   if not row.is_named or row.neighbor != neighbor {
     model.rows[at] = Row { proposal: row.proposal, is_named: true, neighbor }
+    if neighbor is not none { model.note(row, Told { what: :named, only_for: neighbor }) }
   }
 }
 
@@ -368,7 +395,17 @@ fn World.compare(self, model: Model) {
     requested = @neighbors[Int(who)].send(Server.requests.mine())
     expect requested.flat_map(request => request.excerpt.sections.map(it => it.proposal))
       == needed.filter(row => row.neighbor == who).map(row => row.proposal)
+    for row in needed.filter(it => it.neighbor == who) {
+      @compare_story(model, row.proposal.id, who)
+    }
   }
+}
+
+fn World.compare_story(self, model: Model, section_id: Int, who: Neighbor) {
+  story = model.stories.get(section_id) else panic("every section has a story")
+  shown = @neighbors[Int(who)].send(Server.requests.so_far(@lane.id, section_id))
+  expect shown.map(line => copy line.what)
+    == story.filter(it => it.only_for is none or it.only_for == who).map(it => copy it.what)
 }
 
 fn World.compare_record(self, model: Model) {
@@ -385,8 +422,12 @@ test "the server, the preview and the mail agree with a plain model" (steps: Ste
   play(() => {
     (lane, bo, cy) = asked()
     var model = Model { rows: lane.file().sections.map(it => Row { proposal: it.proposal }) }
-    model.rows[0] = Row { ..model.rows[0], is_named: true, neighbor: :bo }
-    model.rows[1] = Row { ..model.rows[1], is_named: true, neighbor: :cy }
+    model.note_version([])
+    for at, who in Neighbor.all {
+      model.rows[at] = Row { ..model.rows[at], is_named: true, neighbor: who }
+      model.note(model.rows[at], Told { what: :named, only_for: who })
+    }
+
     var world = World { lane, other_clerk: invited("dee", :clerk).0, neighbors: [bo, cy] }
 
     // A run is too short to meet a referral often, unless it ends by trying one.
