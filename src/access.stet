@@ -67,6 +67,13 @@ pub fn emails(file: FenceFile, reader: Party, accounts: Members) -> Map<Text, Te
   found
 }
 
+// The ids of those who owe an answer and haven't accepted their invitation. Like an address, that's
+// for a clerk alone.
+pub fn unaccepted(owing: [Resident], reader: Party, accounts: Members) -> List<Text> {
+  if reader is not :clerk { return [] }
+  owing.map(neighbor => copy neighbor.id).filter(id => accounts.get(id)?.invited == true)
+}
+
 // The newest entry comes first.
 pub fn history(db: State, user: User, id: Str) -> List<Entry> {
   (file, _) = file_to_read(db, user, id)

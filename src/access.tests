@@ -79,6 +79,34 @@ test "neither an applicant nor another neighbor can tell a neighbor's email addr
   })
 }
 
+// The test gives the outsiders every word in the scene, and Di's own code does tell if it's used.
+test "nor whether a neighbor has accepted their invitation" with scenarios {
+  set_time_limit(5m)
+  two_worlds.run(
+    play,
+    worlds => {
+      (lane, bo, _) = asked()
+      since = checkpoint()
+      lane.clerk.send(Server.people.invite("di", "di@example.com", :resident))
+      accepting = Server.reset.set_password(mailed_code("di", since), "known-only-to-di")
+      lane.clerk.send(lane.naming(2, lane.id_of("di")))
+      _ = worlds.secretly(
+        owner: lane.clerk,
+        outsiders: [lane.ann, bo],
+        () => anonymous().post_call(accepting),
+      )
+
+      lane.revise(anns_plan(patio_height: 90))
+      for outsider in [lane.ann, bo] {
+        for closing in [lane.completing(), lane.referring()] { _ = outsider.post_call(closing) }
+      }
+
+      bo.send(lane.answering(1, :consent))
+    },
+    except: ["POST /_calls/reset/set_password"],
+  )
+}
+
 test "a stranger can't tell that a file exists" with scenarios {
   set_time_limit(5m)
   two_worlds.run(play, worlds => {

@@ -24,6 +24,7 @@ pub data FileView {
   party: Party,
   has_set_aside: Bool,      // Whether the reader has set aside an objection on it.
   emails: Map<Text, Text>,  // by user id
+  unaccepted: List<Text>,   // The ids of those who owe an answer and are only invited.
 }
 
 export query one(user: User, request: Request, now: Now, id: Text) -> FileView {
@@ -56,8 +57,19 @@ fn show(user: User, db: State, accounts: Members, now: Moment, id: Str) -> FileV
   emails = access.emails(file, party, accounts)
   judged_by = terms.of(file, db.limits, accounts)
   owed = dues.of(db.deadlines, id, file, judged_by, now)
+  unaccepted = access.unaccepted(file.owing(judged_by), party, accounts)
   changes = db.history.count_under(id)
-  FileView { id, file, terms: judged_by, dues: owed, changes, party, has_set_aside, emails }
+  FileView {
+    id,
+    file,
+    terms: judged_by,
+    dues: owed,
+    changes,
+    party,
+    has_set_aside,
+    emails,
+    unaccepted,
+  }
 }
 
 export query history(user: User, db: State, id: Text) -> List<Entry> {

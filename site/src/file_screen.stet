@@ -41,6 +41,9 @@ view FileScreen(id: Text, edit tab: Tab = :sections) at "/files/{id}" in Shell {
     <aside class="stack">
       <div class="card stack">
         <Progress file={@file} terms={@shown.terms} dues={@shown.dues}/>
+        for resident in @file.owing(@shown.terms) if @shown.unaccepted.has(resident.id) {
+          <UnacceptedNote who={identify(resident, @shown.emails)}/>
+        }
         if @acting_as == :clerk {
           <CompleteButton shown={@shown}/>
           if @file.is_hearing_requested { <ReferButton shown={@shown}/> }
@@ -93,6 +96,15 @@ view FileScreen(id: Text, edit tab: Tab = :sections) at "/files/{id}" in Shell {
 fn identify(resident: Resident, emails: Map<Text, Text>) -> Text {
   email = emails.get(resident.id) else return resident.name
   "{resident.name} ({email})"
+}
+
+view UnacceptedNote(who: Str) {
+  <div class="alert warning unaccepted">
+    <p>
+      "{who} hasn't accepted their invitation, and its link lasts only a week. They can be "
+      <a href="/people">"invited again"</a>" under the same name."
+    </p>
+  </div>
 }
 
 view NeighborNote(section: Section, standing: Standing, emails: Map<Text, Text>) {

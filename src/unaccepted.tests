@@ -1,0 +1,81 @@
+// What a clerk is told of a neighbor who is only invited.
+import calls { Seen }
+import test_tabs { css }
+import server/scenarios { TestClient, anonymous, becomes_true, checkpoint }
+import ./account { joined, mailed_code }
+import ./applications
+import ./files
+import ./lane { Lane, application, go_to_day, street_limits, street_plan }
+import ./main { play }
+import ./people { invited }
+import ./reset
+
+with scenarios
+
+// Cal has named Bo beside the patio and Cy beside the shed. Cy hasn't accepted.
+fn with_cy_invited(applicant: TestClient) -> Lane {
+  ((cal, _), (_, bo_id)) = (invited("cal", :clerk), invited("bo"))
+  cal.send(Server.people.invite("cy", "cy@example.com", :resident))
+  Lane { clerk: cal, ann: applicant, id: "" }.set_limits(street_limits)
+  id = applicant.send(Server.applications.apply(application(street_plan())))
+  lane = Lane { clerk: cal, ann: applicant, id }
+  cal.send(lane.naming(1, bo_id))
+  cal.send(lane.naming(2, lane.id_of("cy")))
+  lane
+}
+
+fn Lane.unaccepted(self, reader: TestClient) -> List<Text> {
+  reader.send(Server.files.one(@id)).unaccepted
+}
+
+test "a clerk sees who hasn't accepted, and inviting them again leaves their due time"
+    with test_tabs {
+  play(() => {
+    lane = with_cy_invited(joined("ann"))
+    due = lane.ann.send(Server.files.one(lane.id)).dues
+    go_to_day(11)
+    (tab, notes) = (lane.clerk.open_tab("/files/{lane.id}"), css(".unaccepted"))
+    expect tab.texts(notes) == [
+      "cy (cy@example.com) hasn't accepted their invitation, and its link lasts only a week. They can be invited again under the same name.",
+    ]
+    expect not lane.ann.open_tab("/files/{lane.id}").has_text(css("body"), "invit")
+
+    since = checkpoint()
+    tab.click("invited again")
+    tab.type("Their name", "cy")
+    tab.type("Their email", "cy@example.com")
+    tab.click("Invite")
+    code = mailed_code("cy", since)
+    tab.back()
+    go_to_day(12)
+    expect tab.count(notes) == 1
+
+    anonymous().send(Server.reset.set_password(code, "a-password"))
+    expect becomes_true(15s, () => tab.count(notes) == 0)
+    expect lane.ann.send(Server.files.one(lane.id)).dues == due and lane.due_days() == [14, 14]
+  })
+}
+
+test "a clerk isn't told on their own file" {
+  play(() => {
+    lane = with_cy_invited(invited("dee", :clerk).0)
+    expect lane.unaccepted(lane.ann).is_empty()
+    expect lane.unaccepted(lane.clerk) == [lane.id_of("cy")]
+  })
+}
+
+type Release = within_limits | disabled | withdrawn
+
+test "a clerk isn't told of someone who no longer owes an answer" {
+  release = each(Release.all)
+  play(() => {
+    lane = with_cy_invited(joined("ann"))
+    match release {
+      :within_limits => lane.revise(street_plan(shed_height: 72))
+      :disabled => lane.set_disabled("cy", true)
+      :withdrawn => lane.ann.send(Server.applications.withdraw(lane.id, Seen.of(1)))
+    }
+
+    expect lane.unaccepted(lane.clerk).is_empty()
+  })
+}
