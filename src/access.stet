@@ -164,11 +164,27 @@ pub spec fn is_asked(db: State, file: FenceFile, section: Section, user_id: Str)
 
 // A section's story, newest first. It's none unless the section is in the user's excerpt.
 pub fn so_far(db: State, user_id: Str, id: Str, section_id: Int) -> List<Line>? {
+  claim (result is none) == (shown_section(db, user_id, id, section_id) is none)
+  claim if result is some(lines) { is_story(lines, db, user_id, id, section_id) }
+
   file = try excerpt(db, user_id, id)
   section = try file.sections.first_where(it => it.proposal.id == section_id)
   reader = private_rows.read_as(file.applicant.id)
   entries = db.history.all().under(id).values().filter_map(stored => copy stored.read(reader))
   story.so_far(entries, section.proposal, user_id)
+}
+
+pub spec fn shown_section(db: State, user_id: Str, id: Str, section_id: Int) -> Section? {
+  (try excerpt_of(db, user_id, id)).sections.first_where(it => it.proposal.id == section_id)
+}
+
+// Whether these lines are the user's story of a section that they see, from its file's history.
+pub spec fn is_story(lines: [Line], db: State, user_id: Str, id: Str, section_id: Int) -> Bool {
+  file = db.saved_file(id) else return false
+  section = shown_section(db, user_id, id, section_id) else return false
+  reader = private_rows.read_as(file.applicant.id)
+  entries = db.history.all().under(id).values().filter_map(stored => stored.read(reader))
+  lines == story.story_of(entries, section.proposal, user_id)
 }
 
 // Returns an open file and the position of a section in it, if that's the caller's to answer for.

@@ -7,7 +7,7 @@ import server/backend { Now, Request, Staff, User }
 import server/members { Members }
 import ../share/file { Due, Entry, FenceFile, Stage, Tally }
 import ../share/record { Record, earlier_objections }
-import ../share/section { Terms }
+import ../share/section { Terms, lists }
 import ./access { Party }
 import ./dues
 import ./roles
@@ -49,6 +49,17 @@ fn show(user: User, db: State, accounts: Members, now: Moment, id: Str) -> FileV
         or result.file.sections.any(section => section.is_beside(person))
       is_shown = is_on_file and roles.is_clerk(user.role) and result.file.applicant.id != user.id
       result.emails.get(person) == if is_shown { accounts.get(person)?.name } else { none }
+    }
+  }
+
+  // The same clerk is told just who owes an answer and is only invited, and nobody else is told.
+  claim if succeeds {
+    every person: Text {
+      result.unaccepted.has(person)
+        == (roles.is_clerk(user.role)
+          and result.file.applicant.id != user.id
+          and lists(result.file.owing(result.terms), person)
+          and accounts.get(person)?.invited == true)
     }
   }
 

@@ -56,6 +56,9 @@ fn request(db: State, user: User, now: Moment, id: Str) -> ConsentRequest? {
 
 // The newest line comes first. This reads the file's whole history, so it isn't part of a request.
 export query so_far(user: User, db: State, id: Text, section_id: Int) -> List<Line> {
+  claim succeeds == (access.shown_section(db, user.id, id, section_id) is not none)
+  claim if succeeds { access.is_story(result, db, user.id, id, section_id) }
+
   access.so_far(db, user.id, id, section_id) else fail calls.not_found(access.nothing_to_answer)
 }
 

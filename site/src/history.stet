@@ -76,7 +76,9 @@ view Sentence(what: Happening) {
       "Version {version} changed it "
       if has_new_height { <FromTo was={was.height} now={shape.height}/>" tall" }
       if has_new_height and has_new_setback { ", and " }
-      if has_new_setback { <FromTo was={was.setback} now={shape.setback}/>" from the boundary" }
+      if has_new_setback {
+        <FromTo was={was.setback} now={shape.setback}/>" from the boundary"
+      }
       "."
     }
     :named => "You were named as its neighbor."
@@ -85,7 +87,9 @@ view Sentence(what: Happening) {
   }
 }
 
-view FromTo(was: Length, now: Length) { "from "<Figure length={was}/>" to "<Figure length={now}/> }
+view FromTo(was: Length, now: Length) {
+  "from "<Figure length={was}/>" to "<Figure length={now}/>
+}
 
 // This stays on one line, or on a phone "7 ft 6 in" could be read as "7 ft".
 view Figure(length: Length) { <span class="figure">{length.words()}</span> }

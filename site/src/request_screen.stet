@@ -64,7 +64,14 @@ view SoFar(id: Text, section_id: Int) {
   var is_open = false
 
   <details open={@is_open}>
-    <summary on.click={event.prevent_default(); @is_open = not @is_open}>"So far"</summary>
+    <summary
+      on.click={
+        event.prevent_default()
+        @is_open = not @is_open
+      }
+    >
+      "So far"
+    </summary>
     if @is_open { <FetchedStory id={id} section_id={section_id}/> }
   </details>
 }
