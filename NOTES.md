@@ -76,7 +76,7 @@ Each says what the app does today.
 - An objection is set aside once. If its neighbor is named there again, they start with no answer.
 - A section that's within the limits needs no neighbor named.
 - A neighbor needs an account that isn't disabled, or an invitation. While that person is named on a file, their invitation can't be deleted, and can be sent again only under the same name.
-- The time of someone who is only invited runs like anyone's. An open file's screen tells a clerk which of those who owe an answer haven't accepted, whether or not their link has expired, and that they can be invited again.
+- The time of someone who is only invited runs like anyone's. An open file's screen tells a clerk which of those who owe an answer haven't accepted, whether or not their link has expired, and that they can be invited again. If they were invited as a clerk, that takes an admin.
 - On an open file, a section that breaks a limit and is beside a disabled account counts as needing a neighbor, whatever was answered, and the file says why. That goes for its tally, the lists and a revision's preview too. The answer is kept, under the usual rules for revisions and for setting aside, and counts again once the account is enabled.
 - Disabling or enabling an account adds nothing to a file's history, and doesn't affect a closed file.
 - A disabled account gets no mail about files, even as an applicant. Enabling it sends one mail for each open file on which it then owes an answer.

@@ -1,6 +1,6 @@
 # Consent Along the Fence
 
-A village clerk's portal for fence exceptions. A homeowner describes a fence in sections, the clerk names the neighbor beside each, and those neighbors consent or object wherever it breaks a limit. The applicant can try a revision to see who would need asking again. Each neighbor has 14 days to answer, and at the applicant's request a clerk refers a stuck file to the village board, with a record to print. NOTES.md has the rules.
+A village clerk's portal for fence exceptions. A homeowner describes a fence in sections, the clerk names the neighbor beside each, and those neighbors consent or object wherever it breaks a limit. The applicant can try a revision to see who would need asking again, and a neighbor can read their section's story so far. Each neighbor has 14 days to answer, and at the applicant's request a clerk refers a stuck file to the village board, with a record to print. NOTES.md has the rules.
 
     ADMIN_EMAIL=you@example.com ADMIN_PASSWORD=… stet run --watch    # http://127.0.0.1:8081
 
@@ -30,8 +30,9 @@ share/ has the rules about fences, src/ is the server, and site/ is the page. St
 - Enabling an account makes it due in 14 days on each file where it then owes an answer.
 - An application, an answer and the choice of a neighbor are saved as they were sent.
 - The queries for a whole file and for its history answer its applicant and the clerks, and refuse anyone else. Only they get a record, which has the saved file, and only if that's complete or referred.
-- A file comes with the email addresses of its applicant and its named neighbors if its reader is a clerk who isn't the applicant, and otherwise with none.
+- A file comes with the email addresses of its applicant and its named neighbors if its reader is a clerk who isn't the applicant, and otherwise with none. That clerk is also told just which of those who owe an answer haven't accepted their invitation, and no other reader is.
 - A neighbor who opens a file gets exactly the sections beside them that break a limit. Each file in their list has just those too. Neither says whether a hearing is requested, and any due time with it is their own.
+- A section's "So far" is given just to the neighbor who sees that section. It has exactly the lines that NOTES.md lists, newest first, each with the time, version and figures of its entry in that file's history. It has an answer only if the history's last naming beside that section, before that answer, was of the reader. That this makes it the reader's own also rests on no plan having two sections with one name, which is only tested.
 - Each listed file has its own stage, tally and earliest due time. An open file is judged by the current limits and by which of its neighbors are disabled now, and a closed one by its own limits alone.
 
 **Of the figures that people go by** (share/):
@@ -53,15 +54,16 @@ The rules about changes are also checked at each save. They don't cover rows tha
 - That applying, revising, withdrawing, asking for a hearing, naming and setting the limits succeed, that a revision saves the plan that was sent, and that the reason for setting an objection aside is the one that was sent. src/model.tests compares generated runs of the server with a plain model.
 - That the queries for a file, for one's own files and for the docket hand the saved data and the accounts to the functions that are proved.
 - That nothing but asking moves a due time, and that a start gives one to each answer that has none. src/upgrade.tests makes such an answer without the last release, which was tried by hand.
+- That reading "So far" sends no mail. It's a query, so it can't save anything. A list from the last release's data was tried by hand.
 - That the record is made from those rows alone, and gives the right clerk, due times and earlier objections.
 - That a list, a file's history or the record of the limits leaves nothing out, and is in order, and that a history has only its own file's entries.
 - That nothing leaks through a refusal or another route, such as an email address, another neighbor's answer, or that a file exists.
 - The other rules about accounts and invitations, and about what a plan or an objection has to contain.
 - The mail and the reminders, races and crashes.
-- All that the page shows, including that it hands the right file and plan to the proved functions, sends a tick only for the version that it was made for, keeps an unfiled plan, and gives the role that its menu names. Two tests look at its layout, and need Chromium: the record's printing, and a revision's forecast on a phone.
+- All that the page shows, including that it hands the right file and plan to the proved functions, sends a tick only for the version that it was made for, keeps an unfiled plan, and gives the role that its menu names. Three tests look at its layout, and need Chromium: the record's printing, and a revision's forecast and "So far" on a phone.
 
 ## Stet's parts
-The page uses the look, data_table, dialog, toasts, tabs, menus, combobox, drafts, avatar and icons. It leaves out sortable, since the order of sections means nothing; diff_view, since a revision changes measurements, which are drawn; zoomable, since the drawings fit whole; and tooltips, since hints are written out. The changes of limits are a timeline like a file's history, and not a data_table, since each has its own list of figures. Nor is the record one, since it's a document to print, with nothing to sort or search.
+The page uses the look, data_table, dialog, toasts, tabs, menus, combobox, drafts, avatar and icons. It leaves out sortable, since the order of sections means nothing; diff_view, since a revision changes measurements, which are drawn; zoomable, since the drawings fit whole; and tooltips, since hints are written out. The changes of limits and "So far" are timelines like a file's history, and not a data_table, since each entry has its own kind of figures. Nor is the record one, since it's a document to print, with nothing to sort or search.
 
 ## Putting it online
 Stet's pages are experimental, and `stet doc KNOWN.pages` lists their known bugs.
