@@ -9,6 +9,8 @@ That needs Node 22.15 or later, and prints mail in place of sending it. Sign in,
 share/ has the rules about fences, src/ is the server, and site/ is the page. Start with share/revision.stet, src/dues.stet, src/file_rules.stet and src/access.stet.
 
 ## What's proved
+A section that's renamed, even by one space, or moved to another side counts as a new one. So no rule here carries a neighbor, a consent or an objection over to it.
+
 **Of every change that the server can save,** by any route (`State.rules`, with src/file_rules.stet):
 - A consent survives a revision if its section gets no taller and no closer, and only then. An objection survives just if its section is unchanged. Neither moves to another section, and no section is listed twice.
 - Otherwise an answer goes only if its neighbor replaces it, a clerk changes who is beside the section, or the applicant removes, renames or moves the section.
@@ -17,33 +19,33 @@ share/ has the rules about fences, src/ is the server, and site/ is the page. St
 - Only a clerk sets the limits, or someone else's name. Only a clerk who isn't the applicant changes who is beside a section, or completes or refers a file. Nobody is their own neighbor. A neighbor is their account, and their name can't change while they're on a file.
 - A file is completed only if each section that breaks a limit has consent, or is recorded as having no neighbor. None of those consents is from an account that's disabled then. So silence never counts as consent.
 - A file is referred only if a hearing is requested, a consent is missing, no section needs a neighbor, and the due time of every missing answer has come.
-- Anyone whom a naming, a revision or a change of limits asks is then due in 14 days. A due time is never removed, and is only ever set to 14 days from that moment. Enabling an account is under the requests, below.
-- While a section stays in the plan, an objection to it is remembered, even once a revision has ended it, until its neighbor answers afresh or a clerk sets it aside. The history then names the objector and has a reason that isn't blank, and that clerk never completes or refers that file.
+- Anyone whom a naming, a revision or a change of limits asks is then due in 14 days. A due time is never removed, and is only ever set to 14 days from that moment.
+- If a neighbor's last answer for a section was an objection, even one that a revision has ended, a clerk can replace them only by setting it aside. The history then has the objector's name and a reason, and that clerk never completes or refers that file.
 - Each change of limits adds one record, with the right name, time and old and new figures, and nothing else adds one. No record is altered or lost. Nobody sets the limits while an application of their own is open.
-- No file is deleted or reassigned, and a closed one never changes. Nor do its history and its due times, which are all else that its record is made from.
+- No file is deleted or reassigned, and a closed one never changes. Nor do its history and its due times.
 - Each change to a file adds one history entry, with the right name, time, version and event. No entry is rewritten.
-- Each change that a resident makes to a file is counted, and a day has room for no more than 200.
+- Each change that a resident makes to a file is counted, and none is saved once the day's allowance is used up. That the allowance is 200 is only tested.
 
 **Of the requests** (src/promises.stet, and the claims in src/files.stet and src/requests.stet):
-- An answer to an outdated version is refused, and so is one that would replace an answer that its neighbor wasn't looking at. A neighbor's valid answer to the current one is accepted unless they've used up the day's changes, and so is a clerk's completing of a file that's ready and is as they saw it, unless they've set aside an objection on it.
-- A clerk's referring of someone else's file is accepted just if it's ready to refer, it has the limits and the number of changes that they saw, and they haven't set aside an objection on it.
-- Enabling an account makes it due in 14 days on each file where it then owes an answer.
+- An answer to an outdated version is refused, and so is one that would replace an answer that its neighbor wasn't looking at. A neighbor's valid answer to the current one is accepted unless they've used up the day's changes.
+- A clerk can complete or refer someone else's file just if it's ready for that, it and the limits are as they saw them, and they haven't set aside an objection on it.
+- When an account is enabled again, each answer that it then owes is due in 14 days.
 - An application, an answer and the choice of a neighbor are saved as they were sent.
 - The queries for a whole file and for its history answer its applicant and the clerks, and refuse anyone else. Only they get a record, which has the saved file, and only if that's complete or referred.
-- A file comes with the email addresses of its applicant and its named neighbors if its reader is a clerk who isn't the applicant, and otherwise with none. That clerk is also told just which of those who owe an answer haven't accepted their invitation, and no other reader is.
-- A neighbor who opens a file gets exactly the sections beside them that break a limit. Each file in their list has just those too. Neither says whether a hearing is requested, and any due time with it is their own.
-- A section's "So far" is given just to the neighbor who sees that section. It has exactly the lines that NOTES.md lists, newest first, each with the time, version and figures of its entry in that file's history. It has an answer only if the history's last naming beside that section, before that answer, was of the reader. That this makes it the reader's own also rests on no plan having two sections with one name, which is only tested.
-- Each listed file has its own stage, tally and earliest due time. An open file is judged by the current limits and by which of its neighbors are disabled now, and a closed one by its own limits alone.
+- Only a clerk who isn't the applicant gets email addresses with a file, and those are just its applicant's and its neighbors'. Only such a clerk is told there who owes an answer and hasn't accepted their invitation. The People screen still shows every clerk all the addresses and invitations.
+- A neighbor who opens a file gets exactly the sections beside them that break a limit. Each file in their list has just those too. Neither says whether a hearing is requested, or has anyone else's due time. That they do get their own, and the right limits, is only tested.
+- A section's "So far" is given just to the neighbor who sees that section. It has exactly the lines that NOTES.md lists, each with the time, version and figures that the file's history gives. Its answers are the reader's own, as long as no plan has two sections with one name. Refusing such a plan is only tested.
+- Each file in the docket or an applicant's list has the right stage, tally and earliest due time. An open file is judged by the current limits and by which of its neighbors are disabled now, and a closed one by its own limits alone.
 
 **Of the figures that people go by** (share/):
 - The preview names exactly those who owe an answer once that revision is filed, and those whose consents and objections remain. That assumes that no answer, neighbor, account or limit changes in between.
 - Those who are said to owe an answer are just the ones who do, each listed once. The tally counts the consents that are needed and given. A file is ready just when nothing is missing, and each other stage has the cause that it names.
-- The due times that come with a file are the saved ones of those who owe an answer, and each is overdue just from that time on.
+- The due times that the applicant and the clerks get are the saved ones of those who owe an answer, and each is overdue just from that time on.
 - In all of those, a section that breaks a limit and is beside a disabled neighbor needs a neighbor. It has no consent or objection, and nobody owes its answer.
 
 **Of the page:** it completes, refers or withdraws a file only after a dialog has been confirmed. Stet's claims about pages are experimental.
 
-None of that says that the clerk named the right neighbor or set fair limits. Nor does it say that a neighbor has seen that they were asked, or that the server's clock is right.
+None of that says that a neighbor has seen that they were asked, that the server's clock is right, or that the clerk named the right neighbor and set fair limits. One clerk alone can replace a neighbor who hasn't objected, or loosen the limits past an objection, and then complete the file. REVIEWS.md has examples.
 
 The proofs trust Stet's libraries, such as the store and sign-in, and say nothing of a call that panics.
 
@@ -55,7 +57,7 @@ The rules about changes are also checked at each save. They don't cover rows tha
 - That the queries for a file, for one's own files and for the docket hand the saved data and the accounts to the functions that are proved.
 - That nothing but asking moves a due time, and that a start gives one to each answer that has none. src/upgrade.tests makes such an answer without the last release, which was tried by hand.
 - That reading "So far" sends no mail. It's a query, so it can't save anything. A list from the last release's data was tried by hand.
-- That the record is made from those rows alone, and gives the right clerk, due times and earlier objections.
+- That a record is made only from its file, history and due times, and so never changes, and that it gives the right clerk, due times and earlier objections.
 - That a list, a file's history or the record of the limits leaves nothing out, and is in order, and that a history has only its own file's entries.
 - That nothing leaks through a refusal or another route, such as an email address, another neighbor's answer, or that a file exists.
 - The other rules about accounts and invitations, and about what a plan or an objection has to contain.
