@@ -138,6 +138,7 @@ pub type FileEvent =
   | closed(outcome: Outcome)
   | set_aside(label: Text, beside: Beside, objector: Resident, reason: Comment)
   | hearing(is_requested: Bool)
+  | replaced(label: Text, beside: Beside, neighbor: Resident, reason: Comment)
 
 // A line of a file's history. `by` is a name, and `version` is the plan's after the event.
 pub data Entry { at: Moment, by: Text, version: Int, event: FileEvent }

@@ -57,7 +57,7 @@ pub fn earlier_objections(file: FenceFile, history: [Entry]) -> List<Objection> 
       :named(label, _) => if last.swap_remove(label) is some(i) {
         objections[i].set_aside = SetAside { by: entry.by, at: entry.at, reason: none }
       }
-      :hearing(_) | :closed(_) => {}
+      :replaced(_, _, _, _) | :hearing(_) | :closed(_) => {}
     }
   }
 

@@ -51,10 +51,12 @@ pub fn so_far(history: [Entry], section: Proposal, reader_id: Str) -> List<Line>
 
         shape = filed
       }
-      :named(label, beside) | :set_aside(label, beside, _, _) => if label == section.label {
-        is_beside = beside is :neighbor(resident) and resident.id == reader_id
-        if is_beside { lines.push(Line { at: entry.at, what: :named }) }
-      }
+      :named(label, beside)
+        | :set_aside(label, beside, _, _)
+        | :replaced(label, beside, _, _) => if label == section.label {
+          is_beside = beside is :neighbor(resident) and resident.id == reader_id
+          if is_beside { lines.push(Line { at: entry.at, what: :named }) }
+        }
       :answered(label, verdict, comment) => if label == section.label and is_beside {
         lines.push(Line { at: entry.at, what: :answered(entry.version, verdict, comment) })
       }
@@ -107,7 +109,8 @@ spec fn last_shape(history: [Entry], section: Proposal) -> Shape? {
 
 spec fn named_by(entry: Entry, label: Str) -> Beside? {
   match entry.event {
-    :named(named, beside) | :set_aside(named, beside, _, _) if named == label => beside
+    :named(named, beside) | :set_aside(named, beside, _, _) | :replaced(named, beside, _, _)
+      if named == label => beside
     else => none
   }
 }

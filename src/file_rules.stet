@@ -259,7 +259,14 @@ pub fn FileChange.is_told_by(self, entry: Entry) -> Bool {
     :filed(plan) =>
       @before?.version != @after.version and @after.closing is none and proposals(@after) == plan
     :named(label, beside) => @changes_just(label, (earlier, section) => {
-      earlier.beside != beside and section.beside == beside and not ends_in_objection(earlier)
+      earlier.beside != beside and section.beside == beside and earlier.beside is not :neighbor(_)
+    })
+    :replaced(label, beside, neighbor, reason) => @changes_just(label, (earlier, section) => {
+      earlier.beside != beside
+        and section.beside == beside
+        and earlier.beside == :neighbor(neighbor)
+        and not ends_in_objection(earlier)
+        and not reason.is_blank()
     })
     :set_aside(label, beside, objector, reason) => @changes_just(label, (earlier, section) => {
       earlier.beside != beside

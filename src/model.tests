@@ -246,11 +246,14 @@ fn World.name(self, edit model: Model, at: Int, neighbor: Neighbor?) {
     return
   }
 
-  if row.neighbor is some(objector) and row.last_said == :objection and neighbor != objector {
+  if row.neighbor is some(was) and neighbor != was {
     expect @lane.clerk.send(naming) fails e and e.kind is :invalid
     naming = @lane.naming(row.proposal.id, neighbor_id, reason: "They've moved.")
-    model.has_set_aside = true
-    if not model.disabled.has(objector) { model.told.push(objector.name) }
+    sets_aside = row.last_said == :objection
+    if sets_aside { model.has_set_aside = true }
+    if (sets_aside or model.breaks(row)) and not model.disabled.has(was) {
+      model.told.push(was.name)
+    }
   }
 
   @lane.clerk.send(naming)

@@ -448,6 +448,10 @@ fn setting_aside(objector: Str, reason: Comment) -> FileEvent {
   :set_aside("Patio", next_to("cy"), Resident { id: objector, name: objector }, reason)
 }
 
+fn replacing(neighbor: Str, reason: Comment) -> FileEvent {
+  :replaced("Patio", next_to("cy"), Resident { id: neighbor, name: neighbor }, reason)
+}
+
 // A change of each kind, with its true event. Each event is false of the other changes.
 fn recorded_changes() -> List<Recorded> {
   lower = anns_file(Section { proposal: patio(90, 12) }, version: 2)
@@ -455,7 +459,9 @@ fn recorded_changes() -> List<Recorded> {
     ("ann", none, unnamed(), :filed([patio(96, 12)])),
     ("ann", unnamed(), lower, :filed([patio(90, 12)])),
     ("cal", unnamed(), owed_by("bo"), :named("Patio", next_to("bo"))),
-    ("cal", consented(), owed_by("cy"), :named("Patio", next_to("cy"))),
+    ("cal", unnamed(), owed_by("cy"), :named("Patio", next_to("cy"))),
+    ("cal", owed_by("bo"), owed_by("cy"), replacing("bo", "Bo has moved.")),
+    ("cal", consented(), owed_by("cy"), replacing("bo", "Bo has moved.")),
     ("cal", objected(), owed_by("cy"), setting_aside("bo", "Bo has moved.")),
     ("bo", owed_by("bo"), consented(), :answered("Patio", :consent, "")),
     ("bo", consented(), objected(), :answered("Patio", :objection, "")),
@@ -469,7 +475,7 @@ fn recorded_changes() -> List<Recorded> {
 }
 
 test "an entry has the right person, time and version" {
-  Recorded { user_id, from, to, event } = recorded_changes()[each(0..11)]
+  Recorded { user_id, from, to, event } = recorded_changes()[each(0..13)]
   entry = entry_by(user_id, event, version: to.version)
   expect may_record(user_id, from, to, entry)
   wrong = each(
@@ -481,13 +487,15 @@ test "an entry has the right person, time and version" {
 }
 
 test "an entry has the right event" {
-  Recorded { user_id, from, to, event } = recorded_changes()[each(0..11)]
+  Recorded { user_id, from, to, event } = recorded_changes()[each(0..13)]
   near_misses: List<FileEvent> = [
     :named("Shed", next_to("bo")),
     :answered("Shed", :consent, ""),
     :answered("Patio", :consent, "Gladly."),
     setting_aside("bo", " "),
     setting_aside("di", "Bo has moved."),
+    replacing("bo", " "),
+    replacing("di", "Bo has moved."),
   ]
 
   for told in recorded_changes().map(change => change.event) + near_misses {

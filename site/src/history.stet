@@ -12,6 +12,8 @@ fn describe(entry: Entry) -> Text {
     :named(label, beside) => describe_naming(label, beside)
     :set_aside(label, beside, objector, _) =>
       "set aside {objector.name}'s objection, and {describe_naming(label, beside)}"
+    :replaced(label, beside, neighbor, _) =>
+      "replaced {neighbor.name}, and {describe_naming(label, beside)}"
     :answered(label, :consent, _) => "consented to “{label}” in version {entry.version}"
     :answered(label, :objection, _) => "objected to “{label}” in version {entry.version}"
     :hearing(true) => "asked for a hearing"
@@ -36,7 +38,9 @@ pub view History(entries: [Entry]) {
         if entry.event is :answered(_, _, comment) and not comment.is_blank() {
           <blockquote>{comment}</blockquote>
         }
-        if entry.event is :set_aside(_, _, _, reason) { <blockquote>{reason}</blockquote> }
+        if entry.event is :set_aside(_, _, _, reason) | :replaced(_, _, _, reason) {
+          <blockquote>{reason}</blockquote>
+        }
         if entry.event is :filed(plan) {
           <ul>
             for proposal in plan {
