@@ -11,7 +11,7 @@ Each says what the app does today.
 - A **visitor** can only join or sign in.
 - A **resident** can read the village's limits and the record of their changes, and apply for an exception.
 - An **applicant** sees the whole of their own file. Only they can revise it, withdraw it, or ask for a hearing and take that back.
-- A **neighbor** sees who is applying, where and why, and the sections beside them that break a limit. They never see another section, or anyone else's answer, even one that an earlier neighbor gave for theirs. They see their own due time and nobody else's, and never the record or whether a hearing has been requested.
+- A **neighbor** sees who is applying, where and why, and the sections beside them that break a limit. They never see another section, a clerk's reason, or anyone else's answer, even one that an earlier neighbor gave for theirs. They see their own due time and nobody else's, and never the record or whether a hearing has been requested.
 - A **clerk** sees every file. Only a clerk enters the limits, names or changes a neighbor, and completes or refers a file. On their own application, a clerk is just an applicant.
 - On a file's screen, a clerk sees the email address of the applicant and of each named neighbor. Nobody else is sent those, and nor is a clerk on their own file. The same goes for which of those who owe an answer haven't accepted their invitation.
 - An **admin** is a clerk who can also give out roles.
@@ -41,11 +41,12 @@ Each says what the app does today.
 ### Files
 - A file is complete only if every section that breaks a limit has its neighbor's consent, or the clerk has recorded that it has no neighbor.
 - No file is completed on the consent of an account that's disabled.
-- Replacing a neighbor whose last answer for that section was an objection, even one that a revision has ended, sets it aside. That needs a reason, which the file's history shows.
+- No clerk replaces a named neighbor, with another or with nobody, without a reason, which the file's history and any record show.
+- Replacing a neighbor whose last answer for that section was an objection, even one that a revision has ended, sets it aside.
 - A file is referred to the board only if it's ready to refer: a hearing is requested, the limits are entered, no section needs a neighbor, it isn't ready to complete, and everyone who owes an answer is overdue.
 - No file is referred while anyone who owes an answer has had less than 14 days since they were last asked.
 - A revision cancels a request for a hearing.
-- No clerk completes or refers a file on which they set an objection aside, whatever happens to it later.
+- No clerk completes or refers a file on which they set an objection aside, whatever happens to it later. But a clerk who replaced an objector before that took a reason isn't barred.
 - Every change to a plan makes the next version, and nothing else does.
 - A file that's complete, referred or withdrawn never changes, and nor does its record. No file is ever deleted.
 - Every change to a file adds one entry to its history, which says who did what, when, and to which version. History is never rewritten.
@@ -69,10 +70,12 @@ Each says what the app does today.
 - A delayed request for a hearing, or its taking back, is refused if the plan has been revised. Asking twice changes nothing.
 - A referral is refused if the limits are different from those that the clerk saw, or if the file has had any change since, even one that was undone.
 - On a neighbor's screen, each section has a list called "So far", folded until it's opened, even on a closed file. Newest first, it has the version that first had the section, each revision that changed its height or distance, each naming of the reader beside it, and each of their answers to it. It starts afresh when the section is renamed, moved, or removed and put back.
-- That list has the revisions from before the reader was named. Someone who was replaced and then named again sees their earlier naming and answers too, and nothing of whoever came between. A naming that set an objection aside reads like any other, and no line names a clerk.
+- That list has the revisions from before the reader was named. Someone who was replaced and then named again sees their earlier naming and answers too, and nothing of whoever came between. A naming that replaced someone reads like any other, and no line names a clerk.
 - A neighbor can change their answer while the file is open. An objection needs a reason, which the applicant and the clerks can read.
 - Naming a different neighbor drops the earlier one's answer. A clerk who lives next door may name themselves, and may complete or refer that file, even as its objector.
-- The reason for setting an objection aside can't be blank, and has up to 1,000 characters. The objector is mailed, in fixed words and with no link, that a clerk has set it aside and that the clerk's office can say why. The file's screen tells that clerk that another must complete or refer it.
+- The reason for replacing a neighbor can't be blank, and has up to 1,000 characters. None is needed for a section that has no neighbor named.
+- If an objection is set aside, the objector is mailed, in fixed words and with no link, that a clerk has set it aside and that the clerk's office can say why. The file's screen tells that clerk that another must complete or refer it.
+- Any other neighbor who is replaced is mailed, with no link, that a clerk has taken their name off the section and that the clerk's office can say why, but only if it breaks a limit then. That clerk may still complete or refer the file.
 - An objection is set aside once. If its neighbor is named there again, they start with no answer.
 - A section that's within the limits needs no neighbor named.
 - A neighbor needs an account that isn't disabled, or an invitation. While that person is named on a file, their invitation can't be deleted, and can be sent again only under the same name.
@@ -89,3 +92,4 @@ Each says what the app does today.
 - A clerk may loosen the limits and then complete someone else's file that this frees of an objection. Nothing is set aside and the objector isn't told, but the record has the objection.
 - A complete or referred file has a record, and a withdrawn one doesn't. An answer to a section that turned out to need none is shown too.
 - The record's earlier objections are all those that don't still stand, oldest first. If a clerk replaced an objector before that took a reason, it says that the clerk set the objection aside and that no reason was recorded.
+- The record lists each other replacement of a neighbor, oldest first, with the section's name then, the neighbor, the clerk, the time and the reason. One from before that took a reason isn't listed, and a record with none says nothing about them.

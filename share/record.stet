@@ -15,6 +15,9 @@ pub data Objection {
   set_aside: SetAside? = none,
 }
 
+// `neighbor` and `by` are names.
+pub data Replacement { label: Text, neighbor: Text, by: Text, at: Moment, reason: Comment }
+
 pub data Record {
   file: FenceFile,
   closing: Closing,
@@ -23,6 +26,16 @@ pub data Record {
   // When the answer was due, by the id of each section that needed one and had none.
   missed: Map<Int, Moment>,
   earlier_objections: List<Objection>,
+  replacements: List<Replacement>,
+}
+
+// Each replacement of a neighbor that set no objection aside, in the order of the file's `history`.
+// One from before that took a reason was saved as a naming, and isn't listed.
+pub fn replacements(history: [Entry]) -> List<Replacement> {
+  history.filter_map(entry => {
+    :replaced(label, _, neighbor, reason) = entry.event else return none
+    Replacement { label, neighbor: neighbor.name, by: entry.by, at: entry.at, reason }
+  })
 }
 
 // Every objection in the file's `history` that doesn't still stand. Both lists begin at the oldest.

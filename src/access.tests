@@ -69,7 +69,8 @@ test "neither an applicant nor another neighbor can tell a neighbor's email addr
     )
 
     everyone = lane.clerk.send(Server.people.list())
-    lane.clerk.send(lane.naming(2, everyone.first_where(it => it.name == "Di")?.id))
+    di_id = everyone.first_where(it => it.name == "Di")?.id
+    lane.clerk.send(lane.naming(2, di_id, reason: "Wrong house."))
     lane.revise(anns_plan(patio_height: 90))
     for outsider in [lane.ann, bo] {
       for closing in [lane.completing(), lane.referring()] { _ = outsider.post_call(closing) }
@@ -89,7 +90,7 @@ test "nor whether a neighbor has accepted their invitation" with scenarios {
       since = checkpoint()
       lane.clerk.send(Server.people.invite("di", "di@example.com", :resident))
       accepting = Server.reset.set_password(mailed_code("di", since), "known-only-to-di")
-      lane.clerk.send(lane.naming(2, lane.id_of("di")))
+      lane.clerk.send(lane.naming(2, lane.id_of("di"), reason: "Wrong house."))
       _ = worlds.secretly(
         owner: lane.clerk,
         outsiders: [lane.ann, bo],
@@ -169,7 +170,7 @@ test "nor whether they consented or objected, even if they have the same name" w
   two_worlds.run(play, worlds => {
     (lane, bo, _) = asked()
     twin = namesake(lane.clerk, "bo")
-    lane.clerk.send(lane.naming(1, lane.id_of("twin")))
+    lane.clerk.send(lane.naming(1, lane.id_of("twin"), reason: "Wrong house."))
     (consenting, objecting) = (lane.answering(1, :consent), lane.answering(1, :objection))
     _ = worlds.secretly_either(
       owner: lane.ann,
@@ -205,6 +206,29 @@ test "a neighbor can't tell that another's objection was set aside" with scenari
     lane.clerk.send(lane.naming(2, none, reason: "That side is village land"))
     _ = bo.post_call(Server.applications.revise(lane.id, Edit.of(anns_plan(), anns_plan())))
     bo.send(lane.answering(1, :consent))
+  })
+}
+
+test "no neighbor can tell why a clerk replaced one" with scenarios {
+  set_time_limit(5m)
+  two_worlds.run(play, worlds => {
+    (lane, bo, cy) = asked()
+    bo_id = lane.id_of("bo")
+    moved = lane.naming(2, bo_id, reason: "Cy has moved.")
+    mistaken = lane.naming(2, bo_id, reason: "Wrong house.")
+    _ = worlds.secretly_either(
+      owner: lane.clerk,
+      outsiders: [bo, cy],
+      () => lane.clerk.post_call(moved),
+      () => lane.clerk.post_call(mistaken),
+    )
+    _ = bo.send(Server.requests.so_far(lane.id, 2))
+    lane.revise(anns_plan(patio_height: 90))
+    for outsider in [bo, cy] {
+      for closing in [lane.completing(), lane.referring()] { _ = outsider.post_call(closing) }
+    }
+
+    bo.send(lane.answering(2, :consent))
   })
 }
 

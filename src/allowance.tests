@@ -74,7 +74,8 @@ test "in one day, a neighbor answers for 20 sections five times, and a clerk has
     lane.revise(panels(96))
     for round in 0..11 {
       for id in 0..20 {
-        lane.clerk.send(lane.naming(id, if round % 2 == 0 { bo_id } else { cy_id }))
+        neighbor_id = if round % 2 == 0 { bo_id } else { cy_id }
+        lane.clerk.send(lane.naming(id, neighbor_id, reason: "Wrong house."))
       }
     }
 

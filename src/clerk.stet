@@ -14,7 +14,7 @@ import ./state { State }
 import ./terms
 
 // `neighbor_id` is none to record that nobody lives beside the section. `reason` is only read if
-// this sets an objection aside.
+// this replaces a named neighbor.
 export mutation name_neighbor(
   _: Staff,
   edit db: State,
@@ -45,9 +45,10 @@ export mutation name_neighbor(
     fail calls.invalid("The applicant can't be their own neighbor.")
   }
 
-  objector = was.objector()
-  if objector is not none and reason.is_blank() {
-    fail calls.invalid("Say why you're setting their objection aside.", field: "reason")
+  sets_aside = was.objector() is not none
+  if was.beside is :neighbor(_) and reason.is_blank() {
+    deed = if sets_aside { "setting their objection aside" } else { "replacing them" }
+    fail calls.invalid("Say why you're {deed}.", field: "reason")
   }
 
   before = copy file
@@ -57,12 +58,18 @@ export mutation name_neighbor(
   // The history's rule has to find the one section that changed.
   prove earlier[at].beside != beside and file.sections[at].beside == beside
   prove earlier[..at] == file.sections[..at] and earlier[at + 1..] == file.sections[at + 1..]
-  if objector is some(replaced) {
-    db.set_asides.put((id, tx.user_id), ())
-    db.save_file(edit tx, id, file, :set_aside(named.proposal.label, beside, replaced, reason))
-    notices.add(edit tx, replaced.id, id, :set_aside)
-  } else {
-    db.save_file(edit tx, id, file, :named(named.proposal.label, beside))
+  label = named.proposal.label
+  match was.beside {
+    :neighbor(objector) if sets_aside => {
+      db.set_asides.put((id, tx.user_id), ())
+      db.save_file(edit tx, id, file, :set_aside(label, beside, objector, reason))
+      notices.add(edit tx, objector.id, id, :set_aside)
+    }
+    :neighbor(replaced) => {
+      db.save_file(edit tx, id, file, :replaced(label, beside, replaced, reason))
+      if was.breaks(db.limits) { notices.add(edit tx, replaced.id, id, :replaced) }
+    }
+    :unnamed | :nobody => db.save_file(edit tx, id, file, :named(label, beside))
   }
 
   prove db.saved_file(id) == file  // for promises.naming

@@ -60,7 +60,7 @@ test "naming someone else drops the answer, and naming the same neighbor doesn't
     expect lane.clerk.send(behind) fails e and e.code == "changed_elsewhere"
     lane.clerk.send(lane.naming(1, lane.id_of("bo")))
     expect lane.standings()[0] == :consented
-    lane.clerk.send(lane.naming(1, lane.id_of("cy")))
+    lane.clerk.send(lane.naming(1, lane.id_of("cy"), reason: "Wrong house."))
     expect lane.standings()[0] == :owed
     expect bo.send(lane.answering(1, :consent)) fails e and e.kind is :not_found
   })
@@ -184,7 +184,7 @@ test "a clerk is warned before a change of neighbor drops an answer" with test_t
     tab.click("Cancel")
     tab.click("Change the neighbor beside Patio")
     expect tab.texts(css("dialog .alert")) == ["bo has answered. A change drops that answer."]
-    expect not tab.is_visible("Reason")
+    expect tab.is_visible("Reason")
     tab.click("Cancel")
     expect lane.standings() == [:consented, :owed, :within_limits]
   })

@@ -180,7 +180,7 @@ test "nobody is reminded of an answer that they no longer owe" {
     bo.send(lane.answering(1, :objection))
     match release {
       :withdrawal => lane.ann.send(Server.applications.withdraw(lane.id, Seen.of(1)))
-      :replacement => dee.send(lane.naming(2, none))
+      :replacement => dee.send(lane.naming(2, none, reason: "Wrong house."))
       :looser_limits => lane.set_limits(taller_in_rear)
     }
 

@@ -6,7 +6,7 @@ import fields
 import server/backend { Now, Request, Staff, User }
 import server/members { Members }
 import ../share/file { Due, Entry, FenceFile, Stage, Tally }
-import ../share/record { Record, earlier_objections }
+import ../share/record { Record, earlier_objections, replacements }
 import ../share/section { Terms, lists }
 import ./access { Party }
 import ./dues
@@ -114,8 +114,14 @@ export query record(user: User, db: State, id: Text) -> Record {
     missed[section.proposal.id] = deadline.due
   }
 
-  objections = earlier_objections(file, entries)
-  Record { file, closing, closed_by: last.by, missed, earlier_objections: objections }
+  Record {
+    file,
+    closing,
+    closed_by: last.by,
+    missed,
+    earlier_objections: earlier_objections(file, entries),
+    replacements: replacements(entries),
+  }
 }
 
 // A file as it's listed.

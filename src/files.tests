@@ -65,7 +65,7 @@ test "a consent that was carried over says so, and the history has every version
   play(() => {
     (lane, bo, _) = asked()
     bo.send(lane.answering(1, :consent))
-    lane.clerk.send(lane.naming(2, none))
+    lane.clerk.send(lane.naming(2, none, reason: "Wrong house."))
     lane.revise(anns_plan(patio_height: 90))
     lane.complete()
     tab = lane.ann.open_tab("/files/{lane.id}")
@@ -78,7 +78,7 @@ test "a consent that was carried over says so, and the history has every version
     expect tab.texts(css(".history p")) == [
       "Admin marked the file complete.",
       "ann filed version 2.",
-      "Admin recorded that “Shed” has no neighbor.",
+      "Admin replaced cy, and recorded that “Shed” has no neighbor.",
       "bo consented to “Patio” in version 1.",
       "Admin named cy as the neighbor beside “Shed”.",
       "Admin named bo as the neighbor beside “Patio”.",
@@ -149,7 +149,7 @@ test "once a file is closed, no screen says that anything is awaited" {
     each<(Verdict?, Bool)>((none, true), (:objection, true), (:consent, false))
   play(() => {
     (lane, bo, _) = asked()
-    lane.clerk.send(lane.naming(2, none))
+    lane.clerk.send(lane.naming(2, none, reason: "Wrong house."))
     if verdict is some(given) { bo.send(lane.answering(1, given)) }
     if is_withdrawn {
       lane.ann.send(Server.applications.withdraw(lane.id, Seen.of(1)))

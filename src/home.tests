@@ -14,7 +14,7 @@ with scenarios, test_tabs
 test "a resident's home has the answers that they owe, and their own applications" {
   play(() => {
     (lane, bo, cy) = asked()
-    lane.clerk.send(lane.naming(2, lane.id_of("bo")))
+    lane.clerk.send(lane.naming(2, lane.id_of("bo"), reason: "Wrong house."))
     _ = bo.send(Server.applications.apply(application(anns_plan(patio_height: 60))))
     tab = bo.open_tab("/")
     expect tab.texts(css(".badge")) == ["2 answers needed", "Neighbors to name"]

@@ -75,6 +75,7 @@ data Model {
   is_hearing_requested: Bool = false,
   is_referred: Bool = false,
   objections: Int = 0,
+  replaced: List<(Text, Text)> = [],  // The names of a section and its neighbor, oldest first.
   day: Int = 0,
 
   // By neighbor, the day on which they were last asked, and whether they've been reminded since.
@@ -250,7 +251,12 @@ fn World.name(self, edit model: Model, at: Int, neighbor: Neighbor?) {
     expect @lane.clerk.send(naming) fails e and e.kind is :invalid
     naming = @lane.naming(row.proposal.id, neighbor_id, reason: "They've moved.")
     sets_aside = row.last_said == :objection
-    if sets_aside { model.has_set_aside = true }
+    if sets_aside {
+      model.has_set_aside = true
+    } else {
+      model.replaced.push((row.proposal.label, was.name))
+    }
+
     if (sets_aside or model.breaks(row)) and not model.disabled.has(was) {
       model.told.push(was.name)
     }
@@ -418,6 +424,7 @@ fn World.compare_record(self, model: Model) {
   expect record.earlier_objections.size
     == model.objections - model.rows.count(row => row.verdict == :objection)
   expect record.earlier_objections.any(it => it.set_aside is not none) == model.has_set_aside
+  expect record.replacements.map(it => (copy it.label, copy it.neighbor)) == model.replaced
 }
 
 test "the server, the preview and the mail agree with a plain model" (steps: Steps) with scenarios {

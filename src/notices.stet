@@ -20,6 +20,7 @@ pub table Topic      | subject: Str {
   dropped            | "A fence section that you objected to has left the plan"
   referred           | "Your fence file has been referred to the village board"
   referred_next_door | "A fence next to you has been referred to the village board"
+  replaced           | "A clerk has taken your name off a fence section"
 }
 
 data Notice { user_id: Text, file_id: Text, topic: Topic }
@@ -69,7 +70,7 @@ fn send(mailer: Mailer, site_url: Href, job: jobs.Job<Notice>) {
     :objected | :completed | :referred => sign_in_at("{site_url}/files/{file_id}")
 
     // They may no longer be able to open the file.
-    :set_aside => "The clerk's office can say why."
+    :set_aside | :replaced => "The clerk's office can say why."
     :dropped => "It was removed, renamed or moved. The clerk's office can say more."
   }
 

@@ -29,9 +29,9 @@ test "a neighbor is mailed a link when they're named beside a section that break
   play(() => {
     ((lane, _, _), (_, di_id)) = (asked(), invited("di"))
     expect recipients(mail_from(() => lane.clerk.send(lane.naming(3, di_id)))).is_empty()
-    sent = mail_from(() => lane.clerk.send(lane.naming(1, di_id)))
-    expect recipients(sent) == ["di"]
-    expect last_as_reply(sent.outgoing_calls("MAIL")).body
+    sent = mail_from(() => lane.clerk.send(lane.naming(1, di_id, reason: "Wrong house.")))
+    expect recipients(sent) == ["bo", "di"]
+    expect last_as_reply(sent.outgoing_calls("MAIL di@example.com")).body
       .contains("https://app.example/requests/{lane.id}")
   })
 }
@@ -39,7 +39,8 @@ test "a neighbor is mailed a link when they're named beside a section that break
 test "a neighbor who already owes an answer on a file isn't mailed about it again" {
   play(() => {
     (lane, _, _) = asked()
-    expect recipients(mail_from(() => lane.clerk.send(lane.naming(2, lane.id_of("bo"))))).is_empty()
+    naming = lane.naming(2, lane.id_of("bo"), reason: "Wrong house.")
+    expect recipients(mail_from(() => lane.clerk.send(naming))) == ["cy"]
   })
 }
 
@@ -47,7 +48,8 @@ test "nor are they mailed again for taking the place of someone who had answered
   play(() => {
     (lane, _, cy) = asked()
     cy.send(lane.answering(2, :consent))
-    expect recipients(mail_from(() => lane.clerk.send(lane.naming(2, lane.id_of("bo"))))).is_empty()
+    naming = lane.naming(2, lane.id_of("bo"), reason: "Wrong house.")
+    expect recipients(mail_from(() => lane.clerk.send(naming))) == ["cy"]
   })
 }
 

@@ -226,7 +226,7 @@ test "a neighbor who is asked again sees what they had agreed to" with test_tabs
     )
     expect tab.attribute(css(".earlier"), "height") == "96"
 
-    lane.clerk.send(lane.naming(1, lane.id_of("cy")))
+    lane.clerk.send(lane.naming(1, lane.id_of("cy"), reason: "Wrong house."))
     expect cy.send(Server.requests.one(lane.id)).excerpt.sections.all(it => it.lapsed is none)
   })
 }
@@ -251,7 +251,7 @@ test "a neighbor is told who is asking, why, and what's over the limit" with tes
 test "each answer goes to its own section, with the verdict that its label says" with test_tabs {
   play(() => {
     (lane, bo, _) = asked()
-    lane.clerk.send(lane.naming(2, lane.id_of("bo")))
+    lane.clerk.send(lane.naming(2, lane.id_of("bo"), reason: "Wrong house."))
     tab = bo.open_tab("/requests/{lane.id}")
     tab.click(css("[aria-label=Shed] label", text: "I consent"))
     tab.click("Send your answer on Shed")

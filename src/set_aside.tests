@@ -76,7 +76,9 @@ test "an objection that its neighbor took back isn't set aside" {
     cy.send(lane.answering(2, :consent))
     bo.send(lane.answering(1, :objection))
     bo.send(lane.answering(1, :consent))
-    expect recipients(mail_from(() => cal.send(lane.naming(1, none)))).is_empty()
+    sent = mail_from(() => cal.send(lane.naming(1, none, reason: "That side is village land")))
+    expect recipients(sent) == ["bo"]
+    expect last_as_reply(sent.outgoing_calls("MAIL")).contains("has taken your name off")
     cal.send(lane.completing())
   })
 }
@@ -99,7 +101,8 @@ test "a reason can have 1,000 characters, and no more" with test_tabs {
 test "if a neighbor objects as a clerk replaces them, exactly one of them succeeds" {
   play(() => {
     Street { lane, cal, bo, .. } = street()
-    racers = [(bo, lane.answering(1, :objection)), (cal, lane.naming(1, none))]
+    replacing = lane.naming(1, none, reason: "That side is village land")
+    racers = [(bo, lane.answering(1, :objection)), (cal, replacing)]
     replies = simulate(only: [], () => tasks.map_index(2, i => racers[i].0.post_call(racers[i].1)))
     expect replies.count(reply => reply.status() == 200) == 1
     expect lane.standings()[0] == if replies[0].status() == 200 { :objected } else { :no_neighbor }

@@ -201,7 +201,7 @@ test "an open list goes quietly when its section is no longer theirs" with test_
   play(() => {
     Street { lane, bo, dee, .. } = street(by_shed: "bo")
     tab = lane.open_story(bo)
-    dee.send(lane.naming(1, lane.id_of("cy")))
+    dee.send(lane.naming(1, lane.id_of("cy"), reason: "Wrong house."))
     expect becomes_true(15s, () => tab.texts(css("article h2")) == ["Shed"])
     expect lines(tab).is_empty() and not tab.has_text(css("body"), "Nothing here needs")
   })

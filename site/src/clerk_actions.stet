@@ -103,7 +103,7 @@ view NamingDialog(shown: FileView, section: Section, on.close) {
         required
       />
       <p class="muted">"If they aren't listed, " <a href="/people">"invite them"</a> " first."</p>
-      if section.objector() is not none {
+      if section.beside is :neighbor(_) {
         <div>
           <label>
             "Reason"

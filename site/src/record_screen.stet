@@ -1,7 +1,7 @@
 // The record of a closed file, as it's printed for the board.
 import locale
 import page { Window }
-import ../../share/record { Objection, Record }
+import ../../share/record { Objection, Record, Replacement }
 import ../../share/section { Section }
 import ../../share/zoning { Limit }
 import ../../src/files
@@ -52,6 +52,12 @@ view RecordScreen(id: Text) at "/files/{id}/record" in Shell {
     if @record.earlier_objections.is_empty() { <p>"There were none."</p> }
     for i, objection in @record.earlier_objections key i {
       <ObjectionRecord objection={objection}/>
+    }
+
+    // An older file may have had some that aren't listed, so this never says that there were none.
+    if not @record.replacements.is_empty() { <h2>"Neighbors who were replaced"</h2> }
+    for i, replacement in @record.replacements key i {
+      <ReplacementRecord replacement={replacement}/>
     }
   </div>
 }
@@ -105,6 +111,16 @@ view ObjectionRecord(objection: Objection) {
         <Fact name="Set aside">"By {set_aside.by}, {locale.date_time(set_aside.at)}"</Fact>
         <Fact name="Reason">{set_aside.reason else "None was recorded"}</Fact>
       }
+    </dl>
+  </article>
+}
+
+view ReplacementRecord(replacement: Replacement) {
+  <article class="replacement">
+    <h3>"{replacement.neighbor} was replaced beside “{replacement.label}”"</h3>
+    <dl>
+      <Fact name="Replaced">"By {replacement.by}, {locale.date_time(replacement.at)}"</Fact>
+      <Fact name="Reason">{replacement.reason}</Fact>
     </dl>
   </article>
 }
