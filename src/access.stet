@@ -81,6 +81,13 @@ pub fn history(db: State, user: User, id: Str) -> List<Entry> {
   db.history.all().under(id).reversed().values().filter_map(stored => copy stored.read(reader))
 }
 
+// For claims. The oldest entry comes first.
+pub spec fn saved_history(db: State, id: Str) -> [Entry] {
+  file = db.saved_file(id) else return []
+  reader = private_rows.read_as(file.applicant.id)
+  db.history.all().under(id).values().filter_map(stored => stored.read(reader))
+}
+
 // Those who owe an answer on the file, for work that has no caller. It takes a Tx so that no query
 // can use it.
 pub fn owing(db: State, tx: Tx, id: Str) -> List<Resident> {
@@ -180,11 +187,8 @@ pub spec fn shown_section(db: State, user_id: Str, id: Str, section_id: Int) -> 
 
 // Whether these lines are the user's story of a section that they see, from its file's history.
 pub spec fn is_story(lines: [Line], db: State, user_id: Str, id: Str, section_id: Int) -> Bool {
-  file = db.saved_file(id) else return false
   section = shown_section(db, user_id, id, section_id) else return false
-  reader = private_rows.read_as(file.applicant.id)
-  entries = db.history.all().under(id).values().filter_map(stored => stored.read(reader))
-  lines == story.story_of(entries, section.proposal, user_id)
+  lines == story.story_of(saved_history(db, id), section.proposal, user_id)
 }
 
 // Returns an open file and the position of a section in it, if that's the caller's to answer for.

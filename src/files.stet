@@ -13,6 +13,7 @@ import ./dues
 import ./roles
 import ./state { State, database }
 import ./terms
+import ./warnings { Warnings }
 
 // `terms` are those that apply to this file, and `party` is the reader's part in it.
 pub data FileView {
@@ -25,6 +26,7 @@ pub data FileView {
   has_set_aside: Bool,      // Whether the reader has set aside an objection on it.
   emails: Map<Text, Text>,  // by user id
   unaccepted: List<Text>,   // The ids of those who owe an answer and are only invited.
+  warnings: Warnings,
 }
 
 export query one(user: User, request: Request, now: Now, id: Text) -> FileView {
@@ -63,6 +65,21 @@ fn show(user: User, db: State, accounts: Members, now: Moment, id: Str) -> FileV
     }
   }
 
+  // While it's open, the same clerk is warned of just those withdrawn files of its applicant's on
+  // which anyone objected, and nobody else is warned.
+  claim if succeeds {
+    applicant_id = result.file.applicant.id
+    is_warned = roles.is_clerk(user.role) and applicant_id != user.id and result.file.closing is none
+    every other: Text {
+      result.warnings.withdrawn.any(it => it.id == other)
+        == (is_warned and warnings.is_withdrawn_after_objection(db, applicant_id, other))
+    }
+  }
+
+  claim if succeeds {
+    every listed in result.warnings.withdrawn { db.saved_file(listed.id)?.address == listed.address }
+  }
+
   (file, party) = access.file_to_read(db, user, id)
   has_set_aside = access.has_set_aside(db, user.id, id)
   emails = access.emails(file, party, accounts)
@@ -80,6 +97,7 @@ fn show(user: User, db: State, accounts: Members, now: Moment, id: Str) -> FileV
     has_set_aside,
     emails,
     unaccepted,
+    warnings: Warnings {},
   }
 }
 

@@ -1,5 +1,6 @@
 // Plays generated steps on the real server and on a plain model, and compares what each person is
 // then told. The model is written from NOTES.md, and mustn't call the code in share/.
+import calls { Seen }
 import server/scenarios { TestClient, kill, start }
 import ../share/file { Stage, Tally }
 import ../share/length { Length }
@@ -8,12 +9,14 @@ import ../share/section { Label, Proposal, Resident, Verdict }
 import ../share/story { Happening }
 import ../share/zoning { Limit, Limits, shape_of, village }
 import ./account { signed_in }
+import ./applications
 import ./files
-import ./lane { Lane, asked, go_to_day }
+import ./lane { Lane, application, asked, go_to_day }
 import ./main { play }
 import ./notices { mail_from, recipients }
 import ./people { invited }
 import ./requests
+import ./warnings { Warnings }
 
 // Few values, so that steps often meet. Lengths are in inches.
 type Neighbor = bo | cy
@@ -44,6 +47,7 @@ type Step =
   | name(Position, Neighbor?)
   | answer(Position, Neighbor, Verdict)
   | all_consent
+  | all_object
   | switch_limits
   | switch_disabled(Neighbor)
   | complete
@@ -51,6 +55,7 @@ type Step =
   | set_hearing(Bool)
   | refer
   | restart
+  | apply_again
 
 type Steps = List<Step> where it.size <= 16
 
@@ -85,6 +90,9 @@ data Model {
   // Those whom the current step mails, even if they already owed an answer.
   told: List<Text> = [],
   stories: Map<Int, List<Told>> = Map(),  // by section id, newest first
+
+  // The ids of the withdrawn files on which anyone objected, newest first.
+  objected_files: List<Text> = [],
 }
 
 const lax_limit: Limit = Limit { max_height: Length(7), min_setback: Length(0) }
@@ -195,9 +203,13 @@ data World { lane: Lane, other_clerk: TestClient, neighbors: List<TestClient> }
 
 fn names(residents: [Resident]) -> List<Text> { residents.map(it => copy it.name).sorted() }
 
+fn plan_from(rows: [Row]) -> Plan {
+  Plan.of(rows.map(row => row.proposal)) else panic("a model has three sections")
+}
+
 // Files `rows` as a revision, having checked that the preview foretells what the model then has.
 fn World.revise(self, edit model: Model, rows: List<Row>) {
-  plan = Plan.of(rows.map(row => row.proposal)) else panic("a model has three sections")
+  plan = plan_from(rows)
   if not model.is_open() or plan == model.rows.map(row => row.proposal) {
     expect @lane.revise(plan) fails e and e.kind is :invalid
     return
@@ -338,6 +350,30 @@ fn World.switch_disabled(edit self, edit model: Model, who: Neighbor) {
   }
 }
 
+// Ann withdraws, and files the same plan. The model then follows the new file.
+fn World.apply_again(edit self, edit model: Model) {
+  withdrawing = Server.applications.withdraw(@lane.id, Seen.of(model.version))
+  if not model.is_open() {
+    expect @lane.ann.send(withdrawing) fails e and e.kind is :invalid
+    return
+  }
+
+  @lane.ann.send(withdrawing)
+  if model.objections > 0 { model.objected_files.insert(0, @lane.id) }
+  objectors = model.rows.filter(row => row.last_said == :objection).filter_map(row => row.neighbor)
+  model = Model {
+    rows: model.rows.map(row => Row { proposal: row.proposal }),
+    is_lax: model.is_lax,
+    disabled: model.disabled,
+    day: model.day,
+    told: objectors.filter(who => not model.disabled.has(who)).map(who => Text(who.name)),
+    objected_files: model.objected_files,
+  }
+
+  model.note_version([])
+  @lane.id = @lane.ann.send(Server.applications.apply(application(plan_from(model.rows))))
+}
+
 fn World.play_step(edit self, edit model: Model, step: Step) {
   var rows = copy model.rows
   match step {
@@ -363,6 +399,9 @@ fn World.play_step(edit self, edit model: Model, step: Step) {
     :all_consent => for at, row in rows {
       if row.neighbor is some(who) { @answer(edit model, at, who, :consent) }
     }
+    :all_object => for at, row in rows {
+      if row.neighbor is some(who) { @answer(edit model, at, who, :objection) }
+    }
     :switch_limits => {
       model.is_lax = not model.is_lax
       @lane.set_limits(if model.is_lax { lax } else { village })
@@ -376,6 +415,7 @@ fn World.play_step(edit self, edit model: Model, step: Step) {
       kill()
       start([])
     }
+    :apply_again => @apply_again(edit model)
   }
 }
 
@@ -389,6 +429,11 @@ fn World.compare(self, model: Model) {
   expect shown.dues.count(due => due.is_overdue) == model.due_days().count(due => due <= model.day)
   if not model.is_open() { @compare_record(model) }
 
+  warned = @lane.clerk.send(Server.files.one(@lane.id)).warnings
+  expect warned.withdrawn.map(it => copy it.id)
+    == if model.is_open() { model.objected_files } else { [] }
+  expect shown.warnings == Warnings {}
+
   needed = model.needed()
   tally = Tally {
     given: model.counted().count(row => row.verdict == :consent),
@@ -396,12 +441,13 @@ fn World.compare(self, model: Model) {
   }
 
   for listed in [@lane.ann.send(Server.files.mine()), @lane.clerk.send(Server.files.docket())] {
-    expect listed.map(summary => (summary.stage, summary.tally)) == [(model.stage(), tally)]
+    expect listed.filter(it => it.stage is not :withdrawn).map(it => (it.stage, it.tally))
+      == [(model.stage(), tally)]
   }
 
   for who in Neighbor.all {
     if model.disabled.has(who) { continue }
-    requested = @neighbors[Int(who)].send(Server.requests.mine())
+    requested = @neighbors[Int(who)].send(Server.requests.mine()).filter(it => it.id == @lane.id)
     expect requested.flat_map(request => request.excerpt.sections.map(it => it.proposal))
       == needed.filter(row => row.neighbor == who).map(row => row.proposal)
     for row in needed.filter(it => it.neighbor == who) {
@@ -427,6 +473,11 @@ fn World.compare_record(self, model: Model) {
   expect record.replacements.map(it => (copy it.label, copy it.neighbor)) == model.replaced
 }
 
+// A new file gets its neighbors at once, or few of the later steps would do anything.
+fn with_namings(step: Step) -> List<Step> {
+  if step is :apply_again { [step, :name(0, :bo), :name(1, :cy)] } else { [step] }
+}
+
 test "the server, the preview and the mail agree with a plain model" (steps: Steps) with scenarios {
   set_time_limit(2m)
   play(() => {
@@ -442,7 +493,7 @@ test "the server, the preview and the mail agree with a plain model" (steps: Ste
 
     // A run is too short to meet a referral often, unless it ends by trying one.
     ending: List<Step> = [:set_hearing(true), :let_pass(:long), :refer, :let_pass(:short), :refer]
-    for step in steps + ending {
+    for step in steps.flat_map(with_namings) + ending {
       earlier = copy model
       model.told.clear()
       mailed = recipients(mail_from(() => world.play_step(edit model, step)))

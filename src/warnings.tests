@@ -2,9 +2,12 @@
 import calls { Seen }
 import test_tabs { css }
 import server/scenarios { TestClient, last_as_reply }
+import ../share/length { Length }
+import ../share/section { Proposal }
+import ../share/zoning { Limit, Limits }
 import ./applications { Application }
 import ./files
-import ./lane { Lane, Street, application, street, street_plan }
+import ./lane { Lane, Street, application, street, street_limits, street_plan }
 import ./main { play }
 import ./notices { mail_from, recipients }
 
@@ -15,7 +18,55 @@ fn Lane.warnings(self, reader: TestClient) -> List<Text> {
   reader.open_tab("/files/{@id}").texts(css(".warnings p"))
 }
 
+// What may have become of Bo's say on the patio. `ends_in_objection` is whether his last answer is
+// an objection, and he's still its neighbor.
+table Past      | has_objected: Bool | ends_in_objection: Bool {
+  silent        | false              | false
+  consented     | false              | false
+  objected      | true               | true
+  changed_to_it | true               | true
+  taken_back    | true               | false
+  lowered_twice | true               | true
+  made_lawful   | true               | true
+  disabled      | true               | true
+  set_aside     | true               | false
+  named_again   | true               | false
+}
+
+fn Past.happen(self, lane: Lane, bo: TestClient) {
+  if self is :consented | :changed_to_it { bo.send(lane.answering(1, :consent)) }
+  if @has_objected {
+    bo.send(lane.answering(1, :objection, comment: "Mind my roses"))
+  }
+
+  match self {
+    :silent | :consented | :objected | :changed_to_it => {}
+    :taken_back => bo.send(lane.answering(1, :consent))
+    :lowered_twice => for height in [90, 84] { lane.revise(street_plan(patio_height: height)) }
+    :made_lawful => {
+      side = Limit { ..street_limits.side, max_height: Length(8) }
+      lane.set_limits(Limits { ..street_limits, side })
+    }
+    :disabled => lane.set_disabled("bo", true)
+    :set_aside | :named_again => lane.clerk.send(lane.naming(1, none, reason: "Village land"))
+  }
+
+  if self is :named_again { lane.clerk.send(lane.naming(1, lane.id_of("bo"))) }
+}
+
 // ## Applying again
+
+fn Lane.withdraw(self) {
+  @ann.send(Server.applications.withdraw(@id, Seen.of(@file().version)))
+}
+
+fn Lane.applied_again(self) -> Lane {
+  Lane { ..self, id: @ann.send(Server.applications.apply(application(street_plan()))) }
+}
+
+fn Lane.withdrawn_ids(self, reader: TestClient) -> List<Text> {
+  reader.send(Server.files.one(@id)).warnings.withdrawn.map(it => copy it.id)
+}
 
 const withdrawn_warning =
   "A neighbor objected to another application that ann has withdrawn, at 12 Mill Lane."
@@ -26,7 +77,7 @@ test "withdrawing tells an objector, and a clerk is warned of it on the next fil
     cy.send(lane.answering(2, :consent))
     bo.send(lane.answering(1, :objection))
     lane.revise(street_plan(patio_height: 84))
-    sent = mail_from(() => lane.ann.send(Server.applications.withdraw(lane.id, Seen.of(2))))
+    sent = mail_from(() => lane.withdraw())
     expect recipients(sent) == ["bo"]
     expect last_as_reply(sent.outgoing_calls("MAIL")).body.trim()
       == "A fence application that you objected to has been withdrawn. Your objection wouldn't carry over to a new application."
@@ -40,5 +91,21 @@ test "withdrawing tells an objector, and a clerk is warned of it on the next fil
 
     cys = Lane { ..lane, id: cy.send(Server.applications.apply(application(street_plan()))) }
     expect cys.warnings(cal).is_empty()
+  })
+}
+
+test "a withdrawal mails whoever last objected, and is warned of if anyone ever did" {
+  set_time_limit(2m)
+  (past, is_renamed) = (each(Past.all), each(false, true))
+  play(() => {
+    Street { lane, cal, bo, .. } = street()
+    past.happen(lane, bo)
+    if is_renamed {
+      lane.revise([Proposal { ..street_plan()[0], label: "Terrace" }])
+    }
+
+    is_mailed = past.ends_in_objection and past is not :disabled and not is_renamed
+    expect recipients(mail_from(() => lane.withdraw())) == if is_mailed { ["bo"] } else { [] }
+    expect lane.applied_again().withdrawn_ids(cal) == if past.has_objected { [lane.id] } else { [] }
   })
 }
