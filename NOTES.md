@@ -14,6 +14,7 @@ Each says what the app does today.
 - A **neighbor** sees who is applying, where and why, and the sections beside them that break a limit. They never see another section, a clerk's reason, or anyone else's answer, even one that an earlier neighbor gave for theirs. They see their own due time and nobody else's, and never the record or whether a hearing has been requested.
 - A **clerk** sees every file. Only a clerk enters the limits, names or changes a neighbor, and completes or refers a file. On their own application, a clerk is just an applicant.
 - On a file's screen, a clerk sees the email address of the applicant and of each named neighbor. Nobody else is sent those, and nor is a clerk on their own file. The same goes for which of those who owe an answer haven't accepted their invitation.
+- A file's warnings are only for a clerk who isn't its applicant, and only while it's open. They block nothing.
 - An **admin** is a clerk who can also give out roles.
 
 ### Consent
@@ -85,6 +86,9 @@ Each says what the app does today.
 - A disabled account gets no mail about files, even as an applicant. Enabling it sends one mail for each open file on which it then owes an answer.
 - A neighbor is mailed when a section starts to need their answer, unless they already owed one on that file, so being named beside five sections sends one mail. But a revision that asks them always mails them once.
 - A revision that removes, renames or moves sections mails, once, each neighbor whose last answer to one was an objection, even one that a revision had ended. That mail has no link. If the same revision also asks them, they get both mails.
+- A withdrawal mails, once and with no link, each neighbor whose last answer to one of its current sections was an objection, even one that a revision had ended. It says that the objection wouldn't carry over to a new application.
+- A file warns of each withdrawn file of the same account on which anyone ever objected, newest first, with its address and a link.
+- Warnings are at the top of a file's screen. The confirmation for completing repeats their words, without the links.
 - An applicant is mailed about an objection, and when their file is complete or referred. Each neighbor who sees a section of a referred file is mailed once too.
 - Three days before a due time, someone who still owes gets one reminder. If the server was down they get it late, even if they're overdue by then. A new due time brings a new reminder.
 - Answers that were owed before there were due times are due 14 days after the first start of a release that has them.

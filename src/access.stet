@@ -74,6 +74,9 @@ pub fn unaccepted(owing: [Resident], reader: Party, accounts: Members) -> List<T
   owing.map(neighbor => copy neighbor.id).filter(id => accounts.get(id)?.invited == true)
 }
 
+// Warnings are for a clerk who might complete the file.
+pub fn is_warned(file: FenceFile, reader: Party) -> Bool { reader is :clerk and file.closing is none }
+
 // The newest entry comes first.
 pub fn history(db: State, user: User, id: Str) -> List<Entry> {
   (file, _) = file_to_read(db, user, id)

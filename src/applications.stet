@@ -99,6 +99,9 @@ export mutation withdraw(edit db: State, edit tx: Tx, id: Text, version: Seen<In
   version.check_unchanged(file.version)
   file.closing = Closing { outcome: :withdrawn, at: tx.now, limits: db.limits }
   db.save_file(edit tx, id, file, :closed(:withdrawn))
+
+  // Every section goes, as it would under a plan that had none.
+  notices.add_each(edit tx, revision.dropped_objectors(file.sections, []), id, :withdrawn)
 }
 
 fn check_plan(plan: Plan) {

@@ -97,7 +97,7 @@ fn show(user: User, db: State, accounts: Members, now: Moment, id: Str) -> FileV
     has_set_aside,
     emails,
     unaccepted,
-    warnings: Warnings {},
+    warnings: warnings.of(db, user, file, party),
   }
 }
 

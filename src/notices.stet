@@ -21,6 +21,7 @@ pub table Topic      | subject: Str {
   referred           | "Your fence file has been referred to the village board"
   referred_next_door | "A fence next to you has been referred to the village board"
   replaced           | "A clerk has taken your name off a fence section"
+  withdrawn          | "A fence application that you objected to has been withdrawn"
 }
 
 data Notice { user_id: Text, file_id: Text, topic: Topic }
@@ -72,6 +73,7 @@ fn send(mailer: Mailer, site_url: Href, job: jobs.Job<Notice>) {
     // They may no longer be able to open the file.
     :set_aside | :replaced => "The clerk's office can say why."
     :dropped => "It was removed, renamed or moved. The clerk's office can say more."
+    :withdrawn => "Your objection wouldn't carry over to a new application."
   }
 
   message = smtp.Mail {

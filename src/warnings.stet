@@ -1,6 +1,8 @@
 // Objections that an open file's sections don't show, and that a clerk should know of. They block
 // nothing.
-import ./access
+import server/backend { User }
+import ../share/file { FenceFile }
+import ./access { Party }
 import ./state { State }
 
 pub data WithdrawnFile { key id: Text, address: Text }
@@ -8,6 +10,23 @@ pub data WithdrawnFile { key id: Text, address: Text }
 pub data Warnings {
   // The applicant's withdrawn files on which anyone ever objected, newest first.
   withdrawn: List<WithdrawnFile> = [],
+}
+
+// `reader` is the user's part in the file.
+pub fn of(db: State, user: User, file: FenceFile, reader: Party) -> Warnings {
+  if not access.is_warned(file, reader) { return Warnings {} }
+  ids = db.files.all_with_key(it => it.applicant, file.applicant.id).reversed().keys()
+  Warnings { withdrawn: ids.filter_map(other => withdrawn_after_objection(db, user, other)) }
+}
+
+fn withdrawn_after_objection(db: State, user: User, id: Str) -> WithdrawnFile? {
+  (file, _) = access.file_to_read(db, user, id)
+  if file.closing?.outcome != :withdrawn { return none }
+  if not access.history(db, user, id).any(entry => entry.event is :answered(_, :objection, _)) {
+    return none
+  }
+
+  WithdrawnFile { id, address: file.address }
 }
 
 // For claims: whether `id` is a withdrawn file of this applicant's, on which anyone ever objected.

@@ -1,7 +1,7 @@
 // Objections that a withdrawal or a revision would otherwise hide from a clerk.
 import calls { Seen }
 import test_tabs { css }
-import server/scenarios { TestClient, last_as_reply }
+import server/scenarios { TestClient, becomes_true, last_as_reply }
 import ../share/length { Length }
 import ../share/section { Proposal }
 import ../share/zoning { Limit, Limits }
@@ -10,6 +10,7 @@ import ./files
 import ./lane { Lane, Street, application, street, street_limits, street_plan }
 import ./main { play }
 import ./notices { mail_from, recipients }
+import ./people { invited }
 
 with scenarios
 
@@ -107,5 +108,49 @@ test "a withdrawal mails whoever last objected, and is warned of if anyone ever 
     is_mailed = past.ends_in_objection and past is not :disabled and not is_renamed
     expect recipients(mail_from(() => lane.withdraw())) == if is_mailed { ["bo"] } else { [] }
     expect lane.applied_again().withdrawn_ids(cal) == if past.has_objected { [lane.id] } else { [] }
+  })
+}
+
+test "a withdrawal mails someone once, however many sections they objected to" {
+  play(() => {
+    Street { lane, bo, .. } = street(by_shed: "bo")
+    for section_id in [1, 2] { bo.send(lane.answering(section_id, :objection)) }
+    expect recipients(mail_from(() => lane.withdraw())) == ["bo"]
+  })
+}
+
+test "a file that was open already is warned too, as is its completing, which still succeeds"
+    with test_tabs {
+  play(() => {
+    Street { lane, cal, bo, .. } = street()
+    second = lane.applied_again()
+    for section_id in [1, 2] { cal.send(second.naming(section_id, none)) }
+    bo.send(lane.answering(1, :objection))
+    (tab, warnings) = (cal.open_tab("/files/{second.id}"), css(".warnings p"))
+    expect tab.count(warnings) == 0
+    lane.withdraw()
+    expect becomes_true(15s, () => tab.texts(warnings) == [withdrawn_warning])
+
+    tab.click("Mark the file complete")
+    expect tab.has_text(css("dialog"), withdrawn_warning)
+    tab.click("Mark complete")
+    expect tab.texts(css(".stage")) == ["Complete"] and tab.count(warnings) == 0
+  })
+}
+
+test "each such file is warned of, newest first, but not to a clerk whose own they are" {
+  play(() => {
+    Street { lane, cal, dee, bo, .. } = street()
+    var own = Lane { ..lane, ann: cal }.applied_again(), withdrawn = List<Text>()
+    for _ in 0..2 {
+      dee.send(own.naming(1, lane.id_of("bo")))
+      bo.send(own.answering(1, :objection))
+      own.withdraw()
+      withdrawn.insert(0, own.id)
+      own = own.applied_again()
+    }
+
+    expect own.withdrawn_ids(dee) == withdrawn and own.withdrawn_ids(cal).is_empty()
+    expect lane.withdrawn_ids(dee).is_empty()
   })
 }

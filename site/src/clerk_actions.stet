@@ -7,6 +7,7 @@ import ../../share/section { Section }
 import ../../src/clerk { Case, Review }
 import ../../src/files { FileView }
 import ../../src/people { Person }
+import ./warning_notes { warning_texts }
 
 pub view CompleteButton(shown: FileView) {
   live file = shown.file
@@ -26,7 +27,9 @@ pub view CompleteButton(shown: FileView) {
     class="primary"
     disabled={shown.has_set_aside or @file.stage(shown.terms, shown.dues) is not :ready}
     on.click={
-      detail = "After this, neither the plan nor any answer can be changed."
+      var paragraphs = warning_texts(shown)
+      paragraphs.push("After this, neither the plan nor any answer can be changed.")
+      detail = paragraphs.join("\n\n")
       if await dialog.confirm("Mark this file complete?", detail: detail, accept: "Mark complete") {
         await Server.clerk.complete(shown.id, @decision.seen)
       }

@@ -14,6 +14,7 @@ import ./lot_map { LotMap }
 import ./progress { Progress }
 import ./section_card { AnswerNote, LapseNote, SectionCard }
 import ./shell { Shell }
+import ./warning_notes { WarningNotes }
 
 table Tab  | label: Str {
   sections | "Sections"
@@ -37,6 +38,7 @@ view FileScreen(id: Text, edit tab: Tab = :sections) at "/files/{id}" in Shell {
     <StageBadge stage={@file.stage(@shown.terms, @shown.dues)}/>
   </header>
   if not @file.reason.is_blank() { <blockquote>{@file.reason}</blockquote> }
+  <WarningNotes shown={@shown}/>
   <div class="with-aside">
     <aside class="stack">
       <div class="card stack">
