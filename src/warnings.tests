@@ -154,3 +154,30 @@ test "each such file is warned of, newest first, but not to a clerk whose own th
     expect lane.withdrawn_ids(dee).is_empty()
   })
 }
+
+// ## Renaming a section
+
+test "a clerk is warned of an objection to a renamed section, until the file is complete"
+    with test_tabs {
+  play(() => {
+    Street { lane, dee, bo, cy, .. } = street()
+    cy.send(lane.answering(2, :consent, comment: ""))
+    bo.send(lane.answering(1, :objection, comment: "Mind my roses"))
+    renamed = [Proposal { ..street_plan()[0], label: "Patio " }, street_plan()[1]]
+    expect recipients(mail_from(() => lane.revise(renamed))) == ["bo"]
+
+    warning = "bo objected to “Patio”, which was then removed, renamed or moved:"
+    (tab, warnings) = (dee.open_tab("/files/{lane.id}"), css(".warnings :is(p, blockquote)"))
+    expect tab.texts(warnings) == [warning, "Mind my roses"] and lane.warnings(lane.ann).is_empty()
+    cys = cy.open_tab("/requests/{lane.id}")
+    cys.click("So far")
+    expect cys.received_text().contains("Shed") and not cys.received_text().contains("roses")
+
+    dee.send(lane.naming(1, none))
+    tab.reload()
+    tab.click("Mark the file complete")
+    expect tab.has_text(css("dialog"), "{warning} “Mind my roses”")
+    tab.click("Mark complete")
+    expect tab.texts(css(".stage")) == ["Complete"] and tab.count(warnings) == 0
+  })
+}
