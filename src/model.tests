@@ -93,6 +93,9 @@ data Model {
 
   // The ids of the withdrawn files on which anyone objected, newest first.
   objected_files: List<Text> = [],
+
+  // The old name and the objector of each section that was renamed after an objection.
+  dropped: List<(Text, Text)> = [],
 }
 
 const lax_limit: Limit = Limit { max_height: Length(7), min_setback: Length(0) }
@@ -385,6 +388,7 @@ fn World.play_step(edit self, edit model: Model, step: Step) {
       label = Label.of("{rows[at].proposal.label}s") else panic("there are few steps")
       was = replace(edit rows[at], Row { proposal: Proposal { ..rows[at].proposal, label } })
       if model.is_open() and was.last_said == :objection and was.neighbor is some(objector) {
+        model.dropped.push((was.proposal.label, objector.name))
         if not model.disabled.has(objector) { model.told.push(objector.name) }
       }
 
@@ -432,6 +436,8 @@ fn World.compare(self, model: Model) {
   warned = @lane.clerk.send(Server.files.one(@lane.id)).warnings
   expect warned.withdrawn.map(it => copy it.id)
     == if model.is_open() { model.objected_files } else { [] }
+  expect warned.dropped.map(it => (copy it.label, copy it.by))
+    == if model.is_open() { model.dropped } else { [] }
   expect shown.warnings == Warnings {}
 
   needed = model.needed()

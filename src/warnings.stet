@@ -2,6 +2,7 @@
 // nothing.
 import server/backend { User }
 import ../share/file { FenceFile }
+import ../share/record { Objection }
 import ./access { Party }
 import ./state { State }
 
@@ -10,6 +11,9 @@ pub data WithdrawnFile { key id: Text, address: Text }
 pub data Warnings {
   // The applicant's withdrawn files on which anyone ever objected, newest first.
   withdrawn: List<WithdrawnFile> = [],
+
+  // Each that was a section's last answer when it left the plan, in the order that they left.
+  dropped: List<Objection> = [],
 }
 
 // `reader` is the user's part in the file.

@@ -3,6 +3,7 @@ import calls { Seen }
 import test_tabs { css }
 import server/scenarios { TestClient, becomes_true, last_as_reply }
 import ../share/length { Length }
+import ../share/revision { Plan }
 import ../share/section { Proposal }
 import ../share/zoning { Limit, Limits }
 import ./applications { Application }
@@ -179,5 +180,34 @@ test "a clerk is warned of an objection to a renamed section, until the file is 
     expect tab.has_text(css("dialog"), "{warning} “Mind my roses”")
     tab.click("Mark complete")
     expect tab.texts(css(".stage")) == ["Complete"] and tab.count(warnings) == 0
+  })
+}
+
+fn Lane.dropped(self, reader: TestClient) -> List<Text> {
+  reader.send(Server.files.one(@id)).warnings.dropped.map(it => "{it.by}, {it.label}: {it.comment}")
+}
+
+test "however a section leaves, it's warned of just if its last answer was an objection" {
+  set_time_limit(2m)
+  (past, plan) = (each(Past.all), street_plan())
+  revised = each<Plan>(
+    [plan[1]],
+    [Proposal { ..plan[0], label: "Terrace" }, plan[1]],
+    [Proposal { ..plan[0], side: :right }, plan[1]],
+    [Proposal { ..plan[0], id: 3 }, plan[1]],
+    [Proposal { ..plan[0], label: "Shed" }, Proposal { ..plan[1], label: "Patio" }],
+  )
+  play(() => {
+    Street { lane, cal, bo, .. } = street()
+    past.happen(lane, bo)
+    expect lane.dropped(cal).is_empty()
+    expected: List<Text> = if past.ends_in_objection { ["bo, Patio: Mind my roses"] } else { [] }
+    lane.revise(revised)
+    expect lane.dropped(cal) == expected and lane.dropped(lane.ann).is_empty()
+
+    // Putting it back doesn't end the warning, and nor does leaving a second time repeat it.
+    lane.revise(plan)
+    lane.revise(revised)
+    expect lane.dropped(cal) == expected
   })
 }
