@@ -88,7 +88,8 @@ Each says what the app does today.
 - A revision that removes, renames or moves sections mails, once, each neighbor whose last answer to one was an objection, even one that a revision had ended. That mail has no link. If the same revision also asks them, they get both mails.
 - A withdrawal mails, once and with no link, each neighbor whose last answer to one of its current sections was an objection, even one that a revision had ended. It says that the objection wouldn't carry over to a new application.
 - A file warns of each withdrawn file of the same account on which anyone ever objected, newest first, with its address and a link.
-- Warnings are at the top of a file's screen. The confirmation for completing repeats their words, without the links.
+- A file also warns of each objection that was a section's last answer when that section was removed, renamed or moved, even one that a revision had ended, with the objector, the section's old name and the comment. Nothing ends that warning while the file is open, not even the objector's consent to the new section. An objection that had been set aside was no longer the section's answer, and isn't warned of.
+- Warnings are at the top of a file's screen. The confirmation for completing counts them and repeats their words, without the links.
 - An applicant is mailed about an objection, and when their file is complete or referred. Each neighbor who sees a section of a referred file is mailed once too.
 - Three days before a due time, someone who still owes gets one reminder. If the server was down they get it late, even if they're overdue by then. A new due time brings a new reminder.
 - Answers that were owed before there were due times are due 14 days after the first start of a release that has them.

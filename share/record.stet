@@ -40,15 +40,35 @@ pub fn replacements(history: [Entry]) -> List<Replacement> {
 
 // Every objection in the file's `history` that doesn't still stand. Both lists begin at the oldest.
 pub fn earlier_objections(file: FenceFile, history: [Entry]) -> List<Objection> {
-  var objections = List<Objection>(), plan = List<Proposal>()
+  traced = trace_objections(history)
+  standing = file.sections
+    .filter(section => section.answer?.verdict == :objection)
+    .filter_map(section => copy traced.last.get(section.proposal.label))
+  var objections = copy traced.objections
+  for i in reverse standing.sorted() { _ = objections.remove(i) }
+  objections
+}
 
+// Each objection that was a section's last answer when it was removed, renamed or moved, in the
+// order that they left the plan. The `history` begins at the oldest.
+pub fn dropped_objections(history: [Entry]) -> List<Objection> { trace_objections(history).dropped }
+
+data Trace {
+  objections: List<Objection>,
   // By label, the position of the objection that's each section's last answer.
-  var last = Map<Text, Int>()
+  last: Map<Text, Int>,
+  dropped: List<Objection>,
+}
+
+fn trace_objections(history: [Entry]) -> Trace {
+  var objections = List<Objection>(), last = Map<Text, Int>(), dropped = List<Objection>()
+  var plan = List<Proposal>()
   for entry in history {
     match entry.event {
       :filed(revised) => {
         for was in plan {
-          if not revised.any(it => is_same_section(was, it)) { _ = last.swap_remove(was.label) }
+          if revised.any(it => is_same_section(was, it)) { continue }
+          if last.swap_remove(was.label) is some(i) { dropped.push(objections[i]) }
         }
 
         plan = revised
@@ -74,9 +94,5 @@ pub fn earlier_objections(file: FenceFile, history: [Entry]) -> List<Objection> 
     }
   }
 
-  standing = file.sections
-    .filter(section => section.answer?.verdict == :objection)
-    .filter_map(section => copy last.get(section.proposal.label))
-  for i in reverse standing.sorted() { _ = objections.remove(i) }
-  objections
+  Trace { objections, last, dropped }
 }

@@ -35,6 +35,9 @@ blockquote { margin-inline: 0; padding-inline-start: .875rem; border-inline-star
 .measures dt { color: var(--muted-foreground); font-size: .875rem }
 .measures dd { margin: 0; font-size: 1.375rem; font-weight: 600 }
 
+/* A confirmation's warnings are paragraphs of one text, which may quote long comments. */
+[role=alertdialog] p { max-height: 55dvh; overflow-y: auto; overflow-wrap: anywhere; white-space: pre-line }
+
 /* A record is printed by itself. */
 @media print {
   .shell:has(.record) > header, main:has(> .record) > :not(.record) { display: none }

@@ -66,13 +66,17 @@ fn show(user: User, db: State, accounts: Members, now: Moment, id: Str) -> FileV
   }
 
   // While it's open, the same clerk is warned of just those withdrawn files of its applicant's on
-  // which anyone objected, and nobody else is warned.
+  // which anyone objected, and nobody else is warned of anything.
   claim if succeeds {
     applicant_id = result.file.applicant.id
     is_warned = roles.is_clerk(user.role) and applicant_id != user.id and result.file.closing is none
-    every other: Text {
-      result.warnings.withdrawn.any(it => it.id == other)
-        == (is_warned and warnings.is_withdrawn_after_objection(db, applicant_id, other))
+    if is_warned {
+      every other: Text {
+        result.warnings.withdrawn.any(it => it.id == other)
+          == warnings.is_withdrawn_after_objection(db, applicant_id, other)
+      }
+    } else {
+      result.warnings.withdrawn.is_empty() and result.warnings.dropped.is_empty()
     }
   }
 
@@ -97,7 +101,7 @@ fn show(user: User, db: State, accounts: Members, now: Moment, id: Str) -> FileV
     has_set_aside,
     emails,
     unaccepted,
-    warnings: warnings.of(db, user, file, party),
+    warnings: warnings.of(db, user, id, file, party),
   }
 }
 

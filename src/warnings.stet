@@ -2,7 +2,7 @@
 // nothing.
 import server/backend { User }
 import ../share/file { FenceFile }
-import ../share/record { Objection }
+import ../share/record { Objection, dropped_objections }
 import ./access { Party }
 import ./state { State }
 
@@ -17,10 +17,13 @@ pub data Warnings {
 }
 
 // `reader` is the user's part in the file.
-pub fn of(db: State, user: User, file: FenceFile, reader: Party) -> Warnings {
+pub fn of(db: State, user: User, id: Str, file: FenceFile, reader: Party) -> Warnings {
   if not access.is_warned(file, reader) { return Warnings {} }
   ids = db.files.all_with_key(it => it.applicant, file.applicant.id).reversed().keys()
-  Warnings { withdrawn: ids.filter_map(other => withdrawn_after_objection(db, user, other)) }
+  Warnings {
+    withdrawn: ids.filter_map(other => withdrawn_after_objection(db, user, other)),
+    dropped: dropped_objections(access.history(db, user, id).reversed()),
+  }
 }
 
 fn withdrawn_after_objection(db: State, user: User, id: Str) -> WithdrawnFile? {

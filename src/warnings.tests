@@ -211,3 +211,22 @@ test "however a section leaves, it's warned of just if its last answer was an ob
     expect lane.dropped(cal) == expected
   })
 }
+
+test "on a phone, a confirmation with long warnings starts at the first, and has its buttons"
+    with test_tabs {
+  set_time_limit(2m)
+  play(() => {
+    Street { lane, dee, bo, .. } = street(by_shed: "bo")
+    for id in [1, 2] {
+      bo.send(lane.answering(id, :objection, comment: "roses".repeat(200)))
+    }
+
+    lane.revise([Proposal { ..street_plan(patio_height: 72)[0], label: "Terrace" }])
+    tab = dee.open_tab("/files/{lane.id}")
+    tab.resize(390, 800)
+    tab.click("Mark the file complete")
+    (words, button) = (tab.bounding_box(css("dialog p")), tab.bounding_box("Mark complete"))
+    expect words.y > 0.0 and words.x + words.width <= 390.0 and words.height > 300.0
+    expect button.y + button.height < 800.0 and tab.has_text(css("dialog"), "has 2 warnings.")
+  })
+}

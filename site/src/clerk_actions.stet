@@ -7,7 +7,7 @@ import ../../share/section { Section }
 import ../../src/clerk { Case, Review }
 import ../../src/files { FileView }
 import ../../src/people { Person }
-import ./warning_notes { warning_texts }
+import ./warning_notes { warning_text }
 
 pub view CompleteButton(shown: FileView) {
   live file = shown.file
@@ -27,9 +27,7 @@ pub view CompleteButton(shown: FileView) {
     class="primary"
     disabled={shown.has_set_aside or @file.stage(shown.terms, shown.dues) is not :ready}
     on.click={
-      var paragraphs = warning_texts(shown)
-      paragraphs.push("After this, neither the plan nor any answer can be changed.")
-      detail = paragraphs.join("\n\n")
+      detail = "After this, neither the plan nor any answer can be changed.{warning_text(shown)}"
       if await dialog.confirm("Mark this file complete?", detail: detail, accept: "Mark complete") {
         await Server.clerk.complete(shown.id, @decision.seen)
       }
