@@ -1,12 +1,15 @@
-// What a clerk is told of a neighbor who is only invited.
+// What's said of a neighbor who is only invited, and to them.
 import calls { Seen }
 import test_tabs { css }
-import server/scenarios { TestClient, anonymous, becomes_true, checkpoint }
+import server/scenarios {
+  TestClient, anonymous, becomes_true, checkpoint, kill, last_as_reply, start,
+}
 import ./account { joined, mailed_code }
 import ./applications
 import ./files
 import ./lane { Lane, application, go_to_day, street_limits, street_plan }
 import ./main { play }
+import ./notices { mail_from, recipients }
 import ./people { invited }
 import ./reset
 
@@ -77,5 +80,47 @@ test "a clerk isn't told of someone who no longer owes an answer" {
     }
 
     expect lane.unaccepted(lane.clerk).is_empty()
+  })
+}
+
+// Cal invites Cy again, and he accepts.
+fn Lane.let_cy_in(self) {
+  since = checkpoint()
+  @clerk.send(Server.people.invite("cy", "cy@example.com", :resident))
+  anonymous().send(Server.reset.set_password(mailed_code("cy", since), "a-password"))
+}
+
+fn Lane.recorded_answers(self, reader: TestClient) -> List<Text> {
+  reader.open_tab("/files/{@id}/record").texts(css("article dl > div:last-child dd"))
+}
+
+test "a reminder says how to get in, and the record says who hadn't when it was referred"
+    with test_tabs {
+  accepts_in_time = each(false, true)
+  play(() => {
+    lane = with_cy_invited(joined("ann"))
+    lane.ann.send(lane.requesting_hearing())
+    sent = mail_from(() => go_to_day(11))
+    reminder = "Reminder: a fence next to you still needs your answer."
+    expect recipients(sent) == ["bo", "cy"]
+    expect last_as_reply(sent.outgoing_calls("MAIL bo@example.com")).body.trim()
+      == "{reminder} Sign in to see the details:\n\nhttps://app.example/requests/{lane.id}"
+    expect last_as_reply(sent.outgoing_calls("MAIL cy@example.com")).body.trim()
+      == "{reminder} To answer, accept your invitation, or ask the clerk's office for a new one if it has expired."
+
+    go_to_day(12)
+    if accepts_in_time { lane.let_cy_in() }
+    go_to_day(14)
+    lane.clerk.send(lane.referring())
+    silence = "No answer. It was due Mar 15, 2027, 9:00 AM"
+    excuse = ". They hadn't accepted their invitation when the file was referred"
+    expected: List<Text> = [silence, if accepts_in_time { silence } else { silence + excuse }]
+    for reader in [lane.clerk, lane.ann] { expect lane.recorded_answers(reader) == expected }
+    expect not lane.ann.open_tab("/files/{lane.id}?tab=history").has_text(css("body"), "invit")
+
+    if not accepts_in_time { lane.let_cy_in() }
+    kill()
+    start([])
+    for reader in [lane.clerk, lane.ann] { expect lane.recorded_answers(reader) == expected }
   })
 }
