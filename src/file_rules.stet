@@ -227,6 +227,15 @@ pub fn is_all_overdue(
   })
 }
 
+// Whether `ids` are just those whose answers are missing, and who haven't accepted an invitation.
+pub fn are_the_unaccepted(ids: [Text], file: FenceFile, limits: Limits?, accounts: Members) -> Bool {
+  ids.all(id => file.sections.any(section => debtor(section, limits) == id))
+    and file.sections.all(section => {
+      user_id = debtor(section, limits) else return true
+      ids.has(user_id) == (accounts.get(user_id)?.invited == true)
+    })
+}
+
 // Whether `has_whole_time` is true of each neighbor whom this change asks.
 pub fn FileChange.gives_time(self, limits: Limits?, has_whole_time: fn(Str) -> Bool) -> Bool {
   @after.closing is not none or @after.sections.all(section => {

@@ -49,6 +49,10 @@ pub type State {
   pub set_asides: store.Table<(Text, Text), ()> = store.Table(),
 
   pub deadlines: Deadlines = store.Table(),
+
+  // By a referred file's id, the ids of those who owed an answer and were only invited then. This
+  // isn't in the file or its history, since only the record may tell the applicant.
+  pub unaccepted: store.Table<Text, List<Text>> = store.Table(),
 }
 
 pub State is store.Tables
@@ -96,7 +100,17 @@ pub State is saved_state.Stored {
   // nothing is saved. To add a rule, copy one of these, and test it in state.tests.
   fn rules(before: State, after: State, edit tx: saved_state.Tx) {
     // A new table won't compile until it's listed here. Give it a rule, or write `name: _`.
-    State { names, limits, limits_history, files, history, usage, set_asides, deadlines } = after
+    State {
+      names,
+      limits,
+      limits_history,
+      files,
+      history,
+      usage,
+      set_asides,
+      deadlines,
+      unaccepted,
+    } = after
 
     only_own_name = names.all_changes(before.names, (member_id, _, _) => member_id == tx.user_id)
     kept_names = tx.keeps_rule(
@@ -313,6 +327,27 @@ pub State is saved_state.Stored {
     kept_waiting =
       tx.keeps_rule("no file is referred before each missing answer is due", are_overdue)
     proved require kept_waiting
+
+    are_excused = files.all_changes(before.files, (id, old_row, new_row) => {
+      file = contents(new_row) else return false
+      change = FileChange { before: contents(old_row), after: file, user_id, is_clerk }
+      not change.refers()
+        or file_rules.are_the_unaccepted(unaccepted.get(id) else [], file, limits, tx.members)
+    })
+
+    kept_excuses = tx.keeps_rule(
+      "a referral notes just who owes an answer and hasn't accepted their invitation",
+      are_excused,
+    )
+    proved require kept_excuses
+
+    are_by_referrals = unaccepted.all_changes(before.unaccepted, (id, _, _) => {
+      contents(before.files.get(id))?.closing is none
+        and contents(files.get(id))?.closing?.outcome == :referred
+    })
+
+    kept_old_excuses = tx.keeps_rule("only a file's referral changes that note", are_by_referrals)
+    proved require kept_old_excuses
   }
 
   // This also runs at a start, on the rows that another release saved.

@@ -704,3 +704,40 @@ test "anyone whom a change of limits asks has 14 days from then" {
     if restarts { db.deadlines.put(("1", "bo"), due_in(336h)) }
   }) == (restarts or not asks)
 }
+
+// ## Invitations
+
+test "a referral notes just who owes an answer and hasn't accepted their invitation" {
+  (is_invited, is_silent, is_noted) = (each(false, true), each(false, true), each(false, true))
+  var tx = saved_state.fake_tx("cal", Moment.epoch(), Role.clerk.rank())
+  id = if is_invited {
+    members.add_account(edit tx, "bo", members.no_password(), database).id
+  } else {
+    "bo"
+  }
+
+  section = (if is_silent { owed_by("bo") } else { objected() }).sections[0]
+  file = for_hearing(anns_file(Section { ..section, beside: next_to(id) }))
+  var before = State { limits: village }
+  before.files.insert("1", Private("ann", file))
+  before.deadlines.put(("1", id), due_in(0s))
+  var after = copy before
+  after.save_file(edit tx, "1", closed(file, :referred), :closed(:referred))
+  if is_noted { after.unaccepted.put("1", [id]) }
+  saved_state.run_rules(before, after, edit tx)
+  expect (tx.broken_rule is none) == (is_noted == (is_invited and is_silent))
+}
+
+test "only a file's referral changes that note" {
+  file = each(owed_by("bo"), closed(for_hearing(owed_by("bo")), :referred))
+  (was, now) = each<(List<Text>?, List<Text>?)>((none, ["bo"]), (["bo"], []), (["bo"], none))
+  var before = State { limits: village }
+  before.files.insert("1", Private("ann", file))
+  if was is some(ids) { before.unaccepted.put("1", ids) }
+
+  var after = copy before, tx = saved_state.fake_tx("cal", Moment.epoch(), Role.clerk.rank())
+  after.unaccepted.remove("1")
+  if now is some(ids) { after.unaccepted.put("1", ids) }
+  saved_state.run_rules(before, after, edit tx)
+  expect tx.broken_rule is not none
+}
