@@ -13,7 +13,7 @@ Each says what the app does today.
 - An **applicant** sees the whole of their own file. Only they can revise it, withdraw it, or ask for a hearing and take that back.
 - A **neighbor** sees who is applying, where and why, and the sections beside them that break a limit. They never see another section, a clerk's reason, or anyone else's answer, even one that an earlier neighbor gave for theirs. They see their own due time and nobody else's, and never the record or whether a hearing has been requested.
 - A **clerk** sees every file. Only a clerk enters the limits, names or changes a neighbor, and completes or refers a file. On their own application, a clerk is just an applicant.
-- On a file's screen, a clerk sees the email address of the applicant and of each named neighbor. Nobody else is sent those, and nor is a clerk on their own file. The same goes for which of those who owe an answer haven't accepted their invitation.
+- On a file's screen, a clerk sees the email address of the applicant and of each named neighbor. Nobody else is sent those, and nor is a clerk on their own file. The same goes for which of those who owe an answer haven't accepted their invitation, except that the applicant reads that in a referred file's record.
 - A file's warnings are only for a clerk who isn't its applicant, and only while it's open. They block nothing.
 - An **admin** is a clerk who can also give out roles.
 
@@ -91,10 +91,11 @@ Each says what the app does today.
 - A file also warns of each objection that was a section's last answer when that section was removed, renamed or moved, even one that a revision had ended, with the objector, the section's old name and the comment. Nothing ends that warning while the file is open, not even the objector's consent to the new section. An objection that had been set aside was no longer the section's answer, and isn't warned of.
 - Warnings are at the top of a file's screen. The confirmation for completing counts them and repeats their words, without the links.
 - An applicant is mailed about an objection, and when their file is complete or referred. Each neighbor who sees a section of a referred file is mailed once too.
-- Three days before a due time, someone who still owes gets one reminder. If the server was down they get it late, even if they're overdue by then. A new due time brings a new reminder.
+- Three days before a due time, someone who still owes gets one reminder. If the server was down they get it late, even if they're overdue by then. A new due time brings a new reminder. If they haven't accepted their invitation when it's sent, it has no link, and says to accept that, or to ask the clerk's office for a new one if it has expired.
 - Answers that were owed before there were due times are due 14 days after the first start of a release that has them.
 - Due times and reminders add nothing to a file's history.
 - A clerk may loosen the limits and then complete someone else's file that this frees of an objection. Nothing is set aside and the objector isn't told, but the record has the objection.
 - A complete or referred file has a record, and a withdrawn one doesn't. An answer to a section that turned out to need none is shown too.
+- Beside "No answer", the record says if that neighbor hadn't accepted their invitation when the file was referred. It says nothing of that for a file that was referred before this was kept.
 - The record's earlier objections are all those that don't still stand, oldest first. If a clerk replaced an objector before that took a reason, it says that the clerk set the objection aside and that no reason was recorded.
 - The record lists each other replacement of a neighbor, oldest first, with the section's name then, the neighbor, the clerk, the time and the reason. One from before that took a reason isn't listed, and a record with none says nothing about them.

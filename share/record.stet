@@ -25,6 +25,9 @@ pub data Record {
 
   // When the answer was due, by the id of each section that needed one and had none.
   missed: Map<Int, Moment>,
+
+  // The ids of those sections' neighbors who were only invited when the file was referred.
+  unaccepted: List<Text>,
   earlier_objections: List<Objection>,
   replacements: List<Replacement>,
 }

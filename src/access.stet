@@ -68,7 +68,7 @@ pub fn emails(file: FenceFile, reader: Party, accounts: Members) -> Map<Text, Te
 }
 
 // The ids of those who owe an answer and haven't accepted their invitation. Like an address, that's
-// for a clerk alone.
+// for a clerk alone, until it's in a referred file's record.
 pub fn unaccepted(owing: [Resident], reader: Party, accounts: Members) -> List<Text> {
   if reader is not :clerk { return [] }
   owing.map(neighbor => copy neighbor.id).filter(id => accounts.get(id)?.invited == true)

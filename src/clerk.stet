@@ -129,6 +129,7 @@ export mutation refer(_: Staff, edit db: State, edit tx: Tx, id: Text, seen: See
     fail calls.invalid("This file isn't ready to refer. Its stage is “{stage.label}”.")
   }
 
+  db.unaccepted.put(id, access.unaccepted(file.owing(judged_by), :clerk, tx.members))
   file.closing = Closing { outcome: :referred, at: tx.now, limits: db.limits }
   db.save_file(edit tx, id, file, :closed(:referred))
   notices.add(edit tx, file.applicant.id, id, :referred)

@@ -120,6 +120,7 @@ export query record(user: User, db: State, id: Text) -> Record {
       and db.saved_file(id) == result.file
       and result.file.closing == result.closing
       and result.closing.outcome is :complete | :referred
+      and result.unaccepted == (db.unaccepted.row(id) else [])
   }
 
   (file, _) = access.file_to_read(db, user, id)
@@ -141,6 +142,7 @@ export query record(user: User, db: State, id: Text) -> Record {
     closing,
     closed_by: last.by,
     missed,
+    unaccepted: db.unaccepted.get(id) else [],
     earlier_objections: earlier_objections(file, entries),
     replacements: replacements(entries),
   }

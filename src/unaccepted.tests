@@ -4,13 +4,14 @@ import test_tabs { css }
 import server/scenarios {
   TestClient, anonymous, becomes_true, checkpoint, kill, last_as_reply, start,
 }
-import ./account { joined, mailed_code }
+import ./account { joined, mailed_code, signed_in }
 import ./applications
 import ./files
 import ./lane { Lane, application, go_to_day, street_limits, street_plan }
 import ./main { play }
 import ./notices { mail_from, recipients }
 import ./people { invited }
+import ./requests
 import ./reset
 
 with scenarios
@@ -122,5 +123,20 @@ test "a reminder says how to get in, and the record says who hadn't when it was 
     kill()
     start([])
     for reader in [lane.clerk, lane.ann] { expect lane.recorded_answers(reader) == expected }
+  })
+}
+
+test "only a referred file's record tells the applicant, and nothing tells a neighbor" {
+  play(() => {
+    lane = with_cy_invited(joined("ann"))
+    lane.ann.send(lane.requesting_hearing())
+    go_to_day(14)
+    lane.clerk.send(lane.referring())
+    cy_id = lane.id_of("cy")
+    expect lane.ann.send(Server.files.record(lane.id)).unaccepted == [cy_id]
+    expect lane.unaccepted(lane.ann).is_empty()
+    expect lane.ann.send(Server.files.history(lane.id))[0].event == :closed(:referred)
+    reply = signed_in("bo").post_call(Server.requests.one(lane.id))
+    expect reply.status() == 200 and not reply.contains(cy_id)
   })
 }

@@ -95,7 +95,12 @@ view SectionRecord(record: Record, section: Section) {
         if not answer.comment.is_blank() { <Fact name="Comment">{answer.comment}</Fact> }
       }
       if record.missed.get(@proposal.id) is some(due) {
-        <Fact name="Answer">"No answer. It was due {locale.date_time(due)}"</Fact>
+        <Fact name="Answer">
+          "No answer. It was due {locale.date_time(due)}"
+          if record.unaccepted.any(id => section.is_beside(id)) {
+            ". They hadn't accepted their invitation when the file was referred"
+          }
+        </Fact>
       }
     </dl>
   </article>
