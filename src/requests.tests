@@ -264,3 +264,19 @@ test "each answer goes to its own section, with the verdict that its label says"
     expect tab.texts(css("article blockquote")) == ["Too tall."]
   })
 }
+
+test "the form says who may read an answer before it's sent, and that fits a phone" with test_tabs {
+  set_time_limit(2m)
+  play(() => {
+    (lane, bo, _) = asked()
+    (tab, hint) = (bo.open_tab("/requests/{lane.id}"), css("form small"))
+    expect tab.texts(hint) == [
+      "An objection needs a reason. The applicant and the clerks can read your comment. The village board may also get your name, answer and comment. An objection stays on the record even if you change your answer.",
+    ]
+
+    tab.resize(390, 800)
+    (box, button) = (tab.bounding_box(hint), tab.bounding_box("Send your answer on Patio"))
+    expect box.x >= 0.0 and box.x + box.width <= 390.0 and box.width > 240.0
+    expect box.y + box.height <= button.y
+  })
+}
