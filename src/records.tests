@@ -168,6 +168,41 @@ test "a record has its own limits, and an objection that looser ones made needle
   })
 }
 
+type Writer = consenter | objector | repentant_objector | replacer | setter_aside
+
+test "a neighbor or a clerk whose words reach the board was told so as they wrote them"
+    with test_tabs {
+  writer = each(Writer.all)
+  play(() => {
+    Street { lane, cal, dee, bo, cy } = street()
+    cy.send(lane.answering(2, :objection))
+    if writer is :setter_aside { bo.send(lane.answering(1, :objection)) }
+    is_clerk = writer is :replacer | :setter_aside
+    tab = if is_clerk {
+      cal.open_tab("/files/{lane.id}")
+    } else {
+      bo.open_tab("/requests/{lane.id}")
+    }
+
+    if is_clerk { tab.click("Change the neighbor beside Patio") }
+    hint = tab.texts(css("textarea + small")).join(" ")
+    if is_clerk {
+      tab.type("Reason", "My own words")
+      tab.click("Nobody lives there")
+    } else {
+      tab.click(if writer is :consenter { "I consent to Patio" } else { "I object to Patio" })
+      tab.type("Comment on Patio", "My own words")
+      tab.click("Send your answer on Patio")
+    }
+
+    if writer is :repentant_objector { bo.send(lane.answering(1, :consent)) }
+    lane.ann.send(lane.requesting_hearing())
+    dee.send(lane.referring())
+    expect dee.open_tab("/files/{lane.id}/record").has_text(css(".record"), "My own words")
+    expect hint.contains("board may also get")
+  })
+}
+
 test "a record prints with no navigation or buttons" with test_tabs {
   set_time_limit(2m)
   play(() => {
