@@ -72,9 +72,9 @@ Each says what the app does today.
 - A referral is refused if the limits are different from those that the clerk saw, or if the file has had any change since, even one that was undone.
 - On a neighbor's screen, each section has a list called "So far", folded until it's opened, even on a closed file. Newest first, it has the version that first had the section, each revision that changed its height or distance, each naming of the reader beside it, and each of their answers to it. It starts afresh when the section is renamed, moved, or removed and put back.
 - That list has the revisions from before the reader was named. Someone who was replaced and then named again sees their earlier naming and answers too, and nothing of whoever came between. A naming that replaced someone reads like any other, and no line names a clerk.
-- A neighbor can change their answer while the file is open. An objection needs a reason, which the applicant and the clerks can read.
+- A neighbor can change their answer while the file is open. An objection needs a reason. The form says that the applicant and the clerks can read a comment, that the board may also get their name, answer and comment, and that an objection stays on the record even if they change their answer.
 - Naming a different neighbor drops the earlier one's answer. A clerk who lives next door may name themselves, and may complete or refer that file, even as its objector.
-- The reason for replacing a neighbor can't be blank, and has up to 1,000 characters. None is needed for a section that has no neighbor named.
+- The reason for replacing a neighbor can't be blank, and has up to 1,000 characters. Its form says that the board may get it. None is needed for a section that has no neighbor named.
 - If an objection is set aside, the objector is mailed, in fixed words and with no link, that a clerk has set it aside and that the clerk's office can say why. The file's screen tells that clerk that another must complete or refer it.
 - Any other neighbor who is replaced is mailed, with no link, that a clerk has taken their name off the section and that the clerk's office can say why, but only if it breaks a limit then. That clerk may still complete or refer the file.
 - An objection is set aside once. If its neighbor is named there again, they start with no answer.

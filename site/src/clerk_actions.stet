@@ -104,13 +104,13 @@ view NamingDialog(shown: FileView, section: Section, on.close) {
         required
       />
       <p class="muted">"If they aren't listed, " <a href="/people">"invite them"</a> " first."</p>
-      if section.beside is :neighbor(_) {
+      if section.beside is :neighbor(replaced) {
         <div>
           <label>
             "Reason"
             <textarea name="reason" aria-label="Reason"></textarea>
             <small>
-              "This goes in the file's history, which the applicant and the clerks can read."
+              "Replacing {replaced.name} needs a reason. It goes in the file's history, which the applicant and the clerks can read. The village board may also get it, in the record."
             </small>
           </label>
         </div>

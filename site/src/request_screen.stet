@@ -135,7 +135,7 @@ view Answering(id: Text, version: Int, section: Section) {
           "Comment"
           <textarea name="comment" aria-label="Comment on {@label}"></textarea>
           <small>
-            "An objection needs a reason. Only the applicant and the clerks can read it."
+            "An objection needs a reason. The applicant and the clerks can read your comment. The village board may also get your name, answer and comment. An objection stays on the record even if you change your answer."
           </small>
         </label>
       </div>
