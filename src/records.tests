@@ -165,6 +165,7 @@ test "a record has its own limits, and an objection that looser ones made needle
       == ["bo", within, "Objected to version 1, Mar 1, 2027, 9:00 AM", "Mind my roses."]
     expect tab.texts(css("[aria-label=Gate] dd"))[1..] == ["Not named", within]
     expect tab.is_visible("There were none.")
+    expect tab.texts(css("h2")) == ["Limits that it closed under", "Sections", "Earlier objections"]
   })
 }
 
