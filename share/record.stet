@@ -35,6 +35,12 @@ pub data Record {
 // Each replacement of a neighbor that set no objection aside, in the order of the file's `history`.
 // One from before that took a reason was saved as a naming, and isn't listed.
 pub fn replacements(history: [Entry]) -> List<Replacement> {
+  claim every entry in history {
+    if entry.event is :replaced(label, _, neighbor, reason) {
+      result.has(Replacement { label, neighbor: neighbor.name, by: entry.by, at: entry.at, reason })
+    }
+  }
+
   history.filter_map(entry => {
     :replaced(label, _, neighbor, reason) = entry.event else return none
     Replacement { label, neighbor: neighbor.name, by: entry.by, at: entry.at, reason }

@@ -70,18 +70,27 @@ pub fn emails(file: FenceFile, reader: Party, accounts: Members) -> Map<Text, Te
 // The ids of those who owe an answer and haven't accepted their invitation. Like an address, that's
 // for a clerk alone, until it's in a referred file's record.
 pub fn unaccepted(owing: [Resident], reader: Party, accounts: Members) -> List<Text> {
+  claim every id: Text {
+    result.has(id) == (reader is :clerk and lists(owing, id) and accounts.get(id)?.invited == true)
+  }
+
   if reader is not :clerk { return [] }
   owing.map(neighbor => copy neighbor.id).filter(id => accounts.get(id)?.invited == true)
 }
 
 // Warnings are for a clerk who might complete the file.
-pub fn is_warned(file: FenceFile, reader: Party) -> Bool { reader is :clerk and file.closing is none }
+pub fn is_warned(file: FenceFile, reader: Party) -> Bool {
+  reader is :clerk and file.closing is none
+}
 
 // The newest entry comes first.
 pub fn history(db: State, user: User, id: Str) -> List<Entry> {
+  claim succeeds == may_read(db, user, id)
+  claim if succeeds { result == saved_history(db, id).reversed() }
+
   (file, _) = file_to_read(db, user, id)
   reader = private_rows.read_as(file.applicant.id)
-  db.history.all().under(id).reversed().values().filter_map(stored => copy stored.read(reader))
+  db.history.all().under(id).values().filter_map(stored => copy stored.read(reader)).reversed()
 }
 
 // For claims. The oldest entry comes first.

@@ -1,14 +1,16 @@
 // What a clerk does to a file: name its neighbors, and mark it complete or refer it to the board.
 import calls { Seen }
 import server/backend { Staff, Tx }
-import ../share/file { Closing }
+import server/members { Members }
+import ../share/file { Closing, FenceFile }
 import ../share/section {
-  Beside, Comment, Resident, Section, are_settled, neighbors_of, neighbors_with,
+  Beside, Comment, Resident, Section, Terms, are_settled, neighbors_of, neighbors_with,
 }
 import ../share/zoning { Limits }
 import ./access
 import ./account
 import ./dues
+import ./file_rules
 import ./notices
 import ./state { State }
 import ./terms
@@ -129,10 +131,19 @@ export mutation refer(_: Staff, edit db: State, edit tx: Tx, id: Text, seen: See
     fail calls.invalid("This file isn't ready to refer. Its stage is “{stage.label}”.")
   }
 
-  db.unaccepted.put(id, access.unaccepted(file.owing(judged_by), :clerk, tx.members))
   file.closing = Closing { outcome: :referred, at: tx.now, limits: db.limits }
   db.save_file(edit tx, id, file, :closed(:referred))
+  db.unaccepted.put(id, unaccepted(file, db.limits, tx.members))
   notices.add(edit tx, file.applicant.id, id, :referred)
   asked = neighbors_of(file.sections.filter(section => section.breaks(db.limits)))
   notices.add_each(edit tx, asked, id, :referred_next_door)
+}
+
+// The ids of those whose answers a referred file lacks, and who haven't accepted their invitation.
+fn unaccepted(file: FenceFile, limits: Limits?, accounts: Members) -> List<Text> {
+  // This is all that the rules' proofs need to know. Without a claim, they get lost in the body.
+  claim file_rules.are_the_unaccepted(result, file, limits, accounts)
+
+  silent = neighbors_with(:owed, file.sections, Terms { limits, disabled: [] })
+  access.unaccepted(silent, :clerk, accounts)
 }

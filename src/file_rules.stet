@@ -228,7 +228,12 @@ pub fn is_all_overdue(
 }
 
 // Whether `ids` are just those whose answers are missing, and who haven't accepted an invitation.
-pub fn are_the_unaccepted(ids: [Text], file: FenceFile, limits: Limits?, accounts: Members) -> Bool {
+pub fn are_the_unaccepted(
+  ids: [Text],
+  file: FenceFile,
+  limits: Limits?,
+  accounts: Members,
+) -> Bool {
   ids.all(id => file.sections.any(section => debtor(section, limits) == id))
     and file.sections.all(section => {
       user_id = debtor(section, limits) else return true

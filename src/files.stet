@@ -65,24 +65,7 @@ fn show(user: User, db: State, accounts: Members, now: Moment, id: Str) -> FileV
     }
   }
 
-  // While it's open, the same clerk is warned of just those withdrawn files of its applicant's on
-  // which anyone objected, and nobody else is warned of anything.
-  claim if succeeds {
-    applicant_id = result.file.applicant.id
-    is_warned = roles.is_clerk(user.role) and applicant_id != user.id and result.file.closing is none
-    if is_warned {
-      every other: Text {
-        result.warnings.withdrawn.any(it => it.id == other)
-          == warnings.is_withdrawn_after_objection(db, applicant_id, other)
-      }
-    } else {
-      result.warnings.withdrawn.is_empty() and result.warnings.dropped.is_empty()
-    }
-  }
-
-  claim if succeeds {
-    every listed in result.warnings.withdrawn { db.saved_file(listed.id)?.address == listed.address }
-  }
+  claim if succeeds { warnings.are_right(result.warnings, db, user, id) }
 
   (file, party) = access.file_to_read(db, user, id)
   has_set_aside = access.has_set_aside(db, user.id, id)
@@ -121,6 +104,11 @@ export query record(user: User, db: State, id: Text) -> Record {
       and result.file.closing == result.closing
       and result.closing.outcome is :complete | :referred
       and result.unaccepted == (db.unaccepted.row(id) else [])
+  }
+
+  // It has each replacement of a neighbor that's in the history, with its reason.
+  claim if succeeds {
+    result.replacements == replacements(access.saved_history(db, id))
   }
 
   (file, _) = access.file_to_read(db, user, id)

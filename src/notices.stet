@@ -67,8 +67,7 @@ fn send(mailer: Mailer, site_url: Href, job: jobs.Job<Notice>) {
   address =
     smtp.Address.parse_international(member.name) else fail jobs.give_up(error.other("bad address"))
   details = match topic {
-    :reminder if member.invited =>
-      "To answer, accept your invitation, or ask the clerk's office for a new one if it has expired."
+    :reminder if member.invited => "To answer, accept your invitation, or ask the clerk's office for a new one if it has expired."
     :asked | :reminder | :referred_next_door => sign_in_at("{site_url}/requests/{file_id}")
     :objected | :completed | :referred => sign_in_at("{site_url}/files/{file_id}")
 

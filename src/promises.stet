@@ -55,6 +55,11 @@ pub fn naming(
     }
   }
 
+  // Nobody who was named is replaced without a reason.
+  claim if succeeds and seen.value.neighbor() is some(was) and neighbor_id != was.id {
+    not reason.is_blank()
+  }
+
   clerk.name_neighbor(staff, edit db, edit tx, id, seen, neighbor_id, reason: reason)
 }
 

@@ -25,6 +25,10 @@ pub FileIndexes is store.Indexes<Text, Private<FenceFile>> {
       }
     }
 
+    claim every id: Text {
+      @applicant.has(id) == ((old @applicant).has(id) or id == stored.owner)
+    }
+
     @applicant.add(stored.owner)
     for section in stored.read_for_index(@neighbor).sections {
       if section.neighbor() is some(resident) { @neighbor.add(resident.id) }

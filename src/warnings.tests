@@ -1,7 +1,7 @@
 // Objections that a withdrawal or a revision would otherwise hide from a clerk.
 import calls { Seen }
 import test_tabs { css }
-import server/scenarios { TestClient, becomes_true, last_as_reply }
+import server/scenarios { TestClient, becomes_true, kill, last_as_reply, start }
 import ../share/length { Length }
 import ../share/revision { Plan }
 import ../share/section { Proposal }
@@ -11,7 +11,6 @@ import ./files
 import ./lane { Lane, Street, application, street, street_limits, street_plan }
 import ./main { play }
 import ./notices { mail_from, recipients }
-import ./people { invited }
 
 with scenarios
 
@@ -136,6 +135,26 @@ test "a file that was open already is warned too, as is its completing, which st
     expect tab.has_text(css("dialog"), withdrawn_warning)
     tab.click("Mark complete")
     expect tab.texts(css(".stage")) == ["Complete"] and tab.count(warnings) == 0
+  })
+}
+
+test "a referred file isn't warned of, though a withdrawn one is, even after a restart" {
+  play(() => {
+    Street { lane, cal, dee, bo, cy } = street()
+    bo.send(lane.answering(1, :objection))
+    cy.send(lane.answering(2, :consent))
+    lane.ann.send(lane.requesting_hearing())
+    dee.send(lane.referring())
+    second = lane.applied_again()
+    dee.send(second.naming(1, lane.id_of("bo")))
+    bo.send(second.answering(1, :objection))
+    second.withdraw()
+    sent = mail_from(() => {
+      kill()
+      start([])
+    })
+
+    expect recipients(sent).is_empty() and lane.applied_again().withdrawn_ids(cal) == [second.id]
   })
 }
 
