@@ -3,7 +3,8 @@
 ## Open questions for the owner
 Each says what the app does today.
 
-1. **Should "So far" have the answers of an earlier neighbor of the section?** It doesn't. The ticket says "answers to it", but a neighbor never sees anyone else's answer, and the form promises that only the applicant and the clerks can read a comment. So the list has just the reader's own answers and namings.
+1. **Should a file warn of an objection on another of the applicant's files that's still open, or was referred?** It warns only of withdrawn ones. So if Bo objects, and Ann files the same plan again without withdrawing the first, the second has no warning, and Bo isn't mailed.
+2. **Should the other mail to someone who hasn't accepted their invitation say how to get in?** Only the reminder does. The mail that first asks them, and the one about a referral, say to sign in.
 
 ## Rules that always hold
 

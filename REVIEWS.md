@@ -1,4 +1,5 @@
 # Reviews
+The owner has decided gaps 1 to 16. Gaps 1, 2, 5, 9, 11 and 12 led to changes, which NOTES.md has, and it now gives the exception in 15. The rest stand as they're described.
 
 ## 2027-01-09, at e81f2f2
 **I found no bug.** The gaps below are for the owner to decide.
