@@ -9,8 +9,8 @@ import ../share/section {
 import ../share/zoning { Limits }
 import ./access
 import ./account
-import ./dues
-import ./file_rules
+import ./dues { Deadlines }
+import ./file_rules { FileChange }
 import ./notices
 import ./state { State }
 import ./terms
@@ -75,9 +75,34 @@ export mutation name_neighbor(
   }
 
   prove db.saved_file(id) == file  // for promises.naming
-  judged_by = terms.of(file, db.limits, tx.members)
-  asked = neighbors_with(:owed, [named], judged_by)
-  dues.restart(edit db.deadlines, id, asked, tx.now)
+  ask_named(edit db.deadlines, edit tx, id, before, file, at, db.limits)
+}
+
+// If the section `at` now needs its new neighbor's answer, gives them their time and mails them.
+fn ask_named(
+  edit deadlines: Deadlines,
+  edit tx: Tx,
+  id: Str,
+  before: FenceFile,
+  after: FenceFile,
+  at: Int,
+  limits: Limits?,
+) {
+  proved require 0 <= at < after.sections.size and after.sections.size == before.sections.size
+  proved require every i, section in after.sections { i == at or section == before.sections[i] }
+
+  // This is all that the rules' proofs need to know. Without these, they get lost in the body.
+  claim identical(tx.members, old tx.members)
+  claim dues.only_restarts(old deadlines, deadlines, id, tx.now)
+  claim if succeeds {
+    FileChange { before, after, user_id: tx.user_id, is_clerk: true }.gives_time(limits, asked => {
+      account.is_disabled(tx.members, asked) or dues.is_restarted(deadlines, id, asked, tx.now)
+    })
+  }
+
+  judged_by = terms.of(after, limits, tx.members)
+  asked = neighbors_with(:owed, [after.sections[at]], judged_by)
+  dues.restart(edit deadlines, id, asked, tx.now)
   notices.ask(edit tx, id, before.owing(judged_by), asked)
 }
 
@@ -132,10 +157,21 @@ export mutation refer(_: Staff, edit db: State, edit tx: Tx, id: Text, seen: See
   }
 
   file.closing = Closing { outcome: :referred, at: tx.now, limits: db.limits }
+
+  // The rules need these, which follow from the stage.
+  prove file_rules.has_enabled_neighbors(file, db.limits, tx.members)
+  prove file_rules.is_all_overdue(id, file, db.limits, db.deadlines, tx.now)
   db.save_file(edit tx, id, file, :closed(:referred))
   db.unaccepted.put(id, unaccepted(file, db.limits, tx.members))
+  tell_of_referral(edit tx, id, file, db.limits)
+}
+
+fn tell_of_referral(edit tx: Tx, id: Str, file: FenceFile, limits: Limits?) {
+  // This is all that the rules' proofs need to know. Without a claim, they get lost in the body.
+  claim identical(tx.members, old tx.members)
+
   notices.add(edit tx, file.applicant.id, id, :referred)
-  asked = neighbors_of(file.sections.filter(section => section.breaks(db.limits)))
+  asked = neighbors_of(file.sections.filter(section => section.breaks(limits)))
   notices.add_each(edit tx, asked, id, :referred_next_door)
 }
 
