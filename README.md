@@ -6,7 +6,9 @@ A village clerk's portal for fence exceptions. A homeowner describes a fence in 
 
 That needs Node 22.15 or later, and prints mail in place of sending it. Sign in, enter the limits, and invite clerks on the People screen. Anyone can join as a resident. A file on which an objection is set aside takes a second clerk. Admins can demote or disable each other.
 
-A clerk is warned if a section left the plan with an objection, or if the applicant withdrew a file on which anyone objected. That second warning goes by the account alone. It misses the same fence if someone else applies for it, or the same person does from another account, and it shows even if the withdrawn file was for another address.
+A clerk is warned if a section left the plan with an objection, or if the applicant withdrew a file on which anyone objected. That second warning goes by the account alone. It misses the same fence if someone else applies for it, or the same person does from another account, and it shows even if the withdrawn file was for another address. An objection on another file that's still open, or was referred, brings no warning.
+
+Someone who hasn't accepted their invitation is told how to get in only by the reminder. The mail that first asks them, and the one about a referral, say to sign in.
 
 share/ has the rules about fences, src/ is the server, and site/ is the page. Start with share/revision.stet, src/dues.stet, src/file_rules.stet and src/access.stet.
 
@@ -51,7 +53,7 @@ A section that's renamed, even by one space, or moved to another side counts as 
 
 **Of the page:** it completes, refers or withdraws a file only after a dialog has been confirmed. Stet's claims about pages are experimental.
 
-None of that says that a neighbor has seen that they were asked, that the server's clock is right, or that the clerk named the right neighbor and set fair limits. One clerk alone can replace a neighbor who hasn't objected, for any reason that they give, or loosen the limits past an objection, and then complete the file. A warning stops nobody. REVIEWS.md has examples.
+None of that says that a neighbor has seen that they were asked, that the server's clock is right, or that the clerk named the right neighbor and set fair limits. One clerk alone can replace a neighbor who hasn't objected, for any reason that they give, or loosen the limits past an objection, and then complete the file. A clerk who lives next door may complete or refer that file, even as its objector. A delayed call goes through if what it changes was changed and changed back. A warning stops nobody. REVIEWS.md has examples.
 
 The proofs trust Stet's libraries, such as the store and sign-in, and say nothing of a call that panics.
 
