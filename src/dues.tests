@@ -10,7 +10,7 @@ import ./applications
 import ./files
 import ./lane { Lane, Street, application, go_to, go_to_day, street, street_limits, street_plan }
 import ./main { play }
-import ./notices { mail_from, recipients }
+import ./notices { mail_from, mail_to, recipients }
 import ./people { invited }
 
 with scenarios
@@ -144,7 +144,7 @@ test "a reminder comes three days ahead, with a link, and once for two sections"
     expect recipients(mail_from(() => go_to(due - 72h - 1m))).is_empty()
     sent = mail_from(() => go_to(due - 72h))
     expect recipients(sent) == ["bo"]
-    expect last_as_reply(sent.outgoing_calls("MAIL")).body.contains("/requests/{lane.id}")
+    expect mail_to("bo", sent).contains("/requests/{lane.id}")
   })
 }
 

@@ -8,7 +8,7 @@ import ./applications
 import ./files
 import ./lane { Lane, Street, application, go_to, go_to_day, street, street_limits, street_plan }
 import ./main { play }
-import ./notices { mail_from, recipients }
+import ./notices { mail_from, mail_to, recipients }
 
 with scenarios
 
@@ -75,7 +75,7 @@ test "a file is referred once its neighbor is overdue, which tells everyone and 
     sent = mail_from(() => cal.send(lane.referring()))
     expect recipients(sent) == ["ann", "bo", "cy"] and lane.stage() == :referred
     for (name, screen) in [("ann", "files"), ("bo", "requests"), ("cy", "requests")] {
-      mail = last_as_reply(sent.outgoing_calls("MAIL {name}@example.com")).body
+      mail = mail_to(name, sent)
       expect mail.contains("referred to the village board") and mail.contains("/{screen}/{lane.id}")
     }
 

@@ -3,7 +3,7 @@ import ../share/length { Length }
 import ../share/revision { Plan }
 import ../share/section { Proposal, Verdict }
 import ../share/zoning { Limit, Limits, village }
-import ./lane { Street, anns_plan, asked, street, street_plan }
+import ./lane { Street, anns_plan, asked, filed, street, street_plan }
 import ./main { play }
 import ./people { invited }
 
@@ -18,11 +18,15 @@ pub fn mail_from(step: fn()) -> Checkpoint {
   since
 }
 
-// A name is listed once for each mail to them.
+// Everyone who was mailed, in alphabetical order. A name is listed once for each mail to them.
 pub fn recipients(since: Checkpoint) -> List<Text> {
-  ["ann", "bo", "cy", "di"].flat_map(
-    name => since.outgoing_calls("MAIL {name}@example.com").map(_ => Text(name))
-  )
+  // A call begins "MAIL bo@example.com".
+  since.outgoing_calls("MAIL").map(mail => mail.text.cut('@').0.replace("MAIL ", "")).sorted()
+}
+
+// The text of the newest mail to this person.
+pub fn mail_to(name: Str, since: Checkpoint) -> Text {
+  last_as_reply(since.outgoing_calls("MAIL {name}@example.com")).body.trim()
 }
 
 test "a neighbor is mailed a link when they're named beside a section that breaks a limit" {
@@ -31,8 +35,7 @@ test "a neighbor is mailed a link when they're named beside a section that break
     expect recipients(mail_from(() => lane.clerk.send(lane.naming(3, di_id)))).is_empty()
     sent = mail_from(() => lane.clerk.send(lane.naming(1, di_id, reason: "Wrong house.")))
     expect recipients(sent) == ["bo", "di"]
-    expect last_as_reply(sent.outgoing_calls("MAIL di@example.com")).body
-      .contains("https://app.example/requests/{lane.id}")
+    expect mail_to("di", sent).contains("https://app.example/requests/{lane.id}")
   })
 }
 
@@ -53,26 +56,32 @@ test "nor are they mailed again for taking the place of someone who had answered
   })
 }
 
-fn times_bo_was_asked(since: Checkpoint) -> Int {
-  wait(5s)
-  since.outgoing_calls("MAIL bo@example.com").count(mail => mail.contains("/requests/"))
-}
-
 test "a neighbor who is asked again is mailed, even if they owed another answer" {
   play(() => {
-    since = checkpoint()
     Street { lane, bo, .. } = street(by_shed: "bo")
-    expect times_bo_was_asked(since) == 1
     bo.send(lane.answering(1, :consent))
-    lane.revise(street_plan(patio_height: 108))
-    expect times_bo_was_asked(since) == 2
+    revised = mail_from(() => lane.revise(street_plan(patio_height: 108)))
+    expect recipients(revised) == ["bo"] and mail_to("bo", revised).contains("/requests/")
 
-    for section_id in [1, 2] { bo.send(lane.answering(section_id, :consent)) }
-    lane.set_disabled("bo", true)
-    lane.revise(street_plan(patio_height: 120, shed_height: 120))
-    expect times_bo_was_asked(since) == 2
-    lane.set_disabled("bo", false)
-    expect times_bo_was_asked(since) == 3 and lane.standings() == [:owed, :owed]
+    while_disabled = mail_from(() => {
+      for section_id in [1, 2] { bo.send(lane.answering(section_id, :consent)) }
+      lane.set_disabled("bo", true)
+      lane.revise(street_plan(patio_height: 120, shed_height: 120))
+    })
+
+    expect recipients(while_disabled).is_empty()
+    enabled = mail_from(() => lane.set_disabled("bo", false))
+    expect recipients(enabled) == ["bo"] and mail_to("bo", enabled).contains("/requests/")
+    expect lane.standings() == [:owed, :owed]
+  })
+}
+
+test "a neighbor who is named beside two sections is mailed once" {
+  play(() => {
+    (lane, (_, bo_id)) = (filed(), invited("bo"))
+    sent =
+      mail_from(() => for section_id in [1, 2] { lane.clerk.send(lane.naming(section_id, bo_id)) })
+    expect recipients(sent) == ["bo"] and mail_to("bo", sent).contains("/requests/")
   })
 }
 
@@ -112,7 +121,7 @@ test "an applicant is mailed about an objection, and when their file is complete
     bo.send(lane.answering(1, :consent))
     sent = mail_from(() => lane.complete())
     expect recipients(sent) == ["ann"]
-    expect last_as_reply(sent.outgoing_calls("MAIL")).body.contains("/files/{lane.id}")
+    expect mail_to("ann", sent).contains("/files/{lane.id}")
   })
 }
 
@@ -130,7 +139,7 @@ test "an objector is told once when their sections are removed, renamed or moved
     if was_lowered { lane.revise(street_plan(patio_height: 90)) }
     sent = mail_from(() => lane.revise(revised))
     expect recipients(sent) == ["bo"]
-    expect last_as_reply(sent.outgoing_calls("MAIL")).body.trim()
+    expect mail_to("bo", sent)
       == "A fence section that you objected to has left the plan. It was removed, renamed or moved. The clerk's office can say more."
   })
 }

@@ -6,7 +6,7 @@ import ../share/zoning { Limit, Limits, shape_of }
 import ./files
 import ./lane { Street, go_to_day, street, street_limits }
 import ./main { play }
-import ./notices { mail_from, recipients }
+import ./notices { mail_from, mail_to, recipients }
 import ./requests
 
 with scenarios
@@ -27,7 +27,7 @@ test "replacing a neighbor takes a reason, tells them, and is in the history and
     go_to_day(1)
     sent = mail_from(() => dee.send(lane.naming(1, none, reason: "That side is village land")))
     expect recipients(sent) == ["bo"]
-    expect last_as_reply(sent.outgoing_calls("MAIL")).body.trim()
+    expect mail_to("bo", sent)
       == "A clerk has taken your name off a fence section. The clerk's office can say why."
     expect dee.send(Server.files.history(lane.id))[1..] == history[..]
     tab = lane.ann.open_tab("/files/{lane.id}?tab=history")
@@ -55,10 +55,10 @@ test "a clerk who takes a consenting neighbor's place may refer the file, and th
     bo.send(lane.answering(1, :consent))
     cy.send(lane.answering(2, :consent))
     naming = lane.naming(1, lane.id_of("dee"), reason: "His lot ends before it")
-    expect recipients(mail_from(() => dee.send(naming))) == ["bo"]
+    expect recipients(mail_from(() => dee.send(naming))) == ["bo", "dee"]
     dee.send(lane.answering(1, :objection))
     lane.ann.send(lane.requesting_hearing())
-    expect recipients(mail_from(() => dee.send(lane.referring()))) == ["ann", "cy"]
+    expect recipients(mail_from(() => dee.send(lane.referring()))) == ["ann", "cy", "dee"]
 
     record = dee.send(Server.files.record(lane.id))
     patio = record.file.sections[0]
@@ -84,7 +84,7 @@ test "a replacement within the limits sends no mail, and one that sets aside isn
     bo.send(lane.answering(1, :objection))
     sent = mail_from(() => cal.send(lane.naming(1, none, reason: "Village land")))
     expect recipients(sent) == ["bo"]
-    expect last_as_reply(sent.outgoing_calls("MAIL")).contains("has set aside your objection")
+    expect mail_to("bo", sent).contains("has set aside your objection")
     dee.send(lane.naming(1, cy_id))
     cy.send(lane.answering(1, :consent))
     bo.send(lane.answering(2, :consent))

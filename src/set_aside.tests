@@ -4,7 +4,7 @@ import test_tabs { css }
 import server/scenarios { kill, last_as_reply, start }
 import ./files
 import ./lane { Street, street, street_plan }
-import ./notices { mail_from, recipients }
+import ./notices { mail_from, mail_to, recipients }
 import ./main { play }
 
 with scenarios
@@ -35,7 +35,7 @@ test "setting an objection aside takes a reason, tells the objector, and needs a
 
     sent = mail_from(() => cal.send(lane.naming(1, none, reason: "That side is village land")))
     expect recipients(sent) == ["bo"]
-    expect last_as_reply(sent.outgoing_calls("MAIL")).body.trim()
+    expect mail_to("bo", sent)
       == "A clerk has set aside your objection to a fence. The clerk's office can say why."
     entries = cal.send(Server.files.history(lane.id))
     expect entries[1..] == history[..]
@@ -61,7 +61,7 @@ test "an objection that a revision ended is set aside too, and the bar outlasts 
     cal_id = lane.id_of("cal")
     expect cal.send(lane.naming(1, cal_id)) fails e and e.message.contains("Say why")
     sent = mail_from(() => cal.send(lane.naming(1, cal_id, reason: "I live there.")))
-    expect recipients(sent) == ["bo"]
+    expect recipients(sent) == ["bo", "cal"]
     cal.send(lane.answering(1, :consent))
     expect cal.send(lane.completing()) fails e and e.message.contains("another clerk must")
     lane.revise([street_plan()[1]])
@@ -78,7 +78,7 @@ test "an objection that its neighbor took back isn't set aside" {
     bo.send(lane.answering(1, :consent))
     sent = mail_from(() => cal.send(lane.naming(1, none, reason: "That side is village land")))
     expect recipients(sent) == ["bo"]
-    expect last_as_reply(sent.outgoing_calls("MAIL")).contains("has taken your name off")
+    expect mail_to("bo", sent).contains("has taken your name off")
     cal.send(lane.completing())
   })
 }

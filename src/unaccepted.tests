@@ -9,7 +9,7 @@ import ./applications
 import ./files
 import ./lane { Lane, application, go_to_day, street_limits, street_plan }
 import ./main { play }
-import ./notices { mail_from, recipients }
+import ./notices { mail_from, mail_to, recipients }
 import ./people { invited }
 import ./requests
 import ./reset
@@ -104,9 +104,9 @@ test "a reminder says how to get in, and the record says who hadn't when it was 
     sent = mail_from(() => go_to_day(11))
     reminder = "Reminder: a fence next to you still needs your answer."
     expect recipients(sent) == ["bo", "cy"]
-    expect last_as_reply(sent.outgoing_calls("MAIL bo@example.com")).body.trim()
+    expect mail_to("bo", sent)
       == "{reminder} Sign in to see the details:\n\nhttps://app.example/requests/{lane.id}"
-    expect last_as_reply(sent.outgoing_calls("MAIL cy@example.com")).body.trim()
+    expect mail_to("cy", sent)
       == "{reminder} To answer, accept your invitation, or ask the clerk's office for a new one if it has expired."
 
     go_to_day(12)

@@ -10,7 +10,7 @@ import ./applications { Application }
 import ./files
 import ./lane { Lane, Street, application, street, street_limits, street_plan }
 import ./main { play }
-import ./notices { mail_from, recipients }
+import ./notices { mail_from, mail_to, recipients }
 
 with scenarios
 
@@ -80,7 +80,7 @@ test "withdrawing tells an objector, and a clerk is warned of it on the next fil
     lane.revise(street_plan(patio_height: 84))
     sent = mail_from(() => lane.withdraw())
     expect recipients(sent) == ["bo"]
-    expect last_as_reply(sent.outgoing_calls("MAIL")).body.trim()
+    expect mail_to("bo", sent)
       == "A fence application that you objected to has been withdrawn. Your objection wouldn't carry over to a new application."
 
     respelled = Application { ..application(street_plan()), address: "12 Mill Ln" }
