@@ -96,6 +96,16 @@ test "a naming, a change of limits and an enabling each start the 14 days again"
   })
 }
 
+test "someone who is replaced beside one of their two sections keeps their due time" {
+  play(() => {
+    Street { lane, dee, .. } = street(by_shed: "bo")
+    go_to_day(3)
+    naming = lane.naming(1, lane.id_of("cy"), reason: "Wrong house")
+    expect recipients(mail_from(() => dee.send(naming))) == ["bo", "cy"]
+    expect lane.due_days() == [17, 14] and reminders(4, 18) == [("bo", 11), ("cy", 14)]
+  })
+}
+
 test "neighbors who are named before the limits are entered are asked when they are" {
   play(() => {
     (dee, ann) = (invited("dee", :clerk).0, joined("ann"))

@@ -3,7 +3,7 @@ import ../share/length { Length }
 import ../share/revision { Plan }
 import ../share/section { Proposal, Verdict }
 import ../share/zoning { Limit, Limits, village }
-import ./lane { Street, anns_plan, asked, filed, street, street_plan }
+import ./lane { Street, anns_plan, asked, filed, go_to_day, street, street_plan }
 import ./main { play }
 import ./people { invited }
 
@@ -122,6 +122,54 @@ test "an applicant is mailed about an objection, and when their file is complete
     sent = mail_from(() => lane.complete())
     expect recipients(sent) == ["ann"]
     expect mail_to("ann", sent).contains("/files/{lane.id}")
+  })
+}
+
+test "consents mail nobody, and completing the file mails its applicant alone" {
+  play(() => {
+    Street { lane, cal, bo, cy, .. } = street()
+    consents = mail_from(() => {
+      bo.send(lane.answering(1, :consent))
+      cy.send(lane.answering(2, :consent))
+    })
+
+    expect recipients(consents).is_empty()
+    expect recipients(mail_from(() => cal.send(lane.completing()))) == ["ann"]
+  })
+}
+
+test "a clerk who lives next door gets a neighbor's mail, which links to their request" {
+  play(() => {
+    Street { lane, cal, dee, cy, .. } = street()
+    cy.send(lane.answering(2, :consent))
+    named = mail_from(() => dee.send(lane.naming(1, lane.id_of("cal"), reason: "Wrong house")))
+    expect recipients(named) == ["bo", "cal"]
+    expect mail_to("bo", named).contains("has taken your name off")
+    expect mail_to("cal", named).contains("needs your answer")
+    expect recipients(mail_from(() => cal.send(lane.answering(1, :objection)))) == ["ann"]
+    expect recipients(mail_from(() => lane.ann.send(lane.requesting_hearing()))).is_empty()
+
+    referred = mail_from(() => dee.send(lane.referring()))
+    expect recipients(referred) == ["ann", "cal", "cy"]
+    for name in ["cal", "cy"] {
+      expect mail_to(name, referred).ends_with("\nhttps://app.example/requests/{lane.id}")
+    }
+  })
+}
+
+test "a revision that asks a neighbor and drops their objection sends them both mails" {
+  play(() => {
+    Street { lane, bo, .. } = street(by_shed: "bo")
+    bo.send(lane.answering(1, :objection))
+    bo.send(lane.answering(2, :consent))
+    go_to_day(3)
+    plan = street_plan(shed_height: 96)
+    sent = mail_from(() => lane.revise([Proposal { ..plan[0], label: "Terrace" }, plan[1]]))
+    expect recipients(sent) == ["bo", "bo"] and lane.due_days() == [17]
+    expect sent.outgoing_calls("MAIL").map(mail => mail.header("subject")).sorted() == [
+      "A fence next to you needs your answer",
+      "A fence section that you objected to has left the plan",
+    ]
   })
 }
 

@@ -7,7 +7,7 @@ import server/scenarios {
 import ./account { joined, mailed_code, signed_in }
 import ./applications
 import ./files
-import ./lane { Lane, application, go_to_day, street_limits, street_plan }
+import ./lane { Lane, Street, application, go_to_day, street, street_limits, street_plan }
 import ./main { play }
 import ./notices { mail_from, mail_to, recipients }
 import ./people { invited }
@@ -123,6 +123,34 @@ test "a reminder says how to get in, and the record says who hadn't when it was 
     kill()
     start([])
     for reader in [lane.clerk, lane.ann] { expect lane.recorded_answers(reader) == expected }
+  })
+}
+
+test "a referral tells of someone who hasn't accepted only if it needed their answer"
+    with test_tabs {
+  is_needed = each(true, false)
+  play(() => {
+    Street { lane, cal, dee, bo, .. } = street()
+    dee.send(Server.people.invite("eve", "eve@example.com", :resident))
+    named = mail_from(() => dee.send(lane.naming(2, lane.id_of("eve"), reason: "Wrong house")))
+    expect recipients(named) == ["cy", "eve"] and mail_to("eve", named).contains("Sign in")
+    bo.send(lane.answering(1, :objection))
+    if not is_needed { lane.revise(street_plan(shed_height: 72)) }
+    lane.ann.send(lane.requesting_hearing())
+    if is_needed { go_to_day(14) }
+
+    referred = mail_from(() => cal.send(lane.referring()))
+    tab = cal.open_tab("/files/{lane.id}/record")
+    shed = tab.texts(css("[aria-label=Shed] dd"))[1..].join("; ")
+    if is_needed {
+      expect recipients(referred) == ["ann", "bo", "eve"]
+      expect mail_to("eve", referred).contains("Sign in")
+      expect shed.starts_with("eve; No answer.") and shed.contains("hadn't accepted")
+    } else {
+      expect recipients(referred) == ["ann", "bo"]
+      expect shed == "eve; None needed: this is within the limits"
+      expect not tab.screen().contains("invit")
+    }
   })
 }
 

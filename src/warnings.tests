@@ -138,6 +138,18 @@ test "a file that was open already is warned too, as is its completing, which st
   })
 }
 
+test "applying again without withdrawing mails nobody, and brings no warning" with test_tabs {
+  play(() => {
+    Street { lane, cal, bo, .. } = street()
+    bo.send(lane.answering(1, :objection))
+    var second = copy lane
+    expect recipients(mail_from(() => { second = lane.applied_again() })).is_empty()
+    expect second.warnings(cal).is_empty()
+    expect cal.open_tab("/docket").texts(css("td:nth-child(3)"))
+      == ["Neighbors to name", "Has an objection"]
+  })
+}
+
 test "a referred file isn't warned of, though a withdrawn one is, even after a restart" {
   play(() => {
     Street { lane, cal, dee, bo, cy } = street()
@@ -199,6 +211,32 @@ test "a clerk is warned of an objection to a renamed section, until the file is 
     expect tab.has_text(css("dialog"), "{warning} “Mind my roses”")
     tab.click("Mark complete")
     expect tab.texts(css(".stage")) == ["Complete"] and tab.count(warnings) == 0
+  })
+}
+
+test "warnings are in the order that sections left, and the record's objections oldest first"
+    with test_tabs {
+  play(() => {
+    Street { lane, cal, dee, bo, cy } = street()
+    bo.send(lane.answering(1, :objection))
+    cy.send(lane.answering(2, :objection))
+    (plan, barn) = (street_plan(), Proposal { ..street_plan()[1], label: "Barn" })
+    lane.revise([plan[0], barn])
+    lane.revise([Proposal { ..plan[0], label: "Terrace" }, barn])
+    expected: List<Text> = [
+      "cy objected to “Shed”, which was then removed, renamed or moved:",
+      "bo objected to “Patio”, which was then removed, renamed or moved:",
+    ]
+    expect lane.warnings(cal) == expected
+
+    dee.send(lane.naming(1, lane.id_of("bo")))
+    dee.send(lane.naming(2, lane.id_of("cy")))
+    bo.send(lane.answering(1, :consent))
+    cy.send(lane.answering(2, :consent))
+    expect lane.warnings(cal) == expected
+    cal.send(lane.completing())
+    expect cal.open_tab("/files/{lane.id}/record").texts(css(".objection h3"))
+      == ["bo objected to “Patio” in version 1", "cy objected to “Shed” in version 1"]
   })
 }
 
