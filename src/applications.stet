@@ -68,9 +68,12 @@ fn tell_neighbors(
   claim identical(tx.members, old tx.members)
   claim dues.only_restarts(old deadlines, deadlines, id, tx.now)
   claim if succeeds {
-    FileChange { before, after, user_id: tx.user_id, is_clerk: false }.gives_time(limits, asked => {
-      account.is_disabled(tx.members, asked) or dues.is_restarted(deadlines, id, asked, tx.now)
-    })
+    FileChange { id, before, after, user_id: tx.user_id, is_clerk: false }.gives_time(
+      limits,
+      asked => {
+        account.is_disabled(tx.members, asked) or dues.is_restarted(deadlines, id, asked, tx.now)
+      },
+    )
   }
 
   asked = revision.asked_by(before.sections, plan, terms.of(before, limits, tx.members))

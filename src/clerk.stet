@@ -95,9 +95,12 @@ fn ask_named(
   claim identical(tx.members, old tx.members)
   claim dues.only_restarts(old deadlines, deadlines, id, tx.now)
   claim if succeeds {
-    FileChange { before, after, user_id: tx.user_id, is_clerk: true }.gives_time(limits, asked => {
-      account.is_disabled(tx.members, asked) or dues.is_restarted(deadlines, id, asked, tx.now)
-    })
+    FileChange { id, before, after, user_id: tx.user_id, is_clerk: true }.gives_time(
+      limits,
+      asked => {
+        account.is_disabled(tx.members, asked) or dues.is_restarted(deadlines, id, asked, tx.now)
+      },
+    )
   }
 
   judged_by = terms.of(after, limits, tx.members)

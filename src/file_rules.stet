@@ -32,7 +32,13 @@ fn is_as_answered(section: Section) -> Bool {
 }
 
 // One change to one file. `before` is none if the file is new.
-pub data FileChange { before: FenceFile?, after: FenceFile, user_id: Text, is_clerk: Bool }
+pub data FileChange {
+  id: Text,
+  before: FenceFile?,
+  after: FenceFile,
+  user_id: Text,
+  is_clerk: Bool,
+}
 
 fn FileChange.is_by_applicant(self) -> Bool { @user_id == @after.applicant.id }
 

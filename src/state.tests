@@ -6,6 +6,7 @@ import ../share/section {
 }
 import ../share/zoning { village }
 import ./dues { Deadline }
+import ./file_rules
 
 fn anns_file(section: Section, version: Int = 1) -> FenceFile {
   FenceFile {
