@@ -5,11 +5,9 @@ import server/backend { Tx }
 import ../share/file { Address, Closing, FenceFile }
 import ../share/revision { Plan }
 import ../share/section { Comment, Resident }
-import ../share/zoning { Limits }
 import ./access
 import ./account
-import ./dues { Deadlines }
-import ./file_rules { FileChange }
+import ./asking
 import ./notices
 import ./state { State }
 import ./terms
@@ -48,38 +46,10 @@ export mutation revise(edit db: State, edit tx: Tx, id: Text, change: Edit<Plan>
   file.version += 1
   file.is_hearing_requested = false
   db.save_file(edit tx, id, file, :filed(plan))
-  tell_neighbors(edit db.deadlines, edit tx, id, before, file, plan, db.limits)
-  plan
-}
-
-// Gives those whom a revision asks their time, and mails them and any objectors whom it drops.
-fn tell_neighbors(
-  edit deadlines: Deadlines,
-  edit tx: Tx,
-  id: Str,
-  before: FenceFile,
-  after: FenceFile,
-  plan: Plan,
-  limits: Limits?,
-) {
-  proved require before.closing is none and after.sections == revision.revise(before.sections, plan)
-
-  // This is all that the rules' proofs need to know. Without these, they get lost in the body.
-  claim identical(tx.members, old tx.members)
-  claim dues.only_restarts(old deadlines, deadlines, id, tx.now)
-  claim if succeeds {
-    FileChange { id, before, after, user_id: tx.user_id, is_clerk: false }.gives_time(
-      limits,
-      asked => {
-        account.is_disabled(tx.members, asked) or dues.is_restarted(deadlines, id, asked, tx.now)
-      },
-    )
-  }
-
-  asked = revision.asked_by(before.sections, plan, terms.of(before, limits, tx.members))
-  dues.restart(edit deadlines, id, asked, tx.now)
-  notices.add_each(edit tx, asked, id, :asked)
+  round = asking.by_revision(before, file, plan, db.limits, tx.members)
+  asking.ask(edit db.deadlines, edit tx, id, round)
   notices.add_each(edit tx, revision.dropped_objectors(before.sections, plan), id, :dropped)
+  plan
 }
 
 // Asks for a hearing on this version of the plan, or takes that back.

@@ -9,8 +9,9 @@ import ../share/section {
 import ../share/zoning { Limits }
 import ./access
 import ./account
-import ./dues { Deadlines }
-import ./file_rules { FileChange }
+import ./asking
+import ./dues
+import ./file_rules
 import ./notices
 import ./state { State }
 import ./terms
@@ -75,38 +76,8 @@ export mutation name_neighbor(
   }
 
   prove db.saved_file(id) == file  // for promises.naming
-  ask_named(edit db.deadlines, edit tx, id, before, file, at, db.limits)
-}
-
-// If the section `at` now needs its new neighbor's answer, gives them their time and mails them.
-fn ask_named(
-  edit deadlines: Deadlines,
-  edit tx: Tx,
-  id: Str,
-  before: FenceFile,
-  after: FenceFile,
-  at: Int,
-  limits: Limits?,
-) {
-  proved require 0 <= at < after.sections.size and after.sections.size == before.sections.size
-  proved require every i, section in after.sections { i == at or section == before.sections[i] }
-
-  // This is all that the rules' proofs need to know. Without these, they get lost in the body.
-  claim identical(tx.members, old tx.members)
-  claim dues.only_restarts(old deadlines, deadlines, id, tx.now)
-  claim if succeeds {
-    FileChange { id, before, after, user_id: tx.user_id, is_clerk: true }.gives_time(
-      limits,
-      asked => {
-        account.is_disabled(tx.members, asked) or dues.is_restarted(deadlines, id, asked, tx.now)
-      },
-    )
-  }
-
-  judged_by = terms.of(after, limits, tx.members)
-  asked = neighbors_with(:owed, [after.sections[at]], judged_by)
-  dues.restart(edit deadlines, id, asked, tx.now)
-  notices.ask(edit tx, id, before.owing(judged_by), asked)
+  round = asking.by_naming(before, file, at, db.limits, tx.members)
+  asking.ask(edit db.deadlines, edit tx, id, round)
 }
 
 fn resident(db: State, tx: Tx, id: Str) -> Resident {
@@ -170,7 +141,7 @@ export mutation refer(_: Staff, edit db: State, edit tx: Tx, id: Text, seen: See
 }
 
 fn tell_of_referral(edit tx: Tx, id: Str, file: FenceFile, limits: Limits?) {
-  // This is all that the rules' proofs need to know. Without a claim, they get lost in the body.
+  // For the rules' proofs (state_rules.stet).
   claim identical(tx.members, old tx.members)
 
   notices.add(edit tx, file.applicant.id, id, :referred)
@@ -180,7 +151,7 @@ fn tell_of_referral(edit tx: Tx, id: Str, file: FenceFile, limits: Limits?) {
 
 // The ids of those whose answers a referred file lacks, and who haven't accepted their invitation.
 fn unaccepted(file: FenceFile, limits: Limits?, accounts: Members) -> List<Text> {
-  // This is all that the rules' proofs need to know. Without a claim, they get lost in the body.
+  // For the rules' proofs (state_rules.stet).
   claim file_rules.are_the_unaccepted(result, file, limits, accounts)
 
   silent = neighbors_with(:owed, file.sections, Terms { limits, disabled: [] })

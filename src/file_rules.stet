@@ -46,7 +46,11 @@ pub fn FileChange.is_by_impartial_clerk(self) -> Bool { @is_clerk and not @is_by
 
 // Whether the file had this section before the change, and it passed `test` as it was then.
 fn FileChange.had(self, section: Section, test: fn(Section) -> Bool) -> Bool {
-  before = @before else return false
+  was_in(@before, section, test)
+}
+
+fn was_in(file: FenceFile?, section: Section, test: fn(Section) -> Bool) -> Bool {
+  before = file else return false
   before.sections.any(earlier => {
     earlier.proposal.id == section.proposal.id
       and earlier.proposal.side == section.proposal.side
@@ -247,11 +251,16 @@ pub fn are_the_unaccepted(
     })
 }
 
-// Whether `has_whole_time` is true of each neighbor whom this change asks.
-pub fn FileChange.gives_time(self, limits: Limits?, has_whole_time: fn(Str) -> Bool) -> Bool {
-  @after.closing is not none or @after.sections.all(section => {
+// Whether `has_whole_time` is true of each neighbor whom this change to a file asks.
+pub fn change_gives_time(
+  before: FenceFile?,
+  after: FenceFile,
+  limits: Limits?,
+  has_whole_time: fn(Str) -> Bool,
+) -> Bool {
+  after.closing is not none or after.sections.all(section => {
     user_id = debtor(section, limits) else return true
-    has_whole_time(user_id) or @had(section, earlier => {
+    has_whole_time(user_id) or was_in(before, section, earlier => {
       debtor(earlier, limits) == user_id
         and section.proposal.shape.is_within(earlier.proposal.shape)
     })

@@ -2,10 +2,10 @@
 import calls { Edit }
 import server/backend { Staff, Tx, User }
 import ../share/file { FenceFile }
-import ../share/section { Terms, neighbors_with }
 import ../share/zoning { Limits, LimitsChange }
 import ./access
 import ./account
+import ./asking
 import ./dues { Deadlines }
 import ./file_rules
 import ./notices
@@ -40,7 +40,8 @@ export mutation set(_: Staff, edit db: State, edit tx: Tx, change: Edit<Limits?>
     stored = db.files.get(id) else continue
     (file, _) = access.read_file(stored, tx.user_id, tx.role) else continue
     if file.closing is none {
-      ask(edit db.deadlines, edit tx, id, file, db.limits, entered)
+      round = asking.by_limits(file, db.limits, entered, tx.members)
+      asking.ask(edit db.deadlines, edit tx, id, round)
     }
   }
 
@@ -54,26 +55,6 @@ export mutation set(_: Staff, edit db: State, edit tx: Tx, change: Edit<Limits?>
 
   db.limits = entered
   entered
-}
-
-// Asks those whose sections of an open file start to need their answer.
-fn ask(
-  edit deadlines: Deadlines,
-  edit tx: Tx,
-  id: Str,
-  file: FenceFile,
-  old_limits: Limits?,
-  entered: Limits,
-) {
-  claim identical(tx.members, old tx.members)
-  claim dues.only_restarts(old deadlines, deadlines, id, tx.now)
-  claim if succeeds { has_time(deadlines, tx, id, file, old_limits, entered) }
-
-  was = terms.of(file, old_limits, tx.members)
-  were_lawful = file.sections.filter(section => not section.breaks(old_limits))
-  asked = neighbors_with(:owed, were_lawful, Terms { ..was, limits: entered })
-  dues.restart(edit deadlines, id, asked, tx.now)
-  notices.ask(edit tx, id, file.owing(was), asked)
 }
 
 spec fn has_time(

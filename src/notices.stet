@@ -41,16 +41,10 @@ pub fn add(edit tx: Tx, user_id: Str, file_id: Str, topic: Topic) {
 }
 
 pub fn add_each(edit tx: Tx, residents: [Resident], file_id: Str, topic: Topic) {
-  // This is all that the rules' proofs need to know. Without a claim, they get lost in the body.
+  // For the rules' proofs (state_rules.stet).
   claim identical(tx.members, old tx.members)
 
   for resident in residents { add(edit tx, resident.id, file_id, topic) }
-}
-
-// Mails those who are asked, apart from those who already know that they owe an answer.
-pub fn ask(edit tx: Tx, file_id: Str, already_told: [Resident], asked: [Resident]) {
-  untold = asked.filter(neighbor => not already_told.any(earlier => earlier.id == neighbor.id))
-  add_each(edit tx, untold, file_id, :asked)
 }
 
 // Sends notices until the server stops. `account_mail.send_links` logs any fault in the settings.

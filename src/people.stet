@@ -14,6 +14,7 @@ import ./access
 import ./account
 import ./account { UserName }
 import ./account_mail
+import ./asking
 import ./dues
 import ./notices
 import ./roles
@@ -132,8 +133,7 @@ fn ask_for_owed_answers(edit db: State, edit tx: Tx, user_id: Str) {
       }
     }
 
-    asked = access.owing(db, tx, id).filter(neighbor => neighbor.id == user_id)
-    dues.restart(edit db.deadlines, id, asked, tx.now)
-    notices.add_each(edit tx, asked, id, :asked)
+    round = asking.by_enabling(user_id, access.owing(db, tx, id))
+    asking.ask(edit db.deadlines, edit tx, id, round)
   }
 }

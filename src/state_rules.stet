@@ -3,6 +3,12 @@
 //
 // `keeps_rule` tests a rule at each save, and the `proved require` below it makes `stet prove` show
 // that no route or job can break it. To add a rule, copy one, and break it in state.tests.
+//
+// To show that, the prover follows each mutation through all that it calls, and a helper that loops
+// or queues mail can give it so much to try that it gives up on a rule that's true. If the helper
+// has claims, the prover can go by those in place of its body. So the claims and steps that are
+// marked "For the rules' proofs" state the few facts that the rules need, such as that no account
+// has changed. They promise a user nothing, and some helpers exist only to carry them.
 import server/private_rows { Private }
 import server/saved_state { Tx }
 import ../share/file { Entry }
@@ -310,7 +316,12 @@ pub fn for_due_times(before: State, after: State, edit tx: Tx) {
   kept_time_after_change = tx.keeps_rule(
     "anyone whom a change to a file asks has 14 days from then",
     all_file_changes(before, after, tx, change => {
-      change.gives_time(after.limits, asked => has_whole_time(after, tx, change.id, asked))
+      file_rules.change_gives_time(
+        change.before,
+        change.after,
+        after.limits,
+        asked => has_whole_time(after, tx, change.id, asked),
+      )
     }),
   )
   proved require kept_time_after_change
