@@ -48,8 +48,15 @@ export mutation revise(edit db: State, edit tx: Tx, id: Text, change: Edit<Plan>
   db.save_file(edit tx, id, file, :filed(plan))
   round = asking.by_revision(before, file, plan, db.limits, tx.members)
   asking.ask(edit db.deadlines, edit tx, id, round)
-  notices.add_each(edit tx, revision.dropped_objectors(before.sections, plan), id, :dropped)
+  tell_dropped_objectors(edit tx, id, before, plan)
   plan
+}
+
+fn tell_dropped_objectors(edit tx: Tx, id: Str, before: FenceFile, plan: Plan) {
+  // For the rules' proofs (state_rules.stet).
+  claim identical(tx.members, old tx.members)
+
+  notices.add_each(edit tx, revision.dropped_objectors(before.sections, plan), id, :dropped)
 }
 
 // Asks for a hearing on this version of the plan, or takes that back.

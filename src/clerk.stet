@@ -2,7 +2,7 @@
 import calls { Seen }
 import server/backend { Staff, Tx }
 import server/members { Members }
-import ../share/file { Closing, FenceFile }
+import ../share/file { Closing, FenceFile, FileEvent }
 import ../share/section {
   Beside, Comment, Resident, Section, Terms, are_settled, neighbors_of, neighbors_with,
 }
@@ -27,66 +27,78 @@ export mutation name_neighbor(
   neighbor_id: Text?,
   reason: Comment = "",
 ) {
-  var file = access.file_to_change(db, tx, id, :clerk)
-  at = file.sections.find_where(section => section.proposal.id == seen.value.proposal.id)
+  before = access.file_to_change(db, tx, id, :clerk)
+  at = before.sections.find_where(section => section.proposal.id == seen.value.proposal.id)
     else fail calls.invalid("That section is no longer in the plan.")
-  seen.check_unchanged(file.sections[at])
-
-  beside: Beside = if neighbor_id is some(chosen) {
-    :neighbor(resident(db, tx, chosen))
-  } else {
-    :nobody
-  }
+  was = before.sections[at]
+  seen.check_unchanged(was)
+  beside = chosen(db, tx, neighbor_id)
 
   // Naming the same account changes nothing, even if the file has an older name for it.
-  was = file.sections[at]
-  if beside == was.beside or (beside is :neighbor(chosen) and was.is_beside(chosen.id)) { return }
+  if beside == was.beside or (beside is :neighbor(named) and was.is_beside(named.id)) { return }
+  check_naming(before, was, beside, reason)
 
-  // Whatever the earlier neighbor said is left behind.
-  named = Section { proposal: was.proposal, beside }
-  if named.is_beside(file.applicant.id) {
-    fail calls.invalid("The applicant can't be their own neighbor.")
-  }
-
-  sets_aside = was.objector() is not none
-  if was.beside is :neighbor(_) and reason.is_blank() {
-    deed = if sets_aside { "setting their objection aside" } else { "replacing them" }
-    fail calls.invalid("Say why you're {deed}.", field: "reason")
-  }
-
-  before = copy file
-  spec earlier = before.sections
-  file.sections[at] = named
-
-  // The history's rule has to find the one section that changed.
-  prove earlier[at].beside != beside and file.sections[at].beside == beside
-  prove earlier[..at] == file.sections[..at] and earlier[at + 1..] == file.sections[at + 1..]
-  label = named.proposal.label
-  match was.beside {
-    :neighbor(objector) if sets_aside => {
-      db.set_asides.put((id, tx.user_id), ())
-      db.save_file(edit tx, id, file, :set_aside(label, beside, objector, reason))
-      notices.add(edit tx, objector.id, id, :set_aside)
-    }
-    :neighbor(replaced) => {
-      db.save_file(edit tx, id, file, :replaced(label, beside, replaced, reason))
-      if was.breaks(db.limits) { notices.add(edit tx, replaced.id, id, :replaced) }
-    }
-    :unnamed | :nobody => db.save_file(edit tx, id, file, :named(label, beside))
-  }
-
+  file = with_neighbor(before, at, beside)
+  if was.objector() is not none { db.set_asides.put((id, tx.user_id), ()) }
+  db.save_file(edit tx, id, file, naming_event(was, beside, reason))
   prove db.saved_file(id) == file  // for promises.naming
+  tell_replaced(edit tx, id, was, db.limits)
   round = asking.by_naming(before, file, at, db.limits, tx.members)
   asking.ask(edit db.deadlines, edit tx, id, round)
 }
 
-fn resident(db: State, tx: Tx, id: Str) -> Resident {
+fn chosen(db: State, tx: Tx, neighbor_id: Text?) -> Beside {
+  id = neighbor_id else return :nobody
   member = tx.members.get(id) else fail calls.invalid("That person no longer has an account.")
   if member.disabled {
     fail calls.invalid("That account is disabled, so they couldn't answer.")
   }
 
-  Resident { id, name: account.name_of(db, id) }
+  :neighbor(Resident { id, name: account.name_of(db, id) })
+}
+
+fn check_naming(file: FenceFile, was: Section, beside: Beside, reason: Str) {
+  if beside is :neighbor(named) and named.id == file.applicant.id {
+    fail calls.invalid("The applicant can't be their own neighbor.")
+  }
+
+  if was.beside is :neighbor(_) and reason.is_blank() {
+    deed = if was.objector() is none { "replacing them" } else { "setting their objection aside" }
+    fail calls.invalid("Say why you're {deed}.", field: "reason")
+  }
+}
+
+// Whatever the section's earlier neighbor said is left behind.
+fn with_neighbor(file: FenceFile, at: Int, beside: Beside) -> FenceFile {
+  proved require 0 <= at < file.sections.size
+
+  // For the rules' proofs (state_rules.stet), which have to find the one section that changed.
+  claim result.sections[at] == Section { proposal: file.sections[at].proposal, beside }
+  claim result.sections[..at] == file.sections[..at]
+    and result.sections[at + 1..] == file.sections[at + 1..]
+
+  var named = copy file
+  named.sections[at] = Section { proposal: file.sections[at].proposal, beside }
+  named
+}
+
+fn naming_event(was: Section, beside: Beside, reason: Comment) -> FileEvent {
+  label = was.proposal.label
+  if was.objector() is some(objector) { return :set_aside(label, beside, objector, reason) }
+  if was.neighbor() is some(neighbor) { return :replaced(label, beside, neighbor, reason) }
+  :named(label, beside)
+}
+
+// Mails the section's earlier neighbor, if they had objected or it needed their consent.
+fn tell_replaced(edit tx: Tx, id: Str, was: Section, limits: Limits?) {
+  // For the rules' proofs (state_rules.stet).
+  claim identical(tx.members, old tx.members)
+
+  if was.objector() is some(objector) {
+    notices.add(edit tx, objector.id, id, :set_aside)
+  } else if was.neighbor() is some(neighbor) and was.breaks(limits) {
+    notices.add(edit tx, neighbor.id, id, :replaced)
+  }
 }
 
 // What a clerk has looked over when they complete a file.
