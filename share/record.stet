@@ -1,4 +1,5 @@
 // The record of a file that's complete or referred, for its applicant and the clerks.
+import json { Json }
 import ./file { Closing, Entry, FenceFile }
 import ./revision { is_same_section }
 import ./section { Comment, Proposal }
@@ -27,10 +28,13 @@ pub data Record {
   missed: Map<Int, Moment>,
 
   // The ids of those sections' neighbors who were only invited when the file was referred.
-  unaccepted: List<Text>,
+  unaccepted_at_referral: List<Text>,
   earlier_objections: List<Objection>,
   replacements: List<Replacement>,
 }
+
+// A page that's already open reads the field by this name.
+pub Record is Json { unaccepted_at_referral as "unaccepted" }
 
 // Each replacement of a neighbor that set no objection aside, in the order of the file's `history`.
 // One from before that took a reason was saved as a naming, and isn't listed.

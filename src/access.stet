@@ -7,6 +7,7 @@ import server/private_rows { Private }
 import ../share/file { Entry, FenceFile }
 import ../share/section { Resident, Section, lists, neighbors_of }
 import ../share/story { Line }
+import ./account
 import ./roles
 import ./state { State }
 import ./terms
@@ -67,15 +68,14 @@ pub fn emails(file: FenceFile, reader: Party, accounts: Members) -> Map<Text, Te
   found
 }
 
-// The ids of those who owe an answer and haven't accepted their invitation. Like an address, that's
-// for a clerk alone, until it's in a referred file's record.
-pub fn unaccepted(owing: [Resident], reader: Party, accounts: Members) -> List<Text> {
+// The ids of those who owe an answer and haven't accepted their invitation yet. Like an address,
+// that's for a clerk alone.
+pub fn unaccepted_now(owing: [Resident], reader: Party, accounts: Members) -> List<Text> {
   claim every id: Text {
     result.has(id) == (reader is :clerk and lists(owing, id) and accounts.get(id)?.invited == true)
   }
 
-  if reader is not :clerk { return [] }
-  owing.map(neighbor => copy neighbor.id).filter(id => accounts.get(id)?.invited == true)
+  if reader is :clerk { account.only_invited(owing, accounts) } else { [] }
 }
 
 // Warnings are for a clerk who might complete the file.

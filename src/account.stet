@@ -3,6 +3,7 @@ import calls
 import server/backend { Password, Session, User }
 import server/members { Members }
 import ../share/joining { anyone_may_join }
+import ../share/section { Resident, lists }
 import ./account_mail
 import ./roles { Role }
 import ./state { database, State }
@@ -13,6 +14,15 @@ pub fn name_of(db: State, user_id: Str) -> Text { db.names.get(user_id) else "" 
 
 pub fn is_disabled(accounts: Members, user_id: Str) -> Bool {
   accounts.get(user_id)?.disabled == true
+}
+
+// The ids of those of these people who haven't accepted their invitation.
+pub fn only_invited(people: [Resident], accounts: Members) -> List<Text> {
+  claim every id: Text {
+    result.has(id) == (lists(people, id) and accounts.get(id)?.invited == true)
+  }
+
+  people.map(person => copy person.id).filter(id => accounts.get(id)?.invited == true)
 }
 
 export query my_name(user: User, db: State) -> Text { name_of(db, user.id) }

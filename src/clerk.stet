@@ -148,7 +148,7 @@ export mutation refer(_: Staff, edit db: State, edit tx: Tx, id: Text, seen: See
   prove file_rules.has_enabled_neighbors(file, db.limits, tx.members)
   prove file_rules.is_all_overdue(id, file, db.limits, db.deadlines, tx.now)
   db.save_file(edit tx, id, file, :closed(:referred))
-  db.unaccepted.put(id, unaccepted(file, db.limits, tx.members))
+  db.unaccepted_at_referral.put(id, invitees_owing(file, db.limits, tx.members))
   tell_of_referral(edit tx, id, file, db.limits)
 }
 
@@ -162,10 +162,10 @@ fn tell_of_referral(edit tx: Tx, id: Str, file: FenceFile, limits: Limits?) {
 }
 
 // The ids of those whose answers a referred file lacks, and who haven't accepted their invitation.
-fn unaccepted(file: FenceFile, limits: Limits?, accounts: Members) -> List<Text> {
+fn invitees_owing(file: FenceFile, limits: Limits?, accounts: Members) -> List<Text> {
   // For the rules' proofs (state_rules.stet).
   claim file_rules.are_the_unaccepted(result, file, limits, accounts)
 
   silent = neighbors_with(:owed, file.sections, Terms { limits, disabled: [] })
-  access.unaccepted(silent, :clerk, accounts)
+  account.only_invited(silent, accounts)
 }

@@ -36,5 +36,5 @@ test "an earlier record says nothing of replacements or invitations" {
 
   record = files.record(fake_user("ann"), db, "1")
   expect record.missed.keys() == [1] and record.earlier_objections.is_empty()
-  expect record.replacements.is_empty() and record.unaccepted.is_empty()
+  expect record.replacements.is_empty() and record.unaccepted_at_referral.is_empty()
 }

@@ -3,6 +3,7 @@
 // function.
 import calls
 import fields
+import json { Json }
 import server/backend { Now, Request, Staff, User }
 import server/members { Members }
 import ../share/file { Due, Entry, FenceFile, Stage, Tally }
@@ -23,11 +24,14 @@ pub data FileView {
   dues: List<Due>,
   changes: Int,  // How many it has had, which is the length of its history.
   party: Party,
-  has_set_aside: Bool,      // Whether the reader has set aside an objection on it.
-  emails: Map<Text, Text>,  // by user id
-  unaccepted: List<Text>,   // The ids of those who owe an answer and are only invited.
+  has_set_aside: Bool,         // Whether the reader has set aside an objection on it.
+  emails: Map<Text, Text>,     // by user id
+  unaccepted_now: List<Text>,  // The ids of those who owe an answer and are only invited.
   warnings: Warnings,
 }
+
+// A page that's already open reads the field by this name.
+pub FileView is Json { unaccepted_now as "unaccepted" }
 
 export query one(user: User, request: Request, now: Now, id: Text) -> FileView {
   accounts = database.members()
@@ -57,7 +61,7 @@ fn show(user: User, db: State, accounts: Members, now: Moment, id: Str) -> FileV
   // The same clerk is told just who owes an answer and is only invited, and nobody else is told.
   claim if succeeds {
     every person: Text {
-      result.unaccepted.has(person)
+      result.unaccepted_now.has(person)
         == (roles.is_clerk(user.role)
           and result.file.applicant.id != user.id
           and lists(result.file.owing(result.terms), person)
@@ -72,7 +76,7 @@ fn show(user: User, db: State, accounts: Members, now: Moment, id: Str) -> FileV
   emails = access.emails(file, party, accounts)
   judged_by = terms.of(file, db.limits, accounts)
   owed = dues.of(db.deadlines, id, file, judged_by, now)
-  unaccepted = access.unaccepted(file.owing(judged_by), party, accounts)
+  unaccepted_now = access.unaccepted_now(file.owing(judged_by), party, accounts)
   changes = db.history.count_under(id)
   FileView {
     id,
@@ -83,7 +87,7 @@ fn show(user: User, db: State, accounts: Members, now: Moment, id: Str) -> FileV
     party,
     has_set_aside,
     emails,
-    unaccepted,
+    unaccepted_now,
     warnings: warnings.of(db, user, id, file, party),
   }
 }
@@ -103,7 +107,7 @@ export query record(user: User, db: State, id: Text) -> Record {
       and db.saved_file(id) == result.file
       and result.file.closing == result.closing
       and result.closing.outcome is :complete | :referred
-      and result.unaccepted == (db.unaccepted.row(id) else [])
+      and result.unaccepted_at_referral == (db.unaccepted_at_referral.row(id) else [])
   }
 
   // It has each replacement of a neighbor that's in the history, with its reason.
@@ -130,7 +134,7 @@ export query record(user: User, db: State, id: Text) -> Record {
     closing,
     closed_by: last.by,
     missed,
-    unaccepted: db.unaccepted.get(id) else [],
+    unaccepted_at_referral: db.unaccepted_at_referral.get(id) else [],
     earlier_objections: earlier_objections(file, entries),
     replacements: replacements(entries),
   }

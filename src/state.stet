@@ -57,10 +57,10 @@ pub type State {
 
   // By a referred file's id, the ids of those who owed an answer and were only invited then. This
   // isn't in the file or its history, since only the record may tell the applicant.
-  pub unaccepted: store.Table<Text, List<Text>> = store.Table(),
+  pub unaccepted_at_referral: store.Table<Text, List<Text>> = store.Table(),
 }
 
-pub State is store.Tables
+pub State is store.Tables { unaccepted_at_referral as "unaccepted" }
 
 // For claims, which may look inside any file.
 pub spec fn State.saved_file(self, id: Str) -> FenceFile? { contents(@files.row(id)) }
@@ -114,7 +114,7 @@ pub State is saved_state.Stored {
       usage: _,
       set_asides: _,
       deadlines: _,
-      unaccepted: _,
+      unaccepted_at_referral: _,
     } = after
 
     state_rules.for_names(before, after, edit tx)

@@ -724,21 +724,21 @@ test "a referral notes just who owes an answer and hasn't accepted their invitat
   before.deadlines.put(("1", id), due_in(0s))
   var after = copy before
   after.save_file(edit tx, "1", closed(file, :referred), :closed(:referred))
-  if is_noted { after.unaccepted.put("1", [id]) }
+  if is_noted { after.unaccepted_at_referral.put("1", [id]) }
   saved_state.run_rules(before, after, edit tx)
   expect (tx.broken_rule is none) == (is_noted == (is_invited and is_silent))
 }
 
-test "only a file's referral changes that note" {
+test "only a file's referral changes its note of who hadn't accepted" {
   file = each(owed_by("bo"), closed(for_hearing(owed_by("bo")), :referred))
   (was, now) = each<(List<Text>?, List<Text>?)>((none, ["bo"]), (["bo"], []), (["bo"], none))
   var before = State { limits: village }
   before.files.insert("1", Private("ann", file))
-  if was is some(ids) { before.unaccepted.put("1", ids) }
+  if was is some(ids) { before.unaccepted_at_referral.put("1", ids) }
 
   var after = copy before, tx = saved_state.fake_tx("cal", Moment.epoch(), Role.clerk.rank())
-  after.unaccepted.remove("1")
-  if now is some(ids) { after.unaccepted.put("1", ids) }
+  after.unaccepted_at_referral.remove("1")
+  if now is some(ids) { after.unaccepted_at_referral.put("1", ids) }
   saved_state.run_rules(before, after, edit tx)
   expect tx.broken_rule is not none
 }

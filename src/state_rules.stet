@@ -197,7 +197,7 @@ pub fn for_closing(before: State, after: State, edit tx: Tx) {
     all_file_changes(before, after, tx, change => {
       not change.refers()
         or file_rules.are_the_unaccepted(
-          after.unaccepted.get(change.id) else [],
+          after.unaccepted_at_referral.get(change.id) else [],
           change.after,
           after.limits,
           tx.members,
@@ -208,7 +208,7 @@ pub fn for_closing(before: State, after: State, edit tx: Tx) {
 
   kept_note_unchanged = tx.keeps_rule(
     "only a file's referral changes its note of who hadn't accepted",
-    after.unaccepted.all_changes(before.unaccepted, (id, _, _) => {
+    after.unaccepted_at_referral.all_changes(before.unaccepted_at_referral, (id, _, _) => {
       contents(before.files.get(id))?.closing is none
         and contents(after.files.get(id))?.closing?.outcome == :referred
     }),

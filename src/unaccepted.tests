@@ -28,8 +28,8 @@ fn with_cy_invited(applicant: TestClient) -> Lane {
   lane
 }
 
-fn Lane.unaccepted(self, reader: TestClient) -> List<Text> {
-  reader.send(Server.files.one(@id)).unaccepted
+fn Lane.unaccepted_now(self, reader: TestClient) -> List<Text> {
+  reader.send(Server.files.one(@id)).unaccepted_now
 }
 
 test "a clerk sees who hasn't accepted, and inviting them again leaves their due time"
@@ -63,8 +63,8 @@ test "a clerk sees who hasn't accepted, and inviting them again leaves their due
 test "a clerk isn't told on their own file" {
   play(() => {
     lane = with_cy_invited(invited("dee", :clerk).0)
-    expect lane.unaccepted(lane.ann).is_empty()
-    expect lane.unaccepted(lane.clerk) == [lane.id_of("cy")]
+    expect lane.unaccepted_now(lane.ann).is_empty()
+    expect lane.unaccepted_now(lane.clerk) == [lane.id_of("cy")]
   })
 }
 
@@ -80,7 +80,7 @@ test "a clerk isn't told of someone who no longer owes an answer" {
       :withdrawn => lane.ann.send(Server.applications.withdraw(lane.id, Seen.of(1)))
     }
 
-    expect lane.unaccepted(lane.clerk).is_empty()
+    expect lane.unaccepted_now(lane.clerk).is_empty()
   })
 }
 
@@ -161,8 +161,8 @@ test "only a referred file's record tells the applicant, and nothing tells a nei
     go_to_day(14)
     lane.clerk.send(lane.referring())
     cy_id = lane.id_of("cy")
-    expect lane.ann.send(Server.files.record(lane.id)).unaccepted == [cy_id]
-    expect lane.unaccepted(lane.ann).is_empty()
+    expect lane.ann.send(Server.files.record(lane.id)).unaccepted_at_referral == [cy_id]
+    expect lane.unaccepted_now(lane.ann).is_empty()
     expect lane.ann.send(Server.files.history(lane.id))[0].event == :closed(:referred)
     reply = signed_in("bo").post_call(Server.requests.one(lane.id))
     expect reply.status() == 200 and not reply.contains(cy_id)

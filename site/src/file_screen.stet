@@ -43,7 +43,7 @@ view FileScreen(id: Text, edit tab: Tab = :sections) at "/files/{id}" in Shell {
     <aside class="stack">
       <div class="card stack">
         <Progress file={@file} terms={@shown.terms} dues={@shown.dues}/>
-        for resident in @file.owing(@shown.terms) if @shown.unaccepted.has(resident.id) {
+        for resident in @file.owing(@shown.terms) if @shown.unaccepted_now.has(resident.id) {
           <UnacceptedNote who={identify(resident, @shown.emails)}/>
         }
         if @acting_as == :clerk {

@@ -97,7 +97,7 @@ view SectionRecord(record: Record, section: Section) {
       if record.missed.get(@proposal.id) is some(due) {
         <Fact name="Answer">
           "No answer. It was due {locale.date_time(due)}"
-          if record.unaccepted.any(id => section.is_beside(id)) {
+          if record.unaccepted_at_referral.any(id => section.is_beside(id)) {
             ". They hadn't accepted their invitation when the file was referred"
           }
         </Fact>
