@@ -1,6 +1,6 @@
 // What a revision does to the neighbors' answers. The page's preview and the server both use this.
 import ./file { FenceFile }
-import ./section { Proposal, Resident, Section, Terms, lists, neighbors_of }
+import ./section { Proposal, Resident, Section, Terms, lists, neighbors_of, objectors_of }
 
 pub const max_sections = 20
 
@@ -168,7 +168,7 @@ pub fn dropped_objectors(sections: [Section], plan: [Proposal]) -> List<Resident
   claim result.all_distinct(resident => resident.id)
 
   dropped = sections.filter(section => not plan.any(it => is_same_section(section.proposal, it)))
-  neighbors_of(dropped.filter(section => section.objector() is not none))
+  objectors_of(dropped)
 }
 
 // The preview names exactly those who owe an answer once the revision is filed, and likewise those

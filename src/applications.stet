@@ -4,7 +4,7 @@ import unicode
 import server/backend { Tx }
 import ../share/file { Address, Closing, FenceFile }
 import ../share/revision { Plan }
-import ../share/section { Comment, Resident }
+import ../share/section { Comment, Resident, objectors_of }
 import ./access
 import ./account
 import ./asking
@@ -79,9 +79,7 @@ export mutation withdraw(edit db: State, edit tx: Tx, id: Text, version: Seen<In
   version.check_unchanged(file.version)
   file.closing = Closing { outcome: :withdrawn, at: tx.now, limits: db.limits }
   db.save_file(edit tx, id, file, :closed(:withdrawn))
-
-  // Every section goes, as it would under a plan that had none.
-  notices.add_each(edit tx, revision.dropped_objectors(file.sections, []), id, :withdrawn)
+  notices.add_each(edit tx, objectors_of(file.sections), id, :withdrawn)
 }
 
 fn check_plan(plan: Plan) {
