@@ -157,7 +157,10 @@ pub fn neighbors_with(standing: Standing, sections: [Section], terms: Terms) -> 
 
 // Those whose last answer to one of these sections was an objection, each listed once.
 pub fn objectors_of(sections: [Section]) -> List<Resident> {
-  claim every id: Text { lists(result, id) == sections.any(section => section.objector()?.id == id) }
+  claim every id: Text {
+    lists(result, id) == sections.any(section => section.objector()?.id == id)
+  }
+
   claim result.all_distinct(resident => resident.id)
 
   neighbors_of(sections.filter(section => section.objector() is not none))

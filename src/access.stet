@@ -83,14 +83,19 @@ pub fn is_warned(file: FenceFile, reader: Party) -> Bool {
   reader is :clerk and file.closing is none
 }
 
-// The newest entry comes first.
+// The oldest entry comes first.
 pub fn history(db: State, user: User, id: Str) -> List<Entry> {
   claim succeeds == may_read(db, user, id)
-  claim if succeeds { result == saved_history(db, id).reversed() }
+  claim if succeeds { result == saved_history(db, id) }
 
   (file, _) = file_to_read(db, user, id)
+  read_entries(db, id, file)
+}
+
+// This doesn't ask who is reading, so each caller does.
+fn read_entries(db: State, id: Str, file: FenceFile) -> List<Entry> {
   reader = private_rows.read_as(file.applicant.id)
-  db.history.all().under(id).values().filter_map(stored => copy stored.read(reader)).reversed()
+  db.history.all().under(id).values().filter_map(stored => copy stored.read(reader))
 }
 
 // For claims. The oldest entry comes first.
@@ -188,9 +193,7 @@ pub fn so_far(db: State, user_id: Str, id: Str, section_id: Int) -> List<Line>? 
 
   file = try excerpt(db, user_id, id)
   section = try file.sections.first_where(it => it.proposal.id == section_id)
-  reader = private_rows.read_as(file.applicant.id)
-  entries = db.history.all().under(id).values().filter_map(stored => copy stored.read(reader))
-  story.so_far(entries, section.proposal, user_id)
+  story.so_far(read_entries(db, id, file), section.proposal, user_id)
 }
 
 pub spec fn shown_section(db: State, user_id: Str, id: Str, section_id: Int) -> Section? {

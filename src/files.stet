@@ -7,7 +7,8 @@ import json { Json }
 import server/backend { Now, Request, Staff, User }
 import server/members { Members }
 import ../share/file { Due, Entry, FenceFile, Stage, Tally }
-import ../share/record { Record, earlier_objections, replacements }
+import ../share/objections
+import ../share/record { Record, replacements }
 import ../share/section { Terms, lists }
 import ./access { Party }
 import ./dues
@@ -92,10 +93,12 @@ fn show(user: User, db: State, accounts: Members, now: Moment, id: Str) -> FileV
   }
 }
 
+// The newest entry comes first.
 export query history(user: User, db: State, id: Text) -> List<Entry> {
   claim succeeds == access.may_read(db, user, id)
+  claim if succeeds { result == access.saved_history(db, id).reversed() }
 
-  access.history(db, user, id)
+  access.history(db, user, id).reversed()
 }
 
 const no_record = "Only a file that's complete or referred has a record."
@@ -118,7 +121,7 @@ export query record(user: User, db: State, id: Text) -> Record {
   (file, _) = access.file_to_read(db, user, id)
   closing = file.closing else fail calls.not_found(no_record)
   if closing.outcome is :withdrawn { fail calls.not_found(no_record) }
-  entries = access.history(db, user, id).reversed()
+  entries = access.history(db, user, id)
   last = entries.last() else panic("a file's closing is in its history")
 
   var missed = Map<Int, Moment>()
@@ -135,7 +138,7 @@ export query record(user: User, db: State, id: Text) -> Record {
     closed_by: last.by,
     missed,
     unaccepted_at_referral: db.unaccepted_at_referral.get(id) else [],
-    earlier_objections: earlier_objections(file, entries),
+    earlier_objections: objections.earlier(file, entries),
     replacements: replacements(entries),
   }
 }

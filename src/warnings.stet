@@ -2,7 +2,7 @@
 // nothing.
 import server/backend { User }
 import ../share/file { Entry, FenceFile }
-import ../share/record { Objection, dropped_objections }
+import ../share/objections { Objection }
 import ./access { Party }
 import ./roles
 import ./state { State }
@@ -40,7 +40,7 @@ pub fn of(db: State, user: User, id: Str, file: FenceFile, reader: Party) -> War
     }
   }
 
-  Warnings { withdrawn, dropped: dropped_objections(access.history(db, user, id).reversed()) }
+  Warnings { withdrawn, dropped: objections.dropped(access.history(db, user, id)) }
 }
 
 fn is_objection(entry: Entry) -> Bool { entry.event is :answered(_, :objection, _) }
@@ -55,7 +55,7 @@ pub spec fn are_right(shown: Warnings, db: State, user: User, id: Str) -> Bool {
     return shown.withdrawn.is_empty() and shown.dropped.is_empty()
   }
 
-  shown.dropped == dropped_objections(access.saved_history(db, id))
+  shown.dropped == objections.dropped(access.saved_history(db, id))
     and shown.withdrawn.all(it => db.saved_file(it.id)?.address == it.address)
     and every other: Text {
       shown.withdrawn.any(it => it.id == other)

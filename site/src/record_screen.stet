@@ -1,7 +1,8 @@
 // The record of a closed file, as it's printed for the board.
 import locale
 import page { Window }
-import ../../share/record { Objection, Record, Replacement }
+import ../../share/objections { Objection }
+import ../../share/record { Record, Replacement }
 import ../../share/section { Section }
 import ../../share/zoning { Limit }
 import ../../src/files

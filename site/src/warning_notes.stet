@@ -1,5 +1,5 @@
 // What a clerk is warned of on a file's screen, and again when they complete it.
-import ../../share/record { Objection }
+import ../../share/objections { Objection }
 import ../../src/files { FileView }
 
 fn dropping_words(objection: Objection) -> Text {
