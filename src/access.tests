@@ -51,7 +51,7 @@ test "only a clerk can tell what a member's email address is" with scenarios {
     // The test can't make up these calls, since their arguments have to agree with a saved file.
     id = bo.send(Server.applications.apply(application(anns_plan())))
     _ = bo.send(Server.applications.revise(id, Edit.of(anns_plan(), with_shed(60))))
-    lane = Lane { clerk: admin, ann: bo, id }
+    lane = Lane { clerk: admin, applicant: bo, id }
     for closing in [lane.completing(), lane.referring()] { _ = bo.post_call(closing) }
   })
 }
@@ -63,7 +63,7 @@ test "neither an applicant nor another neighbor can tell a neighbor's email addr
     (lane, bo, _) = asked()
     _ = worlds.secretly_either(
       owner: lane.clerk,
-      outsiders: [lane.ann, bo],
+      outsiders: [lane.applicant, bo],
       () => lane.clerk.post_call(Server.people.invite("Di", "di@example.com", :resident)),
       () => lane.clerk.post_call(Server.people.invite("Di", "do@example.com", :resident)),
     )
@@ -72,7 +72,7 @@ test "neither an applicant nor another neighbor can tell a neighbor's email addr
     di_id = everyone.first_where(it => it.name == "Di")?.id
     lane.clerk.send(lane.naming(2, di_id, reason: "Wrong house."))
     lane.revise(anns_plan(patio_height: 90))
-    for outsider in [lane.ann, bo] {
+    for outsider in [lane.applicant, bo] {
       for closing in [lane.completing(), lane.referring()] { _ = outsider.post_call(closing) }
     }
 
@@ -93,12 +93,12 @@ test "nor whether a neighbor has accepted their invitation" with scenarios {
       lane.clerk.send(lane.naming(2, lane.id_of("di"), reason: "Wrong house."))
       _ = worlds.secretly(
         owner: lane.clerk,
-        outsiders: [lane.ann, bo],
+        outsiders: [lane.applicant, bo],
         () => anonymous().post_call(accepting),
       )
 
       lane.revise(anns_plan(patio_height: 90))
-      for outsider in [lane.ann, bo] {
+      for outsider in [lane.applicant, bo] {
         for closing in [lane.completing(), lane.referring()] { _ = outsider.post_call(closing) }
       }
 
@@ -116,7 +116,7 @@ test "a stranger can't tell that a file exists" with scenarios {
     _ = worlds.secretly(owner: ann, outsiders: [mal, anonymous()], () => ann.post_call(applying))
     id = mal.send(applying)
     _ = mal.send(Server.applications.revise(id, Edit.of(anns_plan(), with_shed(60))))
-    _ = mal.post_call(Lane { clerk: mal, ann: mal, id }.completing())
+    _ = mal.post_call(Lane { clerk: mal, applicant: mal, id }.completing())
   })
 }
 
@@ -138,10 +138,10 @@ test "a neighbor can't tell what's planned beside someone else" with scenarios {
     (lane, bo, _) = asked()
     (tall, low) = (Edit.of(anns_plan(), with_shed(120)), Edit.of(anns_plan(), with_shed(60)))
     _ = worlds.secretly_either(
-      owner: lane.ann,
+      owner: lane.applicant,
       outsiders: [bo, anonymous()],
-      () => lane.ann.post_call(Server.applications.revise(lane.id, tall)),
-      () => lane.ann.post_call(Server.applications.revise(lane.id, low)),
+      () => lane.applicant.post_call(Server.applications.revise(lane.id, tall)),
+      () => lane.applicant.post_call(Server.applications.revise(lane.id, low)),
     )
     _ = bo.post_call(Server.applications.revise(lane.id, Edit.of(with_shed(120), anns_plan())))
     bo.send(lane.answering(1, :consent))
@@ -154,7 +154,7 @@ test "a newly named neighbor can't tell what the last one said" with scenarios {
     (lane, bo, cy) = asked()
     objecting = lane.answering(2, :objection, comment: "It would block my light.")
     _ = worlds.secretly(
-      owner: lane.ann,
+      owner: lane.applicant,
       outsiders: [bo, anonymous()],
       () => cy.post_call(objecting),
     )
@@ -173,7 +173,7 @@ test "nor whether they consented or objected, even if they have the same name" w
     lane.clerk.send(lane.naming(1, lane.id_of("twin"), reason: "Wrong house."))
     (consenting, objecting) = (lane.answering(1, :consent), lane.answering(1, :objection))
     _ = worlds.secretly_either(
-      owner: lane.ann,
+      owner: lane.applicant,
       outsiders: [bo, anonymous()],
       () => twin.post_call(consenting),
       () => twin.post_call(objecting),
@@ -199,7 +199,7 @@ test "a neighbor can't tell that another's objection was set aside" with scenari
     (lane, bo, cy) = asked()
     objecting = lane.answering(2, :objection, comment: "It would block my light.")
     _ = worlds.secretly(
-      owner: lane.ann,
+      owner: lane.applicant,
       outsiders: [bo, anonymous()],
       () => cy.post_call(objecting),
     )
@@ -238,9 +238,9 @@ test "a neighbor can't tell that a hearing has been requested" with scenarios {
     (lane, bo, _) = asked()
     requesting = lane.requesting_hearing()
     _ = worlds.secretly(
-      owner: lane.ann,
+      owner: lane.applicant,
       outsiders: [bo, anonymous()],
-      () => lane.ann.post_call(requesting),
+      () => lane.applicant.post_call(requesting),
     )
     _ = bo.post_call(Server.applications.revise(lane.id, Edit.of(anns_plan(), anns_plan())))
     bo.send(lane.answering(1, :consent))
@@ -260,7 +260,7 @@ fn open_file(
   neighbor: (TestClient, Text),
 ) -> Lane {
   sent = applications.Application { ..application(anns_plan()), address: "1 {name} Lane" }
-  lane = Lane { clerk, ann: applicant, id: applicant.send(Server.applications.apply(sent)) }
+  lane = Lane { clerk, applicant: applicant, id: applicant.send(Server.applications.apply(sent)) }
   lane.revise(anns_plan(patio_height: 90))
   clerk.send(lane.naming(1, neighbor.1))
   neighbor.0.send(lane.answering(1, :consent))
@@ -288,7 +288,7 @@ fn set_up_users(name: Str) -> Customer {
 
   // Only a closed file has a record.
   id = user.send(Server.applications.apply(application([patio(60, 48)])))
-  Lane { clerk, ann: user, id }.complete()
+  Lane { clerk, applicant: user, id }.complete()
   _ = user.send(Server.files.record(id))
 
   // These only work once, so the test has everyone else try them first. They have to come last.

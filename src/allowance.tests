@@ -17,7 +17,8 @@ test "a neighbor can't bury an applicant in objections" {
     (lane, bo, _) = asked()
     sent = mail_from(() => for _ in 0..210 { _ = bo.post_call(lane.answering(1, :objection)) })
     expect recipients(sent).size == 200
-    expect lane.ann.send(Server.files.history(lane.id)).count(entry => entry.by == "bo") == 200
+    expect lane.applicant.send(Server.files.history(lane.id)).count(entry => entry.by == "bo")
+      == 200
   })
 }
 
@@ -30,7 +31,7 @@ fn Deed.do(self, lane: Lane, bo: TestClient, i: Int) {
     :revise => lane.revise(anns_plan(patio_height: 100 + i))
     :object => bo.send(lane.answering(1, :objection))
     :change_mind => bo.send(lane.answering(1, if i % 2 == 0 { :consent } else { :objection }))
-    :request_hearing => lane.ann.send(lane.requesting_hearing(is_requested: i % 2 == 0))
+    :request_hearing => lane.applicant.send(lane.requesting_hearing(is_requested: i % 2 == 0))
   }
 }
 

@@ -13,7 +13,7 @@ test "a revision makes one new version, even if it's sent again after a restart"
   play(() => {
     lane = filed()
     expect lane.standings() == [:needs_neighbor, :needs_neighbor, :within_limits]
-    same_call = lane.ann.with_header("idempotency-key", "k1")
+    same_call = lane.applicant.with_header("idempotency-key", "k1")
     revising =
       Server.applications.revise(lane.id, Edit.of(anns_plan(), anns_plan(patio_height: 72)))
     _ = same_call.send(revising)
@@ -21,7 +21,7 @@ test "a revision makes one new version, even if it's sent again after a restart"
     start([])
     _ = same_call.send(revising)
     expect lane.standings() == [:within_limits, :needs_neighbor, :within_limits]
-    expect lane.ann.send(Server.files.history(lane.id)).map(entry => entry.version) == [2, 1]
+    expect lane.applicant.send(Server.files.history(lane.id)).map(entry => entry.version) == [2, 1]
   })
 }
 
@@ -33,7 +33,7 @@ test "a mistake in a plan is explained" {
     expect lane.revise([copy tall, copy tall]) fails e and e.message.contains("in the plan twice")
     expect lane.revise([copy tall, Proposal { ..tall, id: 9, label: "patio" }]) fails e
       and e.message.contains("its own name")
-    expect lane.ann.send(Server.applications.apply(application([patio(0, 24)]))) fails e
+    expect lane.applicant.send(Server.applications.apply(application([patio(0, 24)]))) fails e
       and e.message == "“Patio” needs a height."
   })
 }
@@ -43,9 +43,9 @@ test "a screen that's behind can't revise or withdraw a newer plan" {
     lane = filed()
     lane.revise(anns_plan(patio_height: 90))
     behind = Edit.of(anns_plan(), anns_plan(patio_height: 84))
-    expect lane.ann.send(Server.applications.revise(lane.id, behind)) fails e
+    expect lane.applicant.send(Server.applications.revise(lane.id, behind)) fails e
       and e.code == "changed_elsewhere"
-    expect lane.ann.send(Server.applications.withdraw(lane.id, Seen.of(1))) fails e
+    expect lane.applicant.send(Server.applications.withdraw(lane.id, Seen.of(1))) fails e
       and e.code == "changed_elsewhere"
   })
 }
@@ -63,8 +63,9 @@ test "only the applicant revises or withdraws, and a withdrawal is final" {
     expect stranger.send(Server.files.one(lane.id)) fails e and e.kind is :not_found
     expect anonymous().send(Server.files.one(lane.id)) fails e and e.kind is :signed_out
 
-    lane.ann.send(withdrawing)
-    expect lane.ann.send(revising) fails e and e.message == "This application has been withdrawn."
+    lane.applicant.send(withdrawing)
+    expect lane.applicant.send(revising) fails e
+      and e.message == "This application has been withdrawn."
   })
 }
 
@@ -111,7 +112,7 @@ test "a homeowner describes a fence, and it's filed once though the reply is los
 
 test "an application with two sections survives a look at the limits" with test_tabs {
   play(() => {
-    tab = filed().ann.open_tab("/apply")
+    tab = filed().applicant.open_tab("/apply")
     tab.type("Address of the property", "3 Elm Row")
     describe_section(tab, 1, "Hedge", "front", 5, 3)
     tab.click("Add a section")
@@ -145,7 +146,7 @@ test "a plan can have 20 sections, and no more" with test_tabs {
     lane = filed()
     sections = List.filled_by(19, i => Proposal { ..patio(96, 24), id: i, label: "Panel {i}" })
     lane.revise(Plan.of(sections) else panic("19 sections fit"))
-    tab = lane.ann.open_tab("/files/{lane.id}/revise")
+    tab = lane.applicant.open_tab("/files/{lane.id}/revise")
     tab.click("Add a section")
     expect tab.is_disabled("Add a section")
     describe_section(tab, 20, "Hedge", "front", 5, 3)
@@ -160,7 +161,7 @@ test "trying a revision shows who would be asked, and filing it does just that" 
     lane.clerk.send(lane.naming(3, invited("di").1))
     bo.send(lane.answering(1, :consent))
     cy.send(lane.answering(2, :consent))
-    tab = lane.ann.open_tab("/files/{lane.id}")
+    tab = lane.applicant.open_tab("/files/{lane.id}")
     tab.click("Try a revision")
     tab.type("Section 1: Height, feet", "7")
     expect tab.is_visible("Nobody would need asking again.")
@@ -188,7 +189,7 @@ test "the preview covers objections, unanswered sections and renamed ones" with 
   play(() => {
     (lane, bo, _) = asked()
     bo.send(lane.answering(1, :objection))
-    tab = lane.ann.open_tab("/files/{lane.id}/revise")
+    tab = lane.applicant.open_tab("/files/{lane.id}/revise")
     expect tab.texts(css(".effect")) == [
       "bo's objection stands unless this section changes.",
       "cy would still owe an answer.",
@@ -217,7 +218,7 @@ test "the preview says that an unanswered section that gets worse is asked about
     with test_tabs {
   play(() => {
     (lane, _, _) = asked()
-    tab = lane.ann.open_tab("/files/{lane.id}/revise")
+    tab = lane.applicant.open_tab("/files/{lane.id}/revise")
     tab.type("Section 1: Height, feet", "9")
     tab.type("Section 2: Height, feet", "5")
     expect listed(tab, "Would need asking again") == ["bo"]
@@ -231,7 +232,7 @@ test "on a phone, who would be asked again is in view wherever the applicant is"
     (lane, _, cy) = asked()
     lane.clerk.send(lane.naming(3, invited("di").1))
     cy.send(lane.answering(2, :consent))
-    (tab, lines) = (lane.ann.open_tab("/files/{lane.id}/revise"), css(".short-forecast p"))
+    (tab, lines) = (lane.applicant.open_tab("/files/{lane.id}/revise"), css(".short-forecast p"))
     expect not tab.is_visible(css(".short-forecast"))
     tab.resize(390, 800)
     expect tab.texts(lines) == ["Nobody would need asking again."]
@@ -249,7 +250,7 @@ test "removing a section leaves the others with their own answers" with test_tab
   play(() => {
     (lane, _, cy) = asked()
     cy.send(lane.answering(2, :consent))
-    tab = lane.ann.open_tab("/files/{lane.id}/revise")
+    tab = lane.applicant.open_tab("/files/{lane.id}/revise")
     tab.click("Remove section 1")
     tab.click("File as version 2")
     expect tab.texts(css("article h2")) == ["Shed", "Gate"]
@@ -260,7 +261,7 @@ test "removing a section leaves the others with their own answers" with test_tab
 test "an applicant withdraws, and is offered nothing more" with test_tabs {
   play(() => {
     lane = filed()
-    tab = lane.ann.open_tab("/files/{lane.id}")
+    tab = lane.applicant.open_tab("/files/{lane.id}")
     refusal = "Only its applicant can revise a file, and only while it's open."
     expect lane.clerk.open_tab("/files/{lane.id}/revise").is_visible(refusal)
     tab.click("Withdraw the application")

@@ -23,7 +23,7 @@ test "a file can be completed only once every section that breaks a limit is set
     expect lane.complete() fails e and e.message.contains("consent first")
     bo.send(lane.answering(1, :consent))
     expect bo.send(lane.completing()) fails e and e.kind is :forbidden
-    expect lane.ann.send(lane.naming(1, none)) fails e and e.kind is :forbidden
+    expect lane.applicant.send(lane.naming(1, none)) fails e and e.kind is :forbidden
     lane.complete()
 
     expect bo.send(lane.answering(1, :objection)) fails e and e.message.contains("is complete")
@@ -36,7 +36,7 @@ test "no file is completed before the limits are entered" {
   play(() => {
     ann = joined("ann")
     id = ann.send(Server.applications.apply(application(anns_plan())))
-    expect Lane { clerk: signed_in("admin"), ann, id }.complete() fails e
+    expect Lane { clerk: signed_in("admin"), applicant: ann, id }.complete() fails e
       and e.message == "Enter the village's limits first."
   })
 }
@@ -45,9 +45,9 @@ test "a clerk can't handle their own application, or be named as its neighbor" {
   play(() => {
     (ann, ann_id) = invited("ann", :clerk)
     id = ann.send(Server.applications.apply(application(anns_plan())))
-    lane = Lane { clerk: signed_in("admin"), ann, id }
-    expect lane.ann.send(lane.naming(1, none)) fails e and e.kind is :forbidden
-    expect lane.ann.send(lane.completing()) fails e and e.kind is :forbidden
+    lane = Lane { clerk: signed_in("admin"), applicant: ann, id }
+    expect lane.applicant.send(lane.naming(1, none)) fails e and e.kind is :forbidden
+    expect lane.applicant.send(lane.completing()) fails e and e.kind is :forbidden
     expect lane.clerk.send(lane.naming(1, ann_id)) fails e and e.message.contains("own neighbor")
   })
 }
@@ -94,7 +94,7 @@ test "inviting a named neighbor again leaves them one name, and their answer" {
     di.send(lane.answering(1, :objection))
     lane.clerk.send(lane.naming(1, di_id))
     expect lane.standings()[0] == :objected and lane.file().sections[0].neighbor()?.name == "di"
-    expect lane.ann.send(Server.files.history(lane.id))[0].by == "di"
+    expect lane.applicant.send(Server.files.history(lane.id))[0].by == "di"
   })
 }
 
@@ -213,7 +213,7 @@ test "the docket counts the files at each stage, and lists the clerk's work firs
       == ["Ready to complete", "Ready to complete", "Neighbors to name", "Awaiting answers"]
 
     // At one stage, whoever applied first comes first.
-    _ = lane.ann.send(Server.applications.apply(application(anns_plan())))
+    _ = lane.applicant.send(Server.applications.apply(application(anns_plan())))
     tab.reload()
     expect tab.texts(css("td:nth-child(2)")) == ["cy", "cy", "bo", "ann", "ann"]
     expect bo.send(Server.files.docket()) fails e and e.kind is :forbidden

@@ -43,7 +43,7 @@ test "a disabled neighbor's consent is kept but not counted, until the file is c
     expect becomes_true(15s, () => docket.texts(row) == ["Neighbors to name", "1 of 2"])
     expect dee.open_tab("/files/{lane.id}").is_disabled("Mark the file complete")
 
-    ann = lane.ann.open_tab("/")
+    ann = lane.applicant.open_tab("/")
     expect ann.is_visible("Neighbors to name") and ann.is_visible("1 of 2 consents given")
     ann.visit("/files/{lane.id}")
     expect ann.is_visible("Neighbors to name") and ann.is_visible("1 of 2 consents given")
@@ -74,13 +74,13 @@ test "enabling mails once for each open file that's owed an answer, and enabling
   play(() => {
     lane = street(by_shed: "bo").lane
     others = List.filled_by(2, _ => {
-      id = lane.ann.send(Server.applications.apply(application(street_plan())))
+      id = lane.applicant.send(Server.applications.apply(application(street_plan())))
       other = Lane { ..lane, id }
       lane.clerk.send(other.naming(1, lane.id_of("bo")))
       other
     })
 
-    lane.ann.send(Server.applications.withdraw(others[0].id, Seen.of(1)))
+    lane.applicant.send(Server.applications.withdraw(others[0].id, Seen.of(1)))
     expect recipients(mail_from(() => lane.set_disabled("bo", true))).is_empty()
     sent = mail_from(() => lane.set_disabled("bo", false))
     expect recipients(sent) == ["bo", "bo"]
@@ -135,7 +135,7 @@ test "if a neighbor is disabled as the file is completed, it's whole or it's ope
     cy.send(lane.answering(2, :consent))
     racers = [(cal, lane.completing()), (dee, Server.people.set_disabled(lane.id_of("cy"), true))]
     replies = simulate(only: [], () => tasks.map_index(2, i => racers[i].0.post_call(racers[i].1)))
-    listed = lane.ann.send(Server.files.mine())[0]
+    listed = lane.applicant.send(Server.files.mine())[0]
     if replies[0].status() == 200 {
       expect listed.stage == :complete and listed.tally == Tally { given: 2, needed: 2 }
     } else {

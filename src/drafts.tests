@@ -37,7 +37,7 @@ fn entered(tab: BrowserTab) -> List<List<Text>> {
 test "an application is kept until it's filed, and no longer" {
   (detour, change) = (each(Detour.reload, :link_and_back), each(Change.all))
   play(() => {
-    tab = filed().ann.open_tab("/apply")
+    tab = filed().applicant.open_tab("/apply")
     tab.type("Address of the property", "3 Elm Row")
     describe_section(tab, 1, "Hedge", "front", 5, 3)
     tab.click("Add a section")
@@ -59,7 +59,7 @@ test "a revision is kept until it's filed, and spares the consent that it should
   play(() => {
     (lane, _, cy) = asked()
     cy.send(lane.answering(2, :consent))
-    tab = lane.ann.open_tab("/files/{lane.id}/revise")
+    tab = lane.applicant.open_tab("/files/{lane.id}/revise")
     change.make(tab)
     typed = entered(tab)
     detour.go(tab, () => {})
@@ -73,7 +73,7 @@ test "a revision is kept until it's filed, and spares the consent that it should
 test "a revision that's discarded doesn't come back" {
   change = each(Change.all)
   play(() => {
-    tab = filed().ann.open_tab("/")
+    tab = filed().applicant.open_tab("/")
     tab.click(css(".tiles a"))
     tab.click("Try a revision")
     as_filed = entered(tab)

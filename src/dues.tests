@@ -30,8 +30,9 @@ pub fn reminders(first_day: Int, last_day: Int) -> List<(Text, Int)> {
 test "an answer is due exactly 14 days after its neighbor is named" {
   play(() => {
     lane = street().lane
-    named_at = lane.ann.send(Server.files.history(lane.id))[..2].reversed().map(entry => entry.at)
-    expect lane.ann.send(Server.files.one(lane.id)).dues.map(due => (due.neighbor_id, due.at))
+    named_at =
+      lane.applicant.send(Server.files.history(lane.id))[..2].reversed().map(entry => entry.at)
+    expect lane.applicant.send(Server.files.one(lane.id)).dues.map(due => (due.neighbor_id, due.at))
       == [(lane.id_of("bo"), named_at[0] + 336h), (lane.id_of("cy"), named_at[1] + 336h)]
   })
 }
@@ -72,7 +73,7 @@ test "a naming, a change of limits and an enabling each start the 14 days again"
   play(() => {
     (dee, ann, (_, bo_id)) = (invited("dee", :clerk).0, joined("ann"), invited("bo"))
     id = ann.send(Server.applications.apply(application(street_plan())))
-    lane = Lane { clerk: dee, ann, id }
+    lane = Lane { clerk: dee, applicant: ann, id }
     lane.set_limits(street_limits)
     dee.send(lane.naming(1, bo_id))
     go_to_day(6)
@@ -110,7 +111,7 @@ test "neighbors who are named before the limits are entered are asked when they 
   play(() => {
     (dee, ann) = (invited("dee", :clerk).0, joined("ann"))
     id = ann.send(Server.applications.apply(application(street_plan())))
-    lane = Lane { clerk: dee, ann, id }
+    lane = Lane { clerk: dee, applicant: ann, id }
     dee.send(lane.naming(1, invited("bo").1))
     expect lane.due_days().is_empty()
     go_to_day(20)
@@ -130,15 +131,15 @@ test "someone who still owes is reminded once, through restarts, and can answer 
     expect recipients(mail_from(() => kill_and_start())).is_empty()
     expect reminders(13, 14).is_empty()
 
-    expect lane.ann.send(Server.files.one(lane.id)).dues.map(due => due.is_overdue) == [true]
-    listed = lane.ann.send(Server.files.mine())[0]
+    expect lane.applicant.send(Server.files.one(lane.id)).dues.map(due => due.is_overdue) == [true]
+    listed = lane.applicant.send(Server.files.mine())[0]
     expect listed.stage == :asking and listed.tally == Tally { given: 1, needed: 2 }
     expect lane.complete() fails e and e.message.contains("consent first")
-    expect lane.ann.send(Server.files.history(lane.id)).size == 4
+    expect lane.applicant.send(Server.files.history(lane.id)).size == 4
 
     expect reminders(15, 20).is_empty()
     bo.send(lane.answering(1, :consent))
-    expect lane.ann.send(Server.files.mine())[0].stage == :ready
+    expect lane.applicant.send(Server.files.mine())[0].stage == :ready
   })
 }
 
@@ -150,7 +151,7 @@ fn kill_and_start() {
 test "a reminder comes three days ahead, with a link, and once for two sections" {
   play(() => {
     lane = street(by_shed: "bo").lane
-    due = lane.ann.send(Server.files.one(lane.id)).dues[0].at
+    due = lane.applicant.send(Server.files.one(lane.id)).dues[0].at
     expect recipients(mail_from(() => go_to(due - 72h - 1m))).is_empty()
     sent = mail_from(() => go_to(due - 72h))
     expect recipients(sent) == ["bo"]
@@ -189,7 +190,7 @@ test "nobody is reminded of an answer that they no longer owe" {
     Street { lane, dee, bo, .. } = street()
     bo.send(lane.answering(1, :objection))
     match release {
-      :withdrawal => lane.ann.send(Server.applications.withdraw(lane.id, Seen.of(1)))
+      :withdrawal => lane.applicant.send(Server.applications.withdraw(lane.id, Seen.of(1)))
       :replacement => dee.send(lane.naming(2, none, reason: "Wrong house."))
       :looser_limits => lane.set_limits(taller_in_rear)
     }
@@ -206,12 +207,16 @@ test "each person sees the due times that they may, and overdue ones stand out" 
     go_to_day(2)
     lane.revise(street_plan(shed_height: 85))
     (bos, cys) = ("Mar 15, 2027, 9:00 AM", "Mar 17, 2027, 9:02 AM")
-    for reader in [lane.ann, dee] {
+    for reader in [lane.applicant, dee] {
       expect reader.open_tab("/files/{lane.id}").texts(css(".neighbors li div > *"))
         == ["bo", "Due {bos}", "cy", "Due {cys}"]
     }
 
-    for (reader, address, at) in [(dee, "/docket", bos), (lane.ann, "/", bos), (cy, "/", cys)] {
+    for (reader, address, at) in [
+      (dee, "/docket", bos),
+      (lane.applicant, "/", bos),
+      (cy, "/", cys),
+    ] {
       tab = reader.open_tab(address)
       expect tab.texts(css(".due")) == ["Due {at}"] and tab.count(css(".overdue")) == 0
     }
@@ -225,7 +230,7 @@ test "each person sees the due times that they may, and overdue ones stand out" 
     expect tab.texts(css(".due-notice.danger")) == [
       "Your answer is overdue. It was due {bos}. You can still answer while the file is open, but it may now go to the village board.",
     ]
-    for (reader, address) in [(dee, "/docket"), (bo, "/"), (lane.ann, "/files/{lane.id}")] {
+    for (reader, address) in [(dee, "/docket"), (bo, "/"), (lane.applicant, "/files/{lane.id}")] {
       expect reader.open_tab(address).texts(css(".overdue")) == ["Overdue since {bos}"]
     }
 
@@ -241,7 +246,7 @@ test "the docket sorts by due time, with the files that have none last" with tes
     _ = bo.send(Server.applications.apply(application(street_plan())))
     id = cy.send(Server.applications.apply(application(street_plan())))
     go_to_day(16)
-    dee.send(Lane { ..lane, ann: cy, id }.naming(1, lane.id_of("bo")))
+    dee.send(Lane { ..lane, applicant: cy, id }.naming(1, lane.id_of("bo")))
     go_to_day(20)
     lane.revise(street_plan(patio_height: 97, shed_height: 85))
 

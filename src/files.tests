@@ -17,7 +17,7 @@ with scenarios, test_tabs
 test "the applicant sees what breaks a limit, and whose answers are still owed" {
   play(() => {
     (lane, bo, cy) = asked()
-    tab = lane.ann.open_tab("/files/{lane.id}")
+    tab = lane.applicant.open_tab("/files/{lane.id}")
     owing = css("[aria-label='Answers still owed'] p")
     expect tab.texts(css("dd")) == ["8 ft", "2 ft", "6 ft", "3 in", "3 ft 6 in", "4 ft"]
     expect tab.texts(css(".breach"))
@@ -47,7 +47,7 @@ test "the applicant sees what breaks a limit, and whose answers are still owed" 
 test "a section is drawn to scale beside its limit, and a very tall one still fits" {
   play(() => {
     lane = filed()
-    tab = lane.ann.open_tab("/files/{lane.id}")
+    tab = lane.applicant.open_tab("/files/{lane.id}")
     (fence, allowed) = (css("[aria-label=Shed] .fence"), css("[aria-label=Shed] .allowed"))
     expect tab.attribute(fence, "height") == "72" and tab.attribute(fence, "x") == "103"
     expect tab.attribute(fence, "y") == "78"
@@ -68,7 +68,7 @@ test "a consent that was carried over says so, and the history has every version
     lane.clerk.send(lane.naming(2, none, reason: "Wrong house."))
     lane.revise(anns_plan(patio_height: 90))
     lane.complete()
-    tab = lane.ann.open_tab("/files/{lane.id}")
+    tab = lane.applicant.open_tab("/files/{lane.id}")
     expect tab.texts(css(".stage")) == ["Complete"] and tab.is_visible("1 of 1 consent given")
     expect tab.texts(css(".answer")) == [
       "bo consented to version 1. It was 8 ft tall, 2 ft from the boundary then, and the consent carries over.",
@@ -94,7 +94,7 @@ test "a far section, and the outline of a much taller one, still fit" {
     lane.revise([patio(240, 24), Proposal { ..anns_plan()[1], shape: shape_of(72, 300) }])
     bo.send(lane.answering(1, :objection))
     lane.revise([patio(96, 24), Proposal { ..anns_plan()[1], shape: shape_of(72, 300) }])
-    tab = lane.ann.open_tab("/files/{lane.id}")
+    tab = lane.applicant.open_tab("/files/{lane.id}")
     expect tab.attribute(css("[aria-label=Patio] .earlier"), "height") == "120"
     expect tab.attribute(css("[aria-label=Shed] .fence"), "x") == "250"
   })
@@ -105,7 +105,7 @@ test "sections on one side of the lot share it" {
     lane = filed()
     plan = anns_plan()
     lane.revise([Proposal { ..plan[0], side: :right }, Proposal { ..plan[1], side: :right }])
-    tab = lane.ann.open_tab("/files/{lane.id}")
+    tab = lane.applicant.open_tab("/files/{lane.id}")
     (first, second) = (css(".run:nth-of-type(1) circle"), css(".run:nth-of-type(2) circle"))
     expect tab.attribute(first, "cx") == "240" and tab.attribute(second, "cx") == "240"
     expect tab.attribute(first, "cy") == "60" and tab.attribute(second, "cy") == "140"
@@ -118,7 +118,7 @@ test "each section says who is beside it, and the applicant has none of a clerk'
     lane.clerk.send(lane.naming(1, bo_id))
     bo.send(lane.answering(1, :consent))
     lane.revise(anns_plan(patio_height: 97))
-    tab = lane.ann.open_tab("/files/{lane.id}")
+    tab = lane.applicant.open_tab("/files/{lane.id}")
     expect tab.texts(css("hgroup p")) == ["ann · Version 2 · Applied Mar 1, 2027, 9:00 AM"]
     expect tab.texts(css("blockquote")) == ["Deer eat the garden."]
     expect tab.texts(css("article .marker")) == ["1", "2", "3"]
@@ -137,8 +137,8 @@ test "each section says who is beside it, and the applicant has none of a clerk'
 test "a withdrawn file doesn't say that an answer is owed" {
   play(() => {
     (lane, bo, _) = asked()
-    lane.ann.send(Server.applications.withdraw(lane.id, Seen.of(1)))
-    expect lane.ann.open_tab("/files/{lane.id}").texts(css("article .badge"))
+    lane.applicant.send(Server.applications.withdraw(lane.id, Seen.of(1)))
+    expect lane.applicant.open_tab("/files/{lane.id}").texts(css("article .badge"))
       == ["Not answered", "Not answered", "Within the limits"]
     expect bo.open_tab("/requests/{lane.id}").texts(css("article .badge")) == ["Not answered"]
   })
@@ -152,14 +152,14 @@ test "once a file is closed, no screen says that anything is awaited" {
     lane.clerk.send(lane.naming(2, none, reason: "Wrong house."))
     if verdict is some(given) { bo.send(lane.answering(1, given)) }
     if is_withdrawn {
-      lane.ann.send(Server.applications.withdraw(lane.id, Seen.of(1)))
+      lane.applicant.send(Server.applications.withdraw(lane.id, Seen.of(1)))
     } else {
       lane.complete()
     }
 
     for tab in [
-      lane.ann.open_tab("/"),
-      lane.ann.open_tab("/files/{lane.id}"),
+      lane.applicant.open_tab("/"),
+      lane.applicant.open_tab("/files/{lane.id}"),
       lane.clerk.open_tab("/"),
       lane.clerk.open_tab("/files/{lane.id}"),
       bo.open_tab("/"),
@@ -176,8 +176,8 @@ test "once a file is closed, no screen says that anything is awaited" {
 test "an applicant's two files each have their own history" {
   play(() => {
     (lane, _, _) = asked()
-    other = lane.ann.send(Server.applications.apply(application([patio(120, 24)])))
-    expect lane.ann.open_tab("/files/{other}?tab=history").texts(css(".history p"))
+    other = lane.applicant.send(Server.applications.apply(application([patio(120, 24)])))
+    expect lane.applicant.open_tab("/files/{other}?tab=history").texts(css(".history p"))
       == ["ann filed version 1."]
     expect lane.clerk.open_tab("/files/{lane.id}?tab=history").count(css(".history > li")) == 3
   })
@@ -189,8 +189,8 @@ test "the history has an objection with its reason, a withdrawal, and the time o
     wait(5m)
     bo.send(lane.answering(1, :objection))
     wait(5m)
-    lane.ann.send(Server.applications.withdraw(lane.id, Seen.of(1)))
-    tab = lane.ann.open_tab("/files/{lane.id}?tab=history")
+    lane.applicant.send(Server.applications.withdraw(lane.id, Seen.of(1)))
+    tab = lane.applicant.open_tab("/files/{lane.id}?tab=history")
     expect tab.texts(css(".history > li:nth-child(1) > *"))
       == ["ann withdrew the application.", "Mar 1, 2027, 9:10 AM"]
     expect tab.texts(css(".history > li:nth-child(2) > *"))
@@ -209,7 +209,7 @@ test "a clerk can tell two neighbors of one name apart, except on their own file
 
     lanes = [ann, cal].map(applicant => {
       id = applicant.send(Server.applications.apply(application(street_plan())))
-      lane = Lane { clerk: dee, ann: applicant, id }
+      lane = Lane { clerk: dee, applicant: applicant, id }
       dee.send(lane.naming(1, lane.id_of("lind")))
       dee.send(lane.naming(2, cy_id))
       lane

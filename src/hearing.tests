@@ -19,16 +19,16 @@ test "only the applicant asks for a hearing, on an open file and the plan that t
     expect cal.send(delayed) fails e and e.kind is :forbidden
     expect bo.send(delayed) fails e and e.kind is :not_found
     lane.revise(street_plan(patio_height: 90))
-    expect lane.ann.send(delayed) fails e and e.code == "changed_elsewhere"
+    expect lane.applicant.send(delayed) fails e and e.code == "changed_elsewhere"
 
-    for _ in 0..2 { lane.ann.send(lane.requesting_hearing()) }
+    for _ in 0..2 { lane.applicant.send(lane.requesting_hearing()) }
     expect lane.file().is_hearing_requested
-      and lane.ann.send(Server.files.history(lane.id)).size == 5
+      and lane.applicant.send(Server.files.history(lane.id)).size == 5
 
     bo.send(lane.answering(1, :consent))
     cy.send(lane.answering(2, :consent))
     lane.complete()
-    expect lane.ann.send(lane.requesting_hearing(is_requested: false)) fails e
+    expect lane.applicant.send(lane.requesting_hearing(is_requested: false)) fails e
       and e.message.contains("is complete")
   })
 }
@@ -37,7 +37,7 @@ test "an applicant asks for a hearing, takes that back, and cancels it by revisi
   play(() => {
     Street { lane, cal, .. } = street()
     (tab, requested) =
-      (lane.ann.open_tab("/files/{lane.id}"), "The applicant has asked for a hearing.")
+      (lane.applicant.open_tab("/files/{lane.id}"), "The applicant has asked for a hearing.")
     tab.click("Ask for a hearing")
     clerks = cal.open_tab("/files/{lane.id}")
     expect clerks.is_visible(requested) and not clerks.is_visible("Take back the request")
@@ -65,7 +65,7 @@ test "a file is referred once its neighbor is overdue, which tells everyone and 
     Street { lane, cal, bo, cy, .. } = street()
     cy.send(lane.answering(2, :consent))
     go_to_day(1)
-    lane.ann.send(lane.requesting_hearing())
+    lane.applicant.send(lane.requesting_hearing())
     due = cal.send(Server.files.one(lane.id)).dues[0].at
     go_to(due - 1m)
     expect cal.send(lane.referring()) fails e and e.message.contains("isn't ready to refer")
@@ -92,14 +92,14 @@ test "an objection makes a file ready to refer for as long as a hearing is reque
     cy.send(lane.answering(2, :consent))
     bo.send(lane.answering(1, :objection))
     expect cal.send(lane.referring()) fails e and e.kind is :invalid
-    lane.ann.send(lane.requesting_hearing())
+    lane.applicant.send(lane.requesting_hearing())
     expect lane.stage() == :ready_to_refer
-    lane.ann.send(lane.requesting_hearing(is_requested: false))
+    lane.applicant.send(lane.requesting_hearing(is_requested: false))
     expect lane.stage() == :objected
-    lane.ann.send(lane.requesting_hearing())
+    lane.applicant.send(lane.requesting_hearing())
     lane.revise(street_plan(shed_height: 78))
     expect lane.stage() == :objected
-    lane.ann.send(lane.requesting_hearing())
+    lane.applicant.send(lane.requesting_hearing())
     bo.send(lane.answering(1, :consent))
     expect lane.stage() == :ready
     expect cal.send(lane.referring()) fails e and e.kind is :invalid
@@ -111,7 +111,7 @@ test "a clerk who set an objection aside can't refer, and its objector isn't mai
     Street { lane, cal, dee, bo, .. } = street()
     bo.send(lane.answering(1, :objection))
     cal.send(lane.naming(1, none, reason: "That side is village land"))
-    lane.ann.send(lane.requesting_hearing())
+    lane.applicant.send(lane.requesting_hearing())
     go_to_day(14)
     expect cal.send(lane.referring()) fails e and e.message.contains("another clerk must refer")
     expect recipients(mail_from(() => dee.send(lane.referring()))) == ["ann", "cy"]
@@ -123,7 +123,7 @@ test "a referral mails a neighbor once, and only if they see a section" {
   play(() => {
     Street { lane, cal, .. } = street(by_shed: by_shed)
     lane.revise(street_plan(patio_height: 90, shed_height: shed_height))
-    lane.ann.send(lane.requesting_hearing())
+    lane.applicant.send(lane.requesting_hearing())
     go_to_day(14)
     expect recipients(mail_from(() => cal.send(lane.referring()))) == ["ann", "bo"]
   })
@@ -133,7 +133,7 @@ test "a clerk can't refer their own file" {
   play(() => {
     Street { lane, cal, dee, bo, .. } = street()
     id = cal.send(Server.applications.apply(application([street_plan()[0]])))
-    own = Lane { ..lane, ann: cal, id }
+    own = Lane { ..lane, applicant: cal, id }
     dee.send(own.naming(1, lane.id_of("bo")))
     bo.send(own.answering(1, :objection))
     cal.send(own.requesting_hearing())
@@ -148,7 +148,7 @@ test "a clerk can't refer their own file" {
 test "a disabled neighbor stops a referral, and has 14 days again once they're enabled" {
   play(() => {
     Street { lane, cal, .. } = street()
-    lane.ann.send(lane.requesting_hearing())
+    lane.applicant.send(lane.requesting_hearing())
     go_to_day(14)
     referring = lane.referring()
     for is_disabled in [true, false] {
@@ -164,7 +164,7 @@ test "a referral is refused after any change, even one that was undone, or new l
   changes_limits = each(false, true)
   play(() => {
     Street { lane, cal, .. } = street()
-    lane.ann.send(lane.requesting_hearing())
+    lane.applicant.send(lane.requesting_hearing())
     go_to_day(14)
     behind = lane.referring()
     if changes_limits {
@@ -174,7 +174,7 @@ test "a referral is refused after any change, even one that was undone, or new l
       })
     } else {
       for is_requested in [false, true] {
-        lane.ann.send(lane.requesting_hearing(is_requested: is_requested))
+        lane.applicant.send(lane.requesting_hearing(is_requested: is_requested))
       }
     }
 
@@ -188,7 +188,7 @@ test "if a neighbor consents as the clerk refers the file, exactly one of them s
     Street { lane, cal, bo, cy, .. } = street()
     cy.send(lane.answering(2, :consent))
     bo.send(lane.answering(1, :objection))
-    lane.ann.send(lane.requesting_hearing())
+    lane.applicant.send(lane.requesting_hearing())
     racers = [(bo, lane.answering(1, :consent)), (cal, lane.referring())]
     replies = simulate(only: [], () => tasks.map_index(2, i => racers[i].0.post_call(racers[i].1)))
     expect replies.count(reply => reply.status() == 200) == 1
@@ -201,7 +201,7 @@ test "a clerk is told that a file is ready to refer, and refers it after confirm
   play(() => {
     Street { lane, cal, bo, .. } = street()
     expect not cal.open_tab("/files/{lane.id}").is_visible("Refer to the board")
-    lane.ann.send(lane.requesting_hearing())
+    lane.applicant.send(lane.requesting_hearing())
     expect cal.open_tab("/files/{lane.id}").is_disabled("Refer to the board")
     go_to_day(14)
 

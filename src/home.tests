@@ -24,7 +24,7 @@ test "a resident's home has the answers that they owe, and their own application
 
     bo.send(lane.answering(1, :objection))
     expect becomes_true(15s, () => tab.is_visible("1 answer needed"))
-    lane.ann.send(Server.applications.withdraw(lane.id, Seen.of(1)))
+    lane.applicant.send(Server.applications.withdraw(lane.id, Seen.of(1)))
     expect becomes_true(15s, () => tab.is_visible("Withdrawn"))
     tab.click(css("[aria-label='Fences next to you'] a"))
     expect tab.is_visible("This application has been withdrawn.")
@@ -53,7 +53,7 @@ test "requests that need an answer come first, and each tile opens its own file"
 // Has `applicant` file a plan of their own, with Bo named beside its patio.
 fn ask_bo(lane: Lane, applicant: TestClient, address: Address) -> Lane {
   sent = Application { ..application(anns_plan()), address }
-  other = Lane { ..lane, ann: applicant, id: applicant.send(Server.applications.apply(sent)) }
+  other = Lane { ..lane, applicant: applicant, id: applicant.send(Server.applications.apply(sent)) }
   other.clerk.send(other.naming(1, other.id_of("bo")))
   other
 }

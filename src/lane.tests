@@ -29,7 +29,7 @@ pub fn go_to(moment: Moment) {
 }
 
 // `id` is that of Ann's file.
-pub data Lane { clerk: TestClient, ann: TestClient, id: Text }
+pub data Lane { clerk: TestClient, applicant: TestClient, id: Text }
 
 // The patio is too tall, the shed is too close, and the gate is within the limits.
 pub fn anns_plan(patio_height: Int = 96) -> Plan {
@@ -48,7 +48,7 @@ pub fn application(plan: Plan) -> Application {
 pub fn filed() -> Lane {
   (clerk, ann) = (signed_in("admin"), joined("ann"))
   id = ann.send(Server.applications.apply(application(anns_plan())))
-  lane = Lane { clerk, ann, id }
+  lane = Lane { clerk, applicant: ann, id }
   lane.set_limits(village)
   lane
 }
@@ -81,7 +81,7 @@ pub fn street(by_patio: Str = "bo", by_shed: Str = "cy") -> Street {
   (ann, bo, cy) = (joined("ann"), invited("bo").0, invited("cy").0)
   _ = dee.send(Server.limits.set(Edit.of(none, some(street_limits))))
   id = ann.send(Server.applications.apply(application(street_plan())))
-  lane = Lane { clerk: dee, ann, id }
+  lane = Lane { clerk: dee, applicant: ann, id }
   dee.send(lane.naming(1, lane.id_of(by_patio)))
   dee.send(lane.naming(2, lane.id_of(by_shed)))
   Street { lane, cal, dee, bo, cy }
@@ -89,7 +89,7 @@ pub fn street(by_patio: Str = "bo", by_shed: Str = "cy") -> Street {
 
 // A session lasts 30 days.
 pub fn Lane.signed_in_again(self) -> Lane {
-  Lane { clerk: signed_in("dee"), ann: signed_in("ann"), id: @id }
+  Lane { clerk: signed_in("dee"), applicant: signed_in("ann"), id: @id }
 }
 
 pub fn Lane.id_of(self, name: Str) -> Text { id_of(@clerk, name) }
@@ -104,22 +104,22 @@ pub fn Lane.set_limits(self, new_limits: Limits) {
   )
 }
 
-pub fn Lane.file(self) -> FenceFile { @ann.send(Server.files.one(@id)).file }
+pub fn Lane.file(self) -> FenceFile { @applicant.send(Server.files.one(@id)).file }
 
-pub fn Lane.stage(self) -> Stage { @ann.send(Server.files.mine())[0].stage }
+pub fn Lane.stage(self) -> Stage { @applicant.send(Server.files.mine())[0].stage }
 
 pub fn Lane.standings(self) -> List<Standing> {
-  shown = @ann.send(Server.files.one(@id))
+  shown = @applicant.send(Server.files.one(@id))
   shown.file.sections.map(section => section.standing(shown.terms))
 }
 
 // The day on which each answer that's owed is due, in the order of the sections.
 pub fn Lane.due_days(self) -> List<Int> {
-  @ann.send(Server.files.one(@id)).dues.map(due => (due.at - day_zero).ms() / 24h.ms())
+  @applicant.send(Server.files.one(@id)).dues.map(due => (due.at - day_zero).ms() / 24h.ms())
 }
 
 pub fn Lane.revise(self, plan: Plan) {
-  _ = @ann.send(Server.applications.revise(@id, Edit.of(plan_of(@file().sections), plan)))
+  _ = @applicant.send(Server.applications.revise(@id, Edit.of(plan_of(@file().sections), plan)))
 }
 
 pub fn Lane.complete(self) { @clerk.send(@completing()) }
@@ -154,7 +154,7 @@ pub fn Lane.requesting_hearing(self, is_requested: Bool = true) -> ExportCall<()
 }
 
 pub fn Lane.completing(self) -> ExportCall<()> {
-  shown = @ann.send(Server.files.one(@id))
+  shown = @applicant.send(Server.files.one(@id))
   review = Review {
     version: shown.file.version,
     sections: shown.file.sections,
@@ -165,6 +165,6 @@ pub fn Lane.completing(self) -> ExportCall<()> {
 }
 
 pub fn Lane.referring(self) -> ExportCall<()> {
-  shown = @ann.send(Server.files.one(@id))
+  shown = @applicant.send(Server.files.one(@id))
   Server.clerk.refer(@id, Seen.of(Case { changes: shown.changes, limits: shown.terms.limits }))
 }

@@ -82,7 +82,7 @@ test "a clerk can't bend the limits for their own fence, and each change is list
     kill()
     start([])
 
-    ann = scene.lane.ann.open_tab("/limits")
+    ann = scene.lane.applicant.open_tab("/limits")
     expect ann.texts(css(".history p"))
       == ["dee changed the limits.", "cal changed the limits.", "dee entered the limits."]
     expect ann.texts(css(".history small"))

@@ -223,7 +223,7 @@ fn World.revise(self, edit model: Model, rows: List<Row>) {
   for who in model.asked_since(earlier) { model.told.push(who.name) }
   model.note_version(earlier.rows)
 
-  shown = @lane.ann.send(Server.files.one(@lane.id))
+  shown = @lane.applicant.send(Server.files.one(@lane.id))
   previews =
     Effect.all.map(effect => names(affected(effect, shown.file.sections, plan, shown.terms)))
   to_ask = [Effect.asked_again, :newly_asked, :still_owed].flat_map(it => copy previews[Int(it)])
@@ -301,10 +301,10 @@ fn World.complete(self, edit model: Model) {
 fn World.set_hearing(self, edit model: Model, is_requested: Bool) {
   requesting = @lane.requesting_hearing(is_requested: is_requested)
   if model.is_open() {
-    @lane.ann.send(requesting)
+    @lane.applicant.send(requesting)
     model.is_hearing_requested = is_requested
   } else {
-    expect @lane.ann.send(requesting) fails e and e.kind is :invalid
+    expect @lane.applicant.send(requesting) fails e and e.kind is :invalid
   }
 }
 
@@ -330,7 +330,7 @@ fn World.let_pass(edit self, edit model: Model, days: Int) {
   go_to_day(model.day)
 
   // A session lasts 30 days.
-  @lane = Lane { ..@lane, clerk: signed_in("admin"), ann: signed_in("ann") }
+  @lane = Lane { ..@lane, clerk: signed_in("admin"), applicant: signed_in("ann") }
   @other_clerk = signed_in("dee")
   for who in Neighbor.all {
     if not model.disabled.has(who) { @neighbors[Int(who)] = signed_in(who.name) }
@@ -357,11 +357,11 @@ fn World.switch_disabled(edit self, edit model: Model, who: Neighbor) {
 fn World.apply_again(edit self, edit model: Model) {
   withdrawing = Server.applications.withdraw(@lane.id, Seen.of(model.version))
   if not model.is_open() {
-    expect @lane.ann.send(withdrawing) fails e and e.kind is :invalid
+    expect @lane.applicant.send(withdrawing) fails e and e.kind is :invalid
     return
   }
 
-  @lane.ann.send(withdrawing)
+  @lane.applicant.send(withdrawing)
   if model.objections > 0 { model.objected_files.insert(0, @lane.id) }
   objectors = model.rows.filter(row => row.last_said == :objection).filter_map(row => row.neighbor)
   model = Model {
@@ -374,7 +374,7 @@ fn World.apply_again(edit self, edit model: Model) {
   }
 
   model.note_version([])
-  @lane.id = @lane.ann.send(Server.applications.apply(application(plan_from(model.rows))))
+  @lane.id = @lane.applicant.send(Server.applications.apply(application(plan_from(model.rows))))
 }
 
 fn World.play_step(edit self, edit model: Model, step: Step) {
@@ -424,7 +424,7 @@ fn World.play_step(edit self, edit model: Model, step: Step) {
 }
 
 fn World.compare(self, model: Model) {
-  shown = @lane.ann.send(Server.files.one(@lane.id))
+  shown = @lane.applicant.send(Server.files.one(@lane.id))
   expect shown.file.version == model.version
   expect shown.file.sections.map(it => (it.proposal, it.answer?.verdict))
     == model.rows.map(row => (row.proposal, row.verdict))
@@ -446,7 +446,10 @@ fn World.compare(self, model: Model) {
     needed: needed.size,
   }
 
-  for listed in [@lane.ann.send(Server.files.mine()), @lane.clerk.send(Server.files.docket())] {
+  for listed in [
+    @lane.applicant.send(Server.files.mine()),
+    @lane.clerk.send(Server.files.docket()),
+  ] {
     expect listed.filter(it => it.stage is not :withdrawn).map(it => (it.stage, it.tally))
       == [(model.stage(), tally)]
   }
@@ -470,7 +473,7 @@ fn World.compare_story(self, model: Model, section_id: Int, who: Neighbor) {
 }
 
 fn World.compare_record(self, model: Model) {
-  record = @lane.ann.send(Server.files.record(@lane.id))
+  record = @lane.applicant.send(Server.files.record(@lane.id))
   expect record.missed.keys()
     == model.needed().filter(row => row.verdict is none).map(row => row.proposal.id)
   expect record.earlier_objections.size

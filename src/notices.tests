@@ -147,7 +147,7 @@ test "a clerk who lives next door gets a neighbor's mail, which links to their r
     expect mail_to("bo", named).contains("has taken your name off")
     expect mail_to("cal", named).contains("needs your answer")
     expect recipients(mail_from(() => cal.send(lane.answering(1, :objection)))) == ["ann"]
-    expect recipients(mail_from(() => lane.ann.send(lane.requesting_hearing()))).is_empty()
+    expect recipients(mail_from(() => lane.applicant.send(lane.requesting_hearing()))).is_empty()
 
     referred = mail_from(() => dee.send(lane.referring()))
     expect recipients(referred) == ["ann", "cal", "cy"]

@@ -18,11 +18,11 @@ test "a record stays the same, whatever becomes of the limits and the accounts" 
   play(() => {
     Street { lane, cal, cy, .. } = street()
     cy.send(lane.answering(2, :consent))
-    lane.ann.send(lane.requesting_hearing())
+    lane.applicant.send(lane.requesting_hearing())
     due = cal.send(Server.files.one(lane.id)).dues[0].at
     go_to_day(14)
     cal.send(lane.referring())
-    record = lane.ann.send(Server.files.record(lane.id))
+    record = lane.applicant.send(Server.files.record(lane.id))
     expect record.missed == Map.of([1], id => (id, due)) and record.closed_by == "cal"
     expect record.file.sections.map(it => (it.answer?.verdict, it.answer?.version))
       == [(none, none), (:consent, 1)]
@@ -47,14 +47,14 @@ test "only a complete or referred file has a record, which no neighbor can read"
     bo.send(lane.answering(1, :consent))
     cy.send(lane.answering(2, :consent))
     reading = Server.files.record(lane.id)
-    expect lane.ann.send(reading) fails e and e.kind is :not_found
+    expect lane.applicant.send(reading) fails e and e.kind is :not_found
     if is_withdrawn {
-      lane.ann.send(Server.applications.withdraw(lane.id, Seen.of(1)))
+      lane.applicant.send(Server.applications.withdraw(lane.id, Seen.of(1)))
     } else {
       lane.complete()
     }
 
-    for reader in [lane.ann, cal] {
+    for reader in [lane.applicant, cal] {
       reply = reader.post_call(reading)
       expect reply.status() == (if is_withdrawn { 404 } else { 200 }) and not reply.contains("@")
     }
@@ -73,11 +73,11 @@ test "a referred file's record has the silence, and the objection that was set a
     bo.send(lane.answering(1, :objection, comment: "Mind my roses"))
     go_to_day(2)
     cal.send(lane.naming(1, none, reason: "That side is village land"))
-    lane.ann.send(lane.requesting_hearing())
+    lane.applicant.send(lane.requesting_hearing())
     go_to_day(14)
     dee.send(lane.referring())
 
-    for reader in [lane.ann, cal] {
+    for reader in [lane.applicant, cal] {
       tab = reader.open_tab("/files/{lane.id}")
       tab.click("Open the record")
       expect tab.texts(css("h1")) == ["12 Mill Lane"] and not tab.screen().contains("@")
@@ -120,7 +120,7 @@ test "a complete file's record has an objection to a section that was renamed" w
     bo.send(lane.answering(1, :objection))
     renamed = [Proposal { ..street_plan()[0], label: "Terrace" }, street_plan()[1]]
     expect recipients(mail_from(() => lane.revise(renamed))) == ["bo"]
-    lane.ann.send(lane.requesting_hearing())
+    lane.applicant.send(lane.requesting_hearing())
     go_to_day(30)
     later = lane.signed_in_again()
     expect later.stage() == :naming
@@ -129,7 +129,7 @@ test "a complete file's record has an objection to a section that was renamed" w
     signed_in("bo").send(later.answering(1, :consent, comment: "Fine."))
     later.complete()
 
-    tab = later.ann.open_tab("/files/{lane.id}/record")
+    tab = later.applicant.open_tab("/files/{lane.id}/record")
     expect tab.texts(css("[aria-label=Application] dd"))[2..]
       == ["2", "Marked complete by dee, Mar 31, 2027, 9:30 AM"]
     expect tab.texts(css("[aria-label=Terrace] dd"))[1..]
@@ -147,11 +147,11 @@ test "a record has its own limits, and an objection that looser ones made needle
     bo.send(lane.answering(1, :objection))
     cy.send(lane.answering(2, :consent))
     lane.set_limits(Limits { ..village, side: Limit { ..village.side, max_height: Length(8) } })
-    expect not lane.ann.open_tab("/files/{lane.id}").is_visible("Open the record")
+    expect not lane.applicant.open_tab("/files/{lane.id}").is_visible("Open the record")
     lane.complete()
     lane.set_limits(street_limits)
 
-    tab = lane.ann.open_tab("/files/{lane.id}/record")
+    tab = lane.applicant.open_tab("/files/{lane.id}/record")
     expect tab.texts(css("[aria-label=Limits] dt, [aria-label=Limits] dd")) == [
       "Front yard",
       "Up to 4 ft tall, at least 3 ft from the boundary",
@@ -197,7 +197,7 @@ test "a neighbor or a clerk whose words reach the board was told so as they wrot
     }
 
     if writer is :repentant_objector { bo.send(lane.answering(1, :consent)) }
-    lane.ann.send(lane.requesting_hearing())
+    lane.applicant.send(lane.requesting_hearing())
     dee.send(lane.referring())
     expect dee.open_tab("/files/{lane.id}/record").has_text(css(".record"), "My own words")
     expect hint.contains("board may also get")

@@ -30,7 +30,7 @@ test "replacing a neighbor takes a reason, tells them, and is in the history and
     expect mail_to("bo", sent)
       == "A clerk has taken your name off a fence section. The clerk's office can say why."
     expect dee.send(Server.files.history(lane.id))[1..] == history[..]
-    tab = lane.ann.open_tab("/files/{lane.id}?tab=history")
+    tab = lane.applicant.open_tab("/files/{lane.id}?tab=history")
     expect tab.texts(css(".history > li:first-child > *")) == [
       "dee replaced bo, and recorded that “Patio” has no neighbor.",
       "Mar 2, 2027, 9:01 AM",
@@ -57,7 +57,7 @@ test "a clerk who takes a consenting neighbor's place may refer the file, and th
     naming = lane.naming(1, lane.id_of("dee"), reason: "His lot ends before it")
     expect recipients(mail_from(() => dee.send(naming))) == ["bo", "dee"]
     dee.send(lane.answering(1, :objection))
-    lane.ann.send(lane.requesting_hearing())
+    lane.applicant.send(lane.requesting_hearing())
     expect recipients(mail_from(() => dee.send(lane.referring()))) == ["ann", "cy", "dee"]
 
     record = dee.send(Server.files.record(lane.id))
@@ -112,7 +112,7 @@ test "a record lists replacements oldest first, even of someone disabled, who is
     expect recipients(sent).is_empty()
     cal.send(lane.naming(1, none, reason: "So has Bo."))
     cal.send(lane.completing())
-    record = lane.ann.send(Server.files.record(lane.id))
+    record = lane.applicant.send(Server.files.record(lane.id))
     expect record.replacements.map(it => "{it.label}, {it.neighbor}, {it.by}: {it.reason}")
       == ["Shed, cy, dee: Cy has left.", "Patio, bo, cal: So has Bo."]
   })

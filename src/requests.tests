@@ -18,7 +18,7 @@ test "a neighbor sees and answers for only their own sections that break a limit
     expect bo.send(Server.files.one(lane.id)) fails e and e.kind is :not_found
     expect bo.send(Server.files.history(lane.id)) fails e and e.kind is :not_found
     expect bo.send(lane.answering(3, :objection)) fails e and e.kind is :not_found
-    for other in [cy, copy lane.ann, copy lane.clerk] {
+    for other in [cy, copy lane.applicant, copy lane.clerk] {
       expect other.send(lane.answering(1, :consent)) fails e and e.kind is :not_found
     }
   })
@@ -115,7 +115,7 @@ test "an answer is saved once, even if the server crashes or its disk fails" {
     (same_call, consenting) = (bo.with_header("idempotency-key", "k1"), lane.answering(1, :consent))
     _ = simulate(() => same_call.post_call(consenting))
     same_call.send(consenting)
-    history = lane.ann.send(Server.files.history(lane.id))
+    history = lane.applicant.send(Server.files.history(lane.id))
     expect history.count(entry => entry.event is :answered(_, _, _)) == 1
     expect lane.standings()[0] == :consented
   })

@@ -143,7 +143,7 @@ test "a clerk is asked for a reason, and then told that another must complete th
     expect tab.is_visible(barred) and tab.is_disabled("Mark the file complete")
     other = dee.open_tab("/files/{lane.id}")
     expect not other.is_visible(barred) and other.is_enabled("Mark the file complete")
-    history = lane.ann.open_tab("/files/{lane.id}?tab=history")
+    history = lane.applicant.open_tab("/files/{lane.id}?tab=history")
     expect history.texts(css(".history p")).has("cal set aside bo's objection, and {deed}.")
     expect history.texts(css(".history blockquote")).has("I walked the line.")
   })

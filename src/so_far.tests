@@ -28,7 +28,7 @@ test "each line has the time of its own entry in the history" {
     Street { lane, bo, .. } = street()
     bo.send(lane.answering(1, :objection))
     lane.revise(street_plan(patio_height: 84))
-    times = lane.ann.send(Server.files.history(lane.id)).map(entry => entry.at)
+    times = lane.applicant.send(Server.files.history(lane.id)).map(entry => entry.at)
     expect Set.of(times).size == 5
     expect bo.send(Server.requests.so_far(lane.id, 1)).map(line => line.at)
       == [times[0], times[1], times[3], times[4]]
@@ -63,7 +63,7 @@ test "a renamed section's story starts at that version" {
 test "only a section's neighbor gets its story, and only while it breaks a limit" {
   play(() => {
     Street { lane, bo, cy, cal, .. } = street()
-    for other in [cy, cal, copy lane.ann] {
+    for other in [cy, cal, copy lane.applicant] {
       expect lane.story(other) fails e and e.kind is :not_found
     }
 
@@ -89,7 +89,7 @@ test "a story has nothing from another file with the same sections" {
     Street { lane, bo, dee, .. } = street()
     other = Lane {
       ..lane,
-      id: lane.ann.send(Server.applications.apply(application(street_plan()))),
+      id: lane.applicant.send(Server.applications.apply(application(street_plan()))),
     }
 
     dee.send(other.naming(1, lane.id_of("bo")))
@@ -118,15 +118,15 @@ test "a list is folded until it's opened, and reading it changes nothing" with t
   play(() => {
     Street { lane, bo, .. } = street()
     go_to_day(1)
-    before = lane.ann.send(Server.files.one(lane.id))
+    before = lane.applicant.send(Server.files.one(lane.id))
     tab = bo.open_tab("/requests/{lane.id}")
     expect lines(tab).is_empty()
     expect mail_from(() => tab.click("So far")).outgoing_calls("MAIL").is_empty()
     expect lines(tab) == first_lines
 
-    times = lane.ann.open_tab("/files/{lane.id}?tab=history").texts(css(".history small"))
+    times = lane.applicant.open_tab("/files/{lane.id}?tab=history").texts(css(".history small"))
     expect times.size == 3 and tab.texts(css("details li small")) == times[1..]
-    expect lane.ann.send(Server.files.one(lane.id)) == before and lane.due_days() == [14, 14]
+    expect lane.applicant.send(Server.files.one(lane.id)) == before and lane.due_days() == [14, 14]
     tab.click("So far")
     expect lines(tab).is_empty()
   })
@@ -155,7 +155,7 @@ test "a neighbor who is asked a third time sees each revision and answer" with t
     expect lines(tab)[4..] == first_lines
     expect tab.texts(css("details li:nth-child(2) blockquote")) == ["Thank you"]
     expect tab.texts(css("details blockquote")) == ["Thank you", "Mind my roses"]
-    times = lane.ann.open_tab("/files/{lane.id}?tab=history").texts(css(".history small"))
+    times = lane.applicant.open_tab("/files/{lane.id}?tab=history").texts(css(".history small"))
     expect tab.texts(css("details li small")) == times[..4] + times[5..]
   })
 }
@@ -183,7 +183,7 @@ test "each section of a closed file has its own list" with test_tabs {
   play(() => {
     Street { lane, bo, .. } = street(by_shed: "bo")
     lane.revise(with_patio(patio(108, 6)))
-    lane.ann.send(Server.applications.withdraw(lane.id, Seen.of(2)))
+    lane.applicant.send(Server.applications.withdraw(lane.id, Seen.of(2)))
     tab = lane.open_story(bo)
     expect lines(tab)
       == ["Version 2 changed it from 8 ft to 9 ft tall, and from 2 ft to 6 in from the boundary."]

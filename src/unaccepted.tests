@@ -20,9 +20,9 @@ with scenarios
 fn with_cy_invited(applicant: TestClient) -> Lane {
   ((cal, _), (_, bo_id)) = (invited("cal", :clerk), invited("bo"))
   cal.send(Server.people.invite("cy", "cy@example.com", :resident))
-  Lane { clerk: cal, ann: applicant, id: "" }.set_limits(street_limits)
+  Lane { clerk: cal, applicant: applicant, id: "" }.set_limits(street_limits)
   id = applicant.send(Server.applications.apply(application(street_plan())))
-  lane = Lane { clerk: cal, ann: applicant, id }
+  lane = Lane { clerk: cal, applicant: applicant, id }
   cal.send(lane.naming(1, bo_id))
   cal.send(lane.naming(2, lane.id_of("cy")))
   lane
@@ -36,13 +36,13 @@ test "a clerk sees who hasn't accepted, and inviting them again leaves their due
     with test_tabs {
   play(() => {
     lane = with_cy_invited(joined("ann"))
-    due = lane.ann.send(Server.files.one(lane.id)).dues
+    due = lane.applicant.send(Server.files.one(lane.id)).dues
     go_to_day(11)
     (tab, notes) = (lane.clerk.open_tab("/files/{lane.id}"), css(".unaccepted"))
     expect tab.texts(notes) == [
       "cy (cy@example.com) hasn't accepted their invitation, and its link lasts only a week. They can be invited again under the same name.",
     ]
-    expect not lane.ann.open_tab("/files/{lane.id}").has_text(css("body"), "invit")
+    expect not lane.applicant.open_tab("/files/{lane.id}").has_text(css("body"), "invit")
 
     since = checkpoint()
     tab.click("invited again")
@@ -56,14 +56,15 @@ test "a clerk sees who hasn't accepted, and inviting them again leaves their due
 
     anonymous().send(Server.reset.set_password(code, "a-password"))
     expect becomes_true(15s, () => tab.count(notes) == 0)
-    expect lane.ann.send(Server.files.one(lane.id)).dues == due and lane.due_days() == [14, 14]
+    expect lane.applicant.send(Server.files.one(lane.id)).dues == due
+      and lane.due_days() == [14, 14]
   })
 }
 
 test "a clerk isn't told on their own file" {
   play(() => {
     lane = with_cy_invited(invited("dee", :clerk).0)
-    expect lane.unaccepted_now(lane.ann).is_empty()
+    expect lane.unaccepted_now(lane.applicant).is_empty()
     expect lane.unaccepted_now(lane.clerk) == [lane.id_of("cy")]
   })
 }
@@ -77,7 +78,7 @@ test "a clerk isn't told of someone who no longer owes an answer" {
     match release {
       :within_limits => lane.revise(street_plan(shed_height: 72))
       :disabled => lane.set_disabled("cy", true)
-      :withdrawn => lane.ann.send(Server.applications.withdraw(lane.id, Seen.of(1)))
+      :withdrawn => lane.applicant.send(Server.applications.withdraw(lane.id, Seen.of(1)))
     }
 
     expect lane.unaccepted_now(lane.clerk).is_empty()
@@ -100,7 +101,7 @@ test "a reminder says how to get in, and the record says who hadn't when it was 
   accepts_in_time = each(false, true)
   play(() => {
     lane = with_cy_invited(joined("ann"))
-    lane.ann.send(lane.requesting_hearing())
+    lane.applicant.send(lane.requesting_hearing())
     sent = mail_from(() => go_to_day(11))
     reminder = "Reminder: a fence next to you still needs your answer."
     expect recipients(sent) == ["bo", "cy"]
@@ -116,13 +117,14 @@ test "a reminder says how to get in, and the record says who hadn't when it was 
     silence = "No answer. It was due Mar 15, 2027, 9:00 AM"
     excuse = ". They hadn't accepted their invitation when the file was referred"
     expected: List<Text> = [silence, if accepts_in_time { silence } else { silence + excuse }]
-    for reader in [lane.clerk, lane.ann] { expect lane.recorded_answers(reader) == expected }
-    expect not lane.ann.open_tab("/files/{lane.id}?tab=history").has_text(css("body"), "invit")
+    for reader in [lane.clerk, lane.applicant] { expect lane.recorded_answers(reader) == expected }
+    expect not lane.applicant.open_tab("/files/{lane.id}?tab=history")
+      .has_text(css("body"), "invit")
 
     if not accepts_in_time { lane.let_cy_in() }
     kill()
     start([])
-    for reader in [lane.clerk, lane.ann] { expect lane.recorded_answers(reader) == expected }
+    for reader in [lane.clerk, lane.applicant] { expect lane.recorded_answers(reader) == expected }
   })
 }
 
@@ -136,7 +138,7 @@ test "a referral tells of someone who hasn't accepted only if it needed their an
     expect recipients(named) == ["cy", "eve"] and mail_to("eve", named).contains("Sign in")
     bo.send(lane.answering(1, :objection))
     if not is_needed { lane.revise(street_plan(shed_height: 72)) }
-    lane.ann.send(lane.requesting_hearing())
+    lane.applicant.send(lane.requesting_hearing())
     if is_needed { go_to_day(14) }
 
     referred = mail_from(() => cal.send(lane.referring()))
@@ -157,13 +159,13 @@ test "a referral tells of someone who hasn't accepted only if it needed their an
 test "only a referred file's record tells the applicant, and nothing tells a neighbor" {
   play(() => {
     lane = with_cy_invited(joined("ann"))
-    lane.ann.send(lane.requesting_hearing())
+    lane.applicant.send(lane.requesting_hearing())
     go_to_day(14)
     lane.clerk.send(lane.referring())
     cy_id = lane.id_of("cy")
-    expect lane.ann.send(Server.files.record(lane.id)).unaccepted_at_referral == [cy_id]
-    expect lane.unaccepted_now(lane.ann).is_empty()
-    expect lane.ann.send(Server.files.history(lane.id))[0].event == :closed(:referred)
+    expect lane.applicant.send(Server.files.record(lane.id)).unaccepted_at_referral == [cy_id]
+    expect lane.unaccepted_now(lane.applicant).is_empty()
+    expect lane.applicant.send(Server.files.history(lane.id))[0].event == :closed(:referred)
     reply = signed_in("bo").post_call(Server.requests.one(lane.id))
     expect reply.status() == 200 and not reply.contains(cy_id)
   })

@@ -33,7 +33,7 @@ fn upgraded() -> Lane {
   (dee, ann) = (invited("dee", :clerk).0, joined("ann"))
   ((_, bo_id), (cy, cy_id)) = (invited("bo"), invited("cy"))
   id = ann.send(Server.applications.apply(application(street_plan())))
-  lane = Lane { clerk: dee, ann, id }
+  lane = Lane { clerk: dee, applicant: ann, id }
   dee.send(lane.naming(1, bo_id))
   dee.send(lane.naming(2, cy_id))
   lane.set_disabled("bo", true)
@@ -60,7 +60,7 @@ test "an answer that's already owed is due 14 days after this release first star
     start([])
     expect lane.due_days() == [54] and reminders(46, 54) == [("bo", 51)]
 
-    lane.ann.send(lane.requesting_hearing())
+    lane.applicant.send(lane.requesting_hearing())
     expect lane.stage() == :ready_to_refer
     behind = lane.referring()
     signed_in("bo").send(lane.answering(1, :objection))

@@ -58,11 +58,11 @@ fn Past.happen(self, lane: Lane, bo: TestClient) {
 // ## Applying again
 
 fn Lane.withdraw(self) {
-  @ann.send(Server.applications.withdraw(@id, Seen.of(@file().version)))
+  @applicant.send(Server.applications.withdraw(@id, Seen.of(@file().version)))
 }
 
 fn Lane.applied_again(self) -> Lane {
-  Lane { ..self, id: @ann.send(Server.applications.apply(application(street_plan()))) }
+  Lane { ..self, id: @applicant.send(Server.applications.apply(application(street_plan()))) }
 }
 
 fn Lane.withdrawn_ids(self, reader: TestClient) -> List<Text> {
@@ -84,8 +84,8 @@ test "withdrawing tells an objector, and a clerk is warned of it on the next fil
       == "A fence application that you objected to has been withdrawn. Your objection wouldn't carry over to a new application."
 
     respelled = Application { ..application(street_plan()), address: "12 Mill Ln" }
-    again = Lane { ..lane, id: lane.ann.send(Server.applications.apply(respelled)) }
-    expect again.warnings(cal) == [withdrawn_warning] and again.warnings(lane.ann).is_empty()
+    again = Lane { ..lane, id: lane.applicant.send(Server.applications.apply(respelled)) }
+    expect again.warnings(cal) == [withdrawn_warning] and again.warnings(lane.applicant).is_empty()
     tab = cal.open_tab("/files/{again.id}")
     tab.click("12 Mill Lane")
     expect tab.address() == "/files/{lane.id}" and tab.texts(css(".stage")) == ["Withdrawn"]
@@ -155,7 +155,7 @@ test "a referred file isn't warned of, though a withdrawn one is, even after a r
     Street { lane, cal, dee, bo, cy } = street()
     bo.send(lane.answering(1, :objection))
     cy.send(lane.answering(2, :consent))
-    lane.ann.send(lane.requesting_hearing())
+    lane.applicant.send(lane.requesting_hearing())
     dee.send(lane.referring())
     second = lane.applied_again()
     dee.send(second.naming(1, lane.id_of("bo")))
@@ -173,7 +173,7 @@ test "a referred file isn't warned of, though a withdrawn one is, even after a r
 test "each such file is warned of, newest first, but not to a clerk whose own they are" {
   play(() => {
     Street { lane, cal, dee, bo, .. } = street()
-    var own = Lane { ..lane, ann: cal }.applied_again(), withdrawn = List<Text>()
+    var own = Lane { ..lane, applicant: cal }.applied_again(), withdrawn = List<Text>()
     for _ in 0..2 {
       dee.send(own.naming(1, lane.id_of("bo")))
       bo.send(own.answering(1, :objection))
@@ -200,7 +200,8 @@ test "a clerk is warned of an objection to a renamed section, until the file is 
 
     warning = "bo objected to “Patio”, which was then removed, renamed or moved:"
     (tab, warnings) = (dee.open_tab("/files/{lane.id}"), css(".warnings :is(p, blockquote)"))
-    expect tab.texts(warnings) == [warning, "Mind my roses"] and lane.warnings(lane.ann).is_empty()
+    expect tab.texts(warnings) == [warning, "Mind my roses"]
+      and lane.warnings(lane.applicant).is_empty()
     cys = cy.open_tab("/requests/{lane.id}")
     cys.click("So far")
     expect cys.received_text().contains("Shed") and not cys.received_text().contains("roses")
@@ -260,7 +261,7 @@ test "however a section leaves, it's warned of just if its last answer was an ob
     expect lane.dropped(cal).is_empty()
     expected: List<Text> = if past.ends_in_objection { ["bo, Patio: Mind my roses"] } else { [] }
     lane.revise(revised)
-    expect lane.dropped(cal) == expected and lane.dropped(lane.ann).is_empty()
+    expect lane.dropped(cal) == expected and lane.dropped(lane.applicant).is_empty()
 
     // Putting it back doesn't end the warning, and nor does leaving a second time repeat it.
     lane.revise(plan)
