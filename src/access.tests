@@ -5,12 +5,12 @@ import server/two_worlds
 import ../share/revision { Plan }
 import ../share/section { Proposal, patio }
 import ../share/zoning { Limits, shape_of, village }
-import ./account { UserName, joined, mailed_code, signed_in }
+import ./account { joined, mailed_code, signed_in }
 import ./applications
 import ./files
-import ./lane { Lane, anns_plan, application, asked }
+import ./lane { Lane, anns_plan, application, applied, asked }
 import ./main { play }
-import ./people { id_of, invited }
+import ./people { id_of, invited, invited_by }
 import ./limits
 import ./requests
 import ./reset
@@ -49,9 +49,8 @@ test "only a clerk can tell what a member's email address is" with scenarios {
     )
 
     // The test can't make up these calls, since their arguments have to agree with a saved file.
-    id = bo.send(Server.applications.apply(application(anns_plan())))
-    _ = bo.send(Server.applications.revise(id, Edit.of(anns_plan(), with_shed(60))))
-    lane = Lane { clerk: admin, applicant: bo, id }
+    lane = applied(admin, bo, application(anns_plan()))
+    lane.revise(with_shed(60))
     for closing in [lane.completing(), lane.referring()] { _ = bo.post_call(closing) }
   })
 }
@@ -169,7 +168,7 @@ test "nor whether they consented or objected, even if they have the same name" w
   set_time_limit(5m)
   two_worlds.run(play, worlds => {
     (lane, bo, _) = asked()
-    twin = namesake(lane.clerk, "bo")
+    twin = invited_by(lane.clerk, "twin", called: "bo")
     lane.clerk.send(lane.naming(1, lane.id_of("twin"), reason: "Wrong house."))
     (consenting, objecting) = (lane.answering(1, :consent), lane.answering(1, :objection))
     _ = worlds.secretly_either(
@@ -183,14 +182,6 @@ test "nor whether they consented or objected, even if they have the same name" w
     _ = bo.post_call(Server.applications.revise(lane.id, Edit.of(anns_plan(), anns_plan())))
     bo.send(lane.answering(1, :consent))
   })
-}
-
-// A second account with this name, whose address is twin@example.com.
-fn namesake(clerk: TestClient, name: UserName) -> TestClient {
-  since = checkpoint()
-  clerk.send(Server.people.invite(name, "twin@example.com", :resident))
-  anonymous().send(Server.reset.set_password(mailed_code("twin", since), "a-password"))
-  signed_in("twin")
 }
 
 test "a neighbor can't tell that another's objection was set aside" with scenarios {
@@ -259,8 +250,7 @@ fn open_file(
   clerk: TestClient,
   neighbor: (TestClient, Text),
 ) -> Lane {
-  sent = applications.Application { ..application(anns_plan()), address: "1 {name} Lane" }
-  lane = Lane { clerk, applicant: applicant, id: applicant.send(Server.applications.apply(sent)) }
+  lane = applied(clerk, applicant, application(anns_plan(), address: "1 {name} Lane"))
   lane.revise(anns_plan(patio_height: 90))
   clerk.send(lane.naming(1, neighbor.1))
   neighbor.0.send(lane.answering(1, :consent))
@@ -287,9 +277,9 @@ fn set_up_users(name: Str) -> Customer {
   _ = open_file("next-to-{name}", neighbor.0, leaver, (user, id_of(admin, name)))
 
   // Only a closed file has a record.
-  id = user.send(Server.applications.apply(application([patio(60, 48)])))
-  Lane { clerk, applicant: user, id }.complete()
-  _ = user.send(Server.files.record(id))
+  lawful = applied(clerk, user, application([patio(60, 48)]))
+  lawful.complete()
+  _ = user.send(Server.files.record(lawful.id))
 
   // These only work once, so the test has everyone else try them first. They have to come last.
   clerk.send(lane.naming(2, neighbor.1))

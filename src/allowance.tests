@@ -1,11 +1,11 @@
 // Anyone can join, and nothing is ever deleted, so one account mustn't be able to add without end.
 import tasks
-import server/scenarios { TestClient, kill, start, wait }
+import server/scenarios { TestClient, wait }
 import ../share/revision { Plan }
 import ../share/section { Proposal, patio }
 import ./applications
 import ./lane { Lane, anns_plan, application, asked }
-import ./main { play }
+import ./main { kill_and_start, play }
 import ./notices { mail_from, recipients }
 import ./files
 
@@ -42,8 +42,7 @@ test "whatever a resident does, they get 200 changes a day, and hold up nobody e
     (lane, bo, cy) = asked()
     wait(25h)  // so that Ann's application doesn't count
     for i in 0..200 { deed.do(lane, bo, i) }
-    kill()
-    start([])
+    kill_and_start()
     wait(23h)
     expect deed.do(lane, bo, 200) fails e and e.message.contains("200 changes")
     cy.send(lane.answering(2, :consent))

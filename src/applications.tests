@@ -1,10 +1,10 @@
 import test_tabs { BrowserTab, css }
-import server/scenarios { anonymous, kill, start, wait }
+import server/scenarios { anonymous, wait }
 import ../share/section { Proposal, patio }
 import ./account { joined, signed_in }
 import ./files
 import ./lane { anns_plan, application, asked, filed }
-import ./main { play }
+import ./main { kill_and_start, play }
 import ./people { invited }
 
 with scenarios
@@ -17,8 +17,7 @@ test "a revision makes one new version, even if it's sent again after a restart"
     revising =
       Server.applications.revise(lane.id, Edit.of(anns_plan(), anns_plan(patio_height: 72)))
     _ = same_call.send(revising)
-    kill()
-    start([])
+    kill_and_start()
     _ = same_call.send(revising)
     expect lane.standings() == [:within_limits, :needs_neighbor, :within_limits]
     expect lane.applicant.send(Server.files.history(lane.id)).map(entry => entry.version) == [2, 1]
@@ -55,7 +54,7 @@ test "only the applicant revises or withdraws, and a withdrawal is final" {
     (lane, stranger) = (filed(), joined("mal"))
     revising =
       Server.applications.revise(lane.id, Edit.of(anns_plan(), anns_plan(patio_height: 90)))
-    withdrawing = Server.applications.withdraw(lane.id, Seen.of(1))
+    withdrawing = lane.withdrawing()
     expect lane.clerk.send(revising) fails e and e.kind is :forbidden
     expect lane.clerk.send(withdrawing) fails e and e.kind is :forbidden
     expect stranger.send(revising) fails e and e.kind is :not_found

@@ -6,7 +6,7 @@ import ../share/zoning { Limit, village }
 import ./account { joined, signed_in }
 import ./applications
 import ./files
-import ./lane { Lane, anns_plan, application, asked, filed }
+import ./lane { Lane, anns_plan, application, applied, asked, filed }
 import ./main { play }
 import ./people { invited }
 
@@ -34,18 +34,15 @@ test "a file can be completed only once every section that breaks a limit is set
 
 test "no file is completed before the limits are entered" {
   play(() => {
-    ann = joined("ann")
-    id = ann.send(Server.applications.apply(application(anns_plan())))
-    expect Lane { clerk: signed_in("admin"), applicant: ann, id }.complete() fails e
-      and e.message == "Enter the village's limits first."
+    lane = applied(signed_in("admin"), joined("ann"), application(anns_plan()))
+    expect lane.complete() fails e and e.message == "Enter the village's limits first."
   })
 }
 
 test "a clerk can't handle their own application, or be named as its neighbor" {
   play(() => {
     (ann, ann_id) = invited("ann", :clerk)
-    id = ann.send(Server.applications.apply(application(anns_plan())))
-    lane = Lane { clerk: signed_in("admin"), applicant: ann, id }
+    lane = applied(signed_in("admin"), ann, application(anns_plan()))
     expect lane.applicant.send(lane.naming(1, none)) fails e and e.kind is :forbidden
     expect lane.applicant.send(lane.completing()) fails e and e.kind is :forbidden
     expect lane.clerk.send(lane.naming(1, ann_id)) fails e and e.message.contains("own neighbor")

@@ -1,12 +1,10 @@
 // What becomes of a neighbor's say while their account is disabled.
-import calls { Seen }
 import tasks
 import test_tabs { css }
 import server/scenarios { becomes_true, set_peer, wait }
 import ../share/file { Tally }
-import ./applications
 import ./files
-import ./lane { Lane, Street, application, street, street_plan }
+import ./lane { Street, street }
 import ./main { play }
 import ./notices { mail_from, recipients }
 import ./people
@@ -74,13 +72,12 @@ test "enabling mails once for each open file that's owed an answer, and enabling
   play(() => {
     lane = street(by_shed: "bo").lane
     others = List.filled_by(2, _ => {
-      id = lane.applicant.send(Server.applications.apply(application(street_plan())))
-      other = Lane { ..lane, id }
+      other = lane.applied_again()
       lane.clerk.send(other.naming(1, lane.id_of("bo")))
       other
     })
 
-    lane.applicant.send(Server.applications.withdraw(others[0].id, Seen.of(1)))
+    others[0].withdraw()
     expect recipients(mail_from(() => lane.set_disabled("bo", true))).is_empty()
     sent = mail_from(() => lane.set_disabled("bo", false))
     expect recipients(sent) == ["bo", "bo"]

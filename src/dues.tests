@@ -1,15 +1,13 @@
 // When answers are due, and what moves that.
-import calls { Seen }
 import test_tabs { css }
-import server/scenarios { becomes_true, kill, last_as_reply, start }
+import server/scenarios { becomes_true, kill, start }
 import ../share/file { Tally }
 import ../share/length { Length }
 import ../share/zoning { Limit, Limits }
 import ./account { joined }
-import ./applications
 import ./files
-import ./lane { Lane, Street, application, go_to, go_to_day, street, street_limits, street_plan }
-import ./main { play }
+import ./lane { Street, application, applied, go_to, go_to_day, street, street_limits, street_plan }
+import ./main { kill_and_start, play }
 import ./notices { mail_from, mail_to, recipients }
 import ./people { invited }
 
@@ -72,8 +70,7 @@ const taller_in_rear: Limits = Limits {
 test "a naming, a change of limits and an enabling each start the 14 days again" {
   play(() => {
     (dee, ann, (_, bo_id)) = (invited("dee", :clerk).0, joined("ann"), invited("bo"))
-    id = ann.send(Server.applications.apply(application(street_plan())))
-    lane = Lane { clerk: dee, applicant: ann, id }
+    lane = applied(dee, ann, application(street_plan()))
     lane.set_limits(street_limits)
     dee.send(lane.naming(1, bo_id))
     go_to_day(6)
@@ -109,14 +106,11 @@ test "someone who is replaced beside one of their two sections keeps their due t
 
 test "neighbors who are named before the limits are entered are asked when they are" {
   play(() => {
-    (dee, ann) = (invited("dee", :clerk).0, joined("ann"))
-    id = ann.send(Server.applications.apply(application(street_plan())))
-    lane = Lane { clerk: dee, applicant: ann, id }
-    dee.send(lane.naming(1, invited("bo").1))
+    lane = street(has_limits: false).lane
     expect lane.due_days().is_empty()
     go_to_day(20)
     lane.set_limits(street_limits)
-    expect lane.due_days() == [34]
+    expect lane.due_days() == [34, 34]
   })
 }
 
@@ -141,11 +135,6 @@ test "someone who still owes is reminded once, through restarts, and can answer 
     bo.send(lane.answering(1, :consent))
     expect lane.applicant.send(Server.files.mine())[0].stage == :ready
   })
-}
-
-fn kill_and_start() {
-  kill()
-  start([])
 }
 
 test "a reminder comes three days ahead, with a link, and once for two sections" {
@@ -190,7 +179,7 @@ test "nobody is reminded of an answer that they no longer owe" {
     Street { lane, dee, bo, .. } = street()
     bo.send(lane.answering(1, :objection))
     match release {
-      :withdrawal => lane.applicant.send(Server.applications.withdraw(lane.id, Seen.of(1)))
+      :withdrawal => lane.withdraw()
       :replacement => dee.send(lane.naming(2, none, reason: "Wrong house."))
       :looser_limits => lane.set_limits(taller_in_rear)
     }
@@ -243,10 +232,10 @@ test "each person sees the due times that they may, and overdue ones stand out" 
 test "the docket sorts by due time, with the files that have none last" with test_tabs {
   play(() => {
     Street { lane, dee, bo, cy, .. } = street()
-    _ = bo.send(Server.applications.apply(application(street_plan())))
-    id = cy.send(Server.applications.apply(application(street_plan())))
+    _ = lane.applied_again(by: bo)
+    cys = lane.applied_again(by: cy)
     go_to_day(16)
-    dee.send(Lane { ..lane, applicant: cy, id }.naming(1, lane.id_of("bo")))
+    dee.send(cys.naming(1, lane.id_of("bo")))
     go_to_day(20)
     lane.revise(street_plan(patio_height: 97, shed_height: 85))
 

@@ -1,12 +1,12 @@
 // These read back what a file's screen shows.
-import calls { Edit, Seen }
+import calls { Edit }
 import test_tabs { css }
 import server/scenarios { becomes_true, wait }
 import ../share/section { Proposal, Verdict, patio }
 import ../share/zoning { shape_of }
 import ./account { joined }
 import ./applications
-import ./lane { Lane, anns_plan, application, asked, filed, street_limits, street_plan }
+import ./lane { anns_plan, application, applied, asked, filed, street_limits, street_plan }
 import ./main { play }
 import ./people { invited }
 import ./limits
@@ -137,7 +137,7 @@ test "each section says who is beside it, and the applicant has none of a clerk'
 test "a withdrawn file doesn't say that an answer is owed" {
   play(() => {
     (lane, bo, _) = asked()
-    lane.applicant.send(Server.applications.withdraw(lane.id, Seen.of(1)))
+    lane.withdraw()
     expect lane.applicant.open_tab("/files/{lane.id}").texts(css("article .badge"))
       == ["Not answered", "Not answered", "Within the limits"]
     expect bo.open_tab("/requests/{lane.id}").texts(css("article .badge")) == ["Not answered"]
@@ -151,11 +151,7 @@ test "once a file is closed, no screen says that anything is awaited" {
     (lane, bo, _) = asked()
     lane.clerk.send(lane.naming(2, none, reason: "Wrong house."))
     if verdict is some(given) { bo.send(lane.answering(1, given)) }
-    if is_withdrawn {
-      lane.applicant.send(Server.applications.withdraw(lane.id, Seen.of(1)))
-    } else {
-      lane.complete()
-    }
+    if is_withdrawn { lane.withdraw() } else { lane.complete() }
 
     for tab in [
       lane.applicant.open_tab("/"),
@@ -189,7 +185,7 @@ test "the history has an objection with its reason, a withdrawal, and the time o
     wait(5m)
     bo.send(lane.answering(1, :objection))
     wait(5m)
-    lane.applicant.send(Server.applications.withdraw(lane.id, Seen.of(1)))
+    lane.withdraw()
     tab = lane.applicant.open_tab("/files/{lane.id}?tab=history")
     expect tab.texts(css(".history > li:nth-child(1) > *"))
       == ["ann withdrew the application.", "Mar 1, 2027, 9:10 AM"]
@@ -208,8 +204,7 @@ test "a clerk can tell two neighbors of one name apart, except on their own file
     }
 
     lanes = [ann, cal].map(applicant => {
-      id = applicant.send(Server.applications.apply(application(street_plan())))
-      lane = Lane { clerk: dee, applicant: applicant, id }
+      lane = applied(dee, applicant, application(street_plan()))
       dee.send(lane.naming(1, lane.id_of("lind")))
       dee.send(lane.naming(2, cy_id))
       lane

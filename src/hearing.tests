@@ -1,12 +1,13 @@
 // Asking for a hearing, and referring a file to the board.
 import tasks
 import test_tabs { css }
-import server/scenarios { last_as_reply, wait }
+import server/scenarios { wait }
 import ../share/length { Length }
 import ../share/zoning { Limit, Limits }
-import ./applications
 import ./files
-import ./lane { Lane, Street, application, go_to, go_to_day, street, street_limits, street_plan }
+import ./lane {
+  Lane, Street, application, applied, go_to, go_to_day, street, street_limits, street_plan,
+}
 import ./main { play }
 import ./notices { mail_from, mail_to, recipients }
 
@@ -132,8 +133,7 @@ test "a referral mails a neighbor once, and only if they see a section" {
 test "a clerk can't refer their own file" {
   play(() => {
     Street { lane, cal, dee, bo, .. } = street()
-    id = cal.send(Server.applications.apply(application([street_plan()[0]])))
-    own = Lane { ..lane, applicant: cal, id }
+    own = applied(dee, cal, application([street_plan()[0]]))
     dee.send(own.naming(1, lane.id_of("bo")))
     bo.send(own.answering(1, :objection))
     cal.send(own.requesting_hearing())

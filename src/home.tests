@@ -1,11 +1,10 @@
 // These read back what the first screen shows to each kind of person.
-import calls { Seen }
 import test_tabs { css }
 import server/scenarios { TestClient, becomes_true }
 import ../share/file { Address }
 import ./account { joined, signed_in }
-import ./applications { Application }
-import ./lane { Lane, anns_plan, application, asked, filed }
+import ./applications
+import ./lane { Lane, anns_plan, application, applied, asked, filed }
 import ./main { play }
 import ./people { invited }
 
@@ -24,7 +23,7 @@ test "a resident's home has the answers that they owe, and their own application
 
     bo.send(lane.answering(1, :objection))
     expect becomes_true(15s, () => tab.is_visible("1 answer needed"))
-    lane.applicant.send(Server.applications.withdraw(lane.id, Seen.of(1)))
+    lane.withdraw()
     expect becomes_true(15s, () => tab.is_visible("Withdrawn"))
     tab.click(css("[aria-label='Fences next to you'] a"))
     expect tab.is_visible("This application has been withdrawn.")
@@ -37,7 +36,7 @@ test "requests that need an answer come first, and each tile opens its own file"
     (lane, bo, cy) = asked()
     (answered, withdrawn) = (ask_bo(lane, cy, "2 Elm Row"), ask_bo(lane, cy, "3 Elm Row"))
     bo.send(answered.answering(1, :consent))
-    cy.send(Server.applications.withdraw(withdrawn.id, Seen.of(1)))
+    withdrawn.withdraw()
     tab = bo.open_tab("/")
     expect tab.texts(css(".tiles strong")) == ["12 Mill Lane", "3 Elm Row", "2 Elm Row"]
     expect tab.texts(css(".tiles .badge")) == ["1 answer needed", "Withdrawn", "Answered"]
@@ -52,8 +51,7 @@ test "requests that need an answer come first, and each tile opens its own file"
 
 // Has `applicant` file a plan of their own, with Bo named beside its patio.
 fn ask_bo(lane: Lane, applicant: TestClient, address: Address) -> Lane {
-  sent = Application { ..application(anns_plan()), address }
-  other = Lane { ..lane, applicant: applicant, id: applicant.send(Server.applications.apply(sent)) }
+  other = applied(lane.clerk, applicant, application(anns_plan(), address: address))
   other.clerk.send(other.naming(1, other.id_of("bo")))
   other
 }

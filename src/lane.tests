@@ -1,8 +1,12 @@
-// The people and the plan that most scenes share.
+// The two scenes that most tests begin with, and the steps that they share.
+// - Choose `street` unless you need the other. It has two clerks, the same limits in every yard,
+//   and two sections that are both too tall.
+// - Choose `asked` if the yards' limits have to differ, or you need a section that's too close or
+//   one that's within the limits. Its only clerk is the admin. `filed` is it before any naming.
 import calls { Edit, ExportCall, Seen }
 import time
 import server/scenarios { TestClient, checkpoint, move_clock, wait }
-import ../share/file { FenceFile, Stage }
+import ../share/file { Address, FenceFile, Stage }
 import ../share/length { Length }
 import ../share/revision { Plan, plan_of }
 import ../share/section { Comment, Proposal, Section, Standing, Verdict, patio }
@@ -28,40 +32,20 @@ pub fn go_to(moment: Moment) {
   wait(10s)
 }
 
-// `id` is that of Ann's file.
+// One file, with its applicant and a clerk to handle it.
 pub data Lane { clerk: TestClient, applicant: TestClient, id: Text }
 
-// The patio is too tall, the shed is too close, and the gate is within the limits.
-pub fn anns_plan(patio_height: Int = 96) -> Plan {
-  [
-    patio(patio_height, 24),
-    Proposal { id: 2, label: "Shed", side: :rear, shape: shape_of(72, 3) },
-    Proposal { id: 3, label: "Gate", side: :front, shape: shape_of(42, 48) },
-  ]
+pub fn application(plan: Plan, address: Address = "12 Mill Lane") -> Application {
+  Application { address, reason: "Deer eat the garden.", plan }
 }
 
-pub fn application(plan: Plan) -> Application {
-  Application { address: "12 Mill Lane", reason: "Deer eat the garden.", plan }
+pub fn applied(clerk: TestClient, applicant: TestClient, sent: Application) -> Lane {
+  Lane { clerk, applicant, id: applicant.send(Server.applications.apply(sent)) }
 }
 
-// The clerk has entered the limits, and Ann has applied.
-pub fn filed() -> Lane {
-  (clerk, ann) = (signed_in("admin"), joined("ann"))
-  id = ann.send(Server.applications.apply(application(anns_plan())))
-  lane = Lane { clerk, applicant: ann, id }
-  lane.set_limits(village)
-  lane
-}
+// ## The street
 
-// The clerk has also named Bo beside the patio and Cy beside the shed. They're returned too.
-pub fn asked() -> (Lane, TestClient, TestClient) {
-  (lane, (bo, bo_id), (cy, cy_id)) = (filed(), invited("bo"), invited("cy"))
-  lane.clerk.send(lane.naming(1, bo_id))
-  lane.clerk.send(lane.naming(2, cy_id))
-  (lane, bo, cy)
-}
-
-// A second scene, with two clerks who aren't admins. Dee is its lane's clerk.
+// Ann is the lane's applicant, and Dee is its clerk. Cal is a clerk too, and neither is an admin.
 pub data Street { lane: Lane, cal: TestClient, dee: TestClient, bo: TestClient, cy: TestClient }
 
 const six_feet: Limit = Limit { max_height: Length(6), min_setback: Length(2) }
@@ -75,22 +59,59 @@ pub fn street_plan(patio_height: Int = 96, shed_height: Int = 84) -> Plan {
   ]
 }
 
-// Dee has entered the limits, Ann has applied, and these two are named beside her sections.
-pub fn street(by_patio: Str = "bo", by_shed: Str = "cy") -> Street {
+// Ann has applied, and Dee has named Bo beside the patio and `by_shed` beside the shed. That can be
+// "eve", who has been invited and hasn't accepted.
+pub fn street(by_shed: Str = "cy", has_limits: Bool = true) -> Street {
   (cal, dee) = (invited("cal", :clerk).0, invited("dee", :clerk).0)
   (ann, bo, cy) = (joined("ann"), invited("bo").0, invited("cy").0)
-  _ = dee.send(Server.limits.set(Edit.of(none, some(street_limits))))
-  id = ann.send(Server.applications.apply(application(street_plan())))
-  lane = Lane { clerk: dee, applicant: ann, id }
-  dee.send(lane.naming(1, lane.id_of(by_patio)))
+  dee.send(Server.people.invite("eve", "eve@example.com", :resident))
+  if has_limits {
+    _ = dee.send(Server.limits.set(Edit.of(none, some(street_limits))))
+  }
+
+  lane = applied(dee, ann, application(street_plan()))
+  dee.send(lane.naming(1, lane.id_of("bo")))
   dee.send(lane.naming(2, lane.id_of(by_shed)))
   Street { lane, cal, dee, bo, cy }
 }
 
-// A session lasts 30 days.
+// Another file with the street's plan, by this one's applicant or by someone else.
+pub fn Lane.applied_again(self, by: TestClient? = none) -> Lane {
+  applied(@clerk, by else @applicant, application(street_plan()))
+}
+
+// Signs Dee and Ann in again, since a session lasts 30 days.
 pub fn Lane.signed_in_again(self) -> Lane {
   Lane { clerk: signed_in("dee"), applicant: signed_in("ann"), id: @id }
 }
+
+// ## The scene with three sections
+
+// The patio is too tall, the shed is too close, and the gate is within the limits.
+pub fn anns_plan(patio_height: Int = 96) -> Plan {
+  [
+    patio(patio_height, 24),
+    Proposal { id: 2, label: "Shed", side: :rear, shape: shape_of(72, 3) },
+    Proposal { id: 3, label: "Gate", side: :front, shape: shape_of(42, 48) },
+  ]
+}
+
+// Ann has applied, and the admin has entered the limits.
+pub fn filed() -> Lane {
+  lane = applied(signed_in("admin"), joined("ann"), application(anns_plan()))
+  lane.set_limits(village)
+  lane
+}
+
+// The admin has also named Bo beside the patio and Cy beside the shed. They're returned too.
+pub fn asked() -> (Lane, TestClient, TestClient) {
+  (lane, (bo, bo_id), (cy, cy_id)) = (filed(), invited("bo"), invited("cy"))
+  lane.clerk.send(lane.naming(1, bo_id))
+  lane.clerk.send(lane.naming(2, cy_id))
+  (lane, bo, cy)
+}
+
+// ## Steps
 
 pub fn Lane.id_of(self, name: Str) -> Text { id_of(@clerk, name) }
 
@@ -122,6 +143,8 @@ pub fn Lane.revise(self, plan: Plan) {
   _ = @applicant.send(Server.applications.revise(@id, Edit.of(plan_of(@file().sections), plan)))
 }
 
+pub fn Lane.withdraw(self) { @applicant.send(@withdrawing()) }
+
 pub fn Lane.complete(self) { @clerk.send(@completing()) }
 
 fn Lane.section(self, section_id: Int) -> Section {
@@ -151,6 +174,10 @@ pub fn Lane.answering(
 
 pub fn Lane.requesting_hearing(self, is_requested: Bool = true) -> ExportCall<()> {
   Server.applications.set_hearing(@id, Seen.of(@file().version), is_requested)
+}
+
+pub fn Lane.withdrawing(self) -> ExportCall<()> {
+  Server.applications.withdraw(@id, Seen.of(@file().version))
 }
 
 pub fn Lane.completing(self) -> ExportCall<()> {

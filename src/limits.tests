@@ -1,12 +1,11 @@
-import calls { Seen }
 import tasks
 import test_tabs { css }
-import server/scenarios { anonymous, kill, start, wait }
+import server/scenarios { anonymous, wait }
 import ../share/zoning { village }
 import ./account { joined, signed_in }
 import ./applications
 import ./lane { application, street, street_limits, street_plan }
-import ./main { play }
+import ./main { kill_and_start, play }
 
 with scenarios
 
@@ -64,14 +63,14 @@ test "only a clerk sets the limits, and not over a change that they haven't seen
 test "a clerk can't bend the limits for their own fence, and each change is listed" with test_tabs {
   play(() => {
     scene = street()
-    id = scene.cal.send(Server.applications.apply(application(street_plan())))
+    own = scene.lane.applied_again(by: scene.cal)
     (cal, height) = (scene.cal.open_tab("/limits"), "Side yards: Greatest height, feet")
     cal.type(height, "8")
     cal.click("Save the limits")
     expect scene.cal.send(Server.limits.current())?.side.max_height.feet == 6
     expect cal.is_visible("You can't set the limits while an application of your own is open.")
 
-    scene.cal.send(Server.applications.withdraw(id, Seen.of(1)))
+    own.withdraw()
     wait(5m)
     cal.click("Save the limits")
     cal.click("Save the limits")
@@ -79,8 +78,7 @@ test "a clerk can't bend the limits for their own fence, and each change is list
     dee = scene.dee.open_tab("/limits")
     dee.type(height, "6")
     dee.click("Save the limits")
-    kill()
-    start([])
+    kill_and_start()
 
     ann = scene.lane.applicant.open_tab("/limits")
     expect ann.texts(css(".history p"))

@@ -6,6 +6,12 @@ import ./lane { anns_plan, asked }  // likewise
 // Starts the server and runs a scene.
 pub fn play(scene: fn()) { scenarios.run(main, settings: scene_settings(), scene) }
 
+// Ends the server with no warning, and starts it again on the same data.
+pub fn kill_and_start() {
+  scenarios.kill()
+  scenarios.start([])
+}
+
 // Put any settings that the server needs here, as in "LIMIT=5".
 pub fn scene_settings() -> List<Text> {
   [

@@ -1,7 +1,6 @@
 // Plays generated steps on the real server and on a plain model, and compares what each person is
 // then told. The model is written from NOTES.md, and mustn't call the code in share/.
-import calls { Seen }
-import server/scenarios { TestClient, kill, start }
+import server/scenarios { TestClient }
 import ../share/file { Stage, Tally }
 import ../share/length { Length }
 import ../share/revision { Effect, Plan, affected }
@@ -9,10 +8,9 @@ import ../share/section { Label, Proposal, Resident, Verdict }
 import ../share/story { Happening }
 import ../share/zoning { Limit, Limits, shape_of, village }
 import ./account { signed_in }
-import ./applications
 import ./files
-import ./lane { Lane, application, asked, go_to_day }
-import ./main { play }
+import ./lane { Lane, application, applied, asked, go_to_day }
+import ./main { kill_and_start, play }
 import ./notices { mail_from, recipients }
 import ./people { invited }
 import ./requests
@@ -355,13 +353,12 @@ fn World.switch_disabled(edit self, edit model: Model, who: Neighbor) {
 
 // Ann withdraws, and files the same plan. The model then follows the new file.
 fn World.apply_again(edit self, edit model: Model) {
-  withdrawing = Server.applications.withdraw(@lane.id, Seen.of(model.version))
   if not model.is_open() {
-    expect @lane.applicant.send(withdrawing) fails e and e.kind is :invalid
+    expect @lane.withdraw() fails e and e.kind is :invalid
     return
   }
 
-  @lane.applicant.send(withdrawing)
+  @lane.withdraw()
   if model.objections > 0 { model.objected_files.insert(0, @lane.id) }
   objectors = model.rows.filter(row => row.last_said == :objection).filter_map(row => row.neighbor)
   model = Model {
@@ -374,7 +371,7 @@ fn World.apply_again(edit self, edit model: Model) {
   }
 
   model.note_version([])
-  @lane.id = @lane.applicant.send(Server.applications.apply(application(plan_from(model.rows))))
+  @lane = applied(@lane.clerk, @lane.applicant, application(plan_from(model.rows)))
 }
 
 fn World.play_step(edit self, edit model: Model, step: Step) {
@@ -415,10 +412,7 @@ fn World.play_step(edit self, edit model: Model, step: Step) {
     :let_pass(span) => @let_pass(edit model, span.days)
     :set_hearing(is_requested) => @set_hearing(edit model, is_requested)
     :refer => @refer(edit model)
-    :restart => {
-      kill()
-      start([])
-    }
+    :restart => kill_and_start()
     :apply_again => @apply_again(edit model)
   }
 }

@@ -1,5 +1,5 @@
-import test_tabs { css, open_tab }
-import server/scenarios { TestClient, anonymous, checkpoint }
+import test_tabs { css }
+import server/scenarios { Checkpoint, TestClient, anonymous, checkpoint }
 import ./account { mailed_code, signed_in }
 import ./main { play }
 import ./people
@@ -8,10 +8,27 @@ import ./roles { Role }
 
 // Returns someone whom the admin has invited, and their account's id.
 pub fn invited(name: Str, role: Role = :resident) -> (TestClient, Text) {
-  (admin, since) = (signed_in("admin"), checkpoint())
-  admin.send(Server.people.invite(name, "{name}@example.com", role))
+  admin = signed_in("admin")
+  (invited_by(admin, name, role: role), id_of(admin, name))
+}
+
+// Has `staff` invite the address that begins with `name`, whose owner accepts and signs in. Their
+// account has that name too, unless they're `called` another.
+pub fn invited_by(
+  staff: TestClient,
+  name: Str,
+  role: Role = :resident,
+  called: Str? = none,
+) -> TestClient {
+  since = checkpoint()
+  staff.send(Server.people.invite(called else name, "{name}@example.com", role))
+  accept_invitation(name, since)
+  signed_in(name)
+}
+
+// Uses the newest link that they've been mailed.
+pub fn accept_invitation(name: Str, since: Checkpoint) {
   anonymous().send(Server.reset.set_password(mailed_code(name, since), "a-password"))
-  (signed_in(name), id_of(admin, name))
 }
 
 pub fn id_of(staff: TestClient, name: Str) -> Text {
@@ -27,7 +44,7 @@ test "an admin invites a clerk, demotes them, and disables them" with scenarios,
     office.type("Their email", "ann@example.com")
     office.type("Their role", "clerk")
     office.click("Invite")
-    anonymous().send(Server.reset.set_password(mailed_code("ann", since), "a-password"))
+    accept_invitation("ann", since)
 
     ann = signed_in("ann")
     expect ann.send(Server.people.list()).size == 2

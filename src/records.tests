@@ -1,15 +1,13 @@
 // What the record of a closed file has, and who may read it.
-import calls { Seen }
 import test_tabs { css }
-import server/scenarios { kill, start }
+import server/scenarios
 import ../share/length { Length }
 import ../share/section { Proposal }
 import ../share/zoning { Limit, Limits, village }
 import ./account { signed_in }
-import ./applications
 import ./files
 import ./lane { Street, asked, go_to_day, street, street_limits, street_plan }
-import ./main { play }
+import ./main { kill_and_start, play }
 import ./notices { mail_from, recipients }
 
 with scenarios
@@ -32,8 +30,7 @@ test "a record stays the same, whatever becomes of the limits and the accounts" 
       lane.set_limits(limits)
       for is_disabled in [true, false] {
         lane.set_disabled("bo", is_disabled)
-        kill()
-        start([])
+        kill_and_start()
         expect cal.send(Server.files.record(lane.id)) == record
       }
     }
@@ -48,11 +45,7 @@ test "only a complete or referred file has a record, which no neighbor can read"
     cy.send(lane.answering(2, :consent))
     reading = Server.files.record(lane.id)
     expect lane.applicant.send(reading) fails e and e.kind is :not_found
-    if is_withdrawn {
-      lane.applicant.send(Server.applications.withdraw(lane.id, Seen.of(1)))
-    } else {
-      lane.complete()
-    }
+    if is_withdrawn { lane.withdraw() } else { lane.complete() }
 
     for reader in [lane.applicant, cal] {
       reply = reader.post_call(reading)

@@ -1,6 +1,6 @@
 // What happens when a clerk replaces a neighbor whose last answer wasn't an objection.
 import test_tabs { css }
-import server/scenarios { last_as_reply }
+import server/scenarios
 import ../share/length { Length }
 import ../share/zoning { Limit, Limits, shape_of }
 import ./files

@@ -1,11 +1,11 @@
 // What happens when a clerk replaces a neighbor who has objected.
 import tasks
 import test_tabs { css }
-import server/scenarios { kill, last_as_reply, start }
+import server/scenarios
 import ./files
 import ./lane { Street, street, street_plan }
 import ./notices { mail_from, mail_to, recipients }
-import ./main { play }
+import ./main { kill_and_start, play }
 
 with scenarios
 
@@ -43,8 +43,7 @@ test "setting an objection aside takes a reason, tells the objector, and needs a
     expect cal.send(Server.files.docket())[0].stage == :ready
 
     expect cal.send(lane.completing()) fails e and e.message.contains("another clerk must")
-    kill()
-    start([])
+    kill_and_start()
     expect cal.send(lane.completing()) fails e and e.message.contains("another clerk must")
     dee.send(lane.completing())
   })

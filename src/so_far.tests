@@ -1,15 +1,13 @@
 // The story that a neighbor is told of their section.
-import calls { Seen }
 import test_tabs { BrowserTab, css }
-import server/scenarios { TestClient, becomes_true, kill, start }
+import server/scenarios { TestClient, becomes_true }
 import ../share/revision { Plan }
 import ../share/section { Proposal, patio }
 import ../share/story { Happening }
 import ../share/zoning { shape_of }
-import ./applications
 import ./files
-import ./lane { Lane, Street, application, go_to_day, street, street_plan }
-import ./main { play }
+import ./lane { Lane, Street, go_to_day, street, street_plan }
+import ./main { kill_and_start, play }
 import ./notices { mail_from }
 import ./requests
 
@@ -42,8 +40,7 @@ test "a complete file keeps its story, with an answer that was changed, through 
     bo.send(lane.answering(1, :consent, comment: ""))
     cy.send(lane.answering(2, :consent))
     lane.complete()
-    kill()
-    start([])
+    kill_and_start()
     expect lane.story(bo)
       == [:answered(1, :consent, ""), :answered(1, :objection, "Mind my roses"), :named, as_filed]
   })
@@ -87,11 +84,7 @@ test "a new neighbor gets the section's revisions, and nothing of the last neigh
 test "a story has nothing from another file with the same sections" {
   play(() => {
     Street { lane, bo, dee, .. } = street()
-    other = Lane {
-      ..lane,
-      id: lane.applicant.send(Server.applications.apply(application(street_plan()))),
-    }
-
+    other = lane.applied_again()
     dee.send(other.naming(1, lane.id_of("bo")))
     bo.send(other.answering(1, :consent, comment: ""))
     expect lane.story(bo) == [:named, as_filed]
@@ -183,7 +176,7 @@ test "each section of a closed file has its own list" with test_tabs {
   play(() => {
     Street { lane, bo, .. } = street(by_shed: "bo")
     lane.revise(with_patio(patio(108, 6)))
-    lane.applicant.send(Server.applications.withdraw(lane.id, Seen.of(2)))
+    lane.withdraw()
     tab = lane.open_story(bo)
     expect lines(tab)
       == ["Version 2 changed it from 8 ft to 9 ft tall, and from 2 ft to 6 in from the boundary."]

@@ -1,32 +1,15 @@
 // What's said of a neighbor who is only invited, and to them.
-import calls { Seen }
 import test_tabs { css }
-import server/scenarios {
-  TestClient, anonymous, becomes_true, checkpoint, kill, last_as_reply, start,
-}
-import ./account { joined, mailed_code, signed_in }
-import ./applications
+import server/scenarios { TestClient, becomes_true, checkpoint }
+import ./account { signed_in }
 import ./files
-import ./lane { Lane, Street, application, go_to_day, street, street_limits, street_plan }
-import ./main { play }
+import ./lane { Lane, Street, go_to_day, street, street_plan }
+import ./main { kill_and_start, play }
 import ./notices { mail_from, mail_to, recipients }
-import ./people { invited }
+import ./people { accept_invitation, invited_by }
 import ./requests
-import ./reset
 
 with scenarios
-
-// Cal has named Bo beside the patio and Cy beside the shed. Cy hasn't accepted.
-fn with_cy_invited(applicant: TestClient) -> Lane {
-  ((cal, _), (_, bo_id)) = (invited("cal", :clerk), invited("bo"))
-  cal.send(Server.people.invite("cy", "cy@example.com", :resident))
-  Lane { clerk: cal, applicant: applicant, id: "" }.set_limits(street_limits)
-  id = applicant.send(Server.applications.apply(application(street_plan())))
-  lane = Lane { clerk: cal, applicant: applicant, id }
-  cal.send(lane.naming(1, bo_id))
-  cal.send(lane.naming(2, lane.id_of("cy")))
-  lane
-}
 
 fn Lane.unaccepted_now(self, reader: TestClient) -> List<Text> {
   reader.send(Server.files.one(@id)).unaccepted_now
@@ -35,26 +18,25 @@ fn Lane.unaccepted_now(self, reader: TestClient) -> List<Text> {
 test "a clerk sees who hasn't accepted, and inviting them again leaves their due time"
     with test_tabs {
   play(() => {
-    lane = with_cy_invited(joined("ann"))
+    lane = street(by_shed: "eve").lane
     due = lane.applicant.send(Server.files.one(lane.id)).dues
     go_to_day(11)
     (tab, notes) = (lane.clerk.open_tab("/files/{lane.id}"), css(".unaccepted"))
     expect tab.texts(notes) == [
-      "cy (cy@example.com) hasn't accepted their invitation, and its link lasts only a week. They can be invited again under the same name.",
+      "eve (eve@example.com) hasn't accepted their invitation, and its link lasts only a week. They can be invited again under the same name.",
     ]
     expect not lane.applicant.open_tab("/files/{lane.id}").has_text(css("body"), "invit")
 
     since = checkpoint()
     tab.click("invited again")
-    tab.type("Their name", "cy")
-    tab.type("Their email", "cy@example.com")
+    tab.type("Their name", "eve")
+    tab.type("Their email", "eve@example.com")
     tab.click("Invite")
-    code = mailed_code("cy", since)
     tab.back()
     go_to_day(12)
     expect tab.count(notes) == 1
 
-    anonymous().send(Server.reset.set_password(code, "a-password"))
+    accept_invitation("eve", since)
     expect becomes_true(15s, () => tab.count(notes) == 0)
     expect lane.applicant.send(Server.files.one(lane.id)).dues == due
       and lane.due_days() == [14, 14]
@@ -63,9 +45,12 @@ test "a clerk sees who hasn't accepted, and inviting them again leaves their due
 
 test "a clerk isn't told on their own file" {
   play(() => {
-    lane = with_cy_invited(invited("dee", :clerk).0)
-    expect lane.unaccepted_now(lane.applicant).is_empty()
-    expect lane.unaccepted_now(lane.clerk) == [lane.id_of("cy")]
+    Street { lane, cal, dee, .. } = street()
+    own = lane.applied_again(by: cal)
+    dee.send(own.naming(1, own.id_of("bo")))
+    dee.send(own.naming(2, own.id_of("eve")))
+    expect own.unaccepted_now(cal).is_empty()
+    expect own.unaccepted_now(dee) == [own.id_of("eve")]
   })
 }
 
@@ -74,22 +59,15 @@ type Release = within_limits | disabled | withdrawn
 test "a clerk isn't told of someone who no longer owes an answer" {
   release = each(Release.all)
   play(() => {
-    lane = with_cy_invited(joined("ann"))
+    lane = street(by_shed: "eve").lane
     match release {
       :within_limits => lane.revise(street_plan(shed_height: 72))
-      :disabled => lane.set_disabled("cy", true)
-      :withdrawn => lane.applicant.send(Server.applications.withdraw(lane.id, Seen.of(1)))
+      :disabled => lane.set_disabled("eve", true)
+      :withdrawn => lane.withdraw()
     }
 
     expect lane.unaccepted_now(lane.clerk).is_empty()
   })
-}
-
-// Cal invites Cy again, and he accepts.
-fn Lane.let_cy_in(self) {
-  since = checkpoint()
-  @clerk.send(Server.people.invite("cy", "cy@example.com", :resident))
-  anonymous().send(Server.reset.set_password(mailed_code("cy", since), "a-password"))
 }
 
 fn Lane.recorded_answers(self, reader: TestClient) -> List<Text> {
@@ -100,18 +78,18 @@ test "a reminder says how to get in, and the record says who hadn't when it was 
     with test_tabs {
   accepts_in_time = each(false, true)
   play(() => {
-    lane = with_cy_invited(joined("ann"))
+    lane = street(by_shed: "eve").lane
     lane.applicant.send(lane.requesting_hearing())
     sent = mail_from(() => go_to_day(11))
     reminder = "Reminder: a fence next to you still needs your answer."
-    expect recipients(sent) == ["bo", "cy"]
+    expect recipients(sent) == ["bo", "eve"]
     expect mail_to("bo", sent)
       == "{reminder} Sign in to see the details:\n\nhttps://app.example/requests/{lane.id}"
-    expect mail_to("cy", sent)
+    expect mail_to("eve", sent)
       == "{reminder} To answer, accept your invitation, or ask the clerk's office for a new one if it has expired."
 
     go_to_day(12)
-    if accepts_in_time { lane.let_cy_in() }
+    if accepts_in_time { _ = invited_by(lane.clerk, "eve") }
     go_to_day(14)
     lane.clerk.send(lane.referring())
     silence = "No answer. It was due Mar 15, 2027, 9:00 AM"
@@ -121,9 +99,8 @@ test "a reminder says how to get in, and the record says who hadn't when it was 
     expect not lane.applicant.open_tab("/files/{lane.id}?tab=history")
       .has_text(css("body"), "invit")
 
-    if not accepts_in_time { lane.let_cy_in() }
-    kill()
-    start([])
+    if not accepts_in_time { _ = invited_by(lane.clerk, "eve") }
+    kill_and_start()
     for reader in [lane.clerk, lane.applicant] { expect lane.recorded_answers(reader) == expected }
   })
 }
@@ -133,7 +110,6 @@ test "a referral tells of someone who hasn't accepted only if it needed their an
   is_needed = each(true, false)
   play(() => {
     Street { lane, cal, dee, bo, .. } = street()
-    dee.send(Server.people.invite("eve", "eve@example.com", :resident))
     named = mail_from(() => dee.send(lane.naming(2, lane.id_of("eve"), reason: "Wrong house")))
     expect recipients(named) == ["cy", "eve"] and mail_to("eve", named).contains("Sign in")
     bo.send(lane.answering(1, :objection))
@@ -158,15 +134,15 @@ test "a referral tells of someone who hasn't accepted only if it needed their an
 
 test "only a referred file's record tells the applicant, and nothing tells a neighbor" {
   play(() => {
-    lane = with_cy_invited(joined("ann"))
+    lane = street(by_shed: "eve").lane
     lane.applicant.send(lane.requesting_hearing())
     go_to_day(14)
     lane.clerk.send(lane.referring())
-    cy_id = lane.id_of("cy")
-    expect lane.applicant.send(Server.files.record(lane.id)).unaccepted_at_referral == [cy_id]
+    eve_id = lane.id_of("eve")
+    expect lane.applicant.send(Server.files.record(lane.id)).unaccepted_at_referral == [eve_id]
     expect lane.unaccepted_now(lane.applicant).is_empty()
     expect lane.applicant.send(Server.files.history(lane.id))[0].event == :closed(:referred)
     reply = signed_in("bo").post_call(Server.requests.one(lane.id))
-    expect reply.status() == 200 and not reply.contains(cy_id)
+    expect reply.status() == 200 and not reply.contains(eve_id)
   })
 }

@@ -2,13 +2,11 @@
 import server/members
 import server/saved_state
 import server/scenarios { kill, start }
-import ./account { joined, signed_in }
-import ./applications
+import ./account { signed_in }
 import ./dues { reminders }
-import ./lane { Lane, application, go_to_day, street_limits, street_plan }
-import ./main { scene_settings }
+import ./lane { Lane, Street, go_to_day, street, street_limits }
+import ./main { kill_and_start, scene_settings }
 import ./notices { mail_from, recipients }
-import ./people { invited }
 
 with scenarios
 
@@ -30,12 +28,8 @@ fn serve_or_enable() -> u8 {
 
 // Cy has consented, and Bo owes an answer. The server is then down until day 40.
 fn upgraded() -> Lane {
-  (dee, ann) = (invited("dee", :clerk).0, joined("ann"))
-  ((_, bo_id), (cy, cy_id)) = (invited("bo"), invited("cy"))
-  id = ann.send(Server.applications.apply(application(street_plan())))
-  lane = Lane { clerk: dee, applicant: ann, id }
-  dee.send(lane.naming(1, bo_id))
-  dee.send(lane.naming(2, cy_id))
+  Street { lane, cy, .. } = street(has_limits: false)
+  bo_id = lane.id_of("bo")
   lane.set_disabled("bo", true)
   lane.set_limits(street_limits)
   cy.send(lane.answering(2, :consent))
@@ -56,8 +50,7 @@ test "an answer that's already owed is due 14 days after this release first star
     lane = upgraded()
     expect lane.due_days() == [54]
     go_to_day(45)
-    kill()
-    start([])
+    kill_and_start()
     expect lane.due_days() == [54] and reminders(46, 54) == [("bo", 51)]
 
     lane.applicant.send(lane.requesting_hearing())

@@ -1,15 +1,13 @@
 // Objections that a withdrawal or a revision would otherwise hide from a clerk.
-import calls { Seen }
 import test_tabs { css }
-import server/scenarios { TestClient, becomes_true, kill, last_as_reply, start }
+import server/scenarios { TestClient, becomes_true }
 import ../share/length { Length }
 import ../share/revision { Plan }
 import ../share/section { Proposal }
 import ../share/zoning { Limit, Limits }
-import ./applications { Application }
 import ./files
-import ./lane { Lane, Street, application, street, street_limits, street_plan }
-import ./main { play }
+import ./lane { Lane, Street, application, applied, street, street_limits, street_plan }
+import ./main { kill_and_start, play }
 import ./notices { mail_from, mail_to, recipients }
 
 with scenarios
@@ -57,14 +55,6 @@ fn Past.happen(self, lane: Lane, bo: TestClient) {
 
 // ## Applying again
 
-fn Lane.withdraw(self) {
-  @applicant.send(Server.applications.withdraw(@id, Seen.of(@file().version)))
-}
-
-fn Lane.applied_again(self) -> Lane {
-  Lane { ..self, id: @applicant.send(Server.applications.apply(application(street_plan()))) }
-}
-
 fn Lane.withdrawn_ids(self, reader: TestClient) -> List<Text> {
   reader.send(Server.files.one(@id)).warnings.withdrawn.map(it => copy it.id)
 }
@@ -83,15 +73,13 @@ test "withdrawing tells an objector, and a clerk is warned of it on the next fil
     expect mail_to("bo", sent)
       == "A fence application that you objected to has been withdrawn. Your objection wouldn't carry over to a new application."
 
-    respelled = Application { ..application(street_plan()), address: "12 Mill Ln" }
-    again = Lane { ..lane, id: lane.applicant.send(Server.applications.apply(respelled)) }
+    again = applied(cal, lane.applicant, application(street_plan(), address: "12 Mill Ln"))
     expect again.warnings(cal) == [withdrawn_warning] and again.warnings(lane.applicant).is_empty()
     tab = cal.open_tab("/files/{again.id}")
     tab.click("12 Mill Lane")
     expect tab.address() == "/files/{lane.id}" and tab.texts(css(".stage")) == ["Withdrawn"]
 
-    cys = Lane { ..lane, id: cy.send(Server.applications.apply(application(street_plan()))) }
-    expect cys.warnings(cal).is_empty()
+    expect lane.applied_again(by: cy).warnings(cal).is_empty()
   })
 }
 
@@ -161,10 +149,7 @@ test "a referred file isn't warned of, though a withdrawn one is, even after a r
     dee.send(second.naming(1, lane.id_of("bo")))
     bo.send(second.answering(1, :objection))
     second.withdraw()
-    sent = mail_from(() => {
-      kill()
-      start([])
-    })
+    sent = mail_from(() => kill_and_start())
 
     expect recipients(sent).is_empty() and lane.applied_again().withdrawn_ids(cal) == [second.id]
   })
@@ -173,7 +158,7 @@ test "a referred file isn't warned of, though a withdrawn one is, even after a r
 test "each such file is warned of, newest first, but not to a clerk whose own they are" {
   play(() => {
     Street { lane, cal, dee, bo, .. } = street()
-    var own = Lane { ..lane, applicant: cal }.applied_again(), withdrawn = List<Text>()
+    var own = lane.applied_again(by: cal), withdrawn = List<Text>()
     for _ in 0..2 {
       dee.send(own.naming(1, lane.id_of("bo")))
       bo.send(own.answering(1, :objection))
