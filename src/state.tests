@@ -1,5 +1,6 @@
-// These tests break each rule in `State.rules` on purpose. The mutations never do, so nothing else
-// would notice if a rule were weakened or removed.
+// These tests break each rule in state_rules.stet on purpose. The mutations never do, so nothing
+// else would notice if a rule were weakened or removed.
+import server/saved_state { Tx }
 import ../share/file { Closing, Outcome }
 import ../share/section {
   Answer, Beside, Comment, Proposal, Resident, Section, Verdict, answered, next_to, patio,
@@ -41,27 +42,45 @@ fn closed(file: FenceFile, outcome: Outcome) -> FenceFile {
 
 fn due_in(time_left: Duration) -> Deadline { Deadline { due: Moment.epoch() + time_left } }
 
-// The first rule that `user_id` breaks by this edit to a State in which `file` has the id "1". Bo
-// and Cy have 14 days left, so they can be asked.
+// A State that has the village's limits, and in which `file` has the id "1".
+fn state_with(file: FenceFile?) -> State {
+  var db = State { limits: village }
+  if file is some(saved) { db.files.insert("1", Private("ann", saved)) }
+  db
+}
+
+fn tx_by(user_id: Str, role: Role) -> Tx {
+  saved_state.fake_tx(user_id, Moment.epoch(), role.rank())
+}
+
+// The first rule that `tx` breaks by making this edit to `before`.
+fn first_broken(before: State, take tx: Tx, make_edit: fn(edit State, edit Tx)) -> Text? {
+  var after = copy before
+  make_edit(edit after, edit tx)
+  saved_state.run_rules(before, after, edit tx)
+  tx.broken_rule.map(broken => Text("{broken.text()}"))
+}
+
+// The same, from the State that most tests use. There the caller has a name, `file` has a history,
+// and Bo and Cy have 14 days left, so they can be asked.
 fn broken_rule(
   user_id: Str,
   role: Role,
   file: FenceFile?,
-  make_edit: fn(edit State, edit saved_state.Tx),
+  make_edit: fn(edit State, edit Tx),
 ) -> Text? {
-  var before = State { limits: village }
+  var before = state_with(file)
   before.names.put(user_id, user_id)
   for name in ["bo", "cy"] { before.deadlines.put(("1", name), due_in(336h)) }
-  if file is some(saved) {
-    entry = Entry { at: Moment.epoch(), by: "Ann", version: 1, event: :filed([]) }
-    before.files.insert("1", Private("ann", saved))
-    before.history.insert(("1", "0"), Private("ann", entry))
+  if file is not none {
+    before.history.insert(("1", "0"), Private("ann", entry_by("Ann", :filed([]))))
   }
 
-  var after = copy before, tx = saved_state.fake_tx(user_id, Moment.epoch(), role.rank())
-  make_edit(edit after, edit tx)
-  saved_state.run_rules(before, after, edit tx)
-  tx.broken_rule.map(broken => Text("{broken.text()}"))
+  first_broken(before, tx_by(user_id, role), make_edit)
+}
+
+fn State.close(edit self, edit tx: Tx, file: FenceFile, outcome: Outcome) {
+  @save_file(edit tx, "1", closed(file, outcome), :closed(outcome))
 }
 
 const entry_rule = "a change adds one entry, which says who did what, when, and to which version"
@@ -72,7 +91,7 @@ fn is_allowed(
   user_id: Str,
   role: Role,
   file: FenceFile?,
-  make_edit: fn(edit State, edit saved_state.Tx),
+  make_edit: fn(edit State, edit Tx),
 ) -> Bool {
   broken = broken_rule(user_id, role, file, make_edit)
   broken is none or broken == entry_rule
@@ -81,6 +100,8 @@ fn is_allowed(
 fn may_save(user_id: Str, role: Role, from: FenceFile?, to: FenceFile) -> Bool {
   is_allowed(user_id, role, from, (db, tx) => db.save_file(edit tx, "1", to, :filed([])))
 }
+
+// ## People's names
 
 test "only a clerk can set someone else's name" {
   expect is_allowed("ann", :resident, none, (db, _) => db.names.put("ann", "Ann"))
@@ -94,6 +115,8 @@ test "a neighbor keeps their name while they're on a file" {
   expect not is_allowed("bo", :admin, owed_by("bo"), (db, _) => db.names.put("bo", "Ed"))
   expect not is_allowed("bo", :admin, owed_by("bo"), (db, _) => db.names.remove("bo"))
 }
+
+// ## The limits
 
 const stricter: Limits = Limits { ..village, side: village.front }
 
@@ -123,16 +146,14 @@ test "nobody sets the limits while an application of their own is open" {
 
 // Whether Cal can leave these limits and these records, when there was one record, which was Dee's.
 fn may_leave(limits: Limits?, records: [LimitsChange]) -> Bool {
-  var before = State { limits: village }
+  var before = state_with(none)
   before.names.put("cal", "cal")
   before.limits_history.insert("0", record_by("dee"))
-
-  var after = copy before, tx = saved_state.fake_tx("cal", Moment.epoch(), Role.clerk.rank())
-  after.limits = limits
-  after.limits_history.remove("0")
-  for i, record in records { after.limits_history.insert("{i}", record) }
-  saved_state.run_rules(before, after, edit tx)
-  tx.broken_rule is none
+  first_broken(before, tx_by("cal", :clerk), (db, _) => {
+    db.limits = limits
+    db.limits_history.remove("0")
+    for i, record in records { db.limits_history.insert("{i}", record) }
+  }) is none
 }
 
 test "each change of limits adds one true record, and no record is altered or lost" {
@@ -150,6 +171,8 @@ test "each change of limits adds one true record, and no record is altered or lo
   )
   expect not may_leave(stricter, [dees, wrong])
 }
+
+// ## A file as a whole
 
 test "no file is deleted or reassigned, and a closed one never changes" {
   expect not is_allowed("ann", :admin, unnamed(), (db, tx) => {
@@ -203,9 +226,11 @@ test "a file that another release saved is checked too" {
     anns_file(Section { ..section, beside: :nobody }),
   )
   expect broken_rule("ann", :resident, unsound, (db, tx) => {
-    db.save_file(edit tx, "1", closed(unsound, :withdrawn), :closed(:withdrawn))
+    db.close(edit tx, unsound, :withdrawn)
   }) == "every file is sound"
 }
+
+// ## A file's sections, and who is beside them
 
 test "only the applicant changes a plan, and that makes a new version" {
   lower = Section { proposal: patio(90, 12) }
@@ -215,19 +240,6 @@ test "only the applicant changes a plan, and that makes a new version" {
   expect not may_save("ann", :resident, none, FenceFile { ..unnamed(), version: 2 })
   expect not may_save("cal", :clerk, unnamed(), anns_file(lower, version: 2))
   expect not may_save("cal", :clerk, none, unnamed())
-}
-
-fn for_hearing(file: FenceFile) -> FenceFile { FenceFile { ..file, is_hearing_requested: true } }
-
-test "only the applicant asks for a hearing or takes that back, and a revision cancels it" {
-  (from, to) = each((objected(), for_hearing(objected())), (for_hearing(objected()), objected()))
-  expect may_save("ann", :resident, from, to)
-  expect not may_save(each("bo", "cal"), :clerk, from, to)
-
-  revised = with_shed(objected().sections[0])
-  expect may_save("ann", :resident, from, revised)
-  expect not may_save("ann", :resident, from, for_hearing(revised))
-  expect not may_save("ann", :resident, none, for_hearing(unnamed()))
 }
 
 test "only a clerk names a neighbor, and never the applicant" {
@@ -248,6 +260,8 @@ test "only another clerk can take a neighbor off a section" {
     anns_file(Section { proposal: patio(99, 12) }, version: 2),
   )
 }
+
+// ## Answers
 
 test "only a section's neighbor answers for it" {
   expect may_save("bo", :resident, owed_by("bo"), consented())
@@ -343,6 +357,21 @@ test "a neighbor isn't left with another's lapsed answer, or one that nobody gav
   )
 }
 
+// ## Withdrawing, completing and referring
+
+fn for_hearing(file: FenceFile) -> FenceFile { FenceFile { ..file, is_hearing_requested: true } }
+
+test "only the applicant asks for a hearing or takes that back, and a revision cancels it" {
+  (from, to) = each((objected(), for_hearing(objected())), (for_hearing(objected()), objected()))
+  expect may_save("ann", :resident, from, to)
+  expect not may_save(each("bo", "cal"), :clerk, from, to)
+
+  revised = with_shed(objected().sections[0])
+  expect may_save("ann", :resident, from, revised)
+  expect not may_save("ann", :resident, from, for_hearing(revised))
+  expect not may_save("ann", :resident, none, for_hearing(unnamed()))
+}
+
 test "only the applicant withdraws" {
   expect may_save("ann", :resident, unnamed(), closed(unnamed(), :withdrawn))
   expect not may_save("cal", :clerk, unnamed(), closed(unnamed(), :withdrawn))
@@ -375,41 +404,71 @@ test "only another clerk refers a file, on request, if it lacks a consent but no
   expect not may_save("cal", :clerk, unready, closed(unready, :referred))
 }
 
-test "no file is referred while its objector is disabled" {
-  is_disabled = each(false, true)
-  var tx = saved_state.fake_tx("cal", Moment.epoch(), Role.clerk.rank())
+// Adds an account for Bo, who is only invited, and returns its id.
+fn add_bo(edit tx: Tx, is_disabled: Bool = false) -> Text {
   bo = members.add_account(edit tx, "bo", members.no_password(), database)
   if is_disabled {
     members.disable(edit tx, bo.id, members.allowed_by_app(), database)
   }
 
-  file = for_hearing(anns_file(Section { ..objected().sections[0], beside: next_to(bo.id) }))
-  var before = State { limits: village }
-  before.files.insert("1", Private("ann", file))
-  var after = copy before
-  after.save_file(edit tx, "1", closed(file, :referred), :closed(:referred))
-  saved_state.run_rules(before, after, edit tx)
-  expect (tx.broken_rule is not none) == is_disabled
+  bo.id
+}
+
+test "no file is referred while its objector is disabled" {
+  is_disabled = each(false, true)
+  var clerks = tx_by("cal", :clerk)
+  beside = next_to(add_bo(edit clerks, is_disabled: is_disabled))
+  file = for_hearing(anns_file(Section { ..objected().sections[0], beside }))
+  broken = first_broken(state_with(file), clerks, (db, tx) => db.close(edit tx, file, :referred))
+  expect (broken is not none) == is_disabled
 }
 
 test "no file is completed on the consent of a disabled account" {
   (is_disabled, height, outcome) =
     (each(false, true), each(72, 96), each(Outcome.complete, :withdrawn))
-  user_id = if outcome is :complete { "cal" } else { "ann" }
-  var tx = saved_state.fake_tx(user_id, Moment.epoch(), Role.clerk.rank())
-  bo = members.add_account(edit tx, "bo", members.no_password(), database)
-  if is_disabled {
-    members.disable(edit tx, bo.id, members.allowed_by_app(), database)
-  }
-
-  file = anns_file(Section { ..answered(patio(height, 24), :consent), beside: next_to(bo.id) })
-  var before = State { limits: village }
-  before.files.insert("1", Private("ann", file))
-  var after = copy before
-  after.save_file(edit tx, "1", closed(file, outcome), :closed(outcome))
-  saved_state.run_rules(before, after, edit tx)
-  expect (tx.broken_rule is not none) == (is_disabled and height == 96 and outcome is :complete)
+  var closers = tx_by(if outcome is :complete { "cal" } else { "ann" }, :clerk)
+  beside = next_to(add_bo(edit closers, is_disabled: is_disabled))
+  file = anns_file(Section { ..answered(patio(height, 24), :consent), beside })
+  broken = first_broken(state_with(file), closers, (db, tx) => db.close(edit tx, file, outcome))
+  expect (broken is not none) == (is_disabled and height == 96 and outcome is :complete)
 }
+
+test "no file is referred before each missing answer is due" {
+  (deadline, is_due) =
+    each<(Deadline?, Bool)>((none, false), (due_in(1ms), false), (due_in(0s), true))
+  file = for_hearing(owed_by("bo"))
+  expect is_allowed_with(deadline, "cal", file, (db, tx) => db.close(edit tx, file, :referred))
+    == is_due
+}
+
+test "a referral notes just who owes an answer and hasn't accepted their invitation" {
+  (is_invited, is_silent, is_noted) = (each(false, true), each(false, true), each(false, true))
+  var clerks = tx_by("cal", :clerk)
+  id = if is_invited { add_bo(edit clerks) } else { "bo" }
+  section = (if is_silent { owed_by("bo") } else { objected() }).sections[0]
+  file = for_hearing(anns_file(Section { ..section, beside: next_to(id) }))
+  var before = state_with(file)
+  before.deadlines.put(("1", id), due_in(0s))
+  broken = first_broken(before, clerks, (db, tx) => {
+    db.close(edit tx, file, :referred)
+    if is_noted { db.unaccepted_at_referral.put("1", [id]) }
+  })
+
+  expect (broken is none) == (is_noted == (is_invited and is_silent))
+}
+
+test "only a file's referral changes its note of who hadn't accepted" {
+  file = each(owed_by("bo"), closed(for_hearing(owed_by("bo")), :referred))
+  (was, now) = each<(List<Text>?, List<Text>?)>((none, ["bo"]), (["bo"], []), (["bo"], none))
+  var before = state_with(file)
+  if was is some(ids) { before.unaccepted_at_referral.put("1", ids) }
+  expect first_broken(before, tx_by("cal", :clerk), (db, _) => {
+    db.unaccepted_at_referral.remove("1")
+    if now is some(ids) { db.unaccepted_at_referral.put("1", ids) }
+  }) is not none
+}
+
+// ## A file's history
 
 test "every change to a file is recorded, and history is never rewritten" {
   expect not is_allowed(
@@ -561,6 +620,36 @@ test "an entry isn't added twice, or where its applicant can't read it" {
   }) == entry_rule
 }
 
+// ## The day's allowance
+
+// Whether Bo, who is a resident, can consent and leave `counted` as his usage, and `other` as Cy's.
+fn may_count(was: Usage?, counted: Usage?, other: Usage? = none) -> Bool {
+  var before = state_with(owed_by("bo"))
+  if was is some(row) { before.usage.put("bo", row) }
+  first_broken(before, tx_by("bo", :resident), (db, _) => {
+    db.files.put("1", Private("ann", consented()))
+    db.history.insert(("1", "1"), Private("ann", entry_by("", :answered("Patio", :consent, ""))))
+    if counted is some(row) { db.usage.put("bo", row) }
+    if other is some(row) { db.usage.put("cy", row) }
+  }) is none
+}
+
+fn used(changes: Int, ago: Duration = 0s) -> Usage {
+  Usage { since: Moment.epoch() - ago, changes }
+}
+
+test "a resident's changes are counted, and stop at the day's allowance" {
+  expect may_count(none, used(1))
+  expect may_count(used(199, ago: 23h), used(200, ago: 23h))
+  expect may_count(used(200, ago: 24h), used(1))
+  expect not may_count(none, none)
+  expect not may_count(used(5, ago: 1h), each(used(5, ago: 1h), used(1), used(6, ago: 23h)))
+  expect not may_count(used(200, ago: 23h), each(used(201, ago: 23h), used(1)))
+  expect not may_count(none, used(1), other: used(200))
+}
+
+// ## Setting an objection aside
+
 // Bo objected to a taller patio than the plan now has.
 fn lowered() -> FenceFile {
   lapsed = answered(patio(99, 12), :objection).answer
@@ -591,44 +680,14 @@ test "no clerk closes a file on which they set an objection aside, or removes th
   (file, outcome) =
     each((consented(), Outcome.complete), (for_hearing(objected()), Outcome.referred))
   (noted, removes_note) = (each(("1", "cal"), ("1", "dee"), ("2", "cal")), each(false, true))
-  var before = State { limits: village }
-  before.files.insert("1", Private("ann", file))
+  var before = state_with(file)
   before.set_asides.put((noted.0, noted.1), ())
+  broken = first_broken(before, tx_by("cal", :clerk), (db, tx) => {
+    db.close(edit tx, file, outcome)
+    if removes_note { db.set_asides.remove((noted.0, noted.1)) }
+  })
 
-  var after = copy before, tx = saved_state.fake_tx("cal", Moment.epoch(), Role.clerk.rank())
-  after.save_file(edit tx, "1", closed(file, outcome), :closed(outcome))
-  if removes_note { after.set_asides.remove((noted.0, noted.1)) }
-  saved_state.run_rules(before, after, edit tx)
-  expect (tx.broken_rule is none) == (noted != ("1", "cal") and not removes_note)
-}
-
-// Whether Bo, who is a resident, can consent and leave `counted` as his usage, and `other` as Cy's.
-fn may_count(was: Usage?, counted: Usage?, other: Usage? = none) -> Bool {
-  var before = State { limits: village }
-  before.files.insert("1", Private("ann", owed_by("bo")))
-  if was is some(row) { before.usage.put("bo", row) }
-
-  var after = copy before, tx = saved_state.fake_tx("bo", Moment.epoch(), Role.resident.rank())
-  after.files.put("1", Private("ann", consented()))
-  after.history.insert(("1", "1"), Private("ann", entry_by("", :answered("Patio", :consent, ""))))
-  if counted is some(row) { after.usage.put("bo", row) }
-  if other is some(row) { after.usage.put("cy", row) }
-  saved_state.run_rules(before, after, edit tx)
-  tx.broken_rule is none
-}
-
-fn used(changes: Int, ago: Duration = 0s) -> Usage {
-  Usage { since: Moment.epoch() - ago, changes }
-}
-
-test "a resident's changes are counted, and stop at the day's allowance" {
-  expect may_count(none, used(1))
-  expect may_count(used(199, ago: 23h), used(200, ago: 23h))
-  expect may_count(used(200, ago: 24h), used(1))
-  expect not may_count(none, none)
-  expect not may_count(used(5, ago: 1h), each(used(5, ago: 1h), used(1), used(6, ago: 23h)))
-  expect not may_count(used(200, ago: 23h), each(used(201, ago: 23h), used(1)))
-  expect not may_count(none, used(1), other: used(200))
+  expect (broken is none) == (noted != ("1", "cal") and not removes_note)
 }
 
 // ## Due times
@@ -638,26 +697,12 @@ fn is_allowed_with(
   deadline: Deadline?,
   user_id: Str,
   file: FenceFile,
-  make_edit: fn(edit State, edit saved_state.Tx),
+  make_edit: fn(edit State, edit Tx),
 ) -> Bool {
-  var before = State { limits: village }
+  var before = state_with(file)
   before.names.put(user_id, user_id)
-  before.files.insert("1", Private("ann", file))
   if deadline is some(row) { before.deadlines.put(("1", "bo"), row) }
-
-  var after = copy before, tx = saved_state.fake_tx(user_id, Moment.epoch(), Role.clerk.rank())
-  make_edit(edit after, edit tx)
-  saved_state.run_rules(before, after, edit tx)
-  tx.broken_rule is none
-}
-
-test "no file is referred before each missing answer is due" {
-  (deadline, is_due) =
-    each<(Deadline?, Bool)>((none, false), (due_in(1ms), false), (due_in(0s), true))
-  file = for_hearing(owed_by("bo"))
-  expect is_allowed_with(deadline, "cal", file, (db, tx) => {
-    db.save_file(edit tx, "1", closed(file, :referred), :closed(:referred))
-  }) == is_due
+  first_broken(before, tx_by(user_id, :clerk), make_edit) is none
 }
 
 test "a due time is only ever set to 14 days from now, on an open file" {
@@ -704,41 +749,4 @@ test "anyone whom a change of limits asks has 14 days from then" {
     db.limits_history.insert("1", record_by("cal"))
     if restarts { db.deadlines.put(("1", "bo"), due_in(336h)) }
   }) == (restarts or not asks)
-}
-
-// ## Invitations
-
-test "a referral notes just who owes an answer and hasn't accepted their invitation" {
-  (is_invited, is_silent, is_noted) = (each(false, true), each(false, true), each(false, true))
-  var tx = saved_state.fake_tx("cal", Moment.epoch(), Role.clerk.rank())
-  id = if is_invited {
-    members.add_account(edit tx, "bo", members.no_password(), database).id
-  } else {
-    "bo"
-  }
-
-  section = (if is_silent { owed_by("bo") } else { objected() }).sections[0]
-  file = for_hearing(anns_file(Section { ..section, beside: next_to(id) }))
-  var before = State { limits: village }
-  before.files.insert("1", Private("ann", file))
-  before.deadlines.put(("1", id), due_in(0s))
-  var after = copy before
-  after.save_file(edit tx, "1", closed(file, :referred), :closed(:referred))
-  if is_noted { after.unaccepted_at_referral.put("1", [id]) }
-  saved_state.run_rules(before, after, edit tx)
-  expect (tx.broken_rule is none) == (is_noted == (is_invited and is_silent))
-}
-
-test "only a file's referral changes its note of who hadn't accepted" {
-  file = each(owed_by("bo"), closed(for_hearing(owed_by("bo")), :referred))
-  (was, now) = each<(List<Text>?, List<Text>?)>((none, ["bo"]), (["bo"], []), (["bo"], none))
-  var before = State { limits: village }
-  before.files.insert("1", Private("ann", file))
-  if was is some(ids) { before.unaccepted_at_referral.put("1", ids) }
-
-  var after = copy before, tx = saved_state.fake_tx("cal", Moment.epoch(), Role.clerk.rank())
-  after.unaccepted_at_referral.remove("1")
-  if now is some(ids) { after.unaccepted_at_referral.put("1", ids) }
-  saved_state.run_rules(before, after, edit tx)
-  expect tx.broken_rule is not none
 }
