@@ -24,7 +24,9 @@ pub data Section {
   beside: Beside = :unnamed,
   answer: Answer? = none,
 
-  // An answer that a revision ended. It counts for nothing, and only shows why they're asked again.
+  // An answer that a revision ended, which shows the neighbor why they're asked again. It no longer
+  // counts for or against the section, but if it was an objection they're still its `objector`, so
+  // replacing them sets it aside.
   lapsed: Answer? = none,
 }
 

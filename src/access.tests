@@ -80,7 +80,8 @@ test "neither an applicant nor another neighbor can tell a neighbor's email addr
 }
 
 // The test gives the outsiders every word in the scene, and Di's own code does tell if it's used.
-test "nor whether a neighbor has accepted their invitation" with scenarios {
+test "neither an applicant nor another neighbor can tell that a neighbor has accepted an invitation"
+    with scenarios {
   set_time_limit(5m)
   two_worlds.run(
     play,
@@ -164,7 +165,8 @@ test "a newly named neighbor can't tell what the last one said" with scenarios {
   })
 }
 
-test "nor whether they consented or objected, even if they have the same name" with scenarios {
+test "a newly named neighbor can't tell how the last one answered, even if they have the same name"
+    with scenarios {
   set_time_limit(5m)
   two_worlds.run(play, worlds => {
     (lane, bo, _) = asked()

@@ -1,5 +1,5 @@
-// Mail that tells someone to look at a file. It has only fixed words and a link, so nothing private
-// leaves the site, and no resident can put words in the village's mail.
+// Mail about a file. It's in fixed words, so nothing private leaves the site, and no resident can
+// put words in the village's mail. It has a link unless its reader may be unable to open that.
 import error
 import json { Json }
 import smtp

@@ -47,7 +47,7 @@ test "a neighbor who already owes an answer on a file isn't mailed about it agai
   })
 }
 
-test "nor are they mailed again for taking the place of someone who had answered" {
+test "a neighbor who owes an answer isn't mailed for taking the place of one who had answered" {
   play(() => {
     (lane, _, cy) = asked()
     cy.send(lane.answering(2, :consent))
