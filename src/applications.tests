@@ -109,21 +109,6 @@ test "a homeowner describes a fence, and it's filed once though the reply is los
   })
 }
 
-test "an application with two sections survives a look at the limits" with test_tabs {
-  play(() => {
-    tab = filed().applicant.open_tab("/apply")
-    tab.type("Address of the property", "3 Elm Row")
-    describe_section(tab, 1, "Hedge", "front", 5, 3)
-    tab.click("Add a section")
-    describe_section(tab, 2, "Dog run", "right", 7, 3)
-    tab.click("Limits")
-    tab.back()
-    expect tab.value("Address of the property") == "3 Elm Row"
-    tab.click("File the application")
-    expect tab.texts(css("article h2")) == ["Hedge", "Dog run"]
-  })
-}
-
 test "before the limits are entered, nothing is said to be within them" with test_tabs {
   play(() => {
     tab = joined("di").open_tab("/apply")

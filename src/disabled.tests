@@ -11,16 +11,6 @@ import ./people
 
 with scenarios
 
-test "no file is completed on the consent of someone who can't take it back" {
-  play(() => {
-    Street { lane, bo, cy, .. } = street()
-    bo.send(lane.answering(1, :consent))
-    cy.send(lane.answering(2, :consent))
-    lane.set_disabled("cy", true)
-    expect lane.complete() fails e and e.kind is :invalid
-  })
-}
-
 test "a file doesn't wait for a disabled neighbor, but for a clerk" {
   play(() => {
     Street { lane, dee, .. } = street()
@@ -40,6 +30,7 @@ test "a disabled neighbor's consent is kept but not counted, until the file is c
     lane.set_disabled("cy", true)
     expect becomes_true(15s, () => docket.texts(row) == ["Neighbors to name", "1 of 2"])
     expect dee.open_tab("/files/{lane.id}").is_disabled("Mark the file complete")
+    expect lane.complete() fails e and e.kind is :invalid
 
     ann = lane.applicant.open_tab("/")
     expect ann.is_visible("Neighbors to name") and ann.is_visible("1 of 2 consents given")

@@ -45,7 +45,7 @@ test "an application is kept until it's filed, and no longer" {
     change.make(tab)
     typed = entered(tab)
     detour.go(tab, () => {})
-    expect entered(tab) == typed
+    expect entered(tab) == typed and tab.value("Address of the property") == "3 Elm Row"
     tab.click("File the application")
     expect tab.texts(css("article h2")) == typed.map(section => section[0])
 

@@ -47,32 +47,10 @@ test "a revision asks again only the neighbor whose section got worse" {
   })
 }
 
-test "a delayed consent doesn't replace a later objection" {
-  play(() => {
-    (lane, bo, _) = asked()
-    delayed = lane.answering(1, :consent)
-    bo.send(lane.answering(1, :objection))
-    expect bo.send(delayed) fails e and e.code == "changed_elsewhere"
-  })
-}
-
-test "a delayed consent doesn't replace an objection that was given again" {
-  play(() => {
-    (lane, bo, _) = asked()
-    bo.send(lane.answering(1, :objection))
-    delayed = lane.answering(1, :consent)
-    bo.send(lane.answering(1, :objection, comment: "On second thoughts, still no."))
-    expect bo.send(delayed) fails e and e.code == "changed_elsewhere"
-    expect lane.standings()[0] == :objected
-  })
-}
-
-type Verdicts = List<Verdict> where it.size <= 3
-
-test "a neighbor's last word stands, whichever of their earlier answers arrives late" (
-  verdicts: Verdicts,
-  late: Verdict,
-) {
+test "a neighbor's last word stands, whichever of their earlier answers arrives late" {
+  var verdicts = List<Verdict>()
+  for _ in 0..each(1..=3) { verdicts.push(each(Verdict.all)) }
+  late = each(Verdict.all)
   play(() => {
     (lane, bo, _) = asked()
     held_up = verdicts.map(verdict => {
@@ -168,19 +146,6 @@ test "if the plan changes while a neighbor is answering, they're stopped and tol
   })
 }
 
-test "a tick for 8 ft isn't a consent to 12 ft after a reload" with test_tabs {
-  play(() => {
-    (lane, bo, _) = asked()
-    tab = bo.open_tab("/requests/{lane.id}")
-    tab.click("I consent to Patio")
-    lane.revise(anns_plan(patio_height: 144))
-    tab.reload()
-    expect not tab.is_checked("I consent to Patio")
-    tab.click("Send your answer on Patio")
-    expect lane.standings()[0] == :owed
-  })
-}
-
 test "a tick is sent only for the version that it was made for" with test_tabs {
   (detour, choice, is_revised) = (each(Detour.all), each("consent", "object"), each(false, true))
   play(() => {
@@ -189,6 +154,7 @@ test "a tick is sent only for the version that it was made for" with test_tabs {
     tab.click("I {choice} to Patio")
     tab.type("Comment on Patio", "Mind my roses.")
     detour.go(tab, () => if is_revised { lane.revise(anns_plan(patio_height: 144)) })
+    if is_revised { expect not tab.is_checked("I {choice} to Patio") }
     if is_revised and detour is :link_and_back {
       expect tab.has_text(css("body"), "You had typed: “Mind my roses.”")
     } else {

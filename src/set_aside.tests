@@ -9,17 +9,6 @@ import ./main { kill_and_start, play }
 
 with scenarios
 
-test "one clerk can't erase an objection and complete the file" {
-  play(() => {
-    Street { lane, cal, bo, cy, .. } = street()
-    cy.send(lane.answering(2, :consent))
-    bo.send(lane.answering(1, :objection))
-    _ = cal.post_call(lane.naming(1, none))
-    _ = cal.post_call(lane.completing())
-    expect lane.file().closing is none
-  })
-}
-
 test "setting an objection aside takes a reason, tells the objector, and needs another clerk" {
   play(() => {
     Street { lane, cal, dee, bo, cy } = street()

@@ -155,7 +155,7 @@ test "a referred file isn't warned of, though a withdrawn one is, even after a r
   })
 }
 
-test "each such file is warned of, newest first, but not to a clerk whose own they are" {
+test "withdrawn files are warned of newest first, but not to a clerk whose own they are" {
   play(() => {
     Street { lane, cal, dee, bo, .. } = street()
     var own = lane.applied_again(by: cal), withdrawn = List<Text>()
