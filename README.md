@@ -1,77 +1,86 @@
 # Consent Along the Fence
 
-A village clerk's portal for fence exceptions. A homeowner describes a fence in sections, the clerk names the neighbor beside each, and those neighbors consent or object wherever it breaks a limit. The applicant can try a revision to see who would need asking again, and a neighbor can read their section's story so far. Each neighbor has 14 days to answer, and at the applicant's request a clerk refers a stuck file to the village board, with a record to print. NOTES.md has the rules.
+This is a village clerk's portal for fence exceptions. A homeowner describes a fence in sections, and a clerk names the neighbor beside each. Wherever a section is too tall or too close to the boundary, that neighbor has 14 days to consent or object. If the homeowner revises the plan, the portal works out whose consent survives and who has to be asked again. A clerk completes the file once every consent is in, or refers a stuck one to the village board if the homeowner asks for a hearing. Either way there's a record to print.
 
-    ADMIN_EMAIL=you@example.com ADMIN_PASSWORD=… stet run --watch    # http://127.0.0.1:8081
+NOTES.md has the rules in full.
 
-That needs Node 22.15 or later, and prints mail in place of sending it. Sign in, enter the limits, and invite clerks on the People screen. Anyone can join as a resident. A file on which an objection is set aside takes a second clerk. Admins can demote or disable each other.
+## Trying it
+You need Stet, and Node 22.15 or later. Run this in the project's folder, wait for `ready 8080`, and open http://127.0.0.1:8080.
 
-A clerk is warned if a section left the plan with an objection, or if the applicant withdrew a file on which anyone objected. That second warning goes by the account alone. It misses the same fence if someone else applies for it, or the same person does from another account, and it shows even if the withdrawn file was for another address. An objection on another file that's still open, or was referred, brings no warning.
+    ADMIN_EMAIL=clerk@example.com ADMIN_PASSWORD=a-trial-password stet run
 
-Someone who hasn't accepted their invitation is told how to get in only by the reminder. The mail that first asks them, and the one about a referral, say to sign in.
+No mail is sent. Each one is printed in that terminal, on lines that have `mail:` after the time. The data is saved in the folder data/, so stop the server and delete that to start again.
 
-share/ has the rules about fences, src/ is the server, and site/ is the page. Start with share/revision.stet, src/dues.stet, src/file_rules.stet and src/access.stet.
+These steps take one fence from start to finish. You play three people, so between them sign out, from the menu at the top right.
+
+1. Sign in as clerk@example.com, with the password `a-trial-password`. Open **Limits**, give each yard a greatest height of 6 ft and a least distance of 2 ft, and press **Save the limits**.
+2. Press **Create an account**, and join as Bo, with bo@example.com and the same password. The code that the form asks for is in the terminal, below "Your code to join". Then join as Ann in the same way, with ann@example.com.
+3. As Ann, press **Apply for an exception**. Enter the address 12 Mill Lane, and a section named Patio on the left side, 8 ft tall and 2 ft from the boundary. Press **File the application**.
+4. As the clerk, open **Docket** and then 12 Mill Lane. Press **Name the neighbor**, search for Bo and choose him, and press **Name them**. The terminal shows his mail, "A fence next to you needs your answer".
+5. Open the link in that mail, and sign in as Bo. Choose **I consent**, and press **Send your answer**.
+6. As Ann, open 12 Mill Lane and press **Try a revision**. At a height of 9 ft, it says that Bo would need asking again. At 7 ft, it says that his consent would survive. Leave it at 7 ft, and press **File as version 2**.
+7. As the clerk, open the file again, press **Mark the file complete**, and confirm that. The terminal shows Ann's mail, "Your fence file is complete".
+8. Press **Open the record**. It has the 7 ft Patio, and Bo's consent to version 1.
+
+Anyone can join as a resident. An admin invites clerks on the People screen, and a village needs at least two, since a clerk can't handle their own file, or close one on which they set an objection aside.
 
 ## What's proved
-A section that's renamed, even by one space, or moved to another side counts as a new one. So no rule here carries a neighbor, a consent or an objection over to it.
+These hold for every change that the server can save, by any route:
+- A consent survives a revision just if its section gets no taller and no closer. A section that's renamed or moved counts as a new one, and keeps no neighbor or answer.
+- A new answer comes from the section's own neighbor, and is recorded against the current version.
+- Only the applicant revises a plan, withdraws it or asks for a hearing. Only a clerk who isn't the applicant names its neighbors, or completes or refers it.
+- A file is completed only if each section that breaks a limit has the consent of an account that isn't disabled, or is recorded as having no neighbor.
+- A file is referred only if a hearing is requested and the due time of every missing answer has come. Anyone whom a naming, a revision or a change of limits asks is due 14 days later.
+- Replacing a neighbor takes a reason. A clerk who sets an objection aside in that way never completes or refers that file.
+- Each change to a file or to the limits is recorded, with who made it and when. No such entry is rewritten, no file is deleted, and a closed file never changes.
 
-**Of every change that the server can save,** by any route (`State.rules`, with src/file_rules.stet):
-- A consent survives a revision if its section gets no taller and no closer, and only then. An objection survives just if its section is unchanged. Neither moves to another section, and no section is listed twice.
-- Otherwise an answer goes only if its neighbor replaces it, a clerk changes who is beside the section, or the applicant removes, renames or moves the section.
-- A new answer comes from the section's own neighbor, and is recorded against the current version. A lapsed answer is never left for a different neighbor to see.
-- Only the applicant changes a plan, withdraws it, or asks for a hearing or takes that back. Each change of plan makes the next version, and cancels the request.
-- Only a clerk sets the limits, or someone else's name. Only a clerk who isn't the applicant changes who is beside a section, or completes or refers a file. Nobody is their own neighbor. A neighbor is their account, and their name can't change while they're on a file.
-- A file is completed only if each section that breaks a limit has consent, or is recorded as having no neighbor. None of those consents is from an account that's disabled then. So silence never counts as consent.
-- A file is referred only if a hearing is requested, a consent is missing, no section needs a neighbor, and the due time of every missing answer has come.
-- A referral saves just which of those whose answers are missing haven't accepted their invitation, and nothing changes that afterward.
-- Anyone whom a naming, a revision or a change of limits asks is then due in 14 days. A due time is never removed, and is only ever set to 14 days from that moment.
-- A clerk can't replace a named neighbor without a history entry that has that neighbor's name, and a reason that isn't blank.
-- If a neighbor's last answer for a section was an objection, even one that a revision has ended, a clerk can replace them only by setting it aside. The history then has the objector's name and a reason, and that clerk never completes or refers that file.
-- Each change of limits adds one record, with the right name, time and old and new figures, and nothing else adds one. No record is altered or lost. Nobody sets the limits while an application of their own is open.
-- No file is deleted or reassigned, and a closed one never changes. Nor do its history and its due times.
-- Each change to a file adds one history entry, with the right name, time, version and event. No entry is rewritten.
-- Each change that a resident makes to a file is counted, and none is saved once the day's allowance is used up. That the allowance is 200 is only tested.
+These are proved of single requests, and of the figures that people go by:
+- An answer to an outdated version is refused. A neighbor's valid answer to the current one is accepted, unless they've used up the day's changes.
+- Only its applicant and the clerks get a whole file, its history or its record. A neighbor who opens a file gets just the sections beside them that break a limit.
+- Only a clerk who isn't the applicant gets email addresses or warnings with a file.
+- A file's stage and its tally of consents are right. A revision's preview names exactly those who would owe an answer, if nothing else changes before it's filed.
 
-**Of the requests** (src/promises.stet, and the claims in src/files.stet and src/requests.stet):
-- An answer to an outdated version is refused, and so is one that would replace an answer that its neighbor wasn't looking at. A neighbor's valid answer to the current one is accepted unless they've used up the day's changes.
-- A clerk can complete or refer someone else's file just if it's ready for that, it and the limits are as they saw them, and they haven't set aside an objection on it.
-- When an account is enabled again, each answer that it then owes is due in 14 days.
-- An application, an answer and the choice of a neighbor are saved as they were sent.
-- The queries for a whole file and for its history answer its applicant and the clerks, and refuse anyone else. Only they get a record, which has the saved file, and only if that's complete or referred.
-- A record has each replacement in its file's history that set no objection aside, with the section, neighbor, clerk, time and reason. It has what the referral saved about invitations.
-- Only a clerk who isn't the applicant gets warnings, and only with an open file. They're warned of just those withdrawn files of its applicant's whose history has an objection, each with its address. The objections that left with their sections come from the file's own history. Picking those out is only tested.
-- Only a clerk who isn't the applicant gets email addresses with a file, and those are just its applicant's and its neighbors'. Only such a clerk is told there who owes an answer and hasn't accepted their invitation. The People screen still shows every clerk all the addresses and invitations.
-- A neighbor who opens a file gets exactly the sections beside them that break a limit. Each file in their list has just those too. Neither says whether a hearing is requested, or has anyone else's due time. That they do get their own, and the right limits, is only tested.
-- A section's "So far" is given just to the neighbor who sees that section. It has exactly the lines that NOTES.md lists, each with the time, version and figures that the file's history gives. Its answers are the reader's own, as long as no plan has two sections with one name. Refusing such a plan is only tested.
-- Each file in the docket or an applicant's list has the right stage, tally and earliest due time. An open file is judged by the current limits and by which of its neighbors are disabled now, and a closed one by its own limits alone.
-
-**Of the figures that people go by** (share/):
-- The preview names exactly those who owe an answer once that revision is filed, and those whose consents and objections remain. That assumes that no answer, neighbor, account or limit changes in between.
-- Those who are said to owe an answer are just the ones who do, each listed once. The tally counts the consents that are needed and given. A file is ready just when nothing is missing, and each other stage has the cause that it names.
-- The due times that the applicant and the clerks get are the saved ones of those who owe an answer, and each is overdue just from that time on.
-- In all of those, a section that breaks a limit and is beside a disabled neighbor needs a neighbor. It has no consent or objection, and nobody owes its answer.
-
-**Of the page:** it completes, refers or withdraws a file only after a dialog has been confirmed. Stet's claims about pages are experimental.
-
-None of that says that a neighbor has seen that they were asked, that the server's clock is right, or that the clerk named the right neighbor and set fair limits. One clerk alone can replace a neighbor who hasn't objected, for any reason that they give, or loosen the limits past an objection, and then complete the file. A clerk who lives next door may complete or refer that file, even as its objector. A delayed call goes through if what it changes was changed and changed back. A warning stops nobody. REVIEWS.md has examples.
-
-The proofs trust Stet's libraries, such as the store and sign-in, and say nothing of a call that panics.
-
-## What's checked as it runs
-The rules about changes are also checked at each save. They don't cover rows that another release saved. A start checks those for a few things (`is_sound`), and refuses a file that lists a section twice, has its applicant as a neighbor, or has a section that's taller or closer than when it was answered.
+The proofs trust Stet's libraries, such as the store and sign-in, and say nothing of a call that panics. The rules about changes are also checked at each save. They don't cover what an earlier release saved, which gets only a few checks at a start.
 
 ## What's only tested
-- That applying, revising, withdrawing, asking for a hearing, naming and setting the limits succeed, that a revision saves the plan that was sent, and that the reason for replacing a neighbor is the one that was sent. src/model.tests compares generated runs of the server with a plain model.
-- That the queries for a file, for one's own files and for the docket hand the saved data and the accounts to the functions that are proved.
-- That nothing but asking moves a due time, and that a start gives one to each answer that has none. src/upgrade.tests makes such an answer without the last release, which was tried by hand.
-- That reading "So far" sends no mail. It's a query, so it can't save anything. A list from the last release's data was tried by hand.
-- That a record is made only from its file, history, due times and what its referral saved, and so never changes. That it gives the right clerk, due times and earlier objections, with the reason for each that was set aside.
-- That an earlier release's record gains nothing, and that the warnings cover its files. src/earlier_files.tests makes such a record without that release, which was tried by hand.
-- That a list, a file's history or the record of the limits leaves nothing out, and is in order, and that a history has only its own file's entries.
-- That nothing leaks through a refusal or another route, such as an email address, another neighbor's answer, or that a file exists.
-- The other rules about accounts and invitations, and about what a plan or an objection has to contain.
-- The mail and the reminders, races and crashes.
-- All that the page shows, including the warnings, and that it hands the right file and plan to the proved functions, sends a tick only for the version that it was made for, keeps an unfiled plan, and gives the role that its menu names. Five tests look at its layout, and need Chromium: the record's printing, and on a phone a revision's forecast, "So far", the answer form and a confirmation's warnings.
+- All of the mail and the reminders are only tested, and so are races, crashes, accounts, invitations and old data.
+- So is all that the page shows, and that the page and the queries hand the right data to the functions that are proved.
+- So is that applying, revising, withdrawing, asking for a hearing, naming and setting the limits succeed when they should, that a revision or a reason is saved as it was sent, and that nothing but asking moves a due time. src/model.tests compares generated runs of the server with a plain model.
+- So is that lists and histories are whole and in order, that a record has the right clerk, due times and earlier objections, and that a clerk is warned of the right objections to sections that left the plan.
+- So is that nothing private leaks through a refusal or another route.
+
+## What it doesn't guard against
+The portal can't tell whether a clerk named the right neighbor or set fair limits, whether a neighbor read their mail, or whether the server's clock is right.
+
+It trusts its clerks in these ways:
+- One clerk can replace a neighbor who hasn't objected, for any reason that they give, and then complete the file.
+- A clerk who names themselves as a neighbor can complete or refer that file, even as its objector.
+- One clerk can loosen the limits past an objection, complete the file and put them back, and the objector isn't told.
+- A clerk can withdraw their own application, loosen the limits and apply again, and the record won't say who set them.
+- A clerk can disable an objector for a moment, even on their own file, and any mail to them in that time is lost.
+- A clerk who replaced an objector under an early release, before that took a reason, can still complete that file.
+- Any admin can demote or disable the others.
+
+An applicant can get round an objection in these ways:
+- Renaming a section, or withdrawing and applying again, ends the objection. The clerk is warned, but a warning stops nobody.
+- The warning of a withdrawn file goes by the account, so it misses another account's, and shows even for another address.
+- Applying again without withdrawing, or after a referral, brings no warning, and the objector isn't told.
+
+A neighbor may be told too little, or too much:
+- Only the reminder tells someone who is just invited how to get in. The other mail that has a link says to sign in.
+- If the mail relay is down for days, the mail that asks a neighbor can be lost while their 14 days run.
+- Those days also run while the server is down, so a file can be referred moments after a late reminder.
+- An applicant who keeps revising can send a neighbor about 200 mails a day.
+
+These limits remain too:
+- A call that's held up for long can undo a later one, if what it changes was changed and then changed back.
+- A clerk can't dismiss a junk application, or one whose applicant has gone.
+- The first admin is called "Admin" for good, even in a record, so invite the real clerks by name.
+
+## The code
+share/ has the rules about fences, src/ is the server, and site/ is the page. Start with share/revision.stet, src/asking.stet, src/state_rules.stet and src/access.stet. The rules about changes are in src/state_rules.stet and src/file_rules.stet, and the other claims are in src/promises.stet or beside their code. src/lane.tests has the scenes that most tests begin with.
+
+`stet prove --thorough` checks the proofs, and `stet test --thorough --scripts` runs the tests, a few of which need Chromium. Add `--watch` to `stet run` to see each edit as you make it, at http://127.0.0.1:8081.
 
 ## Stet's parts
 The page uses the look, data_table, dialog, toasts, tabs, menus, combobox, drafts, avatar and icons. It leaves out sortable, since the order of sections means nothing; diff_view, since a revision changes measurements, which are drawn; zoomable, since the drawings fit whole; and tooltips, since hints are written out. The changes of limits and "So far" are timelines like a file's history, and not a data_table, since each entry has its own kind of figures. Nor is the record one, since it's a document to print, with nothing to sort or search.
