@@ -53,7 +53,7 @@ pub fn by_naming(
   }
 }
 
-// Those whom filing `plan` asks, again or for the first time.
+// Those whom filing `plan` asks, again or for the first time. `after` is only for the claim.
 pub fn by_revision(
   before: FenceFile,
   after: FenceFile,
