@@ -144,7 +144,7 @@ export mutation refer(_: Staff, edit db: State, edit tx: Tx, id: Text, seen: See
 
   file.closing = Closing { outcome: :referred, at: tx.now, limits: db.limits }
 
-  // The rules need these, which follow from the stage.
+  // For the rules' proofs (state_rules.stet). Both follow from the stage.
   prove file_rules.has_enabled_neighbors(file, db.limits, tx.members)
   prove file_rules.is_all_overdue(id, file, db.limits, db.deadlines, tx.now)
   db.save_file(edit tx, id, file, :closed(:referred))
